@@ -1,0 +1,55 @@
+const roof = cost.Roof { area: 2400, rise: 6 }
+
+fn day(text: Str) -> time.Date { time.Date.read(text) else panic("that's a date") }
+
+fn offer(
+  sender: Str,
+  total: cost.Amount,
+  sent: Str = "2027-01-01",
+  valid_days: Size = 30,
+) -> Quote {
+  Quote {
+    sender,
+    source: "",
+    sent_at: day(sent).start_of_day(),
+    sent_on: day(sent),
+    valid_days,
+    price: cost.Price { amount: total, unit: :total },
+  }
+}
+
+fn ranked_senders(quotes: [Quote], date: Str) -> Text {
+  compare(quotes, roof, day(date)).ranking.map(entry => copy entry.quote.sender).join(" ")
+}
+
+test "the cheapest comes first" {
+  quotes = [offer("c", 12_000), offer("a", 9000), offer("b", 10_000)]
+  expect ranked_senders(quotes, "2027-01-07") == "a b c"
+  expect ranked_senders([], "2027-01-07") == ""
+}
+
+test "a tie in whole cents goes to the earlier quote, even if it asks a little more" {
+  quotes = [offer("late", 9600, "2027-01-03"), offer("early", 9600.11, "2027-01-02")]
+  expect ranked_senders(quotes, "2027-01-07") == "early late"
+}
+
+test "a quote is ranked on its last day, and has expired on the next" {
+  quote = offer("a", 9000)
+  expect quote.last_valid_day() == day("2027-01-31")
+  expect ranked_senders([quote], "2027-01-31") == "a"
+  expect compare([quote], roof, day("2027-02-01"))
+    == Comparison { ranking: [], expired: [quote], too_costly: [] }
+}
+
+test "a period counts a leap day, and may be empty or outlast the calendar" {
+  expect ranked_senders([offer("a", 1, "2028-02-01", 29)], "2028-03-02") == ""
+  expect ranked_senders([offer("a", 1, valid_days: 0)], "2027-01-01") == "a"
+  expect ranked_senders([offer("a", 1, valid_days: 0)], "2027-01-02") == ""
+  expect ranked_senders([offer("a", 1, valid_days: 1 << 50)], "9999-12-31") == "a"
+}
+
+test "a quote whose cost can't be held is set aside" {
+  quote = offer("a", 900_000_000_000_000)
+  expect compare([quote], cost.Roof { area: 0.01, rise: 6 }, day("2027-01-07"))
+    == Comparison { ranking: [], expired: [], too_costly: [quote] }
+}
