@@ -1,0 +1,97 @@
+// Splits a quote's text into words, numbers and marks, so that phrases can be matched whatever
+// their case, spacing and line wrapping.
+
+// A word in lower case, a number such as 1,200.50, or one mark. A blank line is the mark ¶.
+data Token { text: Text, starts_line: Bool }
+
+pub type Tokens { items: List<Token> }
+
+// How many tokens apart a number and the words that describe it may be.
+pub const reach = 12
+
+pub fn Tokens.new(text: Str) -> Tokens {
+  var items = List<Token>()
+  for line in text.lines() {
+    first = items.size
+    var at = 0
+    while line.bytes.decode_char(at) is some((char, size)) {
+      end = token_end(line, at) else at + size
+      if not is_separator(line, at, char) {
+        spelling = if char is '–' | '—' { "-" } else { line[at..end] }
+        items.push(Token { text: spelling.lower_ascii(), starts_line: items.size == first })
+      }
+
+      at = end
+    }
+
+    if items.size == first { items.push(Token { text: "¶", starts_line: true }) }
+  }
+
+  Tokens { items }
+}
+
+// Returns where the word or the number that starts at `start` ends, or none if neither does.
+fn token_end(line: Str, start: Int) -> Int? {
+  var end = start
+  if line[start].is_letter() {
+    while is_letter_at(line, end) { end += 1 }
+  } else if line[start].is_digit() {
+    while is_digit_at(line, end)
+        or (line.get(end) is some(',' | '.') and is_digit_at(line, end + 1)) {
+      end += 1
+    }
+  } else {
+    return none
+  }
+
+  end
+}
+
+// Besides spaces, these are the marks of emphasis, and the hyphens in "lump-sum" and "30-day".
+fn is_separator(line: Str, at: Int, char: Char) -> Bool {
+  char.is_space()
+    or char is '\u{a0}' | '\u{202f}' | '\u{feff}' | '_' | '*'
+    or (char == '-'
+      and is_letter_at(line, at + 1)
+      and (is_letter_at(line, at - 1) or is_digit_at(line, at - 1)))
+}
+
+fn is_letter_at(line: Str, at: Int) -> Bool { line.get(at) is some(byte) and byte.is_letter() }
+fn is_digit_at(line: Str, at: Int) -> Bool { line.get(at) is some(byte) and byte.is_digit() }
+
+pub fn Tokens.count(self) -> Size { @items.size }
+
+// Before the first token and after the last, the text is empty.
+pub fn Tokens.text(self, at: Int) -> Str {
+  if 0 <= at < @items.size { @items[at].text } else { "" }
+}
+
+// The end of the text counts as the start of a line.
+pub fn Tokens.starts_line(self, at: Int) -> Bool { @items.get(at)?.starts_line else true }
+
+pub fn Tokens.is_number(self, at: Int) -> Bool { is_digit_at(@text(at), 0) }
+
+// If one of the phrases starts at `start`, returns where the first such ends. A phrase has a space
+// between its tokens.
+pub fn Tokens.after(self, start: Int, phrases: [Str]) -> Int? {
+  for phrase in phrases {
+    if @after_phrase(start, phrase) is some(end) { return end }
+  }
+
+  none
+}
+
+fn Tokens.after_phrase(self, start: Int, phrase: Str) -> Int? {
+  var at = start
+  for word in phrase.split(' ') {
+    if @text(at) != word { return none }
+    at += 1
+  }
+
+  at
+}
+
+// Whether one of the phrases comes just before `end`.
+pub fn Tokens.follows(self, end: Int, phrases: [Str]) -> Bool {
+  phrases.any(phrase => @after_phrase(end - phrase.count(" ") - 1, phrase) is not none)
+}

@@ -1,0 +1,13 @@
+fn spelled(text: Str) -> Text { Tokens(text).items.map(token => copy token.text).join(" ") }
+
+test "words, numbers and marks are told apart" {
+  expect spelled("*Lump-sum:*\u{a0}$1,200.50, a 30-day offer.")
+    == "lump sum : $ 1,200.50 , a 30 day offer ."
+  expect spelled("$4–5/ft²\r\n\r\nvalid_days") == "$ 4 - 5 / ft ² ¶ valid days"
+}
+
+test "a phrase matches across a wrapped line, but not across a blank one" {
+  expect Tokens("per square\nfoot").after(1, ["square foot", "square"]) == 3
+  expect Tokens("per square\n\nfoot").after(1, ["square foot", "square"]) == 2
+  expect Tokens("up to $5").follows(2, ["up to"])
+}

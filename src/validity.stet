@@ -1,0 +1,122 @@
+// Finds where a text says how many days its quote stays valid.
+import ./tokens { Tokens, reach }
+
+// A period is unclear if it can't be counted in calendar days from the day that it was sent.
+pub type Period = days(Size) | unclear
+
+const keywords: List<Str> = [
+  "valid", "validity", "good", "firm", "hold", "holds", "held", "honor", "honored", "expire",
+  "expires", "expiry", "expiration",
+]
+
+// What may come between a keyword and its number.
+const fillers: List<Str> = [
+  ":", "=", "-", "|", "(", ")", "a", "after", "days", "for", "in", "is", "next", "of", "only",
+  "period", "price", "quote", "the", "this", "to", "up",
+]
+
+// These have periods of their own, which aren't the quote's.
+const other_subjects: List<Str> = ["warranty", "guarantee", "insurance", "license", "permit"]
+
+const months: List<Str> = [
+  "january", "february", "march", "april", "may", "june", "july", "august", "september", "october",
+  "november", "december",
+]
+
+table spelled_number(word: Str) -> Size? {
+  "one"      => 1
+  "two"      => 2
+  "three"    => 3
+  "four"     => 4
+  "five"     => 5
+  "seven"    => 7
+  "ten"      => 10
+  "fourteen" => 14
+  "fifteen"  => 15
+  "twenty"   => 20
+  "thirty"   => 30
+  "sixty"    => 60
+  "ninety"   => 90
+  else       => none
+}
+
+pub fn find(tokens: Tokens) -> List<Period> {
+  var periods = List<Period>()
+  for at in 0..tokens.count() {
+    if not tokens.is_number(at) and spelled_number(tokens.text(at)) is none { continue }
+    if period_at(tokens, at) is some(period) { periods.push(period) }
+  }
+
+  periods
+}
+
+// Returns none if the number at `at` isn't the quote's validity period.
+fn period_at(tokens: Tokens, at: Int) -> Period? {
+  unit = tokens.after(at + 1, [") calendar", "calendar", ")"]) else at + 1
+  keyword = keyword_before(tokens, at)
+  has_keyword_after = tokens.text(unit + 1) == "validity" and not tokens.starts_line(unit + 1)
+  if keyword is none and not has_keyword_after { return none }
+
+  if has_other_subject(tokens, at) { return none }
+
+  days_each = match tokens.text(unit) {
+    "day" | "days" => 1
+    "week" | "weeks" => 7
+    "business" | "working" | "hours" | "month" | "months" => return :unclear
+    else => if is_days_field(tokens, try keyword, at) { 1 } else { return none }
+  }
+
+  if names_a_date(tokens, unit) { return :unclear }
+
+  word = tokens.text(at)
+  count = spelled_number(word) else word.to_int() else return :unclear
+  total = count.checked_mul(days_each) else return :unclear
+  :days(Size.of(total) else return :unclear)
+}
+
+fn keyword_before(tokens: Tokens, number: Int) -> Int? {
+  for at in reverse number - reach..number {
+    word = tokens.text(at)
+    if keywords.has(word) { return at }
+
+    // A contract spells a number out and then repeats it, as in "thirty (30) days".
+    is_repeated = at >= number - 3
+      and tokens.text(number - 1) == "("
+      and (spelled_number(word) is not none or word == "forty")
+    if not fillers.has(word) and not is_repeated { return none }
+  }
+
+  none
+}
+
+// Whether the unit is in the label, as in "Valid days: 30" and "Days valid: 30".
+fn is_days_field(tokens: Tokens, keyword: Int, number: Int) -> Bool {
+  first = if tokens.starts_line(keyword) { keyword } else { keyword - 1 }
+  for at in first..number {
+    if tokens.text(at) == "days" { return tokens.starts_line(number + 1) }
+  }
+
+  false
+}
+
+fn has_other_subject(tokens: Tokens, number: Int) -> Bool {
+  for at in reverse number - reach..number {
+    word = tokens.text(at)
+    if other_subjects.has(word) { return true }
+    if word is "." | ";" | "¶" | "quote" | "price" | "bid" | "offer" { return false }
+    if tokens.starts_line(at) and keywords.has(word) and not tokens.follows(at, ["is", ":"]) {
+      return false
+    }
+  }
+
+  false
+}
+
+// Whether the period goes on to a date of its own, as in "30 days from December 1".
+fn names_a_date(tokens: Tokens, unit: Int) -> Bool {
+  link = tokens.after(unit + 1, [", or", "or", ",", "("]) else unit + 1
+  date =
+    tokens.after(link, ["from", "after", "starting", "as of", "until", "through"]) else return false
+  word = tokens.text(date)
+  tokens.is_number(date) or (word.size >= 3 and months.any(month => month.starts_with(word)))
+}
