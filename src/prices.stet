@@ -1,0 +1,206 @@
+// Finds the amounts of money in a text, and the unit that the text gives each of them.
+import ./cost { Amount, Dollars, Price, Unit }
+import ./tokens { Tokens, reach }
+
+pub type Mention =
+  | price(Price)
+  | without_unit(Amount)  // called the price, but neither a total nor a rate
+  | unclear(Text)         // a price that isn't one plain amount, such as a range
+  | other(Text)           // money that isn't the price, such as a deposit
+
+// A number, with any currency sign or name around it, takes up the tokens `start..end`.
+data Span { start: Int, number: Int, end: Int }
+
+// What the words beside an amount say that it's for.
+type Meaning = unit(Unit) | price | something_else
+
+const square_foot: List<Str> = [
+  "square foot", "square feet", "square ft", "square footage", "sq ft", "sq . ft", "sq / ft",
+  "sq foot", "sq . foot", "sq feet", "sq . feet", "sq f", "sqft", "sf", "s . f", "ft 2", "ft ²",
+]
+
+const square: List<Str> = ["roofing square", "roofing sq", "square", "sq"]
+const other_measures: List<Str> = ["yard", "yards", "yd", "meter", "meters", "metre", "m", "inch"]
+const total: List<Str> = ["total", "lump sum", "flat price"]
+
+const total_after: List<Str> = [
+  "total",
+  "in total",
+  "( total",
+  "lump sum",
+  "flat",
+  "all in",
+  "for the job",
+  "for the whole job",
+  "for the entire job",
+  "for the whole roof",
+  "for the entire roof",
+]
+
+const price_words: List<Str> = [
+  "price", "cost", "amount", "bid", "quote", "estimate", "rate", "now",
+]
+
+// What may come between a label and its amount. A line may break beside a link.
+const links: List<Str> = [":", "=", "is", "of", "at", "be", "will", "would", "comes", "to"]
+
+const fillers: List<Str> = [
+  "-", "|", "(", ")", "$", "usd", "for", "the", "job", "project", "contract", "installed", "due",
+  "total",
+]
+
+pub fn find(tokens: Tokens) -> List<Mention> {
+  stated_unit = unit_field(tokens)
+  var mentions = List<Mention>()
+  for at in 0..tokens.count() {
+    if tokens.is_number(at) and mention_at(tokens, at, stated_unit) is some(mention) {
+      mentions.push(mention)
+    }
+  }
+
+  mentions
+}
+
+fn mention_at(tokens: Tokens, number: Int, stated_unit: Unit?) -> Mention? {
+  start = if tokens.follows(number, ["$", "usd"]) { number - 1 } else { number }
+  end = tokens.after(number + 1, ["usd", "dollars"]) else number + 1
+  span = Span { start, number, end }
+  label = label_before(tokens, start)
+  suffix = suffix_at(tokens, end)
+
+  // A number with no currency is money only as a field's value, as in "Total price: 10800".
+  is_field = label is not none
+    and tokens.follows(start, [":", "="])
+    and (tokens.starts_line(end) or suffix is some(:unit(_)))
+  if end - start == 1 and not is_field { return none }
+
+  written = "${tokens.text(number)}"
+  meaning = combine(label, suffix)
+  if meaning == :something_else or is_adjustment(tokens, span) { return :other(written) }
+  if is_inexact(tokens, span) { return :unclear(written) }
+
+  amount = read_amount(tokens.text(number)) else return :unclear(written)
+  unit = if meaning is :unit(named) { named } else { stated_unit else return :without_unit(amount) }
+  :price(Price { amount, unit })
+}
+
+// A rate outranks the word "total" on either side, as in "Total: $450 per square".
+table combine(label: Meaning?, suffix: Meaning?) -> Meaning {
+  some(:unit(unit)) | some(:unit(:total)) => :unit(unit)
+  _                 | some(meaning)       => meaning
+  some(meaning)     | none                => meaning
+  none              | none                => :something_else
+}
+
+// Reads a rate such as "per sq. ft." or "/square", and returns where it ends.
+fn rate_at(tokens: Tokens, start: Int) -> (Unit, Int)? {
+  if tokens.text(start) == "psf" { return (:per_square_foot, start + 1) }
+  measure_at(tokens, try tokens.after(start, ["per", "/", "a"]))
+}
+
+fn measure_at(tokens: Tokens, start: Int) -> (Unit, Int)? {
+  if tokens.text(start) == "100" {
+    return (:per_square, try tokens.after(start + 1, square_foot))
+  }
+
+  if tokens.after(start, square_foot) is some(end) { return (:per_square_foot, end) }
+
+  end = try tokens.after(start, square)
+  next = tokens.after(end, ["."]) else end
+  if other_measures.has(tokens.text(next)) { none } else { (:per_square, end) }
+}
+
+fn suffix_at(tokens: Tokens, end: Int) -> Meaning? {
+  at = tokens.after(end, ["installed", "total", "(", ","]) else end
+
+  // Words at the start of the next line may be the label of the amount on that line.
+  if rate_at(tokens, at) is some((unit, rate_end)) {
+    is_label = tokens.starts_line(at) and tokens.after(rate_end, [":", ". :"]) is not none
+    if not is_label { return :unit(unit) }
+  } else if tokens.after(at, ["per", "/", "each", "a sq", "a square"]) is not none {
+    return :something_else
+  }
+
+  total_end = try tokens.after(end, total_after)
+  if tokens.starts_line(end) and tokens.text(total_end) is not "." | "," { return none }
+  :unit(:total)
+}
+
+// Looks back from an amount, for as long as the words could be part of its label.
+fn label_before(tokens: Tokens, start: Int) -> Meaning? {
+  var meaning: Meaning? = none
+  for end in reverse start - reach..start + 1 {
+    word = tokens.text(end - 1)
+    if tokens.starts_line(end) and not links.has(word) and not links.has(tokens.text(end)) { break }
+    if rate_before(tokens, end) is some(unit) { return :unit(unit) }
+
+    if tokens.follows(end, ["sub total", "subtotal"]) { return :something_else }
+    if tokens.follows(end, total) or tokens.follows(end, ["job for"]) { meaning = :unit(:total) }
+    if price_words.has(word) {
+      meaning = meaning else :price
+    } else if not (links.has(word) or fillers.has(word) or tokens.follows(end, ["ft .", "sq ."])) {
+      break
+    }
+  }
+
+  meaning
+}
+
+fn rate_before(tokens: Tokens, end: Int) -> Unit? {
+  for start in end - 5..end {
+    if rate_at(tokens, start) is some((unit, rate_end)) and rate_end == end { return unit }
+  }
+
+  none
+}
+
+// Reads a field such as "Unit: per square". Returns none if there's none, or if two disagree.
+fn unit_field(tokens: Tokens) -> Unit? {
+  var units = List<Unit>()
+  for at in 0..tokens.count() {
+    value = tokens.after(at, ["unit :", "units :", "unit ="]) else continue
+    if (rate_at(tokens, value) else measure_at(tokens, value)) is some((unit, _)) {
+      units.push_unique(unit)
+    } else if tokens.after(value, total) is not none {
+      units.push_unique(:total)
+    } else {
+      return none
+    }
+  }
+
+  if units is [unit] { unit } else { none }
+}
+
+// Whether the amount changes the price, as in "plus $20 per square" and "$3 per sq ft extra".
+fn is_adjustment(tokens: Tokens, span: Span) -> Bool {
+  end = if rate_at(tokens, span.end) is some((_, rate_end)) { rate_end } else { span.end }
+  tokens.follows(span.start, ["plus", "+", "add", "adds", "extra", "additional", "save"])
+    or (tokens.text(end) is "extra" | "more" | "less" | "off" | "discount" | "surcharge"
+      and not tokens.starts_line(end))
+}
+
+// Whether the words around the amount make it a range, a multiple or another currency's.
+fn is_inexact(tokens: Tokens, span: Span) -> Bool {
+  if tokens.follows(span.start, ["from", "starting at", "starts at", "up to", "cad", "c", "aud"]) {
+    return true
+  }
+
+  ends_range = tokens.follows(span.start, ["-", "to", "or", "and"])
+    and tokens.text(span.start - 3) == "$"
+    and not tokens.starts_line(span.start - 1)
+  next = tokens.after(span.end, ["-", "to", "or"]) else span.end
+  runs_on = tokens.is_number(next)
+    or tokens.text(next) is "$" | "k" | "thousand" | "million" | "cad" | "aud"
+  ends_range or (runs_on and not tokens.starts_line(span.end))
+}
+
+// Reads an amount such as 1,200.50. Commas have to separate thousands, so 4,50 isn't taken for 450.
+fn read_amount(digits: Str) -> Amount? {
+  (whole, fraction) = digits.cut('.')
+  groups = whole.split(',').list()
+  if groups.size > 1 and (groups[0].size > 3 or groups[1..].any(group => group.size != 3)) {
+    return none
+  }
+
+  Amount.of(try Dollars.read("{groups.join("")}.{fraction else "0"}"))
+}
