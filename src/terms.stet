@@ -1,0 +1,122 @@
+// Decides a quote's price and validity from all that its texts say, and refuses to guess.
+import ./cost { Amount, Price }
+import ./prices
+import ./tokens { Tokens }
+import ./validity
+
+pub data Findings { mentions: List<prices.Mention> = [], periods: List<validity.Period> = [] }
+
+// `other_amounts` are the sums of money that were mentioned, but aren't the price.
+pub data Terms { price: Price, valid_days: Size, other_amounts: List<Text> }
+
+pub type Doubt =
+  | no_price
+  | no_unit(Amount)
+  | unclear_price(Text)
+  | two_prices(Price, Price)
+  | no_validity
+  | unclear_validity
+  | two_periods(Size, Size)
+
+pub Doubt is Shown {
+  fn text(self) -> Text {
+    match self {
+      :no_price => "no total, price per square foot or price per square was found"
+      :no_unit(amount) => "it doesn't say whether {cost.format_amount(amount)} is a total or a rate"
+      :unclear_price(written) => "the price at {written} isn't one plain amount of dollars"
+      :two_prices(a, b) => "it gives more than one price: {a} and {b}"
+      :no_validity => "it doesn't say how many days it stays valid"
+      :unclear_validity => "its validity isn't a number of calendar days from when it was sent"
+      :two_periods(a, b) => "it gives more than one validity period: {a} and {b} days"
+    }
+  }
+}
+
+pub fn Findings.add_text(edit self, text: Str) {
+  tokens = Tokens(text)
+  @mentions.append(prices.find(tokens))
+  @periods.append(validity.find(tokens))
+}
+
+pub fn Findings.settle(self) -> Terms {
+  // Nothing that was found contradicts the terms, and nothing in them is made up.
+  claim if succeeds {
+    @mentions.has(:price(result.price)) and @mentions.all(found => agrees(found, result.price))
+  }
+
+  claim if succeeds {
+    not @periods.is_empty() and @periods.all(found => found == :days(result.valid_days))
+  }
+
+  Terms {
+    price: settle_price(@mentions),
+    valid_days: settle_days(@periods),
+    other_amounts: Set.of(@mentions.filter_map(other_amount)).keys(),
+  }
+}
+
+spec fn agrees(mention: prices.Mention, price: Price) -> Bool {
+  match mention {
+    :price(found) => found == price or restates(found, price) or restates(price, found)
+    :without_unit(amount) => amount == price.amount
+    :unclear(_) => false
+    :other(_) => true
+  }
+}
+
+spec fn restates(by_foot: Price, by_square: Price) -> Bool {
+  by_foot.unit == :per_square_foot
+    and by_square.unit == :per_square
+    and by_square.amount.units == 100 * by_foot.amount.units
+}
+
+fn settle_price(mentions: [prices.Mention]) -> Price {
+  claim if succeeds {
+    mentions.has(:price(result)) and mentions.all(found => agrees(found, result))
+  }
+
+  var price: Price? = none
+  for at, mention in mentions {
+    invariant if price is some(first) { mentions.has(:price(first)) }
+    invariant every seen in mentions[..at] {
+      if seen is :price(_) | :unclear(_) { price is some(first) and agrees(seen, first) }
+    }
+
+    if mention is :unclear(written) { fail Doubt.unclear_price(written) }
+    :price(found) = mention else continue
+    first = price else found
+    if not is_same_price(first, found) { fail Doubt.two_prices(first, found) }
+    price = first
+  }
+
+  // A message may repeat its attachment's price and leave out the unit.
+  for mention in mentions {
+    if mention is :without_unit(amount) and amount != price?.amount { fail Doubt.no_unit(amount) }
+  }
+
+  price else fail Doubt.no_price
+}
+
+// One rate may be given both ways, as in "$4.50 per sq ft ($450 per square)".
+fn is_same_price(a: Price, b: Price) -> Bool {
+  match (a.unit, b.unit) {
+    (:per_square_foot, :per_square) => a.amount.units.checked_mul(100) == b.amount.units
+    (:per_square, :per_square_foot) => b.amount.units.checked_mul(100) == a.amount.units
+    else => a == b
+  }
+}
+
+fn settle_days(periods: [validity.Period]) -> Size {
+  first = periods.first() else fail Doubt.no_validity
+  :days(days) = first else fail Doubt.unclear_validity
+  for period in periods {
+    :days(found) = period else fail Doubt.unclear_validity
+    if found != days { fail Doubt.two_periods(days, found) }
+  }
+
+  days
+}
+
+fn other_amount(mention: prices.Mention) -> Text? {
+  if mention is :other(written) { written } else { none }
+}

@@ -1,0 +1,39 @@
+fn terms_of(text: Str) -> Terms {
+  var findings = Findings {}
+  findings.add_text(text)
+  findings.settle()
+}
+
+test "one price and one period make the terms" {
+  expect terms_of("Total: $9,000, with $500 down. Again, $500 down. Valid for 30 days.") == Terms {
+    price: Price { amount: 9000, unit: :total },
+    valid_days: 30,
+    other_amounts: ["$500"],
+  }
+}
+
+test "the terms may be repeated" {
+  again = each("$450/sq", "$4.50 per sq ft", "Our price is $450", "good for 2 weeks")
+  expect terms_of("$450 per square, valid 14 days. {again}").price
+    == Price { amount: 450, unit: :per_square }
+}
+
+test "a missing or unclear term is a doubt" {
+  expect terms_of("Deposit $500. Valid 30 days.") fails :no_price
+  expect terms_of("Price: $450. Valid 30 days.") fails :no_unit(_)
+  expect terms_of("Price: $9,000. Decking is $3/sf. Valid 30 days.") fails :no_unit(_)
+  expect terms_of("$400-$450 per square. Valid 30 days.") fails :unclear_price(_)
+  expect terms_of("$450 per square") fails :no_validity
+  expect terms_of("$450 per square, valid 5 business days") fails :unclear_validity
+}
+
+test "terms that disagree are a doubt" {
+  expect terms_of("$450 per square or $4.40/sf. Valid 30 days.") fails :two_prices(_, _)
+  expect terms_of("$450 per square. Total: $450. Valid 30 days.") fails :two_prices(_, _)
+  expect terms_of("$450 per square. Valid 30 days. Good for 10 days.") fails :two_periods(30, 10)
+}
+
+test "any price and period can be read" (price: Price, valid_days: Size) {
+  expect terms_of("We quote {price}, valid for {valid_days} days.")
+    == Terms { price, valid_days, other_amounts: [] }
+}
