@@ -9,6 +9,7 @@ pub data Quote {
   sent_on: time.Date,  // on the sender's calendar
   valid_days: Size,
   price: cost.Price,
+  notes: List<Text> = [],  // what the estimator should check before relying on the price
 }
 
 pub data Ranked { quote: Quote, cents: cost.Cents }
