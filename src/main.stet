@@ -1,15 +1,38 @@
 import cli
+import io
+import system
+import time
+import zone
+import ./cost
+import ./ranking
+import ./report { Report }
+import ./saved_mail
 import ./waste
 
 // Ranks emailed roofing quotes by their cost per square after waste.
 data Options {
-  pitch: waste.Pitch,  // the rise per 12 inches, such as 6 or 6/12
+  mail: cli.File,         // a folder of saved messages, or one file
+  area: cost.SquareFeet,  // the roof's surface in square feet, before waste
+  pitch: waste.Pitch,     // the rise per 12 inches, such as 6 or 6/12
+  date: time.Date?,       // the day to compare on, such as 2027-01-07 (today if it's left out)
 }
 
-Options is cli.Cli { pitch as "--pitch RISE" }
+Options is cli.Cli {
+  mail as "MAIL", area as "--area SQFT", pitch as "--pitch RISE"
+}
+
+fn today() -> time.Date { zone.local(system.time_zone()).to_local(Clock.now()).date }
 
 fn main() -> u8 {
   options = cli.read<Options>("roofquotes") catch e { return cli.report(e) }
-  Console.print("{options.pitch} pitch, {waste.percent_for(options.pitch.rise)}% waste")
-  0
+  date = (options.date else today()) catch e { return io.report(2, "roofquotes: {e}") }
+  mail = saved_mail.load(options.mail.path(), options.mail.text()) catch e {
+    return io.report(2, "roofquotes: {e}")
+  }
+
+  roof = cost.Roof { area: options.area, rise: options.pitch.rise }
+  comparison = ranking.compare(mail.quotes, roof, date)
+  report = Report { roof, date, comparison, unread: mail.unread }
+  Console.print(report.render().trim_suffix("\n"))
+  if report.is_complete() { 0 } else { 1 }
 }

@@ -1,9 +1,97 @@
 // These tests run the real main on a simulated machine.
-import server/scenarios { CommandResult, run_command }
+import server/scenarios { CommandResult, run_command, write_file }
+import ./samples { letter }
 
-test "the pitch sets the waste" with scenarios {
-  scenarios.run(main, autostart: false, () => {
-    expect run_command("--pitch 6") == CommandResult { stdout: "6/12 pitch, 15% waste\n" }
-    expect run_command("--pitch steep").exit_code == 2
+const job = "--area 2400 --pitch 6 --date 2027-01-07"
+
+fn with_tool(scene: fn()) { scenarios.run(main, autostart: false, scene) }
+
+test "quotes in each unit are ranked, and an expired one is listed" with scenarios {
+  with_tool(() => {
+    write_file("mail/a.eml", letter("$400 per square, valid 30 days", "Acme"))
+    write_file("mail/b.eml", letter("$4.00/sq ft, valid 3 days", "Best", "4 Jan 2027 15:30 +0100"))
+    write_file("mail/c.eml", letter("Total: $10,800, $500 down. Valid 9 days", "Crown"))
+    write_file("mail/old/d.eml", letter("$300 per square, valid 2 days", "Dale"))
+    write_file("mail/.DS_Store", "junk")
+    expected = """
+      2,400 sq ft at 6/12 pitch, with 15% waste, on 2027-01-07
+
+      Ranking, by cost per square after waste
+      #  Per square  From   Quoted               Sent        Last day    Source
+      1     $450.00  Crown  $10,800.00 in total  2027-01-04  2027-01-13  c.eml
+      2     $460.00  Best   $4.00 per sq ft      2027-01-04  2027-01-07  b.eml
+      3     $460.00  Acme   $400.00 per square   2027-01-04  2027-02-03  a.eml
+
+      Notes on the ranking
+      1  other amounts in it aren't counted: $500
+
+      Expired
+      From  Quoted              Sent        Last day    Source
+      Dale  $300.00 per square  2027-01-04  2027-01-06  old/d.eml
+
+      """
+    expect run_command("mail {job}") == CommandResult { stdout: expected }
+  })
+}
+
+test "a message that gives no quote is listed, and the exit code says so" with scenarios {
+  with_tool(() => {
+    write_file("a.eml", letter("$400 per square"))
+    expected = """
+      2,400 sq ft at 6/12 pitch, with 15% waste, on 2027-01-07
+
+      There's no valid quote to rank.
+
+      Not compared: read these yourself
+      From  Source  Why
+      Acme  a.eml   it doesn't say how many days it stays valid
+
+      """
+    expect run_command("a.eml {job}") == CommandResult { exit_code: 1, stdout: expected }
+  })
+}
+
+test "odd quotes are pointed out" with scenarios {
+  with_tool(() => {
+    write_file("a.eml", letter("$1/sf, valid 9999999 days", "=?utf-8?Q?=1B[2J?=", "1 Jan 2099"))
+    shown = run_command("a.eml {job}").stdout
+    expect shown.contains("after 9999") and shown.contains("1  it was sent after 2027-01-07")
+    expect not shown.contains("\u{1b}")
+
+    write_file("b.eml", letter("$900,000,000,000,000 total, valid 30 days"))
+    huge = run_command("b.eml --area 0.01 --pitch 6 --date 2027-01-07")
+    expect huge.exit_code == 1 and huge.stdout.contains("too large to work out")
+  })
+}
+
+test "the date is today's where the estimator is" with scenarios {
+  with_tool(() => {
+    write_file("a.eml", "")
+    for (rule, offset) in [("AAA-14", 14h), ("BBB+11", -11h)] {
+      shown = run_command("TZ={rule} a.eml --area 1 --pitch 0").stdout
+      expect shown.lines()[0].ends_with("on {time.date(Clock.now() + offset)}")
+    }
+  })
+}
+
+test "a wrong command line is refused" with scenarios {
+  with_tool(() => {
+    write_file("a.eml", "")
+    wrong = each(
+      "--area 0 --pitch 6",
+      "--area -5 --pitch 6",
+      "--area 2400 --pitch -1",
+      "--area 2400 --pitch 6 --date 2027-02-30",
+      "--area 2400",
+    )
+    refused = run_command("a.eml {wrong}")
+    expect refused.exit_code == 2 and refused.stdout == ""
+  })
+}
+
+test "a missing folder is an error" with scenarios {
+  with_tool(() => {
+    expect run_command("x {job}")
+      == CommandResult { exit_code: 2, stderr: "roofquotes: \"x\": no such file or folder\n" }
   })
 }

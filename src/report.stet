@@ -1,0 +1,73 @@
+// Lays the comparison out for the estimator. Every cell goes through `format_table`, which makes a
+// sender's control characters safe to print.
+import time
+import unicode
+import ./cost
+import ./inbox { Unread }
+import ./ranking { Comparison, Quote }
+import ./waste
+
+pub data Report { roof: cost.Roof, date: time.Date, comparison: Comparison, unread: List<Unread> }
+
+// Whether every message was either ranked or listed as expired.
+pub fn Report.is_complete(self) -> Bool { @unread.is_empty() and @comparison.too_costly.is_empty() }
+
+pub fn Report.render(self) -> Text {
+  area = @roof.area.text().without_trailing_zeros().with_commas()
+  pitch = waste.Pitch { rise: @roof.rise }
+  "{area} sq ft at {pitch} pitch, with {waste.percent_for(@roof.rise)}% waste, on {@date}\n"
+    + @ranking_section()
+    + @notes_section()
+    + @expired_section()
+    + @unread_section()
+}
+
+fn Report.ranking_section(self) -> Text {
+  if @comparison.ranking.is_empty() { return "\nThere's no valid quote to rank.\n" }
+
+  var rows: List<List<Text>> = [["#", "Per square", "From", "Quoted", "Sent", "Last day", "Source"]]
+  for at, entry in @comparison.ranking {
+    place: List<Text> = ["{at + 1}", cost.format_cents(entry.cents)]
+    rows.push(place + quote_cells(entry.quote))
+  }
+
+  section("Ranking, by cost per square after waste", rows, [:right, :right])
+}
+
+fn Report.notes_section(self) -> Text {
+  var rows = List<List<Text>>()
+  for at, entry in @comparison.ranking {
+    if entry.quote.sent_on > @date { rows.push(["{at + 1}", "it was sent after {@date}"]) }
+    for note in entry.quote.notes { rows.push(["{at + 1}", note]) }
+  }
+
+  if rows.is_empty() { "" } else { section("Notes on the ranking", rows, [:right]) }
+}
+
+fn Report.expired_section(self) -> Text {
+  if @comparison.expired.is_empty() { return "" }
+
+  header: List<List<Text>> = [["From", "Quoted", "Sent", "Last day", "Source"]]
+  section("Expired", header + @comparison.expired.map(quote_cells))
+}
+
+fn Report.unread_section(self) -> Text {
+  if @is_complete() { return "" }
+
+  var rows: List<List<Text>> = [["From", "Source", "Why"]]
+  for unread in @unread { rows.push([unread.sender, unread.source, unread.reason]) }
+  for quote in @comparison.too_costly {
+    rows.push([quote.sender, quote.source, "its cost per square is too large to work out"])
+  }
+
+  section("Not compared: read these yourself", rows)
+}
+
+fn quote_cells(quote: Quote) -> List<Text> {
+  last_day = quote.last_valid_day().map(day => "{day}") else "after 9999"
+  [quote.sender, "{quote.price}", "{quote.sent_on}", last_day, quote.source]
+}
+
+fn section(title: Str, rows: [List<Text>], alignments: [unicode.Align] = []) -> Text {
+  "\n{title}\n{unicode.format_table(rows, alignments)}"
+}
