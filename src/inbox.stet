@@ -2,6 +2,7 @@
 import time
 import zone
 import extra/mime
+import ./documents
 import ./ranking { Quote }
 import ./replies
 import ./terms { Findings }
@@ -13,8 +14,11 @@ pub data Inbox { quotes: List<Quote> = [], unread: List<Unread> = [] }
 
 data Envelope { sender: Text, sent_at: Moment, sent_on: time.Date }
 
-pub fn Inbox.add_message(edit self, source: Str, bytes: [u8]) {
-  (message, problems) = mime.parse(bytes, mime.Limits {})
+const limits = mime.Limits {}
+
+// `depth` counts the messages that this one is attached inside.
+pub fn Inbox.add_message(edit self, source: Str, bytes: [u8], depth: Int = 0) {
+  (message, problems) = mime.parse(bytes, limits)
   sender = sender_of(message.headers) else {
     @unread.push(Unread { source, reason: "it isn't a mail message with a sender" })
     return
@@ -31,13 +35,75 @@ pub fn Inbox.add_message(edit self, source: Str, bytes: [u8]) {
     return
   }
 
-  var findings = Findings {}
-  for part in message.body_parts("text/plain") {
-    findings.add_text(replies.own_text(part.text_lossy()))
+  body = body_findings(message) catch e {
+    @unread.push(Unread { source, sender, reason: "the message is damaged: {e}" })
+    return
   }
 
-  @add_quote(source, envelope, findings)
+  @add_contents(source, envelope, body, message.attachments(), depth)
 }
+
+fn body_findings(message: mime.Part) -> Findings {
+  var findings = Findings {}
+  for part in message.body_parts("text/plain") {
+    // A part with a name is among the attachments too.
+    if part.headers.file_name() is none {
+      findings.add_text(replies.own_text(documents.text(part)))
+    }
+  }
+
+  findings
+}
+
+// Each attachment that names a price is a quote. The message's text and its other attachments count
+// toward all of those, since a cover note or a sheet of terms may be what gives the validity.
+fn Inbox.add_contents(
+  edit self,
+  source: Str,
+  envelope: Envelope,
+  take body: Findings,
+  attachments: [mime.Part],
+  depth: Int,
+) {
+  listed_before = @size()
+  var common = body, priced = List<(Text, Findings)>()
+  for part in attachments {
+    name = "{source} > {part.headers.file_name() else part.headers.content_type()}"
+    findings = @open_attachment(name, part, depth) catch e {
+      @unread.push(Unread { source: name, sender: envelope.sender, reason: "{e}" })
+      continue
+    }
+
+    if findings.names_a_price() { priced.push((name, findings)) } else { common.add(findings) }
+  }
+
+  for (name, findings) in priced {
+    var whole = copy findings
+    whole.add(common)
+    @add_quote(name, envelope, whole)
+  }
+
+  // A cover note isn't listed if something that it came with is.
+  if priced.is_empty() and (common.names_a_price() or @size() == listed_before) {
+    @add_quote(source, envelope, common)
+  }
+}
+
+// An attached message has its own sender and date, so it's added by itself, and gives no findings.
+fn Inbox.open_attachment(edit self, name: Str, part: mime.Part, depth: Int) -> Findings {
+  var findings = Findings {}
+  match documents.kind(part.headers) {
+    :message if depth >= limits.max_depth => fail mime.RecoverableError.too_deep
+    :message => @add_message(name, part.decoded_body_strict(), depth + 1)
+    :logo => {}
+    :text => findings.add_text(documents.text(part))
+    :unknown => fail documents.UnknownKind {}
+  }
+
+  findings
+}
+
+fn Inbox.size(self) -> Int { @quotes.size + @unread.size }
 
 fn Inbox.add_quote(edit self, source: Str, envelope: Envelope, findings: Findings) {
   settled = findings.settle() catch doubt {

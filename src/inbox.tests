@@ -1,4 +1,4 @@
-import ./samples { letter }
+import ./samples { attachment, letter, letter_with }
 
 fn inbox_of(message: [u8]) -> Inbox {
   var inbox = Inbox {}
@@ -61,4 +61,70 @@ test "a message that was cut short isn't ranked" {
   inbox = inbox_of(letter("--b\n\nValid 30 days. $4.50 per square", fields: fields))
   expect inbox.quotes == []
   expect inbox.unread[0].reason.starts_with("the message is damaged")
+}
+
+test "a quote is read from an attached file" {
+  file = each(
+    attachment("q.TXT", offer),
+    "Content-Type: text/plain; name=q.TXT\nContent-Disposition: inline\n\n{offer}",
+  )
+  expect summary(letter_with(each("See attached.", offer), [file]))
+    == ["a.eml > q.TXT: Acme, $450.00 per square, 30 days"]
+}
+
+test "each priced file is a quote, and shares the terms that came with it" {
+  options = [attachment("a.txt", "$450/sq"), attachment("b.txt", "$9/sf")]
+  message = each(
+    letter_with("Both are good for 10 days.", options),
+    letter_with("", options + [attachment("terms.txt", "Validity: 10 days")]),
+  )
+  expect summary(message) == [
+    "a.eml > a.txt: Acme, $450.00 per square, 10 days",
+    "a.eml > b.txt: Acme, $9.00 per sq ft, 10 days",
+  ]
+}
+
+test "a file that its cover note contradicts isn't ranked" {
+  expect summary(letter_with("Make that $430/sq", [attachment("q.txt", offer)]))
+    == ["a.eml > q.txt: it gives more than one price: $450.00 per square and $430.00 per square"]
+}
+
+test "a file that can't be read is listed, but a logo isn't" {
+  pdf = attachment("q.pdf", "%PDF-1.7", "application/pdf")
+  logo = "Content-ID: <1>\n{attachment("logo.png", "PNG", "image/png")}"
+  listed = "a.eml > q.pdf: {documents.UnknownKind {}}"
+  expect summary(letter_with("See attached.", [pdf, logo])) == [listed]
+  expect summary(letter_with(offer, [pdf])) == ["a.eml: Acme, $450.00 per square, 30 days", listed]
+  expect inbox_of(letter_with("See the picture.", [logo])).unread.size == 1
+}
+
+test "a damaged file isn't ranked" {
+  inbox = inbox_of(letter_with("", ["{attachment("q.txt", offer)}!?x"]))
+  expect inbox.quotes == []
+  expect inbox.unread[0].reason == "{mime.DecodeError.damaged}"
+}
+
+test "an attached message keeps its own sender and date" {
+  original = letter(offer, "Best", "1 Nov 2026 08:00 -0600")
+  part = each(attachment("fwd.eml", original), "Content-Type: message/rfc822\n\n{original}")
+  inbox = inbox_of(letter_with("FYI", [part]))
+  expect inbox.quotes.map(quote => "{quote.sender} {quote.sent_on}") == ["Best 2026-11-01"]
+  expect inbox.unread == []
+}
+
+test "messages can't be nested without end" {
+  var message = letter(offer)
+  for _ in 0..150 {
+    message = letter(message, fields: "Content-Type: text/plain; name=m.eml\n")
+  }
+
+  expect inbox_of(message).unread.map(unread => copy unread.reason)
+    == ["{mime.RecoverableError.too_deep}"]
+}
+
+test "however a message is damaged, it's accounted for" (position: u16, new_byte: u8?) {
+  var bytes = letter_with("Valid 30 days", [attachment("q.txt", "$450/sq")]).into_bytes()
+  index = Int(position) % bytes.size
+  if new_byte is some(byte) { bytes[index] = byte } else { bytes.truncate(index) }
+  expect inbox_of(bytes).size() >= 1
 }

@@ -38,6 +38,13 @@ pub fn Findings.add_text(edit self, text: Str) {
   @periods.append(validity.find(tokens))
 }
 
+pub fn Findings.add(edit self, other: Findings) {
+  @mentions.extend(other.mentions)
+  @periods.extend(other.periods)
+}
+
+pub fn Findings.names_a_price(self) -> Bool { @mentions.any(found => found is not :other(_)) }
+
 pub fn Findings.settle(self) -> Terms {
   // Nothing that was found contradicts the terms, and nothing in them is made up.
   claim if succeeds {
