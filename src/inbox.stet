@@ -5,6 +5,7 @@ import extra/mime
 import ./documents
 import ./ranking { Quote }
 import ./replies
+import ./sheets
 import ./terms { Findings }
 
 // `sender` is empty if it isn't known.
@@ -97,6 +98,7 @@ fn Inbox.open_attachment(edit self, name: Str, part: mime.Part, depth: Int) -> F
     :message => @add_message(name, part.decoded_body_strict(), depth + 1)
     :logo => {}
     :text => findings.add_text(documents.text(part))
+    :sheet => findings.add_text(sheets.to_text(documents.text(part)))
     :unknown => fail documents.UnknownKind {}
   }
 

@@ -128,3 +128,8 @@ test "however a message is damaged, it's accounted for" (position: u16, new_byte
   if new_byte is some(byte) { bytes[index] = byte } else { bytes.truncate(index) }
   expect inbox_of(bytes).size() >= 1
 }
+
+test "a CSV file is read, even if it's sent as a workbook" {
+  sheet = attachment("q.csv", "Total,Valid days\n9000,14\n", "application/vnd.ms-excel")
+  expect summary(letter_with("", [sheet])) == ["a.eml > q.csv: Acme, $9,000.00 in total, 14 days"]
+}

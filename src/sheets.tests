@@ -1,0 +1,29 @@
+import ./terms { Findings }
+
+fn terms_of(sheet: Str) -> Text {
+  var findings = Findings {}
+  findings.add_text(to_text(sheet))
+  settled = findings.settle()
+  "{settled.price}, {settled.valid_days} days"
+}
+
+test "a header labels the one row below it" {
+  sheet = each(
+    "Contractor,Price,Unit,Valid days\r\nAcme,450,per square,30\r\n",
+    "\u{feff}price_per_square;days_valid\n450.00;30\n",
+  )
+  expect terms_of(sheet) == "$450.00 per square, 30 days"
+}
+
+test "in any other sheet, a row starts with its label" {
+  sheet = each(
+    "Total,10800\nValid days,30\n",
+    "Item,Qty,Total\nShingles,24,6000\nLabor,1,4800\n,Total,\"$10,800\"\nValid for,30 days,\n",
+  )
+  expect terms_of(sheet) == "$10,800.00 in total, 30 days"
+}
+
+test "an amount that's split at its comma isn't read as its first digits" {
+  expect terms_of("Valid days,Total\n30,$10,800\n") fails UnevenRow {}
+  expect terms_of("Total,$10,800\nValid days,30\n") fails terms.Doubt.unclear_price(_)
+}
