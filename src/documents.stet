@@ -1,12 +1,12 @@
 // Tells what kind of thing a part of a message is, and gets its text.
 import extra/mime
 
-pub type Kind = text | sheet | message | logo | unknown
+pub type Kind = text | sheet | page | message | logo | unknown
 
 pub data UnknownKind {}
 
 pub UnknownKind is Shown {
-  fn text(self) -> Text { "only text and CSV files can be read" }
+  fn text(self) -> Text { "only text, CSV and HTML files can be read" }
 }
 
 pub fn kind(headers: mime.Headers) -> Kind {
@@ -19,14 +19,16 @@ pub fn kind(headers: mime.Headers) -> Kind {
 
 // The extension comes first, since mail programs often send a file under a vague or wrong type.
 table kind_of(extension: Str, content_type: Str) -> Kind {
-  "txt" or "md"  | _                                    => :text
-  "csv" or "tsv" | _                                    => :sheet
-  "eml"          | _                                    => :message
-  "pdf"          | _                                    => :unknown
-  _              | "text/plain"                         => :text
-  _              | "text/csv"                           => :sheet
-  _              | "message/rfc822" or "message/global" => :message
-  _              | _                                    => :unknown
+  "txt" or "md"   | _                                    => :text
+  "csv" or "tsv"  | _                                    => :sheet
+  "html" or "htm" | _                                    => :page
+  "eml"           | _                                    => :message
+  "pdf"           | _                                    => :unknown
+  _               | "text/plain"                         => :text
+  _               | "text/csv"                           => :sheet
+  _               | "text/html"                          => :page
+  _               | "message/rfc822" or "message/global" => :message
+  _               | _                                    => :unknown
 }
 
 // A wrong accent is harmless, but a damaged transfer encoding could drop a digit, so that fails.

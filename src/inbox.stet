@@ -3,6 +3,7 @@ import time
 import zone
 import extra/mime
 import ./documents
+import ./pages
 import ./ranking { Quote }
 import ./replies
 import ./sheets
@@ -48,9 +49,11 @@ fn body_findings(message: mime.Part) -> Findings {
   var findings = Findings {}
   for part in message.body_parts("text/plain") {
     // A part with a name is among the attachments too.
-    if part.headers.file_name() is none {
-      findings.add_text(replies.own_text(documents.text(part)))
-    }
+    if part.headers.file_name() is not none { continue }
+
+    text = documents.text(part)
+    plain = if documents.kind(part.headers) == :page { pages.to_text(text) } else { text }
+    findings.add_text(replies.own_text(plain))
   }
 
   findings
@@ -99,6 +102,7 @@ fn Inbox.open_attachment(edit self, name: Str, part: mime.Part, depth: Int) -> F
     :logo => {}
     :text => findings.add_text(documents.text(part))
     :sheet => findings.add_text(sheets.to_text(documents.text(part)))
+    :page => findings.add_text(pages.to_text(documents.text(part)))
     :unknown => fail documents.UnknownKind {}
   }
 

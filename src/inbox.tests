@@ -133,3 +133,11 @@ test "a CSV file is read, even if it's sent as a workbook" {
   sheet = attachment("q.csv", "Total,Valid days\n9000,14\n", "application/vnd.ms-excel")
   expect summary(letter_with("", [sheet])) == ["a.eml > q.csv: Acme, $9,000.00 in total, 14 days"]
 }
+
+test "HTML is read, as the message's text or as a file" {
+  page = "<table><tr><td>Total<td><b>$9,000</b><tr><td>Valid for<td>14&nbsp;days</table>"
+  expect summary(letter(page, fields: "Content-Type: text/html\n"))
+    == ["a.eml: Acme, $9,000.00 in total, 14 days"]
+  expect summary(letter_with("", [attachment("q.html", page)]))
+    == ["a.eml > q.html: Acme, $9,000.00 in total, 14 days"]
+}

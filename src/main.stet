@@ -11,7 +11,7 @@ import ./waste
 
 // Ranks emailed roofing quotes by their cost per square after waste.
 data Options {
-  mail: cli.File,         // a folder of saved messages, or one file
+  mail: cli.File,         // a folder of saved messages, a mailbox file or one message
   area: cost.SquareFeet,  // the roof's surface in square feet, before waste
   pitch: waste.Pitch,     // the rise per 12 inches, such as 6 or 6/12
   date: time.Date?,       // the day to compare on, such as 2027-01-07 (today if it's left out)

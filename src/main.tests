@@ -1,4 +1,5 @@
 // These tests run the real main on a simulated machine.
+import extra/mbox
 import server/scenarios { CommandResult, run_command, write_file }
 import ./samples { letter }
 
@@ -93,5 +94,34 @@ test "a missing folder is an error" with scenarios {
   with_tool(() => {
     expect run_command("x {job}")
       == CommandResult { exit_code: 2, stderr: "roofquotes: \"x\": no such file or folder\n" }
+  })
+}
+
+fn mailbox(messages: [Text]) -> Text {
+  messages.map(message => "From - Mon Jan  4 09:00:00 2027\n{message}\n").join("")
+}
+
+test "a mailbox is read by itself or in a folder, without its deleted messages" with scenarios {
+  with_tool(() => {
+    write_file("mail/Quotes", mailbox([
+      letter(">From us: $400/sq, valid 30 days", "Acme"),
+      letter("$100/sq, valid 30 days", "Gone", fields: "X-Mozilla-Status: 0009\n"),
+      letter("$390/sq, valid 30 days", "Best"),
+    ]))
+    (path, name) = each(("mail", "Quotes"), ("mail/Quotes", "mail/Quotes"))
+    shown = run_command("{path} {job}")
+    expect shown.exit_code == 0
+    expect shown.stdout.lines()[4..] == [
+      "1     $448.50  Best  $390.00 per square  2027-01-04  2027-02-03  {name} #3",
+      "2     $460.00  Acme  $400.00 per square  2027-01-04  2027-02-03  {name} #1",
+    ]
+  })
+}
+
+test "a mailbox that can't be split is listed" with scenarios {
+  with_tool(() => {
+    write_file("box", mailbox([letter("$400/sq, valid 30 days")]).replace("\n", "\r"))
+    shown = run_command("box {job}")
+    expect shown.exit_code == 1 and shown.stdout.contains("{mbox.FormatError {}}")
   })
 }

@@ -111,7 +111,7 @@ fn measure_at(tokens: Tokens, start: Int) -> (Unit, Int)? {
 }
 
 fn suffix_at(tokens: Tokens, end: Int) -> Meaning? {
-  at = tokens.after(end, ["installed", "total", "(", ","]) else end
+  at = tokens.after(end, ["installed", "total", "(", ",", "|"]) else end
 
   // Words at the start of the next line may be the label of the amount on that line.
   if rate_at(tokens, at) is some((unit, rate_end)) {
@@ -188,7 +188,7 @@ fn is_inexact(tokens: Tokens, span: Span) -> Bool {
   ends_range = tokens.follows(span.start, ["-", "to", "or", "and"])
     and tokens.text(span.start - 3) == "$"
     and not tokens.starts_line(span.start - 1)
-  next = tokens.after(span.end, ["-", "to", "or"]) else span.end
+  next = tokens.after(span.end, ["-", "to", "or", "|"]) else span.end
   runs_on = tokens.is_number(next)
     or tokens.text(next) is "$" | "k" | "thousand" | "million" | "cad" | "aud"
   ends_range or (runs_on and not tokens.starts_line(span.end))

@@ -37,6 +37,7 @@ test "the usual ways to give a price per square" {
   text = each(
     "$450 per square.",
     "$450/sq",
+    "Price | $450 | per square",
     "Total: $450 (per square)",
     "$450 installed per roofing square",
     "$450 per 100 sq ft",
@@ -102,4 +103,8 @@ test "a number that isn't dollars isn't read" {
 
 test "a price reads back as it's printed" (quoted: Price) {
   expect mentions("{quoted}") == [:price(quoted)]
+}
+
+test "a row with several amounts has no plain total" {
+  expect mentions("Total | $4,000 | $6,000") == [:unclear("$4,000"), :other("$6,000")]
 }

@@ -1,6 +1,10 @@
 // Reads the estimator's saved messages from the disk.
 import io
+import system
+import extra/mbox
 import ./inbox { Inbox, Unread }
+
+const separator = "From "
 
 // Reads a file, or all the files in and below a folder. It fails only if `path` itself can't be
 // read. Anything inside that can't be read is listed in the inbox.
@@ -33,4 +37,31 @@ fn add_entry(edit mail: Inbox, entry: io.WalkEntry) {
   add_file(edit mail, entry.path, entry.name)
 }
 
-fn add_file(edit mail: Inbox, path: Path, name: Str) { mail.add_message(name, io.read(path)) }
+// A file is a mailbox or a single message, whatever it's called.
+fn add_file(edit mail: Inbox, path: Path, name: Str) {
+  var file = io.reader(path)
+  _ = file.fill(separator.size)
+  if not file.buffered().starts_with(separator) {
+    mail.add_message(name, file.read_all())
+    return
+  }
+
+  add_mailbox(edit mail, edit file, name) catch e {
+    if e is io.Error(failure) { fail failure }
+    mail.unread.push(Unread { source: name, reason: "{e}" })
+  }
+}
+
+fn add_mailbox(edit mail: Inbox, edit file: io.Reader, name: Str) {
+  var mailbox = mbox.Reader.new(), number = 0
+  mailbox.max_message_bytes = system.no_limit
+  while mailbox.next(() => file.next()) is some(found) {
+    if found.is_folder_data() { continue }
+    number += 1
+
+    // A mail program only marks a deleted message, until it next compacts the file.
+    var message = found
+    if message.take_flags().standard.has(:deleted) { continue }
+    mail.add_message("{name} #{number}", message.bytes)
+  }
+}
