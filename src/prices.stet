@@ -46,7 +46,13 @@ const links: List<Str> = [":", "=", "is", "of", "at", "be", "will", "would", "co
 
 const fillers: List<Str> = [
   "-", "|", "(", ")", "$", "usd", "for", "the", "job", "project", "contract", "installed", "due",
-  "total",
+  "total", "roof", "roofing", "replacement", "this", "whole", "entire",
+]
+
+// A total of one of these isn't the job's.
+const parts_of_a_bill: List<Str> = [
+  "sub total", "subtotal", "deposit total", "tax total", "fee total", "fees total",
+  "discount total",
 ]
 
 pub fn find(tokens: Tokens) -> List<Mention> {
@@ -117,7 +123,7 @@ fn suffix_at(tokens: Tokens, end: Int) -> Meaning? {
   if rate_at(tokens, at) is some((unit, rate_end)) {
     is_label = tokens.starts_line(at) and tokens.after(rate_end, [":", ". :"]) is not none
     if not is_label { return :unit(unit) }
-  } else if tokens.after(at, ["per", "/", "each", "a sq", "a square"]) is not none {
+  } else if tokens.after(at, ["per", "/", "each", "a sq", "a square", "a month"]) is not none {
     return :something_else
   }
 
@@ -134,9 +140,9 @@ fn label_before(tokens: Tokens, start: Int) -> Meaning? {
     if tokens.starts_line(end) and not links.has(word) and not links.has(tokens.text(end)) { break }
     if rate_before(tokens, end) is some(unit) { return :unit(unit) }
 
-    if tokens.follows(end, ["sub total", "subtotal"]) { return :something_else }
+    if tokens.follows(end, parts_of_a_bill) { return :something_else }
     if tokens.follows(end, total) or tokens.follows(end, ["job for"]) { meaning = :unit(:total) }
-    if price_words.has(word) {
+    if price_words.has(word) or tokens.follows(end, ["it for", "roof for"]) {
       meaning = meaning else :price
     } else if not (links.has(word) or fillers.has(word) or tokens.follows(end, ["ft .", "sq ."])) {
       break

@@ -12,6 +12,7 @@ test "the usual ways to give a total" {
     "GRAND TOTAL    USD 10,800",
     "Total price (USD): 10800",
     "Total:\n$10,800",
+    "Total for the roof replacement: $10,800",
     "price: 10800\nunit: total",
     "24 squares, total area: 2400 sq ft, $10,800 for the whole job",
   )
@@ -56,6 +57,8 @@ test "other money isn't the price" {
     "Deposit: $500",
     "Sub-total: $500",
     "Total deposit: $500",
+    "Deposit total: $500",
+    "Total: $500 a month",
     "Price: $500 per square yard",
     "Price: $500 per sq. m",
     "Total: $500 each",
@@ -73,7 +76,7 @@ test "a label doesn't reach the line above" {
 }
 
 test "a price with no unit gets none" {
-  expect mentions("Our price is $450.") == [:without_unit(450)]
+  expect mentions(each("Our price is $450.", "We can do it for $450.")) == [:without_unit(450)]
   expect mentions("Price: 450\nUnit: bundle") == [:without_unit(450)]
   expect mentions("Price: 450\nUnit: square\nUnit: sq ft") == [:without_unit(450)]
 }

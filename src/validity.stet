@@ -6,7 +6,7 @@ pub type Period = days(Size) | unclear
 
 const keywords: List<Str> = [
   "valid", "validity", "good", "firm", "hold", "holds", "held", "honor", "honored", "expire",
-  "expires", "expiry", "expiration",
+  "stands", "expires", "expiry", "expiration",
 ]
 
 // What may come between a keyword and its number.

@@ -9,6 +9,7 @@ test "the usual ways to say 30 days" {
     "We will hold this price for thirty days.",
     "Valid for a period of thirty (30) days",
     "Offer expires in 30 days",
+    "Offer stands for 30 days",
     "with a 30-day validity",
     "Valid days: 30",
     "days_valid = 30\nthanks",
