@@ -8,7 +8,8 @@
 2. **What are the waste percentages?** SPEC.md gives none. They're 10% up to 4/12, 15% up to 8/12,
    20% up to 12/12, and 25% beyond.
 3. **When does a validity period end?** Day 0 is the date that the message was sent, on the sender's
-   calendar. A quote sent on January 1 and valid for 30 days is still ranked on January 31.
+   calendar, or the quote's own date if that's earlier. A quote sent on January 1 and valid for 30
+   days is still ranked on January 31.
 
 ## Rules that must always hold
 1. A steeper roof never gets a smaller waste percentage.

@@ -112,7 +112,7 @@ fn Inbox.open_attachment(edit self, name: Str, part: mime.Part, depth: Int) -> F
 fn Inbox.size(self) -> Int { @quotes.size + @unread.size }
 
 fn Inbox.add_quote(edit self, source: Str, envelope: Envelope, findings: Findings) {
-  settled = findings.settle() catch doubt {
+  settled = findings.settle(envelope.sent_on) catch doubt {
     @unread.push(Unread { source, sender: envelope.sender, reason: "{doubt}" })
     return
   }
@@ -127,6 +127,7 @@ fn Inbox.add_quote(edit self, source: Str, envelope: Envelope, findings: Finding
     source,
     sent_at: envelope.sent_at,
     sent_on: envelope.sent_on,
+    valid_from: settled.valid_from,
     valid_days: settled.valid_days,
     price: settled.price,
     notes,

@@ -125,3 +125,14 @@ test "a mailbox that can't be split is listed" with scenarios {
     expect shown.exit_code == 1 and shown.stdout.contains("{mbox.FormatError {}}")
   })
 }
+
+test "an old quote that's mailed again has still expired" with scenarios {
+  with_tool(() => {
+    write_file("a.eml", letter("Date: November 1, 2026\nTotal: $9,000\nValid for 30 days"))
+    expect run_command("a.eml {job}").stdout.lines()[4..] == [
+      "Expired",
+      "From  Quoted              Sent        Last day    Source",
+      "Acme  $9,000.00 in total  2027-01-04  2026-12-01  a.eml",
+    ]
+  })
+}

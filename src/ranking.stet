@@ -6,7 +6,8 @@ pub data Quote {
   sender: Text,
   source: Text,  // where the estimator can find it
   sent_at: Moment,
-  sent_on: time.Date,  // on the sender's calendar
+  sent_on: time.Date,     // on the sender's calendar
+  valid_from: time.Date,  // day 0 of its period
   valid_days: Size,
   price: cost.Price,
   notes: List<Text> = [],  // what the estimator should check before relying on the price
@@ -21,14 +22,14 @@ pub data Comparison {
 }
 
 // Returns none if that's after the year 9999.
-pub fn Quote.last_valid_day(self) -> time.Date? { @sent_on.plus_days(@valid_days) }
+pub fn Quote.last_valid_day(self) -> time.Date? { @valid_from.plus_days(@valid_days) }
 
 fn Quote.is_expired(self, date: time.Date) -> Bool {
-  time.days_between(@sent_on, date) > @valid_days
+  time.days_between(@valid_from, date) > @valid_days
 }
 
 spec fn ends_before(quote: Quote, date: time.Date) -> Bool {
-  quote.sent_on.day_number() + quote.valid_days < date.day_number()
+  quote.valid_from.day_number() + quote.valid_days < date.day_number()
 }
 
 spec fn may_come_before(a: Ranked, b: Ranked) -> Bool {

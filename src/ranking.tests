@@ -13,6 +13,7 @@ fn offer(
     source: "",
     sent_at: day(sent).start_of_day(),
     sent_on: day(sent),
+    valid_from: day(sent),
     valid_days,
     price: cost.Price { amount: total, unit: :total },
   }

@@ -1,9 +1,10 @@
+import time
 import ./terms { Findings }
 
 fn terms_of(sheet: Str) -> Text {
   var findings = Findings {}
   findings.add_text(to_text(sheet))
-  settled = findings.settle()
+  settled = findings.settle(time.date(Moment.epoch()))
   "{settled.price}, {settled.valid_days} days"
 }
 

@@ -1,13 +1,19 @@
 // Decides a quote's price and validity from all that its texts say, and refuses to guess.
+import time
 import ./cost { Amount, Price }
+import ./dates
 import ./prices
 import ./tokens { Tokens }
 import ./validity
 
-pub data Findings { mentions: List<prices.Mention> = [], periods: List<validity.Period> = [] }
+pub data Findings {
+  mentions: List<prices.Mention> = [],
+  periods: List<validity.Period> = [],
+  own_dates: List<dates.OwnDate> = [],
+}
 
 // `other_amounts` are the sums of money that were mentioned, but aren't the price.
-pub data Terms { price: Price, valid_days: Size, other_amounts: List<Text> }
+pub data Terms { price: Price, valid_from: time.Date, valid_days: Size, other_amounts: List<Text> }
 
 pub type Doubt =
   | no_price
@@ -17,6 +23,8 @@ pub type Doubt =
   | no_validity
   | unclear_validity
   | two_periods(Size, Size)
+  | unclear_date
+  | ends_sooner(time.Date)
 
 pub Doubt is Shown {
   fn text(self) -> Text {
@@ -28,6 +36,8 @@ pub Doubt is Shown {
       :no_validity => "it doesn't say how many days it stays valid"
       :unclear_validity => "its validity isn't a number of calendar days from when it was sent"
       :two_periods(a, b) => "it gives more than one validity period: {a} and {b} days"
+      :unclear_date => "it has a date of its own that can't be read"
+      :ends_sooner(end) => "it ends on {end}, before its days run out"
     }
   }
 }
@@ -36,16 +46,18 @@ pub fn Findings.add_text(edit self, text: Str) {
   tokens = Tokens(text)
   @mentions.append(prices.find(tokens))
   @periods.append(validity.find(tokens))
+  @own_dates.append(dates.find(tokens))
 }
 
 pub fn Findings.add(edit self, other: Findings) {
   @mentions.extend(other.mentions)
   @periods.extend(other.periods)
+  @own_dates.extend(other.own_dates)
 }
 
 pub fn Findings.names_a_price(self) -> Bool { @mentions.any(found => found is not :other(_)) }
 
-pub fn Findings.settle(self) -> Terms {
+pub fn Findings.settle(self, sent_on: time.Date) -> Terms {
   // Nothing that was found contradicts the terms, and nothing in them is made up.
   claim if succeeds {
     @mentions.has(:price(result.price)) and @mentions.all(found => agrees(found, result.price))
@@ -55,11 +67,24 @@ pub fn Findings.settle(self) -> Terms {
     not @periods.is_empty() and @periods.all(found => found == :days(result.valid_days))
   }
 
-  Terms {
-    price: settle_price(@mentions),
-    valid_days: settle_days(@periods),
-    other_amounts: Set.of(@mentions.filter_map(other_amount)).keys(),
+  // Mailing an old quote again doesn't renew it, and nor does dating it ahead.
+  claim if succeeds {
+    result.valid_from <= sent_on and every own in @own_dates {
+      if own is :issued(date) { result.valid_from <= date }
+    }
   }
+
+  price = settle_price(@mentions)
+  valid_days = settle_days(@periods)
+  valid_from = earliest_date(@own_dates, sent_on)
+  for own in @own_dates {
+    if own is :ends(end) and time.days_between(valid_from, end) < valid_days {
+      fail Doubt.ends_sooner(end)
+    }
+  }
+
+  other_amounts = Set.of(@mentions.filter_map(other_amount)).keys()
+  Terms { price, valid_from, valid_days, other_amounts }
 }
 
 spec fn agrees(mention: prices.Mention, price: Price) -> Bool {
@@ -122,6 +147,16 @@ fn settle_days(periods: [validity.Period]) -> Size {
   }
 
   days
+}
+
+fn earliest_date(own_dates: [dates.OwnDate], sent_on: time.Date) -> time.Date {
+  var earliest = sent_on
+  for own in own_dates {
+    if own is :unclear { fail Doubt.unclear_date }
+    if own is :issued(date) and date < earliest { earliest = date }
+  }
+
+  earliest
 }
 
 fn other_amount(mention: prices.Mention) -> Text? {

@@ -1,12 +1,17 @@
+fn day(text: Str) -> time.Date { time.Date.read(text) else panic("that's a date") }
+
+const sent_on = day("2027-01-04")
+
 fn terms_of(text: Str) -> Terms {
   var findings = Findings {}
   findings.add_text(text)
-  findings.settle()
+  findings.settle(sent_on)
 }
 
 test "one price and one period make the terms" {
   expect terms_of("Total: $9,000, with $500 down. Again, $500 down. Valid for 30 days.") == Terms {
     price: Price { amount: 9000, unit: :total },
+    valid_from: sent_on,
     valid_days: 30,
     other_amounts: ["$500"],
   }
@@ -35,5 +40,18 @@ test "terms that disagree are a doubt" {
 
 test "any price and period can be read" (price: Price, valid_days: Size) {
   expect terms_of("We quote {price}, valid for {valid_days} days.")
-    == Terms { price, valid_days, other_amounts: [] }
+    == Terms { price, valid_from: sent_on, valid_days, other_amounts: [] }
+}
+
+test "the period starts at the quote's own date, if that's before it was sent" {
+  offer = "$450/sq, valid 30 days"
+  expect terms_of("Date: 11/1/2026\n{offer}").valid_from == day("2026-11-01")
+  expect terms_of("Date: 11/1/2027\n{offer}").valid_from == sent_on
+  expect terms_of("Date: Nov 1\n{offer}") fails :unclear_date
+}
+
+test "an end date can't come before the days run out" {
+  offer = "$450/sq, valid 30 days"
+  expect terms_of("{offer}\nExpires: 2027-02-03").valid_days == 30
+  expect terms_of("{offer}\nExpires: 2027-02-02") fails :ends_sooner(_)
 }

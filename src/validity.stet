@@ -1,4 +1,5 @@
 // Finds where a text says how many days its quote stays valid.
+import ./dates
 import ./tokens { Tokens, reach }
 
 // A period is unclear if it can't be counted in calendar days from the day that it was sent.
@@ -17,11 +18,6 @@ const fillers: List<Str> = [
 
 // These have periods of their own, which aren't the quote's.
 const other_subjects: List<Str> = ["warranty", "guarantee", "insurance", "license", "permit"]
-
-const months: List<Str> = [
-  "january", "february", "march", "april", "may", "june", "july", "august", "september", "october",
-  "november", "december",
-]
 
 table spelled_number(word: Str) -> Size? {
   "one"      => 1
@@ -117,6 +113,5 @@ fn names_a_date(tokens: Tokens, unit: Int) -> Bool {
   link = tokens.after(unit + 1, [", or", "or", ",", "("]) else unit + 1
   date =
     tokens.after(link, ["from", "after", "starting", "as of", "until", "through"]) else return false
-  word = tokens.text(date)
-  tokens.is_number(date) or (word.size >= 3 and months.any(month => month.starts_with(word)))
+  dates.starts_at(tokens, date)
 }
