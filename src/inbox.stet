@@ -117,11 +117,6 @@ fn Inbox.add_quote(edit self, source: Str, envelope: Envelope, findings: Finding
     return
   }
 
-  var notes = List<Text>()
-  if not settled.other_amounts.is_empty() {
-    notes.push("other amounts in it aren't counted: {settled.other_amounts.join(", ")}")
-  }
-
   @quotes.push(Quote {
     sender: envelope.sender,
     source,
@@ -130,8 +125,18 @@ fn Inbox.add_quote(edit self, source: Str, envelope: Envelope, findings: Finding
     valid_from: settled.valid_from,
     valid_days: settled.valid_days,
     price: settled.price,
-    notes,
+    notes: notes_on(settled.other_amounts),
   })
+}
+
+fn notes_on(other_amounts: [Text]) -> List<Text> {
+  if other_amounts.is_empty() { return [] }
+
+  // An itemized quote may have far more than would fit on a line.
+  shown = other_amounts.first_items(5)
+  left = other_amounts.size - shown.size
+  rest = if left == 0 { "" } else { " and {left} more" }
+  ["other amounts in it aren't counted: {shown.join(", ")}{rest}"]
 }
 
 fn sender_of(headers: mime.Headers) -> Text? {

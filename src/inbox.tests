@@ -141,3 +141,8 @@ test "HTML is read, as the message's text or as a file" {
   expect summary(letter_with("", [attachment("q.html", page)]))
     == ["a.eml > q.html: Acme, $9,000.00 in total, 14 days"]
 }
+
+test "a long list of other amounts is cut short" {
+  expect summary(letter("{offer}. Items: $1, $2, $3, $4, $5, $6, $7"))[1]
+    == "other amounts in it aren't counted: $1, $2, $3, $4, $5 and 2 more"
+}
