@@ -10,6 +10,12 @@
 3. **When does a validity period end?** Day 0 is the date that the message was sent, on the sender's
    calendar, or the quote's own date if that's earlier. A quote sent on January 1 and valid for 30
    days is still ranked on January 31.
+4. **Do quotes arrive as PDF, Word or Excel files?** SPEC.md names no formats. Those are listed for
+   the estimator to read, and only text, CSV and HTML are compared.
+5. **Which price counts if a quote gives both a rate and a total?** Neither, since either one may be
+   for an extra. The quote is listed with both.
+6. **Does a sender's later quote replace an earlier one?** No. It may be another option, so both are
+   ranked.
 
 ## Rules that must always hold
 1. A steeper roof never gets a smaller waste percentage.
@@ -19,4 +25,22 @@
 4. The ranking runs from the lowest cost to the highest, and a tie goes to the quote sent earlier.
 5. No quote is ranked on a guess. If its price, its unit or its validity is missing or unclear, I'm
    told so.
-6. No message that I saved goes missing from the report.
+6. No message that I saved goes missing from the report, unless I've deleted or hidden it.
+
+## Other rules
+- Folders are read with their subfolders. Names that start with a dot are skipped, and so are a
+  mailbox's messages that are marked as deleted. A message that's saved twice is listed twice.
+- Each attached file that names a price is a quote. The message's text and its unpriced files count
+  toward each of those, so they may give the validity, and mustn't contradict the price.
+- An attached message has its own sender and date. Earlier mail that's quoted or forwarded in the
+  text isn't read, and nor is HTML that's hidden or struck out.
+- A cover note with no price isn't listed if one of its attachments is. Embedded pictures never are.
+- A damaged message, or one with no sender or sent date, isn't compared.
+- Deposits, line items and extras aren't added to a price. A note under the ranking shows the first
+  five.
+- A quote isn't compared if its validity is in business days or months, or is only an end date. Nor
+  is one with an end date that comes before its days run out, or a date of its own with no year.
+- In a quote, 1/5/2027 is January 5. A sent time with no known zone is taken as UTC.
+- A quote sent after the comparison date is ranked, with a note.
+- Costs tie if they round to the same cent. Quotes sent at the same instant stay in the order read.
+- A price may have four decimal places, the area two and the pitch three.
