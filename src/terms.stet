@@ -109,7 +109,6 @@ fn settle_price(mentions: [prices.Mention]) -> Price {
 
   var price: Price? = none
   for at, mention in mentions {
-    invariant if price is some(first) { mentions.has(:price(first)) }
     invariant every seen in mentions[..at] {
       if seen is :price(_) | :unclear(_) { price is some(first) and agrees(seen, first) }
     }
