@@ -1,22 +1,5 @@
 # Notes
 
-## Open questions
-1. **What is "cost per square after waste"?** It's taken to be what the job costs, divided by the
-   squares of finished roof. A price per square or per square foot is paid on the waste too, so it
-   goes up by the waste percentage. A total is taken to cover its own waste. Dividing by the squares
-   bought instead would lower every figure by the same factor.
-2. **What are the waste percentages?** SPEC.md gives none. They're 10% up to 4/12, 15% up to 8/12,
-   20% up to 12/12, and 25% beyond.
-3. **When does a validity period end?** Day 0 is the date that the message was sent, on the sender's
-   calendar, or the quote's own date if that's earlier. A quote sent on January 1 and valid for 30
-   days is still ranked on January 31.
-4. **Do quotes arrive as PDF, Word or Excel files?** SPEC.md names no formats. Those are listed for
-   the estimator to read, and only text, CSV and HTML are compared.
-5. **Which price counts if a quote gives both a rate and a total?** Neither, since either one may be
-   for an extra. The quote is listed with both.
-6. **Does a sender's later quote replace an earlier one?** No. It may be another option, so both are
-   ranked.
-
 ## Rules that must always hold
 1. A steeper roof never gets a smaller waste percentage.
 2. A quote whose validity period ended before the comparison date is never ranked, and is listed as
@@ -28,6 +11,18 @@
 6. No message that I saved goes missing from the report, unless I've deleted or hidden it.
 
 ## Other rules
+- The cost per square after waste is what the job costs, divided by the squares of finished roof. A
+  price per square or per square foot is paid on the waste too, so it goes up by the waste
+  percentage. A total covers its own waste.
+- Waste is 10% up to 4/12, 15% up to 8/12, 20% up to 12/12, and 25% beyond.
+- Day 0 of a validity period is the date that the message was sent, on the sender's calendar, or the
+  quote's own date if that's earlier. A quote sent on January 1 and valid for 30 days is still
+  ranked on January 31.
+- Only text, CSV and HTML are compared. PDF, Word and Excel files are listed for the estimator.
+- A quote that gives both a rate and a total isn't compared, since either one may be for an extra.
+  The reason names both.
+- A sender's later quote doesn't replace an earlier one. It may be another option, so both are
+  ranked.
 - Folders are read with their subfolders. Names that start with a dot are skipped, and so are a
   mailbox's messages that are marked as deleted. A message that's saved twice is listed twice.
 - Each attached file that names a price is a quote. The message's text and its unpriced files count
