@@ -58,6 +58,9 @@ pub fn Findings.add(edit self, other: Findings) {
 pub fn Findings.names_a_price(self) -> Bool { @mentions.any(found => found is not :other(_)) }
 
 pub fn Findings.settle(self, sent_on: time.Date) -> Terms {
+  // Whatever is wrong with its price, a quote with a clear period has terms, and so can expire.
+  claim succeeds == has_clear_period(self, sent_on)
+
   // Nothing that was found contradicts the terms, and nothing in them is made up.
   claim if succeeds {
     @mentions.has(:price(result.price)) and @mentions.all(found => agrees(found, result.price))
@@ -85,6 +88,21 @@ pub fn Findings.settle(self, sent_on: time.Date) -> Terms {
 
   other_amounts = Set.of(@mentions.filter_map(other_amount)).keys()
   Terms { price, valid_from, valid_days, other_amounts }
+}
+
+// There's one number of days, every date can be read, and no end date cuts those days short.
+spec fn has_clear_period(findings: Findings, sent_on: time.Date) -> Bool {
+  some(:days(days)) = findings.periods.first() else return false
+  findings.periods.all(found => found == :days(days)) and every own in findings.own_dates {
+    match own {
+      :issued(_) => true
+      :unclear => false
+      :ends(end) => sent_on.day_number() + days <= end.day_number()
+        or any start in findings.own_dates {
+          start is :issued(date) and date.day_number() + days <= end.day_number()
+        }
+    }
+  }
 }
 
 spec fn agrees(mention: prices.Mention, price: Price) -> Bool {

@@ -21,6 +21,24 @@ AMOUNTS = {
     "per square": ["400", "400.30", "412.50"],
 }
 
+# Ways to get a price or a period wrong, each with the reason that it's given.
+BAD_PRICES = [
+    ("Same money as last time", "no total, price per square foot or price per square was found"),
+    ("Our price is $450", "it doesn't say whether $450.00 is a total or a rate"),
+    ("Starting at $400 per square", "the price at $400 isn't one plain amount of dollars"),
+    (
+        "$400 per square. Total: $11,040",
+        "it gives more than one price: $400.00 per square and $11,040.00 in total",
+    ),
+]
+BAD_PERIODS = [
+    ("Thanks", "it doesn't say how many days it stays valid"),
+    ("Valid for 2 business days", "its validity isn't a number of calendar days from when it was sent"),
+    ("Valid for 1 day. Good for 2 days", "it gives more than one validity period: 1 and 2 days"),
+    ("Valid for 1 day. Quote date: Nov 1", "it has a date of its own that can't be read"),
+    ("Valid for 1 day. Expires: 2026-11-01", "it ends on 2026-11-01, before its days run out"),
+]
+
 
 def write_quote(box, rng, sender):
     unit = rng.choice(list(AMOUNTS))
@@ -28,12 +46,20 @@ def write_quote(box, rng, sender):
     days = rng.randrange(40)
     zone = timezone(timedelta(hours=rng.randrange(-11, 13)))
     sent = datetime(2026, 12, 1, tzinfo=zone) + timedelta(minutes=rng.randrange(37 * 24 * 60))
+    price, price_doubt = f"We quote ${amount} {unit}", None
+    period, period_doubt = f"Valid for {days} days", None
+    if rng.random() < 0.15:
+        price, price_doubt = rng.choice(BAD_PRICES)
+    if rng.random() < 0.1:
+        period, period_doubt = rng.choice(BAD_PERIODS)
+    doubt = price_doubt or period_doubt
+    last_day = None if period_doubt else sent.date() + timedelta(days=days)
 
     message = EmailMessage()
     message["From"] = f"{sender} <bids@roofers.example>"
     message["Date"] = format_datetime(sent)
-    text = f"We quote ${amount} {unit}, valid for {days} days."
-    form = rng.choice(["plain", "html", "txt", "csv"])
+    text = f"{price}. {period}."
+    form = rng.choice(["plain", "html", "txt"] + ([] if doubt else ["csv"]))
     if form in ("plain", "html"):
         message.set_content(text, subtype=form, cte=rng.choice(["7bit", "base64"]))
     else:
@@ -42,7 +68,7 @@ def write_quote(box, rng, sender):
         message.set_content("See attached.")
         message.add_attachment(contents, "application", "octet-stream", filename=f"quote.{form}")
     box.add(message)
-    return sender, Fraction(amount.replace(",", "")), unit, sent, days
+    return sender, Fraction(amount.replace(",", "")), unit, sent, last_day, doubt
 
 
 def cents_per_square(amount, unit, area, waste):
@@ -57,18 +83,23 @@ quotes = [write_quote(box, rng, f"Roofer{number}") for number in range(5000)]
 box.close()
 
 for area, pitch, waste in ROOFS:
-    ranking, expired = [], []
-    for sender, amount, unit, sent, days in quotes:
-        if sent.date() + timedelta(days=days) < TODAY:
-            expired.append(sender)
+    ranking, expired, unread = [], [], []
+    for sender, amount, unit, sent, last_day, doubt in quotes:
+        if last_day and last_day < TODAY:
+            expired.append((sender, "unclear" if doubt else "$"))
+        elif doubt:
+            unread.append((sender, doubt))
         else:
             ranking.append((cents_per_square(amount, unit, Fraction(area), waste), sent, sender))
     ranking.sort(key=lambda entry: entry[:2])
 
     options = ["--area", area, "--pitch", pitch, "--date", str(TODAY)]
-    report = subprocess.check_output([os.environ["PROGRAM"], "quotes.mbox", *options], text=True)
-    above, below = report.split("\nExpired\n")
+    command = [os.environ["PROGRAM"], "quotes.mbox", *options]
+    run = subprocess.run(command, stdout=subprocess.PIPE, text=True)
+    assert run.returncode == 1
+    above, middle, below = re.split(r"\nExpired\n|\nNot compared.*\n", run.stdout)
     rows = re.findall(r"^ *\d+ +\$([\d,]+)\.(\d\d) +(Roofer\d+)", above, re.M)
     shown = [(int(dollars.replace(",", "") + cents), sender) for dollars, cents, sender in rows]
     assert shown == [(cents, sender) for cents, _, sender in ranking]
-    assert re.findall(r"^Roofer\d+", below, re.M) == expired
+    assert re.findall(r"^(Roofer\d+) +(unclear|\$)", middle, re.M) == expired
+    assert re.findall(r"^(Roofer\d+) .*  (.+)$", below, re.M) == unread
