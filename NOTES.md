@@ -2,8 +2,9 @@
 
 ## Rules that must always hold
 1. A steeper roof never gets a smaller waste percentage.
-2. A quote whose validity period ended before the comparison date is never ranked, and is listed as
-   expired. Every other quote is ranked.
+2. A quote whose validity period ended before the comparison date is never ranked. If its period is
+   clear, it's listed as expired, whatever its price says. Every other quote with a clear price and
+   period is ranked.
 3. A cost per square is the exact cost, rounded once to whole cents, with a half going up.
 4. The ranking runs from the lowest cost to the highest, and a tie goes to the quote sent earlier.
 5. No quote is ranked on a guess. If its price, its unit or its validity is missing or unclear, I'm
@@ -29,12 +30,14 @@
   toward each of those, so they may give the validity, and mustn't contradict the price.
 - An attached message has its own sender and date. Earlier mail that's quoted or forwarded in the
   text isn't read, and nor is HTML that's hidden or struck out.
-- A cover note with no price isn't listed if one of its attachments is. Embedded pictures never are.
+- A cover note with no price isn't listed if one of its attachments is, even if it gives a period
+  that has ended. Embedded pictures are never listed.
 - A damaged message, or one with no sender or sent date, isn't compared.
 - Deposits, line items and extras aren't added to a price. A note under the ranking shows the first
   five.
 - A quote isn't compared if its validity is in business days or months, or is only an end date. Nor
   is one with an end date that comes before its days run out, or a date of its own with no year.
+- If both a quote's price and its period are in doubt, the reason given is the price's.
 - In a quote, 1/5/2027 is January 5. A sent time with no known zone is taken as UTC.
 - A quote sent after the comparison date is ranked, with a note.
 - Costs tie if they round to the same cent. Quotes sent at the same instant stay in the order read.

@@ -4,15 +4,12 @@ import zone
 import extra/mime
 import ./documents
 import ./pages
-import ./ranking { Quote }
+import ./ranking { Item, Quote, Unread }
 import ./replies
 import ./sheets
 import ./terms { Findings }
 
-// `sender` is empty if it isn't known.
-pub data Unread { source: Text, sender: Text = "", reason: Text }
-
-pub data Inbox { quotes: List<Quote> = [], unread: List<Unread> = [] }
+pub data Inbox { items: List<Item> = [] }  // in the order read
 
 data Envelope { sender: Text, sent_at: Moment, sent_on: time.Date }
 
@@ -22,23 +19,23 @@ const limits = mime.Limits {}
 pub fn Inbox.add_message(edit self, source: Str, bytes: [u8], depth: Int = 0) {
   (message, problems) = mime.parse(bytes, limits)
   sender = sender_of(message.headers) else {
-    @unread.push(Unread { source, reason: "it isn't a mail message with a sender" })
+    @add_unread(Unread { source, reason: "it isn't a mail message with a sender" })
     return
   }
 
   // A message that was cut short may end in "$4.50 per square", without its "foot".
   if problems.first() is some(problem) {
-    @unread.push(Unread { source, sender, reason: "the message is damaged: {problem}" })
+    @add_unread(Unread { source, sender, reason: "the message is damaged: {problem}" })
     return
   }
 
   envelope = envelope_of(sender, message.headers) else {
-    @unread.push(Unread { source, sender, reason: "its sent date is missing or can't be read" })
+    @add_unread(Unread { source, sender, reason: "its sent date is missing or can't be read" })
     return
   }
 
   body = body_findings(message) catch e {
-    @unread.push(Unread { source, sender, reason: "the message is damaged: {e}" })
+    @add_unread(Unread { source, sender, reason: "the message is damaged: {e}" })
     return
   }
 
@@ -69,12 +66,12 @@ fn Inbox.add_contents(
   attachments: [mime.Part],
   depth: Int,
 ) {
-  listed_before = @size()
+  listed_before = @items.size
   var common = body, priced = List<(Text, Findings)>()
   for part in attachments {
     name = "{source} > {part.headers.file_name() else part.headers.content_type()}"
     findings = @open_attachment(name, part, depth) catch e {
-      @unread.push(Unread { source: name, sender: envelope.sender, reason: "{e}" })
+      @add_unread(Unread { source: name, sender: envelope.sender, reason: "{e}" })
       continue
     }
 
@@ -88,7 +85,7 @@ fn Inbox.add_contents(
   }
 
   // A cover note isn't listed if something that it came with is.
-  if priced.is_empty() and (common.names_a_price() or @size() == listed_before) {
+  if priced.is_empty() and (common.names_a_price() or @items.size == listed_before) {
     @add_quote(source, envelope, common)
   }
 }
@@ -109,15 +106,15 @@ fn Inbox.open_attachment(edit self, name: Str, part: mime.Part, depth: Int) -> F
   findings
 }
 
-fn Inbox.size(self) -> Int { @quotes.size + @unread.size }
+pub fn Inbox.add_unread(edit self, take unread: Unread) { @items.push(:unread(unread)) }
 
 fn Inbox.add_quote(edit self, source: Str, envelope: Envelope, findings: Findings) {
   settled = findings.settle(envelope.sent_on) catch doubt {
-    @unread.push(Unread { source, sender: envelope.sender, reason: "{doubt}" })
+    @add_unread(Unread { source, sender: envelope.sender, reason: "{doubt}" })
     return
   }
 
-  @quotes.push(Quote {
+  @items.push(:quote(Quote {
     sender: envelope.sender,
     source,
     sent_at: envelope.sent_at,
@@ -126,7 +123,7 @@ fn Inbox.add_quote(edit self, source: Str, envelope: Envelope, findings: Finding
     valid_days: settled.valid_days,
     price: settled.price,
     notes: notes_on(settled.other_amounts),
-  })
+  }))
 }
 
 fn notes_on(other_amounts: [Text]) -> List<Text> {

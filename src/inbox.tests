@@ -6,16 +6,28 @@ fn inbox_of(message: [u8]) -> Inbox {
   inbox
 }
 
+fn Inbox.quotes(self) -> List<Quote> {
+  @items.filter_map(item => if item is :quote(quote) { copy quote } else { none })
+}
+
+fn Inbox.unread(self) -> List<Unread> {
+  @items.filter_map(item => if item is :unread(unread) { copy unread } else { none })
+}
+
 // A line for each quote and each of its notes, and then one for each thing that wasn't read.
 fn summary(message: Str) -> List<Text> {
   inbox = inbox_of(message)
   var lines = List<Text>()
-  for quote in inbox.quotes {
-    lines.push("{quote.source}: {quote.sender}, {quote.price}, {quote.valid_days} days")
+  for quote in inbox.quotes() {
+    lines.push(match quote.price {
+      :clear(price) => "{quote.source}: {quote.sender}, {price}, {quote.valid_days} days"
+      :unclear(doubt) => "{quote.source}: {doubt}"
+    })
+
     lines.extend(quote.notes)
   }
 
-  lines + inbox.unread.map(unread => "{unread.source}: {unread.reason}")
+  lines + inbox.unread().map(unread => "{unread.source}: {unread.reason}")
 }
 
 const offer = "$450 per square, valid for 30 days"
@@ -33,14 +45,14 @@ test "the sender's name and the text are decoded" {
     fields: "Content-Type: text/plain; charset=iso-8859-1\nContent-Transfer-Encoding: quoted-printable\n",
   )
   expect summary(message) == ["a.eml: Peña, $9,000.00 in total, 7 days"]
-  expect inbox_of(letter(offer, sender: "")).quotes[0].sender == "bids@roofers.example"
+  expect inbox_of(letter(offer, sender: "")).quotes()[0].sender == "bids@roofers.example"
 }
 
 test "the sent date is the sender's, and the time is the same everywhere" {
-  quote = inbox_of(letter(offer, date: "4 Jan 2027 23:30 -0800")).quotes[0]
+  quote = inbox_of(letter(offer, date: "4 Jan 2027 23:30 -0800")).quotes()[0]
   expect "{quote.sent_on}" == "2027-01-04"
   expect quote.sent_at == time.parse("2027-01-05T07:30:00Z")
-  expect inbox_of(letter(offer, date: "4 Jan 2027 23:30")).quotes[0].sent_at
+  expect inbox_of(letter(offer, date: "4 Jan 2027 23:30")).quotes()[0].sent_at
     == time.parse("2027-01-04T23:30:00Z")
 }
 
@@ -59,8 +71,8 @@ test "a message that gives no quote is kept, with the reason" {
 test "a message that was cut short isn't ranked" {
   fields = "Content-Type: multipart/mixed; boundary=b\n"
   inbox = inbox_of(letter("--b\n\nValid 30 days. $4.50 per square", fields: fields))
-  expect inbox.quotes == []
-  expect inbox.unread[0].reason.starts_with("the message is damaged")
+  expect inbox.quotes() == []
+  expect inbox.unread()[0].reason.starts_with("the message is damaged")
 }
 
 test "a quote is read from an attached file" {
@@ -95,21 +107,27 @@ test "a file that can't be read is listed, but a logo isn't" {
   listed = "a.eml > q.pdf: {documents.UnknownKind {}}"
   expect summary(letter_with("See attached.", [pdf, logo])) == [listed]
   expect summary(letter_with(offer, [pdf])) == ["a.eml: Acme, $450.00 per square, 30 days", listed]
-  expect inbox_of(letter_with("See the picture.", [logo])).unread.size == 1
+  expect inbox_of(letter_with("See the picture.", [logo])).unread().size == 1
+}
+
+test "a cover note's period doesn't make a quote of it" {
+  pdf = attachment("q.pdf", "%PDF-1.7", "application/pdf")
+  expect summary(letter_with("Valid for 2 days.", [pdf]))
+    == ["a.eml > q.pdf: {documents.UnknownKind {}}"]
 }
 
 test "a damaged file isn't ranked" {
   inbox = inbox_of(letter_with("", ["{attachment("q.txt", offer)}!?x"]))
-  expect inbox.quotes == []
-  expect inbox.unread[0].reason == "{mime.DecodeError.damaged}"
+  expect inbox.quotes() == []
+  expect inbox.unread()[0].reason == "{mime.DecodeError.damaged}"
 }
 
 test "an attached message keeps its own sender and date" {
   original = letter(offer, "Best", "1 Nov 2026 08:00 -0600")
   part = each(attachment("fwd.eml", original), "Content-Type: message/rfc822\n\n{original}")
   inbox = inbox_of(letter_with("FYI", [part]))
-  expect inbox.quotes.map(quote => "{quote.sender} {quote.sent_on}") == ["Best 2026-11-01"]
-  expect inbox.unread == []
+  expect inbox.quotes().map(quote => "{quote.sender} {quote.sent_on}") == ["Best 2026-11-01"]
+  expect inbox.unread() == []
 }
 
 test "messages can't be nested without end" {
@@ -118,7 +136,7 @@ test "messages can't be nested without end" {
     message = letter(message, fields: "Content-Type: text/plain; name=m.eml\n")
   }
 
-  expect inbox_of(message).unread.map(unread => copy unread.reason)
+  expect inbox_of(message).unread().map(unread => copy unread.reason)
     == ["{mime.RecoverableError.too_deep}"]
 }
 
@@ -126,7 +144,7 @@ test "however a message is damaged, it's accounted for" (position: u16, new_byte
   var bytes = letter_with("Valid 30 days", [attachment("q.txt", "$450/sq")]).into_bytes()
   index = Int(position) % bytes.size
   if new_byte is some(byte) { bytes[index] = byte } else { bytes.truncate(index) }
-  expect inbox_of(bytes).size() >= 1
+  expect inbox_of(bytes).items.size >= 1
 }
 
 test "a CSV file is read, even if it's sent as a workbook" {

@@ -31,8 +31,8 @@ fn main() -> u8 {
   }
 
   roof = cost.Roof { area: options.area, rise: options.pitch.rise }
-  comparison = ranking.compare(mail.quotes, roof, date)
-  report = Report { roof, date, comparison, unread: mail.unread }
+  comparison = ranking.compare(mail.items, roof, date)
+  report = Report { roof, date, comparison }
   Console.print(report.render().trim_suffix("\n"))
   if report.is_complete() { 0 } else { 1 }
 }

@@ -1,6 +1,7 @@
 // Sets aside the quotes that have expired, and ranks the rest.
 import time
 import ./cost
+import ./terms
 
 pub data Quote {
   sender: Text,
@@ -9,15 +10,22 @@ pub data Quote {
   sent_on: time.Date,     // on the sender's calendar
   valid_from: time.Date,  // day 0 of its period
   valid_days: Size,
-  price: cost.Price,
+  price: terms.Quoted,
   notes: List<Text> = [],  // what the estimator should check before relying on the price
 }
+
+// `sender` is empty if it isn't known.
+pub data Unread { source: Text, sender: Text = "", reason: Text }
+
+// One list holds both, since a quote with an unclear price ends up among the unread, in its place.
+pub type Item = quote(Quote) | unread(Unread)
 
 pub data Ranked { quote: Quote, cents: cost.Cents }
 
 pub data Comparison {
   ranking: List<Ranked>,
   expired: List<Quote>,
+  unread: List<Unread>,
   too_costly: List<Quote>,  // still valid, but at a cost that's too large to work out
 }
 
@@ -36,11 +44,19 @@ spec fn may_come_before(a: Ranked, b: Ranked) -> Bool {
   a.cents < b.cents or (a.cents == b.cents and a.quote.sent_at <= b.quote.sent_at)
 }
 
-pub fn compare(quotes: [Quote], roof: cost.Roof, date: time.Date) -> Comparison {
+spec fn expired_quote(item: Item, date: time.Date) -> Quote? {
+  if item is :quote(quote) and ends_before(quote, date) { quote } else { none }
+}
+
+spec fn cost_of(quote: Quote, roof: cost.Roof) -> cost.Cents? {
+  if quote.price is :clear(price) { cost.per_square(price, roof) } else { none }
+}
+
+pub fn compare(items: [Item], roof: cost.Roof, date: time.Date) -> Comparison {
   claim every entry in result.ranking { not ends_before(entry.quote, date) }
-  claim result.expired == quotes.filter(quote => ends_before(quote, date))
+  claim result.expired == items.filter_map(item => expired_quote(item, date))
   claim every entry in result.ranking {
-    quotes.has(entry.quote) and cost.per_square(entry.quote.price, roof) == entry.cents
+    items.has(:quote(entry.quote)) and cost_of(entry.quote, roof) == entry.cents
   }
 
   claim every i in 0..result.ranking.size {
@@ -48,33 +64,43 @@ pub fn compare(quotes: [Quote], roof: cost.Roof, date: time.Date) -> Comparison 
   }
 
   // No offer that can still be taken is lost, and none is counted twice.
-  claim every quote in quotes {
-    if not ends_before(quote, date) and cost.per_square(quote.price, roof) is not none {
+  claim every item in items {
+    if item is :quote(quote) and not ends_before(quote, date) and cost_of(quote, roof) is not none {
       any entry in result.ranking { entry.quote == quote }
     }
   }
 
-  claim result.ranking.size + result.expired.size + result.too_costly.size == quotes.size
+  claim result.ranking.size + result.expired.size + result.unread.size + result.too_costly.size
+    == items.size
 
-  var ranking = List<Ranked>(), expired = List<Quote>(), too_costly = List<Quote>()
-  for at, quote in quotes {
-    invariant every seen in quotes[..at] {
-      if not ends_before(seen, date) and cost.per_square(seen.price, roof) is not none {
+  var ranking = List<Ranked>(), expired = List<Quote>()
+  var unread = List<Unread>(), too_costly = List<Quote>()
+  for at, item in items {
+    invariant every done in items[..at] {
+      if done is :quote(seen) and not ends_before(seen, date) and cost_of(seen, roof) is not none {
         any entry in ranking { entry.quote == seen }
       }
     }
 
-    if quote.is_expired(date) {
-      expired.push(quote)
-    } else if cost.per_square(quote.price, roof) is some(cents) {
-      ranking.push(Ranked { quote, cents })
-    } else {
-      too_costly.push(quote)
+    match item {
+      :unread(listed) => unread.push(listed)
+      :quote(quote) if quote.is_expired(date) => expired.push(quote)
+      :quote(quote) => match quote.price {
+        :clear(price) => match cost.per_square(price, roof) {
+          some(cents) => ranking.push(Ranked { quote, cents })
+          none => too_costly.push(quote)
+        }
+        :unclear(doubt) => unread.push(quote.as_unread(doubt))
+      }
     }
   }
 
   ranking.sort_by(entry => (entry.cents, entry.quote.sent_at))
-  Comparison { ranking, expired, too_costly }
+  Comparison { ranking, expired, unread, too_costly }
+}
+
+fn Quote.as_unread(self, doubt: terms.Doubt) -> Unread {
+  Unread { source: @source, sender: @sender, reason: "{doubt}" }
 }
 
 // The day that the report prints as a quote's last is the last on which it's ranked.

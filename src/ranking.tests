@@ -15,12 +15,14 @@ fn offer(
     sent_on: day(sent),
     valid_from: day(sent),
     valid_days,
-    price: cost.Price { amount: total, unit: :total },
+    price: :clear(cost.Price { amount: total, unit: :total }),
   }
 }
 
 fn ranked_senders(quotes: [Quote], date: Str) -> Text {
-  compare(quotes, roof, day(date)).ranking.map(entry => copy entry.quote.sender).join(" ")
+  compare(quotes.map(quote => Item.quote(quote)), roof, day(date)).ranking
+    .map(entry => copy entry.quote.sender)
+    .join(" ")
 }
 
 test "the cheapest comes first" {
@@ -38,8 +40,8 @@ test "a quote is ranked on its last day, and has expired on the next" {
   quote = offer("a", 9000)
   expect quote.last_valid_day() == day("2027-01-31")
   expect ranked_senders([quote], "2027-01-31") == "a"
-  expect compare([quote], roof, day("2027-02-01"))
-    == Comparison { ranking: [], expired: [quote], too_costly: [] }
+  expect compare([:quote(quote)], roof, day("2027-02-01"))
+    == Comparison { ranking: [], expired: [quote], unread: [], too_costly: [] }
 }
 
 test "a period counts a leap day, and may be empty or outlast the calendar" {
@@ -51,6 +53,6 @@ test "a period counts a leap day, and may be empty or outlast the calendar" {
 
 test "a quote whose cost can't be held is set aside" {
   quote = offer("a", 900_000_000_000_000)
-  expect compare([quote], cost.Roof { area: 0.01, rise: 6 }, day("2027-01-07"))
-    == Comparison { ranking: [], expired: [], too_costly: [quote] }
+  expect compare([:quote(quote)], cost.Roof { area: 0.01, rise: 6 }, day("2027-01-07"))
+    == Comparison { ranking: [], expired: [], unread: [], too_costly: [quote] }
 }

@@ -3,14 +3,15 @@
 import time
 import unicode
 import ./cost
-import ./inbox { Unread }
 import ./ranking { Comparison, Quote }
 import ./waste
 
-pub data Report { roof: cost.Roof, date: time.Date, comparison: Comparison, unread: List<Unread> }
+pub data Report { roof: cost.Roof, date: time.Date, comparison: Comparison }
 
 // Whether every message was either ranked or listed as expired.
-pub fn Report.is_complete(self) -> Bool { @unread.is_empty() and @comparison.too_costly.is_empty() }
+pub fn Report.is_complete(self) -> Bool {
+  @comparison.unread.is_empty() and @comparison.too_costly.is_empty()
+}
 
 pub fn Report.render(self) -> Text {
   area = @roof.area.text().without_trailing_zeros().with_commas()
@@ -55,7 +56,7 @@ fn Report.unread_section(self) -> Text {
   if @is_complete() { return "" }
 
   var rows: List<List<Text>> = [["From", "Source", "Why"]]
-  for unread in @unread { rows.push([unread.sender, unread.source, unread.reason]) }
+  for unread in @comparison.unread { rows.push([unread.sender, unread.source, unread.reason]) }
   for quote in @comparison.too_costly {
     rows.push([quote.sender, quote.source, "its cost per square is too large to work out"])
   }

@@ -2,7 +2,8 @@
 import io
 import system
 import extra/mbox
-import ./inbox { Inbox, Unread }
+import ./inbox { Inbox }
+import ./ranking { Unread }
 
 const separator = "From "
 
@@ -16,13 +17,13 @@ pub fn load(path: Path, name: Str) -> Inbox {
   }
 
   entries = io.walk(path, enter: below => not is_hidden(below), on_failure: (below, e) => {
-    mail.unread.push(Unread { source: below, reason: "{e.reason}" })
+    mail.add_unread(Unread { source: below, reason: "{e.reason}" })
   })
 
   for entry in entries {
     if entry.stat.kind == :folder or is_hidden(entry.name) { continue }
     add_entry(edit mail, entry) catch e {
-      mail.unread.push(Unread { source: entry.name, reason: "{e.reason}" })
+      mail.add_unread(Unread { source: entry.name, reason: "{e.reason}" })
     }
   }
 
@@ -48,7 +49,7 @@ fn add_file(edit mail: Inbox, path: Path, name: Str) {
 
   add_mailbox(edit mail, edit file, name) catch e {
     if e is io.Error(failure) { fail failure }
-    mail.unread.push(Unread { source: name, reason: "{e}" })
+    mail.add_unread(Unread { source: name, reason: "{e}" })
   }
 }
 

@@ -5,6 +5,7 @@ fn terms_of(sheet: Str) -> Text {
   var findings = Findings {}
   findings.add_text(to_text(sheet))
   settled = findings.settle(time.date(Moment.epoch()))
+  if settled.price is :unclear(doubt) { fail doubt }
   "{settled.price}, {settled.valid_days} days"
 }
 

@@ -13,7 +13,16 @@ pub data Findings {
 }
 
 // `other_amounts` are the sums of money that were mentioned, but aren't the price.
-pub data Terms { price: Price, valid_from: time.Date, valid_days: Size, other_amounts: List<Text> }
+pub data Terms { price: Quoted, valid_from: time.Date, valid_days: Size, other_amounts: List<Text> }
+
+// Only a clear price can be ranked, but a quote can expire without one.
+pub type Quoted = clear(Price) | unclear(Doubt)
+
+pub Quoted is Shown {
+  fn text(self) -> Text {
+    if self is :clear(price) { "{price}" } else { "unclear" }
+  }
+}
 
 pub type Doubt =
   | no_price
@@ -57,13 +66,14 @@ pub fn Findings.add(edit self, other: Findings) {
 
 pub fn Findings.names_a_price(self) -> Bool { @mentions.any(found => found is not :other(_)) }
 
+// Fails if the period is in doubt. If the price is too, it's the price's doubt that is given.
 pub fn Findings.settle(self, sent_on: time.Date) -> Terms {
   // Whatever is wrong with its price, a quote with a clear period has terms, and so can expire.
   claim succeeds == has_clear_period(self, sent_on)
 
   // Nothing that was found contradicts the terms, and nothing in them is made up.
-  claim if succeeds {
-    @mentions.has(:price(result.price)) and @mentions.all(found => agrees(found, result.price))
+  claim if succeeds and result.price is :clear(price) {
+    @mentions.has(:price(price)) and @mentions.all(found => agrees(found, price))
   }
 
   claim if succeeds {
@@ -77,13 +87,9 @@ pub fn Findings.settle(self, sent_on: time.Date) -> Terms {
     }
   }
 
-  price = settle_price(@mentions)
-  valid_days = settle_days(@periods)
-  valid_from = earliest_date(@own_dates, sent_on)
-  for own in @own_dates {
-    if own is :ends(end) and time.days_between(valid_from, end) < valid_days {
-      fail Doubt.ends_sooner(end)
-    }
+  price = Quoted.clear(settle_price(@mentions)) catch doubt { Quoted.unclear(doubt) }
+  (valid_from, valid_days) = @settle_period(sent_on) catch doubt {
+    fail if price is :unclear(first) { first } else { doubt }
   }
 
   other_amounts = Set.of(@mentions.filter_map(other_amount)).keys()
@@ -155,6 +161,19 @@ fn is_same_price(a: Price, b: Price) -> Bool {
   }
 }
 
+// Returns day 0 of the period, and its number of days.
+fn Findings.settle_period(self, sent_on: time.Date) -> (time.Date, Size) {
+  valid_days = settle_days(@periods)
+  valid_from = earliest_date(@own_dates, sent_on)
+  for own in @own_dates {
+    if own is :ends(end) and time.days_between(valid_from, end) < valid_days {
+      fail Doubt.ends_sooner(end)
+    }
+  }
+
+  (valid_from, valid_days)
+}
+
 fn settle_days(periods: [validity.Period]) -> Size {
   first = periods.first() else fail Doubt.no_validity
   :days(days) = first else fail Doubt.unclear_validity
@@ -167,6 +186,14 @@ fn settle_days(periods: [validity.Period]) -> Size {
 }
 
 fn earliest_date(own_dates: [dates.OwnDate], sent_on: time.Date) -> time.Date {
+  claim fails == own_dates.has(:unclear)
+  claim if succeeds { result == sent_on or own_dates.has(:issued(result)) }
+  claim if succeeds {
+    result <= sent_on and every own in own_dates {
+      if own is :issued(date) { result <= date }
+    }
+  }
+
   var earliest = sent_on
   for own in own_dates {
     if own is :unclear { fail Doubt.unclear_date }

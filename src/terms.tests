@@ -10,7 +10,7 @@ fn terms_of(text: Str) -> Terms {
 
 test "one price and one period make the terms" {
   expect terms_of("Total: $9,000, with $500 down. Again, $500 down. Valid for 30 days.") == Terms {
-    price: Price { amount: 9000, unit: :total },
+    price: :clear(Price { amount: 9000, unit: :total }),
     valid_from: sent_on,
     valid_days: 30,
     other_amounts: ["$500"],
@@ -20,27 +20,29 @@ test "one price and one period make the terms" {
 test "the terms may be repeated" {
   again = each("$450/sq", "$4.50 per sq ft", "Our price is $450", "good for 2 weeks")
   expect terms_of("$450 per square, valid 14 days. {again}").price
-    == Price { amount: 450, unit: :per_square }
+    == :clear(Price { amount: 450, unit: :per_square })
 }
 
 test "a missing or unclear term is a doubt" {
-  expect terms_of("Deposit $500. Valid 30 days.") fails :no_price
-  expect terms_of("Price: $450. Valid 30 days.") fails :no_unit(_)
-  expect terms_of("Price: $9,000. Decking is $3/sf. Valid 30 days.") fails :no_unit(_)
-  expect terms_of("$400-$450 per square. Valid 30 days.") fails :unclear_price(_)
+  expect terms_of("Deposit $500. Valid 30 days.").price is :unclear(:no_price)
+  expect terms_of("Price: $450. Valid 30 days.").price is :unclear(:no_unit(_))
+  expect terms_of("Price: $9,000. Decking is $3/sf. Valid 30 days.").price is :unclear(:no_unit(_))
+  expect terms_of("$400-$450 per square. Valid 30 days.").price is :unclear(:unclear_price(_))
   expect terms_of("$450 per square") fails :no_validity
   expect terms_of("$450 per square, valid 5 business days") fails :unclear_validity
 }
 
 test "terms that disagree are a doubt" {
-  expect terms_of("$450 per square or $4.40/sf. Valid 30 days.") fails :two_prices(_, _)
-  expect terms_of("$450 per square. Total: $450. Valid 30 days.") fails :two_prices(_, _)
+  expect terms_of("$450 per square or $4.40/sf. Valid 30 days.").price
+    is :unclear(:two_prices(_, _))
+  expect terms_of("$450 per square. Total: $450. Valid 30 days.").price
+    is :unclear(:two_prices(_, _))
   expect terms_of("$450 per square. Valid 30 days. Good for 10 days.") fails :two_periods(30, 10)
 }
 
 test "any price and period can be read" (price: Price, valid_days: Size) {
   expect terms_of("We quote {price}, valid for {valid_days} days.")
-    == Terms { price, valid_from: sent_on, valid_days, other_amounts: [] }
+    == Terms { price: :clear(price), valid_from: sent_on, valid_days, other_amounts: [] }
 }
 
 test "the period starts at the quote's own date, if that's before it was sent" {
