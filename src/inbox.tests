@@ -164,3 +164,9 @@ test "a long list of other amounts is cut short" {
   expect summary(letter("{offer}. Items: $1, $2, $3, $4, $5, $6, $7"))[1]
     == "other amounts in it aren't counted: $1, $2, $3, $4, $5 and 2 more"
 }
+
+test "an amount in the cover note stops an attached rate" {
+  extras = attachment("extras.txt", "Decking is replaced at $3.50 per sq ft.")
+  expect summary(letter_with("Reroof as discussed: $11,400. Valid for 30 days.", [extras]))
+    == ["a.eml > extras.txt: it gives a rate and also $11,400.00"]
+}

@@ -148,6 +148,10 @@ test "a quote that has run out is listed as expired, whatever its price says" wi
       "mail/c.eml",
       letter("Same money as last time. Valid for 30 days.", "Crown", december),
     )
+    write_file(
+      "mail/e.eml",
+      letter("Quote date: 2026-12-01\n$400 per square. Crane $1,500. Valid for 30 days.", "Eave"),
+    )
     expected = """
       2,400 sq ft at 6/12 pitch, with 15% waste, on 2027-01-07
 
@@ -158,6 +162,7 @@ test "a quote that has run out is listed as expired, whatever its price says" wi
       Acme   unclear             2026-12-01  2026-12-31  a.eml
       Best   $9,500.00 in total  2026-12-01  2026-12-31  b.eml
       Crown  unclear             2026-12-01  2026-12-31  c.eml
+      Eave   unclear             2027-01-04  2026-12-31  e.eml
 
       """
     expect run_command("mail {job}") == CommandResult { stdout: expected }
@@ -185,6 +190,63 @@ test "an unclear price is left to be read unless its period has clearly ended" w
       From   Source  Why
       Acme   a.eml   it gives more than one price: $400.00 per square and $11,040.00 in total
       Crown  c.eml   it gives more than one price: $400.00 per square and $11,040.00 in total
+
+      """
+    expect run_command("mail {job}") == CommandResult { exit_code: 1, stdout: expected }
+  })
+}
+
+test "a rate for an extra isn't ranked as the price of the roof" with scenarios {
+  with_tool(() => {
+    proposal = "We propose to furnish all labor and materials for the sum of $11,400.00. "
+      + "Any rotted decking will be replaced at $3.50 per sq ft. This proposal is valid for 30 days."
+    steep = "Your investment: $12,900. Steep charge of $35 per square is included."
+    write_file("mail/acme.eml", letter("$400 per square. Valid for 30 days.", "Acme"))
+    write_file("mail/peak.eml", letter(proposal, "Peak"))
+    write_file("mail/ridge.eml", letter("{steep} Valid for 30 days.", "Ridge"))
+    expected = """
+      2,400 sq ft at 6/12 pitch, with 15% waste, on 2027-01-07
+
+      Ranking, by cost per square after waste
+      #  Per square  From  Quoted              Sent        Last day    Source
+      1     $460.00  Acme  $400.00 per square  2027-01-04  2027-02-03  acme.eml
+
+      Not compared: read these yourself
+      From   Source     Why
+      Peak   peak.eml   it gives a rate and also $11,400.00
+      Ridge  ridge.eml  it gives a rate and also $12,900.00
+
+      """
+    expect run_command("mail {job}") == CommandResult { exit_code: 1, stdout: expected }
+  })
+}
+
+test "another amount stops a rate from $1,000 up, and never stops a total" with scenarios {
+  with_tool(() => {
+    extras = "Permit $250\nDumpster $1,200\nVents $90\nBoots $40\nFlashing $300\nGutters $2,150.50"
+    write_file(
+      "mail/a.eml",
+      letter("$1,100 per square. Permit $999.99. Valid for 30 days.", "Acme"),
+    )
+    write_file("mail/b.eml", letter("$400 per square. Dumpster $1,000. Valid for 30 days.", "Best"))
+    write_file("mail/c.eml", letter("Total: $11,400. Deposit: $3,000. Valid for 30 days.", "Crown"))
+    write_file("mail/d.eml", letter("$400 per square.\n{extras}\nValid for 30 days.", "Dale"))
+    expected = """
+      2,400 sq ft at 6/12 pitch, with 15% waste, on 2027-01-07
+
+      Ranking, by cost per square after waste
+      #  Per square  From   Quoted                Sent        Last day    Source
+      1     $475.00  Crown  $11,400.00 in total   2027-01-04  2027-02-03  c.eml
+      2   $1,265.00  Acme   $1,100.00 per square  2027-01-04  2027-02-03  a.eml
+
+      Notes on the ranking
+      1  other amounts in it aren't counted: $3,000
+      2  other amounts in it aren't counted: $999.99
+
+      Not compared: read these yourself
+      From  Source  Why
+      Best  b.eml   it gives a rate and also $1,000.00
+      Dale  d.eml   it gives a rate and also $2,150.50
 
       """
     expect run_command("mail {job}") == CommandResult { exit_code: 1, stdout: expected }
