@@ -1,3 +1,4 @@
+import ./cost
 import ./samples { attachment, letter, letter_with }
 
 fn inbox_of(message: [u8]) -> Inbox {
@@ -169,4 +170,28 @@ test "an amount in the cover note stops an attached rate" {
   extras = attachment("extras.txt", "Decking is replaced at $3.50 per sq ft.")
   expect summary(letter_with("Reroof as discussed: $11,400. Valid for 30 days.", [extras]))
     == ["a.eml > extras.txt: it gives a rate and also $11,400.00"]
+}
+
+type AroundTheLimit = Int where 0 <= it <= 200_000
+data Extra { cents: AroundTheLimit, is_attached: Bool }
+
+test "a rate is compared exactly when all its other amounts are under $1,000" (
+  price: cost.Price,
+  extras: List<Extra>,
+) {
+  wording = each("Your investment:", "Crane", "plus", "Subtotal:", "We're insured for")
+  var note = "Valid for 30 days.", file = "We quote {price}.", largest: cost.Cents = 0
+  for extra in extras {
+    edit text = if extra.is_attached { file } else { note }
+    text.add("\n\n{wording} {cost.format_cents(extra.cents)}.")
+    largest = max(largest, extra.cents)
+  }
+
+  expected = if price.unit == :total or largest < 100_000 {
+    "Acme, {price}, 30 days"
+  } else {
+    "it gives a rate and also {cost.format_cents(largest)}"
+  }
+
+  expect summary(letter_with(note, [attachment("q.txt", file)]))[0] == "a.eml > q.txt: {expected}"
 }

@@ -38,6 +38,14 @@ BAD_PERIODS = [
     ("Valid for 1 day. Quote date: Nov 1", "it has a date of its own that can't be read"),
     ("Valid for 1 day. Expires: 2026-11-01", "it ends on 2026-11-01, before its days run out"),
 ]
+OTHER_AMOUNTS = ["0", "90", "999.99", "1000", "1,000.01", "2,150.5", "11,400"]
+
+
+def rate_doubt(others):
+    largest = max((Fraction(other.replace(",", "")) for other in others), default=0)
+    if largest >= 1000:
+        return f"it gives a rate and also ${float(largest):,.2f}"
+    return None
 
 
 def write_quote(box, rng, sender):
@@ -52,20 +60,22 @@ def write_quote(box, rng, sender):
         price, price_doubt = rng.choice(BAD_PRICES)
     if rng.random() < 0.1:
         period, period_doubt = rng.choice(BAD_PERIODS)
-    doubt = price_doubt or period_doubt
+    others = rng.sample(OTHER_AMOUNTS, rng.choice([0, 0, 0, 0, 1, 3]))
+    note = "".join(f"Crane ${other}. " for other in others)
+    doubt = price_doubt or period_doubt or (None if unit == "total" else rate_doubt(others))
     last_day = None if period_doubt else sent.date() + timedelta(days=days)
 
     message = EmailMessage()
     message["From"] = f"{sender} <bids@roofers.example>"
     message["Date"] = format_datetime(sent)
     text = f"{price}. {period}."
-    form = rng.choice(["plain", "html", "txt"] + ([] if doubt else ["csv"]))
+    form = rng.choice(["plain", "html", "txt"] + ([] if price_doubt or period_doubt else ["csv"]))
     if form in ("plain", "html"):
-        message.set_content(text, subtype=form, cte=rng.choice(["7bit", "base64"]))
+        message.set_content(note + text, subtype=form, cte=rng.choice(["7bit", "base64"]))
     else:
         sheet = f'Price,Unit,Valid days\r\n"{amount}",{unit},{days}\r\n'
         contents = (sheet if form == "csv" else text).encode()
-        message.set_content("See attached.")
+        message.set_content(note + "See attached.")
         message.add_attachment(contents, "application", "octet-stream", filename=f"quote.{form}")
     box.add(message)
     return sender, Fraction(amount.replace(",", "")), unit, sent, last_day, doubt
