@@ -10,6 +10,7 @@
 5. No quote is ranked on a guess. If its price, its unit or its validity is missing or unclear, I'm
    told so.
 6. No message that I saved goes missing from the report, unless I've deleted or hidden it.
+7. A rate is never ranked if its quote also names another amount of $1,000 or more.
 
 ## Other rules
 - The cost per square after waste is what the job costs, divided by the squares of finished roof. A
@@ -37,7 +38,10 @@
   five.
 - A quote isn't compared if its validity is in business days or months, or is only an end date. Nor
   is one with an end date that comes before its days run out, or a date of its own with no year.
-- If both a quote's price and its period are in doubt, the reason given is the price's.
+- Of several reasons not to compare a quote, the one given is the first of these: its price can't be
+  read, its period is in doubt, its cost is too large, its rate has a large amount beside it.
+- The size of another amount is read without its commas, so $11,40 counts as $1,140. One that still
+  can't be read, such as $1.234,50, stops a rate too, and the reason names it as it's written.
 - In a quote, 1/5/2027 is January 5. A sent time with no known zone is taken as UTC.
 - A quote sent after the comparison date is ranked, with a note.
 - Costs tie if they round to the same cent. Quotes sent at the same instant stay in the order read.

@@ -72,7 +72,7 @@ pub proof fn the_choice_of_rate_gives_no_edge(by_foot: Price, by_square: Price, 
 pub fn format_cents(cents: Cents) -> Text { "${Hundredths.units(cents).text().with_commas()}" }
 
 // Shows the cents, and any fraction of a cent.
-pub fn format_amount(amount: Amount) -> Text {
+pub fn format_amount(amount: Dollars) -> Text {
   "${amount.text().with_commas().trim_suffix("0").trim_suffix("0")}"
 }
 

@@ -22,7 +22,7 @@ fn summary(message: Str) -> List<Text> {
   for quote in inbox.quotes() {
     lines.push(match quote.price {
       :clear(price) => "{quote.source}: {quote.sender}, {price}, {quote.valid_days} days"
-      :unclear(doubt) => "{quote.source}: {doubt}"
+      :suspect(_, doubt) | :unclear(doubt) => "{quote.source}: {doubt}"
     })
 
     lines.extend(quote.notes)

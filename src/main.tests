@@ -252,3 +252,19 @@ test "another amount stops a rate from $1,000 up, and never stops a total" with 
     expect run_command("mail {job}") == CommandResult { exit_code: 1, stdout: expected }
   })
 }
+
+test "a rate that has another fault keeps that as its reason, and its place" with scenarios {
+  with_tool(() => {
+    also = "Crane $1,500."
+    write_file("mail/a.eml", letter("$900,000,000,000,000/sf. {also} Valid 30 days."))
+    write_file("mail/b.eml", letter("$400/sq. {also}"))
+    write_file("mail/c.eml", letter("$400/sq or $410/sq. {also} Valid 30 days."))
+    write_file("mail/d.eml", letter("$400/sq. {also} Valid 30 days.\nExpires: 2027-01-05"))
+    expect run_command("mail {job}").stdout.lines()[6..] == [
+      "Acme  b.eml   it doesn't say how many days it stays valid",
+      "Acme  c.eml   it gives more than one price: $400.00 per square and $410.00 per square",
+      "Acme  d.eml   it ends on 2027-01-05, before its days run out",
+      "Acme  a.eml   its cost per square is too large to work out",
+    ]
+  })
+}

@@ -6,7 +6,10 @@ pub type Mention =
   | price(Price)
   | without_unit(Amount)  // called the price, but neither a total nor a rate
   | unclear(Text)         // a price that isn't one plain amount, such as a range
-  | other(Text)           // money that isn't the price, such as a deposit
+  | other(OtherAmount)    // money that isn't the price, such as a deposit
+
+// `value` is none if the number is too garbled or too large to read.
+pub data OtherAmount { written: Text, value: Dollars? }
 
 // A number, with any currency sign or name around it, takes up the tokens `start..end`.
 data Span { start: Int, number: Int, end: Int }
@@ -82,7 +85,10 @@ fn mention_at(tokens: Tokens, number: Int, stated_unit: Unit?) -> Mention? {
 
   written = "${tokens.text(number)}"
   meaning = combine(label, suffix)
-  if meaning == :something_else or is_adjustment(tokens, span) { return :other(written) }
+  if meaning == :something_else or is_adjustment(tokens, span) {
+    return :other(OtherAmount { written, value: read_loosely(tokens.text(number)) })
+  }
+
   if is_inexact(tokens, span) { return :unclear(written) }
 
   amount = read_amount(tokens.text(number)) else return :unclear(written)
@@ -209,4 +215,13 @@ fn read_amount(digits: Str) -> Amount? {
   }
 
   Amount.of(try Dollars.read("{groups.join("")}.{fraction else "0"}"))
+}
+
+// Only the size of an amount that isn't the price matters, so it may be 0, have its commas anywhere
+// or have too many places.
+fn read_loosely(digits: Str) -> Dollars? {
+  (whole, rest) = digits.cut('.')
+  fraction = rest else "0"
+  if not fraction.bytes.all(byte => byte.is_digit()) { return none }
+  Dollars.read("{whole.replace(",", "")}.{fraction.first_bytes(4)}")
 }

@@ -1,5 +1,6 @@
 fn mentions(text: Str) -> List<Mention> { find(Tokens(text)) }
 fn price(amount: Amount, unit: Unit) -> Mention { :price(Price { amount, unit }) }
+fn other(written: Str, value: Dollars?) -> Mention { :other(OtherAmount { written, value }) }
 
 test "the usual ways to give a total" {
   text = each(
@@ -67,12 +68,13 @@ test "other money isn't the price" {
     "Deposit $500\nTotal area: 2400 sq ft",
     "Rate  Total\n$500",
   )
-  expect mentions(text) == [:other("$500")]
+  expect mentions(text) == [other("$500", 500)]
 }
 
 test "a label doesn't reach the line above" {
-  expect mentions("Labor: $4,000\nTotal: $9,000") == [:other("$4,000"), price(9000, :total)]
-  expect mentions("Dumpster $600\nPer square: $450") == [:other("$600"), price(450, :per_square)]
+  expect mentions("Labor: $4,000\nTotal: $9,000") == [other("$4,000", 4000), price(9000, :total)]
+  expect mentions("Dumpster $600\nPer square: $450")
+    == [other("$600", 600), price(450, :per_square)]
 }
 
 test "a price with no unit gets none" {
@@ -109,5 +111,5 @@ test "a price reads back as it's printed" (quoted: Price) {
 }
 
 test "a row with several amounts has no plain total" {
-  expect mentions("Total | $4,000 | $6,000") == [:unclear("$4,000"), :other("$6,000")]
+  expect mentions("Total | $4,000 | $6,000") == [:unclear("$4,000"), other("$6,000", 6000)]
 }

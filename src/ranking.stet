@@ -17,7 +17,7 @@ pub data Quote {
 // `sender` is empty if it isn't known.
 pub data Unread { source: Text, sender: Text = "", reason: Text }
 
-// One list holds both, since a quote with an unclear price ends up among the unread, in its place.
+// One list holds both, since a quote with a doubtful price ends up among the unread, in its place.
 pub type Item = quote(Quote) | unread(Unread)
 
 pub data Ranked { quote: Quote, cents: cost.Cents }
@@ -90,7 +90,8 @@ pub fn compare(items: [Item], roof: cost.Roof, date: time.Date) -> Comparison {
           some(cents) => ranking.push(Ranked { quote, cents })
           none => too_costly.push(quote)
         }
-        :unclear(doubt) => unread.push(quote.as_unread(doubt))
+        :suspect(rate, _) if cost.per_square(rate, roof) is none => too_costly.push(quote)
+        :suspect(_, doubt) | :unclear(doubt) => unread.push(quote.as_unread(doubt))
       }
     }
   }

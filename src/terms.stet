@@ -1,8 +1,8 @@
 // Decides a quote's price and validity from all that its texts say, and refuses to guess.
 import time
-import ./cost { Amount, Price }
+import ./cost { Amount, Dollars, Price }
 import ./dates
-import ./prices
+import ./prices { OtherAmount }
 import ./tokens { Tokens }
 import ./validity
 
@@ -12,11 +12,14 @@ pub data Findings {
   own_dates: List<dates.OwnDate> = [],
 }
 
-// `other_amounts` are the sums of money that were mentioned, but aren't the price.
+// `other_amounts` are the sums of money that were mentioned beside a clear price.
 pub data Terms { price: Quoted, valid_from: time.Date, valid_days: Size, other_amounts: List<Text> }
 
 // Only a clear price can be ranked, but a quote can expire without one.
-pub type Quoted = clear(Price) | unclear(Doubt)
+pub type Quoted =
+  | clear(Price)
+  | suspect(Price, Doubt)  // a rate that was read, but may not be what the job costs
+  | unclear(Doubt)
 
 pub Quoted is Shown {
   fn text(self) -> Text {
@@ -29,6 +32,7 @@ pub type Doubt =
   | no_unit(Amount)
   | unclear_price(Text)
   | two_prices(Price, Price)
+  | rate_and_large_amount(OtherAmount)
   | no_validity
   | unclear_validity
   | two_periods(Size, Size)
@@ -42,6 +46,8 @@ pub Doubt is Shown {
       :no_unit(amount) => "it doesn't say whether {cost.format_amount(amount)} is a total or a rate"
       :unclear_price(written) => "the price at {written} isn't one plain amount of dollars"
       :two_prices(a, b) => "it gives more than one price: {a} and {b}"
+      :rate_and_large_amount(other) =>
+        "it gives a rate and also {other.value.map(cost.format_amount) else other.written}"
       :no_validity => "it doesn't say how many days it stays valid"
       :unclear_validity => "its validity isn't a number of calendar days from when it was sent"
       :two_periods(a, b) => "it gives more than one validity period: {a} and {b} days"
@@ -50,6 +56,9 @@ pub Doubt is Shown {
     }
   }
 }
+
+// An amount of this size beside a rate may be the job's real price.
+const large_amount: Dollars = 1000
 
 pub fn Findings.add_text(edit self, text: Str) {
   tokens = Tokens(text)
@@ -66,7 +75,7 @@ pub fn Findings.add(edit self, other: Findings) {
 
 pub fn Findings.names_a_price(self) -> Bool { @mentions.any(found => found is not :other(_)) }
 
-// Fails if the period is in doubt. If the price is too, it's the price's doubt that is given.
+// Fails if the period is in doubt. If the price is unclear too, that's the doubt that is given.
 pub fn Findings.settle(self, sent_on: time.Date) -> Terms {
   // Whatever is wrong with its price, a quote with a clear period has terms, and so can expire.
   claim succeeds == has_clear_period(self, sent_on)
@@ -74,6 +83,16 @@ pub fn Findings.settle(self, sent_on: time.Date) -> Terms {
   // Nothing that was found contradicts the terms, and nothing in them is made up.
   claim if succeeds and result.price is :clear(price) {
     @mentions.has(:price(price)) and @mentions.all(found => agrees(found, price))
+  }
+
+  // A rate is never clear beside an amount that may be the job's real price.
+  claim if succeeds and result.price is :clear(price) and price.unit != :total {
+    @mentions.all(is_small_if_other)
+  }
+
+  // Nothing else makes a price suspect.
+  claim if succeeds and result.price is :suspect(price, _) {
+    price.unit != :total and not @mentions.all(is_small_if_other)
   }
 
   claim if succeeds {
@@ -87,12 +106,16 @@ pub fn Findings.settle(self, sent_on: time.Date) -> Terms {
     }
   }
 
-  price = Quoted.clear(settle_price(@mentions)) catch doubt { Quoted.unclear(doubt) }
+  price = @judge(settle_price(@mentions)) catch doubt { Quoted.unclear(doubt) }
   (valid_from, valid_days) = @settle_period(sent_on) catch doubt {
     fail if price is :unclear(first) { first } else { doubt }
   }
 
-  other_amounts = Set.of(@mentions.filter_map(other_amount)).keys()
+  var other_amounts = List<Text>()
+  if price is :clear(_) {
+    other_amounts = Set.of(@mentions.filter_map(written_amount)).keys()
+  }
+
   Terms { price, valid_from, valid_days, other_amounts }
 }
 
@@ -118,6 +141,10 @@ spec fn agrees(mention: prices.Mention, price: Price) -> Bool {
     :unclear(_) => false
     :other(_) => true
   }
+}
+
+spec fn is_small_if_other(mention: prices.Mention) -> Bool {
+  if mention is :other(other) { other.value is some(value) and value < 1000 } else { true }
 }
 
 spec fn restates(by_foot: Price, by_square: Price) -> Bool {
@@ -150,6 +177,28 @@ fn settle_price(mentions: [prices.Mention]) -> Price {
   }
 
   price else fail Doubt.no_price
+}
+
+// Wording can't always tell the job's rate from an extra's, so the rest of the text has a say.
+fn Findings.judge(self, price: Price) -> Quoted {
+  if price.unit == :total { return :clear(price) }
+  if largest_of_the_large(@mentions) is some(other) {
+    return :suspect(price, :rate_and_large_amount(other))
+  }
+
+  :clear(price)
+}
+
+// An amount that can't be read may be of any size, so it counts as the largest.
+fn largest_of_the_large(mentions: [prices.Mention]) -> OtherAmount? {
+  var largest: OtherAmount? = none
+  for mention in mentions {
+    :other(other) = mention else continue
+    value = other.value else return other
+    if value >= (largest?.value else large_amount) { largest = other }
+  }
+
+  largest
 }
 
 // One rate may be given both ways, as in "$4.50 per sq ft ($450 per square)".
@@ -203,6 +252,6 @@ fn earliest_date(own_dates: [dates.OwnDate], sent_on: time.Date) -> time.Date {
   earliest
 }
 
-fn other_amount(mention: prices.Mention) -> Text? {
-  if mention is :other(written) { written } else { none }
+fn written_amount(mention: prices.Mention) -> Text? {
+  if mention is :other(other) { other.written } else { none }
 }

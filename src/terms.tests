@@ -57,3 +57,18 @@ test "an end date can't come before the days run out" {
   expect terms_of("{offer}\nExpires: 2027-02-03").valid_days == 30
   expect terms_of("{offer}\nExpires: 2027-02-02") fails :ends_sooner(_)
 }
+
+fn verdict(text: Str) -> Text {
+  match terms_of("$450/sq, valid 30 days. {text}").price {
+    :clear(_) => "clear"
+    :suspect(_, doubt) | :unclear(doubt) => "{doubt}"
+  }
+}
+
+test "an oddly written amount stops a rate, unless it's surely small" {
+  expect verdict(each("Permit $0", "Nails $0.12345", "Boots $4,50", "Crane $999.99999")) == "clear"
+  expect verdict("Crane $1,000.00001") == "it gives a rate and also $1,000.00"
+  expect verdict("Bond $1,00,000") == "it gives a rate and also $100,000.00"
+  garbled = each("$1.234,50", "$1.234.567", "$99999999999999999999")
+  expect verdict("Crane $1,500. Bond {garbled}") == "it gives a rate and also {garbled}"
+}
