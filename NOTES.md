@@ -40,8 +40,9 @@
   is one with an end date that comes before its days run out, or a date of its own with no year.
 - Of several reasons not to compare a quote, the one given is the first of these: its price can't be
   read, its period is in doubt, its cost is too large, its rate has a large amount beside it.
-- The size of another amount is read without its commas, so $11,40 counts as $1,140. One that still
-  can't be read, such as $1.234,50, stops a rate too, and the reason names it as it's written.
+- Beside a rate, an odd amount counts as the most that it may mean: $12.9k and $12 900 as $12,900,
+  $2M as $2,000,000, and $11,40 as $1,140. One that can't be read, such as $1.234,50, stops the rate
+  too, and the reason names it as it's written.
 - In a quote, 1/5/2027 is January 5. A sent time with no known zone is taken as UTC.
 - A quote sent after the comparison date is ranked, with a note.
 - Costs tie if they round to the same cent. Quotes sent at the same instant stay in the order read.

@@ -86,7 +86,7 @@ fn mention_at(tokens: Tokens, number: Int, stated_unit: Unit?) -> Mention? {
   written = "${tokens.text(number)}"
   meaning = combine(label, suffix)
   if meaning == :something_else or is_adjustment(tokens, span) {
-    return :other(OtherAmount { written, value: read_loosely(tokens.text(number)) })
+    return :other(OtherAmount { written, value: other_value(tokens, number) })
   }
 
   if is_inexact(tokens, span) { return :unclear(written) }
@@ -215,6 +215,34 @@ fn read_amount(digits: Str) -> Amount? {
   }
 
   Amount.of(try Dollars.read("{groups.join("")}.{fraction else "0"}"))
+}
+
+// Reads all of an amount such as $12.9k or $12 900, whose first number would pass for a small one.
+fn other_value(tokens: Tokens, number: Int) -> Dollars? {
+  var digits = copy tokens.text(number), end = number + 1
+  if digits.size <= 3 {
+    while not digits.contains(".") and is_group_of_three(tokens, end) {
+      digits.add(tokens.text(end))
+      end += 1
+    }
+  }
+
+  (try read_loosely(digits)).mul_div(multiplier_at(tokens, end), 1, :down)
+}
+
+fn is_group_of_three(tokens: Tokens, at: Int) -> Bool {
+  tokens.is_number(at) and not tokens.starts_line(at) and tokens.text(at).cut('.').0.size == 3
+}
+
+fn multiplier_at(tokens: Tokens, at: Int) -> Int {
+  match tokens.text(at) {
+    "thousand" => 1000
+    "million" => 1_000_000
+    _ if tokens.starts_line(at) => 1
+    "k" if tokens.text(at + 1) != "style" => 1000  // K-style is a kind of gutter.
+    "m" => 1_000_000
+    else => 1
+  }
 }
 
 // Only the size of an amount that isn't the price matters, so it may be 0, have its commas anywhere

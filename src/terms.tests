@@ -72,3 +72,13 @@ test "an oddly written amount stops a rate, unless it's surely small" {
   garbled = each("$1.234,50", "$1.234.567", "$99999999999999999999")
   expect verdict("Crane $1,500. Bond {garbled}") == "it gives a rate and also {garbled}"
 }
+
+test "an amount counts in full if its thousands are abbreviated or set apart" {
+  written = each("$12.9k", "$12.9K", "$12.9\nthousand", "$0.0129 million", "$12 900", "$12 900.00")
+  expect verdict("Your investment: {written}") == "it gives a rate and also $12,900.00"
+  expect verdict("Insured for {each("$2M", "$2 000 000")}.")
+    == "it gives a rate and also $2,000,000.00"
+  expect verdict("Crane $1,500 200 ft") == "it gives a rate and also $1,500.00"
+  small = each("$0.9k", "$600 K-style gutters", "$90\n120 ft of trim", "$2.50 200", "$90\nM. Jones")
+  expect verdict("Extras: {small}") == "clear"
+}
