@@ -195,3 +195,9 @@ test "a rate is compared exactly when all its other amounts are under $1,000" (
 
   expect summary(letter_with(note, [attachment("q.txt", file)]))[0] == "a.eml > q.txt: {expected}"
 }
+
+test "waste in the cover note stops an attached rate" {
+  file = attachment("quote.txt", "$425 per square")
+  expect summary(letter_with("Waste is included. Valid for 30 days.", [file]))
+    == ["a.eml > quote.txt: its rate may already include waste"]
+}

@@ -149,6 +149,10 @@ test "a quote that has run out is listed as expired, whatever its price says" wi
       letter("Same money as last time. Valid for 30 days.", "Crown", december),
     )
     write_file(
+      "mail/d.eml",
+      letter("$425 per square, waste included. Valid for 30 days.", "Dale", december),
+    )
+    write_file(
       "mail/e.eml",
       letter("Quote date: 2026-12-01\n$400 per square. Crane $1,500. Valid for 30 days.", "Eave"),
     )
@@ -162,6 +166,7 @@ test "a quote that has run out is listed as expired, whatever its price says" wi
       Acme   unclear             2026-12-01  2026-12-31  a.eml
       Best   $9,500.00 in total  2026-12-01  2026-12-31  b.eml
       Crown  unclear             2026-12-01  2026-12-31  c.eml
+      Dale   unclear             2026-12-01  2026-12-31  d.eml
       Eave   unclear             2027-01-04  2026-12-31  e.eml
 
       """
@@ -266,5 +271,56 @@ test "a rate that has another fault keeps that as its reason, and its place" wit
       "Acme  d.eml   it ends on 2027-01-05, before its days run out",
       "Acme  a.eml   its cost per square is too large to work out",
     ]
+  })
+}
+
+test "a rate that may already include waste isn't charged for it again" with scenarios {
+  with_tool(() => {
+    valid = "Valid for 30 days."
+    write_file("mail/a.eml", letter("$425 per square, waste included. {valid}", "Acme"))
+    write_file(
+      "mail/b.eml",
+      letter("$4.25 per sq ft, includes waste disposal. WASTE is on us. {valid}", "Best"),
+    )
+    write_file(
+      "mail/c.eml",
+      letter("$425 per square including waste. Crane $1,500. {valid}", "Crown"),
+    )
+    expected = """
+      2,400 sq ft at 6/12 pitch, with 15% waste, on 2027-01-07
+
+      There's no valid quote to rank.
+
+      Not compared: read these yourself
+      From   Source  Why
+      Acme   a.eml   its rate may already include waste
+      Best   b.eml   its rate may already include waste
+      Crown  c.eml   it gives a rate and also $1,500.00
+
+      """
+    expect run_command("mail {job}") == CommandResult { exit_code: 1, stdout: expected }
+  })
+}
+
+test "waste that's added, hauled away, in a total or in earlier mail stops nothing" with scenarios {
+  with_tool(() => {
+    valid = "Valid for 30 days."
+    earlier = "> Please allow for waste. Our budget is $12,000."
+    write_file("mail/a.eml", letter("$400 per square plus waste. {valid}", "Acme"))
+    write_file("mail/b.eml", letter("$4.10 per sq ft, includes Waste\nRemoval. {valid}", "Best"))
+    write_file("mail/c.eml", letter("Total: $11,400, waste included. {valid}", "Crown"))
+    write_file("mail/d.eml", letter("$420 per square. {valid}\n\n{earlier}", "Dale"))
+    expected = """
+      2,400 sq ft at 6/12 pitch, with 15% waste, on 2027-01-07
+
+      Ranking, by cost per square after waste
+      #  Per square  From   Quoted               Sent        Last day    Source
+      1     $460.00  Acme   $400.00 per square   2027-01-04  2027-02-03  a.eml
+      2     $471.50  Best   $4.10 per sq ft      2027-01-04  2027-02-03  b.eml
+      3     $475.00  Crown  $11,400.00 in total  2027-01-04  2027-02-03  c.eml
+      4     $483.00  Dale   $420.00 per square   2027-01-04  2027-02-03  d.eml
+
+      """
+    expect run_command("mail {job}") == CommandResult { stdout: expected }
   })
 }
