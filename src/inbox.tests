@@ -201,3 +201,35 @@ test "waste in the cover note stops an attached rate" {
   expect summary(letter_with("Waste is included. Valid for 30 days.", [file]))
     == ["a.eml > quote.txt: its rate may already include waste"]
 }
+
+table Remark | words: Str                | may_include_waste: Bool {
+  included   | "Waste included"          | true
+  factor     | "with a 10% WASTE-factor" | true
+  last_word  | "includes *waste*"        | true
+  surplus    | "surplus waste is ours"   | true
+  two_topics | "no waste\n\nRemoval too" | true
+  removal    | "Waste\nremoval included" | false
+  disposal   | "with waste-disposal"     | false
+  added      | "PLUS  waste"             | false
+  other_word | "no wasted wastewater"    | false
+}
+
+type Place = cover_note | priced_file | other_file
+
+test "a rate is compared exactly when no text that's read for it may include waste" (
+  price: cost.Price,
+  remarks: List<(Remark, Place)>,
+) {
+  var texts: List<Text> = ["Valid for 30 days", "We quote {price}", "Terms"]
+  for (remark, place) in remarks { texts[Int(place)].add(". {remark.words}") }
+
+  is_stopped = price.unit != :total and remarks.any(((remark, _)) => remark.may_include_waste)
+  expected = if is_stopped {
+    "its rate may already include waste"
+  } else {
+    "Acme, {price}, 30 days"
+  }
+
+  files = [attachment("q.txt", texts[1]), attachment("terms.txt", texts[2])]
+  expect summary(letter_with(texts[0], files)) == ["a.eml > q.txt: {expected}"]
+}

@@ -39,12 +39,15 @@ BAD_PERIODS = [
     ("Valid for 1 day. Expires: 2026-11-01", "it ends on 2026-11-01, before its days run out"),
 ]
 OTHER_AMOUNTS = ["0", "90", "999.99", "1000", "1,000.01", "2,150.5", "11,400"]
+REMARKS = ["Waste included", "Allows for WASTE", "Plus waste", "With waste removal", "Waste disposal"]
 
 
-def rate_doubt(others):
+def rate_doubt(others, note):
     largest = max((Fraction(other.replace(",", "")) for other in others), default=0)
     if largest >= 1000:
         return f"it gives a rate and also ${float(largest):,.2f}"
+    if re.search(r"(?<!\bplus )\bwaste\b(?! removal| disposal)", note, re.I):
+        return "its rate may already include waste"
     return None
 
 
@@ -62,7 +65,8 @@ def write_quote(box, rng, sender):
         period, period_doubt = rng.choice(BAD_PERIODS)
     others = rng.sample(OTHER_AMOUNTS, rng.choice([0, 0, 0, 0, 1, 3]))
     note = "".join(f"Crane ${other}. " for other in others)
-    doubt = price_doubt or period_doubt or (None if unit == "total" else rate_doubt(others))
+    note += "".join(f"{remark}. " for remark in rng.sample(REMARKS, rng.choice([0, 0, 0, 1, 2])))
+    doubt = price_doubt or period_doubt or (None if unit == "total" else rate_doubt(others, note))
     last_day = None if period_doubt else sent.date() + timedelta(days=days)
 
     message = EmailMessage()
