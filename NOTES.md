@@ -10,7 +10,8 @@
 5. No quote is ranked on a guess. If its price, its unit or its validity is missing or unclear, I'm
    told so.
 6. No message that I saved goes missing from the report, unless I've deleted or hidden it.
-7. A rate is never ranked if its quote also names another amount of $1,000 or more.
+7. A rate is never ranked if its quote also names another amount of $1,000 or more, or may
+   already include waste.
 
 ## Other rules
 - The cost per square after waste is what the job costs, divided by the squares of finished roof. A
@@ -39,7 +40,10 @@
 - A quote isn't compared if its validity is in business days or months, or is only an end date. Nor
   is one with an end date that comes before its days run out, or a date of its own with no year.
 - Of several reasons not to compare a quote, the one given is the first of these: its price can't be
-  read, its period is in doubt, its cost is too large, its rate has a large amount beside it.
+  read, its period is in doubt, its cost is too large, its rate has a large amount beside it, its
+  rate may include waste.
+- "Waste removal", "waste disposal" and "plus waste" may be hyphenated or wrapped across a line, but
+  not across a blank one. "Wastage" and "wasted" aren't the word "waste".
 - Beside a rate, an odd amount counts as the most that it may mean: $12.9k and $12 900 as $12,900,
   $2M as $2,000,000, and $11,40 as $1,140. One that can't be read, such as $1.234,50, stops the rate
   too, and the reason names it as it's written.

@@ -260,7 +260,7 @@ test "another amount stops a rate from $1,000 up, and never stops a total" with 
 
 test "a rate that has another fault keeps that as its reason, and its place" with scenarios {
   with_tool(() => {
-    also = "Crane $1,500."
+    also = each("Crane $1,500.", "Waste included.")
     write_file("mail/a.eml", letter("$900,000,000,000,000/sf. {also} Valid 30 days."))
     write_file("mail/b.eml", letter("$400/sq. {also}"))
     write_file("mail/c.eml", letter("$400/sq or $410/sq. {also} Valid 30 days."))

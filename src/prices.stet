@@ -70,6 +70,16 @@ pub fn find(tokens: Tokens) -> List<Mention> {
   mentions
 }
 
+// Whether the text speaks of waste, other than as something that's hauled away or billed on top.
+pub fn may_include_waste(tokens: Tokens) -> Bool {
+  for at in 0..tokens.count() {
+    if tokens.text(at) != "waste" or tokens.follows(at, ["plus"]) { continue }
+    if tokens.text(at + 1) is not "removal" | "disposal" { return true }
+  }
+
+  false
+}
+
 fn mention_at(tokens: Tokens, number: Int, stated_unit: Unit?) -> Mention? {
   start = if tokens.follows(number, ["$", "usd"]) { number - 1 } else { number }
   end = tokens.after(number + 1, ["usd", "dollars"]) else number + 1

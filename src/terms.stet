@@ -10,6 +10,7 @@ pub data Findings {
   mentions: List<prices.Mention> = [],
   periods: List<validity.Period> = [],
   own_dates: List<dates.OwnDate> = [],
+  may_include_waste: Bool = false,
 }
 
 // `other_amounts` are the sums of money that were mentioned beside a clear price.
@@ -33,6 +34,7 @@ pub type Doubt =
   | unclear_price(Text)
   | two_prices(Price, Price)
   | rate_and_large_amount(OtherAmount)
+  | rate_and_waste
   | no_validity
   | unclear_validity
   | two_periods(Size, Size)
@@ -48,6 +50,7 @@ pub Doubt is Shown {
       :two_prices(a, b) => "it gives more than one price: {a} and {b}"
       :rate_and_large_amount(other) =>
         "it gives a rate and also {other.value.map(cost.format_amount) else other.written}"
+      :rate_and_waste => "its rate may already include waste"
       :no_validity => "it doesn't say how many days it stays valid"
       :unclear_validity => "its validity isn't a number of calendar days from when it was sent"
       :two_periods(a, b) => "it gives more than one validity period: {a} and {b} days"
@@ -65,12 +68,14 @@ pub fn Findings.add_text(edit self, text: Str) {
   @mentions.append(prices.find(tokens))
   @periods.append(validity.find(tokens))
   @own_dates.append(dates.find(tokens))
+  if prices.may_include_waste(tokens) { @may_include_waste = true }
 }
 
 pub fn Findings.add(edit self, other: Findings) {
   @mentions.extend(other.mentions)
   @periods.extend(other.periods)
   @own_dates.extend(other.own_dates)
+  if other.may_include_waste { @may_include_waste = true }
 }
 
 pub fn Findings.names_a_price(self) -> Bool { @mentions.any(found => found is not :other(_)) }
@@ -85,14 +90,15 @@ pub fn Findings.settle(self, sent_on: time.Date) -> Terms {
     @mentions.has(:price(price)) and @mentions.all(found => agrees(found, price))
   }
 
-  // A rate is never clear beside an amount that may be the job's real price.
+  // A rate is never clear beside an amount that may be the job's real price, and waste is never
+  // added to one that may have it already.
   claim if succeeds and result.price is :clear(price) and price.unit != :total {
-    @mentions.all(is_small_if_other)
+    @mentions.all(is_small_if_other) and not @may_include_waste
   }
 
   // Nothing else makes a price suspect.
   claim if succeeds and result.price is :suspect(price, _) {
-    price.unit != :total and not @mentions.all(is_small_if_other)
+    price.unit != :total and (@may_include_waste or not @mentions.all(is_small_if_other))
   }
 
   claim if succeeds {
@@ -179,14 +185,14 @@ fn settle_price(mentions: [prices.Mention]) -> Price {
   price else fail Doubt.no_price
 }
 
-// Wording can't always tell the job's rate from an extra's, so the rest of the text has a say.
+// Wording can't always tell what a rate is for, or what it covers, so the whole text has a say.
 fn Findings.judge(self, price: Price) -> Quoted {
   if price.unit == :total { return :clear(price) }
   if largest_of_the_large(@mentions) is some(other) {
     return :suspect(price, :rate_and_large_amount(other))
   }
 
-  :clear(price)
+  if @may_include_waste { :suspect(price, :rate_and_waste) } else { :clear(price) }
 }
 
 // An amount that can't be read may be of any size, so it counts as the largest.
