@@ -33,7 +33,8 @@
 - An attached message has its own sender and date. Earlier mail that's quoted or forwarded in the
   text isn't read, and nor is HTML that's hidden or struck out.
 - A cover note with no price isn't listed if one of its attachments is, even if it gives a period
-  that has ended. Embedded pictures are never listed.
+  that has ended. One that names a price, even an unclear one, is a quote, and can expire. Embedded
+  pictures are never listed.
 - A damaged message, or one with no sender or sent date, isn't compared.
 - Deposits, line items and extras aren't added to a price. A note under the ranking shows the first
   five.

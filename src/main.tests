@@ -1,7 +1,7 @@
 // These tests run the real main on a simulated machine.
 import extra/mbox
 import server/scenarios { CommandResult, run_command, write_file }
-import ./samples { letter }
+import ./samples { attachment, letter, letter_with }
 
 const job = "--area 2400 --pitch 6 --date 2027-01-07"
 
@@ -322,5 +322,26 @@ test "waste that's added, hauled away, in a total or in earlier mail stops nothi
 
       """
     expect run_command("mail {job}") == CommandResult { stdout: expected }
+  })
+}
+
+test "an unreadable file is still listed when the text that it came with has expired"
+    with scenarios {
+  with_tool(() => {
+    pdf = attachment("q.pdf", "%PDF-1.7", "application/pdf")
+    write_file("mail/a.eml", letter_with("See attached. Valid for 2 days.", [pdf]))
+    write_file("mail/b.eml", letter_with("Our price is $9,000. Valid for 2 days.", [pdf]))
+    shown = run_command("mail {job}")
+    expect shown.exit_code == 1
+    expect shown.stdout.lines()[4..] == [
+      "Expired",
+      "From  Quoted   Sent        Last day    Source",
+      "Acme  unclear  2027-01-04  2027-01-06  b.eml",
+      "",
+      "Not compared: read these yourself",
+      "From  Source         Why",
+      "Acme  a.eml > q.pdf  only text, CSV and HTML files can be read",
+      "Acme  b.eml > q.pdf  only text, CSV and HTML files can be read",
+    ]
   })
 }
