@@ -231,7 +231,7 @@ fn read_amount(digits: Str) -> Amount? {
 fn other_value(tokens: Tokens, number: Int) -> Dollars? {
   var digits = copy tokens.text(number), end = number + 1
   if digits.size <= 3 {
-    while not digits.contains(".") and is_group_of_three(tokens, end) {
+    while not tokens.text(end - 1).contains(".") and is_group_of_three(tokens, end) {
       digits.add(tokens.text(end))
       end += 1
     }
