@@ -85,8 +85,13 @@ pub fn Findings.settle(self, sent_on: time.Date) -> Terms {
   // Whatever is wrong with its price, a quote with a clear period has terms, and so can expire.
   claim succeeds == has_clear_period(self, sent_on)
 
+  // A price is only unclear if there's none that all the rest agrees with.
+  claim if succeeds {
+    (result.price is :unclear(_)) == not has_one_price(@mentions)
+  }
+
   // Nothing that was found contradicts the terms, and nothing in them is made up.
-  claim if succeeds and result.price is :clear(price) {
+  claim if succeeds and result.price is :clear(price) | :suspect(price, _) {
     @mentions.has(:price(price)) and @mentions.all(found => agrees(found, price))
   }
 
@@ -140,6 +145,12 @@ spec fn has_clear_period(findings: Findings, sent_on: time.Date) -> Bool {
   }
 }
 
+spec fn has_one_price(mentions: [prices.Mention]) -> Bool {
+  any mention in mentions {
+    mention is :price(price) and mentions.all(found => agrees(found, price))
+  }
+}
+
 spec fn agrees(mention: prices.Mention, price: Price) -> Bool {
   match mention {
     :price(found) => found == price or restates(found, price) or restates(price, found)
@@ -160,6 +171,7 @@ spec fn restates(by_foot: Price, by_square: Price) -> Bool {
 }
 
 fn settle_price(mentions: [prices.Mention]) -> Price {
+  claim succeeds == has_one_price(mentions)
   claim if succeeds {
     mentions.has(:price(result)) and mentions.all(found => agrees(found, result))
   }
@@ -177,12 +189,25 @@ fn settle_price(mentions: [prices.Mention]) -> Price {
     price = first
   }
 
-  // A message may repeat its attachment's price and leave out the unit.
+  // A message may repeat its attachment's price and leave out the unit. If a rate was given both
+  // ways, it may repeat either.
+  if mentions.first_where(found => found is :without_unit(_)) is some(:without_unit(amount)) {
+    price = price_with(amount, mentions)
+  }
+
   for mention in mentions {
     if mention is :without_unit(amount) and amount != price?.amount { fail Doubt.no_unit(amount) }
   }
 
   price else fail Doubt.no_price
+}
+
+fn price_with(amount: Amount, mentions: [prices.Mention]) -> Price? {
+  for mention in mentions {
+    if mention is :price(price) and price.amount == amount { return price }
+  }
+
+  none
 }
 
 // Wording can't always tell what a rate is for, or what it covers, so the whole text has a say.
@@ -197,6 +222,8 @@ fn Findings.judge(self, price: Price) -> Quoted {
 
 // An amount that can't be read may be of any size, so it counts as the largest.
 fn largest_of_the_large(mentions: [prices.Mention]) -> OtherAmount? {
+  claim (result is none) == mentions.all(is_small_if_other)
+
   var largest: OtherAmount? = none
   for mention in mentions {
     :other(other) = mention else continue

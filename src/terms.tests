@@ -23,6 +23,15 @@ test "the terms may be repeated" {
     == :clear(Price { amount: 450, unit: :per_square })
 }
 
+test "a rate that's given both ways may be repeated without its unit, in either order" {
+  both = each("$4.50 per sq ft ($450 per square)", "$450 per square ($4.50 per sq ft)")
+  expect terms_of("{both}. Our price is $450. Valid 14 days.").price
+    == :clear(Price { amount: 450, unit: :per_square })
+  expect terms_of("{both}. Our price is $4.50. Valid 14 days.").price
+    == :clear(Price { amount: 4.5, unit: :per_square_foot })
+  expect terms_of("{both}. Our price is $45. Valid 14 days.").price == :unclear(:no_unit(45))
+}
+
 test "a missing or unclear term is a doubt" {
   expect terms_of("Deposit $500. Valid 30 days.").price is :unclear(:no_price)
   expect terms_of("Price: $450. Valid 30 days.").price is :unclear(:no_unit(_))
