@@ -117,6 +117,11 @@ pub fn Findings.settle(self, sent_on: time.Date) -> Terms {
     }
   }
 
+  // Its period starts no earlier than it has to, so a live quote is never shown as expired.
+  claim if succeeds {
+    result.valid_from == sent_on or @own_dates.has(:issued(result.valid_from))
+  }
+
   price = @judge(settle_price(@mentions)) catch doubt { Quoted.unclear(doubt) }
   (valid_from, valid_days) = @settle_period(sent_on) catch doubt {
     fail if price is :unclear(first) { first } else { doubt }
@@ -245,6 +250,8 @@ fn is_same_price(a: Price, b: Price) -> Bool {
 
 // Returns day 0 of the period, and its number of days.
 fn Findings.settle_period(self, sent_on: time.Date) -> (time.Date, Size) {
+  claim succeeds == has_clear_period(self, sent_on)
+
   valid_days = settle_days(@periods)
   valid_from = earliest_date(@own_dates, sent_on)
   for own in @own_dates {
@@ -257,6 +264,10 @@ fn Findings.settle_period(self, sent_on: time.Date) -> (time.Date, Size) {
 }
 
 fn settle_days(periods: [validity.Period]) -> Size {
+  claim succeeds
+    == (periods.first() is some(:days(days)) and periods.all(found => found == :days(days)))
+  claim if succeeds { periods.first() == :days(result) }
+
   first = periods.first() else fail Doubt.no_validity
   :days(days) = first else fail Doubt.unclear_validity
   for period in periods {

@@ -61,6 +61,12 @@ test "the period starts at the quote's own date, if that's before it was sent" {
   expect terms_of("Date: Nov 1\n{offer}") fails :unclear_date
 }
 
+test "of several dates of issue the earliest counts, and an end date never starts the period" {
+  dates = each("Date: 12/20/2026\nIssued: 12/10/2026", "Date: 12/10/2026\nIssued: 12/20/2026")
+  expect terms_of("{dates}\n$450/sq, valid 30 days").valid_from == day("2026-12-10")
+  expect terms_of("Expires: 1/3/2027\n$450/sq, valid 0 days") fails :ends_sooner(_)
+}
+
 test "an end date can't come before the days run out" {
   offer = "$450/sq, valid 30 days"
   expect terms_of("{offer}\nExpires: 2027-02-03").valid_days == 30
