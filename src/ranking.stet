@@ -44,12 +44,53 @@ spec fn may_come_before(a: Ranked, b: Ranked) -> Bool {
   a.cents < b.cents or (a.cents == b.cents and a.quote.sent_at <= b.quote.sent_at)
 }
 
+spec fn is_in_order(ranking: [Ranked]) -> Bool {
+  every i in 0..ranking.size {
+    every j in i..ranking.size { may_come_before(ranking[i], ranking[j]) }
+  }
+}
+
+spec fn must_come_before(a: Ranked, b: Ranked) -> Bool { not may_come_before(b, a) }
+
 spec fn expired_quote(item: Item, date: time.Date) -> Quote? {
   if item is :quote(quote) and ends_before(quote, date) { quote } else { none }
 }
 
 spec fn cost_of(quote: Quote, roof: cost.Roof) -> cost.Cents? {
   if quote.price is :clear(price) { cost.per_square(price, roof) } else { none }
+}
+
+spec fn ranked_entry(item: Item, roof: cost.Roof, date: time.Date) -> Ranked? {
+  :quote(quote) = item else return none
+  if ends_before(quote, date) { return none }
+  Ranked { quote, cents: try cost_of(quote, roof) }
+}
+
+spec fn too_costly_quote(item: Item, roof: cost.Roof, date: time.Date) -> Quote? {
+  :quote(quote) = item else return none
+  if ends_before(quote, date) { return none }
+  if quote.price is :clear(price) | :suspect(price, _) and cost.per_square(price, roof) is none {
+    quote
+  } else {
+    none
+  }
+}
+
+// Whatever belongs in none of the other lists is left for the estimator to read.
+spec fn is_left_over(item: Item, roof: cost.Roof, date: time.Date) -> Bool {
+  ranked_entry(item, roof, date) is none
+    and expired_quote(item, date) is none
+    and too_costly_quote(item, roof, date) is none
+}
+
+// Whether `listed` names each of the items, in order, and nothing else.
+spec fn lists_each(listed: [Unread], items: [Item]) -> Bool {
+  listed.size == items.size and every at, item in items {
+    match item {
+      :unread(unread) => listed[at] == unread
+      :quote(quote) => listed[at].source == quote.source and listed[at].sender == quote.sender
+    }
+  }
 }
 
 pub fn compare(items: [Item], roof: cost.Roof, date: time.Date) -> Comparison {
@@ -59,9 +100,7 @@ pub fn compare(items: [Item], roof: cost.Roof, date: time.Date) -> Comparison {
     items.has(:quote(entry.quote)) and cost_of(entry.quote, roof) == entry.cents
   }
 
-  claim every i in 0..result.ranking.size {
-    every j in i..result.ranking.size { may_come_before(result.ranking[i], result.ranking[j]) }
-  }
+  claim is_in_order(result.ranking)
 
   // No offer that can still be taken is lost, and none is counted twice.
   claim every item in items {
@@ -73,6 +112,15 @@ pub fn compare(items: [Item], roof: cost.Roof, date: time.Date) -> Comparison {
   claim result.ranking.size + result.expired.size + result.unread.size + result.too_costly.size
     == items.size
 
+  // Each item is in the one list where it belongs, once.
+  spec rankable = items.filter_map(item => ranked_entry(item, roof, date))
+  claim is_permutation(result.ranking, rankable)
+  claim result.too_costly == items.filter_map(item => too_costly_quote(item, roof, date))
+  claim lists_each(result.unread, items.filter(item => is_left_over(item, roof, date)))
+
+  // Quotes of the same cost that were sent at the same instant stay in the order read.
+  claim keeps_ties(result.ranking, rankable, must_come_before)
+
   var ranking = List<Ranked>(), expired = List<Quote>()
   var unread = List<Unread>(), too_costly = List<Quote>()
   for at, item in items {
@@ -81,6 +129,8 @@ pub fn compare(items: [Item], roof: cost.Roof, date: time.Date) -> Comparison {
         any entry in ranking { entry.quote == seen }
       }
     }
+
+    invariant lists_each(unread, items[..at].filter(done => is_left_over(done, roof, date)))
 
     match item {
       :unread(listed) => unread.push(listed)
@@ -96,8 +146,15 @@ pub fn compare(items: [Item], roof: cost.Roof, date: time.Date) -> Comparison {
     }
   }
 
-  ranking.sort_by(entry => (entry.cents, entry.quote.sent_at))
+  prove ranking == rankable
+  sort(edit ranking)
   Comparison { ranking, expired, unread, too_costly }
+}
+
+fn sort(edit ranking: List<Ranked>) {
+  claim is_in_order(ranking) and keeps_ties(ranking, old ranking, must_come_before)
+
+  ranking.sort_by(entry => (entry.cents, entry.quote.sent_at))
 }
 
 fn Quote.as_unread(self, doubt: terms.Doubt) -> Unread {

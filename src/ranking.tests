@@ -36,6 +36,13 @@ test "a tie in whole cents goes to the earlier quote, even if it asks a little m
   expect ranked_senders(quotes, "2027-01-07") == "early late"
 }
 
+test "quotes that tie and were sent at the same instant stay in the order read" {
+  // The names count down, so that sorting by them would show.
+  tied = List.filled_by(each(2, 100), at => offer("{999 - at}", 9600))
+  expect ranked_senders(tied + [offer("cheap", 9000)], "2027-01-07")
+    == "cheap {tied.map(quote => copy quote.sender).join(" ")}"
+}
+
 test "a quote is ranked on its last day, and has expired on the next" {
   quote = offer("a", 9000)
   expect quote.last_valid_day() == day("2027-01-31")
