@@ -108,7 +108,28 @@ fn Inbox.open_attachment(edit self, name: Str, part: mime.Part, depth: Int) -> F
 
 pub fn Inbox.add_unread(edit self, take unread: Unread) { @items.push(:unread(unread)) }
 
+// Whether the item is a quote with just the terms that the findings settle to, or else is listed as
+// unread because they don't settle.
+spec fn is_item_for(item: Item, source: Str, envelope: Envelope, findings: Findings) -> Bool {
+  match item {
+    :quote(quote) => findings.settle(envelope.sent_on) returns settled
+      and quote.price == settled.price
+      and quote.valid_from == settled.valid_from
+      and quote.valid_days == settled.valid_days
+      and quote.source == source
+      and quote.sender == envelope.sender
+      and quote.sent_at == envelope.sent_at
+      and quote.sent_on == envelope.sent_on
+    :unread(unread) => not terms.has_clear_period(findings, envelope.sent_on)
+      and unread.source == source
+      and unread.sender == envelope.sender
+  }
+}
+
 fn Inbox.add_quote(edit self, source: Str, envelope: Envelope, findings: Findings) {
+  claim @items.size == old @items.size + 1 and (old @items).is_prefix_of(@items)
+  claim is_item_for(@items[old @items.size], source, envelope, findings)
+
   settled = findings.settle(envelope.sent_on) catch doubt {
     @add_unread(Unread { source, sender: envelope.sender, reason: "{doubt}" })
     return

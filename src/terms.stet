@@ -63,7 +63,20 @@ pub Doubt is Shown {
 // An amount of this size beside a rate may be the job's real price.
 const large_amount: Dollars = 1000
 
+// Whether `whole` has all that was found in the parts, and nothing else.
+pub spec fn is_join(whole: Findings, parts: [Findings]) -> Bool {
+  whole.mentions == parts.flat_map(part => part.mentions)
+    and whole.periods == parts.flat_map(part => part.periods)
+    and whole.own_dates == parts.flat_map(part => part.own_dates)
+    and whole.may_include_waste == parts.any(part => part.may_include_waste)
+}
+
 pub fn Findings.add_text(edit self, text: Str) {
+  claim @mentions == old @mentions + prices.find(Tokens(text))
+  claim @periods == old @periods + validity.find(Tokens(text))
+  claim @own_dates == old @own_dates + dates.find(Tokens(text))
+  claim @may_include_waste == (old @may_include_waste or prices.may_include_waste(Tokens(text)))
+
   tokens = Tokens(text)
   @mentions.append(prices.find(tokens))
   @periods.append(validity.find(tokens))
@@ -72,13 +85,19 @@ pub fn Findings.add_text(edit self, text: Str) {
 }
 
 pub fn Findings.add(edit self, other: Findings) {
+  claim is_join(self, [old self, other])
+
   @mentions.extend(other.mentions)
   @periods.extend(other.periods)
   @own_dates.extend(other.own_dates)
   if other.may_include_waste { @may_include_waste = true }
 }
 
-pub fn Findings.names_a_price(self) -> Bool { @mentions.any(found => found is not :other(_)) }
+pub fn Findings.names_a_price(self) -> Bool {
+  claim result == any found in @mentions { found is :price(_) | :without_unit(_) | :unclear(_) }
+
+  @mentions.any(found => found is not :other(_))
+}
 
 // Fails if the period is in doubt. If the price is unclear too, that's the doubt that is given.
 pub fn Findings.settle(self, sent_on: time.Date) -> Terms {
@@ -136,7 +155,7 @@ pub fn Findings.settle(self, sent_on: time.Date) -> Terms {
 }
 
 // There's one number of days, every date can be read, and no end date cuts those days short.
-spec fn has_clear_period(findings: Findings, sent_on: time.Date) -> Bool {
+pub spec fn has_clear_period(findings: Findings, sent_on: time.Date) -> Bool {
   some(:days(days)) = findings.periods.first() else return false
   findings.periods.all(found => found == :days(days)) and every own in findings.own_dates {
     match own {
