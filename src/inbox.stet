@@ -13,6 +13,11 @@ pub data Inbox { items: List<Item> = [] }  // in the order read
 
 data Envelope { sender: Text, sent_at: Moment, sent_on: time.Date }
 
+data Attachment { name: Text, contents: Contents }
+
+// An attached message has its own sender and date, so it's added by itself, and gives no findings.
+type Contents = read(Findings) | message(List<u8>) | unreadable(reason: Text)
+
 const limits = mime.Limits {}
 
 // `depth` counts the messages that this one is attached inside.
@@ -39,7 +44,8 @@ pub fn Inbox.add_message(edit self, source: Str, bytes: [u8], depth: Int = 0) {
     return
   }
 
-  @add_contents(source, envelope, body, message.attachments(), depth)
+  attachments = message.attachments().map(part => open_attachment(source, part, depth))
+  @add_contents(source, envelope, body, attachments, depth)
 }
 
 fn body_findings(message: mime.Part) -> Findings {
@@ -56,46 +62,17 @@ fn body_findings(message: mime.Part) -> Findings {
   findings
 }
 
-// Each attachment that names a price is a quote. The message's text and its other attachments count
-// toward all of those, since a cover note or a sheet of terms may be what gives the validity.
-fn Inbox.add_contents(
-  edit self,
-  source: Str,
-  envelope: Envelope,
-  take body: Findings,
-  attachments: [mime.Part],
-  depth: Int,
-) {
-  listed_before = @items.size
-  var common = body, priced = List<(Text, Findings)>()
-  for part in attachments {
-    name = "{source} > {part.headers.file_name() else part.headers.content_type()}"
-    findings = @open_attachment(name, part, depth) catch e {
-      @add_unread(Unread { source: name, sender: envelope.sender, reason: "{e}" })
-      continue
-    }
-
-    if findings.names_a_price() { priced.push((name, findings)) } else { common.add(findings) }
-  }
-
-  for (name, findings) in priced {
-    var whole = copy findings
-    whole.add(common)
-    @add_quote(name, envelope, whole)
-  }
-
-  // A cover note isn't listed if something that it came with is.
-  if priced.is_empty() and (common.names_a_price() or @items.size == listed_before) {
-    @add_quote(source, envelope, common)
-  }
+fn open_attachment(source: Str, part: mime.Part, depth: Int) -> Attachment {
+  name = "{source} > {part.headers.file_name() else part.headers.content_type()}"
+  contents = contents_of(part, depth) catch e { Contents.unreadable("{e}") }
+  Attachment { name, contents }
 }
 
-// An attached message has its own sender and date, so it's added by itself, and gives no findings.
-fn Inbox.open_attachment(edit self, name: Str, part: mime.Part, depth: Int) -> Findings {
+fn contents_of(part: mime.Part, depth: Int) -> Contents {
   var findings = Findings {}
   match documents.kind(part.headers) {
     :message if depth >= limits.max_depth => fail mime.RecoverableError.too_deep
-    :message => @add_message(name, part.decoded_body_strict(), depth + 1)
+    :message => return :message(part.decoded_body_strict())
     :logo => {}
     :text => findings.add_text(documents.text(part))
     :sheet => findings.add_text(sheets.to_text(documents.text(part)))
@@ -103,7 +80,104 @@ fn Inbox.open_attachment(edit self, name: Str, part: mime.Part, depth: Int) -> F
     :unknown => fail documents.UnknownKind {}
   }
 
-  findings
+  :read(findings)
+}
+
+fn Inbox.add_contents(
+  edit self,
+  source: Str,
+  envelope: Envelope,
+  body: Findings,
+  attachments: [Attachment],
+  depth: Int,
+) {
+  spec quotes = quotes_in(source, envelope, body, attachments)
+  claim @items.last_items(quotes.size) == quotes
+
+  for attachment in attachments {
+    match attachment.contents {
+      :read(_) => {}
+      :message(bytes) => @add_message(attachment.name, bytes, depth + 1)
+      :unreadable(reason) =>
+        @add_unread(Unread { source: attachment.name, sender: envelope.sender, reason })
+    }
+  }
+
+  @items.append(quotes_in(source, envelope, body, attachments))
+}
+
+spec fn priced_file(attachment: Attachment) -> (Text, Findings)? {
+  if attachment.contents is :read(found) and found.names_a_price() {
+    (attachment.name, found)
+  } else {
+    none
+  }
+}
+
+spec fn unpriced_file(attachment: Attachment) -> Findings? {
+  if attachment.contents is :read(found) and not found.names_a_price() { found } else { none }
+}
+
+// Each attachment that names a price is a quote. The message's text and its other attachments count
+// toward all of those, since a cover note or a sheet of terms may be what gives the validity.
+fn quotes_in(
+  source: Str,
+  envelope: Envelope,
+  body: Findings,
+  attachments: [Attachment],
+) -> List<Item> {
+  spec priced = attachments.filter_map(priced_file)
+  spec shared = [body] + attachments.filter_map(unpriced_file)
+  claim if priced.size > 0 {
+    result.size == priced.size and every at, (name, own) in priced {
+      is_item_from(result[at], name, envelope, [own] + shared)
+    }
+  }
+
+  // A cover note with no price isn't listed if something that it came with is.
+  claim if priced.size == 0 {
+    if body.names_a_price() or attachments.all(file => file.contents is :read(_)) {
+      result.size == 1 and is_item_from(result[0], source, envelope, shared)
+    } else {
+      result.size == 0
+    }
+  }
+
+  var common = body
+  for at, attachment in attachments {
+    invariant terms.is_join(common, [body] + attachments[..at].filter_map(unpriced_file))
+
+    if attachment.contents is :read(found) and not found.names_a_price() { common.add(found) }
+  }
+
+  var items = List<Item>()
+  for at, attachment in attachments {
+    invariant items.size == attachments[..at].filter_map(priced_file).size
+    invariant every i, (name, own) in attachments[..at].filter_map(priced_file) {
+      is_item_from(items[i], name, envelope, [own] + shared)
+    }
+
+    if attachment.contents is :read(found) and found.names_a_price() {
+      var whole = copy found
+      whole.add(common)
+      prove terms.is_join(whole, [found] + shared)
+      items.push(item_for(attachment.name, envelope, whole))
+    }
+  }
+
+  has_listed_attachment = attachments.any(attachment => attachment.contents is not :read(_))
+  if items.is_empty() and (body.names_a_price() or not has_listed_attachment) {
+    items.push(item_for(source, envelope, common))
+  }
+
+  items
+}
+
+// Whether the item is what all of the texts come to, when they're taken together.
+spec fn is_item_from(item: Item, source: Str, envelope: Envelope, texts: [Findings]) -> Bool {
+  any whole: Findings {
+    terms.is_join(whole, texts) and is_item_for(item, source, envelope, whole)
+  }
 }
 
 pub fn Inbox.add_unread(edit self, take unread: Unread) { @items.push(:unread(unread)) }
@@ -126,16 +200,14 @@ spec fn is_item_for(item: Item, source: Str, envelope: Envelope, findings: Findi
   }
 }
 
-fn Inbox.add_quote(edit self, source: Str, envelope: Envelope, findings: Findings) {
-  claim @items.size == old @items.size + 1 and (old @items).is_prefix_of(@items)
-  claim is_item_for(@items[old @items.size], source, envelope, findings)
+fn item_for(source: Str, envelope: Envelope, findings: Findings) -> Item {
+  claim is_item_for(result, source, envelope, findings)
 
   settled = findings.settle(envelope.sent_on) catch doubt {
-    @add_unread(Unread { source, sender: envelope.sender, reason: "{doubt}" })
-    return
+    return :unread(Unread { source, sender: envelope.sender, reason: "{doubt}" })
   }
 
-  @items.push(:quote(Quote {
+  :quote(Quote {
     sender: envelope.sender,
     source,
     sent_at: envelope.sent_at,
@@ -144,7 +216,7 @@ fn Inbox.add_quote(edit self, source: Str, envelope: Envelope, findings: Finding
     valid_days: settled.valid_days,
     price: settled.price,
     notes: notes_on(settled.other_amounts),
-  }))
+  })
 }
 
 fn notes_on(other_amounts: [Text]) -> List<Text> {

@@ -102,6 +102,29 @@ test "a file that its cover note contradicts isn't ranked" {
     == ["a.eml > q.txt: it gives more than one price: $450.00 per square and $430.00 per square"]
 }
 
+test "a date or a period in any text that came with a file counts for it" {
+  is_in_note = each(true, false)
+  (remark, expected) = each(
+    ("Quote date: 2026-11-01", "from 2026-11-01"),
+    ("Quote date: Nov 1", "it has a date of its own that can't be read"),
+    ("Expires: 2027-01-05", "it ends on 2027-01-05, before its days run out"),
+    ("Good for 5 days", "it gives more than one validity period: 30 and 5 days"),
+    ("Good for 1 month", "its validity isn't a number of calendar days from when it was sent"),
+  )
+  (note, sheet) = if is_in_note { (remark, "Terms") } else { ("See attached.", remark) }
+  inbox = inbox_of(letter_with(note, [attachment("q.txt", offer), attachment("terms.txt", sheet)]))
+  starts = inbox.quotes().map(quote => "from {quote.valid_from}")
+  expect starts + inbox.unread().map(unread => copy unread.reason) == [expected]
+}
+
+test "one priced file has no say in another" {
+  other = attachment("b.txt", "Date: 11/1/2026\n$9/sf with waste. Crane $5,000. Valid 5 days")
+  expect summary(letter_with("", [attachment("a.txt", offer), other])) == [
+    "a.eml > a.txt: Acme, $450.00 per square, 30 days",
+    "a.eml > b.txt: it gives a rate and also $5,000.00",
+  ]
+}
+
 test "a file that can't be read is listed, but a logo isn't" {
   pdf = attachment("q.pdf", "%PDF-1.7", "application/pdf")
   logo = "Content-ID: <1>\n{attachment("logo.png", "PNG", "image/png")}"

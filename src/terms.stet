@@ -154,6 +154,36 @@ pub fn Findings.settle(self, sent_on: time.Date) -> Terms {
   Terms { price, valid_from, valid_days, other_amounts }
 }
 
+// What a cover note or a sheet of terms says is never overlooked: not a shorter period or an older
+// date, nor another price, a large amount or waste.
+pub proof fn no_text_is_overlooked(texts: [Findings], whole: Findings, sent_on: time.Date) {
+  require is_join(whole, texts)
+  claim if whole.settle(sent_on) returns settled {
+    every text in texts { heeds_period(settled, text) }
+  }
+
+  claim if whole.settle(sent_on) returns settled {
+    every text in texts { heeds_price(settled, text) }
+  }
+}
+
+spec fn heeds_period(settled: Terms, text: Findings) -> Bool {
+  text.periods.all(found => found == :days(settled.valid_days)) and every own in text.own_dates {
+    match own {
+      :issued(date) => settled.valid_from <= date
+      :ends(end) => settled.valid_from.day_number() + settled.valid_days <= end.day_number()
+      :unclear => false
+    }
+  }
+}
+
+spec fn heeds_price(settled: Terms, text: Findings) -> Bool {
+  :clear(price) = settled.price else return true
+  text.mentions.all(found => agrees(found, price))
+    and (price.unit == :total
+      or (text.mentions.all(is_small_if_other) and not text.may_include_waste))
+}
+
 // There's one number of days, every date can be read, and no end date cuts those days short.
 pub spec fn has_clear_period(findings: Findings, sent_on: time.Date) -> Bool {
   some(:days(days)) = findings.periods.first() else return false
