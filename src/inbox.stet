@@ -20,8 +20,24 @@ type Contents = read(Findings) | message(List<u8>) | unreadable(reason: Text)
 
 const limits = mime.Limits {}
 
+// Whether the item is the message or file at `source`, or something inside that.
+pub spec fn is_from(item: Item, source: Str) -> Bool {
+  match item {
+    :quote(quote) => source.bytes.is_prefix_of(quote.source.bytes)
+    :unread(unread) => source.bytes.is_prefix_of(unread.source.bytes)
+  }
+}
+
+// Whether all of `before` is still there, and something from `source` has been added.
+pub spec fn has_gained(before: [Item], after: [Item], source: Str) -> Bool {
+  before.is_prefix_of(after) and any at in before.size..after.size { is_from(after[at], source) }
+}
+
 // `depth` counts the messages that this one is attached inside.
 pub fn Inbox.add_message(edit self, source: Str, bytes: [u8], depth: Int = 0) {
+  // Whatever its bytes are, a message is listed.
+  claim has_gained(old @items, @items, source)
+
   (message, problems) = mime.parse(bytes, limits)
   sender = sender_of(message.headers) else {
     @add_unread(Unread { source, reason: "it isn't a mail message with a sender" })
@@ -63,6 +79,8 @@ fn body_findings(message: mime.Part) -> Findings {
 }
 
 fn open_attachment(source: Str, part: mime.Part, depth: Int) -> Attachment {
+  claim source.bytes.is_prefix_of(result.name.bytes)
+
   name = "{source} > {part.headers.file_name() else part.headers.content_type()}"
   contents = contents_of(part, depth) catch e { Contents.unreadable("{e}") }
   Attachment { name, contents }
@@ -91,10 +109,26 @@ fn Inbox.add_contents(
   attachments: [Attachment],
   depth: Int,
 ) {
+  proved require every attachment in attachments {
+    source.bytes.is_prefix_of(attachment.name.bytes)
+  }
+
+  claim has_gained(old @items, @items, source)
+
+  // A file that can't be read is listed, and so is an attached message, whatever else is.
+  claim every attachment in attachments {
+    attachment.contents is :read(_) or has_gained(old @items, @items, attachment.name)
+  }
+
   spec quotes = quotes_in(source, envelope, body, attachments)
   claim @items.last_items(quotes.size) == quotes
 
-  for attachment in attachments {
+  for at, attachment in attachments {
+    invariant (old @items).is_prefix_of(@items)
+    invariant every done in attachments[..at] {
+      done.contents is :read(_) or has_gained(old @items, @items, done.name)
+    }
+
     match attachment.contents {
       :read(_) => {}
       :message(bytes) => @add_message(attachment.name, bytes, depth + 1)
@@ -180,7 +214,11 @@ spec fn is_item_from(item: Item, source: Str, envelope: Envelope, texts: [Findin
   }
 }
 
-pub fn Inbox.add_unread(edit self, take unread: Unread) { @items.push(:unread(unread)) }
+pub fn Inbox.add_unread(edit self, take unread: Unread) {
+  claim has_gained(old @items, @items, unread.source)
+
+  @items.push(:unread(unread))
+}
 
 // Whether the item is a quote with just the terms that the findings settle to, or else is listed as
 // unread because they don't settle.
