@@ -1,7 +1,7 @@
 // These tests run the real main on a simulated machine.
 import extra/mbox
 import server/scenarios { CommandResult, run_command, write_file }
-import ./samples { attachment, letter, letter_with }
+import ./samples { attachment, letter, letter_with, mailbox }
 
 const job = "--area 2400 --pitch 6 --date 2027-01-07"
 
@@ -95,10 +95,6 @@ test "a missing folder is an error" with scenarios {
     expect run_command("x {job}")
       == CommandResult { exit_code: 2, stderr: "roofquotes: \"x\": no such file or folder\n" }
   })
-}
-
-fn mailbox(messages: [Text]) -> Text {
-  messages.map(message => "From - Mon Jan  4 09:00:00 2027\n{message}\n").join("")
 }
 
 test "a mailbox is read by itself or in a folder, without its deleted messages" with scenarios {

@@ -22,3 +22,7 @@ pub fn letter_with(body: Str, parts: [Text]) -> Text {
   for part in parts { contents.add("--next\n{part}\n") }
   letter("{contents}--next--", fields: "Content-Type: multipart/mixed; boundary=next\n")
 }
+
+pub fn mailbox(messages: [Text]) -> Text {
+  messages.map(message => "From - Mon Jan  4 09:00:00 2027\n{message}\n").join("")
+}

@@ -6,6 +6,7 @@ import ./inbox { Inbox }
 import ./ranking { Unread }
 
 const separator = "From "
+const byte_order_mark = "\u{feff}"
 
 // Reads a file, or all the files in and below a folder. It fails only if `path` itself can't be
 // read. Anything inside that can't be read is listed in the inbox.
@@ -41,7 +42,8 @@ fn add_entry(edit mail: Inbox, entry: io.WalkEntry) {
 // A file is a mailbox or a single message, whatever it's called.
 fn add_file(edit mail: Inbox, path: Path, name: Str) {
   var file = io.reader(path)
-  _ = file.fill(separator.size)
+  _ = file.fill(byte_order_mark.size + separator.size)
+  if file.buffered().starts_with(byte_order_mark) { file.skip(byte_order_mark.size) }
   if not file.buffered().starts_with(separator) {
     mail.add_message(name, file.read_all())
     return
@@ -57,7 +59,7 @@ fn add_mailbox(edit mail: Inbox, edit file: io.Reader, name: Str) {
   var mailbox = mbox.Reader.new(), number = 0
   mailbox.max_message_bytes = system.no_limit
   while mailbox.next(() => file.next()) is some(found) {
-    if found.is_folder_data() { continue }
+    if is_server_record(found) { continue }
     number += 1
 
     // A mail program only marks a deleted message, until it next compacts the file.
@@ -65,4 +67,10 @@ fn add_mailbox(edit mail: Inbox, edit file: io.Reader, name: Str) {
     if message.take_flags().standard.has(:deleted) { continue }
     mail.add_message("{name} #{number}", message.bytes)
   }
+}
+
+// Some mail servers keep a folder's own data in a message. The field that marks it isn't enough to
+// go by, since a sender can write that too.
+fn is_server_record(message: mbox.Message) -> Bool {
+  message.is_folder_data() and message.bytes.contains("FOLDER INTERNAL DATA")
 }
