@@ -1,5 +1,5 @@
 import system { FakeDisk }
-import ./samples { letter, mailbox }
+import ./samples { attachment, letter, letter_with, mailbox }
 
 with Fs, Disk, FileInfo, FileControl = FakeDisk.new()
 
@@ -28,4 +28,36 @@ test "a mail server's own record is left out, but a quote with the same field is
   quotes = [letter(offer, "Acme", fields: imap_field), letter(offer, "Best", fields: imap_field)]
   save("box", mailbox(if each(true, false) { [record] + quotes } else { quotes }))
   expect listing() == ["box #1: Acme", "box #2: Best"]
+}
+
+const joined = "the message is damaged: another message is joined to its end"
+
+test "a message that has run into the next one is listed, and not ranked on the two" {
+  first = each(letter(offer), letter_with("", [attachment("q.txt", offer)]))
+  save("a.eml", "{first}\n{mailbox([letter(offer, "Best")])}".replace("\n", each("\n", "\r\n")))
+  expect listing() == ["a.eml: {joined}"]
+}
+
+test "a sender can't hide the next message by claiming its length" {
+  next = letter(offer, "Best")
+  length = "{offer}\n\n{mailbox([next])}".size - 1
+  save("box", mailbox([letter(offer, fields: "Content-Length: {length}\n"), next, next]))
+  expect listing() == ["box #1: {joined}", "box #2: Best"]
+}
+
+test "a mailbox that's attached as one message is listed" {
+  box = mailbox([letter(offer, "Acme"), letter(offer, "Best")])
+  part = each(attachment("box.eml", box), "Content-Type: message/rfc822; name=box.eml\n\n{box}")
+  save("a.eml", letter_with("", [part]))
+  expect listing() == ["a.eml > box.eml: {joined}"]
+}
+
+test "a line that only looks like the start of a message joins nothing" {
+  line = each(
+    "From the desk of Bob\nFrom: Acme Roofing",
+    "From 8:00 on May 3 2027 we can start.",
+    "Hi\rFrom - us\rBob\r",
+  )
+  save("a.eml", letter("{offer}\n\n{line}"))
+  expect listing() == ["a.eml: Acme"]
 }
