@@ -2,7 +2,7 @@
 import io
 import system
 import extra/mbox
-import ./inbox { Inbox }
+import ./inbox { Inbox, has_gained }
 import ./ranking { Unread }
 
 const separator = "From "
@@ -11,6 +11,14 @@ const byte_order_mark = "\u{feff}"
 // Reads a file, or all the files in and below a folder. It fails only if `path` itself can't be
 // read. Anything inside that can't be read is listed in the inbox.
 pub fn load(path: Path, name: Str) -> Inbox {
+  // It reads the one file, or else all of the folder, and returns all that was listed.
+  claim if succeeds {
+    (last add_file(listed, from, _) returned _ and from == path and listed.items == result.items)
+      or (last add_entries(listed, entries) returned _
+        and listed.items == result.items
+        and any io.walk(from, _, _) returned found { from == path and identical(found, entries) })
+  }
+
   var mail = Inbox {}
   if io.stat(path)?.kind != :folder {
     add_file(edit mail, path, name)
@@ -21,14 +29,35 @@ pub fn load(path: Path, name: Str) -> Inbox {
     mail.add_unread(Unread { source: below, reason: "{e.reason}" })
   })
 
-  for entry in entries {
+  add_entries(edit mail, entries)
+  mail
+}
+
+fn add_entries(edit mail: Inbox, entries: [io.WalkEntry]) {
+  claim (old mail.items).is_prefix_of(mail.items)
+
+  // A file is listed even if it can't be read. Only a mailbox may have nothing to list.
+  claim every entry in entries {
+    entry.stat.kind == :folder
+      or is_hidden(entry.name)
+      or has_gained(old mail.items, mail.items, entry.name)
+      or add_mailbox(name: entry.name) returned _
+  }
+
+  for at, entry in entries {
+    invariant (old mail.items).is_prefix_of(mail.items)
+    invariant every done in entries[..at] {
+      done.stat.kind == :folder
+        or is_hidden(done.name)
+        or has_gained(old mail.items, mail.items, done.name)
+        or add_mailbox(name: done.name) returned _
+    }
+
     if entry.stat.kind == :folder or is_hidden(entry.name) { continue }
     add_entry(edit mail, entry) catch e {
       mail.add_unread(Unread { source: entry.name, reason: "{e.reason}" })
     }
   }
-
-  mail
 }
 
 fn is_hidden(name: Str) -> Bool { name.starts_with(".") or name.contains("/.") }
@@ -41,6 +70,11 @@ fn add_entry(edit mail: Inbox, entry: io.WalkEntry) {
 
 // A file is a mailbox or a single message, whatever it's called.
 fn add_file(edit mail: Inbox, path: Path, name: Str) {
+  claim (old mail.items).is_prefix_of(mail.items)
+  claim if succeeds {
+    has_gained(old mail.items, mail.items, name) or add_mailbox(name: name) returned _
+  }
+
   var file = io.reader(path)
   _ = file.fill(byte_order_mark.size + separator.size)
   if file.buffered().starts_with(byte_order_mark) { file.skip(byte_order_mark.size) }
@@ -56,6 +90,20 @@ fn add_file(edit mail: Inbox, path: Path, name: Str) {
 }
 
 fn add_mailbox(edit mail: Inbox, edit file: io.Reader, name: Str) {
+  claim (old mail.items).is_prefix_of(mail.items)
+
+  // It reads to the end, and adds each message that's mail and hasn't been deleted.
+  claim if succeeds { last mbox.Reader.next returned none }
+  claim after mbox.Reader.next(_, _) returned some(found) {
+    not is_saved_mail(found) or Inbox.add_message(bytes: without_flags(found)) returned _
+  }
+
+  claim if succeeds {
+    mail.items.size - old mail.items.size >= mbox.Reader.next.calls.count(
+      call => call.result is some(some(found)) and is_saved_mail(found)
+    )
+  }
+
   var mailbox = mbox.Reader.new(), number = 0
   mailbox.max_message_bytes = system.no_limit
   while mailbox.next(() => file.next()) is some(found) {
@@ -73,4 +121,16 @@ fn add_mailbox(edit mail: Inbox, edit file: io.Reader, name: Str) {
 // go by, since a sender can write that too.
 fn is_server_record(message: mbox.Message) -> Bool {
   message.is_folder_data() and message.bytes.contains("FOLDER INTERNAL DATA")
+}
+
+// Only claims use these two. They can't be spec functions, since taking the flags is an edit.
+fn is_saved_mail(found: mbox.Message) -> Bool {
+  var message = copy found
+  not is_server_record(found) and not message.take_flags().standard.has(:deleted)
+}
+
+fn without_flags(found: mbox.Message) -> List<u8> {
+  var message = copy found
+  _ = message.take_flags()
+  message.bytes
 }

@@ -1,3 +1,4 @@
+import file_details
 import system { FakeDisk }
 import ./samples { attachment, letter, letter_with, mailbox }
 
@@ -60,4 +61,48 @@ test "a line that only looks like the start of a message joins nothing" {
   )
   save("a.eml", letter("{offer}\n\n{line}"))
   expect listing() == ["a.eml: Acme"]
+}
+
+test "a file or a subfolder that can't be read is listed, and the rest is still read" {
+  for name in ["a.eml", "old/b.eml", "z.eml"] { save(name, letter(offer)) }
+  file_details.chmod("mail/a.eml", 0)
+  file_details.chmod("mail/old", 0)
+  expect listing() == ["old: access is denied", "a.eml: access is denied", "z.eml: Acme"]
+}
+
+test "only a name that starts with a dot is hidden" {
+  for name in [".a", ".trash/b", "in.box/c.", "old/.d", "old/.trash/e", "old/older/f"] {
+    save(name, letter(offer))
+  }
+
+  expect listing() == ["in.box/c.: Acme", "old/older/f: Acme"]
+}
+
+table Saved | bytes: Text                              | is_listed: Bool {
+  quote     | letter(offer)                            | true
+  read      | letter(offer, fields: "Status: RO\n")    | true
+  flagged   | letter(offer, fields: "X-Status: AFT\n") | true
+  deleted   | letter(offer, fields: "X-Status: D\n")   | false
+  chat      | letter("Thanks")                         | true
+  undated   | letter(offer, date: "soon")              | true
+  junk      | "junk\n"                                 | true
+  empty     | ""                                       | true
+}
+
+test "each message in a mailbox is listed once, in its place, unless it's deleted" (
+  boxes: List<List<Saved>>,
+) {
+  io.make_folders("mail")
+  var expected = List<Text>()
+  for at, messages in boxes {
+    if messages.is_empty() { continue }
+
+    name = at.zero_pad(6)
+    save(name, mailbox(messages.map(message => copy message.bytes)))
+    for index, message in messages {
+      if message.is_listed { expected.push("{name} #{index + 1}") }
+    }
+  }
+
+  expect listing().map(line => copy line.cut(':').0) == expected
 }
