@@ -24,6 +24,32 @@ Options is cli.Cli {
 fn today() -> time.Date { zone.local(system.time_zone()).to_local(Clock.now()).date }
 
 fn main() -> u8 {
+  // It compares all that it read, for the roof and on the date that it was given.
+  claim before ranking.compare(items, roof, date) {
+    any cli.read<Options>(_, _, _, _, _) returned options {
+      roof.area == options.area
+        and roof.rise == options.pitch.rise
+        and (options.date == date or (options.date is none and today returned date))
+        and any saved_mail.load(path, _) returned mail {
+          path == options.mail.path() and items == mail.items
+        }
+    }
+  }
+
+  // Once it has read the mail, it prints the report on that comparison, and nothing else. The exit
+  // code is 0 just if everything was ranked or had expired.
+  claim not saved_mail.load returned _
+    or any ranking.compare(items, roof, date) returned comparison {
+      io.printed() == "{Report { roof, date, comparison }.render().trim_suffix("\n")}\n".bytes
+        and result
+          == if comparison.ranking.size + comparison.expired.size == items.size { 0 } else { 1 }
+    }
+
+  // It only stops short of that if it can't tell what to do, or can't read the folder.
+  claim cli.read<Options> failed
+    or ((today failed or saved_mail.load failed) and result == 2)
+    or saved_mail.load returned _
+
   options = cli.read<Options>("roofquotes") catch e { return cli.report(e) }
   date = (options.date else today()) catch e { return io.report(2, "roofquotes: {e}") }
   mail = saved_mail.load(options.mail.path(), options.mail.text()) catch e {

@@ -14,6 +14,11 @@ pub fn Report.is_complete(self) -> Bool {
 }
 
 pub fn Report.render(self) -> Text {
+  // Each of these sections has a row for each entry of its list, in order.
+  claim result.contains(@ranking_section())
+  claim result.contains(@expired_section())
+  claim result.contains(@unread_section())
+
   area = @roof.area.text().without_trailing_zeros().with_commas()
   pitch = waste.Pitch { rise: @roof.rise }
   "{area} sq ft at {pitch} pitch, with {waste.percent_for(@roof.rise)}% waste, on {@date}\n"
@@ -24,10 +29,21 @@ pub fn Report.render(self) -> Text {
 }
 
 fn Report.ranking_section(self) -> Text {
+  spec entries = @comparison.ranking
+  claim entries.is_empty() or any unicode.format_table(rows, _) returned printed {
+    result.ends_with(printed) and rows.size == 1 + entries.size and every at, entry in entries {
+      rows[1 + at].get(1) == cost.format_cents(entry.cents) and shows(rows[1 + at], entry.quote)
+    }
+  }
+
   if @comparison.ranking.is_empty() { return "\nThere's no valid quote to rank.\n" }
 
   var rows: List<List<Text>> = [["#", "Per square", "From", "Quoted", "Sent", "Last day", "Source"]]
   for at, entry in @comparison.ranking {
+    invariant rows.size == 1 + at and every i, done in entries[..at] {
+      rows[1 + i].get(1) == cost.format_cents(done.cents) and shows(rows[1 + i], done.quote)
+    }
+
     place: List<Text> = ["{at + 1}", cost.format_cents(entry.cents)]
     rows.push(place + quote_cells(entry.quote))
   }
@@ -46,6 +62,13 @@ fn Report.notes_section(self) -> Text {
 }
 
 fn Report.expired_section(self) -> Text {
+  spec quotes = @comparison.expired
+  claim quotes.is_empty() or any unicode.format_table(rows, _) returned printed {
+    result.ends_with(printed)
+      and rows.size == 1 + quotes.size
+      and every at, quote in quotes { shows(rows[1 + at], quote) }
+  }
+
   if @comparison.expired.is_empty() { return "" }
 
   header: List<List<Text>> = [["From", "Quoted", "Sent", "Last day", "Source"]]
@@ -53,16 +76,30 @@ fn Report.expired_section(self) -> Text {
 }
 
 fn Report.unread_section(self) -> Text {
+  spec unread = @comparison.unread
+  spec too_costly = @comparison.too_costly
+  claim (unread.is_empty() and too_costly.is_empty())
+    or any unicode.format_table(rows, _) returned printed {
+      result.ends_with(printed)
+        and rows.size == 1 + unread.size + too_costly.size
+        and every at, listed in unread {
+          rows[1 + at] == [listed.sender, listed.source, listed.reason]
+        }
+        and every at, quote in too_costly { shows(rows[1 + unread.size + at], quote) }
+    }
+
   if @is_complete() { return "" }
 
   var rows: List<List<Text>> = [["From", "Source", "Why"]]
-  for unread in @comparison.unread { rows.push([unread.sender, unread.source, unread.reason]) }
+  for listed in @comparison.unread { rows.push([listed.sender, listed.source, listed.reason]) }
   for quote in @comparison.too_costly {
     rows.push([quote.sender, quote.source, "its cost per square is too large to work out"])
   }
 
   section("Not compared: read these yourself", rows)
 }
+
+spec fn shows(row: [Text], quote: Quote) -> Bool { row.has(quote.sender) and row.has(quote.source) }
 
 fn quote_cells(quote: Quote) -> List<Text> {
   last_day = quote.last_valid_day().map(day => "{day}") else "after 9999"
