@@ -37,7 +37,7 @@ pub fn find(tokens: Tokens) -> List<OwnDate> {
     start = skip_weekday(tokens, tokens.after(label_end, [": |", ":", "|"]) else label_end)
     if not starts_at(tokens, start) { continue }
 
-    found.push(match read(tokens, start) {
+    found.push(match read(tokens, skip_article(tokens, start)) {
       some(date) => if issue_end is none { :ends(date) } else { :issued(date) }
       none => :unclear
     })
@@ -57,16 +57,20 @@ fn skip_weekday(tokens: Tokens, at: Int) -> Int {
   tokens.after(at + 1, [","]) else at + 1
 }
 
-// Whether what's at `start` looks like a date, even one that can't be read.
-pub fn starts_at(tokens: Tokens, start: Int) -> Bool {
+fn skip_article(tokens: Tokens, at: Int) -> Int { tokens.after(at, ["the"]) else at }
+
+// Whether what's at `at` looks like a date, even one that can't be read.
+pub fn starts_at(tokens: Tokens, at: Int) -> Bool {
+  start = skip_article(tokens, at)
   is_month_first = month_of(tokens.text(start)) is not none
   is_number_first = tokens.is_number(start)
     and (tokens.text(start + 1) is "-" | "/"
+      or tokens.text(start).count(".") == 2
       or month_of(tokens.text(after_day(tokens, start))) is not none)
   is_month_first or is_number_first
 }
 
-// Reads 2027-01-05, 1/5/2027, 1/5/27, January 5th, 2027 or 5 Jan 2027.
+// Reads 2027-01-05, 1/5/2027, 1/5/27, January 5th, 2027, 5 Jan 2027 or 5th of January 2027.
 fn read(tokens: Tokens, start: Int) -> time.Date? {
   if month_of(tokens.text(start)) is some(month) {
     day = tokens.after(start + 1, ["."]) else start + 1
@@ -93,7 +97,8 @@ fn read(tokens: Tokens, start: Int) -> time.Date? {
 }
 
 fn after_day(tokens: Tokens, day: Int) -> Int {
-  tokens.after(day + 1, ["st", "nd", "rd", "th"]) else day + 1
+  end = tokens.after(day + 1, ["st", "nd", "rd", "th"]) else day + 1
+  tokens.after(end, ["of"]) else end
 }
 
 fn month_of(word: Str) -> Int? {

@@ -8,6 +8,8 @@ test "the usual ways to write a date" {
     "Tuesday, January 5th, 2027",
     "Jan. 5 2027",
     "5 Jan 2027",
+    "Tue 5th of January 2027",
+    "the 5th of January, 2027",
   )
   expect find(Tokens("Date: {date}")) == [:issued(fifth)]
   expect find(Tokens("our quote dated {date}.")) == [:issued(fifth)]
@@ -16,6 +18,11 @@ test "the usual ways to write a date" {
 
 test "a date with no year, or that isn't on the calendar, is unclear" {
   expect find(Tokens("Expires {each("Jan 5", "1/5", "2/30/2027", "Jan 5, 10 am")}")) == [:unclear]
+}
+
+test "a date with dots is unclear, since it often has its day first" {
+  expect find(Tokens("Date: {each("11.01.2026", "1.11.26", "2026.11.01")}")) == [:unclear]
+  expect find(Tokens("Expires 1.5 days after delivery")) == []
 }
 
 test "other dates aren't the quote's" {

@@ -48,6 +48,8 @@ test "a period that isn't calendar days from the message is unclear" {
     "valid for 99999999999999999999 days",
     "valid for 9000000000000000000 weeks",
     "valid for 30 days from Dec 1",
+    "valid for 30 days from the 1st of December",
+    "valid for 30 days from 12.01.2026",
     "valid for 30 days, or until 1/5",
   )
   expect periods(text) == [:unclear]
