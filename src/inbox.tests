@@ -1,3 +1,4 @@
+import codec
 import ./cost
 import ./samples { attachment, letter, letter_with }
 
@@ -146,6 +147,12 @@ test "a damaged file isn't ranked" {
   expect inbox.unread()[0].reason == "{mime.DecodeError.damaged}"
 }
 
+test "damaged text isn't ranked, and nor is a file that may depend on it" {
+  damaged = "Content-Transfer-Encoding: base64\n\n{codec.base64(offer)}!?x"
+  expect summary(letter_with("", [damaged, attachment("q.txt", offer)]))
+    == ["a.eml: the message is damaged: {mime.DecodeError.damaged}"]
+}
+
 test "an attached message keeps its own sender and date" {
   original = letter(offer, "Best", "1 Nov 2026 08:00 -0600")
   part = each(attachment("fwd.eml", original), "Content-Type: message/rfc822\n\n{original}")
@@ -174,6 +181,15 @@ test "however a message is damaged, it's accounted for" (position: u16, new_byte
 test "a CSV file is read, even if it's sent as a workbook" {
   sheet = attachment("q.csv", "Total,Valid days\n9000,14\n", "application/vnd.ms-excel")
   expect summary(letter_with("", [sheet])) == ["a.eml > q.csv: Acme, $9,000.00 in total, 14 days"]
+}
+
+test "a CSV file with no extension is read, unless its row is uneven" {
+  even = attachment("q", "Valid days,Total\n14,9000\n", "text/csv")
+  uneven = attachment("r", "Valid days,Total\n14,9,000\n", "text/csv")
+  expect summary(letter_with("", [even, uneven])) == [
+    "a.eml > q: Acme, $9,000.00 in total, 14 days",
+    "a.eml > r: a row doesn't fit its columns, so an amount may be split at a comma",
+  ]
 }
 
 test "HTML is read, as the message's text or as a file" {

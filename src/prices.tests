@@ -13,6 +13,7 @@ test "the usual ways to give a total" {
     "GRAND TOTAL    USD 10,800",
     "Total price (USD): 10800",
     "Total:\n$10,800",
+    "Price total: $10,800",
     "Total for the roof replacement: $10,800",
     "price: 10800\nunit: total",
     "24 squares, total area: 2400 sq ft, $10,800 for the whole job",
@@ -48,6 +49,7 @@ test "the usual ways to give a price per square" {
     "Total: $450 per square",
     "$450 total per square",
     "Per square total: $450",
+    "Price per square: $450 total",
     "Option 1 - $450 per square",
   )
   expect mentions(text) == [price(450, :per_square)]

@@ -70,6 +70,21 @@ test "a file or a subfolder that can't be read is listed, and the rest is still 
   expect listing() == ["old: access is denied", "a.eml: access is denied", "z.eml: Acme"]
 }
 
+test "whichever read of the disk fails, what wasn't read is listed" {
+  // The mailbox is long enough to take several reads.
+  padded = letter(offer, fields: "X-Padding: {"x".repeat(900)}\n".repeat(40))
+  save("box", mailbox(List.filled(8, padded)))
+  save("z.eml", letter(offer))
+  simulate(() => {
+    mail = load("mail", "mail") catch _ { return }
+    for (name, messages) in [("box", 8), ("z.eml", 1)] {
+      quotes = mail.items.count(item => item is :quote(quote) and quote.source.starts_with(name))
+      is_listed = mail.items.any(item => item is :unread(unread) and unread.source == name)
+      expect is_listed == (quotes < messages)
+    }
+  })
+}
+
 test "only a name that starts with a dot is hidden" {
   for name in [".a", ".trash/b", "in.box/c.", "old/.d", "old/.trash/e", "old/older/f"] {
     save(name, letter(offer))

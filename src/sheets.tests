@@ -20,6 +20,7 @@ test "a header labels the one row below it" {
 test "in any other sheet, a row starts with its label" {
   sheet = each(
     "Total,10800\nValid days,30\n",
+    "Total,10800\n,\nValid days,30\n",
     "Item,Qty,Total\nShingles,24,6000\nLabor,1,4800\n,Total,\"$10,800\"\nValid for,30 days,\n",
   )
   expect terms_of(sheet) == "$10,800.00 in total, 30 days"

@@ -46,6 +46,7 @@ test "a period that isn't calendar days from the message is unclear" {
     "valid for 1 month",
     "valid for 1.5 days",
     "valid for 99999999999999999999 days",
+    "valid for 9000000000000000000 days",
     "valid for 9000000000000000000 weeks",
     "valid for 30 days from Dec 1",
     "valid for 30 days from the 1st of December",
