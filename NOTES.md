@@ -1,5 +1,12 @@
 # Notes
 
+## Open questions
+- Should an attached photo be listed when it has a Content-ID? Some mail programs give one to every
+  attachment. For now such a picture counts as embedded, so a photographed quote isn't listed if its
+  message has another quote in it. Listing them all would also list some logos, with exit code 1.
+- Should a mailbox's deleted messages be counted in the report? The mark is a header field, which a
+  sender could write too. For now it's trusted, and they're left out with no word.
+
 ## Rules that must always hold
 1. A steeper roof never gets a smaller waste percentage.
 2. A quote whose validity period ended before the comparison date is never ranked. If its period is
@@ -28,6 +35,8 @@
   ranked.
 - Folders are read with their subfolders. Names that start with a dot are skipped, and so are a
   mailbox's messages that are marked as deleted. A message that's saved twice is listed twice.
+- A mail server's own record in a mailbox is skipped. It has an X-IMAP field and says "FOLDER
+  INTERNAL DATA".
 - Each attached file that names a price is a quote. The message's text and its unpriced files count
   toward each of those, so they may give the validity, and mustn't contradict the price.
 - An attached message has its own sender and date. Earlier mail that's quoted or forwarded in the
@@ -35,11 +44,15 @@
 - A cover note with no price isn't listed if one of its attachments is, even if it gives a period
   that has ended. One that names a price, even an unclear one, is a quote, and can expire. Embedded
   pictures are never listed.
-- A damaged message, or one with no sender or sent date, isn't compared.
+- A damaged message, or one with no sender or sent date, isn't compared. One that runs on into a
+  mailbox's separator line and another message is damaged, and the two get one entry.
+- A price with no unit is only accepted as a repeat of one that has a unit. If a rate is given both
+  per square and per square foot, it may repeat either, and that one is shown.
 - Deposits, line items and extras aren't added to a price. A note under the ranking shows the first
   five.
 - A quote isn't compared if its validity is in business days or months, or is only an end date. Nor
-  is one with an end date that comes before its days run out, or a date of its own with no year.
+  is one with an end date that comes before its days run out, or a date of its own with no year or
+  with dots, such as 11.01.2026.
 - Of several reasons not to compare a quote, the one given is the first of these: its price can't be
   read, its period is in doubt, its cost is too large, its rate has a large amount beside it, its
   rate may include waste.
