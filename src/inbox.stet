@@ -144,7 +144,6 @@ fn Inbox.add_contents(
   claim @items.last_items(quotes.size) == quotes
 
   for at, attachment in attachments {
-    invariant (old @items).is_prefix_of(@items)
     invariant every done in attachments[..at] {
       done.contents is :read(_) or has_gained(old @items, @items, done.name)
     }

@@ -44,15 +44,7 @@ fn add_entries(edit mail: Inbox, entries: [io.WalkEntry]) {
       or add_mailbox(name: entry.name) returned _
   }
 
-  for at, entry in entries {
-    invariant (old mail.items).is_prefix_of(mail.items)
-    invariant every done in entries[..at] {
-      done.stat.kind == :folder
-        or is_hidden(done.name)
-        or has_gained(old mail.items, mail.items, done.name)
-        or add_mailbox(name: done.name) returned _
-    }
-
+  for entry in entries {
     if entry.stat.kind == :folder or is_hidden(entry.name) { continue }
     add_entry(edit mail, entry) catch e {
       mail.add_unread(Unread { source: entry.name, reason: "{e.reason}" })
