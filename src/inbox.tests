@@ -272,3 +272,29 @@ test "a rate is compared exactly when no text that's read for it may include was
   files = [attachment("q.txt", texts[1]), attachment("terms.txt", texts[2])]
   expect summary(letter_with(texts[0], files)) == ["a.eml > q.txt: {expected}"]
 }
+
+const lump_sum = "Total: $10,800. Valid for 30 days."
+
+// The day on which the period of the message's one quote starts, or the reason that there's none.
+fn start_of(message: Str) -> Text {
+  match inbox_of(message).items {
+    [:quote(quote)] => "{quote.valid_from}"
+    [:unread(unread)] => unread.reason
+    else => panic("the message has one quote")
+  }
+}
+
+test "an old quote's date counts in an ordinary letterhead" {
+  letterhead = each("Quote #1042    Date: 11/1/2026", "November 1, 2026\n\nDear Ann,")
+  expect start_of(letter("{letterhead}\n{lump_sum}")) == "2026-11-01"
+}
+
+test "an end date counts in ordinary words" {
+  expect start_of(letter("{lump_sum} Good thru 1/5/2027."))
+    == "it ends on 2027-01-05, before its days run out"
+}
+
+test "another paper's date doesn't start the period" {
+  remark = each("Built per the plans\ndated 3/1/2024.", "This replaces our quote dated 11/1/2026.")
+  expect start_of(letter("{remark}\n{lump_sum}")) == "2027-01-04"
+}
