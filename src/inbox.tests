@@ -298,3 +298,63 @@ test "another paper's date doesn't start the period" {
   remark = each("Built per the plans\ndated 3/1/2024.", "This replaces our quote dated 11/1/2026.")
   expect start_of(letter("{remark}\n{lump_sum}")) == "2027-01-04"
 }
+
+// A quote that gives a date under a label, in each of the ways that a form may be laid out.
+fn form_with(label: Str, date: Str) -> Text {
+  (name, contents) = each(
+    ("q.txt", "{label}{each(" ", ": ", " - ", "=", ".....", ":\n")}{date}\n{lump_sum}"),
+    ("q.txt", "{each("No. 1042 ", "Acme Roofing\t", "Acme   ", "- ")}{label}: {date}\n{lump_sum}"),
+    ("q.txt", "Job    {label}    Rep\nElm St    {date}    Bob\n{lump_sum}"),
+    ("q.html", "<table><tr><td>Acme<td>{label}<td>{date}</table>{lump_sum}"),
+    ("q.html", "<table><tr><th>Job<th>{label}<tr><td>Elm St<td>{date}</table>{lump_sum}"),
+    ("q.csv", "Job,Elm St,{label},\"{date}\"\nTotal,10800\nValid days,30"),
+    ("q.csv", "Job,{label}\nElm St,\"{date}\"\nTotal,10800\nValid days,30"),
+  )
+  letter_with("", [attachment(name, contents)])
+}
+
+table Dating | label: Str        | start: Str {
+  date       | "Date"            | "2026-11-01"
+  quotation  | "Quotation date"  | "2026-11-01"
+  of_quote   | "Date of quote"   | "2026-11-01"
+  prepared   | "Date prepared"   | "2026-11-01"
+  expiration | "Expiration"      | "it ends on 2026-11-01, before its days run out"
+  valid_till | "Valid till"      | "it ends on 2026-11-01, before its days run out"
+  inspection | "Inspection date" | "2027-01-04"
+  loss       | "Date of loss"    | "2027-01-04"
+  plans      | "Plans dated"     | "2027-01-04"
+}
+
+test "what a date means depends on its label, and not on the layout" {
+  dating = each(Dating.all)
+  date = each("11/1/2026", "Sun. November 1, 2026")
+  expect start_of(form_with(dating.label, date)) == dating.start
+}
+
+// The sentence as it's written, or wrapped at one of its spaces.
+fn wrapped(sentence: Str) -> Text {
+  words = sentence.split(' ').list()
+  at = each(0..words.size)
+  "{words[..at].join(" ")}\n{words[at..].join(" ")}"
+}
+
+test "what a date in a sentence means doesn't depend on where the line wraps" {
+  (sentence, start) = each(
+    ("This quote was issued on November 1, 2026.", "2026-11-01"),
+    ("Here is estimate #1042 dated 11/1/2026 again.", "2026-11-01"),
+    ("Prices will expire on 1/5/2027.", "it ends on 2027-01-05, before its days run out"),
+    ("This offer ends Tuesday, January 5, 2027.", "it ends on 2027-01-05, before its days run out"),
+    ("We worked from the drawings dated March 1, 2024.", "2027-01-04"),
+    ("Thanks for your request for quote dated 11/1/2026.", "2027-01-04"),
+    ("This supersedes our earlier bid dated 11/1/2026.", "2027-01-04"),
+    ("We saw the roof on November 1, 2026", "2027-01-04"),
+  )
+  expect start_of(letter("{wrapped(sentence)}\n{lump_sum}")) == start
+}
+
+test "a period that runs from a date of its own isn't counted from the sent date" {
+  link = each("from", "of", "beginning", "starting on", "effective", "as of")
+  date = each("11/1/2026", "Sunday, November 1, 2026", "the 1st of November")
+  expect start_of(letter("Total: $10,800. Valid for 30 days {link} {date}."))
+    == "{terms.Doubt.unclear_validity}"
+}
