@@ -28,6 +28,8 @@
 - Day 0 of a validity period is the date that the message was sent, on the sender's calendar, or the
   quote's own date if that's earlier. A quote sent on January 1 and valid for 30 days is still
   ranked on January 31.
+- A quote's own date has a label beside or above it, such as "Date" or "Quote #12 dated", or has a
+  line to itself, as in a letter. The date of the plans, or of a quote that it replaces, isn't its own.
 - Only text, CSV and HTML are compared. PDF, Word and Excel files are listed for the estimator.
 - A quote that gives both a rate and a total isn't compared, since either one may be for an extra.
   The reason names both.

@@ -1,24 +1,33 @@
 // Finds the dates that a quote gives itself. Without them, an old quote that's mailed again would
 // look as if its period had started over.
 import time
-import ./tokens { Tokens }
+import ./tokens { Tokens, reach }
 
 pub type OwnDate = issued(time.Date) | ends(time.Date) | unclear
 
-const issue_labels: List<Str> = [
-  "quote date", "estimate date", "proposal date", "bid date", "quote dated", "estimate dated",
-  "proposal dated", "bid dated",
+type Label = issue | expiry
+
+const quote_words: List<Str> = ["quote", "quotation", "estimate", "proposal", "bid"]
+const issue_verbs: List<Str> = ["dated", "issued", "prepared"]
+
+const issue_nouns: List<Str> = [
+  "date of issue", "date of quote", "date of quotation", "date of estimate", "date of proposal",
+  "date of bid", "date issued", "date prepared", "date quoted", "issue date", "date",
 ]
 
-// These have to start a line, since a start date, or the date on the plans, isn't the quote's.
-const short_issue_labels: List<Str> = [
-  "date of issue", "date issued", "issue date", "date", "dated", "issued on", "issued",
+// A line may wrap between one of these and its date.
+const other_papers: List<Str> = [
+  "plan", "plans", "drawings", "specs", "specifications", "addendum", "report", "request", "rfq",
+  "letter", "email",
 ]
 
 const end_labels: List<Str> = [
-  "valid until", "valid through", "good until", "good through", "expires on", "expires",
-  "expiry date", "expiration date",
+  "expiry date", "expiration date", "expiry", "expiration", "expires", "expire", "expired",
+  "offer ends",
 ]
+
+const lasting_words: List<Str> = ["valid", "good", "firm", "held"]
+const until_words: List<Str> = ["until", "till", "til", "through", "thru", "to"]
 
 const weekdays: List<Str> = [
   "monday", "tuesday", "wednesday", "thursday", "friday", "saturday", "sunday",
@@ -31,69 +40,159 @@ const months: List<Str> = [
 
 pub fn find(tokens: Tokens) -> List<OwnDate> {
   var found = List<OwnDate>()
-  for at in 0..tokens.count() {
-    issue_end = issue_label_end(tokens, at)
-    label_end = issue_end else tokens.after(at, end_labels) else continue
-    start = skip_weekday(tokens, tokens.after(label_end, [": |", ":", "|"]) else label_end)
-    if not starts_at(tokens, start) { continue }
 
-    found.push(match read(tokens, skip_article(tokens, start)) {
-      some(date) => if issue_end is none { :ends(date) } else { :issued(date) }
-      none => :unclear
-    })
+  // Where each cell starts in this line, and in the last one that wasn't blank.
+  var cells = List<Int>(), cells_above = List<Int>()
+  for at in 0..tokens.count() {
+    if labeled_date(tokens, at) is some(own) { found.push(own) }
+    if not tokens.starts_cell(at) or tokens.text(at) == "¶" { continue }
+
+    if tokens.starts_line(at) or (tokens.starts_line(at - 1) and tokens.text(at - 1) == "|") {
+      cells_above = replace(edit cells, [])
+    }
+
+    if date_in_cell(tokens, at, cells_above.get(cells.size)) is some(own) { found.push(own) }
+    cells.push(at)
   }
 
   found
 }
 
-fn issue_label_end(tokens: Tokens, at: Int) -> Int? {
-  if tokens.starts_line(at) and tokens.after(at, short_issue_labels) is some(end) { return end }
-  tokens.after(at, issue_labels)
+fn Label.on(self, date: time.Date) -> OwnDate {
+  if self == :issue { :issued(date) } else { :ends(date) }
 }
 
-fn skip_weekday(tokens: Tokens, at: Int) -> Int {
-  word = tokens.text(at)
-  if word.size < 3 or not weekdays.any(weekday => weekday.starts_with(word)) { return at }
-  tokens.after(at + 1, [","]) else at + 1
+// Reads a label that starts at `at`, and the date after it.
+fn labeled_date(tokens: Tokens, at: Int) -> OwnDate? {
+  (label, end) = try label_at(tokens, at)
+  start = skip_links(tokens, end)
+  if not starts_at(tokens, start) { return none }
+
+  (date, _) = read(tokens, start) else return :unclear
+  label.on(date)
 }
 
-fn skip_article(tokens: Tokens, at: Int) -> Int { tokens.after(at, ["the"]) else at }
+// Reads a date that's labeled by the cell above it, or that has a line to itself, as in a letter.
+fn date_in_cell(tokens: Tokens, at: Int, above: Int?) -> OwnDate? {
+  (date, end) = try read(tokens, at)
+  if above is some(heading) and label_at(tokens, heading) is some((label, label_end)) {
+    // In a form, the cell above may be followed by a date of its own.
+    next = skip_links(tokens, label_end)
+    if tokens.starts_cell(next) and not starts_at(tokens, next) { return label.on(date) }
+  }
 
-// Whether what's at `at` looks like a date, even one that can't be read.
+  stands_alone = tokens.starts_line(at) and tokens.starts_line(end) and not is_led_up_to(tokens, at)
+  if stands_alone { :issued(date) } else { none }
+}
+
+// Whether the line before `at` labels what's there, or is a sentence that goes on.
+fn is_led_up_to(tokens: Tokens, at: Int) -> Bool {
+  last = if tokens.text(at - 1) == "¶" { at - 2 } else { at - 1 }
+  goes_on = tokens.text(last) is ":" | "on" | "of" | "from" | "since" | "by" | "for" | "is" | "was"
+    or until_words.has(tokens.text(last))
+    or (tokens.text(last) == "," and is_weekday(tokens.text(last - 1)))
+  if goes_on { return true }
+
+  for word in reverse last - reach..last + 1 {
+    if tokens.text(word) is "date" | "dated" or end_labels.has(tokens.text(word)) { return true }
+    if tokens.starts_line(word) { break }
+  }
+
+  false
+}
+
+// Returns the label that starts at `at`, and where it ends.
+fn label_at(tokens: Tokens, at: Int) -> (Label, Int)? {
+  if tokens.after(at, end_labels) is some(end) { return (:expiry, end) }
+  if lasting_words.has(tokens.text(at)) { return (:expiry, try tokens.after(at + 1, until_words)) }
+  if quote_words.has(tokens.text(at)) { return (:issue, try quote_label_end(tokens, at)) }
+
+  // A word before a short label may say whose date it is, as in "start date" and "plans dated".
+  if tokens.after(at, issue_nouns) is some(end) {
+    return if tokens.starts_cell(at) or not tokens.is_word(at - 1) { (:issue, end) } else { none }
+  }
+
+  end = try tokens.after(at, issue_verbs)
+  is_own = tokens.starts_cell(at)
+    and not tokens.follows(at, other_papers)
+    and not tokens.follows(at, quote_words)
+  if is_own { (:issue, end) } else { none }
+}
+
+// Returns the end of a label such as "quote date", "bid #12 dated" or "estimate was issued".
+fn quote_label_end(tokens: Tokens, at: Int) -> Int? {
+  if tokens.follows(at, ["request for"]) { return none }
+  for before in at - 4..at {
+    if tokens.text(before) is "replaces" | "replacing" | "supersedes" { return none }
+  }
+
+  if tokens.text(at + 1) == "date" { return at + 2 }
+
+  number = tokens.after(at + 1, ["#", "no .", "no"]) else at + 1
+  verb = if tokens.is_number(number) { number + 1 } else { at + 1 }
+  tokens.after(tokens.after(verb, ["was"]) else verb, issue_verbs)
+}
+
+// Skips what leads from a label to its date. One dot would end the sentence.
+fn skip_links(tokens: Tokens, start: Int) -> Int {
+  var at = start
+  while tokens.text(at) is ":" | "|" | "-" | "=" | "(" | "on"
+      or (tokens.text(at) == "." and (tokens.text(at - 1) == "." or tokens.text(at + 1) == ".")) {
+    at += 1
+  }
+
+  at
+}
+
+fn is_weekday(word: Str) -> Bool {
+  word.size >= 3 and weekdays.any(weekday => weekday.starts_with(word))
+}
+
+// Skips a weekday and "the".
+fn skip_preamble(tokens: Tokens, start: Int) -> Int {
+  var at = start
+  if is_weekday(tokens.text(at)) { at = tokens.after(at + 1, [". ,", ",", "."]) else at + 1 }
+  tokens.after(at, ["the"]) else at
+}
+
+// Whether what's at `at` looks like a date, even one that can't be read. Three digits are the start
+// of a phone number.
 pub fn starts_at(tokens: Tokens, at: Int) -> Bool {
-  start = skip_article(tokens, at)
+  start = skip_preamble(tokens, at)
   is_month_first = month_of(tokens.text(start)) is not none
   is_number_first = tokens.is_number(start)
-    and (tokens.text(start + 1) is "-" | "/"
+    and ((tokens.text(start + 1) is "-" | "/" and tokens.text(start).size != 3)
       or tokens.text(start).count(".") == 2
       or month_of(tokens.text(after_day(tokens, start))) is not none)
   is_month_first or is_number_first
 }
 
-// Reads 2027-01-05, 1/5/2027, 1/5/27, January 5th, 2027, 5 Jan 2027 or 5th of January 2027.
-fn read(tokens: Tokens, start: Int) -> time.Date? {
+// Reads 2027-01-05, 1/5/2027, 1/5/27, January 5th, 2027, 5 Jan 2027 or 5th of January 2027, and
+// returns where it ends.
+fn read(tokens: Tokens, at: Int) -> (time.Date, Int)? {
+  start = skip_preamble(tokens, at)
   if month_of(tokens.text(start)) is some(month) {
     day = tokens.after(start + 1, ["."]) else start + 1
-    return time.Date.of(
-      try year_at(tokens, after_day(tokens, day)),
-      month,
-      try tokens.text(day).to_int(),
-    )
+    (year, end) = try year_at(tokens, after_day(tokens, day))
+    return (try time.Date.of(year, month, try tokens.text(day).to_int()), end)
   }
 
   first = try tokens.text(start).to_int()
   next = after_day(tokens, start)
   if month_of(tokens.text(next)) is some(month) {
-    return time.Date.of(try year_at(tokens, next + 1), month, first)
+    (year, end) = try year_at(tokens, next + 1)
+    return (try time.Date.of(year, month, first), end)
   }
 
   second = try tokens.text(start + 2).to_int()
-  if tokens.text(start + 3) != tokens.text(start + 1) { return none }
+  mark = tokens.text(start + 1)
+  if mark is not "-" | "/" or tokens.text(start + 3) != mark { return none }
   if tokens.text(start).size == 4 {
-    time.Date.of(first, second, try tokens.text(start + 4).to_int())
-  } else {
-    time.Date.of(try year_at(tokens, start + 4), first, second)
+    return (try time.Date.of(first, second, try tokens.text(start + 4).to_int()), start + 5)
   }
+
+  (year, end) = try year_at(tokens, start + 4)
+  (try time.Date.of(year, first, second), end)
 }
 
 fn after_day(tokens: Tokens, day: Int) -> Int {
@@ -106,12 +205,13 @@ fn month_of(word: Str) -> Int? {
   1 + (try months.find_where(month => month.starts_with(word)))
 }
 
-fn year_at(tokens: Tokens, start: Int) -> Int? {
-  digits = tokens.text(tokens.after(start, [",", "."]) else start)
-  year = try digits.to_int()
-  match digits.size {
-    4 => year
-    2 if tokens.follows(start, ["/", "-"]) => 2000 + year
+// Returns the year, and where it ends.
+fn year_at(tokens: Tokens, start: Int) -> (Int, Int)? {
+  at = tokens.after(start, [",", "."]) else start
+  year = try tokens.text(at).to_int()
+  match tokens.text(at).size {
+    4 => (year, at + 1)
+    2 if tokens.follows(start, ["/", "-"]) => (2000 + year, at + 1)
     else => none
   }
 }

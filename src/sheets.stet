@@ -34,5 +34,5 @@ fn labeled_columns(header: [Text], values: [Text]) -> Text {
 fn labeled_row(row: List<Text>) -> Text {
   cells = row.filter(cell => not cell.is_blank())
   label = cells.first() else return ""
-  "{label}: {cells[1..].join(" ")}"
+  "{label}:\t{cells[1..].join("\t")}"
 }

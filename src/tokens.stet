@@ -2,7 +2,10 @@
 // their case, spacing and line wrapping.
 
 // A word in lower case, a number such as 1,200.50, or one mark. A blank line is the mark ¶.
-data Token { text: Text, starts_line: Bool }
+data Token { text: Text, gap: Gap }
+
+// What comes before a token. A tab or a run of spaces is wide, and may set columns apart.
+type Gap = narrow | wide | line
 
 pub type Tokens { items: List<Token> }
 
@@ -13,21 +16,27 @@ pub fn Tokens.new(text: Str) -> Tokens {
   var items = List<Token>()
   for line in text.lines() {
     first = items.size
-    var at = 0
+    var at = 0, last_end = 0
     while line.bytes.decode_char(at) is some((char, size)) {
       end = token_end(line, at) else at + size
       if not is_separator(line, at, char) {
         spelling = if char is '–' | '—' { "-" } else { line[at..end] }
-        items.push(Token { text: spelling.lower_ascii(), starts_line: items.size == first })
+        gap = if items.size == first { Gap.line } else { gap_of(line[last_end..at]) }
+        items.push(Token { text: spelling.lower_ascii(), gap })
+        last_end = end
       }
 
       at = end
     }
 
-    if items.size == first { items.push(Token { text: "¶", starts_line: true }) }
+    if items.size == first { items.push(Token { text: "¶", gap: :line }) }
   }
 
   Tokens { items }
+}
+
+fn gap_of(between: Str) -> Gap {
+  if between.has('\t') or between.contains("  ") { :wide } else { :narrow }
 }
 
 // Returns where the word or the number that starts at `start` ends, or none if neither does.
@@ -67,7 +76,16 @@ pub fn Tokens.text(self, at: Int) -> Str {
 }
 
 // The end of the text counts as the start of a line.
-pub fn Tokens.starts_line(self, at: Int) -> Bool { @items.get(at)?.starts_line else true }
+fn Tokens.gap(self, at: Int) -> Gap { @items.get(at)?.gap else :line }
+
+pub fn Tokens.starts_line(self, at: Int) -> Bool { @gap(at) == :line }
+
+// Whether the token is the first in a line, or in a column of a table or a form.
+pub fn Tokens.starts_cell(self, at: Int) -> Bool {
+  @text(at) != "|" and (@gap(at) is :wide | :line or @text(at - 1) == "|")
+}
+
+pub fn Tokens.is_word(self, at: Int) -> Bool { is_letter_at(@text(at), 0) }
 
 pub fn Tokens.is_number(self, at: Int) -> Bool { is_digit_at(@text(at), 0) }
 

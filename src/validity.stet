@@ -16,6 +16,10 @@ const fillers: List<Str> = [
   "period", "price", "quote", "the", "this", "to", "up",
 ]
 
+const date_links: List<Str> = [
+  "from", "after", "of", "as of", "starting", "beginning", "effective", "until", "through",
+]
+
 // These have periods of their own, which aren't the quote's.
 const other_subjects: List<Str> = ["warranty", "guarantee", "insurance", "license", "permit"]
 
@@ -111,7 +115,6 @@ fn has_other_subject(tokens: Tokens, number: Int) -> Bool {
 // Whether the period goes on to a date of its own, as in "30 days from December 1".
 fn names_a_date(tokens: Tokens, unit: Int) -> Bool {
   link = tokens.after(unit + 1, [", or", "or", ",", "("]) else unit + 1
-  date =
-    tokens.after(link, ["from", "after", "starting", "as of", "until", "through"]) else return false
-  dates.starts_at(tokens, date)
+  date = tokens.after(link, date_links) else return false
+  dates.starts_at(tokens, tokens.after(date, ["on", "from"]) else date)
 }
