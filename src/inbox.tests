@@ -358,3 +358,20 @@ test "a period that runs from a date of its own isn't counted from the sent date
   expect start_of(letter("Total: $10,800. Valid for 30 days {link} {date}."))
     == "{terms.Doubt.unclear_validity}"
 }
+
+const no_price = "{terms.Doubt.no_price}"
+
+test "a reply that repeats an old quote without marking its lines doesn't renew it" {
+  heading = "On Sunday, November 1, 2026 at 09:00:00 AM CST, Best <bids@best.example> wrote:"
+  expect start_of(letter("Any news?\n\n {heading}\n\n {lump_sum}")) == no_price
+}
+
+const forwarded = "it was forwarded, and doesn't give the date that it was first sent"
+
+fn forward(subject: Str, file: Text) -> Text {
+  letter_with("FYI", [file]).replace("Subject: Quote", "Subject: {subject}")
+}
+
+test "forwarding an old quote's file doesn't renew it" {
+  expect start_of(forward("Fwd: Quote", attachment("q.txt", lump_sum))) == forwarded
+}
