@@ -43,6 +43,8 @@
   toward each of those, so they may give the validity, and mustn't contradict the price.
 - An attached message has its own sender and date. Earlier mail that's quoted or forwarded in the
   text isn't read, and nor is HTML that's hidden or struck out.
+- A priced file in a forward, whose subject starts with "Fwd:" or "FW:", is only compared if it gives
+  its own date. It's listed under the name of whoever forwarded it.
 - A cover note with no price isn't listed if one of its attachments is, even if it gives a period
   that has ended. One that names a price, even an unclear one, is a quote, and can expire. Embedded
   pictures are never listed.

@@ -67,7 +67,8 @@ pub fn Inbox.add_message(edit self, source: Str, bytes: [u8], depth: Int = 0) {
     return
   }
 
-  attachments = message.attachments().map(part => open_attachment(source, part, depth))
+  is_forward = replies.is_forward(message.headers.get_text("subject") else "")
+  attachments = message.attachments().map(part => open_attachment(source, part, depth, is_forward))
   @add_contents(source, envelope, body, attachments, depth)
 }
 
@@ -98,11 +99,18 @@ fn body_findings(message: mime.Part) -> Findings {
   findings
 }
 
-fn open_attachment(source: Str, part: mime.Part, depth: Int) -> Attachment {
+fn open_attachment(source: Str, part: mime.Part, depth: Int, is_forwarded: Bool) -> Attachment {
   claim source.bytes.is_prefix_of(result.name.bytes)
 
   name = "{source} > {part.headers.file_name() else part.headers.content_type()}"
   contents = contents_of(part, depth) catch e { Contents.unreadable("{e}") }
+
+  // A file comes along with a forward, whose date says nothing about when the quote was made.
+  if is_forwarded and contents is :read(found) and found.names_a_price() and not found.is_dated() {
+    reason = "it was forwarded, and doesn't give the date that it was first sent"
+    return Attachment { name, contents: :unreadable(reason) }
+  }
+
   Attachment { name, contents }
 }
 

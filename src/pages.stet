@@ -12,15 +12,21 @@ table Gap   | text: Str {
 }
 
 pub fn to_text(page: Str) -> Text {
-  var text = "", gap = Gap.nothing, source = html.tokenizer(page)
+  var text = "", gap = Gap.nothing, source = html.tokenizer(page), is_preformatted = false
   while source.next() is some(token) {
+    if token is :start(tag) and tag.name == "pre" { is_preformatted = true }
+    if token is :end("pre") { is_preformatted = false }
     match token {
-      :start(tag) if is_left_out(tag) => skip_element(edit source, tag.name)
+      :start(tag) if is_left_out(tag) => {
+        // As in plain text, this shows that what comes next isn't the earlier mail.
+        if tag.name == "blockquote" and text.ends_with("wrote:") { text.add("\n>\n") }
+        skip_element(edit source, tag.name)
+      }
       :start(tag) if tag.name is "td" | "th" => if gap != :paragraph { gap = :cell }
       :start(tag) => gap = widen(gap, tag.name)
       :end(name) => gap = widen(gap, name)
       :text(words) => for char in words.chars {
-        if not char.is_space() {
+        if is_preformatted or not char.is_space() {
           text.add(replace(edit gap, :nothing).text)
           text.push_char(char)
         } else if gap == :nothing {

@@ -99,6 +99,8 @@ pub fn Findings.names_a_price(self) -> Bool {
   @mentions.any(found => found is not :other(_))
 }
 
+pub fn Findings.is_dated(self) -> Bool { @own_dates.any(own => own is :issued(_)) }
+
 // Fails if the period is in doubt. If the price is unclear too, that's the doubt that is given.
 pub fn Findings.settle(self, sent_on: time.Date) -> Terms {
   // Whatever is wrong with its price, a quote with a clear period has terms, and so can expire.
