@@ -423,3 +423,15 @@ test "no forwarded file's period starts on the day of the forward" {
 test "a file that answers a forward is the sender's own" {
   expect start_of(forward("Re: Fwd: Elm St", attachment("q.txt", lump_sum))) == "2027-01-04"
 }
+
+// The price that the message's one quote would be ranked at, if any.
+fn ranked_price(message: Str) -> Text? {
+  :clear(price) = try inbox_of(message).quotes().first()?.price else return none
+  "{price}"
+}
+
+fn price_in(words: Str) -> Text? { ranked_price(letter("{words}\nValid for 30 days.")) }
+
+test "a part of an amount or of a range isn't ranked as the price" {
+  expect price_in(each("Total: $10,000\nto $12,000", "Total: $1.2M", "Total: -$400")) == none
+}
