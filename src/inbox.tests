@@ -435,3 +435,65 @@ fn price_in(words: Str) -> Text? { ranked_price(letter("{words}\nValid for 30 da
 test "a part of an amount or of a range isn't ranked as the price" {
   expect price_in(each("Total: $10,000\nto $12,000", "Total: $1.2M", "Total: -$400")) == none
 }
+
+test "no range is ranked, however it's written or wrapped" {
+  link = each("-", " to ", " through ", " or ", " ~ ", "/", " \u{2212} ", "\u{2011}", " – ")
+  range = each(
+    "Total: $10,000{link}$12,000",
+    "Total: $10,000{link}USD 12,000",
+    "$400{link}$450 per square",
+    "400{link}450 dollars per square",
+  )
+  expect price_in(wrapped(range)) == none
+}
+
+test "no price is ranked if it's only a bound, or in another currency" {
+  (before, after) = each(
+    ("at least ", ""),
+    ("as low as ", ""),
+    ("", " and up"),
+    ("", " or more"),
+    ("", "+"),
+    ("CA", ""),
+    ("", " (CAD)"),
+  )
+  expect price_in(wrapped("{before}{each("$400 per square", "$9,000 total")}{after}")) == none
+  expect price_in("Total: {before}$9,000{after}") == none
+}
+
+test "no credit is ranked" {
+  expect price_in("Total{each(": ", " ", " = ")}{each("-", "\u{2212}")}$400") == none
+  expect price_in("Total: ($400)") == none
+}
+
+type Thousands = Int where 1 <= it <= 999
+type Hundreds = Int where 0 <= it <= 9
+
+test "an amount in thousands is ranked in full or not at all, and stops a rate" (
+  thousands: Thousands,
+  hundreds: Hundreds,
+) {
+  written = each(
+    "${thousands}{each(",", " ", "'", "’", "\u{200b},", ",\u{ad}")}{hundreds}00",
+    "${thousands}.{hundreds}{each("k", " grand", " thousand")}",
+    "$0.{thousands.zero_pad(3)}{hundreds}{each("M", " mil", " million")}",
+  )
+  dollars = cost.format_cents((thousands * 1000 + hundreds * 100) * 100)
+  if price_in("Total: {written}") is some(price) { expect price == "{dollars} in total" }
+  expect summary(letter("Reroof {written}. {offer}"))
+    == ["a.eml: it gives a rate and also {dollars}"]
+}
+
+test "what only looks like a range or a bound is still ranked" {
+  words = each(
+    "Option 1 - $450 per square",
+    "Permit $90\n- $450 per square",
+    "Dumpster $600\n-$450 per square",
+    "$450 per square and up to two layers removed",
+    "$450 per square + tax",
+    "Shingles-$450 per square",
+    "Fresno, CA $450 per square",
+  )
+  expect price_in(words) == "$450.00 per square"
+  expect price_in("Total: $9,000, 100% guaranteed\nTo 12 Elm St") == "$9,000.00 in total"
+}
