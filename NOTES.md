@@ -52,6 +52,9 @@
   mailbox's separator line and another message is damaged, and the two get one entry.
 - A price with no unit is only accepted as a repeat of one that has a unit. If a rate is given both
   per square and per square foot, it may repeat either, and that one is shown.
+- A price isn't compared if it's a bound ("at least", "and up"), a credit, abbreviated ($1.2M) or in
+  another country's dollars. Two numbers that may be unrelated, as in "400 - $450", are a range if
+  the first is the smaller and at least half of the second.
 - Deposits, line items and extras aren't added to a price. A note under the ranking shows the first
   five.
 - A quote isn't compared if its validity is in business days or months, or is only an end date. Nor

@@ -495,5 +495,6 @@ test "what only looks like a range or a bound is still ranked" {
     "Fresno, CA $450 per square",
   )
   expect price_in(words) == "$450.00 per square"
-  expect price_in("Total: $9,000, 100% guaranteed\nTo 12 Elm St") == "$9,000.00 in total"
+  rest = each(", 100% guaranteed\nTo 12 Elm St", " and $500 is due at signing")
+  expect price_in("Total: $9,000{rest}") == "$9,000.00 in total"
 }

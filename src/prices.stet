@@ -58,6 +58,13 @@ const parts_of_a_bill: List<Str> = [
   "discount total",
 ]
 
+const currency_signs: List<Str> = ["$", "usd"]
+const range_links: List<Str> = ["-", "~", "/", "to", "through", "thru", "or", "and"]
+
+const bounds: List<Str> = [
+  "from", "starting at", "starts at", "up to", "at least", "as low as", "minimum of",
+]
+
 pub fn find(tokens: Tokens) -> List<Mention> {
   stated_unit = unit_field(tokens)
   var mentions = List<Mention>()
@@ -81,7 +88,7 @@ pub fn may_include_waste(tokens: Tokens) -> Bool {
 }
 
 fn mention_at(tokens: Tokens, number: Int, stated_unit: Unit?) -> Mention? {
-  start = if tokens.follows(number, ["$", "usd"]) { number - 1 } else { number }
+  start = if tokens.follows(number, currency_signs) { number - 1 } else { number }
   end = tokens.after(number + 1, ["usd", "dollars"]) else number + 1
   span = Span { start, number, end }
   label = label_before(tokens, start)
@@ -201,19 +208,79 @@ fn is_adjustment(tokens: Tokens, span: Span) -> Bool {
       and not tokens.starts_line(end))
 }
 
-// Whether the words around the amount make it a range, a multiple or another currency's.
+// Whether what's around the amount makes it anything but that many US dollars.
 fn is_inexact(tokens: Tokens, span: Span) -> Bool {
-  if tokens.follows(span.start, ["from", "starting at", "starts at", "up to", "cad", "c", "aud"]) {
+  is_bound(tokens, span)
+    or is_in_range(tokens, span)
+    or runs_on(tokens, span)
+    or is_negative(tokens, span)
+    or is_foreign(tokens, span)
+}
+
+// Where the amount ends, along with any unit after it.
+fn unit_end(tokens: Tokens, span: Span) -> Int {
+  rate_at(tokens, span.end)?.1 else tokens.after(span.end, total_after) else span.end
+}
+
+fn is_bound(tokens: Tokens, span: Span) -> Bool {
+  end = unit_end(tokens, span)
+  tokens.follows(span.start, bounds)
+    or (tokens.after(end, ["and up", "or more"]) is some(next) and tokens.text(next) != "to")
+    or (tokens.text(end) == "+" and tokens.is_joined(end) and not tokens.is_joined(end + 1))
+}
+
+fn is_in_range(tokens: Tokens, span: Span) -> Bool {
+  next = tokens.after(span.end + 1, currency_signs) else span.end + 1
+  is_range(tokens, span.start - 2, span.start - 1, span.number)
+    or (tokens.text(span.end) != "and" and is_range(tokens, span.number, span.end, next))
+}
+
+// Whether the token at `link` makes a range of the numbers at `low` and `high`.
+fn is_range(tokens: Tokens, low: Int, link: Int, high: Int) -> Bool {
+  if not (tokens.is_number(low) and range_links.has(tokens.text(link)) and tokens.is_number(high)) {
+    return false
+  }
+
+  is_bullet = tokens.text(link) == "-" and tokens.starts_line(link)
+  if tokens.follows(low, currency_signs)
+      and tokens.follows(high, currency_signs)
+      and not is_bullet {
     return true
   }
 
-  ends_range = tokens.follows(span.start, ["-", "to", "or", "and"])
-    and tokens.text(span.start - 3) == "$"
-    and not tokens.starts_line(span.start - 1)
+  // Otherwise they may have nothing to do with each other, as in "Option 1 - $450".
+  least = read_amount(tokens.text(low)) else return false
+  most = read_amount(tokens.text(high)) else return false
+  most.units / 2 <= least.units < most.units
+}
+
+// Whether the number is only the start of the amount, or one of several in a row.
+fn runs_on(tokens: Tokens, span: Span) -> Bool {
+  if multiplier_at(tokens, span.end) != 1 { return true }
+  if tokens.starts_line(span.end) { return false }
+
   next = tokens.after(span.end, ["-", "to", "or", "|"]) else span.end
-  runs_on = tokens.is_number(next)
-    or tokens.text(next) is "$" | "k" | "thousand" | "million" | "cad" | "aud"
-  ends_range or (runs_on and not tokens.starts_line(span.end))
+  is_split = tokens.text(span.number).size <= 3
+    and tokens.text(span.end) is "," | "'" | "’"
+    and is_group_of_three(tokens, span.end + 1)
+  is_split or tokens.is_number(next) or tokens.text(next) == "$"
+}
+
+// A dash isn't a minus if it's a bullet, or if it's spaced the same on both sides.
+fn is_negative(tokens: Tokens, span: Span) -> Bool {
+  sign = span.start - 1
+  has_minus = tokens.text(sign) == "-"
+    and tokens.is_joined(span.start)
+    and not tokens.is_joined(sign)
+    and not tokens.starts_line(sign)
+  has_minus or (tokens.follows(span.start, [": ("]) and tokens.text(span.end) == ")")
+}
+
+fn is_foreign(tokens: Tokens, span: Span) -> Bool {
+  end = unit_end(tokens, span)
+  tokens.follows(span.start, ["cad", "c", "aud"])
+    or (tokens.follows(span.start, ["ca", "a", "au", "nz", "mx"]) and tokens.is_joined(span.start))
+    or [span.end, end].any(at => tokens.after(at, ["cad", "aud", "( cad", "( aud"]) is not none)
 }
 
 // Reads an amount such as 1,200.50. Commas have to separate thousands, so 4,50 isn't taken for 450.
@@ -231,9 +298,11 @@ fn read_amount(digits: Str) -> Amount? {
 fn other_value(tokens: Tokens, number: Int) -> Dollars? {
   var digits = copy tokens.text(number), end = number + 1
   if digits.size <= 3 {
-    while not tokens.text(end - 1).contains(".") and is_group_of_three(tokens, end) {
-      digits.add(tokens.text(end))
-      end += 1
+    while not tokens.text(end - 1).contains(".") {
+      group = tokens.after(end, ["'", "’"]) else end
+      if not is_group_of_three(tokens, group) { break }
+      digits.add(tokens.text(group))
+      end = group + 1
     }
   }
 
@@ -250,7 +319,8 @@ fn multiplier_at(tokens: Tokens, at: Int) -> Int {
     "million" => 1_000_000
     _ if tokens.starts_line(at) => 1
     "k" if tokens.text(at + 1) != "style" => 1000  // K-style is a kind of gutter.
-    "m" => 1_000_000
+    "grand" if tokens.text(at + 1) != "total" => 1000
+    "m" | "mm" | "mil" => 1_000_000
     else => 1
   }
 }

@@ -5,7 +5,7 @@
 data Token { text: Text, gap: Gap }
 
 // What comes before a token. A tab or a run of spaces is wide, and may set columns apart.
-type Gap = narrow | wide | line
+type Gap = nothing | narrow | wide | line
 
 pub type Tokens { items: List<Token> }
 
@@ -14,13 +14,13 @@ pub const reach = 12
 
 pub fn Tokens.new(text: Str) -> Tokens {
   var items = List<Token>()
-  for line in text.lines() {
+  for line in plain(text).lines() {
     first = items.size
     var at = 0, last_end = 0
     while line.bytes.decode_char(at) is some((char, size)) {
       end = token_end(line, at) else at + size
       if not is_separator(line, at, char) {
-        spelling = if char is '–' | '—' { "-" } else { line[at..end] }
+        spelling = if char is '–' | '—' | '\u{2012}' | '\u{2212}' { "-" } else { line[at..end] }
         gap = if items.size == first { Gap.line } else { gap_of(line[last_end..at]) }
         items.push(Token { text: spelling.lower_ascii(), gap })
         last_end = end
@@ -35,7 +35,22 @@ pub fn Tokens.new(text: Str) -> Tokens {
   Tokens { items }
 }
 
+// Leaves out the characters that can't be seen, and makes every hyphen the usual one.
+fn plain(text: Str) -> Text {
+  var kept = ""
+  for char in text.chars {
+    match char {
+      '\u{ad}' | '\u{200b}'..='\u{200f}' | '\u{2060}' | '\u{feff}' => {}
+      '\u{2010}' | '\u{2011}' => kept.push('-')
+      else => kept.push_char(char)
+    }
+  }
+
+  kept
+}
+
 fn gap_of(between: Str) -> Gap {
+  if between.is_empty() { return :nothing }
   if between.has('\t') or between.contains("  ") { :wide } else { :narrow }
 }
 
@@ -59,9 +74,10 @@ fn token_end(line: Str, start: Int) -> Int? {
 // Besides spaces, these are the marks of emphasis, and the hyphens in "lump-sum" and "30-day".
 fn is_separator(line: Str, at: Int, char: Char) -> Bool {
   char.is_space()
-    or char is '\u{a0}' | '\u{202f}' | '\u{feff}' | '_' | '*'
+    or char is '\u{a0}' | '\u{202f}' | '_' | '*'
     or (char == '-'
       and is_letter_at(line, at + 1)
+      and not line[at + 1..].starts_with("USD")
       and (is_letter_at(line, at - 1) or is_digit_at(line, at - 1)))
 }
 
@@ -79,6 +95,9 @@ pub fn Tokens.text(self, at: Int) -> Str {
 fn Tokens.gap(self, at: Int) -> Gap { @items.get(at)?.gap else :line }
 
 pub fn Tokens.starts_line(self, at: Int) -> Bool { @gap(at) == :line }
+
+// Whether the token is joined to the one before it, with no space.
+pub fn Tokens.is_joined(self, at: Int) -> Bool { @gap(at) == :nothing }
 
 // Whether the token is the first in a line, or in a column of a table or a form.
 pub fn Tokens.starts_cell(self, at: Int) -> Bool {
