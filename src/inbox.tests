@@ -498,3 +498,13 @@ test "what only looks like a range or a bound is still ranked" {
   rest = each(", 100% guaranteed\nTo 12 Elm St", " and $500 is due at signing")
   expect price_in("Total: $9,000{rest}") == "$9,000.00 in total"
 }
+
+test "a rate isn't ranked in the wrong unit" {
+  expect price_in("$4.50 per sq.-ft.") == "$4.50 per sq ft"
+  expect price_in(each("$40 per sq yds", "Total: $4.50 sq ft")) == none
+}
+
+test "a line's amount isn't ranked as the price of one of its units" {
+  sheet = attachment("q.csv", "Item,Qty,Unit,Amount,Valid days\nReroof,24,SQ,10800,30\n")
+  expect ranked_price(letter_with("", [sheet])) == none
+}
