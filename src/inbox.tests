@@ -508,3 +508,27 @@ test "a line's amount isn't ranked as the price of one of its units" {
   sheet = attachment("q.csv", "Item,Qty,Unit,Amount,Valid days\nReroof,24,SQ,10800,30\n")
   expect ranked_price(letter_with("", [sheet])) == none
 }
+
+test "a rate for any spelling of a measure is ranked in that measure, or not at all" {
+  (length, unit) = each(
+    (each("ft", "ft.", "fts", "foot", "feet", "f."), "per sq ft"),
+    (each("yd", "yds", "yards", "m", "metres", "meters", "inches"), "in no unit"),
+  )
+  measure =
+    "{each("sq", "square")}{each(" ", ". ", "-", ".-", "/", " (", "\u{2011}", " – ")}{length}"
+  words = "{each("", "Total: ")}$4.50{each(" per ", "/", " ", " for each ")}{measure}"
+  if price_in(words) is some(price) { expect price == "$4.50 {unit}" }
+}
+
+test "a total isn't ranked as one if it's for each square" {
+  words = "Total: $450 {each("sq", "for each square", "for a square", "the square", "p/sq")}"
+  expect price_in(words) == none
+}
+
+test "what only looks like another measure changes nothing" {
+  rest = each(" - yard cleanup included", "\n- Foot traffic is limited", " (15 ft ladder)")
+  expect price_in("$450 per square{rest}") == "$450.00 per square"
+  expect price_in("Total: $9,000{each(" for 24 sq", "\nSquare Deal Roofing")}")
+    == "$9,000.00 in total"
+  expect price_in("Qty: 24\nUnit: SQ\nUnit price: $450") == "$450.00 per square"
+}
