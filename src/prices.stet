@@ -20,10 +20,16 @@ type Meaning = unit(Unit) | price | something_else
 const square_foot: List<Str> = [
   "square foot", "square feet", "square ft", "square footage", "sq ft", "sq . ft", "sq / ft",
   "sq foot", "sq . foot", "sq feet", "sq . feet", "sq f", "sqft", "sf", "s . f", "ft 2", "ft ²",
+  "sq . - ft",
 ]
 
 const square: List<Str> = ["roofing square", "roofing sq", "square", "sq"]
-const other_measures: List<Str> = ["yard", "yards", "yd", "meter", "meters", "metre", "m", "inch"]
+
+const lengths: List<Str> = [
+  "f", "ft", "fts", "foot", "feet", "yard", "yards", "yd", "yds", "m", "meter", "meters", "metre",
+  "metres", "inch", "inches",
+]
+
 const total: List<Str> = ["total", "lump sum", "flat price"]
 
 const total_after: List<Str> = [
@@ -67,9 +73,10 @@ const bounds: List<Str> = [
 
 pub fn find(tokens: Tokens) -> List<Mention> {
   stated_unit = unit_field(tokens)
+  has_quantity = has_quantity_field(tokens)
   var mentions = List<Mention>()
   for at in 0..tokens.count() {
-    if tokens.is_number(at) and mention_at(tokens, at, stated_unit) is some(mention) {
+    if tokens.is_number(at) and mention_at(tokens, at, stated_unit, has_quantity) is some(mention) {
       mentions.push(mention)
     }
   }
@@ -87,7 +94,7 @@ pub fn may_include_waste(tokens: Tokens) -> Bool {
   false
 }
 
-fn mention_at(tokens: Tokens, number: Int, stated_unit: Unit?) -> Mention? {
+fn mention_at(tokens: Tokens, number: Int, stated_unit: Unit?, has_quantity: Bool) -> Mention? {
   start = if tokens.follows(number, currency_signs) { number - 1 } else { number }
   end = tokens.after(number + 1, ["usd", "dollars"]) else number + 1
   span = Span { start, number, end }
@@ -106,9 +113,17 @@ fn mention_at(tokens: Tokens, number: Int, stated_unit: Unit?) -> Mention? {
     return :other(OtherAmount { written, value: other_value(tokens, number) })
   }
 
-  if is_inexact(tokens, span) { return :unclear(written) }
+  if is_inexact(tokens, span) or (meaning == :unit(:total) and has_loose_measure(tokens, end)) {
+    return :unclear(written)
+  }
 
   amount = read_amount(tokens.text(number)) else return :unclear(written)
+
+  // Beside a quantity and its unit, the "amount" is for all of them.
+  if meaning == :price and has_quantity and tokens.follows(start, ["amount :"]) {
+    return :without_unit(amount)
+  }
+
   unit = if meaning is :unit(named) { named } else { stated_unit else return :without_unit(amount) }
   :price(Price { amount, unit })
 }
@@ -135,8 +150,26 @@ fn measure_at(tokens: Tokens, start: Int) -> (Unit, Int)? {
   if tokens.after(start, square_foot) is some(end) { return (:per_square_foot, end) }
 
   end = try tokens.after(start, square)
-  next = tokens.after(end, ["."]) else end
-  if other_measures.has(tokens.text(next)) { none } else { (:per_square, end) }
+  if names_a_length(tokens, end) { none } else { (:per_square, end) }
+}
+
+// Whether the word "square" that ends at `end` is only the first half of a measure.
+fn names_a_length(tokens: Tokens, end: Int) -> Bool {
+  if tokens.text(end) is "'" | "’" and tokens.is_joined(end) { return true }
+
+  next = tokens.after(end, [". -", ".", "-", "/", "("]) else end
+  if next > end and tokens.starts_line(end) { return false }
+
+  // A yard is also what a roofer cleans up.
+  is_remark = next > end and not tokens.is_joined(end) and tokens.text(next) == "yard"
+  lengths.has(tokens.text(next)) and not is_remark
+}
+
+// Whether a measure follows an amount with no "per", as in "$4.50 sq ft".
+fn has_loose_measure(tokens: Tokens, end: Int) -> Bool {
+  at = tokens.after(end, ["for each", "for every", "for a", "the", "p /"]) else end
+  not tokens.starts_line(end)
+    and (tokens.after(at, square_foot) else tokens.after(at, square)) is not none
 }
 
 fn suffix_at(tokens: Tokens, end: Int) -> Meaning? {
@@ -198,6 +231,14 @@ fn unit_field(tokens: Tokens) -> Unit? {
   }
 
   if units is [unit] { unit } else { none }
+}
+
+fn has_quantity_field(tokens: Tokens) -> Bool {
+  for at in 0..tokens.count() {
+    if tokens.after(at, ["qty :", "quantity :"]) is not none { return true }
+  }
+
+  false
 }
 
 // Whether the amount changes the price, as in "plus $20 per square" and "$3 per sq ft extra".
