@@ -532,3 +532,12 @@ test "what only looks like another measure changes nothing" {
     == "$9,000.00 in total"
   expect price_in("Qty: 24\nUnit: SQ\nUnit price: $450") == "$450.00 per square"
 }
+
+test "a period that can't be read isn't passed over for a longer one" {
+  expect start_of(letter("Valid for 15-30 days. {offer}")) == "{terms.Doubt.unclear_validity}"
+}
+
+test "the time that the work takes isn't the period" {
+  expect start_of(letter("Total: $9,000. It'll take a good two weeks."))
+    == "{terms.Doubt.no_validity}"
+}
