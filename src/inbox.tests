@@ -541,3 +541,29 @@ test "the time that the work takes isn't the period" {
   expect start_of(letter("Total: $9,000. It'll take a good two weeks."))
     == "{terms.Doubt.no_validity}"
 }
+
+test "a quote that also gives a shorter period is never ranked on the longer" {
+  count =
+    each("5", "six", "twelve", "twenty-one", "forty five", "a few", "3-5", "3 to 5", "two or three")
+  span = each("{count} {each("days", "calendar days", "work days", "hrs", "wks")}", "a week")
+  words = "Total: $9,000. Valid for 365 days. Shingle prices are {each("good", "held")} for {span}."
+  expect ranked_price(letter(words)) == none
+}
+
+test "a period isn't read from the end of its number" {
+  words = "Total: $9,000, with a {each("twenty-one", "15-30")} day validity."
+  expect start_of(letter(words)) == "{terms.Doubt.unclear_validity}"
+}
+
+test "a span of time that isn't the quote's neither gives it a period nor puts that in doubt" {
+  remark = each(
+    "The work takes a good 3 days.",
+    "Warranties are good for 365 days.",
+    "Permits are valid for six months.",
+    "The shingles are good for 25-30 years.",
+    "Have a good day.",
+    "We can hold a week in March.",
+  )
+  expect start_of(letter("Total: $9,000. {remark}")) == "{terms.Doubt.no_validity}"
+  expect summary(letter("{offer}. {remark}")) == summary(letter(offer))
+}
