@@ -57,9 +57,9 @@
   the first is the smaller and at least half of the second.
 - Deposits, line items and extras aren't added to a price. A note under the ranking shows the first
   five.
-- A quote isn't compared if its validity is in business days or months, or is only an end date. Nor
-  is one with an end date that comes before its days run out, or a date of its own with no year or
-  with dots, such as 11.01.2026.
+- A quote isn't compared if its validity is in business days, hours or months, is a range, is a
+  spelled number that isn't known, or is only an end date. Nor is one with an end date that comes
+  before its days run out, or a date of its own with no year or with dots, such as 11.01.2026.
 - Of several reasons not to compare a quote, the one given is the first of these: its price can't be
   read, its period is in doubt, its cost is too large, its rate has a large amount beside it, its
   rate may include waste.

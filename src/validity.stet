@@ -21,7 +21,20 @@ const date_links: List<Str> = [
 ]
 
 // These have periods of their own, which aren't the quote's.
-const other_subjects: List<Str> = ["warranty", "guarantee", "insurance", "license", "permit"]
+const other_subjects: List<Str> = [
+  "warranty", "warranties", "guarantee", "guarantees", "insurance", "license", "licenses", "permit",
+  "permits",
+]
+
+// A period with one of these isn't read, but it mustn't be overlooked.
+const other_counts: List<Str> = [
+  "six", "eight", "nine", "eleven", "twelve", "thirteen", "sixteen", "seventeen", "eighteen",
+  "nineteen", "forty", "fifty", "seventy", "eighty", "hundred", "couple", "few", "several",
+]
+
+const other_units: List<Str> = [
+  "business", "working", "work days", "hour", "hours", "hr", "hrs", "wk", "wks", "month", "months",
+]
 
 table spelled_number(word: Str) -> Size? {
   "one"      => 1
@@ -43,12 +56,15 @@ table spelled_number(word: Str) -> Size? {
 pub fn find(tokens: Tokens) -> List<Period> {
   var periods = List<Period>()
   for at in 0..tokens.count() {
-    if not tokens.is_number(at) and spelled_number(tokens.text(at)) is none { continue }
+    if not is_count(tokens, at) and not tokens.follows(at + 1, ["for a"]) { continue }
     if period_at(tokens, at) is some(period) { periods.push(period) }
   }
 
   periods
 }
+
+fn is_spelled(word: Str) -> Bool { spelled_number(word) is not none or other_counts.has(word) }
+fn is_count(tokens: Tokens, at: Int) -> Bool { tokens.is_number(at) or is_spelled(tokens.text(at)) }
 
 // Returns none if the number at `at` isn't the quote's validity period.
 fn period_at(tokens: Tokens, at: Int) -> Period? {
@@ -62,11 +78,12 @@ fn period_at(tokens: Tokens, at: Int) -> Period? {
   days_each = match tokens.text(unit) {
     "day" | "days" => 1
     "week" | "weeks" => 7
-    "business" | "working" | "hours" | "month" | "months" => return :unclear
-    else => if is_days_field(tokens, try keyword, at) { 1 } else { return none }
+    _ if tokens.after(unit, other_units) is not none => return :unclear
+    _ if is_days_field(tokens, try keyword, at) => 1
+    else => return if starts_longer_count(tokens, at) { :unclear } else { none }
   }
 
-  if names_a_date(tokens, unit) { return :unclear }
+  if names_a_date(tokens, unit) or ends_longer_count(tokens, at) { return :unclear }
 
   word = tokens.text(at)
   count = spelled_number(word) else word.to_int() else return :unclear
@@ -74,15 +91,34 @@ fn period_at(tokens: Tokens, at: Int) -> Period? {
   :days(Size.of(total) else return :unclear)
 }
 
+// Whether a number goes on before it gets to its unit, as in "15-30 days" and "twenty-one days".
+fn starts_longer_count(tokens: Tokens, number: Int) -> Bool {
+  if not is_count(tokens, number) { return false }
+
+  for at in number + 1..number + 5 {
+    if tokens.text(at) is "calendar" | "day" | "days" | "week" | "weeks" { return true }
+    if tokens.after(at, other_units) is not none { return true }
+    if not is_count(tokens, at) and tokens.text(at) is not "-" | "to" | "or" | "of" { break }
+  }
+
+  false
+}
+
+fn ends_longer_count(tokens: Tokens, number: Int) -> Bool {
+  is_spelled(tokens.text(number - 1))
+    or (tokens.text(number - 1) == "-"
+      and tokens.is_number(number - 2)
+      and tokens.is_joined(number))
+}
+
 fn keyword_before(tokens: Tokens, number: Int) -> Int? {
   for at in reverse number - reach..number {
     word = tokens.text(at)
+    if tokens.follows(at + 1, ["a good"]) { return none }
     if keywords.has(word) { return at }
 
     // A contract spells a number out and then repeats it, as in "thirty (30) days".
-    is_repeated = at >= number - 3
-      and tokens.text(number - 1) == "("
-      and (spelled_number(word) is not none or word == "forty")
+    is_repeated = at >= number - 3 and tokens.text(number - 1) == "(" and is_spelled(word)
     if not fillers.has(word) and not is_repeated { return none }
   }
 

@@ -33,8 +33,6 @@ test "other spans of time aren't the quote's" {
     "Our warranty is good for 90 days.",
     "Our warranty is\ngood for 90 days.",
     "Valid until 2027-02-01",
-    "Valid for 15-30 days",
-    "Valid for twenty-one days",
     "Work takes 5 days\nValidity: 30",
   )
   expect periods(text) == []
@@ -44,6 +42,8 @@ test "a period that isn't calendar days from the message is unclear" {
   text = each(
     "valid for 10 business days",
     "valid for 1 month",
+    "Valid for 15-30 days",
+    "Valid for twenty-one days",
     "valid for 1.5 days",
     "valid for 99999999999999999999 days",
     "valid for 9000000000000000000 days",
