@@ -567,3 +567,8 @@ test "a span of time that isn't the quote's neither gives it a period nor puts t
   expect start_of(letter("Total: $9,000. {remark}")) == "{terms.Doubt.no_validity}"
   expect summary(letter("{offer}. {remark}")) == summary(letter(offer))
 }
+
+test "a total with no dollar sign before it still stops a side rate" {
+  expect summary(letter("Total: 11,400 incl. tax. Decking is $3.50 per sq ft. Valid for 30 days."))
+    == ["a.eml: it gives a rate and also $11,400.00"]
+}
