@@ -572,3 +572,18 @@ test "a total with no dollar sign before it still stops a side rate" {
   expect summary(letter("Total: 11,400 incl. tax. Decking is $3.50 per sq ft. Valid for 30 days."))
     == ["a.eml: it gives a rate and also $11,400.00"]
 }
+
+test "a rate is never ranked beside a large total, however its currency is shown" (
+  thousands: Thousands,
+) {
+  number = "{thousands}{each(",", "")}400{each("", ".00")}"
+  label = each("Total", "Grand total:", "Our total price is", "for a lump sum of")
+  words = each("{label} {number}{each("", ".", " incl. tax", " USD")}", "Reroof {number}$")
+  expect ranked_price(letter("{words}\n{offer}")) == none
+}
+
+test "a large number that isn't money doesn't stop a rate" {
+  words =
+    each("Total: 2,400 sq ft", "Total 2400 SF", "Total of 7,200 nails", "Quote 1042", "Elm 1200 $9")
+  expect ranked_price(letter("{words}\n{offer}")) == "$450.00 per square"
+}
