@@ -105,11 +105,12 @@ fn mention_at(tokens: Tokens, number: Int, stated_unit: Unit?, has_quantity: Boo
   is_field = label is not none
     and tokens.follows(start, [":", "="])
     and (tokens.starts_line(end) or suffix is some(:unit(_)))
-  if end - start == 1 and not is_field { return none }
+  is_bare = end - start == 1 and not is_field
+  if is_bare and not may_be_money(tokens, number, label) { return none }
 
   written = "${tokens.text(number)}"
   meaning = combine(label, suffix)
-  if meaning == :something_else or is_adjustment(tokens, span) {
+  if is_bare or meaning == :something_else or is_adjustment(tokens, span) {
     return :other(OtherAmount { written, value: other_value(tokens, number) })
   }
 
@@ -126,6 +127,25 @@ fn mention_at(tokens: Tokens, number: Int, stated_unit: Unit?, has_quantity: Boo
 
   unit = if meaning is :unit(named) { named } else { stated_unit else return :without_unit(amount) }
   :price(Price { amount, unit })
+}
+
+// A number such as "Total 11,400" or "11,400$" isn't sure to be the price, but mustn't be
+// overlooked. Most words after one would make it a count or an area.
+fn may_be_money(tokens: Tokens, number: Int, label: Meaning?) -> Bool {
+  next = number + 1
+  if tokens.text(next) == "$"
+      and tokens.is_joined(next)
+      and not (tokens.is_number(next + 1) and not tokens.starts_line(next + 1)) {
+    return true
+  }
+
+  is_counted = tokens.is_word(next)
+    and not tokens.starts_line(next)
+    and tokens.text(next) is not "incl" | "including" | "plus" | "with" | "installed" | "for"
+  label == :unit(:total)
+    and not is_counted
+    and read_amount(tokens.text(number)) is some(amount)
+    and amount >= 1000
 }
 
 // A rate outranks the word "total" on either side, as in "Total: $450 per square".
