@@ -30,3 +30,7 @@ test "an amount that's split at its comma isn't read as its first digits" {
   expect terms_of("Valid days,Total\n30,$10,800\n") fails UnevenRow {}
   expect terms_of("Total,$10,800\nValid days,30\n") fails terms.Doubt.unclear_price(_)
 }
+
+test "an amount isn't read as its first digits when the rest fits an empty column" {
+  expect terms_of("Total,Valid days,Notes\n$10,800,30\n") fails UnevenRow {}
+}
