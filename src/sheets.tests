@@ -34,3 +34,25 @@ test "an amount that's split at its comma isn't read as its first digits" {
 test "an amount isn't read as its first digits when the rest fits an empty column" {
   expect terms_of("Total,Valid days,Notes\n$10,800,30\n") fails UnevenRow {}
 }
+
+type Thousands = Int where 1 <= it <= 999
+type Units = Int where 0 <= it <= 999
+
+test "wherever an amount with a bare comma is, it's read in full or not at all" (
+  thousands: Thousands,
+  units: Units,
+) {
+  amount = "${thousands},{units.zero_pad(3)}{each("", ".00")}"
+  sheet = each(
+    "Total,Valid days{each("", ",Notes", ",Notes,Rep")}\n{amount},30\n",
+    "Valid days,Total{each("", ",Notes")}\n30,{amount}\n",
+    "Total{each(",", ": ")}{amount}\nValid days,30\n",
+  )
+  read = terms_of(sheet) catch _ { return }
+  expect read == "${thousands},{units.zero_pad(3)}.00 in total, 30 days"
+}
+
+test "only a comma can split an amount" {
+  expect terms_of("Price per square;Valid days\n$450;120\n") == "$450.00 per square, 120 days"
+  expect terms_of("Price per square,Valid days\n$450.00,120\n") == "$450.00 per square, 120 days"
+}
