@@ -69,6 +69,7 @@
   $2M as $2,000,000, and $11,40 as $1,140. One that can't be read, such as $1.234,50, stops the rate
   too, and the reason names it as it's written.
 - A number with no dollar sign counts as another amount if it's called a total and is 1,000 or more.
+- A CSV file isn't read if two of its cells may be one amount, as in `$450,120` with no quotes.
 - In a quote, 1/5/2027 is January 5. A sent time with no known zone is taken as UTC.
 - A quote sent after the comparison date is ranked, with a note.
 - Costs tie if they round to the same cent. Quotes sent at the same instant stay in the order read.

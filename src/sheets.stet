@@ -6,7 +6,13 @@ pub fn to_text(sheet: Str) -> Text {
   leniency = csv.Leniency { quotes: :allow_bare, trim_around_quotes: true, allow_lone_cr: true }
   rows = csv.rows(csv.repair(sheet, separator, leniency), separator)
   if rows is [header, values] and not header.any(has_digit) {
+    if separator == ',' and has_split_amount(values) { fail UnevenRow {} }
     return labeled_columns(header, values)
+  }
+
+  // The cells after a row's label stay side by side, where a split amount is seen as one.
+  if separator == ',' and rows.any(row => has_split_amount(filled_cells(row).first_items(2))) {
+    fail UnevenRow {}
   }
 
   rows.map(labeled_row).join("\n\n")
@@ -22,6 +28,22 @@ pub UnevenRow is Shown {
 
 fn has_digit(cell: Text) -> Bool { cell.bytes.any(byte => byte.is_digit()) }
 
+// Whether two cells look like the halves of an amount such as $10,800.
+fn has_split_amount(cells: [Text]) -> Bool {
+  for at in 1..cells.size {
+    thousands = cells[at - 1].cut_last('$').1 else continue
+    rest = cells[at].bytes
+    is_split = 1 <= thousands.size <= 3
+      and thousands.bytes.all(byte => byte.is_digit())
+      and (rest.find_where(byte => not byte.is_digit()) else rest.size) == 3
+    if is_split { return true }
+  }
+
+  false
+}
+
+fn filled_cells(row: [Text]) -> List<Text> { row.filter(cell => not cell.is_blank()) }
+
 fn labeled_columns(header: [Text], values: [Text]) -> Text {
   if values.size > header.size { fail UnevenRow {} }
 
@@ -32,7 +54,7 @@ fn labeled_columns(header: [Text], values: [Text]) -> Text {
 
 // The first cell that's filled in labels the rest.
 fn labeled_row(row: List<Text>) -> Text {
-  cells = row.filter(cell => not cell.is_blank())
+  cells = filled_cells(row)
   label = cells.first() else return ""
   "{label}:\t{cells[1..].join("\t")}"
 }
