@@ -18,3 +18,17 @@ test "what's hidden, struck out or quoted is left out" {
   )
   expect to_text("Total: {part}$450") == "Total: $450"
 }
+
+test "a price that a style sheet hides or strikes out is left out" {
+  rule = each("display: none", "text-decoration: line-through")
+  expect to_text("<style>.old \{ {rule} }</style>Total: <span class=old>$500</span>$450")
+    == "Total: $450"
+}
+
+test "a hidden paragraph with no end tag doesn't hide the rest" {
+  expect to_text("<p hidden>Preview<p>Total: $450").trim() == "Total: $450"
+}
+
+test "cents that a style raises aren't taken for dollars" {
+  expect to_text("$450<span style='vertical-align: super'>00</span>") == "$450 00"
+}
