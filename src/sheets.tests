@@ -38,17 +38,22 @@ test "an amount isn't read as its first digits when the rest fits an empty colum
 type Thousands = Int where 1 <= it <= 999
 type Units = Int where 0 <= it <= 999
 
-test "wherever an amount with a bare comma is, it's read in full or not at all" (
+test "wherever an amount with a comma is, it's read in full or not at all" (
   thousands: Thousands,
   units: Units,
 ) {
-  amount = "${thousands},{units.zero_pad(3)}{each("", ".00")}"
+  quote = each("", "\"")
+  amount = "{quote}${thousands},{units.zero_pad(3)}{each("", ".00")}{quote}"
   sheet = each(
     "Total,Valid days{each("", ",Notes", ",Notes,Rep")}\n{amount},30\n",
     "Valid days,Total{each("", ",Notes")}\n30,{amount}\n",
     "Total{each(",", ": ")}{amount}\nValid days,30\n",
   )
-  read = terms_of(sheet) catch _ { return }
+  read = terms_of(sheet) catch _ {
+    expect quote == "" or sheet.contains(": ")
+    return
+  }
+
   expect read == "${thousands},{units.zero_pad(3)}.00 in total, 30 days"
 }
 
