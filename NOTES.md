@@ -42,7 +42,8 @@
 - Each attached file that names a price is a quote. The message's text and its unpriced files count
   toward each of those, so they may give the validity, and mustn't contradict the price.
 - An attached message has its own sender and date. Earlier mail that's quoted or forwarded in the
-  text isn't read, and nor is HTML that's hidden or struck out.
+  text isn't read, and nor is HTML that's hidden or struck out, by its own style or by a rule for
+  its class.
 - A priced file in a forward, whose subject starts with "Fwd:" or "FW:", is only compared if it gives
   its own date. It's listed under the name of whoever forwarded it.
 - A cover note with no price isn't listed if one of its attachments is, even if it gives a period

@@ -57,6 +57,8 @@ test "an element that's left out takes nothing else with it, with or without its
     "<table><tr><td>one<td {mark}>old{each("</td><td>", "<td>", "<tr><td>", "</table>")}two",
     "<table><tr><td>one<tr {mark}><td><table><tr><td>old</table><td>old{each("<tr><td>", "</table>")}two",
     "<div>one <span {mark}>old</div>two",
+    "<b>one <p {mark}>old</b>old</p>two",
+    "<p>one <s>old</p><p>old</s> two",
   )
   expect words_in(sheet + page) == ["one", "two"]
 }
