@@ -587,3 +587,9 @@ test "a large number that isn't money doesn't stop a rate" {
     each("Total: 2,400 sq ft", "Total 2400 SF", "Total of 7,200 nails", "Quote 1042", "Elm 1200 $9")
   expect ranked_price(letter("{words}\n{offer}")) == "$450.00 per square"
 }
+
+test "an attached photo is listed even if it has a Content-ID" {
+  photo = "Content-ID: <f_1>\n{attachment("option 2.jpg", "JFIF", "image/jpeg")}"
+  expect summary(letter_with(offer, [photo]))[1..]
+    == ["a.eml > option 2.jpg: {documents.UnknownKind {}}"]
+}
