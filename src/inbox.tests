@@ -593,3 +593,15 @@ test "an attached photo is listed even if it has a Content-ID" {
   expect summary(letter_with(offer, [photo]))[1..]
     == ["a.eml > option 2.jpg: {documents.UnknownKind {}}"]
 }
+
+test "a picture is listed unless it's embedded in the message" {
+  has_id = each(true, false)
+  disposition = each("attachment", "ATTACHMENT", "inline")
+  is_shown = has_id and each(true, false)
+  page = "Content-Type: text/html\n\n{if is_shown { "<img src='cid:p@1'>" } else { "Thanks" }}"
+  picture = "{if has_id { "Content-ID: <p@1>\n" } else { "" }}Content-Type: image/png\n"
+    + "Content-Disposition: {disposition}; filename=p.png\n\nPNG"
+  is_embedded = is_shown or (has_id and disposition == "inline")
+  expect inbox_of(letter_with(offer, [page, picture])).unread().size
+    == if is_embedded { 0 } else { 1 }
+}
