@@ -1,9 +1,9 @@
 # Notes
 
 ## Open questions
-- Should an attached photo be listed when it has a Content-ID? Some mail programs give one to every
-  attachment. For now such a picture counts as embedded, so a photographed quote isn't listed if its
-  message has another quote in it. Listing them all would also list some logos, with exit code 1.
+- Should a photo that's pasted into a message's text be listed? It can't be told from a logo. For now
+  it isn't, so a photographed quote goes unlisted if its message has another quote in it. Listing them
+  all would also list every logo, with exit code 1.
 - Should a mailbox's deleted messages be counted in the report? The mark is a header field, which a
   sender could write too. For now it's trusted, and they're left out with no word.
 
@@ -48,7 +48,8 @@
   its own date. It's listed under the name of whoever forwarded it.
 - A cover note with no price isn't listed if one of its attachments is, even if it gives a period
   that has ended. One that names a price, even an unclear one, is a quote, and can expire. Embedded
-  pictures are never listed.
+  pictures are never listed. Those have a Content-ID, and are shown in the text or aren't marked as
+  attachments.
 - A damaged message, or one with no sender or sent date, isn't compared. One that runs on into a
   mailbox's separator line and another message is damaged, and the two get one entry.
 - A price with no unit is only accepted as a repeat of one that has a unit. If a rate is given both

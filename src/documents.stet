@@ -1,7 +1,7 @@
 // Tells what kind of thing a part of a message is, and gets its text.
 import extra/mime
 
-pub type Kind = text | sheet | page | message | logo | unknown
+pub type Kind = text | sheet | page | message | unknown
 
 pub data UnknownKind {}
 
@@ -10,11 +10,24 @@ pub UnknownKind is Shown {
 }
 
 pub fn kind(headers: mime.Headers) -> Kind {
-  content_type = headers.content_type()
-  if content_type.starts_with("image/") and headers.get("content-id") is not none { return :logo }
-
   name = (headers.file_name() else "").lower_ascii()
-  kind_of(name.cut_last('.').1 else "", content_type)
+  kind_of(name.cut_last('.').1 else "", headers.content_type())
+}
+
+// The message's attachments, without the pictures that are embedded in its text, such as logos.
+pub fn files(message: mime.Part) -> List<mime.Part> {
+  page = message.body_parts("text/html").map(part => part.text_lossy()).join("")
+  message.attachments().filter(part => not is_embedded(part.headers, page))
+}
+
+// Some mail programs give an id to every attachment, so that isn't enough to go by.
+fn is_embedded(headers: mime.Headers, page: Str) -> Bool {
+  if not headers.content_type().starts_with("image/") { return false }
+
+  id = headers.get_text("content-id") else return false
+  disposition = (headers.get_text("content-disposition") else "").lower_ascii()
+  not disposition.starts_with("attachment")
+    or page.contains("cid:{id.trim_prefix("<").trim_suffix(">")}")
 }
 
 // The extension comes first, since mail programs often send a file under a vague or wrong type.

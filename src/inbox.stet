@@ -68,7 +68,8 @@ pub fn Inbox.add_message(edit self, source: Str, bytes: [u8], depth: Int = 0) {
   }
 
   is_forward = replies.is_forward(message.headers.get_text("subject") else "")
-  attachments = message.attachments().map(part => open_attachment(source, part, depth, is_forward))
+  attachments =
+    documents.files(message).map(part => open_attachment(source, part, depth, is_forward))
   @add_contents(source, envelope, body, attachments, depth)
 }
 
@@ -119,7 +120,6 @@ fn contents_of(part: mime.Part, depth: Int) -> Contents {
   match documents.kind(part.headers) {
     :message if depth >= limits.max_depth => fail mime.RecoverableError.too_deep
     :message => return :message(part.decoded_body_strict())
-    :logo => {}
     :text => findings.add_text(documents.text(part))
     :sheet => findings.add_text(sheets.to_text(documents.text(part)))
     :page => findings.add_text(pages.to_text(documents.text(part)))

@@ -128,7 +128,7 @@ test "one priced file has no say in another" {
 
 test "a file that can't be read is listed, but a logo isn't" {
   pdf = attachment("q.pdf", "%PDF-1.7", "application/pdf")
-  logo = "Content-ID: <1>\n{attachment("logo.png", "PNG", "image/png")}"
+  logo = "Content-ID: <1>\nContent-Type: image/png; name=logo.png\n\nPNG"
   listed = "a.eml > q.pdf: {documents.UnknownKind {}}"
   expect summary(letter_with("See attached.", [pdf, logo])) == [listed]
   expect summary(letter_with(offer, [pdf])) == ["a.eml: Acme, $450.00 per square, 30 days", listed]
