@@ -121,3 +121,9 @@ test "each message in a mailbox is listed once, in its place, unless it's delete
 
   expect listing().map(line => copy line.cut(':').0) == expected
 }
+
+test "a message that follows another with no separator line isn't lost" {
+  next = letter("$400 per square, valid for 30 days", "Best", fields: "Message-ID: <2@best>\n")
+  save("a.eml", "{letter(offer)}{each("", "\nFrom root\n")}{next}")
+  expect listing() == ["a.eml: {joined}"]
+}
