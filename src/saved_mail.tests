@@ -127,3 +127,31 @@ test "a message that follows another with no separator line isn't lost" {
   save("a.eml", "{letter(offer)}{each("", "\nFrom root\n")}{next}")
   expect listing() == ["a.eml: {joined}"]
 }
+
+test "whichever two saved messages are joined, and however, the estimator is told" {
+  first = each(
+    letter(offer),
+    letter("No bid from us."),
+    letter("<p>{offer}", fields: "Content-Type: text/html\n"),
+    letter_with("", [attachment("q.txt", offer)]),
+  )
+  field = each("Message-ID: <2@best>\n", "MIME-Version: 1.0\n", "Received: from a\n\tby b\n")
+  second = each(field + letter(offer, "Best"), letter(offer, "Best", fields: field))
+  joint = each("", "\n", "\nFrom root\n", "\nFrom - Mon Jan  4 09:00:00 2027\n")
+  save("a.eml", "{first}{joint}{second}".replace("\n", each("\n", "\r\n")))
+  expect listing() == ["a.eml: {joined}"]
+}
+
+test "a message with only a sender and a date is seen after a From line or a last part" {
+  first = each("{letter(offer)}\nFrom root\n", letter_with("", [attachment("q.txt", offer)]))
+  save("a.eml", "{first}{letter(offer, "Best")}")
+  expect listing() == ["a.eml: {joined}"]
+}
+
+test "earlier mail with all of its header joins nothing" {
+  earlier = letter("Any bids?", "Ann", fields: "Message-ID: <1@ann>\n")
+  history =
+    each("-------- Forwarded Message --------\n{earlier}", "> {earlier.replace("\n", "\n> ")}")
+  save("a.eml", letter("{offer}\n\n{history}"))
+  expect listing() == ["a.eml: Acme"]
+}
