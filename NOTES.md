@@ -50,8 +50,9 @@
   that has ended. One that names a price, even an unclear one, is a quote, and can expire. Embedded
   pictures are never listed. Those have a Content-ID, and are shown in the text or aren't marked as
   attachments.
-- A damaged message, or one with no sender or sent date, isn't compared. One that runs on into a
-  mailbox's separator line and another message is damaged, and the two get one entry.
+- A damaged message, or one with no sender or sent date, isn't compared. One that runs on into
+  another message is damaged, and the two get one entry. With no separator line between them, that's
+  only noticed after a last part, or if the second has a field such as Message-ID.
 - A price with no unit is only accepted as a repeat of one that has a unit. If a rate is given both
   per square and per square foot, it may repeat either, and that one is shown.
 - A price isn't compared if it's a bound ("at least", "and up"), a credit, abbreviated ($1.2M) or in

@@ -1,9 +1,9 @@
 // Turns saved messages into quotes. A message that gives none is kept, with the reason.
 import time
 import zone
-import extra/mbox
 import extra/mime
 import ./documents
+import ./joins
 import ./pages
 import ./ranking { Item, Quote, Unread }
 import ./replies
@@ -51,7 +51,7 @@ pub fn Inbox.add_message(edit self, source: Str, bytes: [u8], depth: Int = 0) {
     return
   }
 
-  if runs_into_another(message, bytes) {
+  if joins.runs_into_another(message, bytes) {
     reason = "the message is damaged: another message is joined to its end"
     @add_unread(Unread { source, sender, reason })
     return
@@ -71,19 +71,6 @@ pub fn Inbox.add_message(edit self, source: Str, bytes: [u8], depth: Int = 0) {
   attachments =
     documents.files(message).map(part => open_attachment(source, part, depth, is_forward))
   @add_contents(source, envelope, body, attachments, depth)
-}
-
-// Whether a mailbox's separator line and another message follow this one's text or its last part.
-// That happens if files are joined, or if a sender's Content-Length takes in the next message.
-fn runs_into_another(message: mime.Part, bytes: [u8]) -> Bool {
-  rest = bytes[(message.parts.last()?.end else message.body_start)..]
-  if not rest.contains("From ") { return false }
-
-  pieces = mbox.parse(concat(["From -\n\n", rest])) catch _ {
-    panic("it starts with a separator line")
-  }
-
-  pieces.any(piece => mime.Headers.parse(piece.bytes).get("from") is not none)
 }
 
 fn body_findings(message: mime.Part) -> Findings {

@@ -14,9 +14,13 @@ pub fn own_text(body: Str) -> Text {
   kept
 }
 
+pub fn is_history_marker(line: Str) -> Bool {
+  title = line.trim_chars(decoration).lower_ascii()
+  title is "original message" | "forwarded message" | "begin forwarded message:"
+}
+
 fn starts_history(lines: [Str]) -> Bool {
-  first = lines[0].trim_chars(decoration).lower_ascii()
-  if first is "original message" | "forwarded message" | "begin forwarded message:" { return true }
+  if is_history_marker(lines[0]) { return true }
 
   // Outlook repeats the earlier message's header, with nothing to mark it.
   if not is_field(lines[0], "from:") { return false }
