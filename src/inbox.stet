@@ -138,10 +138,15 @@ fn Inbox.add_contents(
   spec quotes = quotes_in(source, envelope, body, attachments)
   claim @items.last_items(quotes.size) == quotes
 
+  // Each has an entry of its own, even if several have the same name.
+  claim @items.size - old @items.size >= attachments.count(is_listed_apart) + quotes.size
+
   for at, attachment in attachments {
     invariant every done in attachments[..at] {
       done.contents is :read(_) or has_gained(old @items, @items, done.name)
     }
+
+    invariant @items.size - old @items.size >= attachments[..at].count(is_listed_apart)
 
     match attachment.contents {
       :read(_) => {}
@@ -153,6 +158,8 @@ fn Inbox.add_contents(
 
   @items.append(quotes_in(source, envelope, body, attachments))
 }
+
+spec fn is_listed_apart(attachment: Attachment) -> Bool { attachment.contents is not :read(_) }
 
 spec fn priced_file(attachment: Attachment) -> (Text, Findings)? {
   if attachment.contents is :read(found) and found.names_a_price() {
