@@ -23,11 +23,11 @@ const other_papers: List<Str> = [
 
 const end_labels: List<Str> = [
   "expiry date", "expiration date", "expiry", "expiration", "expires", "expire", "expired",
-  "offer ends",
+  "offer ends", "valid to",
 ]
 
 const lasting_words: List<Str> = ["valid", "good", "firm", "held"]
-const until_words: List<Str> = ["until", "till", "til", "through", "thru", "to"]
+const until_words: List<Str> = ["until", "till", "til", "through", "thru"]
 
 const weekdays: List<Str> = [
   "monday", "tuesday", "wednesday", "thursday", "friday", "saturday", "sunday",
@@ -68,8 +68,11 @@ fn labeled_date(tokens: Tokens, at: Int) -> OwnDate? {
   start = skip_links(tokens, end)
   if not starts_at(tokens, start) { return none }
 
-  (date, _) = read(tokens, start) else return :unclear
-  label.on(date)
+  if read(tokens, start) is some((date, _)) { return label.on(date) }
+
+  // The date beside a line to sign on is left blank.
+  is_blank = tokens.text(at) == "date" and not tokens.starts_line(at) and tokens.starts_line(start)
+  if is_blank { none } else { :unclear }
 }
 
 // Reads a date that's labeled by the cell above it, or that has a line to itself, as in a letter.
@@ -88,8 +91,10 @@ fn date_in_cell(tokens: Tokens, at: Int, above: Int?) -> OwnDate? {
 // Whether the line before `at` labels what's there, or is a sentence that goes on.
 fn is_led_up_to(tokens: Tokens, at: Int) -> Bool {
   last = if tokens.text(at - 1) == "¶" { at - 2 } else { at - 1 }
-  goes_on = tokens.text(last) is ":" | "on" | "of" | "from" | "since" | "by" | "for" | "is" | "was"
-    or until_words.has(tokens.text(last))
+  goes_on = tokens.text(last) is ":" | "on" | "of" | "from" | "since" | "to" | "by" | "for" | "is"
+      | "was"
+    or tokens.follows(last + 1, until_words)
+    or tokens.follows(last + 1, other_papers)
     or (tokens.text(last) == "," and is_weekday(tokens.text(last - 1)))
   if goes_on { return true }
 
@@ -103,7 +108,12 @@ fn is_led_up_to(tokens: Tokens, at: Int) -> Bool {
 
 // Returns the label that starts at `at`, and where it ends.
 fn label_at(tokens: Tokens, at: Int) -> (Label, Int)? {
-  if tokens.after(at, end_labels) is some(end) { return (:expiry, end) }
+  if tokens.after(at, end_labels) is some(end) {
+    is_another =
+      tokens.follows(at, ["insurance", "license", "policy"]) and not tokens.starts_cell(at)
+    return if is_another { none } else { (:expiry, end) }
+  }
+
   if lasting_words.has(tokens.text(at)) { return (:expiry, try tokens.after(at + 1, until_words)) }
   if quote_words.has(tokens.text(at)) { return (:issue, try quote_label_end(tokens, at)) }
 

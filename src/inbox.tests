@@ -359,6 +359,18 @@ test "a period that runs from a date of its own isn't counted from the sent date
     == "{terms.Doubt.unclear_validity}"
 }
 
+test "what only looks like a date of the quote's leaves its period alone" {
+  remark = each(
+    "Accepted: ______   Date: ______\nMay we start soon?",
+    "Signature    Date\n1-800-555-1234",
+    "Shingles are good to 12/12 pitch",
+    "Insurance expiration: 12/31",
+    "Per your request\nDecember 1, 2026",
+    "License #123 issued 3/1/2019",
+  )
+  expect start_of(letter("{remark}\n{lump_sum}")) == "2027-01-04"
+}
+
 const no_price = "{terms.Doubt.no_price}"
 
 test "a reply that repeats an old quote without marking its lines doesn't renew it" {
