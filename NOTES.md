@@ -1,9 +1,24 @@
 # Notes
 
 ## Open questions
-- Should a photo that's pasted into a message's text be listed? It can't be told from a logo. For now
-  it isn't, so a photographed quote goes unlisted if its message has another quote in it. Listing them
-  all would also list every logo, with exit code 1.
+- Should a total be held back if a larger amount is beside it? For now a total is never stopped, so
+  "Roof: $11,400. Gutters total: $1,200" is ranked at $1,200, and a "total due" after a deposit is
+  ranked at the balance. Each gets a note. Stopping them would also stop "insured for $2,000,000".
+- Should any large number stop a rate, even with no dollar sign? For now it has to be called a
+  total, so a sheet with "Reroof,11400" and "Decking per sq ft,3.50" is ranked at $3.50, with no
+  note. Counting them all would also count areas, ZIP codes and quote numbers.
+- Should a cover note count toward an attached message? For now that's read by itself, since someone
+  else may have written it, so its rate is ranked even if the note says "waste included".
+- Should a date that may not be the quote's put its period in doubt? For now a date on a line by
+  itself is taken as the quote's, and so is "Issued: 3/1/2019" below a license number, which can
+  list a live quote as expired. A date with an unknown label is ignored, which can rank an old one.
+- Should HTML that's only indented with `<blockquote>` be read? For now it all counts as earlier
+  mail, so a total there is missed.
+- Should a mailbox that doesn't end with a line break count as cut short? For now it's read, as a
+  typed file is, so "Total: $10,800" that's cut after "$10" is ranked at $10.
+- Should a photo that's pasted into a message's text be listed? It can't be told from a logo. For
+  now it isn't, so a photographed quote goes unlisted if its message has another quote in it.
+  Listing them all would also list every logo, with exit code 1.
 - Should a mailbox's deleted messages be counted in the report? The mark is a header field, which a
   sender could write too. For now it's trusted, and they're left out with no word.
 
@@ -29,7 +44,8 @@
   quote's own date if that's earlier. A quote sent on January 1 and valid for 30 days is still
   ranked on January 31.
 - A quote's own date has a label beside or above it, such as "Date" or "Quote #12 dated", or has a
-  line to itself, as in a letter. The date of the plans, or of a quote that it replaces, isn't its own.
+  line to itself, as in a letter. The date of the plans, or of a quote that it replaces, isn't its
+  own.
 - Only text, CSV and HTML are compared. PDF, Word and Excel files are listed for the estimator.
 - A quote that gives both a rate and a total isn't compared, since either one may be for an extra.
   The reason names both.
@@ -44,8 +60,8 @@
 - An attached message has its own sender and date. Earlier mail that's quoted or forwarded in the
   text isn't read, and nor is HTML that's hidden or struck out, by its own style or by a rule for
   its class.
-- A priced file in a forward, whose subject starts with "Fwd:" or "FW:", is only compared if it gives
-  its own date. It's listed under the name of whoever forwarded it.
+- A priced file in a forward, whose subject starts with "Fwd:" or "FW:", is only compared if it
+  gives its own date. It's listed under the name of whoever forwarded it.
 - A cover note with no price isn't listed if one of its attachments is, even if it gives a period
   that has ended. One that names a price, even an unclear one, is a quote, and can expire. Embedded
   pictures are never listed. Those have a Content-ID, and are shown in the text or aren't marked as
