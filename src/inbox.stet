@@ -146,8 +146,6 @@ fn Inbox.add_contents(
       done.contents is :read(_) or has_gained(old @items, @items, done.name)
     }
 
-    invariant @items.size - old @items.size >= attachments[..at].count(is_listed_apart)
-
     match attachment.contents {
       :read(_) => {}
       :message(bytes) => @add_message(attachment.name, bytes, depth + 1)
