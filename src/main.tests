@@ -341,3 +341,102 @@ test "an unreadable file is still listed when the text that it came with has exp
     ]
   })
 }
+
+const senders: List<Str> = ["Acme", "Best", "Crown", "Dale", "Elm"]
+
+// Compares up to five quotes that are each valid for 30 days, saved as a.eml, b.eml and so on.
+fn compare_quotes(quotes: [Str]) -> CommandResult {
+  for at, quote in quotes {
+    name = senders[at].first_bytes(1).lower_ascii()
+    write_file("mail/{name}.eml", letter("{quote}\nValid for 30 days.", senders[at]))
+  }
+
+  run_command("mail {job}")
+}
+
+test "a part of the job isn't ranked as its total" with scenarios {
+  with_tool(() => {
+    shown = compare_quotes([
+      "Roof: $11,400. Gutters total: $1,200",
+      "Reroof: $11,400\nDeposit paid: $3,000\nTotal due: $8,400",
+      "Total: $10,800\nInsured for $2,000,000.",
+      "Total: $9,600\nMetal instead: $19,000\nSlate instead: $31,500.50\nInsured for $2,000,000.",
+    ])
+    expected = """
+      2,400 sq ft at 6/12 pitch, with 15% waste, on 2027-01-07
+
+      Ranking, by cost per square after waste
+      #  Per square  From   Quoted               Sent        Last day    Source
+      1     $450.00  Crown  $10,800.00 in total  2027-01-04  2027-02-03  c.eml
+
+      Notes on the ranking
+      1  other amounts in it aren't counted: $2,000,000
+
+      Not compared: read these yourself
+      From  Source  Why
+      Acme  a.eml   it gives a total and also $11,400.00
+      Best  b.eml   it gives a total and also $11,400.00
+      Dale  d.eml   it gives a total and also $31,500.50
+
+      """
+    expect shown == CommandResult { exit_code: 1, stdout: expected }
+  })
+}
+
+test "an amount stops a total from a cent above it to a cent below a million" with scenarios {
+  with_tool(() => {
+    shown = compare_quotes([
+      "Reroof: $10,800\nTotal: $10,800",
+      "Reroof: $10,800.01\nTotal: $10,800",
+      "Total: $12,000\nBond: $999,999.99",
+      "Total: $12,000\nBond: $1,000,000",
+      "Total: $12,000\nPermit: $1.234,50",
+    ])
+    expected = """
+      2,400 sq ft at 6/12 pitch, with 15% waste, on 2027-01-07
+
+      Ranking, by cost per square after waste
+      #  Per square  From  Quoted               Sent        Last day    Source
+      1     $450.00  Acme  $10,800.00 in total  2027-01-04  2027-02-03  a.eml
+      2     $500.00  Dale  $12,000.00 in total  2027-01-04  2027-02-03  d.eml
+
+      Notes on the ranking
+      1  other amounts in it aren't counted: $10,800
+      2  other amounts in it aren't counted: $1,000,000
+
+      Not compared: read these yourself
+      From   Source  Why
+      Best   b.eml   it gives a total and also $10,800.01
+      Crown  c.eml   it gives a total and also $999,999.99
+      Elm    e.eml   it gives a total and also $1.234,50
+
+      """
+    expect shown == CommandResult { exit_code: 1, stdout: expected }
+  })
+}
+
+test "a cover note stops a total too, and a stopped total's period comes first" with scenarios {
+  with_tool(() => {
+    note = "Reroof as discussed: $11,400.\nValid for 30 days."
+    gutters = "Roof: $11,400. Gutters total: $1,200"
+    write_file("mail/a.eml", letter_with(note, [attachment("gutters.txt", "Total: $1,200")]))
+    write_file("mail/b.eml", letter("{gutters}\nValid for 30 days.", "Best", december))
+    write_file("mail/c.eml", letter(gutters, "Crown"))
+    expected = """
+      2,400 sq ft at 6/12 pitch, with 15% waste, on 2027-01-07
+
+      There's no valid quote to rank.
+
+      Expired
+      From  Quoted   Sent        Last day    Source
+      Best  unclear  2026-12-01  2026-12-31  b.eml
+
+      Not compared: read these yourself
+      From   Source               Why
+      Acme   a.eml > gutters.txt  it gives a total and also $11,400.00
+      Crown  c.eml                it doesn't say how many days it stays valid
+
+      """
+    expect run_command("mail {job}") == CommandResult { exit_code: 1, stdout: expected }
+  })
+}
