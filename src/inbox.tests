@@ -214,22 +214,26 @@ test "an amount in the cover note stops an attached rate" {
 type AroundTheLimit = Int where 0 <= it <= 200_000
 data Extra { cents: AroundTheLimit, is_attached: Bool }
 
-test "a rate is compared exactly when all its other amounts are under $1,000" (
+test "a price is compared exactly when none of its other amounts may be the real one" (
   price: cost.Price,
   extras: List<Extra>,
 ) {
   wording = each("Your investment:", "Crane", "plus", "Subtotal:", "We're insured for")
+  scale = each(1, 1000)  // The amounts are around $1,000, or around $1,000,000.
   var note = "Valid for 30 days.", file = "We quote {price}.", largest: cost.Cents = 0
   for extra in extras {
+    cents = extra.cents * scale
     edit text = if extra.is_attached { file } else { note }
-    text.add("\n\n{wording} {cost.format_cents(extra.cents)}.")
-    largest = max(largest, extra.cents)
+    text.add("\n\n{wording} {cost.format_cents(cents)}.")
+    if price.unit != :total or cents < 100_000_000 { largest = max(largest, cents) }
   }
 
-  expected = if price.unit == :total or largest < 100_000 {
-    "Acme, {price}, 30 days"
-  } else {
+  expected = if price.unit == :total and largest * 100 > price.amount.units {
+    "it gives a total and also {cost.format_cents(largest)}"
+  } else if price.unit != :total and largest >= 100_000 {
     "it gives a rate and also {cost.format_cents(largest)}"
+  } else {
+    "Acme, {price}, 30 days"
   }
 
   expect summary(letter_with(note, [attachment("q.txt", file)]))[0] == "a.eml > q.txt: {expected}"

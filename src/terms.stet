@@ -122,9 +122,18 @@ pub fn Findings.settle(self, sent_on: time.Date) -> Terms {
     @mentions.all(is_small_if_other) and not @may_include_waste
   }
 
+  // A total is never clear if the quote names more money than that, short of a million.
+  claim if succeeds and result.price is :clear(price) and price.unit == :total {
+    not @mentions.any(found => may_exceed(found, price.amount))
+  }
+
   // Nothing else makes a price suspect.
   claim if succeeds and result.price is :suspect(price, _) {
-    price.unit != :total and (@may_include_waste or not @mentions.all(is_small_if_other))
+    if price.unit == :total {
+      @mentions.any(found => may_exceed(found, price.amount))
+    } else {
+      @may_include_waste or not @mentions.all(is_small_if_other)
+    }
   }
 
   claim if succeeds {
@@ -182,8 +191,11 @@ spec fn heeds_period(settled: Terms, text: Findings) -> Bool {
 spec fn heeds_price(settled: Terms, text: Findings) -> Bool {
   :clear(price) = settled.price else return true
   text.mentions.all(found => agrees(found, price))
-    and (price.unit == :total
-      or (text.mentions.all(is_small_if_other) and not text.may_include_waste))
+    and if price.unit == :total {
+      not text.mentions.any(found => may_exceed(found, price.amount))
+    } else {
+      text.mentions.all(is_small_if_other) and not text.may_include_waste
+    }
 }
 
 // There's one number of days, every date can be read, and no end date cuts those days short.
@@ -218,6 +230,16 @@ spec fn agrees(mention: prices.Mention, price: Price) -> Bool {
 
 spec fn is_small_if_other(mention: prices.Mention) -> Bool {
   if mention is :other(other) { other.value is some(value) and value < 1000 } else { true }
+}
+
+// Whether the mention, of whatever kind, may be more than the total and less than a million.
+spec fn may_exceed(mention: prices.Mention, total: Amount) -> Bool {
+  match mention {
+    :price(found) => total < found.amount < 1_000_000
+    :without_unit(amount) => total < amount < 1_000_000
+    :unclear(_) => true
+    :other(other) => if other.value is some(value) { total < value < 1_000_000 } else { true }
+  }
 }
 
 spec fn restates(by_foot: Price, by_square: Price) -> Bool {
