@@ -1,9 +1,6 @@
 # Notes
 
 ## Open questions
-- Should a total be held back if a larger amount is beside it? For now a total is never stopped, so
-  "Roof: $11,400. Gutters total: $1,200" is ranked at $1,200, and a "total due" after a deposit is
-  ranked at the balance. Each gets a note. Stopping them would also stop "insured for $2,000,000".
 - Should any large number stop a rate, even with no dollar sign? For now it has to be called a
   total, so a sheet with "Reroof,11400" and "Decking per sq ft,3.50" is ranked at $3.50, with no
   note. Counting them all would also count areas, ZIP codes and quote numbers.
@@ -34,6 +31,7 @@
 6. No message that I saved goes missing from the report, unless I've deleted or hidden it.
 7. A rate is never ranked if its quote also names another amount of $1,000 or more, or may
    already include waste.
+8. A total is never ranked if its quote also names a larger amount under $1,000,000.
 
 ## Other rules
 - The cost per square after waste is what the job costs, divided by the squares of finished roof. A
@@ -80,13 +78,13 @@
   spelled number that isn't known, or is only an end date. Nor is one with an end date that comes
   before its days run out, or a date of its own with no year or with dots, such as 11.01.2026.
 - Of several reasons not to compare a quote, the one given is the first of these: its price can't be
-  read, its period is in doubt, its cost is too large, its rate has a large amount beside it, its
-  rate may include waste.
+  read, its period is in doubt, its cost is too large, another amount stops its rate or its total,
+  its rate may include waste.
 - "Waste removal", "waste disposal" and "plus waste" may be hyphenated or wrapped across a line, but
   not across a blank one. "Wastage" and "wasted" aren't the word "waste".
-- Beside a rate, an odd amount counts as the most that it may mean: $12.9k and $12 900 as $12,900,
-  $2M as $2,000,000, and $11,40 as $1,140. One that can't be read, such as $1.234,50, stops the rate
-  too, and the reason names it as it's written.
+- Beside a price, an odd amount counts as the most that it may mean: $12.9k and $12 900 as $12,900,
+  $2M as $2,000,000, and $11,40 as $1,140. One that can't be read, such as $1.234,50, stops a rate
+  or a total, and the reason names it as it's written.
 - A number with no dollar sign counts as another amount if it's called a total and is 1,000 or more.
 - A CSV file isn't read if two of its cells may be one amount, as in `$450,120` with no quotes.
 - In a quote, 1/5/2027 is January 5. A sent time with no known zone is taken as UTC.

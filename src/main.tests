@@ -222,7 +222,7 @@ test "a rate for an extra isn't ranked as the price of the roof" with scenarios 
   })
 }
 
-test "another amount stops a rate from $1,000 up, and never stops a total" with scenarios {
+test "another amount stops a rate from $1,000 up, and a deposit stops no total" with scenarios {
   with_tool(() => {
     extras = "Permit $250\nDumpster $1,200\nVents $90\nBoots $40\nFlashing $300\nGutters $2,150.50"
     write_file(

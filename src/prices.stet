@@ -11,6 +11,8 @@ pub type Mention =
 // `value` is none if the number is too garbled or too large to read.
 pub data OtherAmount { written: Text, value: Dollars? }
 
+pub fn OtherAmount.in_full(self) -> Text { @value.map(cost.format_amount) else @written }
+
 // A number, with any currency sign or name around it, takes up the tokens `start..end`.
 data Span { start: Int, number: Int, end: Int }
 

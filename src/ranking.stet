@@ -140,7 +140,7 @@ pub fn compare(items: [Item], roof: cost.Roof, date: time.Date) -> Comparison {
           some(cents) => ranking.push(Ranked { quote, cents })
           none => too_costly.push(quote)
         }
-        :suspect(rate, _) if cost.per_square(rate, roof) is none => too_costly.push(quote)
+        :suspect(price, _) if cost.per_square(price, roof) is none => too_costly.push(quote)
         :suspect(_, doubt) | :unclear(doubt) => unread.push(quote.as_unread(doubt))
       }
     }

@@ -19,7 +19,7 @@ pub data Terms { price: Quoted, valid_from: time.Date, valid_days: Size, other_a
 // Only a clear price can be ranked, but a quote can expire without one.
 pub type Quoted =
   | clear(Price)
-  | suspect(Price, Doubt)  // a rate that was read, but may not be what the job costs
+  | suspect(Price, Doubt)  // a price that was read, but may not be what the job costs
   | unclear(Doubt)
 
 pub Quoted is Shown {
@@ -33,6 +33,7 @@ pub type Doubt =
   | no_unit(Amount)
   | unclear_price(Text)
   | two_prices(Price, Price)
+  | total_and_larger_amount(OtherAmount)
   | rate_and_large_amount(OtherAmount)
   | rate_and_waste
   | no_validity
@@ -48,8 +49,8 @@ pub Doubt is Shown {
       :no_unit(amount) => "it doesn't say whether {cost.format_amount(amount)} is a total or a rate"
       :unclear_price(written) => "the price at {written} isn't one plain amount of dollars"
       :two_prices(a, b) => "it gives more than one price: {a} and {b}"
-      :rate_and_large_amount(other) =>
-        "it gives a rate and also {other.value.map(cost.format_amount) else other.written}"
+      :total_and_larger_amount(other) => "it gives a total and also {other.in_full()}"
+      :rate_and_large_amount(other) => "it gives a rate and also {other.in_full()}"
       :rate_and_waste => "its rate may already include waste"
       :no_validity => "it doesn't say how many days it stays valid"
       :unclear_validity => "its validity isn't a number of calendar days from when it was sent"
@@ -62,6 +63,9 @@ pub Doubt is Shown {
 
 // An amount of this size beside a rate may be the job's real price.
 const large_amount: Dollars = 1000
+
+// An amount of this size beside a total is usually the roofer's insurance.
+const insured_amount: Dollars = 1_000_000
 
 // Whether `whole` has all that was found in the parts, and nothing else.
 pub spec fn is_join(whole: Findings, parts: [Findings]) -> Bool {
@@ -288,28 +292,35 @@ fn price_with(amount: Amount, mentions: [prices.Mention]) -> Price? {
   none
 }
 
-// Wording can't always tell what a rate is for, or what it covers, so the whole text has a say.
+// Wording can't always tell what a price is for, or what it covers, so the whole text has a say.
 fn Findings.judge(self, price: Price) -> Quoted {
-  if price.unit == :total { return :clear(price) }
-  if largest_of_the_large(@mentions) is some(other) {
-    return :suspect(price, :rate_and_large_amount(other))
+  match (price.unit, largest_rival(@mentions, price)) {
+    (:total, some(rival)) => :suspect(price, :total_and_larger_amount(rival))
+    (:total, none) => :clear(price)
+    (_, some(rival)) => :suspect(price, :rate_and_large_amount(rival))
+    (_, none) => if @may_include_waste { :suspect(price, :rate_and_waste) } else { :clear(price) }
   }
-
-  if @may_include_waste { :suspect(price, :rate_and_waste) } else { :clear(price) }
 }
 
-// An amount that can't be read may be of any size, so it counts as the largest.
-fn largest_of_the_large(mentions: [prices.Mention]) -> OtherAmount? {
-  claim (result is none) == mentions.all(is_small_if_other)
+// A rival is another amount that may be the job's real price. One that can't be read may be of any
+// size, so it counts as the largest.
+fn largest_rival(mentions: [prices.Mention], price: Price) -> OtherAmount? {
+  claim (result is none) == every mention in mentions {
+    if mention is :other(other) { other.value is some(value) and not is_rival(value, price) }
+  }
 
   var largest: OtherAmount? = none
   for mention in mentions {
     :other(other) = mention else continue
     value = other.value else return other
-    if value >= (largest?.value else large_amount) { largest = other }
+    if is_rival(value, price) and value >= (largest?.value else value) { largest = other }
   }
 
   largest
+}
+
+fn is_rival(value: Dollars, price: Price) -> Bool {
+  if price.unit == :total { price.amount < value < insured_amount } else { value >= large_amount }
 }
 
 // One rate may be given both ways, as in "$4.50 per sq ft ($450 per square)".

@@ -39,11 +39,21 @@ BAD_PERIODS = [
     ("Valid for 1 day. Expires: 2026-11-01", "it ends on 2026-11-01, before its days run out"),
 ]
 OTHER_AMOUNTS = ["0", "90", "999.99", "1000", "1,000.01", "2,150.5", "11,400"]
+OTHER_AMOUNTS += ["10,800", "10,800.01", "999,999.99", "1,000,000"]
 REMARKS = ["Waste included", "Allows for WASTE", "Plus waste", "With waste removal", "Waste disposal"]
 
 
+def dollars(written):
+    return Fraction(written.replace(",", ""))
+
+
+def total_doubt(total, others):
+    larger = [other for other in map(dollars, others) if total < other < 1_000_000]
+    return f"it gives a total and also ${float(max(larger)):,.2f}" if larger else None
+
+
 def rate_doubt(others, note):
-    largest = max((Fraction(other.replace(",", "")) for other in others), default=0)
+    largest = max(map(dollars, others), default=0)
     if largest >= 1000:
         return f"it gives a rate and also ${float(largest):,.2f}"
     if re.search(r"(?<!\bplus )\bwaste\b(?! removal| disposal)", note, re.I):
@@ -66,7 +76,8 @@ def write_quote(box, rng, sender):
     others = rng.sample(OTHER_AMOUNTS, rng.choice([0, 0, 0, 0, 1, 3]))
     note = "".join(f"Crane ${other}. " for other in others)
     note += "".join(f"{remark}. " for remark in rng.sample(REMARKS, rng.choice([0, 0, 0, 1, 2])))
-    doubt = price_doubt or period_doubt or (None if unit == "total" else rate_doubt(others, note))
+    suspicion = total_doubt(dollars(amount), others) if unit == "total" else rate_doubt(others, note)
+    doubt = price_doubt or period_doubt or suspicion
     last_day = None if period_doubt else sent.date() + timedelta(days=days)
 
     message = EmailMessage()
@@ -82,7 +93,7 @@ def write_quote(box, rng, sender):
         message.set_content(note + "See attached.")
         message.add_attachment(contents, "application", "octet-stream", filename=f"quote.{form}")
     box.add(message)
-    return sender, Fraction(amount.replace(",", "")), unit, sent, last_day, doubt
+    return sender, dollars(amount), unit, sent, last_day, doubt
 
 
 def cents_per_square(amount, unit, area, waste):
@@ -113,7 +124,7 @@ for area, pitch, waste in ROOFS:
     assert run.returncode == 1
     above, middle, below = re.split(r"\nExpired\n|\nNot compared.*\n", run.stdout)
     rows = re.findall(r"^ *\d+ +\$([\d,]+)\.(\d\d) +(Roofer\d+)", above, re.M)
-    shown = [(int(dollars.replace(",", "") + cents), sender) for dollars, cents, sender in rows]
+    shown = [(int(whole.replace(",", "") + cents), sender) for whole, cents, sender in rows]
     assert shown == [(cents, sender) for cents, _, sender in ranking]
     assert re.findall(r"^(Roofer\d+) +(unclear|\$)", middle, re.M) == expired
     assert re.findall(r"^(Roofer\d+) .*  (.+)$", below, re.M) == unread
