@@ -621,3 +621,46 @@ test "a picture is listed unless it's embedded in the message" {
   expect inbox_of(letter_with(offer, [page, picture])).unread().size
     == if is_embedded { 0 } else { 1 }
 }
+
+// A file with a line item and what comes after it on its line, in each way that it may be laid out.
+fn line_item(number: Str, rest: Str) -> Text {
+  (name, contents) = each(
+    ("q.txt", "Roof{each(": ", " ", "\t", "\n")}{number} {rest}\nSquare feet may vary"),
+    ("q.html", "<table><tr><td>Roof<td>{number}<td>{rest}</table>"),
+    ("q.csv", "Roof,\"{number}\",{rest}\nColor,gray,\nRep,Bob,"),
+    ("q.csv", "\"{number}\",{rest}\nColor,gray\nRep,Bob"),
+    ("q.csv", "Roof,Remark,Color\n\"{number}\",{rest},gray"),
+  )
+  attachment(name, contents)
+}
+
+test "a number with cents counts as it would with a dollar sign, from 1,000 up" (
+  cents: AroundTheLimit,
+) {
+  dollars = cost.format_cents(cents)
+  number = dollars.trim_prefix("$").replace(",", each(",", ""))
+  file = line_item(number, each("", "installed", "for 2400 sq ft"))
+  (price, kind) = each(("$3.50 per sq ft", "rate"), ("$900.00 in total", "total"))
+  expect summary(letter_with("{price}. Valid for 30 days.", [file]))
+    == if cents >= 100_000 {
+      ["a.eml: it gives a {kind} and also {dollars}"]
+    } else {
+      ["a.eml: Acme, {price}, 30 days"]
+    }
+}
+
+test "an area isn't money, and nor is a number without exactly two places" {
+  (number, rest) = each(
+    ("2,400.00", each("sq ft", "Sq. Ft.", "SF", "square feet")),
+    (each("11400", "11,400.0", "11,400.000", "555.1234.56"), ""),
+  )
+  expect summary(letter_with(offer, [line_item(number, rest)])) == summary(letter(offer))
+}
+
+test "a sheet's price is still read beside a column that says square feet" {
+  (row, price) = each(
+    ("Qty,Unit,Price\n2400.00,sq ft,4.25", "$4.25 per sq ft"),
+    ("Total,Unit\n10800.00,sq ft", "$10,800.00 in total"),
+  )
+  expect ranked_price(letter_with("Valid for 30 days.", [attachment("q.csv", row)])) == price
+}
