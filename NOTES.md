@@ -1,9 +1,6 @@
 # Notes
 
 ## Open questions
-- Should any large number stop a rate, even with no dollar sign? For now it has to be called a
-  total, so a sheet with "Reroof,11400" and "Decking per sq ft,3.50" is ranked at $3.50, with no
-  note. Counting them all would also count areas, ZIP codes and quote numbers.
 - Should a cover note count toward an attached message? For now that's read by itself, since someone
   else may have written it, so its rate is ranked even if the note says "waste included".
 - Should a date that may not be the quote's put its period in doubt? For now a date on a line by
@@ -86,6 +83,8 @@
   $2M as $2,000,000, and $11,40 as $1,140. One that can't be read, such as $1.234,50, stops a rate
   or a total, and the reason names it as it's written.
 - A number with no dollar sign counts as another amount if it's called a total and is 1,000 or more.
+- Square feet only make an area of a number such as 2,400.00 if they come right after it, or in the
+  next cell. So "11,400.00 for 2,400 sq ft" is money.
 - A CSV file isn't read if two of its cells may be one amount, as in `$450,120` with no quotes.
 - In a quote, 1/5/2027 is January 5. A sent time with no known zone is taken as UTC.
 - A quote sent after the comparison date is ranked, with a note.

@@ -131,8 +131,8 @@ fn mention_at(tokens: Tokens, number: Int, stated_unit: Unit?, has_quantity: Boo
   :price(Price { amount, unit })
 }
 
-// A number such as "Total 11,400" or "11,400$" isn't sure to be the price, but mustn't be
-// overlooked. Most words after one would make it a count or an area.
+// A number such as "Total 11,400", "11,400$" or "11,400.00" isn't sure to be the price, but mustn't
+// be overlooked.
 fn may_be_money(tokens: Tokens, number: Int, label: Meaning?) -> Bool {
   next = number + 1
   if tokens.text(next) == "$"
@@ -141,6 +141,9 @@ fn may_be_money(tokens: Tokens, number: Int, label: Meaning?) -> Bool {
     return true
   }
 
+  if is_large_with_cents(tokens.text(number)) and not has_square_feet(tokens, next) { return true }
+
+  // Most words after a total would make it a count or an area.
   is_counted = tokens.is_word(next)
     and not tokens.starts_line(next)
     and tokens.text(next) is not "incl" | "including" | "plus" | "with" | "installed" | "for"
@@ -148,6 +151,26 @@ fn may_be_money(tokens: Tokens, number: Int, label: Meaning?) -> Bool {
     and not is_counted
     and read_amount(tokens.text(number)) is some(amount)
     and amount >= 1000
+}
+
+fn is_large_with_cents(digits: Str) -> Bool {
+  digits.cut('.').1?.size == 2 and not (read_loosely(digits) is some(value) and value < 1000)
+}
+
+// Whether square feet come next on the line, which may be in a table's next cell.
+fn has_square_feet(tokens: Tokens, end: Int) -> Bool {
+  at = tokens.after(end, ["|", ":"]) else end
+  not tokens.starts_line(end)
+    and not tokens.starts_line(at)
+    and tokens.after(at, square_foot) is not none
+}
+
+// Whether a field such as "Qty: 2400.00", which would pass for money, is an area by the next cell.
+pub fn is_area(field: Tokens, next_cell: Tokens) -> Bool {
+  number = field.count() - 1
+  is_large_with_cents(field.text(number))
+    and label_before(field, number) is none
+    and next_cell.after(0, square_foot) is not none
 }
 
 // A rate outranks the word "total" on either side, as in "Total: $450 per square".

@@ -1,5 +1,7 @@
 // Rewrites a CSV file as labeled lines, which can be read like any other quote.
 import csv
+import ./prices
+import ./tokens { Tokens }
 
 pub fn to_text(sheet: Str) -> Text {
   separator = csv.guess_separator(sheet)
@@ -48,7 +50,13 @@ fn labeled_columns(header: [Text], values: [Text]) -> Text {
   if values.size > header.size { fail UnevenRow {} }
 
   var text = ""
-  for at, value in values { text.add("{header[at]}: {value}\n\n") }
+  for at, value in values {
+    // Each column gets a line of its own, but an area has to keep its measure.
+    field = "{header[at]}: {value}"
+    is_area = values.get(at + 1) is some(next) and prices.is_area(Tokens(field), Tokens(next))
+    text.add(if is_area { "{field} sq ft\n\n" } else { "{field}\n\n" })
+  }
+
   text
 }
 

@@ -74,7 +74,10 @@ def write_quote(box, rng, sender):
     if rng.random() < 0.1:
         period, period_doubt = rng.choice(BAD_PERIODS)
     others = rng.sample(OTHER_AMOUNTS, rng.choice([0, 0, 0, 0, 1, 3]))
-    note = "".join(f"Crane ${other}. " for other in others)
+    sign = rng.choice(["$", "$", ""])
+    note = "".join(f"Crane {sign}{other}. " for other in others)
+    if not sign:
+        others = [other for other in others if re.search(r"\.\d\d$", other) and dollars(other) >= 1000]
     note += "".join(f"{remark}. " for remark in rng.sample(REMARKS, rng.choice([0, 0, 0, 1, 2])))
     suspicion = total_doubt(dollars(amount), others) if unit == "total" else rate_doubt(others, note)
     doubt = price_doubt or period_doubt or suspicion
