@@ -473,3 +473,30 @@ test "money with no dollar sign isn't overlooked" with scenarios {
     expect run_command("mail {job}") == CommandResult { exit_code: 1, stdout: expected }
   })
 }
+
+test "an extra on one line doesn't make an extra of the next" with scenarios {
+  with_tool(() => {
+    shown = compare_quotes([
+      "Rotten decking at $3.50 per sq ft is extra\n$425 per square installed",
+      "Decking is extra\n$425 per square",
+      "$400 per square. A second layer is an extra\n$45 per square.",
+    ])
+    expected = """
+      2,400 sq ft at 6/12 pitch, with 15% waste, on 2027-01-07
+
+      Ranking, by cost per square after waste
+      #  Per square  From   Quoted              Sent        Last day    Source
+      1     $460.00  Crown  $400.00 per square  2027-01-04  2027-02-03  c.eml
+      2     $488.75  Best   $425.00 per square  2027-01-04  2027-02-03  b.eml
+
+      Notes on the ranking
+      1  other amounts in it aren't counted: $45
+
+      Not compared: read these yourself
+      From  Source  Why
+      Acme  a.eml   it gives more than one price: $3.50 per sq ft and $425.00 per square
+
+      """
+    expect shown == CommandResult { exit_code: 1, stdout: expected }
+  })
+}
