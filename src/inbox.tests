@@ -664,3 +664,20 @@ test "a sheet's price is still read beside a column that says square feet" {
   )
   expect ranked_price(letter_with("Valid for 30 days.", [attachment("q.csv", row)])) == price
 }
+
+test "a remark that's complete on its line has no say in the price on the next" {
+  remark = "{each("Decking is", "Decking at $3.50 per sq ft is", "Permits are")} "
+    + each("extra", "*EXTRA* ", "additional", "more", "a surcharge")
+  price = each("$425 per square", "USD 4.25/sf", "$10,800 total", "425 dollars per square")
+  (kind, line_break) = each(("plain", "\n"), ("plain", "\r\n"), ("html", "<br>"))
+  fields = "Content-Type: text/{kind}\n"
+  expect summary(letter("{remark}{line_break}{price}. Valid for 30 days.", fields: fields))
+    == summary(letter("{remark}.\n\n{price}. Valid for 30 days."))
+}
+
+test "an extra stays one wherever its sentence wraps" {
+  lead = each("is an extra", "is an additional", "adds", "is plus")
+  expect price_in("$400 per square. {wrapped("A second layer {lead} $45 per square.")}")
+    == "$400.00 per square"
+  expect price_in("$400 per square. Steep roofs: extra $45 per square.") == "$400.00 per square"
+}
