@@ -71,6 +71,7 @@
   the first is the smaller and at least half of the second.
 - Deposits, line items and extras aren't added to a price. A note under the ranking shows the first
   five.
+- "Is additional" or "are additional" at the end of a line is like "extra" there.
 - A quote isn't compared if its validity is in business days, hours or months, is a range, is a
   spelled number that isn't known, or is only an end date. Nor is one with an end date that comes
   before its days run out, or a date of its own with no year or with dots, such as 11.01.2026.

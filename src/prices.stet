@@ -289,9 +289,17 @@ fn has_quantity_field(tokens: Tokens) -> Bool {
 // Whether the amount changes the price, as in "plus $20 per square" and "$3 per sq ft extra".
 fn is_adjustment(tokens: Tokens, span: Span) -> Bool {
   end = if rate_at(tokens, span.end) is some((_, rate_end)) { rate_end } else { span.end }
-  tokens.follows(span.start, ["plus", "+", "add", "adds", "extra", "additional", "save"])
+  (tokens.follows(span.start, ["plus", "+", "add", "adds", "extra", "additional", "save"])
+      and not is_below_remark(tokens, span.start))
     or (tokens.text(end) is "extra" | "more" | "less" | "off" | "discount" | "surcharge"
       and not tokens.starts_line(end))
+}
+
+// Whether the line above ends as "Decking is extra" does, and so doesn't go on to the amount.
+fn is_below_remark(tokens: Tokens, start: Int) -> Bool {
+  tokens.starts_line(start)
+    and tokens.follows(start, ["extra", "is additional", "are additional"])
+    and not tokens.follows(start, ["an extra"])
 }
 
 // Whether what's around the amount makes it anything but that many US dollars.
