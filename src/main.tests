@@ -500,3 +500,22 @@ test "an extra on one line doesn't make an extra of the next" with scenarios {
     expect shown == CommandResult { exit_code: 1, stdout: expected }
   })
 }
+
+test "a rate that includes wastage isn't charged for it again" with scenarios {
+  with_tool(() => {
+    shown = compare_quotes(["$425 per square, wastage included.", "$440 per square plus wastage."])
+    expected = """
+      2,400 sq ft at 6/12 pitch, with 15% waste, on 2027-01-07
+
+      Ranking, by cost per square after waste
+      #  Per square  From  Quoted              Sent        Last day    Source
+      1     $506.00  Best  $440.00 per square  2027-01-04  2027-02-03  b.eml
+
+      Not compared: read these yourself
+      From  Source  Why
+      Acme  a.eml   its rate may already include waste
+
+      """
+    expect shown == CommandResult { exit_code: 1, stdout: expected }
+  })
+}
