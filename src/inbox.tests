@@ -264,7 +264,11 @@ test "a rate is compared exactly when no text that's read for it may include was
   remarks: List<(Remark, Place)>,
 ) {
   var texts: List<Text> = ["Valid for 30 days", "We quote {price}", "Terms"]
-  for (remark, place) in remarks { texts[Int(place)].add(". {remark.words}") }
+  ending = each("e", "age")
+  for (remark, place) in remarks {
+    words = remark.words.replace("aste", "ast{ending}").replace("ASTE", "AST{ending.upper_ascii()}")
+    texts[Int(place)].add(". {words}")
+  }
 
   is_stopped = price.unit != :total and remarks.any(((remark, _)) => remark.may_include_waste)
   expected = if is_stopped {

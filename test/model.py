@@ -41,6 +41,7 @@ BAD_PERIODS = [
 OTHER_AMOUNTS = ["0", "90", "999.99", "1000", "1,000.01", "2,150.5", "11,400"]
 OTHER_AMOUNTS += ["10,800", "10,800.01", "999,999.99", "1,000,000"]
 REMARKS = ["Waste included", "Allows for WASTE", "Plus waste", "With waste removal", "Waste disposal"]
+REMARKS += ["Wastage included", "Plus wastage", "With wastage removal", "Wastage disposal"]
 
 
 def dollars(written):
@@ -56,7 +57,7 @@ def rate_doubt(others, note):
     largest = max(map(dollars, others), default=0)
     if largest >= 1000:
         return f"it gives a rate and also ${float(largest):,.2f}"
-    if re.search(r"(?<!\bplus )\bwaste\b(?! removal| disposal)", note, re.I):
+    if re.search(r"(?<!\bplus )\b(waste|wastage)\b(?! removal| disposal)", note, re.I):
         return "its rate may already include waste"
     return None
 
