@@ -79,7 +79,7 @@
   read, its period is in doubt, its cost is too large, another amount stops its rate or its total,
   its rate may include waste.
 - "Waste removal", "waste disposal" and "plus waste" may be hyphenated or wrapped across a line, but
-  not across a blank one. "Wastage" and "wasted" aren't the word "waste".
+  not across a blank one. "Wasted" isn't the word "waste".
 - Beside a price, an odd amount counts as the most that it may mean: $12.9k and $12 900 as $12,900,
   $2M as $2,000,000, and $11,40 as $1,140. One that can't be read, such as $1.234,50, stops a rate
   or a total, and the reason names it as it's written.

@@ -89,7 +89,7 @@ pub fn find(tokens: Tokens) -> List<Mention> {
 // Whether the text speaks of waste, other than as something that's hauled away or billed on top.
 pub fn may_include_waste(tokens: Tokens) -> Bool {
   for at in 0..tokens.count() {
-    if tokens.text(at) != "waste" or tokens.follows(at, ["plus"]) { continue }
+    if tokens.text(at) is not "waste" | "wastage" or tokens.follows(at, ["plus"]) { continue }
     if tokens.text(at + 1) is not "removal" | "disposal" { return true }
   }
 
