@@ -519,3 +519,31 @@ test "a rate that includes wastage isn't charged for it again" with scenarios {
     expect shown == CommandResult { exit_code: 1, stdout: expected }
   })
 }
+
+test "a total for a square or a square foot isn't ranked as the job's" with scenarios {
+  with_tool(() => {
+    shown = compare_quotes([
+      "Square foot total: $4.50",
+      "Square total: $450",
+      "2,400 sq ft total: $10,800",
+      "We measured in square feet\nTotal: $11,400",
+      "Per square total: $450",
+    ])
+    expected = """
+      2,400 sq ft at 6/12 pitch, with 15% waste, on 2027-01-07
+
+      Ranking, by cost per square after waste
+      #  Per square  From   Quoted               Sent        Last day    Source
+      1     $450.00  Crown  $10,800.00 in total  2027-01-04  2027-02-03  c.eml
+      2     $475.00  Dale   $11,400.00 in total  2027-01-04  2027-02-03  d.eml
+      3     $517.50  Elm    $450.00 per square   2027-01-04  2027-02-03  e.eml
+
+      Not compared: read these yourself
+      From  Source  Why
+      Acme  a.eml   it doesn't say whether $4.50 is a total or a rate
+      Best  b.eml   it doesn't say whether $450.00 is a total or a rate
+
+      """
+    expect shown == CommandResult { exit_code: 1, stdout: expected }
+  })
+}
