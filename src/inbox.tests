@@ -685,3 +685,40 @@ test "an extra stays one wherever its sentence wraps" {
     == "$400.00 per square"
   expect price_in("$400 per square. Steep roofs: extra $45 per square.") == "$400.00 per square"
 }
+
+// A measure, and the unit of a rate for it.
+fn any_measure() -> (Text, Text) {
+  each(
+    (each("Square", "sq", "Sq.", "roofing square"), "per square"),
+    (
+      each("Square foot", "square-feet", "sq ft", "Sq. Ft.", "SF", "S.F.", "ft2", "ft²"),
+      "per sq ft",
+    ),
+  )
+}
+
+test "a measure's total has no clear unit, however it's spelled" {
+  before = each("", "Our ", "Option 1: ", "Quote 1042\n", "Unit: total\n", "Unit: square\n\n")
+  amount = each(": $450", ": 450", " price is $450", ":\n$450", " | $450 in total")
+  expect summary(letter("{before}{any_measure().0} total{amount}\nValid for 30 days."))
+    == ["a.eml: it doesn't say whether $450.00 is a total or a rate"]
+}
+
+test "a total keeps its unit if the measure is counted or apart, or the amount is a rate" {
+  (measure, rate) = any_measure()
+  (words, unit) = each(
+    ("24{each(" ", "-")}{measure} total: $450", "in total"),
+    ("We go by the {measure}\nTotal: $450", "in total"),
+    ("We measured in square feet. Total: $450", "in total"),
+    ("{measure} total: $450 {rate}", rate),
+  )
+  expect price_in(words) == "$450.00 {unit}"
+}
+
+test "a total per measure is never ranked as the job's" {
+  (measure, rate) = any_measure()
+
+  // A label such as "per S.F." isn't known as a rate's.
+  expect price_in("{each("Per ", "Price/")}{measure} total: $450")
+    == if measure == "S.F." { none } else { "$450.00 {rate}" }
+}
