@@ -66,6 +66,9 @@
   only noticed after a last part, or if the second has a field such as Message-ID.
 - A price with no unit is only accepted as a repeat of one that has a unit. If a rate is given both
   per square and per square foot, it may repeat either, and that one is shown.
+- "Square foot total" has no unit even beside a "Unit" field, but does if "per sq ft" follows the
+  amount. The dot in "sq. ft. Total" isn't taken for the end of a sentence. "Per S.F. total" has no
+  unit either.
 - A price isn't compared if it's a bound ("at least", "and up"), a credit, abbreviated ($1.2M) or in
   another country's dollars. Two numbers that may be unrelated, as in "400 - $450", are a range if
   the first is the smaller and at least half of the second.

@@ -17,7 +17,11 @@ pub fn OtherAmount.in_full(self) -> Text { @value.map(cost.format_amount) else @
 data Span { start: Int, number: Int, end: Int }
 
 // What the words beside an amount say that it's for.
-type Meaning = unit(Unit) | price | something_else
+type Meaning =
+  | unit(Unit)
+  | price
+  | total_or_rate  // as in "Square foot total", which a field such as "Unit" doesn't settle
+  | something_else
 
 const square_foot: List<Str> = [
   "square foot", "square feet", "square ft", "square footage", "sq ft", "sq . ft", "sq / ft",
@@ -123,9 +127,8 @@ fn mention_at(tokens: Tokens, number: Int, stated_unit: Unit?, has_quantity: Boo
   amount = read_amount(tokens.text(number)) else return :unclear(written)
 
   // Beside a quantity and its unit, the "amount" is for all of them.
-  if meaning == :price and has_quantity and tokens.follows(start, ["amount :"]) {
-    return :without_unit(amount)
-  }
+  is_for_all = meaning == :price and has_quantity and tokens.follows(start, ["amount :"])
+  if is_for_all or meaning == :total_or_rate { return :without_unit(amount) }
 
   unit = if meaning is :unit(named) { named } else { stated_unit else return :without_unit(amount) }
   :price(Price { amount, unit })
@@ -147,7 +150,7 @@ fn may_be_money(tokens: Tokens, number: Int, label: Meaning?) -> Bool {
   is_counted = tokens.is_word(next)
     and not tokens.starts_line(next)
     and tokens.text(next) is not "incl" | "including" | "plus" | "with" | "installed" | "for"
-  label == :unit(:total)
+  label is some(:unit(:total) | :total_or_rate)
     and not is_counted
     and read_amount(tokens.text(number)) is some(amount)
     and amount >= 1000
@@ -175,10 +178,11 @@ pub fn is_area(field: Tokens, next_cell: Tokens) -> Bool {
 
 // A rate outranks the word "total" on either side, as in "Total: $450 per square".
 table combine(label: Meaning?, suffix: Meaning?) -> Meaning {
-  some(:unit(unit)) | some(:unit(:total)) => :unit(unit)
-  _                 | some(meaning)       => meaning
-  some(meaning)     | none                => meaning
-  none              | none                => :something_else
+  some(:unit(unit))    | some(:unit(:total)) => :unit(unit)
+  some(:total_or_rate) | some(:unit(:total)) => :total_or_rate
+  _                    | some(meaning)       => meaning
+  some(meaning)        | none                => meaning
+  none                 | none                => :something_else
 }
 
 // Reads a rate such as "per sq. ft." or "/square", and returns where it ends.
@@ -243,6 +247,7 @@ fn label_before(tokens: Tokens, start: Int) -> Meaning? {
 
     if tokens.follows(end, parts_of_a_bill) { return :something_else }
     if tokens.follows(end, total) or tokens.follows(end, ["job for"]) { meaning = :unit(:total) }
+    if word == "total" and follows_uncounted_measure(tokens, end - 1) { meaning = :total_or_rate }
     if price_words.has(word) or tokens.follows(end, ["it for", "roof for"]) {
       meaning = meaning else :price
     } else if not (links.has(word) or fillers.has(word) or tokens.follows(end, ["ft .", "sq ."])) {
@@ -251,6 +256,20 @@ fn label_before(tokens: Tokens, start: Int) -> Meaning? {
   }
 
   meaning
+}
+
+// Whether a square or a square foot comes just before `at` on its line, with no number before that.
+fn follows_uncounted_measure(tokens: Tokens, at: Int) -> Bool {
+  if tokens.starts_line(at) { return false }
+
+  end = if tokens.follows(at, ["ft .", "sq .", "sqft .", "s . f ."]) { at - 1 } else { at }
+  for start in end - 4..end {
+    if (tokens.after(start, square_foot) else tokens.after(start, square)) == end {
+      return tokens.starts_line(start) or not tokens.is_number(start - 1)
+    }
+  }
+
+  false
 }
 
 fn rate_before(tokens: Tokens, end: Int) -> Unit? {
