@@ -722,3 +722,30 @@ test "a total per measure is never ranked as the job's" {
   expect price_in("{each("Per ", "Price/")}{measure} total: $450")
     == if measure == "S.F." { none } else { "$450.00 {rate}" }
 }
+
+type Units = Int where 0 <= it <= 999
+
+test "an amount with a dot before its last three digits is only a price if it's a rate" (
+  thousands: Thousands,
+  units: Units,
+) {
+  number = "{thousands}.{units.zero_pad(3)}"
+  dollars = cost.format_cents((thousands * 1000 + units) * 100)
+  unclear = "the price at ${number} isn't one plain amount of dollars"
+  (words, expected) = each(
+    (each("Total: ${number}", "${number} lump sum", "Total: {number}"), unclear),
+    ("Unit: total\nPrice: {number} USD", unclear),
+    ("Roof ${number}. Gutters total: $900", "it gives a total and also {dollars}"),
+    ("{each("Roof $", "Total ")}{number}. Decking $3/sf", "it gives a rate and also {dollars}"),
+    ("Roof ${number}k. Decking $3/sf", "it gives a rate and also {dollars}"),
+  )
+  expect summary(letter("{words}\nValid for 30 days.")) == ["a.eml: {expected}"]
+  expect price_in("${number} per sq ft")
+    == "${if units % 10 == 0 { number[..number.size - 1] } else { number[..] }} per sq ft"
+}
+
+test "a total with any other dot is still ranked" {
+  total = each("$10.80", "$10.8001", "$1,000.125")
+  expect price_in("Total: {total}") == "{total} in total"
+  expect price_in("Total: $1000.125") == "$1,000.125 in total"
+}
