@@ -84,9 +84,10 @@
 - "Waste removal", "waste disposal" and "plus waste" may be hyphenated or wrapped across a line, but
   not across a blank one. "Wasted" isn't the word "waste".
 - Beside a price, an odd amount counts as the most that it may mean: $12.9k and $12 900 as $12,900,
-  $2M as $2,000,000, and $11,40 as $1,140. One that can't be read, such as $1.234,50, stops a rate
-  or a total, and the reason names it as it's written.
+  $2M as $2,000,000, and $11,40 as $1,140. The dot in $1.250M is a decimal point. One that can't be
+  read, such as $1.234,50, stops a rate or a total, and the reason names it as it's written.
 - A number with no dollar sign counts as another amount if it's called a total and is 1,000 or more.
+  That includes "Total 10.800".
 - Square feet only make an area of a number such as 2,400.00 if they come right after it, or in the
   next cell. So "11,400.00 for 2,400 sq ft" is money.
 - A CSV file isn't read if two of its cells may be one amount, as in `$450,120` with no quotes.

@@ -1,6 +1,6 @@
 import codec
 import ./cost
-import ./samples { attachment, letter, letter_with }
+import ./samples { attachment, is_dotted_total, letter, letter_with }
 
 fn inbox_of(message: [u8]) -> Inbox {
   var inbox = Inbox {}
@@ -211,6 +211,12 @@ test "an amount in the cover note stops an attached rate" {
     == ["a.eml > extras.txt: it gives a rate and also $11,400.00"]
 }
 
+// What's said of a printed price that nothing else stops, in a quote that's valid for 30 days.
+fn read_back(price: cost.Price) -> Text {
+  if not is_dotted_total(price) { return "Acme, {price}, 30 days" }
+  "the price at {cost.format_amount(price.amount)} isn't one plain amount of dollars"
+}
+
 type AroundTheLimit = Int where 0 <= it <= 200_000
 data Extra { cents: AroundTheLimit, is_attached: Bool }
 
@@ -228,12 +234,14 @@ test "a price is compared exactly when none of its other amounts may be the real
     if price.unit != :total or cents < 100_000_000 { largest = max(largest, cents) }
   }
 
-  expected = if price.unit == :total and largest * 100 > price.amount.units {
+  expected = if price.unit == :total
+      and largest * 100 > price.amount.units
+      and not is_dotted_total(price) {
     "it gives a total and also {cost.format_cents(largest)}"
   } else if price.unit != :total and largest >= 100_000 {
     "it gives a rate and also {cost.format_cents(largest)}"
   } else {
-    "Acme, {price}, 30 days"
+    read_back(price)
   }
 
   expect summary(letter_with(note, [attachment("q.txt", file)]))[0] == "a.eml > q.txt: {expected}"
@@ -271,11 +279,7 @@ test "a rate is compared exactly when no text that's read for it may include was
   }
 
   is_stopped = price.unit != :total and remarks.any(((remark, _)) => remark.may_include_waste)
-  expected = if is_stopped {
-    "its rate may already include waste"
-  } else {
-    "Acme, {price}, 30 days"
-  }
+  expected = if is_stopped { "its rate may already include waste" } else { read_back(price) }
 
   files = [attachment("q.txt", texts[1]), attachment("terms.txt", texts[2])]
   expect summary(letter_with(texts[0], files)) == ["a.eml > q.txt: {expected}"]

@@ -131,6 +131,7 @@ fn mention_at(tokens: Tokens, number: Int, stated_unit: Unit?, has_quantity: Boo
   if is_for_all or meaning == :total_or_rate { return :without_unit(amount) }
 
   unit = if meaning is :unit(named) { named } else { stated_unit else return :without_unit(amount) }
+  if unit == :total and has_thousands_dot(tokens.text(number)) { return :unclear(written) }
   :price(Price { amount, unit })
 }
 
@@ -152,7 +153,7 @@ fn may_be_money(tokens: Tokens, number: Int, label: Meaning?) -> Bool {
     and tokens.text(next) is not "incl" | "including" | "plus" | "with" | "installed" | "for"
   label is some(:unit(:total) | :total_or_rate)
     and not is_counted
-    and read_amount(tokens.text(number)) is some(amount)
+    and read_amount(without_thousands_dot(tokens.text(number))) is some(amount)
     and amount >= 1000
 }
 
@@ -407,7 +408,17 @@ fn read_amount(digits: Str) -> Amount? {
   Amount.of(try Dollars.read("{groups.join("")}.{fraction else "0"}"))
 }
 
-// Reads all of an amount such as $12.9k or $12 900, whose first number would pass for a small one.
+// Whether the dot may stand for a comma, as in 10.800.
+fn has_thousands_dot(digits: Str) -> Bool {
+  [whole, rest] = digits.split('.').list() else return false
+  whole.size <= 3 and rest.size == 3 and not digits.has(',')
+}
+
+fn without_thousands_dot(digits: Str) -> Text {
+  if has_thousands_dot(digits) { digits.replace(".", "") } else { digits }
+}
+
+// Reads all of an amount such as $12.9k, $12 900 or $12.900, which would pass for a small one.
 fn other_value(tokens: Tokens, number: Int) -> Dollars? {
   var digits = copy tokens.text(number), end = number + 1
   if digits.size <= 3 {
@@ -419,7 +430,9 @@ fn other_value(tokens: Tokens, number: Int) -> Dollars? {
     }
   }
 
-  (try read_loosely(digits)).mul_div(multiplier_at(tokens, end), 1, :down)
+  multiplier = multiplier_at(tokens, end)
+  if multiplier == 1 { digits = without_thousands_dot(digits) }
+  (try read_loosely(digits)).mul_div(multiplier, 1, :down)
 }
 
 fn is_group_of_three(tokens: Tokens, at: Int) -> Bool {

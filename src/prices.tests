@@ -1,3 +1,5 @@
+import ./samples { is_dotted_total }
+
 fn mentions(text: Str) -> List<Mention> { find(Tokens(text)) }
 fn price(amount: Amount, unit: Unit) -> Mention { :price(Price { amount, unit }) }
 fn other(written: Str, value: Dollars?) -> Mention { :other(OtherAmount { written, value }) }
@@ -109,7 +111,13 @@ test "a number that isn't dollars isn't read" {
 }
 
 test "a price reads back as it's printed" (quoted: Price) {
-  expect mentions("{quoted}") == [:price(quoted)]
+  expected: Mention = if is_dotted_total(quoted) {
+    :unclear(cost.format_amount(quoted.amount))
+  } else {
+    :price(quoted)
+  }
+
+  expect mentions("{quoted}") == [expected]
 }
 
 test "a row with several amounts has no plain total" {

@@ -1,5 +1,6 @@
 // Messages for the other tests.
 import codec
+import ./cost
 
 pub const monday = "Mon, 4 Jan 2027 09:00:00 -0600"
 
@@ -25,4 +26,10 @@ pub fn letter_with(body: Str, parts: [Text]) -> Text {
 
 pub fn mailbox(messages: [Text]) -> Text {
   messages.map(message => "From - Mon Jan  4 09:00:00 2027\n{message}\n").join("")
+}
+
+// Whether the price is a total that's printed as $10.125 is, where the dot may stand for a comma.
+pub fn is_dotted_total(price: cost.Price) -> Bool {
+  units = price.amount.units
+  price.unit == :total and price.amount < 1000 and units % 10 == 0 and units % 100 != 0
 }

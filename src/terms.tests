@@ -1,3 +1,5 @@
+import ./samples { is_dotted_total }
+
 fn day(text: Str) -> time.Date { time.Date.read(text) else panic("that's a date") }
 
 const sent_on = day("2027-01-04")
@@ -50,8 +52,14 @@ test "terms that disagree are a doubt" {
 }
 
 test "any price and period can be read" (price: Price, valid_days: Size) {
+  quoted: Quoted = if is_dotted_total(price) {
+    :unclear(:unclear_price(cost.format_amount(price.amount)))
+  } else {
+    :clear(price)
+  }
+
   expect terms_of("We quote {price}, valid for {valid_days} days.")
-    == Terms { price: :clear(price), valid_from: sent_on, valid_days, other_amounts: [] }
+    == Terms { price: quoted, valid_from: sent_on, valid_days, other_amounts: [] }
 }
 
 test "the period starts at the quote's own date, if that's before it was sent" {

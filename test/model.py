@@ -26,6 +26,7 @@ BAD_PRICES = [
     ("Same money as last time", "no total, price per square foot or price per square was found"),
     ("Our price is $450", "it doesn't say whether $450.00 is a total or a rate"),
     ("Starting at $400 per square", "the price at $400 isn't one plain amount of dollars"),
+    ("Total: $10.800", "the price at $10.800 isn't one plain amount of dollars"),
     (
         "$400 per square. Total: $11,040",
         "it gives more than one price: $400.00 per square and $11,040.00 in total",
@@ -39,7 +40,7 @@ BAD_PERIODS = [
     ("Valid for 1 day. Expires: 2026-11-01", "it ends on 2026-11-01, before its days run out"),
 ]
 OTHER_AMOUNTS = ["0", "90", "999.99", "1000", "1,000.01", "2,150.5", "11,400"]
-OTHER_AMOUNTS += ["10,800", "10,800.01", "999,999.99", "1,000,000"]
+OTHER_AMOUNTS += ["10,800", "10,800.01", "999,999.99", "1,000,000", "11.400"]
 REMARKS = ["Waste included", "Allows for WASTE", "Plus waste", "With waste removal", "Waste disposal"]
 REMARKS += ["Wastage included", "Plus wastage", "With wastage removal", "Wastage disposal"]
 
@@ -48,13 +49,17 @@ def dollars(written):
     return Fraction(written.replace(",", ""))
 
 
+def other_dollars(written):
+    return dollars(written) * (1000 if re.fullmatch(r"\d{1,3}\.\d{3}", written) else 1)
+
+
 def total_doubt(total, others):
-    larger = [other for other in map(dollars, others) if total < other < 1_000_000]
+    larger = [other for other in map(other_dollars, others) if total < other < 1_000_000]
     return f"it gives a total and also ${float(max(larger)):,.2f}" if larger else None
 
 
 def rate_doubt(others, note):
-    largest = max(map(dollars, others), default=0)
+    largest = max(map(other_dollars, others), default=0)
     if largest >= 1000:
         return f"it gives a rate and also ${float(largest):,.2f}"
     if re.search(r"(?<!\bplus )\b(waste|wastage)\b(?! removal| disposal)", note, re.I):
