@@ -571,3 +571,21 @@ test "a dot that may be a thousands comma isn't ranked as a decimal point" with 
     expect shown == CommandResult { exit_code: 1, stdout: expected }
   })
 }
+
+test "a note shows all of an abbreviated amount" with scenarios {
+  with_tool(() => {
+    shown = compare_quotes(["Total: $12,000\nDeposit $2.5k\nDumpster $600\nInsured for $1M."])
+    expected = """
+      2,400 sq ft at 6/12 pitch, with 15% waste, on 2027-01-07
+
+      Ranking, by cost per square after waste
+      #  Per square  From  Quoted               Sent        Last day    Source
+      1     $500.00  Acme  $12,000.00 in total  2027-01-04  2027-02-03  a.eml
+
+      Notes on the ranking
+      1  other amounts in it aren't counted: $2,500.00, $600, $1,000,000.00
+
+      """
+    expect shown == CommandResult { stdout: expected }
+  })
+}
