@@ -753,3 +753,20 @@ test "a total with any other dot is still ranked" {
   expect price_in("Total: {total}") == "{total} in total"
   expect price_in("Total: $1000.125") == "$1,000.125 in total"
 }
+
+test "a note gives an amount's full value, or else all that was written" (
+  thousands: Thousands,
+  hundreds: Hundreds,
+) {
+  dollars = cost.format_cents((thousands * 1000 + hundreds * 100) * 100)
+  (written, noted) = each(
+    ("${thousands},{hundreds}00", "${thousands},{hundreds}00"),
+    ("${thousands}.{hundreds}00", "${thousands}.{hundreds}00"),
+    ("${thousands}{each(" ", "'", "’")}{hundreds}00{each("", ".00")}", dollars),
+    ("{each("$", "USD ")}{thousands}.{hundreds}{each("k", " grand", "\nthousand")}", dollars),
+    ("$0.{thousands.zero_pad(3)}{hundreds}{each("M", " mil", " million")}", dollars),
+    ("${thousands} {hundreds}00 000", cost.format_cents((thousands * 10 + hundreds) * 10_000_000)),
+  )
+  expect summary(letter("Total: $999,999. Deposit {written}. Valid for 30 days."))[1..]
+    == ["other amounts in it aren't counted: {noted}"]
+}
