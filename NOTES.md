@@ -73,7 +73,8 @@
   another country's dollars. Two numbers that may be unrelated, as in "400 - $450", are a range if
   the first is the smaller and at least half of the second.
 - Deposits, line items and extras aren't added to a price. A note under the ranking shows the first
-  five.
+  five. An abbreviated or split amount is noted at its full value, as $2,500.00 for $2.5k. Any other
+  is noted as it's written, even $2.500, with a dollar sign.
 - "Is additional" or "are additional" at the end of a line is like "extra" there.
 - A quote isn't compared if its validity is in business days, hours or months, is a range, is a
   spelled number that isn't known, or is only an end date. Nor is one with an end date that comes

@@ -8,7 +8,8 @@ pub type Mention =
   | unclear(Text)         // a price that isn't one plain amount, such as a range
   | other(OtherAmount)    // money that isn't the price, such as a deposit
 
-// `value` is none if the number is too garbled or too large to read.
+// `value` is none if the number is too garbled or too large to read. An amount that was abbreviated
+// or split is `written` at its full value.
 pub data OtherAmount { written: Text, value: Dollars? }
 
 pub fn OtherAmount.in_full(self) -> Text { @value.map(cost.format_amount) else @written }
@@ -114,12 +115,12 @@ fn mention_at(tokens: Tokens, number: Int, stated_unit: Unit?, has_quantity: Boo
   is_bare = end - start == 1 and not is_field
   if is_bare and not may_be_money(tokens, number, label) { return none }
 
-  written = "${tokens.text(number)}"
   meaning = combine(label, suffix)
   if is_bare or meaning == :something_else or is_adjustment(tokens, span) {
-    return :other(OtherAmount { written, value: other_value(tokens, number) })
+    return :other(other_amount(tokens, number))
   }
 
+  written = "${tokens.text(number)}"
   if is_inexact(tokens, span) or (meaning == :unit(:total) and has_loose_measure(tokens, end)) {
     return :unclear(written)
   }
@@ -419,7 +420,7 @@ fn without_thousands_dot(digits: Str) -> Text {
 }
 
 // Reads all of an amount such as $12.9k, $12 900 or $12.900, which would pass for a small one.
-fn other_value(tokens: Tokens, number: Int) -> Dollars? {
+fn other_amount(tokens: Tokens, number: Int) -> OtherAmount {
   var digits = copy tokens.text(number), end = number + 1
   if digits.size <= 3 {
     while not tokens.text(end - 1).contains(".") {
@@ -432,7 +433,12 @@ fn other_value(tokens: Tokens, number: Int) -> Dollars? {
 
   multiplier = multiplier_at(tokens, end)
   if multiplier == 1 { digits = without_thousands_dot(digits) }
-  (try read_loosely(digits)).mul_div(multiplier, 1, :down)
+  value = read_loosely(digits)?.mul_div(multiplier, 1, :down)
+  if value is some(dollars) and (multiplier != 1 or end > number + 1) {
+    return OtherAmount { written: cost.format_amount(dollars), value }
+  }
+
+  OtherAmount { written: "${tokens.text(number)}", value }
 }
 
 fn is_group_of_three(tokens: Tokens, at: Int) -> Bool {
