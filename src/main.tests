@@ -589,3 +589,19 @@ test "a note shows all of an abbreviated amount" with scenarios {
     expect shown == CommandResult { stdout: expected }
   })
 }
+
+test "a name is cut after 100 characters" with scenarios {
+  with_tool(() => {
+    (a, b, q) = ("A".repeat(100), "B".repeat(100), "q".repeat(100))
+    file = attachment("{q}{"q".repeat(20)}.txt", "Total: $11,400\nValid for 30 days.", "text/plain")
+    write_file("mail/a.eml", letter("Total: $10,800\nValid for 30 days.", a))
+    write_file("mail/b.eml", letter_with("Attached.", [file]).replace("Acme", "{b}B"))
+    shown = run_command("mail {job}")
+    expect shown.exit_code == 0
+    expect shown.stdout.lines()[3..] == [
+      "#  Per square  {"From".pad_end(103)}  Quoted               Sent        Last day    Source",
+      "1     $450.00  {a}     $10,800.00 in total  2027-01-04  2027-02-03  a.eml",
+      "2     $475.00  {b}...  $11,400.00 in total  2027-01-04  2027-02-03  b.eml > {q}...",
+    ]
+  })
+}
