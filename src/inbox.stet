@@ -20,6 +20,7 @@ data Attachment { name: Text, contents: Contents }
 type Contents = read(Findings) | message(List<u8>) | unreadable(reason: Text)
 
 const limits = mime.Limits {}
+const max_name_chars = 100
 
 // Whether the item is the message or file at `source`, or something inside that.
 pub spec fn is_from(item: Item, source: Str) -> Bool {
@@ -90,7 +91,7 @@ fn body_findings(message: mime.Part) -> Findings {
 fn open_attachment(source: Str, part: mime.Part, depth: Int, is_forwarded: Bool) -> Attachment {
   claim source.bytes.is_prefix_of(result.name.bytes)
 
-  name = "{source} > {part.headers.file_name() else part.headers.content_type()}"
+  name = "{source} > {shortened(part.headers.file_name() else part.headers.content_type())}"
   contents = contents_of(part, depth) catch e { Contents.unreadable("{e}") }
 
   // A file comes along with a forward, whose date says nothing about when the quote was made.
@@ -289,7 +290,16 @@ fn notes_on(other_amounts: [Text]) -> List<Text> {
 fn sender_of(headers: mime.Headers) -> Text? {
   mailboxes = mime.parse_mailboxes_lossy(try headers.get("from"))
   mailbox = try mailboxes.first()
-  if mailbox.name.is_blank() { mailbox.address } else { mailbox.name }
+  shortened(if mailbox.name.is_blank() { mailbox.address } else { mailbox.name })
+}
+
+// The report pads every row to its longest name.
+fn shortened(name: Str) -> Text {
+  if name.char_count() <= max_name_chars { return name }
+
+  var start = ""
+  for char in name.char_list().first_items(max_name_chars) { start.push_char(char) }
+  "{start}..."
 }
 
 fn envelope_of(sender: Str, headers: mime.Headers) -> Envelope? {
