@@ -796,3 +796,8 @@ test "a long file name still says what kind of file it is" {
   expect summary(letter_with("", [attachment("{long}.txt", offer)]))
     == ["a.eml > {long}...: Acme, $450.00 per square, 30 days"]
 }
+
+test "an initial after an amount doesn't lift it past a million, and so free a smaller total" {
+  expect summary(letter("Roof: $11,400 M-F install. Gutters total: $1,200. Valid for 30 days."))
+    == ["a.eml: it gives a total and also $11,400.00"]
+}
