@@ -801,3 +801,19 @@ test "an initial after an amount doesn't lift it past a million, and so free a s
   expect summary(letter("Roof: $11,400 M-F install. Gutters total: $1,200. Valid for 30 days."))
     == ["a.eml: it gives a total and also $11,400.00"]
 }
+
+test "an amount in thousands stops a smaller total, whichever word comes next" (
+  thousands: Thousands,
+) {
+  letters = "ABCDEFGHIJKLMNOPQRSTUVWXYZ"
+  at = each(0..letters.size)
+  word = each(letters[at..at + 1], "MM", "mil", "Grand")
+  amount = each("${thousands},400", "${thousands} 400", "{thousands}400.00")
+  expect summary(letter("Roof: {amount} {word} Roofing. Gutters total: $900. Valid for 30 days."))
+    == ["a.eml: it gives a total and also ${thousands},400.00"]
+}
+
+test "insurance in millions doesn't stop a total, however it's abbreviated" {
+  amount = each("$2M", "$2 M", "$1.250 mil", "$2,000k", "$1,500 million")
+  expect price_in("Total: $9,000. Insured for {amount}.") == "$9,000.00 in total"
+}
