@@ -87,6 +87,8 @@
 - Beside a price, an odd amount counts as the most that it may mean: $12.9k and $12 900 as $12,900,
   $2M as $2,000,000, and $11,40 as $1,140. The dot in $1.250M is a decimal point. One that can't be
   read, such as $1.234,50, stops a rate or a total, and the reason names it as it's written.
+- After an amount of $1,000 or more and a space, "K", "M", "MM", "mil" and "grand" don't multiply
+  it, so "$11,400 M. Jones" is $11,400.
 - A number with no dollar sign counts as another amount if it's called a total and is 1,000 or more.
   That includes "Total 10.800".
 - Square feet only make an area of a number such as 2,400.00 if they come right after it, or in the

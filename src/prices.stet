@@ -158,8 +158,10 @@ fn may_be_money(tokens: Tokens, number: Int, label: Meaning?) -> Bool {
     and amount >= 1000
 }
 
+fn is_small(digits: Str) -> Bool { read_loosely(digits) is some(value) and value < 1000 }
+
 fn is_large_with_cents(digits: Str) -> Bool {
-  digits.cut('.').1?.size == 2 and not (read_loosely(digits) is some(value) and value < 1000)
+  digits.cut('.').1?.size == 2 and not is_small(digits)
 }
 
 // Whether square feet come next on the line, which may be in a table's next cell.
@@ -431,7 +433,11 @@ fn other_amount(tokens: Tokens, number: Int) -> OtherAmount {
     }
   }
 
-  multiplier = multiplier_at(tokens, end)
+  // In "$11,400 M. Jones", a million times as much would pass for insurance.
+  is_name = not tokens.is_joined(end)
+    and tokens.text(end) is not "thousand" | "million"
+    and not is_small(digits)
+  multiplier = if is_name { 1 } else { multiplier_at(tokens, end) }
   if multiplier == 1 { digits = without_thousands_dot(digits) }
   value = read_loosely(digits)?.mul_div(multiplier, 1, :down)
   if value is some(dollars) and (multiplier != 1 or end > number + 1) {
