@@ -1,20 +1,8 @@
 # Notes
 
 ## Open questions
-- Should a cover note count toward an attached message? For now that's read by itself, since someone
-  else may have written it, so its rate is ranked even if the note says "waste included".
-- Should a date that may not be the quote's put its period in doubt? For now a date on a line by
-  itself is taken as the quote's, and so is "Issued: 3/1/2019" below a license number, which can
-  list a live quote as expired. A date with an unknown label is ignored, which can rank an old one.
-- Should HTML that's only indented with `<blockquote>` be read? For now it all counts as earlier
-  mail, so a total there is missed.
-- Should a mailbox that doesn't end with a line break count as cut short? For now it's read, as a
-  typed file is, so "Total: $10,800" that's cut after "$10" is ranked at $10.
-- Should a photo that's pasted into a message's text be listed? It can't be told from a logo. For
-  now it isn't, so a photographed quote goes unlisted if its message has another quote in it.
-  Listing them all would also list every logo, with exit code 1.
-- Should a mailbox's deleted messages be counted in the report? The mark is a header field, which a
-  sender could write too. For now it's trusted, and they're left out with no word.
+- Should a rate for an extra, as in "decking $3.125 per sq ft extra", keep its decimal point? For
+  now it counts as $3,125, like any other amount that's written so, and may stop the quote's price.
 
 ## Rules that must always hold
 1. A steeper roof never gets a smaller waste percentage.
@@ -40,27 +28,32 @@
   ranked on January 31.
 - A quote's own date has a label beside or above it, such as "Date" or "Quote #12 dated", or has a
   line to itself, as in a letter. The date of the plans, or of a quote that it replaces, isn't its
-  own.
+  own. A date that may not be the quote's doesn't put its period in doubt: "Issued: 3/1/2019" below
+  a license number is taken as the quote's, and a date with an unknown label is ignored.
 - Only text, CSV and HTML are compared. PDF, Word and Excel files are listed for the estimator.
 - A quote that gives both a rate and a total isn't compared, since either one may be for an extra.
   The reason names both.
 - A sender's later quote doesn't replace an earlier one. It may be another option, so both are
   ranked.
 - Folders are read with their subfolders. Names that start with a dot are skipped, and so are a
-  mailbox's messages that are marked as deleted. A message that's saved twice is listed twice.
+  mailbox's messages that are marked as deleted. That mark is trusted, though a sender could write
+  it, and the report doesn't count them. A message that's saved twice is listed twice.
+- A mailbox that doesn't end with a line break is read as it stands, as a typed file is.
 - A mail server's own record in a mailbox is skipped. It has an X-IMAP field and says "FOLDER
   INTERNAL DATA".
 - Each attached file that names a price is a quote. The message's text and its unpriced files count
   toward each of those, so they may give the validity, and mustn't contradict the price.
-- An attached message has its own sender and date. Earlier mail that's quoted or forwarded in the
-  text isn't read, and nor is HTML that's hidden or struck out, by its own style or by a rule for
-  its class.
+- An attached message has its own sender and date. It's read by itself, without the cover note,
+  since someone else may have written it.
+- Earlier mail that's quoted or forwarded in the text isn't read, and all that's in a `<blockquote>`
+  counts as that. Nor is HTML that's hidden or struck out, by its own style or by a rule for its
+  class.
 - A priced file in a forward, whose subject starts with "Fwd:" or "FW:", is only compared if it
   gives its own date. It's listed under the name of whoever forwarded it.
 - A cover note with no price isn't listed if one of its attachments is, even if it gives a period
   that has ended. One that names a price, even an unclear one, is a quote, and can expire. Embedded
   pictures are never listed. Those have a Content-ID, and are shown in the text or aren't marked as
-  attachments.
+  attachments. A photo that's pasted into the text is one, since it can't be told from a logo.
 - A damaged message, or one with no sender or sent date, isn't compared. One that runs on into
   another message is damaged, and the two get one entry. With no separator line between them, that's
   only noticed after a last part, or if the second has a field such as Message-ID.
@@ -97,4 +90,5 @@
 - In a quote, 1/5/2027 is January 5. A sent time with no known zone is taken as UTC.
 - A quote sent after the comparison date is ranked, with a note.
 - Costs tie if they round to the same cent. Quotes sent at the same instant stay in the order read.
+- A name's 100 characters are counted as Unicode code points.
 - A price may have four decimal places, the area two and the pitch three.
