@@ -1,31 +1,34 @@
 # Notes
 
 ## Open questions
-- Should a rate for an extra, as in "decking $3.125 per sq ft extra", keep its decimal point? For
-  now it counts as $3,125, like any other amount that's written so, and may stop the quote's price.
+None.
 
 ## Rules that must always hold
 1. A steeper roof never gets a smaller waste percentage.
-2. A quote whose validity period ended before the comparison date is never ranked. If its period is
-   clear, it's listed as expired, whatever its price says. Every other quote with a clear price and
-   period is ranked.
-3. A cost per square is the exact cost, rounded once to whole cents, with a half going up.
+2. A quote is never ranked after its last day, whether I gave that day or it was found. Unless I've
+   set it aside, it's then listed as expired, whatever its price says, and every other quote with a
+   clear price and period is ranked.
+3. A cost per square is the exact cost, rounded once to whole cents, with a half going up. A
+   price of several parts is added up before it's rounded.
 4. The ranking runs from the lowest cost to the highest, and a tie goes to the quote sent earlier.
 5. No quote is ranked on a guess. If its price, its unit or its validity is missing or unclear, I'm
    told so.
 6. No message that I saved goes missing from the report, unless I've deleted or hidden it.
 7. A rate is never ranked if its quote also names another amount of $1,000 or more, or may
-   already include waste.
-8. A total is never ranked if its quote also names a larger amount under $1,000,000.
+   already include waste, unless I gave the price myself.
+8. A total is never ranked if its quote also names a larger amount under $1,000,000, unless I gave
+   the price myself.
+9. A reading changes only the entries that it names, and is never silently ignored.
+10. Every entry is in exactly one section, whatever my readings say.
 
 ## Other rules
 - The cost per square after waste is what the job costs, divided by the squares of finished roof. A
   price per square or per square foot is paid on the waste too, so it goes up by the waste
-  percentage. A total covers its own waste.
+  percentage, unless my reading says `including waste`. A total covers its own waste.
 - Waste is 10% up to 4/12, 15% up to 8/12, 20% up to 12/12, and 25% beyond.
 - Day 0 of a validity period is the date that the message was sent, on the sender's calendar, or the
   quote's own date if that's earlier. A quote sent on January 1 and valid for 30 days is still
-  ranked on January 31.
+  ranked on January 31. My own Valid replaces all of that, even if its day 0 is still to come.
 - A quote's own date has a label beside or above it, such as "Date" or "Quote #12 dated", or has a
   line to itself, as in a letter. The date of the plans, or of a quote that it replaces, isn't its
   own. A date that may not be the quote's doesn't put its period in doubt: "Issued: 3/1/2019" below
@@ -68,6 +71,8 @@
 - Deposits, line items and extras aren't added to a price. A note under the ranking shows the first
   five. An abbreviated or split amount is noted at its full value, as $2,500.00 for $2.5k. Any other
   is noted as it's written, even $2.500, with a dollar sign.
+- A rate for an extra, as in "decking $3.125 per sq ft extra", counts as $3,125, like any other
+  amount that's written so, and may stop the quote's price.
 - "Is additional" or "are additional" at the end of a line is like "extra" there.
 - A quote isn't compared if its validity is in business days, hours or months, is a range, is a
   spelled number that isn't known, or is only an end date. Nor is one with an end date that comes
@@ -92,3 +97,16 @@
 - Costs tie if they round to the same cent. Quotes sent at the same instant stay in the order read.
 - A name's 100 characters are counted as Unicode code points.
 - A price may have four decimal places, the area two and the pitch three.
+- The readings file is UTF-8. A line with only spaces is blank. Field names and the words of a Price
+  or a Valid are spelled just as README.md has them, in the same case and with single spaces, so
+  `1 day from` is faulty.
+- A reading's Source and From are compared with the cells as they're printed, without the spaces
+  around them. So a long name ends in `...`, and a control character is U+FFFD.
+- An amount in my Price may be written as `$400`, `US$400`, `USD 400` or `400 dollars`. `$0` and
+  `$10.800 flat` are faulty, since they wouldn't be clear in a quote. `including waste` covers just
+  the rate that it follows, and is faulty after `flat`.
+- An attachment that can't be read keeps its reason even if my Price is too large to work out.
+- Only one faulty reading is reported: the first that breaks the form, or else the first that
+  doesn't fit the mail.
+- A link to the readings file isn't read as mail either, and nor is the file if it's given as the
+  mail.
