@@ -240,38 +240,28 @@ pub fn Inbox.add_unread(edit self, take unread: Unread) {
   @items.push(:unread(unread))
 }
 
-// Whether the item is a quote with just the terms that the findings settle to, or else is listed as
-// unread because they don't settle.
+// Whether the item is a quote with just the terms that the findings settle to.
 spec fn is_item_for(item: Item, source: Str, envelope: Envelope, findings: Findings) -> Bool {
-  match item {
-    :quote(quote) => findings.settle(envelope.sent_on) returns settled
-      and quote.price == settled.price
-      and quote.valid_from == settled.valid_from
-      and quote.valid_days == settled.valid_days
-      and quote.source == source
-      and quote.sender == envelope.sender
-      and quote.sent_at == envelope.sent_at
-      and quote.sent_on == envelope.sent_on
-    :unread(unread) => not terms.has_clear_period(findings, envelope.sent_on)
-      and unread.source == source
-      and unread.sender == envelope.sender
-  }
+  settled = findings.settle(envelope.sent_on)
+  item is :quote(quote)
+    and quote.price == settled.price
+    and quote.validity == settled.validity
+    and quote.source == source
+    and quote.sender == envelope.sender
+    and quote.sent_at == envelope.sent_at
+    and quote.sent_on == envelope.sent_on
 }
 
 fn item_for(source: Str, envelope: Envelope, findings: Findings) -> Item {
   claim is_item_for(result, source, envelope, findings)
 
-  settled = findings.settle(envelope.sent_on) catch doubt {
-    return :unread(Unread { source, sender: envelope.sender, reason: "{doubt}" })
-  }
-
+  settled = findings.settle(envelope.sent_on)
   :quote(Quote {
     sender: envelope.sender,
     source,
     sent_at: envelope.sent_at,
     sent_on: envelope.sent_on,
-    valid_from: settled.valid_from,
-    valid_days: settled.valid_days,
+    validity: settled.validity,
     price: settled.price,
     notes: notes_on(settled.other_amounts),
   })

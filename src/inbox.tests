@@ -8,12 +8,22 @@ fn inbox_of(message: [u8]) -> Inbox {
   inbox
 }
 
+// The quotes that have a clear period.
 fn Inbox.quotes(self) -> List<Quote> {
-  @items.filter_map(item => if item is :quote(quote) { copy quote } else { none })
+  @items.filter_map(item => {
+    if item is :quote(quote) and quote.validity is :clear(_, _) { copy quote } else { none }
+  })
 }
 
+// All the rest, as the report lists it.
 fn Inbox.unread(self) -> List<Unread> {
-  @items.filter_map(item => if item is :unread(unread) { copy unread } else { none })
+  rest = @items.filter(item => not (item is :quote(quote) and quote.validity is :clear(_, _)))
+  ranking.compare(rest, cost.Roof { area: 2400, rise: 6 }, time.date(Moment.epoch())).unread
+}
+
+fn period_of(quote: Quote) -> (time.Date, Size) {
+  :clear(start, days) = quote.validity else panic("its period is clear")
+  (start, days)
 }
 
 // A line for each quote and each of its notes, and then one for each thing that wasn't read.
@@ -22,7 +32,7 @@ fn summary(message: Str) -> List<Text> {
   var lines = List<Text>()
   for quote in inbox.quotes() {
     lines.push(match quote.price {
-      :clear(price) => "{quote.source}: {quote.sender}, {price}, {quote.valid_days} days"
+      :clear(price) => "{quote.source}: {quote.sender}, {price}, {period_of(quote).1} days"
       :suspect(_, doubt) | :unclear(doubt) => "{quote.source}: {doubt}"
     })
 
@@ -114,7 +124,7 @@ test "a date or a period in any text that came with a file counts for it" {
   )
   (note, sheet) = if is_in_note { (remark, "Terms") } else { ("See attached.", remark) }
   inbox = inbox_of(letter_with(note, [attachment("q.txt", offer), attachment("terms.txt", sheet)]))
-  starts = inbox.quotes().map(quote => "from {quote.valid_from}")
+  starts = inbox.quotes().map(quote => "from {period_of(quote).0}")
   expect starts + inbox.unread().map(unread => copy unread.reason) == [expected]
 }
 
@@ -289,9 +299,10 @@ const lump_sum = "Total: $10,800. Valid for 30 days."
 
 // The day on which the period of the message's one quote starts, or the reason that there's none.
 fn start_of(message: Str) -> Text {
-  match inbox_of(message).items {
-    [:quote(quote)] => "{quote.valid_from}"
-    [:unread(unread)] => unread.reason
+  inbox = inbox_of(message)
+  match (inbox.quotes(), inbox.unread()) {
+    ([quote], []) => "{period_of(quote).0}"
+    ([], [unread]) => unread.reason
     else => panic("the message has one quote")
   }
 }

@@ -7,9 +7,8 @@ pub data Quote {
   sender: Text,
   source: Text,  // where the estimator can find it
   sent_at: Moment,
-  sent_on: time.Date,     // on the sender's calendar
-  valid_from: time.Date,  // day 0 of its period
-  valid_days: Size,
+  sent_on: time.Date,  // on the sender's calendar
+  validity: terms.Validity,
   price: terms.Quoted,
   notes: List<Text> = [],  // what the estimator should check before relying on the price
 }
@@ -17,7 +16,7 @@ pub data Quote {
 // `sender` is empty if it isn't known.
 pub data Unread { source: Text, sender: Text = "", reason: Text }
 
-// One list holds both, since a quote with a doubtful price ends up among the unread, in its place.
+// One list holds both, since a quote with doubtful terms ends up among the unread, in its place.
 pub type Item = quote(Quote) | unread(Unread)
 
 pub data Ranked { quote: Quote, cents: cost.Cents }
@@ -29,15 +28,23 @@ pub data Comparison {
   too_costly: List<Quote>,  // still valid, but at a cost that's too large to work out
 }
 
-// Returns none if that's after the year 9999.
-pub fn Quote.last_valid_day(self) -> time.Date? { @valid_from.plus_days(@valid_days) }
-
-fn Quote.is_expired(self, date: time.Date) -> Bool {
-  time.days_between(@valid_from, date) > @valid_days
+// Returns none if that's in doubt, or is after the year 9999.
+pub fn Quote.last_valid_day(self) -> time.Date? {
+  :clear(start, days) = @validity else return none
+  start.plus_days(days)
 }
 
+fn Quote.is_expired(self, date: time.Date) -> Bool {
+  @validity is :clear(start, days) and time.days_between(start, date) > days
+}
+
+// A quote whose period is in doubt neither ends before the date nor lasts until it.
 spec fn ends_before(quote: Quote, date: time.Date) -> Bool {
-  quote.valid_from.day_number() + quote.valid_days < date.day_number()
+  quote.validity is :clear(start, days) and start.day_number() + days < date.day_number()
+}
+
+spec fn lasts_until(quote: Quote, date: time.Date) -> Bool {
+  quote.validity is :clear(start, days) and date.day_number() <= start.day_number() + days
 }
 
 spec fn may_come_before(a: Ranked, b: Ranked) -> Bool {
@@ -62,13 +69,13 @@ spec fn cost_of(quote: Quote, roof: cost.Roof) -> cost.Cents? {
 
 spec fn ranked_entry(item: Item, roof: cost.Roof, date: time.Date) -> Ranked? {
   :quote(quote) = item else return none
-  if ends_before(quote, date) { return none }
+  if not lasts_until(quote, date) { return none }
   Ranked { quote, cents: try cost_of(quote, roof) }
 }
 
 spec fn too_costly_quote(item: Item, roof: cost.Roof, date: time.Date) -> Quote? {
   :quote(quote) = item else return none
-  if ends_before(quote, date) { return none }
+  if not lasts_until(quote, date) { return none }
   if quote.price is :clear(price) | :suspect(price, _) and cost.per_square(price, roof) is none {
     quote
   } else {
@@ -94,7 +101,7 @@ spec fn lists_each(listed: [Unread], items: [Item]) -> Bool {
 }
 
 pub fn compare(items: [Item], roof: cost.Roof, date: time.Date) -> Comparison {
-  claim every entry in result.ranking { not ends_before(entry.quote, date) }
+  claim every entry in result.ranking { lasts_until(entry.quote, date) }
   claim result.expired == items.filter_map(item => expired_quote(item, date))
   claim every entry in result.ranking {
     items.has(:quote(entry.quote)) and cost_of(entry.quote, roof) == entry.cents
@@ -104,7 +111,7 @@ pub fn compare(items: [Item], roof: cost.Roof, date: time.Date) -> Comparison {
 
   // No offer that can still be taken is lost, and none is counted twice.
   claim every item in items {
-    if item is :quote(quote) and not ends_before(quote, date) and cost_of(quote, roof) is not none {
+    if item is :quote(quote) and lasts_until(quote, date) and cost_of(quote, roof) is not none {
       any entry in result.ranking { entry.quote == quote }
     }
   }
@@ -125,7 +132,7 @@ pub fn compare(items: [Item], roof: cost.Roof, date: time.Date) -> Comparison {
   var unread = List<Unread>(), too_costly = List<Quote>()
   for at, item in items {
     invariant every done in items[..at] {
-      if done is :quote(seen) and not ends_before(seen, date) and cost_of(seen, roof) is not none {
+      if done is :quote(seen) and lasts_until(seen, date) and cost_of(seen, roof) is not none {
         any entry in ranking { entry.quote == seen }
       }
     }
@@ -135,6 +142,8 @@ pub fn compare(items: [Item], roof: cost.Roof, date: time.Date) -> Comparison {
     match item {
       :unread(listed) => unread.push(listed)
       :quote(quote) if quote.is_expired(date) => expired.push(quote)
+      :quote(quote) if quote.validity is :unclear(doubt) =>
+        unread.push(quote.as_unread(if quote.price is :unclear(first) { first } else { doubt }))
       :quote(quote) => match quote.price {
         :clear(price) => match cost.per_square(price, roof) {
           some(cents) => ranking.push(Ranked { quote, cents })

@@ -13,8 +13,7 @@ fn offer(
     source: "",
     sent_at: day(sent).start_of_day(),
     sent_on: day(sent),
-    valid_from: day(sent),
-    valid_days,
+    validity: :clear(day(sent), valid_days),
     price: :clear(cost.Price { amount: total, unit: :total }),
   }
 }
@@ -62,4 +61,16 @@ test "a quote whose cost can't be held is set aside" {
   quote = offer("a", 900_000_000_000_000)
   expect compare([:quote(quote)], cost.Roof { area: 0.01, rise: 6 }, day("2027-01-07"))
     == Comparison { ranking: [], expired: [], unread: [], too_costly: [quote] }
+}
+
+test "a quote whose period is in doubt is listed, and an unclear price is the first reason" {
+  price = cost.Price { amount: 400, unit: :per_square }
+  (quoted, doubt) = each(
+    (terms.Quoted.clear(price), terms.Doubt.no_validity),
+    (terms.Quoted.suspect(price, :rate_and_waste), terms.Doubt.no_validity),
+    (terms.Quoted.unclear(:no_price), terms.Doubt.no_price),
+  )
+  quote = Quote { ..offer("a", 1), price: quoted, validity: :unclear(:no_validity) }
+  expect compare([:quote(quote)], roof, day(each("2027-01-07", "9999-12-31"))).unread
+    == [Unread { source: "", sender: "a", reason: "{doubt}" }]
 }

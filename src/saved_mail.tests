@@ -11,6 +11,7 @@ fn save(name: Str, contents: Str) { Fs.files["mail/{name}"] = copy contents.byte
 // The sender of each quote in the folder, or the reason that it wasn't read.
 fn listing() -> List<Text> {
   load("mail", "mail").items.map(item => match item {
+    :quote(quote) if quote.validity is :unclear(doubt) => "{quote.source}: {doubt}"
     :quote(quote) => "{quote.source}: {quote.sender}"
     :unread(unread) => "{unread.source}: {unread.reason}"
   })
@@ -78,7 +79,10 @@ test "whichever read of the disk fails, what wasn't read is listed" {
   simulate(() => {
     mail = load("mail", "mail") catch _ { return }
     for (name, messages) in [("box", 8), ("z.eml", 1)] {
-      quotes = mail.items.count(item => item is :quote(quote) and quote.source.starts_with(name))
+      quotes = mail.items.count(item => {
+        item is :quote(quote) and quote.validity is :clear(_, _) and quote.source.starts_with(name)
+      })
+
       is_listed = mail.items.any(item => item is :unread(unread) and unread.source == name)
       expect is_listed == (quotes < messages)
     }

@@ -6,7 +6,10 @@ fn terms_of(sheet: Str) -> Text {
   findings.add_text(to_text(sheet))
   settled = findings.settle(time.date(Moment.epoch()))
   if settled.price is :unclear(doubt) { fail doubt }
-  "{settled.price}, {settled.valid_days} days"
+  match settled.validity {
+    :clear(_, days) => "{settled.price}, {days} days"
+    :unclear(doubt) => fail doubt
+  }
 }
 
 test "a header labels the one row below it" {

@@ -14,7 +14,10 @@ pub data Findings {
 }
 
 // `other_amounts` are the sums of money that were mentioned beside a clear price.
-pub data Terms { price: Quoted, valid_from: time.Date, valid_days: Size, other_amounts: List<Text> }
+pub data Terms { price: Quoted, validity: Validity, other_amounts: List<Text> }
+
+// `start` is day 0 of the period.
+pub type Validity = clear(start: time.Date, days: Size) | unclear(Doubt)
 
 // Only a clear price can be ranked, but a quote can expire without one.
 pub type Quoted =
@@ -105,34 +108,32 @@ pub fn Findings.names_a_price(self) -> Bool {
 
 pub fn Findings.is_dated(self) -> Bool { @own_dates.any(own => own is :issued(_)) }
 
-// Fails if the period is in doubt. If the price is unclear too, that's the doubt that is given.
+// The price and the period are settled apart, so a doubt about one doesn't lose the other.
 pub fn Findings.settle(self, sent_on: time.Date) -> Terms {
-  // Whatever is wrong with its price, a quote with a clear period has terms, and so can expire.
-  claim succeeds == has_clear_period(self, sent_on)
+  // Whatever is wrong with its price, a quote with a clear period can expire.
+  claim (result.validity is :clear(_, _)) == has_clear_period(self, sent_on)
 
   // A price is only unclear if there's none that all the rest agrees with.
-  claim if succeeds {
-    (result.price is :unclear(_)) == not has_one_price(@mentions)
-  }
+  claim (result.price is :unclear(_)) == not has_one_price(@mentions)
 
   // Nothing that was found contradicts the terms, and nothing in them is made up.
-  claim if succeeds and result.price is :clear(price) | :suspect(price, _) {
+  claim if result.price is :clear(price) | :suspect(price, _) {
     @mentions.has(:price(price)) and @mentions.all(found => agrees(found, price))
   }
 
   // A rate is never clear beside an amount that may be the job's real price, and waste is never
   // added to one that may have it already.
-  claim if succeeds and result.price is :clear(price) and price.unit != :total {
+  claim if result.price is :clear(price) and price.unit != :total {
     @mentions.all(is_small_if_other) and not @may_include_waste
   }
 
   // A total is never clear if the quote names more money than that, short of a million.
-  claim if succeeds and result.price is :clear(price) and price.unit == :total {
+  claim if result.price is :clear(price) and price.unit == :total {
     not @mentions.any(found => may_exceed(found, price.amount))
   }
 
   // Nothing else makes a price suspect.
-  claim if succeeds and result.price is :suspect(price, _) {
+  claim if result.price is :suspect(price, _) {
     if price.unit == :total {
       @mentions.any(found => may_exceed(found, price.amount))
     } else {
@@ -140,53 +141,48 @@ pub fn Findings.settle(self, sent_on: time.Date) -> Terms {
     }
   }
 
-  claim if succeeds {
-    not @periods.is_empty() and @periods.all(found => found == :days(result.valid_days))
+  claim if result.validity is :clear(_, days) {
+    not @periods.is_empty() and @periods.all(found => found == :days(days))
   }
 
   // Mailing an old quote again doesn't renew it, and nor does dating it ahead.
-  claim if succeeds {
-    result.valid_from <= sent_on and every own in @own_dates {
-      if own is :issued(date) { result.valid_from <= date }
+  claim if result.validity is :clear(start, _) {
+    start <= sent_on and every own in @own_dates {
+      if own is :issued(date) { start <= date }
     }
   }
 
   // Its period starts no earlier than it has to, so a live quote is never shown as expired.
-  claim if succeeds {
-    result.valid_from == sent_on or @own_dates.has(:issued(result.valid_from))
+  claim if result.validity is :clear(start, _) {
+    start == sent_on or @own_dates.has(:issued(start))
   }
 
   price = @judge(settle_price(@mentions)) catch doubt { Quoted.unclear(doubt) }
-  (valid_from, valid_days) = @settle_period(sent_on) catch doubt {
-    fail if price is :unclear(first) { first } else { doubt }
-  }
-
+  period = @settle_period(sent_on) catch doubt { Validity.unclear(doubt) }
   var other_amounts = List<Text>()
   if price is :clear(_) {
     other_amounts = Set.of(@mentions.filter_map(written_amount)).keys()
   }
 
-  Terms { price, valid_from, valid_days, other_amounts }
+  Terms { price, validity: period, other_amounts }
 }
 
 // What a cover note or a sheet of terms says is never overlooked: not a shorter period or an older
 // date, nor another price, a large amount or waste.
 pub proof fn no_text_is_overlooked(texts: [Findings], whole: Findings, sent_on: time.Date) {
   require is_join(whole, texts)
-  claim if whole.settle(sent_on) returns settled {
-    every text in texts { heeds_period(settled, text) }
-  }
 
-  claim if whole.settle(sent_on) returns settled {
-    every text in texts { heeds_price(settled, text) }
-  }
+  spec settled = whole.settle(sent_on)
+  claim every text in texts { heeds_period(settled, text) }
+  claim every text in texts { heeds_price(settled, text) }
 }
 
 spec fn heeds_period(settled: Terms, text: Findings) -> Bool {
-  text.periods.all(found => found == :days(settled.valid_days)) and every own in text.own_dates {
+  :clear(start, days) = settled.validity else return true
+  text.periods.all(found => found == :days(days)) and every own in text.own_dates {
     match own {
-      :issued(date) => settled.valid_from <= date
-      :ends(end) => settled.valid_from.day_number() + settled.valid_days <= end.day_number()
+      :issued(date) => start <= date
+      :ends(end) => start.day_number() + days <= end.day_number()
       :unclear => false
     }
   }
@@ -203,7 +199,7 @@ spec fn heeds_price(settled: Terms, text: Findings) -> Bool {
 }
 
 // There's one number of days, every date can be read, and no end date cuts those days short.
-pub spec fn has_clear_period(findings: Findings, sent_on: time.Date) -> Bool {
+spec fn has_clear_period(findings: Findings, sent_on: time.Date) -> Bool {
   some(:days(days)) = findings.periods.first() else return false
   findings.periods.all(found => found == :days(days)) and every own in findings.own_dates {
     match own {
@@ -332,8 +328,7 @@ fn is_same_price(a: Price, b: Price) -> Bool {
   }
 }
 
-// Returns day 0 of the period, and its number of days.
-fn Findings.settle_period(self, sent_on: time.Date) -> (time.Date, Size) {
+fn Findings.settle_period(self, sent_on: time.Date) -> Validity {
   claim succeeds == has_clear_period(self, sent_on)
 
   valid_days = settle_days(@periods)
@@ -344,7 +339,7 @@ fn Findings.settle_period(self, sent_on: time.Date) -> (time.Date, Size) {
     }
   }
 
-  (valid_from, valid_days)
+  :clear(valid_from, valid_days)
 }
 
 fn settle_days(periods: [validity.Period]) -> Size {

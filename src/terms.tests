@@ -13,8 +13,7 @@ fn terms_of(text: Str) -> Terms {
 test "one price and one period make the terms" {
   expect terms_of("Total: $9,000, with $500 down. Again, $500 down. Valid for 30 days.") == Terms {
     price: :clear(Price { amount: 9000, unit: :total }),
-    valid_from: sent_on,
-    valid_days: 30,
+    validity: :clear(sent_on, 30),
     other_amounts: ["$500"],
   }
 }
@@ -39,8 +38,16 @@ test "a missing or unclear term is a doubt" {
   expect terms_of("Price: $450. Valid 30 days.").price is :unclear(:no_unit(_))
   expect terms_of("Price: $9,000. Decking is $3/sf. Valid 30 days.").price is :unclear(:no_unit(_))
   expect terms_of("$400-$450 per square. Valid 30 days.").price is :unclear(:unclear_price(_))
-  expect terms_of("$450 per square") fails :no_validity
-  expect terms_of("$450 per square, valid 5 business days") fails :unclear_validity
+  expect terms_of("$450 per square").validity is :unclear(:no_validity)
+  expect terms_of("$450 per square, valid 5 business days").validity is :unclear(:unclear_validity)
+}
+
+test "a price is kept when its period is in doubt" {
+  expect terms_of("Total: $9,000, with $500 down.") == Terms {
+    price: :clear(Price { amount: 9000, unit: :total }),
+    validity: :unclear(:no_validity),
+    other_amounts: ["$500"],
+  }
 }
 
 test "terms that disagree are a doubt" {
@@ -48,7 +55,8 @@ test "terms that disagree are a doubt" {
     is :unclear(:two_prices(_, _))
   expect terms_of("$450 per square. Total: $450. Valid 30 days.").price
     is :unclear(:two_prices(_, _))
-  expect terms_of("$450 per square. Valid 30 days. Good for 10 days.") fails :two_periods(30, 10)
+  expect terms_of("$450 per square. Valid 30 days. Good for 10 days.").validity
+    is :unclear(:two_periods(30, 10))
 }
 
 test "any price and period can be read" (price: Price, valid_days: Size) {
@@ -59,26 +67,26 @@ test "any price and period can be read" (price: Price, valid_days: Size) {
   }
 
   expect terms_of("We quote {price}, valid for {valid_days} days.")
-    == Terms { price: quoted, valid_from: sent_on, valid_days, other_amounts: [] }
+    == Terms { price: quoted, validity: :clear(sent_on, valid_days), other_amounts: [] }
 }
 
 test "the period starts at the quote's own date, if that's before it was sent" {
   offer = "$450/sq, valid 30 days"
-  expect terms_of("Date: 11/1/2026\n{offer}").valid_from == day("2026-11-01")
-  expect terms_of("Date: 11/1/2027\n{offer}").valid_from == sent_on
-  expect terms_of("Date: Nov 1\n{offer}") fails :unclear_date
+  expect terms_of("Date: 11/1/2026\n{offer}").validity == :clear(day("2026-11-01"), 30)
+  expect terms_of("Date: 11/1/2027\n{offer}").validity == :clear(sent_on, 30)
+  expect terms_of("Date: Nov 1\n{offer}").validity is :unclear(:unclear_date)
 }
 
 test "of several dates of issue the earliest counts, and an end date never starts the period" {
   dates = each("Date: 12/20/2026\nIssued: 12/10/2026", "Date: 12/10/2026\nIssued: 12/20/2026")
-  expect terms_of("{dates}\n$450/sq, valid 30 days").valid_from == day("2026-12-10")
-  expect terms_of("Expires: 1/3/2027\n$450/sq, valid 0 days") fails :ends_sooner(_)
+  expect terms_of("{dates}\n$450/sq, valid 30 days").validity == :clear(day("2026-12-10"), 30)
+  expect terms_of("Expires: 1/3/2027\n$450/sq, valid 0 days").validity is :unclear(:ends_sooner(_))
 }
 
 test "an end date can't come before the days run out" {
   offer = "$450/sq, valid 30 days"
-  expect terms_of("{offer}\nExpires: 2027-02-03").valid_days == 30
-  expect terms_of("{offer}\nExpires: 2027-02-02") fails :ends_sooner(_)
+  expect terms_of("{offer}\nExpires: 2027-02-03").validity == :clear(sent_on, 30)
+  expect terms_of("{offer}\nExpires: 2027-02-02").validity is :unclear(:ends_sooner(_))
 }
 
 fn verdict(text: Str) -> Text {
