@@ -150,12 +150,26 @@ fn Inbox.add_contents(
     match attachment.contents {
       :read(_) => {}
       :message(bytes) => @add_message(attachment.name, bytes, depth + 1)
-      :unreadable(reason) =>
-        @add_unread(Unread { source: attachment.name, sender: envelope.sender, reason })
+      :unreadable(reason) => @add_unreadable(attachment.name, envelope, reason)
     }
   }
 
   @items.append(quotes_in(source, envelope, body, attachments))
+}
+
+// The estimator may read the file, so it's kept as a quote that has no terms yet.
+fn Inbox.add_unreadable(edit self, source: Str, envelope: Envelope, reason: Str) {
+  claim has_gained(old @items, @items, source)
+
+  @items.push(:quote(Quote {
+    sender: envelope.sender,
+    source,
+    sent_at: envelope.sent_at,
+    sent_on: envelope.sent_on,
+    validity: :unclear(:no_validity),
+    price: :unclear(:no_price),
+    file_problem: reason,
+  }))
 }
 
 spec fn is_listed_apart(attachment: Attachment) -> Bool { attachment.contents is not :read(_) }

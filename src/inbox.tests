@@ -828,3 +828,14 @@ test "insurance in millions doesn't stop a total, however it's abbreviated" {
   amount = each("$2M", "$2 M", "$1.250 mil", "$2,000k", "$1,500 million")
   expect price_in("Total: $9,000. Insured for {amount}.") == "$9,000.00 in total"
 }
+
+test "a file that isn't read has its message's sender and date, and none of its terms" {
+  message = each(
+    letter_with("Valid for 2 days.", [attachment("q.pdf", "%PDF-1.7")]),
+    forward("Fwd: Quote", attachment("q.txt", lump_sum)),
+  )
+  [:quote(quote)] = inbox_of(message).items else panic("the file is the one entry")
+  expect quote.sender == "Acme" and "{quote.sent_on}" == "2027-01-04"
+  expect quote.sent_at == time.parse("2027-01-04T15:00:00Z")
+  expect quote.price is :unclear(_) and quote.validity is :unclear(_)
+}

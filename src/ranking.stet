@@ -10,13 +10,15 @@ pub data Quote {
   sent_on: time.Date,  // on the sender's calendar
   validity: terms.Validity,
   price: terms.Quoted,
-  notes: List<Text> = [],  // what the estimator should check before relying on the price
+  notes: List<Text> = [],      // what the estimator should check before relying on the price
+  file_problem: Text? = none,  // why its file wasn't read, which is then the reason for any doubt
 }
 
-// `sender` is empty if it isn't known.
+// A row under "Not compared". `sender` is empty if it isn't known.
 pub data Unread { source: Text, sender: Text = "", reason: Text }
 
-// One list holds both, since a quote with doubtful terms ends up among the unread, in its place.
+// An item is only unread if it's damaged, or has no sender or sent date. One list holds both, since
+// a quote with doubtful terms ends up among the unread, in its place.
 pub type Item = quote(Quote) | unread(Unread)
 
 pub data Ranked { quote: Quote, cents: cost.Cents }
@@ -167,7 +169,7 @@ fn sort(edit ranking: List<Ranked>) {
 }
 
 fn Quote.as_unread(self, doubt: terms.Doubt) -> Unread {
-  Unread { source: @source, sender: @sender, reason: "{doubt}" }
+  Unread { source: @source, sender: @sender, reason: @file_problem else "{doubt}" }
 }
 
 // The day that the report prints as a quote's last is the last on which it's ranked.
