@@ -1,0 +1,79 @@
+// Reads the file in which the estimator says what to make of entries in the report.
+import unicode
+
+// An entry's Source and From cells.
+pub data Name { source: Text, sender: Text }
+
+// `line` is where the reading starts, counting from 1.
+pub data Reading { line: Int, name: Name, action: Action }
+
+pub type Action = skip(why: Text)
+
+pub data Fault { line: Int, problem: Problem }
+
+pub Fault is Shown {
+  fn text(self) -> Text { "line {@line}: {@problem}" }
+}
+
+pub type Problem = not_a_field(Text) | repeated(Field) | empty(Field) | no_source | no_action
+
+pub Problem is Shown {
+  fn text(self) -> Text {
+    match self {
+      :not_a_field(line) => "`{line}` doesn't start with Source:, From: or Skip:"
+      :repeated(field) => "the reading has {field.label} twice"
+      :empty(field) => "the reading's {field.label} is empty"
+      :no_source => "the reading has no Source"
+      :no_action => "the reading needs Skip"
+    }
+  }
+}
+
+pub table Field | label: Str {
+  source        | "Source"
+  from          | "From"
+  skip          | "Skip"
+}
+
+// Fails at the first reading that breaks the form.
+pub fn parse(text: Str) -> List<Reading> {
+  lines = text.lines()
+  var readings = List<Reading>(), start = 0
+  for end in 0..=lines.size {
+    if end < lines.size and not unicode.trim(lines[end]).is_empty() { continue }
+
+    if start < end { readings.push(reading_of(lines[start..end], start + 1)) }
+    start = end + 1
+  }
+
+  readings
+}
+
+fn reading_of(lines: [Str], line: Int) -> Reading {
+  {
+    fields = fields_of(lines)
+    source = fields.get(:source) else fail Problem.no_source
+    name = Name { source, sender: fields.get(:from) else "" }
+    Reading { line, name, action: action_of(fields) }
+  } catch problem {
+    fail Fault { line, problem }
+  }
+}
+
+fn fields_of(lines: [Str]) -> Map<Field, Text> {
+  var fields = Map<Field, Text>()
+  for line in lines {
+    (label, some(rest)) = line.cut(':') else fail Problem.not_a_field(line)
+    field = Field.all.first_where(known => known.label == label) else fail Problem.not_a_field(line)
+    value = unicode.trim(rest)
+    if fields.has(field) { fail Problem.repeated(field) }
+    if value.is_empty() { fail Problem.empty(field) }
+    fields[field] = value
+  }
+
+  fields
+}
+
+fn action_of(fields: Map<Field, Text>) -> Action {
+  :skip(fields.get(:skip) else fail Problem.no_action)
+}
