@@ -3,8 +3,10 @@ import io
 import system
 import time
 import zone
+import ./corrections
 import ./cost
 import ./ranking
+import ./readings
 import ./report { Report }
 import ./saved_mail
 import ./waste
@@ -15,50 +17,69 @@ data Options {
   area: cost.SquareFeet,  // the roof's surface in square feet, before waste
   pitch: waste.Pitch,     // the rise per 12 inches, such as 6 or 6/12
   date: time.Date?,       // the day to compare on, such as 2027-01-07 (today if it's left out)
+  readings: cli.File?,    // a text file of your own readings, which settle or set aside entries
 }
 
 Options is cli.Cli {
-  mail as "MAIL", area as "--area SQFT", pitch as "--pitch RISE"
+  mail as "MAIL", area as "--area SQFT", pitch as "--pitch RISE", readings as "--readings FILE"
 }
 
 fn today() -> time.Date { zone.local(system.time_zone()).to_local(Clock.now()).date }
 
+fn load_readings(file: cli.File?) -> List<readings.Reading> {
+  if file is some(named) { readings.parse(io.read_text(named.path())) } else { [] }
+}
+
+fn refuse_readings(why: Str) -> u8 { io.report(2, "roofquotes: {system.unquoted_line(why)}") }
+
 fn main() -> u8 {
-  // It compares all that it read, for the roof and on the date that it was given.
+  // It compares all that it read, as the readings leave it, for the roof and on the date that it
+  // was given.
   claim before ranking.compare(items, roof, date) {
     any cli.read<Options>(_, _, _, _, _) returned options {
       roof.area == options.area
         and roof.rise == options.pitch.rise
         and (options.date == date or (options.date is none and today returned date))
-        and any saved_mail.load(path, _) returned mail {
-          path == options.mail.path() and items == mail.items
+        and any corrections.apply(found, given) returned corrected {
+          items == corrected.items
+            and load_readings(options.readings) returned given
+            and any saved_mail.load(path, _) returned mail {
+              path == options.mail.path() and found == mail.items
+            }
         }
     }
   }
 
-  // Once it has read the mail, it prints the report on that comparison, and nothing else. The exit
-  // code is 0 just if everything was ranked or had expired.
-  claim not saved_mail.load returned _
-    or any ranking.compare(items, roof, date) returned comparison {
-      io.printed() == "{Report { roof, date, comparison }.render().trim_suffix("\n")}\n".bytes
+  // Once it has applied the readings, it prints the report on that comparison, and nothing else.
+  // The exit code is 0 just if everything was ranked, had expired or was set aside.
+  claim not corrections.apply returned _ or any corrections.apply(_, _) returned corrected {
+    any ranking.compare(items, roof, date) returned comparison {
+      io.printed()
+          == "{Report { roof, date, comparison, set_aside: corrected.set_aside }.render().trim_suffix("\n")}\n".bytes
         and result
           == if comparison.ranking.size + comparison.expired.size == items.size { 0 } else { 1 }
     }
+  }
 
-  // It only stops short of that if it can't tell what to do, or can't read the folder.
+  // It only stops short of that if it can't tell what to do, can't read the folder or the readings,
+  // or finds a faulty reading. Then it prints no report.
   claim cli.read<Options> failed
-    or ((today failed or saved_mail.load failed) and result == 2)
-    or saved_mail.load returned _
+    or ((today failed or load_readings failed or saved_mail.load failed or corrections.apply failed)
+      and result == 2
+      and io.printed() == "".bytes)
+    or corrections.apply returned _
 
   options = cli.read<Options>("roofquotes") catch e { return cli.report(e) }
   date = (options.date else today()) catch e { return io.report(2, "roofquotes: {e}") }
+  given = load_readings(options.readings) catch e { return refuse_readings("{e}") }
   mail = saved_mail.load(options.mail.path(), options.mail.text()) catch e {
     return io.report(2, "roofquotes: {e}")
   }
 
+  corrected = corrections.apply(mail.items, given) catch e { return refuse_readings("{e}") }
   roof = cost.Roof { area: options.area, rise: options.pitch.rise }
-  comparison = ranking.compare(mail.items, roof, date)
-  report = Report { roof, date, comparison }
+  comparison = ranking.compare(corrected.items, roof, date)
+  report = Report { roof, date, comparison, set_aside: corrected.set_aside }
   Console.print(report.render().trim_suffix("\n"))
   if report.is_complete() { 0 } else { 1 }
 }

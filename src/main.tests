@@ -605,3 +605,130 @@ test "a name is cut after 100 characters" with scenarios {
     ]
   })
 }
+
+fn compare_with(own: Str) -> CommandResult {
+  write_file("readings.txt", own)
+  run_command("mail {job} --readings readings.txt")
+}
+
+fn refusal(why: Str) -> CommandResult {
+  CommandResult { exit_code: 2, stderr: "roofquotes: {why}\n" }
+}
+
+fn save_older_mailbox() {
+  write_file("mail/older.mbox", mailbox([
+    letter("Total: $9,600\nValid for 30 days.", "Crown", december),
+    letter("Total: $9,000\nValid for 30 days.", "Dale"),
+  ]))
+}
+
+const plain_offer = "$400 per square. Valid for 30 days."
+
+test "Skip sets aside any entry, and all that match, in the order read" with scenarios {
+  with_tool(() => {
+    photo = attachment("image.jpg", "JFIF", "image/jpeg")
+    write_file("mail/acme.eml", letter_with(plain_offer, [photo, photo]))
+    write_file("mail/plans.txt", "Two valleys and a chimney.\n")
+    save_older_mailbox()
+    own = """
+      Source: plans.txt
+      Skip: my own notes
+
+
+      Source: older.mbox #2
+      From: Dale
+      Skip:   withdrawn by phone{"  "}
+
+      Source: older.mbox #1
+      From: Crown
+      Skip: another job
+
+      Source: acme.eml > image.jpg
+      From: Acme
+      Skip: photos
+
+      """
+    expected = """
+      2,400 sq ft at 6/12 pitch, with 15% waste, on 2027-01-07
+
+      Ranking, by cost per square after waste
+      #  Per square  From  Quoted              Sent        Last day    Source
+      1     $460.00  Acme  $400.00 per square  2027-01-04  2027-02-03  acme.eml
+
+      Set aside
+      From   Source                Why
+      Acme   acme.eml > image.jpg  photos
+      Acme   acme.eml > image.jpg  photos
+      Crown  older.mbox #1         another job
+      Dale   older.mbox #2         withdrawn by phone
+             plans.txt             my own notes
+
+      """
+    expect compare_with("\u{feff}{own.replace("\n", "\r\n")}") == CommandResult { stdout: expected }
+  })
+}
+
+test "what's set aside comes last, and doesn't hide what wasn't compared" with scenarios {
+  with_tool(() => {
+    write_file("mail/a.eml", letter(plain_offer))
+    write_file("mail/b.eml", letter("$400 per square", "Best"))
+    shown = compare_with("Source: a.eml\nFrom: Acme\nSkip: withdrawn")
+    expect shown.exit_code == 1
+    expect shown.stdout.lines()[4..] == [
+      "Not compared: read these yourself",
+      "From  Source  Why",
+      "Best  b.eml   it doesn't say how many days it stays valid",
+      "",
+      "Set aside",
+      "From  Source  Why",
+      "Acme  a.eml   withdrawn",
+    ]
+  })
+}
+
+test "a reading names an entry by its cells, as they're printed" with scenarios {
+  with_tool(() => {
+    (sender, from) = each(
+      ("=?utf-8?Q?A=09B=E2=80=8E=C2=A0?=", "From: A\u{fffd}B"),
+      ("=?utf-8?Q?=E2=80=8E?=", ""),
+      ("A".repeat(101), "From: {"A".repeat(100)}..."),
+    )
+    write_file("mail/ a\tb.eml ", letter(plain_offer, sender))
+    shown = compare_with("Source: a\u{fffd}b.eml\nSkip: no\n{from}")
+    expect shown.exit_code == 0 and shown.stdout.lines()[4] == "Set aside"
+  })
+}
+
+test "a reading that names no entry, or one that's been named, stops the run" with scenarios {
+  with_tool(() => {
+    save_older_mailbox()
+    (name, why) = each(
+      (
+        "Source: older.mbox #1\nFrom: Dale",
+        "no entry has the Source `older.mbox #1` and the From `Dale`",
+      ),
+      (
+        "Source: older.mbox\nFrom: Dale",
+        "no entry has the Source `older.mbox` and the From `Dale`",
+      ),
+      ("Source: older.mbox #2", "no entry has the Source `older.mbox #2` and an empty From"),
+      ("From: Crown\nSource: older.mbox #1", "an earlier reading names the same entry"),
+      ("From: Dale", "the reading has no Source"),
+    )
+    expect compare_with("Source: older.mbox #1\nFrom: Crown\nSkip: old\n\n{name}\nSkip: withdrawn")
+      == refusal("line 5: {why}")
+  })
+}
+
+test "a file of readings that can't be read is an error, and an empty one changes nothing"
+    with scenarios {
+  with_tool(() => {
+    save_older_mailbox()
+    expect run_command("mail {job} --readings x") == refusal("\"x\": no such file or folder")
+    expect compare_with(each("", "\u{feff}\r\n")) == run_command("mail {job}")
+
+    write_file("latin.txt", concat(["Source: a\nSkip: Pe", [0xf1], "a"]))
+    refused = run_command("mail {job} --readings {each("latin.txt", "mail")}")
+    expect refused.exit_code == 2 and refused.stdout == ""
+  })
+}

@@ -1,4 +1,4 @@
-// Sets aside the quotes that have expired, and ranks the rest.
+// Lists the quotes that have expired, and ranks the rest.
 import time
 import ./cost
 import ./terms
@@ -20,6 +20,20 @@ pub data Unread { source: Text, sender: Text = "", reason: Text }
 // An item is only unread if it's damaged, or has no sender or sent date. One list holds both, since
 // a quote with doubtful terms ends up among the unread, in its place.
 pub type Item = quote(Quote) | unread(Unread)
+
+pub fn Item.source(self) -> Str {
+  match self {
+    :quote(quote) => quote.source
+    :unread(unread) => unread.source
+  }
+}
+
+pub fn Item.sender(self) -> Str {
+  match self {
+    :quote(quote) => quote.sender
+    :unread(unread) => unread.sender
+  }
+}
 
 pub data Ranked { quote: Quote, cents: cost.Cents }
 

@@ -15,7 +15,14 @@ pub Fault is Shown {
   fn text(self) -> Text { "line {@line}: {@problem}" }
 }
 
-pub type Problem = not_a_field(Text) | repeated(Field) | empty(Field) | no_source | no_action
+pub type Problem =
+  | not_a_field(Text)
+  | repeated(Field)
+  | empty(Field)
+  | no_source
+  | no_action
+  | no_entry(Name)
+  | named_before
 
 pub Problem is Shown {
   fn text(self) -> Text {
@@ -25,6 +32,10 @@ pub Problem is Shown {
       :empty(field) => "the reading's {field.label} is empty"
       :no_source => "the reading has no Source"
       :no_action => "the reading needs Skip"
+      :no_entry(name) if name.sender.is_empty() =>
+        "no entry has the Source `{name.source}` and an empty From"
+      :no_entry(name) => "no entry has the Source `{name.source}` and the From `{name.sender}`"
+      :named_before => "an earlier reading names the same entry"
     }
   }
 }

@@ -2,13 +2,19 @@
 // sender's control characters safe to print.
 import time
 import unicode
+import ./corrections { SetAside }
 import ./cost
 import ./ranking { Comparison, Quote }
 import ./waste
 
-pub data Report { roof: cost.Roof, date: time.Date, comparison: Comparison }
+pub data Report {
+  roof: cost.Roof,
+  date: time.Date,
+  comparison: Comparison,
+  set_aside: List<SetAside>,
+}
 
-// Whether every message was either ranked or listed as expired.
+// Whether every message was ranked, listed as expired or set aside.
 pub fn Report.is_complete(self) -> Bool {
   @comparison.unread.is_empty() and @comparison.too_costly.is_empty()
 }
@@ -18,6 +24,7 @@ pub fn Report.render(self) -> Text {
   claim result.contains(@ranking_section())
   claim result.contains(@expired_section())
   claim result.contains(@unread_section())
+  claim result.contains(@set_aside_section())
 
   area = @roof.area.text().without_trailing_zeros().with_commas()
   pitch = waste.Pitch { rise: @roof.rise }
@@ -26,6 +33,7 @@ pub fn Report.render(self) -> Text {
     + @notes_section()
     + @expired_section()
     + @unread_section()
+    + @set_aside_section()
 }
 
 fn Report.ranking_section(self) -> Text {
@@ -97,6 +105,20 @@ fn Report.unread_section(self) -> Text {
   }
 
   section("Not compared: read these yourself", rows)
+}
+
+fn Report.set_aside_section(self) -> Text {
+  claim @set_aside.is_empty() or any unicode.format_table(rows, _) returned printed {
+    result.ends_with(printed)
+      and rows.size == 1 + @set_aside.size
+      and every at, entry in @set_aside { rows[1 + at] == [entry.sender, entry.source, entry.why] }
+  }
+
+  if @set_aside.is_empty() { return "" }
+
+  var rows: List<List<Text>> = [["From", "Source", "Why"]]
+  for entry in @set_aside { rows.push([entry.sender, entry.source, entry.why]) }
+  section("Set aside", rows)
 }
 
 spec fn shows(row: [Text], quote: Quote) -> Bool { row.has(quote.sender) and row.has(quote.source) }
