@@ -109,4 +109,4 @@ None.
 - Only one faulty reading is reported: the first that breaks the form, or else the first that
   doesn't fit the mail.
 - A link to the readings file isn't read as mail either, and nor is the file if it's given as the
-  mail.
+  mail. But a link that leads out of the folder is listed as denied, unless `--readings` names it.

@@ -43,8 +43,10 @@ fn main() -> u8 {
         and any corrections.apply(found, given) returned corrected {
           items == corrected.items
             and load_readings(options.readings) returned given
-            and any saved_mail.load(path, _) returned mail {
-              path == options.mail.path() and found == mail.items
+            and any saved_mail.load(path, _, left_out) returned mail {
+              path == options.mail.path()
+                and identical(left_out, options.readings?.path())
+                and found == mail.items
             }
         }
     }
@@ -72,7 +74,11 @@ fn main() -> u8 {
   options = cli.read<Options>("roofquotes") catch e { return cli.report(e) }
   date = (options.date else today()) catch e { return io.report(2, "roofquotes: {e}") }
   given = load_readings(options.readings) catch e { return refuse_readings("{e}") }
-  mail = saved_mail.load(options.mail.path(), options.mail.text()) catch e {
+  mail = saved_mail.load(
+    options.mail.path(),
+    options.mail.text(),
+    options.readings?.path(),
+  ) catch e {
     return io.report(2, "roofquotes: {e}")
   }
 

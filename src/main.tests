@@ -732,3 +732,13 @@ test "a file of readings that can't be read is an error, and an empty one change
     expect refused.exit_code == 2 and refused.stdout == ""
   })
 }
+
+test "the readings aren't read as mail, but a file with the same name and text is" with scenarios {
+  with_tool(() => {
+    write_file("mail/own.txt", "")
+    write_file("mail/old/own.txt", "")
+    shown = run_command("mail {job} --readings {each("mail/own.txt", "./mail/old/../own.txt")}")
+    expect shown.stdout.lines()[6..] == ["      old/own.txt  it isn't a mail message with a sender"]
+    expect run_command("mail/own.txt {job} --readings mail/own.txt").exit_code == 0
+  })
+}

@@ -8,20 +8,22 @@ import ./ranking { Unread }
 const separator = "From "
 const byte_order_mark = "\u{feff}"
 
-// Reads a file, or all the files in and below a folder. It fails only if `path` itself can't be
-// read. Anything inside that can't be read is listed in the inbox.
-pub fn load(path: Path, name: Str) -> Inbox {
+// Reads a file, or all the files in and below a folder, other than the file of readings. It fails
+// only if `path` itself can't be read. Anything inside that can't be read is listed in the inbox.
+pub fn load(path: Path, name: Str, readings: Path? = none) -> Inbox {
   // It reads the one file, or else all of the folder, and returns all that was listed.
   claim if succeeds {
     (last add_file(listed, from, _) returned _ and from == path and listed.items == result.items)
-      or (last add_entries(listed, entries) returned _
+      or (is_readings(path, readings) returned true and result.items.is_empty())
+      or (last add_entries(listed, entries, left_out) returned _
+        and identical(left_out, readings)
         and listed.items == result.items
         and any io.walk(from, _, _) returned found { from == path and identical(found, entries) })
   }
 
   var mail = Inbox {}
   if io.stat(path)?.kind != :folder {
-    add_file(edit mail, path, name)
+    if not is_readings(path, readings) { add_file(edit mail, path, name) }
     return mail
   }
 
@@ -29,24 +31,25 @@ pub fn load(path: Path, name: Str) -> Inbox {
     mail.add_unread(Unread { source: below, reason: "{e.reason}" })
   })
 
-  add_entries(edit mail, entries)
+  add_entries(edit mail, entries, readings)
   mail
 }
 
-fn add_entries(edit mail: Inbox, entries: [io.WalkEntry]) {
+fn add_entries(edit mail: Inbox, entries: [io.WalkEntry], readings: Path?) {
   claim (old mail.items).is_prefix_of(mail.items)
 
   // A file is listed even if it can't be read. Only a mailbox may have nothing to list.
   claim every entry in entries {
     entry.stat.kind == :folder
       or is_hidden(entry.name)
+      or is_readings(entry.path, readings) returned true
       or has_gained(old mail.items, mail.items, entry.name)
       or add_mailbox(name: entry.name) returned _
   }
 
   for entry in entries {
     if entry.stat.kind == :folder or is_hidden(entry.name) { continue }
-    add_entry(edit mail, entry) catch e {
+    add_entry(edit mail, entry, readings) catch e {
       mail.add_unread(Unread { source: entry.name, reason: "{e.reason}" })
     }
   }
@@ -54,7 +57,20 @@ fn add_entries(edit mail: Inbox, entries: [io.WalkEntry]) {
 
 fn is_hidden(name: Str) -> Bool { name.starts_with(".") or name.contains("/.") }
 
-fn add_entry(edit mail: Inbox, entry: io.WalkEntry) {
+// Two paths to one file may be spelled quite differently.
+fn is_readings(path: Path, readings: Path?) -> Bool {
+  file = readings else return false
+
+  // A link that leads out of the folder can't be followed, but may be the very one that was named.
+  (io.stat_no_follow(path) is some(found)
+      and io.stat_no_follow(file) is some(named)
+      and found.is_same_file(named))
+    or io.is_same_file(path, file)
+}
+
+fn add_entry(edit mail: Inbox, entry: io.WalkEntry, readings: Path?) {
+  if is_readings(entry.path, readings) { return }
+
   // Reading a named pipe could wait forever.
   if io.stat(entry.path)?.kind != :file { fail io.error(entry.path, :not_file) }
   add_file(edit mail, entry.path, entry.name)

@@ -22,3 +22,20 @@ code=0
 grep -q '^1 .*Crown' out
 grep -q ' pipe ' out
 grep -q ' link ' out
+
+# The readings aren't read as mail, even through a link, and may come from a pipe.
+cp -R "$examples/quotes" linked
+printf 'Source: acme.eml\nFrom: Acme Roofing\nSkip: withdrawn\n' > own.txt
+"$PROGRAM" linked $job --readings own.txt > expected
+grep -q 'acme.eml  *withdrawn$' expected
+cat own.txt | "$PROGRAM" linked $job --readings /dev/stdin | diff expected -
+ln own.txt linked/hard.txt
+ln -s hard.txt linked/soft.txt
+for name in own.txt linked/hard.txt linked/soft.txt; do
+  "$PROGRAM" linked $job --readings $name | diff expected -
+done
+
+# A link that leads out of the folder is listed, unless it's what --readings names.
+ln -s ../own.txt linked/out.txt
+"$PROGRAM" linked $job --readings linked/out.txt | diff expected -
+"$PROGRAM" linked $job --readings own.txt | grep -q 'out.txt  *access is denied$'
