@@ -1,7 +1,7 @@
 // Applies the estimator's readings to the entries that they name.
 import unicode
-import ./ranking { Item }
-import ./readings { Action, Fault, Name, Reading }
+import ./ranking { Item, Quote }
+import ./readings { Action, Fault, Name, OwnTerms, Problem, Reading }
 
 pub data SetAside { sender: Text, source: Text, why: Text }
 
@@ -19,6 +19,10 @@ pub fn apply(take items: List<Item>, given: [Reading]) -> Corrected {
       none => kept.push(item)
       some(:skip(why)) =>
         set_aside.push(SetAside { sender: item.sender(), source: item.source(), why })
+      some(:settle(own)) => {
+        :quote(quote) = item else panic("terms are only accepted for a quote")
+        kept.push(:quote(with_terms(quote, own)))
+      }
     }
   }
 
@@ -30,12 +34,32 @@ fn actions_for(items: [Item], given: [Reading]) -> Map<Name, Action> {
   var actions = Map<Name, Action>()
   for reading in given {
     line = reading.line
-    if not entries.has(reading.name) { fail Fault { line, problem: :no_entry(reading.name) } }
+    named = entries.get(reading.name) else fail Fault { line, problem: :no_entry(reading.name) }
     if actions.has(reading.name) { fail Fault { line, problem: :named_before } }
+    if reading.action is :settle(_) and bar_to_terms(named) is some(problem) {
+      fail Fault { line, problem }
+    }
+
     actions[reading.name] = reading.action
   }
 
   actions
+}
+
+// Returns why the entries that a reading names can't be given terms, or none if they can.
+fn bar_to_terms(named: [Item]) -> Problem? {
+  match named {
+    [:quote(quote)] if quote.sender.is_empty() => :not_a_quote("it has no sender")
+    [:quote(_)] => none
+    [:unread(unread)] => :not_a_quote(unread.reason)
+    else => :several_entries
+  }
+}
+
+fn with_terms(take quote: Quote, own: OwnTerms) -> Quote {
+  quote.validity = :clear(own.period.start, own.period.days)
+  quote.notes.push("read by hand")
+  quote
 }
 
 fn name_of(item: Item) -> Name {

@@ -742,3 +742,90 @@ test "the readings aren't read as mail, but a file with the same name and text i
     expect run_command("mail/own.txt {job} --readings mail/own.txt").exit_code == 0
   })
 }
+
+test "Valid replaces the periods and dates that were found, and leaves the price" with scenarios {
+  with_tool(() => {
+    write_file(
+      "mail/acme.eml",
+      letter("Total: $11,400\nDeposit: $2,000\nValid until January 7, 2027."),
+    )
+    write_file("mail/best.eml", letter("Total: $10,800\nValid for 30 days.", "Best"))
+    write_file("mail/crown.eml", letter("Total: $9,600\nValid for 30 days.", "Crown", december))
+    own = """
+      Source: acme.eml
+      From: Acme
+      Valid: until 2027-01-07
+
+      Source: best.eml
+      From: Best
+      Valid: 2 days from 2027-01-04
+
+      Valid: 14 days from 2027-01-06
+      From: Crown
+      Source: crown.eml
+      """
+    expected = """
+      2,400 sq ft at 6/12 pitch, with 15% waste, on 2027-01-07
+
+      Ranking, by cost per square after waste
+      #  Per square  From   Quoted               Sent        Last day    Source
+      1     $400.00  Crown  $9,600.00 in total   2026-12-01  2027-01-20  crown.eml
+      2     $475.00  Acme   $11,400.00 in total  2027-01-04  2027-01-07  acme.eml
+
+      Notes on the ranking
+      1  read by hand
+      2  other amounts in it aren't counted: $2,000
+      2  read by hand
+
+      Expired
+      From  Quoted               Sent        Last day    Source
+      Best  $10,800.00 in total  2027-01-04  2027-01-06  best.eml
+
+      """
+    expect compare_with(own) == CommandResult { stdout: expected }
+  })
+}
+
+test "a reading with terms has to name one quote, with a sender and a sent date" with scenarios {
+  with_tool(() => {
+    pdf = attachment("bid.pdf", "%PDF-1.4", "application/pdf")
+    only_skip = "the entry can only be skipped"
+    (message, name, why) = each(
+      (
+        letter_with("Two options are attached.", [pdf, pdf]),
+        "Source: a.eml > bid.pdf\nFrom: Acme",
+        "several entries match, so they can only be skipped",
+      ),
+      (
+        letter(plain_offer) + mailbox([letter(plain_offer)]),
+        "Source: a.eml\nFrom: Acme",
+        "{only_skip}: the message is damaged: another message is joined to its end",
+      ),
+      (
+        letter(plain_offer, date: "soon"),
+        "Source: a.eml\nFrom: Acme",
+        "{only_skip}: its sent date is missing or can't be read",
+      ),
+      ("Two valleys.", "Source: a.eml", "{only_skip}: it isn't a mail message with a sender"),
+      (
+        "From: <>\nDate: {december}\n\n{plain_offer}",
+        "Source: a.eml",
+        "{only_skip}: it has no sender",
+      ),
+    )
+    write_file("mail/a.eml", message)
+    expect compare_with("{name}\nValid: until 2027-01-31") == refusal("line 1: {why}")
+    expect compare_with("{name}\nSkip: no").exit_code == 0
+  })
+}
+
+test "a renumbered mailbox stops the run, even after a sound reading" with scenarios {
+  with_tool(() => {
+    write_file("mail/acme.eml", letter(plain_offer))
+    save_older_mailbox()
+    own = "Source: acme.eml\nFrom: Acme\nValid: until 2027-01-31\n\n"
+      + "Source: older.mbox #1\nFrom: Dale\nSkip: withdrawn by phone\n"
+    expect compare_with(own)
+      == refusal("line 5: no entry has the Source `older.mbox #1` and the From `Dale`")
+  })
+}

@@ -1,4 +1,5 @@
 // Reads the file in which the estimator says what to make of entries in the report.
+import time
 import unicode
 
 // An entry's Source and From cells.
@@ -7,7 +8,12 @@ pub data Name { source: Text, sender: Text }
 // `line` is where the reading starts, counting from 1.
 pub data Reading { line: Int, name: Name, action: Action }
 
-pub type Action = skip(why: Text)
+pub type Action = skip(why: Text) | settle(OwnTerms)
+
+pub data OwnTerms { period: OwnPeriod }
+
+// `start` is day 0.
+pub data OwnPeriod { start: time.Date, days: Size }
 
 pub data Fault { line: Int, problem: Problem }
 
@@ -21,21 +27,30 @@ pub type Problem =
   | empty(Field)
   | no_source
   | no_action
+  | skip_with_terms
+  | bad_period(Text)
   | no_entry(Name)
   | named_before
+  | several_entries
+  | not_a_quote(reason: Text)
 
 pub Problem is Shown {
   fn text(self) -> Text {
     match self {
-      :not_a_field(line) => "`{line}` doesn't start with Source:, From: or Skip:"
+      :not_a_field(line) => "`{line}` doesn't start with Source:, From:, Valid: or Skip:"
       :repeated(field) => "the reading has {field.label} twice"
       :empty(field) => "the reading's {field.label} is empty"
       :no_source => "the reading has no Source"
-      :no_action => "the reading needs Skip"
+      :no_action => "the reading needs Valid, or else Skip"
+      :skip_with_terms => "a reading with Skip can't have Valid"
+      :bad_period(written) =>
+        "`{written}` isn't like `30 days from 2027-01-07` or `until 2027-01-07`"
       :no_entry(name) if name.sender.is_empty() =>
         "no entry has the Source `{name.source}` and an empty From"
       :no_entry(name) => "no entry has the Source `{name.source}` and the From `{name.sender}`"
       :named_before => "an earlier reading names the same entry"
+      :several_entries => "several entries match, so they can only be skipped"
+      :not_a_quote(reason) => "the entry can only be skipped: {reason}"
     }
   }
 }
@@ -43,6 +58,7 @@ pub Problem is Shown {
 pub table Field | label: Str {
   source        | "Source"
   from          | "From"
+  valid         | "Valid"
   skip          | "Skip"
 }
 
@@ -86,5 +102,23 @@ fn fields_of(lines: [Str]) -> Map<Field, Text> {
 }
 
 fn action_of(fields: Map<Field, Text>) -> Action {
-  :skip(fields.get(:skip) else fail Problem.no_action)
+  has_terms = fields.has(:valid)
+  if fields.get(:skip) is some(why) {
+    if has_terms { fail Problem.skip_with_terms }
+    return :skip(why)
+  }
+
+  written = fields.get(:valid) else fail Problem.no_action
+  :settle(OwnTerms { period: period_of(written) else fail Problem.bad_period(written) })
+}
+
+fn period_of(written: Str) -> OwnPeriod? {
+  match written.split(' ').list() {
+    ["until", date] => OwnPeriod { start: try time.Date.read(date), days: 0 }
+    [count, "days", "from", date] => OwnPeriod {
+      start: try time.Date.read(date),
+      days: try Size.of(try count.parse_digits(10)),
+    }
+    else => none
+  }
 }

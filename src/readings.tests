@@ -34,6 +34,8 @@ test "a reading that breaks the form is faulty at the line where it starts" {
     ("Source: a\nSkip:  ", Problem.empty(:skip)),
     ("From: Dale\nSkip: no", Problem.no_source),
     ("Source: a\nFrom: Dale\n\nSkip: no", Problem.no_action),
+    ("Source: a\nSkip: no\nValid: until 2027-01-07", Problem.skip_with_terms),
+    ("Source: a\nValid:", Problem.empty(:valid)),
   )
   expect fault_in("Source: z\nSkip: fine\n\n{reading}\n\nworse") == "line 4: {problem}"
 }
@@ -43,4 +45,32 @@ test "no line is ignored" (lines: List<(Field?, Text)>) {
   readings = parse(text) catch _ { return }
   fields = readings.sum(reading => if reading.name.sender.is_empty() { 2 } else { 3 })
   expect fields == text.lines().count(line => not unicode.trim(line).is_empty())
+}
+
+fn terms_of(fields: Str) -> OwnTerms {
+  :settle(own) = parse("Source: a\n{fields}")[0].action else panic("it has no Skip")
+  own
+}
+
+test "a period is a number of days from any date, or a last day" (start: time.Date, days: Size) {
+  expect terms_of("Valid: {days} days from {start}").period == OwnPeriod { start, days }
+  expect terms_of("Valid: until {start}").period == OwnPeriod { start, days: 0 }
+}
+
+test "any other period is faulty" {
+  written = each(
+    "30 days",
+    "2027-01-07",
+    "until",
+    "until 2027-02-30",
+    "until 1/7/2027",
+    "until 2027-01-07 noon",
+    "-1 days from 2027-01-07",
+    "+1 days from 2027-01-07",
+    "1.5 days from 2027-01-07",
+    "ten days from 2027-01-07",
+    "2 weeks from 2027-01-07",
+    "99999999999999999999 days from 2027-01-07",
+  )
+  expect fault_in("Source: a\nValid: {written}") == "line 1: {Problem.bad_period(written)}"
 }
