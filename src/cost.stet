@@ -17,6 +17,10 @@ pub table Unit    | phrase: Str {
 }
 
 pub data Price { amount: Amount, unit: Unit }
+
+// One of several prices that add up to the job's. A total includes its waste in any case.
+pub data Part { price: Price, includes_waste: Bool = false }
+
 pub data Roof { area: SquareFeet, rise: waste.Rise }
 
 // Whether `cents` is the nearest whole number to the fraction, with a half going up.
@@ -56,6 +60,37 @@ pub fn per_square(price: Price, roof: Roof) -> Cents? {
   }
 
   cents
+}
+
+// A rate that includes waste is paid on just the roof's area.
+spec fn part_cost(part: Part, roof: Roof) -> Int {
+  match (part.price.unit, part.includes_waste) {
+    (:per_square_foot, true) => part.price.amount.units * roof.area.units * 10_000
+    (:per_square, true) => part.price.amount.units * roof.area.units * 100
+    else => job_cost(part.price, roof)
+  }
+}
+
+// Adds the parts up exactly, and then rounds. Returns none if the cost is too large for an Int.
+pub fn sum_per_square(parts: [Part], roof: Roof) -> Cents? {
+  spec whole_job = parts.sum(part => part_cost(part, roof))
+  claim if result is some(cents) { is_rounded_half_up(cents, whole_job, scaled_squares(roof)) }
+  claim if result is none { whole_job > Int.max_value() * scaled_squares(roof) }
+
+  // Both are in 10^-4 cents, and the rates are for one square.
+  var rates: i128 = 0, totals: i128 = 0
+  for part in parts {
+    units = i128(part.price.amount.units)
+    with_waste = if part.includes_waste { 100 } else { 100 + waste.percent_for(roof.rise) }
+    match part.price.unit {
+      :total => totals += units * 100
+      :per_square_foot => rates += units * with_waste * 100
+      :per_square => rates += units * with_waste
+    }
+  }
+
+  // The first division drops less than 10^-4 cents, which can't carry the sum across a half.
+  Cents.of((rates + totals * 10_000 / roof.area.units + 5000) / 10_000)
 }
 
 pub proof fn asking_more_never_looks_cheaper(low: Price, high: Price, roof: Roof) {

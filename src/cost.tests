@@ -26,3 +26,33 @@ test "money is shown with its cents" {
   expect "{Price { amount: 4.125, unit: :per_square_foot }}" == "$4.125 per sq ft"
   expect format_amount(4.1205) == "$4.1205"
 }
+
+fn part(amount: Amount, unit: Unit, includes_waste: Bool = false) -> Part {
+  Part { price: Price { amount, unit }, includes_waste }
+}
+
+test "waste is added to each rate that doesn't include it" {
+  expect sum_per_square([part(60, :per_square), part(340, :per_square), part(850, :total)], roof)
+    == 495_42
+  expect sum_per_square([part(100, :per_square), part(3, :per_square_foot, true)], roof) == 415_00
+  expect sum_per_square([part(425, :per_square, true)], roof) == 425_00
+}
+
+test "parts are added up before they're rounded" {
+  // These are 69.0345 and 391.0345, and then two halves of a cent.
+  expect sum_per_square([part(0.6003, :per_square_foot), part(340.03, :per_square)], roof) == 460_07
+  expect sum_per_square([part(400.10, :per_square), part(0.12, :total)], roof) == 460_12
+  expect sum_per_square([part(400, :per_square), part(600.12, :total)], roof) == 485_01
+  expect sum_per_square([part(400, :per_square), part(600.1199, :total)], roof) == 485_00
+}
+
+test "one part costs what that price does in a quote" (price: Price, any_roof: Roof) {
+  expect sum_per_square([Part { price }], any_roof) == per_square(price, any_roof)
+}
+
+test "a sum is only refused if its cost is too large to hold" {
+  huge: Amount = 900_000_000_000_000
+  expect sum_per_square(List.filled(24, part(huge, :total)), roof) == 900_000_000_000_000_00
+  expect sum_per_square(List.filled(2500, part(huge, :total)), roof) is none
+  expect sum_per_square([part(huge, :per_square_foot)], roof) is none
+}
