@@ -57,7 +57,12 @@ fn bar_to_terms(named: [Item]) -> Problem? {
 }
 
 fn with_terms(take quote: Quote, own: OwnTerms) -> Quote {
-  quote.validity = :clear(own.period.start, own.period.days)
+  if own.price is some(price) {
+    quote.price = :by_hand(price)
+    quote.notes.clear()  // They're all about the price that was found.
+  }
+
+  if own.period is some(period) { quote.validity = :clear(period.start, period.days) }
   quote.notes.push("read by hand")
   quote
 }

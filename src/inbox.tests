@@ -34,6 +34,7 @@ fn summary(message: Str) -> List<Text> {
     lines.push(match quote.price {
       :clear(price) => "{quote.source}: {quote.sender}, {price}, {period_of(quote).1} days"
       :suspect(_, doubt) | :unclear(doubt) => "{quote.source}: {doubt}"
+      :by_hand(_) => panic("only a reading gives that")
     })
 
     lines.extend(quote.notes)

@@ -814,7 +814,9 @@ test "a reading with terms has to name one quote, with a sender and a sent date"
       ),
     )
     write_file("mail/a.eml", message)
-    expect compare_with("{name}\nValid: until 2027-01-31") == refusal("line 1: {why}")
+    (price, valid) = ("Price: $11,040 flat", "Valid: until 2027-01-31")
+    expect compare_with("{name}\n{each(price, valid, "{price}\n{valid}")}")
+      == refusal("line 1: {why}")
     expect compare_with("{name}\nSkip: no").exit_code == 0
   })
 }
@@ -827,5 +829,66 @@ test "a renumbered mailbox stops the run, even after a sound reading" with scena
       + "Source: older.mbox #1\nFrom: Dale\nSkip: withdrawn by phone\n"
     expect compare_with(own)
       == refusal("line 5: no entry has the Source `older.mbox #1` and the From `Dale`")
+  })
+}
+
+test "Price replaces all that was found about the price" with scenarios {
+  with_tool(() => {
+    valid = "Valid for 30 days."
+    items = "Tear-off $60 per square\nInstall $340 per square\nDumpster: $850"
+    write_file("mail/acme.eml", letter("{items}\n{valid}"))
+    write_file(
+      "mail/best.eml",
+      letter("$425 per square, waste included.\nDeposit: $2,500\n{valid}", "Best"),
+    )
+    write_file(
+      "mail/crown.eml",
+      letter("Tear-off $0.6003 per sq ft\nInstall $340.03 per square\n{valid}", "Crown"),
+    )
+    write_file("mail/dale.eml", letter("$400 per square.\nDumpster: $600.12\n{valid}", "Dale"))
+    own = """
+      Source: acme.eml
+      From: Acme
+      Price: $60 per square + $340 per square + $850 flat
+
+      Source: best.eml
+      From: Best
+      Price: $425 per square including waste
+
+      Source: crown.eml
+      From: Crown
+      Price: $0.6003 per sq ft + $340.03 per square
+
+      Source: dale.eml
+      From: Dale
+      Price: $400 per square + $600.12 flat
+      """
+    expected = """
+      2,400 sq ft at 6/12 pitch, with 15% waste, on 2027-01-07
+
+      Ranking, by cost per square after waste
+      #  Per square  From   Quoted                                        Sent        Last day    Source
+      1     $425.00  Best   $425 per square including waste               2027-01-04  2027-02-03  best.eml
+      2     $460.07  Crown  $0.6003 per sq ft + $340.03 per square        2027-01-04  2027-02-03  crown.eml
+      3     $485.01  Dale   $400 per square + $600.12 flat                2027-01-04  2027-02-03  dale.eml
+      4     $495.42  Acme   $60 per square + $340 per square + $850 flat  2027-01-04  2027-02-03  acme.eml
+
+      Notes on the ranking
+      1  read by hand
+      2  read by hand
+      3  read by hand
+      4  read by hand
+
+      """
+    expect compare_with(own) == CommandResult { stdout: expected }
+  })
+}
+
+test "a part with no unit stops the run" with scenarios {
+  with_tool(() => {
+    write_file("mail/acme.eml", letter("$400 per square.\nDumpster: $600\nValid for 30 days."))
+    why = "`$600` isn't a clear dollar amount and then `flat`, `per square` or `per sq ft`"
+    expect compare_with("\nSource: acme.eml\nFrom: Acme\nPrice: $400 per square + $600\n")
+      == refusal("line 2: {why}")
   })
 }

@@ -136,6 +136,19 @@ fn mention_at(tokens: Tokens, number: Int, stated_unit: Unit?, has_quantity: Boo
   :price(Price { amount, unit })
 }
 
+// Reads a text that's just an amount, if a quote that gave it this unit would have a clear price.
+pub fn read_alone(written: Str, unit: Unit) -> Price? {
+  tokens = Tokens(written)
+  number = tokens.after(0, ["us $", "usd $"]) else tokens.after(0, currency_signs) else 0
+  end = tokens.after(number + 1, ["usd", "dollars"]) else number + 1
+  if not tokens.is_number(number) or end != tokens.count() or written != written.trim() {
+    return none
+  }
+
+  [:price(price)] = find(Tokens("{written} {unit.phrase}")) else return none
+  price
+}
+
 // A number such as "Total 11,400", "11,400$" or "11,400.00" isn't sure to be the price, but mustn't
 // be overlooked.
 fn may_be_money(tokens: Tokens, number: Int, label: Meaning?) -> Bool {

@@ -80,7 +80,11 @@ spec fn expired_quote(item: Item, date: time.Date) -> Quote? {
 }
 
 spec fn cost_of(quote: Quote, roof: cost.Roof) -> cost.Cents? {
-  if quote.price is :clear(price) { cost.per_square(price, roof) } else { none }
+  match quote.price {
+    :clear(price) => cost.per_square(price, roof)
+    :by_hand(own) => cost.sum_per_square(own.parts, roof)
+    :suspect(_, _) | :unclear(_) => none
+  }
 }
 
 spec fn ranked_entry(item: Item, roof: cost.Roof, date: time.Date) -> Ranked? {
@@ -92,10 +96,10 @@ spec fn ranked_entry(item: Item, roof: cost.Roof, date: time.Date) -> Ranked? {
 spec fn too_costly_quote(item: Item, roof: cost.Roof, date: time.Date) -> Quote? {
   :quote(quote) = item else return none
   if not lasts_until(quote, date) { return none }
-  if quote.price is :clear(price) | :suspect(price, _) and cost.per_square(price, roof) is none {
-    quote
-  } else {
-    none
+  match quote.price {
+    :clear(price) | :suspect(price, _) if cost.per_square(price, roof) is none => quote
+    :by_hand(own) if cost.sum_per_square(own.parts, roof) is none => quote
+    else => none
   }
 }
 
@@ -162,6 +166,10 @@ pub fn compare(items: [Item], roof: cost.Roof, date: time.Date) -> Comparison {
         unread.push(quote.as_unread(if quote.price is :unclear(first) { first } else { doubt }))
       :quote(quote) => match quote.price {
         :clear(price) => match cost.per_square(price, roof) {
+          some(cents) => ranking.push(Ranked { quote, cents })
+          none => too_costly.push(quote)
+        }
+        :by_hand(own) => match cost.sum_per_square(own.parts, roof) {
           some(cents) => ranking.push(Ranked { quote, cents })
           none => too_costly.push(quote)
         }

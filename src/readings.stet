@@ -1,6 +1,9 @@
 // Reads the file in which the estimator says what to make of entries in the report.
 import time
 import unicode
+import ./cost { Part, Unit }
+import ./prices
+import ./terms { OwnPrice }
 
 // An entry's Source and From cells.
 pub data Name { source: Text, sender: Text }
@@ -10,7 +13,8 @@ pub data Reading { line: Int, name: Name, action: Action }
 
 pub type Action = skip(why: Text) | settle(OwnTerms)
 
-pub data OwnTerms { period: OwnPeriod }
+// What the estimator leaves out stays as it was found.
+pub data OwnTerms { price: OwnPrice?, period: OwnPeriod? }
 
 // `start` is day 0.
 pub data OwnPeriod { start: time.Date, days: Size }
@@ -28,6 +32,7 @@ pub type Problem =
   | no_source
   | no_action
   | skip_with_terms
+  | bad_part(Text)
   | bad_period(Text)
   | no_entry(Name)
   | named_before
@@ -37,12 +42,14 @@ pub type Problem =
 pub Problem is Shown {
   fn text(self) -> Text {
     match self {
-      :not_a_field(line) => "`{line}` doesn't start with Source:, From:, Valid: or Skip:"
+      :not_a_field(line) => "`{line}` doesn't start with Source:, From:, Price:, Valid: or Skip:"
       :repeated(field) => "the reading has {field.label} twice"
       :empty(field) => "the reading's {field.label} is empty"
       :no_source => "the reading has no Source"
-      :no_action => "the reading needs Valid, or else Skip"
-      :skip_with_terms => "a reading with Skip can't have Valid"
+      :no_action => "the reading needs Price, Valid or both, or else Skip"
+      :skip_with_terms => "a reading with Skip can't have Price or Valid"
+      :bad_part(written) =>
+        "`{written}` isn't a clear dollar amount and then `flat`, `per square` or `per sq ft`"
       :bad_period(written) =>
         "`{written}` isn't like `30 days from 2027-01-07` or `until 2027-01-07`"
       :no_entry(name) if name.sender.is_empty() =>
@@ -58,6 +65,7 @@ pub Problem is Shown {
 pub table Field | label: Str {
   source        | "Source"
   from          | "From"
+  price         | "Price"
   valid         | "Valid"
   skip          | "Skip"
 }
@@ -102,14 +110,38 @@ fn fields_of(lines: [Str]) -> Map<Field, Text> {
 }
 
 fn action_of(fields: Map<Field, Text>) -> Action {
-  has_terms = fields.has(:valid)
+  has_terms = fields.has(:price) or fields.has(:valid)
   if fields.get(:skip) is some(why) {
     if has_terms { fail Problem.skip_with_terms }
     return :skip(why)
   }
 
-  written = fields.get(:valid) else fail Problem.no_action
-  :settle(OwnTerms { period: period_of(written) else fail Problem.bad_period(written) })
+  if not has_terms { fail Problem.no_action }
+
+  :settle(OwnTerms {
+    price: fields.get(:price).map(written => price_of(written)),
+    period: fields.get(:valid)
+      .map(written => period_of(written) else fail Problem.bad_period(written)),
+  })
+}
+
+fn price_of(written: Str) -> OwnPrice {
+  parts = written.split_text(" + ").map(part => part_of(part) else fail Problem.bad_part(part))
+  OwnPrice { written, parts }
+}
+
+table Ending       | words: Str                    | unit: Unit       | includes_waste: Bool {
+  flat             | " flat"                       | :total           | false
+  square           | " per square"                 | :per_square      | false
+  square_and_waste | " per square including waste" | :per_square      | true
+  foot             | " per sq ft"                  | :per_square_foot | false
+  foot_and_waste   | " per sq ft including waste"  | :per_square_foot | true
+}
+
+fn part_of(written: Str) -> Part? {
+  ending = try Ending.all.first_where(known => written.ends_with(known.words))
+  price = try prices.read_alone(written.trim_suffix(ending.words), ending.unit)
+  Part { price, includes_waste: ending.includes_waste }
 }
 
 fn period_of(written: Str) -> OwnPeriod? {

@@ -101,7 +101,8 @@ fn Report.unread_section(self) -> Text {
   var rows: List<List<Text>> = [["From", "Source", "Why"]]
   for listed in @comparison.unread { rows.push([listed.sender, listed.source, listed.reason]) }
   for quote in @comparison.too_costly {
-    rows.push([quote.sender, quote.source, "its cost per square is too large to work out"])
+    why = quote.file_problem else "its cost per square is too large to work out"
+    rows.push([quote.sender, quote.source, why])
   }
 
   section("Not compared: read these yourself", rows)

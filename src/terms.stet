@@ -19,15 +19,22 @@ pub data Terms { price: Quoted, validity: Validity, other_amounts: List<Text> }
 // `start` is day 0 of the period.
 pub type Validity = clear(start: time.Date, days: Size) | unclear(Doubt)
 
-// Only a clear price can be ranked, but a quote can expire without one.
+// Only a clear price or the estimator's own can be ranked, but a quote can expire without one.
 pub type Quoted =
   | clear(Price)
   | suspect(Price, Doubt)  // a price that was read, but may not be what the job costs
   | unclear(Doubt)
+  | by_hand(OwnPrice)
+
+pub data OwnPrice { written: Text, parts: List<cost.Part> }
 
 pub Quoted is Shown {
   fn text(self) -> Text {
-    if self is :clear(price) { "{price}" } else { "unclear" }
+    match self {
+      :clear(price) => "{price}"
+      :suspect(_, _) | :unclear(_) => "unclear"
+      :by_hand(own) => own.written
+    }
   }
 }
 
@@ -115,6 +122,7 @@ pub fn Findings.settle(self, sent_on: time.Date) -> Terms {
 
   // A price is only unclear if there's none that all the rest agrees with.
   claim (result.price is :unclear(_)) == not has_one_price(@mentions)
+  claim result.price is not :by_hand(_)
 
   // Nothing that was found contradicts the terms, and nothing in them is made up.
   claim if result.price is :clear(price) | :suspect(price, _) {

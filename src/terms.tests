@@ -93,6 +93,7 @@ fn verdict(text: Str) -> Text {
   match terms_of("$450/sq, valid 30 days. {text}").price {
     :clear(_) => "clear"
     :suspect(_, doubt) | :unclear(doubt) => "{doubt}"
+    :by_hand(_) => panic("only a reading gives that")
   }
 }
 
