@@ -892,3 +892,136 @@ test "a part with no unit stops the run" with scenarios {
       == refusal("line 2: {why}")
   })
 }
+
+fn letter_with_pdf(note: Str, sender: Str) -> Text {
+  letter_with(note, [attachment("bid.pdf", "%PDF-1.4", "application/pdf")]).replace("Acme", sender)
+}
+
+test "a PDF is ranked by its reading, with its own sender and sent time" with scenarios {
+  with_tool(() => {
+    peak = letter_with_pdf("Our bid is attached.", "Peak").replace("Mon, 4 Jan", "3 Jan")
+    write_file("mail/acme.eml", letter(plain_offer))
+    write_file("mail/peak.eml", peak)
+    write_file(
+      "mail/readings.txt",
+      "Source: peak.eml > bid.pdf\nFrom: Peak\nPrice: $11,040 flat\nValid: 30 days from 2026-12-28\n",
+    )
+    expected = """
+      2,400 sq ft at 6/12 pitch, with 15% waste, on 2027-01-07
+
+      Ranking, by cost per square after waste
+      #  Per square  From  Quoted              Sent        Last day    Source
+      1     $460.00  Peak  $11,040 flat        2027-01-03  2027-01-27  peak.eml > bid.pdf
+      2     $460.00  Acme  $400.00 per square  2027-01-04  2027-02-03  acme.eml
+
+      Notes on the ranking
+      1  read by hand
+
+      """
+    expect run_command("mail {job} --readings mail/readings.txt")
+      == CommandResult { stdout: expected }
+  })
+}
+
+test "what a reading leaves out stays as it was found, with any doubt" with scenarios {
+  with_tool(() => {
+    write_file("mail/acme.eml", letter_with_pdf("Our bid is attached. Valid for 30 days.", "Acme"))
+    write_file("mail/best.eml", letter_with_pdf("Our bid is attached.", "Best"))
+    write_file(
+      "mail/crown.eml",
+      letter("Date: 2026-12-01\nPrice: $450\nValid for 30 days.", "Crown"),
+    )
+    write_file("mail/dale.eml", letter("Price: $450", "Dale"))
+    write_file("mail/elm.eml", letter("$425 per square.\nDeposit: $2,500", "Elm"))
+    own = """
+      Source: acme.eml > bid.pdf
+      From: Acme
+      Price: $9,000 flat
+
+      Source: best.eml > bid.pdf
+      From: Best
+      Valid: until 2027-01-06
+
+      Source: crown.eml
+      From: Crown
+      Price: $450 per square
+
+      Source: dale.eml
+      From: Dale
+      Price: $450 per square
+
+      Source: elm.eml
+      From: Elm
+      Valid: until 2027-01-31
+      """
+    expected = """
+      2,400 sq ft at 6/12 pitch, with 15% waste, on 2027-01-07
+
+      There's no valid quote to rank.
+
+      Expired
+      From   Quoted           Sent        Last day    Source
+      Best   unclear          2027-01-04  2027-01-06  best.eml > bid.pdf
+      Crown  $450 per square  2027-01-04  2026-12-31  crown.eml
+
+      Not compared: read these yourself
+      From  Source              Why
+      Acme  acme.eml > bid.pdf  only text, CSV and HTML files can be read
+      Dale  dale.eml            it doesn't say how many days it stays valid
+      Elm   elm.eml             it gives a rate and also $2,500.00
+
+      """
+    expect compare_with(own) == CommandResult { exit_code: 1, stdout: expected }
+  })
+}
+
+test "a file that wasn't read keeps its reason until it's ranked or has expired" with scenarios {
+  with_tool(() => {
+    forward = letter_with("", [attachment("bid.txt", plain_offer)]).replace("Quote", "Fwd: Quote")
+    (message, name) = each((forward, "bid.txt"), (letter_with_pdf("", "Acme"), "bid.pdf"))
+    write_file("mail/a.eml", message)
+    reading = "Source: a.eml > {name}\nFrom: Acme"
+    valid = "Valid: until 2027-01-07"
+    too_little = each(valid, "Price: $9,000 flat", "{valid}\nPrice: $900,000,000,000,000 per sq ft")
+    expect compare_with("{reading}\n{too_little}") == run_command("mail {job}")
+    expect compare_with("{reading}\n{valid}\nPrice: $9,000 flat").stdout.lines()[4]
+      == "1     $375.00  Acme  $9,000 flat  2027-01-04  2027-01-07  a.eml > {name}"
+  })
+}
+
+test "a reading changes no other entry of its message, and its note comes last" with scenarios {
+  with_tool(() => {
+    files = [
+      attachment("a.txt", "$400/sq"),
+      attachment("b.txt", "$410/sq"),
+      attachment("c.pdf", ""),
+    ]
+    message = letter_with("Permit $90. Valid for 30 days.", files).replace("Mon, 4 Jan", "8 Jan")
+    write_file("mail/m.eml", message)
+    own = "Source: m.eml > b.txt\nFrom: Acme\nPrice: $300 per square\nValid: 1 days from 2027-03-01"
+    expect compare_with(own).stdout.lines()[4..] == [
+      "1     $345.00  Acme  $300 per square     2027-01-08  2027-03-02  m.eml > b.txt",
+      "2     $460.00  Acme  $400.00 per square  2027-01-08  2027-02-07  m.eml > a.txt",
+      "",
+      "Notes on the ranking",
+      "1  it was sent after 2027-01-07",
+      "1  read by hand",
+      "2  it was sent after 2027-01-07",
+      "2  other amounts in it aren't counted: $90",
+      "",
+      "Not compared: read these yourself",
+      "From  Source         Why",
+      "Acme  m.eml > c.pdf  only text, CSV and HTML files can be read",
+    ]
+  })
+}
+
+test "a price of my own may be too large to work out" with scenarios {
+  with_tool(() => {
+    write_file("mail/a.eml", letter(plain_offer))
+    shown = compare_with("Source: a.eml\nFrom: Acme\nPrice: $900,000,000,000,000 per sq ft")
+    expect shown.exit_code == 1
+    expect shown.stdout.lines()[6..]
+      == ["Acme  a.eml   its cost per square is too large to work out"]
+  })
+}
