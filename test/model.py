@@ -1,11 +1,13 @@
 #!/usr/bin/env python3
 """Checks the built program against a plain model, on a large mailbox that Python's library wrote."""
+import itertools
 import mailbox
 import math
 import os
 import random
 import re
 import subprocess
+from dataclasses import dataclass, replace
 from datetime import date, datetime, timedelta, timezone
 from email.message import EmailMessage
 from email.utils import format_datetime
@@ -43,6 +45,21 @@ OTHER_AMOUNTS = ["0", "90", "999.99", "1000", "1,000.01", "2,150.5", "11,400"]
 OTHER_AMOUNTS += ["10,800", "10,800.01", "999,999.99", "1,000,000", "11.400"]
 REMARKS = ["Waste included", "Allows for WASTE", "Plus waste", "With waste removal", "Waste disposal"]
 REMARKS += ["Wastage included", "Plus wastage", "With wastage removal", "Wastage disposal"]
+
+
+@dataclass
+class Quote:
+    sender: str
+    source: str
+    sent: datetime
+    parts: list  # an amount and a unit for each
+    last_day: date = None
+    price_doubt: str = None
+    period_doubt: str = None
+    suspicion: str = None
+    file_problem: str = None
+    skip: str = None
+    is_read_by_hand: bool = False
 
 
 def dollars(written):
@@ -86,13 +103,13 @@ def write_quote(box, rng, sender):
         others = [other for other in others if re.search(r"\.\d\d$", other) and dollars(other) >= 1000]
     note += "".join(f"{remark}. " for remark in rng.sample(REMARKS, rng.choice([0, 0, 0, 1, 2])))
     suspicion = total_doubt(dollars(amount), others) if unit == "total" else rate_doubt(others, note)
-    doubt = price_doubt or period_doubt or suspicion
     last_day = None if period_doubt else sent.date() + timedelta(days=days)
 
     message = EmailMessage()
     message["From"] = f"{sender} <bids@roofers.example>"
     message["Date"] = format_datetime(sent)
     text = f"{price}. {period}."
+    source = f"quotes.mbox #{len(box) + 1}"
     form = rng.choice(["plain", "html", "txt"] + ([] if price_doubt or period_doubt else ["csv"]))
     if form in ("plain", "html"):
         message.set_content(note + text, subtype=form, cte=rng.choice(["7bit", "base64"]))
@@ -101,39 +118,101 @@ def write_quote(box, rng, sender):
         contents = (sheet if form == "csv" else text).encode()
         message.set_content(note + "See attached.")
         message.add_attachment(contents, "application", "octet-stream", filename=f"quote.{form}")
+        if not price.startswith("Same money"):
+            source += f" > quote.{form}"
     box.add(message)
-    return sender, dollars(amount), unit, sent, last_day, doubt
+    parts = [(dollars(amount), unit)]
+    return Quote(sender, source, sent, parts, last_day, price_doubt, period_doubt, suspicion)
 
 
-def cents_per_square(amount, unit, area, waste):
+def write_pdf(box, rng, sender):
+    sent = datetime(2026, 12, rng.randrange(1, 32), tzinfo=timezone.utc)
+    message = EmailMessage()
+    message["From"] = f"{sender} <bids@roofers.example>"
+    message["Date"] = format_datetime(sent)
+    message.set_content("See attached. Valid for 30 days.")
+    message.add_attachment(b"%PDF-1.4", "application", "pdf", filename="bid.pdf")
+    box.add(message)
+    why = "only text, CSV and HTML files can be read"
+    source = f"quotes.mbox #{len(box)} > bid.pdf"
+    return Quote(sender, source, sent, [], price_doubt=why, period_doubt=why, file_problem=why)
+
+
+def draw_reading(rng, quote):
+    """Returns a reading of the quote, or "" for none, and what the quote then is."""
+    kind = rng.choice(["", "", "Skip", "Price", "Valid", "Price Valid"])
+    fields = [f"Source: {quote.source}", f"From: {quote.sender}"]
+    quote = replace(quote, is_read_by_hand=kind not in ("", "Skip"))
+    if kind == "Skip":
+        quote.skip = f"withdrawn on day {rng.randrange(100)}"
+        fields.append(f"Skip: {quote.skip}")
+    if "Price" in kind:
+        typed, quote.parts, quote.price_doubt, quote.suspicion = [], [], None, None
+        for unit in rng.choices(list(AMOUNTS), k=rng.choice([1, 1, 2, 4])):
+            amount = rng.choice(AMOUNTS[unit] + ["0.0001", "0.12", "340.03"])
+            unit = "flat" if unit == "total" else unit + rng.choice(["", " including waste"])
+            typed.append(f"${amount} {unit}")
+            quote.parts.append((dollars(amount), unit))
+        fields.append("Price: " + " + ".join(typed))
+    if "Valid" in kind:
+        quote.last_day, quote.period_doubt = TODAY + timedelta(days=rng.randrange(-2, 4)), None
+        days = rng.randrange(400)
+        start = quote.last_day - timedelta(days=days)
+        fields.append("Valid: " + rng.choice([f"until {quote.last_day}", f"{days} days from {start}"]))
+    rng.shuffle(fields)
+    return "\n".join(fields) if kind else "", quote
+
+
+def cents_per_square(parts, area, waste):
     bought = area * (1 + Fraction(waste, 100))
-    job = {"total": amount, "per sq ft": amount * bought, "per square": amount * bought / 100}[unit]
+    quantities = {
+        "total": 1,
+        "flat": 1,
+        "per sq ft": bought,
+        "per square": bought / 100,
+        "per sq ft including waste": area,
+        "per square including waste": area / 100,
+    }
+    job = sum(amount * quantities[unit] for amount, unit in parts)
     return math.floor(job / (area / 100) * 100 + Fraction(1, 2))
 
 
 rng = random.Random(1)
 box = mailbox.mbox("quotes.mbox")
-quotes = [write_quote(box, rng, f"Roofer{number}") for number in range(5000)]
+found = [write_quote(box, rng, f"Roofer{number}") for number in range(5000)]
+found += [write_pdf(box, rng, f"Roofer{number}") for number in range(5000, 5500)]
 box.close()
 
-for area, pitch, waste in ROOFS:
-    ranking, expired, unread = [], [], []
-    for sender, amount, unit, sent, last_day, doubt in quotes:
-        if last_day and last_day < TODAY:
-            expired.append((sender, "unclear" if doubt else "$"))
-        elif doubt:
-            unread.append((sender, doubt))
-        else:
-            ranking.append((cents_per_square(amount, unit, Fraction(area), waste), sent, sender))
-    ranking.sort(key=lambda entry: entry[:2])
+readings, corrected = zip(*(draw_reading(rng, quote) for quote in found))
+with open("readings.txt", "w") as file:
+    file.write("\n\n".join(rng.sample(readings, len(readings))))
 
-    options = ["--area", area, "--pitch", pitch, "--date", str(TODAY)]
+RUNS = [(found, []), (corrected, ["--readings", "readings.txt"])]
+for (area, pitch, waste), (quotes, more_options) in itertools.product(ROOFS, RUNS):
+    ranking, expired, unread, set_aside = [], [], [], []
+    for quote in quotes:
+        doubt = quote.price_doubt or quote.period_doubt or quote.suspicion
+        if quote.skip:
+            set_aside.append((quote.sender, quote.skip))
+        elif quote.last_day and quote.last_day < TODAY:
+            expired.append((quote.sender, "unclear" if doubt else "$", str(quote.last_day)))
+        elif doubt:
+            unread.append((quote.sender, quote.file_problem or doubt))
+        else:
+            ranking.append((cents_per_square(quote.parts, Fraction(area), waste), quote))
+    ranking.sort(key=lambda entry: (entry[0], entry[1].sent))
+
+    options = ["--area", area, "--pitch", pitch, "--date", str(TODAY), *more_options]
     command = [os.environ["PROGRAM"], "quotes.mbox", *options]
     run = subprocess.run(command, stdout=subprocess.PIPE, text=True)
     assert run.returncode == 1
-    above, middle, below = re.split(r"\nExpired\n|\nNot compared.*\n", run.stdout)
+    compared, _, last = run.stdout.partition("\nSet aside\n")
+    above, middle, below = re.split(r"\nExpired\n|\nNot compared.*\n", compared)
     rows = re.findall(r"^ *\d+ +\$([\d,]+)\.(\d\d) +(Roofer\d+)", above, re.M)
     shown = [(int(whole.replace(",", "") + cents), sender) for whole, cents, sender in rows]
-    assert shown == [(cents, sender) for cents, _, sender in ranking]
-    assert re.findall(r"^(Roofer\d+) +(unclear|\$)", middle, re.M) == expired
+    assert shown == [(cents, quote.sender) for cents, quote in ranking]
+    by_hand = [str(at + 1) for at, (_, quote) in enumerate(ranking) if quote.is_read_by_hand]
+    assert re.findall(r"^ *(\d+)  read by hand$", above, re.M) == by_hand
+    assert re.findall(r"^(Roofer\d+) +(unclear|\$).*  (\S+)  quotes.mbox", middle, re.M) == expired
     assert re.findall(r"^(Roofer\d+) .*  (.+)$", below, re.M) == unread
+    assert re.findall(r"^(Roofer\d+) .*  (.+)$", last, re.M) == set_aside
