@@ -8,8 +8,61 @@ pub data SetAside { sender: Text, source: Text, why: Text }
 // Both lists are in the order that the mail was read.
 pub data Corrected { items: List<Item>, set_aside: List<SetAside> }
 
+spec fn action_for(item: Item, given: [Reading]) -> Action? {
+  given.first_where(reading => reading.name == name_of(item))?.action
+}
+
+spec fn kept_item(item: Item, action: Action?) -> Item? {
+  match (item, action) {
+    (_, some(:skip(_))) => none
+    (:quote(quote), some(:settle(own))) => :quote(with_terms(quote, own))
+    else => item
+  }
+}
+
+spec fn set_aside_entry(item: Item, action: Action?) -> SetAside? {
+  some(:skip(why)) = action else return none
+  SetAside { sender: item.sender(), source: item.source(), why }
+}
+
+// Whether the reading names something, and if it gives terms, that's one quote with a sender.
+spec fn fits(reading: Reading, items: [Item]) -> Bool {
+  named = items.filter(item => name_of(item) == reading.name)
+  match reading.action {
+    :skip(_) => named.size > 0
+    :settle(_) => named.size == 1 and named[0] is :quote(quote) and not quote.sender.is_empty()
+  }
+}
+
+spec fn are_sound(given: [Reading], items: [Item]) -> Bool {
+  every at, reading in given {
+    fits(reading, items) and every before in 0..at { given[before].name != reading.name }
+  }
+}
+
 // Fails at the first reading that doesn't fit the items.
 pub fn apply(take items: List<Item>, given: [Reading]) -> Corrected {
+  spec found = old items
+  claim succeeds == are_sound(given, found)
+
+  // Each item is changed by the reading that names it, and by no other.
+  claim if succeeds {
+    result.items == found.filter_map(item => kept_item(item, action_for(item, given)))
+      and result.set_aside
+        == found.filter_map(item => set_aside_entry(item, action_for(item, given)))
+  }
+
+  // No reading is ignored, and no item is lost or doubled.
+  claim if succeeds {
+    every reading in given {
+      any item in found {
+        name_of(item) == reading.name and action_for(item, given) == reading.action
+      }
+    }
+  }
+
+  claim if succeeds { result.items.size + result.set_aside.size == found.size }
+
   if given.is_empty() { return Corrected { items, set_aside: [] } }
 
   actions = actions_for(items, given)
@@ -30,9 +83,19 @@ pub fn apply(take items: List<Item>, given: [Reading]) -> Corrected {
 }
 
 fn actions_for(items: [Item], given: [Reading]) -> Map<Name, Action> {
+  claim succeeds == are_sound(given, items)
+  claim if succeeds {
+    every item in items { result.get(name_of(item)) == action_for(item, given) }
+  }
+
   entries = items.group_by(name_of)
   var actions = Map<Name, Action>()
-  for reading in given {
+  for at, reading in given {
+    invariant are_sound(given[..at], items)
+    invariant every name: Name {
+      actions.get(name) == given[..at].first_where(done => done.name == name)?.action
+    }
+
     line = reading.line
     named = entries.get(reading.name) else fail Fault { line, problem: :no_entry(reading.name) }
     if actions.has(reading.name) { fail Fault { line, problem: :named_before } }
@@ -57,6 +120,18 @@ fn bar_to_terms(named: [Item]) -> Problem? {
 }
 
 fn with_terms(take quote: Quote, own: OwnTerms) -> Quote {
+  // Each term is the estimator's if it was given, and otherwise stays as it was found.
+  claim result.price == if own.price is some(price) { :by_hand(price) } else { old quote.price }
+  claim result.validity
+    == if own.period is some(period) {
+      :clear(period.start, period.days)
+    } else {
+      old quote.validity
+    }
+
+  claim result
+    == Quote { ..old quote, price: result.price, validity: result.validity, notes: result.notes }
+
   if own.price is some(price) {
     quote.price = :by_hand(price)
     quote.notes.clear()  // They're all about the price that was found.

@@ -79,7 +79,11 @@ pub fn sum_per_square(parts: [Part], roof: Roof) -> Cents? {
 
   // Both are in 10^-4 cents, and the rates are for one square.
   var rates: i128 = 0, totals: i128 = 0
-  for part in parts {
+  for at, part in parts {
+    invariant rates >= 0 and totals >= 0
+    invariant parts[..at].sum(done => part_cost(done, roof))
+      == rates * roof.area.units + totals * 10_000
+
     units = i128(part.price.amount.units)
     with_waste = if part.includes_waste { 100 } else { 100 + waste.percent_for(roof.rise) }
     match part.price.unit {
