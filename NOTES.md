@@ -105,6 +105,8 @@ None.
 - An amount in my Price may be written as `$400`, `US$400`, `USD 400` or `400 dollars`. `$0` and
   `$10.800 flat` are faulty, since they wouldn't be clear in a quote. `including waste` covers just
   the rate that it follows, and is faulty after `flat`.
+- An attachment whose own encoding is damaged isn't a damaged message, so I can give it a Price. A
+  message from `<>` has no sender, so I can only skip it, though it may be ranked as it's found.
 - An attachment that can't be read keeps its reason even if my Price is too large to work out.
 - Only one faulty reading is reported: the first that breaks the form, or else the first that
   doesn't fit the mail.
