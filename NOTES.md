@@ -1,10 +1,13 @@
 # Notes
 
 ## Open questions
-None.
+- Should `--waste` be able to give a steeper roof less waste? Its ticket allows 0 to 100 for any
+  band, but SPEC.md and rule 1 forbid that, so it's refused. `--waste medium=22` alone stops the run,
+  since steep would stay at 20%, and so does `--waste medium=8`, since low would stay at 10%. Naming
+  the other band too gets past it, as in `--waste medium=22 --waste steep=22`.
 
 ## Rules that must always hold
-1. A steeper roof never gets a smaller waste percentage.
+1. A steeper roof never gets a smaller waste percentage, whatever `--waste` says.
 2. A quote is never ranked after its last day, whether I gave that day or it was found. Unless I've
    set it aside, it's then listed as expired, whatever its price says, and every other quote with a
    clear price and period is ranked.
@@ -20,12 +23,22 @@ None.
    the price myself.
 9. A reading changes only the entries that it names, and is never silently ignored.
 10. Every entry is in exactly one section, whatever my readings say.
+11. The percentage on the report's first line is the one that raised every rate that gets waste.
+12. A total, a flat part, and a rate `including waste` cost the same whatever `--waste` says.
+13. Without `--waste`, the percentages are the usual ones.
 
 ## Other rules
 - The cost per square after waste is what the job costs, divided by the squares of finished roof. A
   price per square or per square foot is paid on the waste too, so it goes up by the waste
   percentage, unless my reading says `including waste`. A total covers its own waste.
-- Waste is 10% up to 4/12, 15% up to 8/12, 20% up to 12/12, and 25% beyond.
+- The usual waste is 10% up to 4/12 (`low`), 15% up to 8/12 (`medium`), 20% up to 12/12 (`steep`),
+  and 25% beyond (`very-steep`). `--waste BAND=PERCENT` replaces one of those, once for each band.
+- Rule 1 is checked on all four bands, once all my percentages are in place, whatever this roof's
+  pitch is. So options that work on one job work on every job. Two bands may be equal.
+- A band's name is in lower case, with no spaces around it. A percentage may have leading zeros, but
+  no sign. A band that's named twice is refused even if the percentages agree.
+- Only one fault in `--waste` is reported, before any file is read: the first value that breaks the
+  form, or else the lowest band that's named twice, or else the lowest two that break rule 1.
 - Day 0 of a validity period is the date that the message was sent, on the sender's calendar, or the
   quote's own date if that's earlier. A quote sent on January 1 and valid for 30 days is still
   ranked on January 31. My own Valid replaces all of that, even if its day 0 is still to come.
