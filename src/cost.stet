@@ -21,7 +21,9 @@ pub data Price { amount: Amount, unit: Unit }
 // One of several prices that add up to the job's. A total includes its waste in any case.
 pub data Part { price: Price, includes_waste: Bool = false }
 
-pub data Roof { area: SquareFeet, rise: waste.Rise }
+pub data Roof { area: SquareFeet, rise: waste.Rise, scale: waste.Scale = waste.usual_scale }
+
+pub fn Roof.waste_percent(self) -> waste.Percent { @scale.percent_for(@rise) }
 
 // Whether `cents` is the nearest whole number to the fraction, with a half going up.
 spec fn is_rounded_half_up(cents: Int, numerator: Int, denominator: Int) -> Bool {
@@ -31,7 +33,7 @@ spec fn is_rounded_half_up(cents: Int, numerator: Int, denominator: Int) -> Bool
 // What the whole job costs, in units of 10^-10 dollars. A rate is paid on the roof's area and on
 // the waste, and a total already covers both.
 spec fn job_cost(price: Price, roof: Roof) -> Int {
-  bought = roof.area.units * (100 + waste.percent_for(roof.rise))  // in 10^-4 square feet
+  bought = roof.area.units * (100 + roof.waste_percent())  // in 10^-4 square feet
   match price.unit {
     :total => price.amount.units * 1_000_000
     :per_square_foot => price.amount.units * bought * 100
@@ -52,7 +54,7 @@ pub fn per_square(price: Price, roof: Roof) -> Cents? {
     job_cost(price, roof) > Int.max_value() * scaled_squares(roof)
   }
 
-  with_waste = 100 + waste.percent_for(roof.rise)
+  with_waste = 100 + roof.waste_percent()
   cents = try match price.unit {
     :total => price.amount.units.mul_div(100, roof.area.units, :half_up)
     :per_square_foot => price.amount.units.mul_div(with_waste, 100, :half_up)
@@ -85,7 +87,7 @@ pub fn sum_per_square(parts: [Part], roof: Roof) -> Cents? {
       == rates * roof.area.units + totals * 10_000
 
     units = i128(part.price.amount.units)
-    with_waste = if part.includes_waste { 100 } else { 100 + waste.percent_for(roof.rise) }
+    with_waste = if part.includes_waste { 100 } else { 100 + roof.waste_percent() }
     match part.price.unit {
       :total => totals += units * 100
       :per_square_foot => rates += units * with_waste * 100

@@ -28,7 +28,7 @@ pub fn Report.render(self) -> Text {
 
   area = @roof.area.text().without_trailing_zeros().with_commas()
   pitch = waste.Pitch { rise: @roof.rise }
-  "{area} sq ft at {pitch} pitch, with {waste.percent_for(@roof.rise)}% waste, on {@date}\n"
+  "{area} sq ft at {pitch} pitch, with {@roof.waste_percent()}% waste, on {@date}\n"
     + @ranking_section()
     + @notes_section()
     + @expired_section()

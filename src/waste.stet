@@ -1,4 +1,5 @@
 // How much extra material a roof needs, by its pitch.
+import arrays
 
 // A pitch, as inches of rise per twelve inches of run. Three places allow for eighths of an inch.
 pub type Inches = Decimal(3)
@@ -6,13 +7,37 @@ pub type Rise = Inches where it >= 0
 
 pub type Percent = Int where 0 <= it <= 100
 
-pub fn percent_for(rise: Rise) -> Percent {
-  if rise <= 4 { 10 } else if rise <= 8 { 15 } else if rise <= 12 { 20 } else { 25 }
+// The bands of pitch, from the gentlest to the steepest.
+pub table Band | label: Str   | usual: Percent {
+  low          | "low"        | 10
+  medium       | "medium"     | 15
+  steep        | "steep"      | 20
+  very_steep   | "very-steep" | 25
 }
 
-pub proof fn steeper_never_wastes_less(gentle: Rise, steep: Rise) {
+fn band_of(rise: Rise) -> Band {
+  if rise <= 4 {
+    :low
+  } else if rise <= 8 {
+    :medium
+  } else if rise <= 12 {
+    :steep
+  } else {
+    :very_steep
+  }
+}
+
+// A percentage for each band.
+pub type Scale { percents: [Percent; 4] }
+  claim @percents[0] <= @percents[1] <= @percents[2] <= @percents[3]
+
+pub const usual_scale = Scale { percents: arrays.map(Band.all, band => band.usual) }
+
+pub fn Scale.percent_for(self, rise: Rise) -> Percent { @percents[Int(band_of(rise))] }
+
+pub proof fn steeper_never_wastes_less(scale: Scale, gentle: Rise, steep: Rise) {
   require gentle <= steep
-  claim percent_for(gentle) <= percent_for(steep)
+  claim scale.percent_for(gentle) <= scale.percent_for(steep)
 }
 
 pub data Pitch { rise: Rise }

@@ -1,12 +1,12 @@
 test "each band of waste includes its upper edge" {
-  expect percent_for(0) == 10
-  expect percent_for(4) == 10
-  expect percent_for(4.001) == 15
-  expect percent_for(8) == 15
-  expect percent_for(8.001) == 20
-  expect percent_for(12) == 20
-  expect percent_for(12.001) == 25
-  expect percent_for(1_000_000) == 25
+  expect usual_scale.percent_for(0) == 10
+  expect usual_scale.percent_for(4) == 10
+  expect usual_scale.percent_for(4.001) == 15
+  expect usual_scale.percent_for(8) == 15
+  expect usual_scale.percent_for(8.001) == 20
+  expect usual_scale.percent_for(12) == 20
+  expect usual_scale.percent_for(12.001) == 25
+  expect usual_scale.percent_for(1_000_000) == 25
 }
 
 test "a pitch is read with or without its run" {
