@@ -33,6 +33,55 @@ pub type Scale { percents: [Percent; 4] }
 
 pub const usual_scale = Scale { percents: arrays.map(Band.all, band => band.usual) }
 
+// A percentage of the estimator's own.
+pub data Choice { band: Band, percent: Percent }
+
+pub type Problem =
+  | unknown_band(Text)
+  | bad_percent(Text)
+  | repeated(Band)
+  | falling(gentler: Choice, steeper: Choice)
+
+pub Problem is Shown {
+  fn text(self) -> Text {
+    match self {
+      :unknown_band(written) => "`{written}` isn't low, medium, steep or very-steep"
+      :bad_percent(written) => "`{written}` isn't a whole number from 0 to 100, in digits alone"
+      :repeated(band) => "{band.label} is named twice"
+      :falling(gentler, steeper) =>
+        "a steeper roof can't get less waste, but {gentler.band.label} would be {gentler.percent}% "
+          + "and {steeper.band.label} {steeper.percent}%"
+    }
+  }
+}
+
+// Reads the two sides of BAND=PERCENT.
+pub fn Choice.parse(label: Str, digits: Str) -> Choice {
+  band = Band.all.first_where(known => known.label == label) else fail Problem.unknown_band(label)
+  number = digits.parse_digits(10) else fail Problem.bad_percent(digits)
+  percent = Percent.of(number) else fail Problem.bad_percent(digits)
+  Choice { band, percent }
+}
+
+// A band that isn't named keeps its usual percentage.
+pub fn Scale.new(choices: [Choice]) -> Scale {
+  for band in Band.all {
+    if choices.count(choice => choice.band == band) > 1 { fail Problem.repeated(band) }
+  }
+
+  var percents = usual_scale.percents
+  for choice in choices { percents[Int(choice.band)] = choice.percent }
+
+  // This waits for the last choice, since a later one may make room for an earlier one.
+  for at in 1..percents.size {
+    gentler = Choice { band: Band.all[at - 1], percent: percents[at - 1] }
+    steeper = Choice { band: Band.all[at], percent: percents[at] }
+    if steeper.percent < gentler.percent { fail Problem.falling(gentler, steeper) }
+  }
+
+  Scale { percents }
+}
+
 pub fn Scale.percent_for(self, rise: Rise) -> Percent { @percents[Int(band_of(rise))] }
 
 pub proof fn steeper_never_wastes_less(scale: Scale, gentle: Rise, steep: Rise) {
