@@ -18,10 +18,20 @@ data Options {
   pitch: waste.Pitch,     // the rise per 12 inches, such as 6 or 6/12
   date: time.Date?,       // the day to compare on, such as 2027-01-07 (today if it's left out)
   readings: cli.File?,    // a text file of your own readings, which settle or set aside entries
+
+  // your own waste for a band of pitch, a whole number from 0 to 100, as in medium=12.
+  // The bands are low (10% up to 4/12), medium (15% up to 8/12), steep (20% up to 12/12)
+  // and very-steep (25% beyond). Name each at most once. A steeper band can't end up
+  // with less than a gentler one
+  waste: List<(Text, Text)>,
 }
 
 Options is cli.Cli {
-  mail as "MAIL", area as "--area SQFT", pitch as "--pitch RISE", readings as "--readings FILE"
+  mail as "MAIL",
+  area as "--area SQFT",
+  pitch as "--pitch RISE",
+  readings as "--readings FILE",
+  waste as "--waste BAND=PERCENT"
 }
 
 fn today() -> time.Date { zone.local(system.time_zone()).to_local(Clock.now()).date }
@@ -30,7 +40,22 @@ fn load_readings(file: cli.File?) -> List<readings.Reading> {
   if file is some(named) { readings.parse(io.read_text(named.path())) } else { [] }
 }
 
-fn refuse_readings(why: Str) -> u8 { io.report(2, "roofquotes: {system.unquoted_line(why)}") }
+fn read_choices(pairs: [(Text, Text)]) -> List<waste.Choice> {
+  pairs.map(((label, digits)) => waste.Choice.parse(label, digits))
+}
+
+fn refuse(why: Str) -> u8 { io.report(2, "roofquotes: {system.unquoted_line(why)}") }
+
+// A space in the value of --waste, or a value that's left out, throws off the count of operands.
+// The error for that only names MAIL.
+fn report_usage(error: cli.Error) -> u8 {
+  exit_code = cli.report(error)
+  if error.reason is :too_many | :too_few and Env.args().any(arg => arg.starts_with("--waste")) {
+    Log.line("roofquotes: each --waste takes one BAND=PERCENT, with no spaces")
+  }
+
+  exit_code
+}
 
 fn main() -> u8 {
   // It compares all that it read, as the readings leave it, for the roof and on the date that it
@@ -71,9 +96,10 @@ fn main() -> u8 {
       and io.printed() == "".bytes)
     or corrections.apply returned _
 
-  options = cli.read<Options>("roofquotes") catch e { return cli.report(e) }
+  options = cli.read<Options>("roofquotes") catch e { return report_usage(e) }
+  scale = waste.Scale(read_choices(options.waste)) catch e { return refuse("--waste: {e}") }
   date = (options.date else today()) catch e { return io.report(2, "roofquotes: {e}") }
-  given = load_readings(options.readings) catch e { return refuse_readings("{e}") }
+  given = load_readings(options.readings) catch e { return refuse("{e}") }
   mail = saved_mail.load(
     options.mail.path(),
     options.mail.text(),
@@ -82,8 +108,8 @@ fn main() -> u8 {
     return io.report(2, "roofquotes: {e}")
   }
 
-  corrected = corrections.apply(mail.items, given) catch e { return refuse_readings("{e}") }
-  roof = cost.Roof { area: options.area, rise: options.pitch.rise }
+  corrected = corrections.apply(mail.items, given) catch e { return refuse("{e}") }
+  roof = cost.Roof { area: options.area, rise: options.pitch.rise, scale }
   comparison = ranking.compare(corrected.items, roof, date)
   report = Report { roof, date, comparison, set_aside: corrected.set_aside }
   Console.print(report.render().trim_suffix("\n"))
