@@ -14,7 +14,13 @@ from email.utils import format_datetime
 from fractions import Fraction
 
 TODAY = date(2027, 1, 7)
-ROOFS = [("2400", "6", 15), ("1733.25", "4", 10), ("800", "12.5", 25)]  # area, pitch and waste
+USUAL_WASTE = {"low": 10, "medium": 15, "steep": 20, "very-steep": 25}
+STEEPEST_PITCH = {"low": 4, "medium": 8, "steep": 12, "very-steep": math.inf}
+
+# Each has an area, a pitch and the estimator's own percentages.
+ROOFS = [("2400", "6", {}), ("1733.25", "4", {}), ("800", "12.5", {})]
+ROOFS += [("2400", "6", {"medium": 12}), ("1733.25", "4", {"steep": 22, "low": 0})]
+ROOFS += [("999.99", "12", {"very-steep": 100, "steep": 100})]
 
 # There are few amounts, so that many quotes tie.
 AMOUNTS = {
@@ -163,6 +169,15 @@ def draw_reading(rng, quote):
     return "\n".join(fields) if kind else "", quote
 
 
+def waste_at(pitch, own):
+    band = next(band for band, steepest in STEEPEST_PITCH.items() if Fraction(pitch) <= steepest)
+    return own.get(band, USUAL_WASTE[band])
+
+
+def waste_options(own):
+    return [word for band, percent in own.items() for word in ("--waste", f"{band}={percent}")]
+
+
 def cents_per_square(parts, area, waste):
     bought = area * (1 + Fraction(waste, 100))
     quantities = {
@@ -188,7 +203,8 @@ with open("readings.txt", "w") as file:
     file.write("\n\n".join(rng.sample(readings, len(readings))))
 
 RUNS = [(found, []), (corrected, ["--readings", "readings.txt"])]
-for (area, pitch, waste), (quotes, more_options) in itertools.product(ROOFS, RUNS):
+for (area, pitch, own), (quotes, more_options) in itertools.product(ROOFS, RUNS):
+    waste = waste_at(pitch, own)
     ranking, expired, unread, set_aside = [], [], [], []
     for quote in quotes:
         doubt = quote.price_doubt or quote.period_doubt or quote.suspicion
@@ -203,9 +219,10 @@ for (area, pitch, waste), (quotes, more_options) in itertools.product(ROOFS, RUN
     ranking.sort(key=lambda entry: (entry[0], entry[1].sent))
 
     options = ["--area", area, "--pitch", pitch, "--date", str(TODAY), *more_options]
-    command = [os.environ["PROGRAM"], "quotes.mbox", *options]
+    command = [os.environ["PROGRAM"], "quotes.mbox", *options, *waste_options(own)]
     run = subprocess.run(command, stdout=subprocess.PIPE, text=True)
     assert run.returncode == 1
+    assert f" with {waste}% waste," in run.stdout.splitlines()[0]
     compared, _, last = run.stdout.partition("\nSet aside\n")
     above, middle, below = re.split(r"\nExpired\n|\nNot compared.*\n", compared)
     rows = re.findall(r"^ *\d+ +\$([\d,]+)\.(\d\d) +(Roofer\d+)", above, re.M)
@@ -216,3 +233,18 @@ for (area, pitch, waste), (quotes, more_options) in itertools.product(ROOFS, RUN
     assert re.findall(r"^(Roofer\d+) +(unclear|\$).*  (\S+)  quotes.mbox", middle, re.M) == expired
     assert re.findall(r"^(Roofer\d+) .*  (.+)$", below, re.M) == unread
     assert re.findall(r"^(Roofer\d+) .*  (.+)$", last, re.M) == set_aside
+
+# Any percentages are used, unless they'd give some roof less waste than a gentler one.
+PITCHES = ["0", "4", "4.001", "8", "8.001", "12", "12.001", "100"]
+os.mkdir("empty")
+for _ in range(400):
+    bands = rng.sample(list(USUAL_WASTE), rng.randrange(5))
+    own = {band: rng.choice([0, 9, 10, 11, 15, 19, 20, 21, 25, 26, 100]) for band in bands}
+    pitch = rng.choice(PITCHES)
+    command = [os.environ["PROGRAM"], "empty", "--area", "1", "--pitch", pitch, *waste_options(own)]
+    run = subprocess.run(command, capture_output=True, text=True)
+    wastes = [waste_at(other, own) for other in PITCHES]
+    if wastes == sorted(wastes):
+        assert run.returncode == 0 and f" with {waste_at(pitch, own)}% waste," in run.stdout, command
+    else:
+        assert (run.returncode, run.stdout) == (2, "") and "--waste" in run.stderr, command
