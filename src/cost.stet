@@ -110,6 +110,17 @@ pub proof fn the_choice_of_rate_gives_no_edge(by_foot: Price, by_square: Price, 
   claim per_square(by_foot, roof) == per_square(by_square, roof)
 }
 
+pub proof fn waste_leaves_a_total_alone(price: Price, roof: Roof, scale: waste.Scale) {
+  require price.unit == :total
+  claim per_square(price, Roof { ..roof, scale }) == per_square(price, roof)
+}
+
+// `sum_per_square` rounds the sum of these costs, so this holds beside any other parts.
+pub proof fn waste_leaves_a_part_alone(part: Part, roof: Roof, scale: waste.Scale) {
+  require part.price.unit == :total or part.includes_waste
+  claim part_cost(part, Roof { ..roof, scale }) == part_cost(part, roof)
+}
+
 pub fn format_cents(cents: Cents) -> Text { "${Hundredths.units(cents).text().with_commas()}" }
 
 // Shows the cents, and any fraction of a cent.

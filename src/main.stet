@@ -58,12 +58,15 @@ fn report_usage(error: cli.Error) -> u8 {
 }
 
 fn main() -> u8 {
-  // It compares all that it read, as the readings leave it, for the roof and on the date that it
-  // was given.
+  // It compares all that it read, as the readings leave it, for the roof, with the waste and on the
+  // date that it was given.
   claim before ranking.compare(items, roof, date) {
     any cli.read<Options>(_, _, _, _, _) returned options {
       roof.area == options.area
         and roof.rise == options.pitch.rise
+        and any read_choices(pairs) returned choices {
+          pairs == options.waste and waste.Scale.new(choices) returned roof.scale
+        }
         and (options.date == date or (options.date is none and today returned date))
         and any corrections.apply(found, given) returned corrected {
           items == corrected.items
@@ -88,13 +91,23 @@ fn main() -> u8 {
     }
   }
 
-  // It only stops short of that if it can't tell what to do, can't read the folder or the readings,
-  // or finds a faulty reading. Then it prints no report.
+  // It only stops short of that if it can't tell what to do, can't use --waste, can't read the
+  // folder or the readings, or finds a faulty reading. Then it prints no report.
   claim cli.read<Options> failed
-    or ((today failed or load_readings failed or saved_mail.load failed or corrections.apply failed)
+    or ((read_choices failed
+        or waste.Scale.new failed
+        or today failed
+        or load_readings failed
+        or saved_mail.load failed
+        or corrections.apply failed)
       and result == 2
       and io.printed() == "".bytes)
     or corrections.apply returned _
+
+  // A --waste that can't be used is never passed over.
+  claim if read_choices failed or waste.Scale.new failed {
+    result == 2 and io.printed() == "".bytes
+  }
 
   options = cli.read<Options>("roofquotes") catch e { return report_usage(e) }
   scale = waste.Scale(read_choices(options.waste)) catch e { return refuse("--waste: {e}") }

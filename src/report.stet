@@ -20,20 +20,29 @@ pub fn Report.is_complete(self) -> Bool {
 }
 
 pub fn Report.render(self) -> Text {
+  claim result.starts_with(@first_line())
+
   // Each of these sections has a row for each entry of its list, in order.
   claim result.contains(@ranking_section())
   claim result.contains(@expired_section())
   claim result.contains(@unread_section())
   claim result.contains(@set_aside_section())
 
-  area = @roof.area.text().without_trailing_zeros().with_commas()
-  pitch = waste.Pitch { rise: @roof.rise }
-  "{area} sq ft at {pitch} pitch, with {@roof.waste_percent()}% waste, on {@date}\n"
+  @first_line()
     + @ranking_section()
     + @notes_section()
     + @expired_section()
     + @unread_section()
     + @set_aside_section()
+}
+
+fn Report.first_line(self) -> Text {
+  // It gives the percentage that this roof's costs are worked out with.
+  claim result.ends_with(" pitch, with {@roof.waste_percent()}% waste, on {@date}\n")
+
+  area = @roof.area.text().without_trailing_zeros().with_commas()
+  pitch = waste.Pitch { rise: @roof.rise }
+  "{area} sq ft at {pitch} pitch, with {@roof.waste_percent()}% waste, on {@date}\n"
 }
 
 fn Report.ranking_section(self) -> Text {

@@ -64,13 +64,38 @@ pub fn Choice.parse(label: Str, digits: Str) -> Choice {
 }
 
 // A band that isn't named keeps its usual percentage.
+spec fn wanted(choices: [Choice], band: Band) -> Percent {
+  choices.last_where(choice => choice.band == band)?.percent else band.usual
+}
+
 pub fn Scale.new(choices: [Choice]) -> Scale {
+  spec is_each_named_once = every band: Band { choices.count(choice => choice.band == band) <= 1 }
+  spec never_falls = wanted(choices, :low)
+    <= wanted(choices, :medium)
+    <= wanted(choices, :steep)
+    <= wanted(choices, :very_steep)
+  claim succeeds == (is_each_named_once and never_falls)
+  claim if succeeds {
+    every rise: Rise { result.percent_for(rise) == wanted(choices, band_of(rise)) }
+  }
+
+  // No choice is ignored, and without any, nothing changes.
+  claim if succeeds {
+    every choice in choices { result.percents[Int(choice.band)] == choice.percent }
+  }
+
+  claim if choices.is_empty() { succeeds and result == usual_scale }
+
   for band in Band.all {
     if choices.count(choice => choice.band == band) > 1 { fail Problem.repeated(band) }
   }
 
   var percents = usual_scale.percents
-  for choice in choices { percents[Int(choice.band)] = choice.percent }
+  for at, choice in choices {
+    invariant every band: Band { percents[Int(band)] == wanted(choices[..at], band) }
+
+    percents[Int(choice.band)] = choice.percent
+  }
 
   // This waits for the last choice, since a later one may make room for an earlier one.
   for at in 1..percents.size {
