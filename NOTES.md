@@ -31,14 +31,13 @@
 - The cost per square after waste is what the job costs, divided by the squares of finished roof. A
   price per square or per square foot is paid on the waste too, so it goes up by the waste
   percentage, unless my reading says `including waste`. A total covers its own waste.
-- The usual waste is 10% up to 4/12 (`low`), 15% up to 8/12 (`medium`), 20% up to 12/12 (`steep`),
-  and 25% beyond (`very-steep`). `--waste BAND=PERCENT` replaces one of those, once for each band.
-- Rule 1 is checked on all four bands, once all my percentages are in place, whatever this roof's
-  pitch is. So options that work on one job work on every job. Two bands may be equal.
+- Rule 1 is checked once all my `--waste` percentages are in place, and two bands may be equal.
 - A band's name is in lower case, with no spaces around it. A percentage may have leading zeros, but
   no sign. A band that's named twice is refused even if the percentages agree.
 - Only one fault in `--waste` is reported, before any file is read: the first value that breaks the
   form, or else the lowest band that's named twice, or else the lowest two that break rule 1.
+- If `--waste` is given and there isn't exactly one MAIL, as with `--waste medium 12`, the error
+  also says how to write `--waste`.
 - Day 0 of a validity period is the date that the message was sent, on the sender's calendar, or the
   quote's own date if that's earlier. A quote sent on January 1 and valid for 30 days is still
   ranked on January 31. My own Valid replaces all of that, even if its day 0 is still to come.
