@@ -1,5 +1,4 @@
 // How much extra material a roof needs, by its pitch.
-import arrays
 
 // A pitch, as inches of rise per twelve inches of run. Three places allow for eighths of an inch.
 pub type Inches = Decimal(3)
@@ -31,7 +30,9 @@ fn band_of(rise: Rise) -> Band {
 pub type Scale { percents: [Percent; 4] }
   claim @percents[0] <= @percents[1] <= @percents[2] <= @percents[3]
 
-pub const usual_scale = Scale { percents: arrays.map(Band.all, band => band.usual) }
+pub const usual_scale = Scale {
+  percents: [Band.low.usual, Band.medium.usual, Band.steep.usual, Band.very_steep.usual],
+}
 
 // A percentage of the estimator's own.
 pub data Choice { band: Band, percent: Percent }
