@@ -80,3 +80,90 @@ README.md or NOTES.md allows each of these, but each could cost you a job or pic
   dropped, and a side rate is ranked. A message with `X-Status: D` is left out with no word.
 - The question on `--waste medium=22` is still open, at the top of NOTES.md. Refusing it fits
   SPEC.md.
+
+## 2027-01-07, a second look
+
+**Tried,** on the built program, where the review above didn't look: about 300 cases of tables and
+their headings, messages with both a plain and an HTML copy, split texts, wrong types and charsets,
+odd spaces, forwards' subjects, mailbox separators beside deleted messages, sent dates, repeated
+options and `TZ`. 100,000 random and damaged messages each got an entry, and none panicked. A 300 MB
+message, 90 nested ones and 300 priced files in one message each took about a second or less. The
+slowest was a 25 MB Excel file with no type, at 4 s. The code hasn't changed, so the ten bugs above
+are still open, and these are new.
+
+Inputs are given as above: sent on 2027-01-04, with "Valid for 30 days." unless a period is shown,
+and run with `--area 2400 --pitch 6 --date 2027-01-07`. **Each bug gave exit code 0, and no note,**
+unless it says otherwise.
+
+### Bugs, worst first
+1. **A rate that's called a total is ranked as the job's price.** The attached CSV file
+   `Description,Total price,Unit / Reroof,450,per square` costs $517.50, and should be ranked at that
+   or not compared (rule 5). It's ranked at $18.75, as `$450.00 in total`. So is `Description,Total /
+   Installed price per square,$450`, and so are the texts `Total: $450 installed, per square` and
+   `Total: $450 - per square`. The sheet `Item,Price per square / Tear-off,60 / Shingles,340 /
+   Total,400` costs $460.00, and is ranked at $16.67.
+2. **An empty cell in a table changes the quote's date.** The CSV file `Job,PO,Quote date / Elm
+   St,,12/01/2026 / Total,9500` expired on 2026-12-31, by the label above its date (NOTES.md), and is
+   listed so if the PO is 7. It's ranked at $395.83, with a last day of 2027-02-03. An HTML table with
+   an empty cell does the same. `Job,PO,Date,Last reroof / Elm St,,1/4/2027,6/1/2005 / Total,9500` is
+   live, and is listed as expired on 2005-07-01.
+3. **A second `--readings` silently drops the first.** Let r1 be `Source: crown.eml > quote.csv /
+   From: Crown Exteriors / Skip: withdrawn`, and r2 be `Source: acme.eml / From: Acme Roofing / Price:
+   $410 per square`. On examples/quotes, `--readings r1 --readings r2` should use both or stop, since
+   a reading is never silently ignored (rule 9). Only r2 is used, and Crown's withdrawn quote is
+   ranked first.
+4. **A message's HTML is ignored if it also has a plain copy.** Both are in a multipart/alternative.
+   - The HTML is `<s>Total: $9,500</s><br>New price to follow.`, and the plain copy has the same
+     words. A struck price isn't read (NOTES.md), and isn't if the HTML comes alone. It's ranked at
+     $395.83. `<s>$380 per square</s> Make that $450.` is ranked at $437.00, with a note of the $450.
+   - The plain copy is empty, the HTML is `Total: $11,400`, and an attached text file says `Decking is
+     $3.50 per sq ft.` It shouldn't be compared (rule 7), and is ranked at $402.50. A period of 2 days
+     in such HTML is missed too, so a file's `Total: $9,500` is ranked until 2027-02-03.
+5. **A live message vanishes after a deleted one.** A mailbox ends with a message that has
+   `X-Mozilla-Status: 0009` or `X-Status: D`. Add a blank line and a live .eml file, with `Total:
+   $8,000`, to its end. The report should list that message, or the damage (rule 6), and it lists the
+   damage if the first isn't deleted. It says only "There's no valid quote to rank." The message is
+   lost too after a proper `From ` line, if the deleted one has no final line break, or has a
+   Content-Length that takes it in. It's also lost after a server's record and `From root`.
+6. **A period is read from its first number and word alone.** Each of these has `Total: $9,500`, and
+   was sent on 2026-12-28. `Valid for 2 week days` ended on 2026-12-30, and shouldn't be compared
+   (NOTES.md on business days). It's ranked until 2027-01-11. `Valid for 1 week and 3 days` is live on
+   2027-01-07, and is listed as expired on 2027-01-04. So is `Valid for 7 days to 14 days`, though a
+   range shouldn't be compared.
+7. **A forward's text is read again after a picture.** `Fwd: Quote` has three inline parts: the text
+   `FYI /  / Begin forwarded message: /  / From: Dale / Date: November 1, 2026 / Subject: Quote /  /
+   See photo`, a photo, and the text `Total: $9,500`. Forwarded text isn't read (NOTES.md), and this
+   quote ended on 2026-12-01. It's ranked at $395.83 until 2027-02-03, as the forwarder's. The exit
+   code is 1, but only for the photo.
+8. **A line's amount is ranked as a rate.** The CSV file `Description,Qty,Unit,Amount ($) /
+   Reroof,24,SQ,11400` costs $475.00, and should be ranked at that or not compared, as it isn't under
+   `Amount`. It's ranked at $13,110.00, as `$11,400.00 per square`. So it is under `Extended price`,
+   or under `Amount` beside `Qty.` or `Squares`.
+9. **A Word or Excel file can go unlisted.** `Decking is $3.50 per sq ft.` comes with bid.xlsx, whose
+   part has no Content-Type. The file should be under "Not compared" (README.md). It's nowhere in the
+   report, and the side rate is ranked at $402.50. A bid.xlsx or bid.doc that's sent as text/plain,
+   and a bid.jpg with no type, aren't listed either.
+10. **A broken amount or unit is ranked on its first half.** In a text of type `text/plain;
+    format=flowed; delsp=yes`, the lines `Total: $11, ` and `400` are shown as `Total: $11,400`, which
+    costs $475.00. It's ranked at $0.46. `Total: $1O,800`, with a letter O, is unclear (rule 5), and is
+    ranked at $0.04. `$4.50 per square foot` costs $517.50, and is ranked at $5.18 if its last space
+    is a UTF-8 no-break space in a file that's labeled iso-8859-1.
+
+### For the owner to decide
+README.md or NOTES.md allows each of these, or doesn't speak of it.
+- **Should a forward be known by its text too?** An undated file with `Total: $9,500`, in a forward
+  of a message of November 1, isn't compared under `Fwd: Quote`. It's ranked until 2027-02-03 under
+  `Re: Fwd: Quote`, `EXTERNAL: FW: Quote`, `[Fwd: Quote]` or a new subject. It's also ranked under
+  `Fwd: Quote` if the file says `Scheduled start / 02/01/2027`, which passes for its own date.
+- **Should earlier mail be left out of an attached file?** Some servers move the end of a reply into
+  ATT00001.txt. If that has `On Nov 1, 2026, … wrote: /  / > Total: $9,500`, it's ranked until
+  2027-02-03, though the reply says "That price has lapsed."
+- **Should a forwarded cover note stop a rate?** Its `Rate includes waste.` isn't read, so a dated
+  file's `$400 per square` is raised again, to $460.00.
+- **Should two files be ranked as two quotes if they're halves of one job?** materials.txt, with
+  `Total: $5,400`, and labor.txt, with `Total: $6,000`, are ranked at $225.00 and $250.00, with no
+  note. The job costs $475.00.
+- **Should your own messages be ranked?** A request in the same mailbox, `Our budget is $400 per
+  square. Your price must be valid for 30 days.`, is ranked at $460.00, under your name.
+- **How should a reading name one of two files with the same name?** Two attachments that are both
+  called scan.pdf can only be skipped together, so neither can ever be ranked.
