@@ -1194,3 +1194,31 @@ test "the help describes --waste, and each band" with scenarios {
     for band in waste.Band.all { expect help.contains("{band.label} ({band.usual}% ") }
   })
 }
+
+test "a quote's date counts with letters in its number, or a comma after that" with scenarios {
+  with_tool(() => {
+    shown = compare_quotes([
+      "Quote #Q1042 dated 12/01/2026\nTotal: $9,500",
+      "Estimate No. 2026-114 dated 12/07/2026\nTotal: $9,500",
+      "Quote #1042, dated 12/08/2026\nTotal: $9,500",
+      "This replaces quote #Q1041 dated 11/01/2026.\nTotal: $10,800",
+      "Per plans #A-2 dated 11/01/2026.\nTotal: $11,400",
+    ])
+    expected = """
+      2,400 sq ft at 6/12 pitch, with 15% waste, on 2027-01-07
+
+      Ranking, by cost per square after waste
+      #  Per square  From   Quoted               Sent        Last day    Source
+      1     $395.83  Crown  $9,500.00 in total   2027-01-04  2027-01-07  c.eml
+      2     $450.00  Dale   $10,800.00 in total  2027-01-04  2027-02-03  d.eml
+      3     $475.00  Elm    $11,400.00 in total  2027-01-04  2027-02-03  e.eml
+
+      Expired
+      From  Quoted              Sent        Last day    Source
+      Acme  $9,500.00 in total  2027-01-04  2026-12-31  a.eml
+      Best  $9,500.00 in total  2027-01-04  2027-01-06  b.eml
+
+      """
+    expect shown == CommandResult { stdout: expected }
+  })
+}
