@@ -840,3 +840,31 @@ test "a file that isn't read has its message's sender and date, and none of its 
   expect quote.sent_at == time.parse("2027-01-04T15:00:00Z")
   expect quote.price is :unclear(_) and quote.validity is :unclear(_)
 }
+
+table NumberPart | text: Str {
+  digits         | "114"
+  letter         | "Q"
+  hyphen         | "-"
+  quote_word     | "BID-"
+  number_sign    | "No"
+  month          | "Dec"
+}
+
+type NumberParts = List<NumberPart> where it.size <= 4
+
+test "what a date means doesn't depend on how a paper is numbered" (
+  before: NumberParts,
+  after: NumberParts,
+) {
+  number = "{before.map(part => part.text).join("")}7{after.map(part => part.text).join("")}"
+  numbered = "{each("#", "No. ", "")}{number}{each("", ",")}"
+  (words, start) = each(
+    ("Quote {numbered} dated", "2026-11-01"),
+    ("Our estimate {numbered} was issued on", "2026-11-01"),
+    ("Proposal {numbered} Date:", "2026-11-01"),
+    ("This replaces our earlier quote {numbered} dated", "2027-01-04"),
+    ("Per plans {numbered} dated", "2027-01-04"),
+    ("Quote {numbered} per plans dated", "2027-01-04"),
+  )
+  expect start_of(letter("{words} 11/1/2026\n{lump_sum}")) == start
+}
