@@ -42,7 +42,8 @@
   quote's own date if that's earlier. A quote sent on January 1 and valid for 30 days is still
   ranked on January 31. My own Valid replaces all of that, even if its day 0 is still to come.
 - A quote's own date has a label beside or above it, such as "Date" or "Quote #12 dated", or has a
-  line to itself, as in a letter. The date of the plans, or of a quote that it replaces, isn't its
+  line to itself, as in a letter. Its number is any run of letters, digits and hyphens that has a
+  digit, and a comma may follow it. The date of the plans, or of a quote that it replaces, isn't its
   own. A date that may not be the quote's doesn't put its period in doubt: "Issued: 3/1/2019" below
   a license number is taken as the quote's, and a date with an unknown label is ignored.
 - Only text, CSV and HTML are compared. PDF, Word and Excel files are listed for the estimator.

@@ -8,6 +8,7 @@ pub type OwnDate = issued(time.Date) | ends(time.Date) | unclear
 type Label = issue | expiry
 
 const quote_words: List<Str> = ["quote", "quotation", "estimate", "proposal", "bid"]
+const number_signs: List<Str> = ["#", "no .", "no"]
 const issue_verbs: List<Str> = ["dated", "issued", "prepared"]
 
 const issue_nouns: List<Str> = [
@@ -131,16 +132,41 @@ fn label_at(tokens: Tokens, at: Int) -> (Label, Int)? {
 
 // Returns the end of a label such as "quote date", "bid #12 dated" or "estimate was issued".
 fn quote_label_end(tokens: Tokens, at: Int) -> Int? {
-  if tokens.follows(at, ["request for"]) { return none }
+  if tokens.follows(at, ["request for"]) or is_inside_number(tokens, at) { return none }
   for before in at - 4..at {
     if tokens.text(before) is "replaces" | "replacing" | "supersedes" { return none }
   }
 
   if tokens.text(at + 1) == "date" { return at + 2 }
 
-  number = tokens.after(at + 1, ["#", "no .", "no"]) else at + 1
-  verb = if tokens.is_number(number) { number + 1 } else { at + 1 }
-  tokens.after(tokens.after(verb, ["was"]) else verb, issue_verbs)
+  end = number_end(tokens, at + 1) else at + 1
+
+  // The last letter in "quote #12A date" doesn't say whose date it is, as a word would.
+  if end > at + 1 and tokens.is_word(end - 1) and not tokens.starts_cell(end) {
+    if tokens.after(end, issue_nouns) is some(noun_end) { return noun_end }
+  }
+
+  tokens.after(tokens.after(end, ["was"]) else end, issue_verbs)
+}
+
+// Whether the word is only a part of a paper's number, as in "plans #BID-12".
+fn is_inside_number(tokens: Tokens, at: Int) -> Bool {
+  tokens.continues_run(at + 1)
+    and (tokens.continues_run(at)
+      or tokens.follows(at, number_signs)
+      or tokens.follows(at, other_papers))
+}
+
+// Returns the end of a quote's number, such as "#Q1042" or "No. 2026-114", and any comma after it.
+fn number_end(tokens: Tokens, start: Int) -> Int? {
+  first = tokens.after(start, number_signs) else start
+  var end = first + 1, has_digit = tokens.is_number(first)
+  while tokens.continues_run(end) and not issue_verbs.has(tokens.text(end)) {
+    if tokens.is_number(end) { has_digit = true }
+    end += 1
+  }
+
+  if has_digit { tokens.after(end, [","]) else end } else { none }
 }
 
 // Skips what leads from a label to its date. One dot would end the sentence.

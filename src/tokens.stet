@@ -5,7 +5,7 @@
 data Token { text: Text, gap: Gap }
 
 // What comes before a token. A tab or a run of spaces is wide, and may set columns apart.
-type Gap = nothing | narrow | wide | line
+type Gap = nothing | hyphen | narrow | wide | line
 
 pub type Tokens { items: List<Token> }
 
@@ -51,6 +51,7 @@ fn plain(text: Str) -> Text {
 
 fn gap_of(between: Str) -> Gap {
   if between.is_empty() { return :nothing }
+  if between == "-" { return :hyphen }
   if between.has('\t') or between.contains("  ") { :wide } else { :narrow }
 }
 
@@ -98,6 +99,12 @@ pub fn Tokens.starts_line(self, at: Int) -> Bool { @gap(at) == :line }
 
 // Whether the token is joined to the one before it, with no space.
 pub fn Tokens.is_joined(self, at: Int) -> Bool { @gap(at) == :nothing }
+
+// Whether the token and the one before it are in one run of letters, digits and hyphens.
+pub fn Tokens.continues_run(self, at: Int) -> Bool {
+  @gap(at) is :nothing | :hyphen
+    and [at - 1, at].all(part => @is_word(part) or @is_number(part) or @text(part) == "-")
+}
 
 // Whether the token is the first in a line, or in a column of a table or a form.
 pub fn Tokens.starts_cell(self, at: Int) -> Bool {
