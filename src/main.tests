@@ -1222,3 +1222,50 @@ test "a quote's date counts with letters in its number, or a comma after that" w
     expect shown == CommandResult { stdout: expected }
   })
 }
+
+test "a quote isn't ranked after an end that's worded in another way" with scenarios {
+  with_tool(() => {
+    shown = compare_quotes([
+      "Total: $9,500. Valid for 30 days, expiring January 5, 2027.",
+      "Total: $9,500. Valid for 30 days.\nExpires at 5pm on 01/05/2027.",
+      "Total: $9,500. Valid for 30 days.\nMust be accepted by January 5, 2027.",
+    ])
+    expected = """
+      2,400 sq ft at 6/12 pitch, with 15% waste, on 2027-01-07
+
+      There's no valid quote to rank.
+
+      Not compared: read these yourself
+      From   Source  Why
+      Acme   a.eml   it ends on 2027-01-05, before its days run out
+      Best   b.eml   it ends on 2027-01-05, before its days run out
+      Crown  c.eml   it ends on 2027-01-05, before its days run out
+
+      """
+    expect shown == CommandResult { exit_code: 1, stdout: expected }
+  })
+}
+
+test "a date that doesn't cut a quote's days short leaves it ranked" with scenarios {
+  with_tool(() => {
+    valid = "Valid for 30 days"
+    shown = compare_quotes([
+      "Total: $9,500. {valid}, expiring February 3, 2027.",
+      "Total: $9,600. {valid}.\nWe're renewing the insurance expiring January 31, 2027.",
+      "Total: $10,800. {valid} from today, and we can start January 18, 2027.",
+      "Total: $11,400. {valid}.\nAccepted by: ________ Date: ________",
+    ])
+    expected = """
+      2,400 sq ft at 6/12 pitch, with 15% waste, on 2027-01-07
+
+      Ranking, by cost per square after waste
+      #  Per square  From   Quoted               Sent        Last day    Source
+      1     $395.83  Acme   $9,500.00 in total   2027-01-04  2027-02-03  a.eml
+      2     $400.00  Best   $9,600.00 in total   2027-01-04  2027-02-03  b.eml
+      3     $450.00  Crown  $10,800.00 in total  2027-01-04  2027-02-03  c.eml
+      4     $475.00  Dale   $11,400.00 in total  2027-01-04  2027-02-03  d.eml
+
+      """
+    expect shown == CommandResult { stdout: expected }
+  })
+}
