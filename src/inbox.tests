@@ -868,3 +868,62 @@ test "what a date means doesn't depend on how a paper is numbered" (
   )
   expect start_of(letter("{words} 11/1/2026\n{lump_sum}")) == start
 }
+
+fn any_time_of_day() -> Text {
+  each(
+    "",
+    "at 5pm on ",
+    "at 5 on ",
+    "5:00 P.M. ",
+    "at 11:59 pm (EST), ",
+    "at 17:00 Central Time on ",
+    "at 12 noon on ",
+    "at midnight ",
+    "at five o'clock on ",
+    "Tuesday at 5 p.m., ",
+    "at the close of business on ",
+  )
+}
+
+type DaysLeft = Int where -3 <= it <= 33
+
+test "an end date counts whatever its label, with or without a time of day" (days_left: DaysLeft) {
+  end = time.Date.of(2027, 1, 4)?.plus_days(days_left) else panic("that's a date")
+  label = each("Expires", "Offer expiring", "Please accept by", "Accepted by:", "Good until")
+  expect start_of(letter("{lump_sum} {label} {any_time_of_day()}{end}."))
+    == if days_left < 30 { "{terms.Doubt.ends_sooner(end)}" } else { "2027-01-04" }
+}
+
+test "an end date counts in any layout, and wherever its line wraps" {
+  (label, date) = each(("Accept by", "Jan 5, 2027"), ("Expiring", "5:00 pm on 1/5/2027"))
+  message = if each(true, false) {
+    form_with(label, date)
+  } else {
+    letter("{lump_sum} {wrapped("{label} {date}")}")
+  }
+
+  expect start_of(message) == "it ends on 2027-01-05, before its days run out"
+}
+
+test "an end date with no year puts the period in doubt, whatever its label" {
+  label = each("Expires", "Expiring", "Accept by", "Must be accepted by", "Must be accepted by\n")
+  expect start_of(letter("{lump_sum} {label} {any_time_of_day()}{each("Jan. 5", "1/5")}."))
+    == "{terms.Doubt.unclear_date}"
+}
+
+test "a period isn't counted in full if it may end at a time on another day" {
+  expect start_of(letter("Total: $9,500. Valid 30 days or until {any_time_of_day()}1/5/2027."))
+    == "{terms.Doubt.unclear_validity}"
+}
+
+test "a signature, or a time with no date, isn't an end date" {
+  remark = each(
+    "Accepted by{each(":", "")} {each("Jan Smith", "April", "______\nMay we start soon?")}",
+    "Accepted by: ______\n1-800-555-1234",
+    "We accept by phone. January 5, 2027 is open.",
+    "It expires at 5pm. January 5, 2027 is open.",
+    "It expires at 5pm and we can start January 5, 2027.",
+    "Our license expires at noon on January 5, 2027.",
+  )
+  expect start_of(letter("{remark}\n{lump_sum}")) == "2027-01-04"
+}
