@@ -90,6 +90,9 @@
 - A quote isn't compared if its validity is in business days, hours or months, is a range, is a
   spelled number that isn't known, or is only an end date. Nor is one with an end date that comes
   before its days run out, or a date of its own with no year or with dots, such as 11.01.2026.
+- "Expiring", "accept by" and "accepted by" give an end date as "expires" does. A time of day may
+  come before any end date, and is ignored. "Accepted by" a month with no number, as in "Accepted
+  by: Jan Smith", is a signature.
 - Of several reasons not to compare a quote, the one given is the first of these: its price can't be
   read, its period is in doubt, its cost is too large, another amount stops its rate or its total,
   its rate may include waste.

@@ -24,11 +24,23 @@ const other_papers: List<Str> = [
 
 const end_labels: List<Str> = [
   "expiry date", "expiration date", "expiry", "expiration", "expires", "expire", "expired",
-  "offer ends", "valid to",
+  "expiring", "offer ends", "valid to", "accept by", "accepted by",
 ]
 
 const lasting_words: List<Str> = ["valid", "good", "firm", "held"]
 const until_words: List<Str> = ["until", "till", "til", "through", "thru"]
+
+const clock_words: List<Str> = [
+  "am", "pm", "a . m .", "p . m .", "a . m", "p . m", "noon", "midnight", "o ' clock", "o ’ clock",
+  "close of business", "end of business", "end of day", "end of the day",
+]
+
+// What may come between a time of day and its date.
+const after_clock: List<Str> = [
+  ",", "(", ")", "sharp", "local", "standard", "daylight", "time", "eastern", "central", "mountain",
+  "pacific", "et", "est", "edt", "ct", "cst", "cdt", "mt", "mst", "mdt", "pt", "pst", "pdt", "akst",
+  "akdt", "hst", "utc", "gmt", "in the morning", "in the afternoon", "in the evening",
+]
 
 const weekdays: List<Str> = [
   "monday", "tuesday", "wednesday", "thursday", "friday", "saturday", "sunday",
@@ -63,28 +75,44 @@ fn Label.on(self, date: time.Date) -> OwnDate {
   if self == :issue { :issued(date) } else { :ends(date) }
 }
 
+// An end may have a time of day before its date.
+fn Label.date_start(self, tokens: Tokens, at: Int) -> Int {
+  if self == :issue { at } else { skip_time(tokens, at) }
+}
+
 // Reads a label that starts at `at`, and the date after it.
 fn labeled_date(tokens: Tokens, at: Int) -> OwnDate? {
   (label, end) = try label_at(tokens, at)
-  start = skip_links(tokens, end)
+  start = label.date_start(tokens, skip_links(tokens, end))
   if not starts_at(tokens, start) { return none }
 
   if read(tokens, start) is some((date, _)) { return label.on(date) }
+  if is_for_signing(tokens, at, start) { none } else { :unclear }
+}
 
-  // The date beside a line to sign on is left blank.
-  is_blank = tokens.text(at) == "date" and not tokens.starts_line(at) and tokens.starts_line(start)
-  if is_blank { none } else { :unclear }
+// A line to sign on, and the date beside it, may be left blank. Or it's signed, perhaps by Jan.
+fn is_for_signing(tokens: Tokens, label: Int, value: Int) -> Bool {
+  match tokens.text(label) {
+    "date" => not tokens.starts_line(label) and tokens.starts_line(value)
+    "accepted" =>
+      (tokens.starts_cell(label) and tokens.starts_line(value)) or is_lone_month(tokens, value)
+    else => false
+  }
 }
 
 // Reads a date that's labeled by the cell above it, or that has a line to itself, as in a letter.
 fn date_in_cell(tokens: Tokens, at: Int, above: Int?) -> OwnDate? {
-  (date, end) = try read(tokens, at)
-  if above is some(heading) and label_at(tokens, heading) is some((label, label_end)) {
+  if above is some(heading)
+      and label_at(tokens, heading) is some((label, label_end))
+      and read(tokens, label.date_start(tokens, at)) is some((date, _)) {
     // In a form, the cell above may be followed by a date of its own.
     next = skip_links(tokens, label_end)
-    if tokens.starts_cell(next) and not starts_at(tokens, next) { return label.on(date) }
+    if tokens.starts_cell(next) and not starts_at(tokens, label.date_start(tokens, next)) {
+      return label.on(date)
+    }
   }
 
+  (date, end) = try read(tokens, at)
   stands_alone = tokens.starts_line(at) and tokens.starts_line(end) and not is_led_up_to(tokens, at)
   if stands_alone { :issued(date) } else { none }
 }
@@ -180,6 +208,30 @@ fn skip_links(tokens: Tokens, start: Int) -> Int {
   at
 }
 
+// Skips a time of day such as "at 5pm CST on", if one starts at `start`.
+pub fn skip_time(tokens: Tokens, start: Int) -> Int {
+  if starts_at(tokens, start) { return start }
+
+  lead = skip_preamble(tokens, start)
+  hour = tokens.after(lead, ["at the", "at", "by the", "by", "@"]) else lead
+  var end = hour
+  if tokens.is_number(hour)
+      or (tokens.is_word(hour) and tokens.after(hour + 1, clock_words) is not none) {
+    end += 1
+    while end < hour + 5 and tokens.text(end) == ":" and tokens.is_number(end + 1) { end += 2 }
+  }
+
+  // A lone number is only an hour after a word such as "at".
+  is_time = tokens.after(end, clock_words) is not none or end > hour + 1 or lead < hour < end
+  if not is_time { return start }
+
+  for _ in 0..reach {
+    end = tokens.after(end, clock_words) else tokens.after(end, after_clock) else break
+  }
+
+  skip_links(tokens, end)
+}
+
 fn is_weekday(word: Str) -> Bool {
   word.size >= 3 and weekdays.any(weekday => weekday.starts_with(word))
 }
@@ -201,6 +253,12 @@ pub fn starts_at(tokens: Tokens, at: Int) -> Bool {
       or tokens.text(start).count(".") == 2
       or month_of(tokens.text(after_day(tokens, start))) is not none)
   is_month_first or is_number_first
+}
+
+// With no number after it, a month may be a name or the word "may".
+fn is_lone_month(tokens: Tokens, at: Int) -> Bool {
+  month_of(tokens.text(at)) is not none
+    and not tokens.is_number(tokens.after(at + 1, [".", ",", "the"]) else at + 1)
 }
 
 // Reads 2027-01-05, 1/5/2027, 1/5/27, January 5th, 2027, 5 Jan 2027 or 5th of January 2027, and

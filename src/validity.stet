@@ -152,5 +152,5 @@ fn has_other_subject(tokens: Tokens, number: Int) -> Bool {
 fn names_a_date(tokens: Tokens, unit: Int) -> Bool {
   link = tokens.after(unit + 1, [", or", "or", ",", "("]) else unit + 1
   date = tokens.after(link, date_links) else return false
-  dates.starts_at(tokens, tokens.after(date, ["on", "from"]) else date)
+  dates.starts_at(tokens, dates.skip_time(tokens, tokens.after(date, ["on", "from"]) else date))
 }
