@@ -885,10 +885,14 @@ fn any_time_of_day() -> Text {
   )
 }
 
+fn after_sending(days: Int) -> time.Date {
+  time.Date.of(2027, 1, 4)?.plus_days(days) else panic("that's a date")
+}
+
 type DaysLeft = Int where -3 <= it <= 33
 
 test "an end date counts whatever its label, with or without a time of day" (days_left: DaysLeft) {
-  end = time.Date.of(2027, 1, 4)?.plus_days(days_left) else panic("that's a date")
+  end = after_sending(days_left)
   label = each("Expires", "Offer expiring", "Please accept by", "Accepted by:", "Good until")
   expect start_of(letter("{lump_sum} {label} {any_time_of_day()}{end}."))
     == if days_left < 30 { "{terms.Doubt.ends_sooner(end)}" } else { "2027-01-04" }
@@ -926,4 +930,48 @@ test "a signature, or a time with no date, isn't an end date" {
     "Our license expires at noon on January 5, 2027.",
   )
   expect start_of(letter("{remark}\n{lump_sum}")) == "2027-01-04"
+}
+
+const unclear_validity = "{terms.Doubt.unclear_validity}"
+
+type NearbyDays = Int where -3 <= it <= 3
+
+test "a period is in doubt exactly when it may run from a date before day 0" (
+  dated: NearbyDays,
+  visited: NearbyDays,
+) {
+  period = each("30 days", "thirty (30) calendar days,", "two weeks starting")
+  rest = each("our visit on", "today or, if sooner, from", "our visits of 2027-02-01 and")
+  lasting = "Valid for {period} from {rest} {after_sending(visited)}."
+  priced = "Quote date: {after_sending(dated)}\nTotal: $9,500."
+  (note, file) = each((lasting, priced), (priced, lasting), ("", "{priced} {lasting}"))
+  day_0 = min(dated, 0)
+  expect start_of(letter_with(note, [attachment("q.txt", file)]))
+    == if visited < day_0 { unclear_validity } else { "{after_sending(day_0)}" }
+}
+
+test "a date counts up to the end of the period's sentence, wherever that wraps" {
+  (rest, is_in_doubt) = each(
+    ("our visit on Tue. Dec. 1, 2026.", true),
+    ("our 9 a.m. visit with Mr. Lee at 12 Elm St. on 12/01/2026.", true),
+    ("the day of our walk; that was 1 December 2026.", true),
+    ("our visit on {each("December 1", "12/1", "01.12.2026")}.", true),
+    ("our Dec. 1 visit.", true),
+    ("today, and we can start on January 18.", false),
+    ("today for a 6/12 pitch if we may start.", false),
+    ("today{each(".", "!")} We visited on December 1, 2026.", false),
+    ("today, or from the 4th. We visited on December 1, 2026.", false),
+  )
+  expect start_of(letter("Total: $9,500. Valid for 30 {wrapped("days from {rest}")}"))
+    == if is_in_doubt { unclear_validity } else { "2027-01-04" }
+}
+
+test "an earlier date leaves the period alone, unless that may run from it" {
+  words = each(
+    "Valid for 30 days from today{each("\n", "\n\n", "\n- ")}Per plans dated 11/01/2026",
+    "Valid for 30 days, and we worked from plans dated 11/01/2026.",
+    "Valid for 30 days\nFrom: Acme, licensed since 3/1/2019",
+    "Valid for 30 days. The permit is good for 90 days from its issue on 12/1/2026.",
+  )
+  expect start_of(letter("Total: $9,500. {words}")) == "2027-01-04"
 }
