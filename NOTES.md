@@ -93,6 +93,12 @@
 - "Expiring", "accept by" and "accepted by" give an end date as "expires" does. A time of day may
   come before any end date, and is ignored. "Accepted by" a month with no number, as in "Accepted
   by: Jan Smith", is a signature.
+- The sentence of a period that's followed by "from" ends at a blank line, or at a full stop that
+  isn't an abbreviation's or followed by a small letter. A line break only ends it between a word in
+  lower case and a capital, and not before a date or after a word such as "our" or "with".
+- In that sentence, a date with no year or with dots puts the period in doubt, unless a comma, a
+  semicolon or "and" comes between "from" and it. Numbers such as 12/1 only count after "on" or
+  "dated", since they may be a pitch.
 - Of several reasons not to compare a quote, the one given is the first of these: its price can't be
   read, its period is in doubt, its cost is too large, another amount stops its rate or its total,
   its rate may include waste.

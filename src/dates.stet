@@ -255,6 +255,15 @@ pub fn starts_at(tokens: Tokens, at: Int) -> Bool {
   is_month_first or is_number_first
 }
 
+// Whether a day is named at `at`, even one that can't be read. A pitch or a fraction looks like
+// one, so numbers alone need a word such as "on".
+pub fn names_a_day(tokens: Tokens, at: Int) -> Bool {
+  has_month = [at, after_day(tokens, at)].any(word => month_of(tokens.text(word)) is not none)
+  starts_at(tokens, at)
+    and not is_lone_month(tokens, at)
+    and (has_month or tokens.follows(at, ["on", "dated"]))
+}
+
 // With no number after it, a month may be a name or the word "may".
 fn is_lone_month(tokens: Tokens, at: Int) -> Bool {
   month_of(tokens.text(at)) is not none
@@ -263,7 +272,7 @@ fn is_lone_month(tokens: Tokens, at: Int) -> Bool {
 
 // Reads 2027-01-05, 1/5/2027, 1/5/27, January 5th, 2027, 5 Jan 2027 or 5th of January 2027, and
 // returns where it ends.
-fn read(tokens: Tokens, at: Int) -> (time.Date, Int)? {
+pub fn read(tokens: Tokens, at: Int) -> (time.Date, Int)? {
   start = skip_preamble(tokens, at)
   if month_of(tokens.text(start)) is some(month) {
     day = tokens.after(start + 1, ["."]) else start + 1

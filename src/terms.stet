@@ -9,6 +9,7 @@ import ./validity
 pub data Findings {
   mentions: List<prices.Mention> = [],
   periods: List<validity.Period> = [],
+  period_starts: List<time.Date?> = [],  // what a period may run from, or none if it can't be read
   own_dates: List<dates.OwnDate> = [],
   may_include_waste: Bool = false,
 }
@@ -81,6 +82,7 @@ const insured_amount: Dollars = 1_000_000
 pub spec fn is_join(whole: Findings, parts: [Findings]) -> Bool {
   whole.mentions == parts.flat_map(part => part.mentions)
     and whole.periods == parts.flat_map(part => part.periods)
+    and whole.period_starts == parts.flat_map(part => part.period_starts)
     and whole.own_dates == parts.flat_map(part => part.own_dates)
     and whole.may_include_waste == parts.any(part => part.may_include_waste)
 }
@@ -88,12 +90,14 @@ pub spec fn is_join(whole: Findings, parts: [Findings]) -> Bool {
 pub fn Findings.add_text(edit self, text: Str) {
   claim @mentions == old @mentions + prices.find(Tokens(text))
   claim @periods == old @periods + validity.find(Tokens(text))
+  claim @period_starts == old @period_starts + validity.find_starts(Tokens(text))
   claim @own_dates == old @own_dates + dates.find(Tokens(text))
   claim @may_include_waste == (old @may_include_waste or prices.may_include_waste(Tokens(text)))
 
   tokens = Tokens(text)
   @mentions.append(prices.find(tokens))
   @periods.append(validity.find(tokens))
+  @period_starts.append(validity.find_starts(tokens))
   @own_dates.append(dates.find(tokens))
   if prices.may_include_waste(tokens) { @may_include_waste = true }
 }
@@ -103,6 +107,7 @@ pub fn Findings.add(edit self, other: Findings) {
 
   @mentions.extend(other.mentions)
   @periods.extend(other.periods)
+  @period_starts.extend(other.period_starts)
   @own_dates.extend(other.own_dates)
   if other.may_include_waste { @may_include_waste = true }
 }
@@ -160,6 +165,9 @@ pub fn Findings.settle(self, sent_on: time.Date) -> Terms {
     }
   }
 
+  // The days are never counted from later than a date that the quote may count them from.
+  claim if result.validity is :clear(start, _) { is_no_later(start, @period_starts) }
+
   // Its period starts no earlier than it has to, so a live quote is never shown as expired.
   claim if result.validity is :clear(start, _) {
     start == sent_on or @own_dates.has(:issued(start))
@@ -187,6 +195,7 @@ pub proof fn no_text_is_overlooked(texts: [Findings], whole: Findings, sent_on: 
 
 spec fn heeds_period(settled: Terms, text: Findings) -> Bool {
   :clear(start, days) = settled.validity else return true
+  if not is_no_later(start, text.period_starts) { return false }
   text.periods.all(found => found == :days(days)) and every own in text.own_dates {
     match own {
       :issued(date) => start <= date
@@ -206,9 +215,24 @@ spec fn heeds_price(settled: Terms, text: Findings) -> Bool {
     }
 }
 
-// There's one number of days, every date can be read, and no end date cuts those days short.
+spec fn is_no_later(start: time.Date, period_starts: [time.Date?]) -> Bool {
+  every found in period_starts { found is some(date) and start <= date }
+}
+
+// Whether the quote was sent or issued by that date.
+spec fn is_made_by(findings: Findings, sent_on: time.Date, date: time.Date) -> Bool {
+  sent_on <= date or any own in findings.own_dates { own is :issued(issued) and issued <= date }
+}
+
+// There's one number of days, every date can be read, the days can't run from before the quote was
+// made, and no end date cuts them short.
 spec fn has_clear_period(findings: Findings, sent_on: time.Date) -> Bool {
   some(:days(days)) = findings.periods.first() else return false
+  may_start_sooner = any found in findings.period_starts {
+    not (found is some(date) and is_made_by(findings, sent_on, date))
+  }
+
+  if may_start_sooner { return false }
   findings.periods.all(found => found == :days(days)) and every own in findings.own_dates {
     match own {
       :issued(_) => true
@@ -341,6 +365,10 @@ fn Findings.settle_period(self, sent_on: time.Date) -> Validity {
 
   valid_days = settle_days(@periods)
   valid_from = earliest_date(@own_dates, sent_on)
+  for start in @period_starts {
+    if not (start is some(date) and valid_from <= date) { fail Doubt.unclear_validity }
+  }
+
   for own in @own_dates {
     if own is :ends(end) and time.days_between(valid_from, end) < valid_days {
       fail Doubt.ends_sooner(end)

@@ -2,7 +2,7 @@
 // their case, spacing and line wrapping.
 
 // A word in lower case, a number such as 1,200.50, or one mark. A blank line is the mark ¶.
-data Token { text: Text, gap: Gap }
+data Token { text: Text, gap: Gap, is_capitalized: Bool = false }
 
 // What comes before a token. A tab or a run of spaces is wide, and may set columns apart.
 type Gap = nothing | hyphen | narrow | wide | line
@@ -22,7 +22,7 @@ pub fn Tokens.new(text: Str) -> Tokens {
       if not is_separator(line, at, char) {
         spelling = if char is '–' | '—' | '\u{2012}' | '\u{2212}' { "-" } else { line[at..end] }
         gap = if items.size == first { Gap.line } else { gap_of(line[last_end..at]) }
-        items.push(Token { text: spelling.lower_ascii(), gap })
+        items.push(Token { text: spelling.lower_ascii(), gap, is_capitalized: char is 'A'..='Z' })
         last_end = end
       }
 
@@ -112,6 +112,8 @@ pub fn Tokens.starts_cell(self, at: Int) -> Bool {
 }
 
 pub fn Tokens.is_word(self, at: Int) -> Bool { is_letter_at(@text(at), 0) }
+
+pub fn Tokens.is_capitalized(self, at: Int) -> Bool { @items.get(at)?.is_capitalized == true }
 
 pub fn Tokens.is_number(self, at: Int) -> Bool { is_digit_at(@text(at), 0) }
 

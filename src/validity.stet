@@ -1,5 +1,7 @@
 // Finds where a text says how many days its quote stays valid.
+import time
 import ./dates
+import ./sentences
 import ./tokens { Tokens, reach }
 
 // A period is unclear if it can't be counted in calendar days from the day that it was sent.
@@ -18,6 +20,12 @@ const fillers: List<Str> = [
 
 const date_links: List<Str> = [
   "from", "after", "of", "as of", "starting", "beginning", "effective", "until", "through",
+]
+
+// What may come between a period and the word "from".
+const before_from: List<Str> = [
+  ",", "(", ")", "-", "beginning", "counted", "counting", "effective", "only", "running",
+  "starting", "validity",
 ]
 
 // These have periods of their own, which aren't the quote's.
@@ -56,11 +64,62 @@ table spelled_number(word: Str) -> Size? {
 pub fn find(tokens: Tokens) -> List<Period> {
   var periods = List<Period>()
   for at in 0..tokens.count() {
-    if not is_count(tokens, at) and not tokens.follows(at + 1, ["for a"]) { continue }
     if period_at(tokens, at) is some(period) { periods.push(period) }
   }
 
   periods
+}
+
+// Finds the dates that a period may run from, which are those in the rest of a sentence such as
+// "valid for 30 days from our visit on December 1, 2026". One that can't be read is none.
+pub fn find_starts(tokens: Tokens) -> List<time.Date?> {
+  var starts = List<time.Date?>(), at = 0
+  while at < tokens.count() {
+    from = from_after_period(tokens, at)
+    at = if from is some(word) { add_dates(edit starts, tokens, word) } else { at + 1 }
+  }
+
+  starts
+}
+
+// Returns where the word "from" is, if it follows a period whose number is at `number`.
+fn from_after_period(tokens: Tokens, number: Int) -> Int? {
+  if not tokens.is_number(number) and not tokens.is_word(number) { return none }
+
+  var at = unit_after(tokens, number) + 1
+  while at < number + reach and before_from.has(tokens.text(at)) { at += 1 }
+  if tokens.text(at) != "from" or period_at(tokens, number) is none { return none }
+
+  is_letterhead = tokens.starts_line(at) and tokens.text(at + 1) == ":"
+  if is_letterhead { none } else { at }
+}
+
+// Adds the dates in the rest of the sentence, and returns where that ends.
+fn add_dates(edit starts: List<time.Date?>, tokens: Tokens, from: Int) -> Int {
+  // A date with no year may be a later one, as in "from today, and we can start January 18". So it
+  // only counts in the same clause as a "from".
+  var at = from + 1, is_same_clause = true
+  while at < tokens.count() and not sentences.starts_at(tokens, at) {
+    if dates.read(tokens, at) is some((date, end)) {
+      starts.push(date)
+      at = end
+      continue
+    }
+
+    if is_same_clause and dates.names_a_day(tokens, at) { starts.push(none) }
+    if tokens.text(at) == "from" { is_same_clause = true }
+    if tokens.text(at) is "," | ";" | "and" and tokens.text(at + 1) != "on" {
+      is_same_clause = false
+    }
+
+    at += 1
+  }
+
+  at
+}
+
+fn unit_after(tokens: Tokens, number: Int) -> Int {
+  tokens.after(number + 1, [") calendar", "calendar", ")"]) else number + 1
 }
 
 fn is_spelled(word: Str) -> Bool { spelled_number(word) is not none or other_counts.has(word) }
@@ -68,7 +127,9 @@ fn is_count(tokens: Tokens, at: Int) -> Bool { tokens.is_number(at) or is_spelle
 
 // Returns none if the number at `at` isn't the quote's validity period.
 fn period_at(tokens: Tokens, at: Int) -> Period? {
-  unit = tokens.after(at + 1, [") calendar", "calendar", ")"]) else at + 1
+  if not is_count(tokens, at) and not tokens.follows(at + 1, ["for a"]) { return none }
+
+  unit = unit_after(tokens, at)
   keyword = keyword_before(tokens, at)
   has_keyword_after = tokens.text(unit + 1) == "validity" and not tokens.starts_line(unit + 1)
   if keyword is none and not has_keyword_after { return none }
