@@ -1287,3 +1287,28 @@ test "a period that runs from an earlier visit isn't counted from the sent date"
     expect run_command("mail {job}") == CommandResult { exit_code: 1, stdout: expected }
   })
 }
+
+test "a second --readings stops the run" with scenarios {
+  with_tool(() => {
+    write_file("mail/a.eml", letter("Total: $9,500. Valid for 30 days."))
+    write_file("mail/b.eml", letter("Total: $9,900. Valid for 30 days.", "Best"))
+    write_file("r1.txt", "Source: a.eml\nFrom: Acme\nSkip: withdrawn\n")
+    write_file("r2.txt", "Source: b.eml\nFrom: Best\nPrice: $410 per square\n")
+    again = each("--readings r2.txt", "--readings=r2.txt", "--readings r1.txt", "--readings x")
+    refused = run_command(
+      each(
+        "mail {job} --readings r1.txt {again}",
+        "--pitch 4 {again} mail {job} {again} --readings r1.txt",
+      )
+    )
+    expect refused.exit_code == 2 and refused.stdout == "" and refused.stderr.contains("--readings")
+  })
+}
+
+test "of any other option that's repeated, the last counts" with scenarios {
+  with_tool(() => {
+    save_rate_and_total()
+    expect run_command("mail --area 1 --pitch 0 --date 2020-01-01 {job}")
+      == run_command("mail {job}")
+  })
+}
