@@ -1312,3 +1312,33 @@ test "of any other option that's repeated, the last counts" with scenarios {
       == run_command("mail {job}")
   })
 }
+
+table Spelling | option: Str {
+  spaced       | "--readings "
+  joined       | "--readings="
+}
+
+// A file of readings, and how many of the other arguments come before it.
+data Naming { spelling: Spelling, position: Position }
+type Position = Int where 0 <= it <= 4
+type Namings = List<Naming> where it.size <= 3
+
+test "there's only a report if every file of readings that's named was applied" (namings: Namings)
+    with scenarios {
+  with_tool(() => {
+    var words: List<Text> = ["mail", "--area 2400", "--pitch 6", "--date 2027-01-07", ""]
+    write_file("mail/z.eml", letter(plain_offer))
+    for at, naming in namings {
+      write_file("mail/{at}.eml", letter(plain_offer))
+      write_file("r{at}.txt", "Source: {at}.eml\nFrom: Acme\nSkip: withdrawn")
+      words[naming.position].insert(0, "{naming.spelling.option}r{at}.txt ")
+    }
+
+    shown = run_command(words.join(" "))
+    if namings.size <= 1 {
+      expect shown.exit_code == 0 and shown.stdout.count("withdrawn") == namings.size
+    } else {
+      expect shown.exit_code == 2 and shown.stdout == "" and shown.stderr.contains("--readings")
+    }
+  })
+}
