@@ -119,6 +119,8 @@
 - Costs tie if they round to the same cent. Quotes sent at the same instant stay in the order read.
 - A name's 100 characters are counted as Unicode code points.
 - A price may have four decimal places, the area two and the pitch three.
+- A second `--readings` is refused before `--waste` is checked or any file is read, even if it names
+  the same file. If `--area`, `--pitch` or `--date` is repeated, the last counts.
 - The readings file is UTF-8. A line with only spaces is blank. Field names and the words of a Price
   or a Valid are spelled just as README.md has them, in the same case and with single spaces, so
   `1 day from` is faulty.

@@ -40,6 +40,14 @@ fn load_readings(file: cli.File?) -> List<readings.Reading> {
   if file is some(named) { readings.parse(io.read_text(named.path())) } else { [] }
 }
 
+// std/cli keeps only the last. Its `reject_repeats` would refuse every other option's repeats too,
+// and a list's help would say that it can be repeated.
+fn repeats_readings() -> Bool {
+  args = Env.args()
+  options_end = args.find_where(arg => arg == "--") else args.size
+  args[..options_end].count(arg => arg.cut('=').0 == "--readings") > 1
+}
+
 fn read_choices(pairs: [(Text, Text)]) -> List<waste.Choice> {
   pairs.map(((label, digits)) => waste.Choice.parse(label, digits))
 }
@@ -91,10 +99,12 @@ fn main() -> u8 {
     }
   }
 
-  // It only stops short of that if it can't tell what to do, can't use --waste, can't read the
-  // folder or the readings, or finds a faulty reading. Then it prints no report.
+  // It only stops short of that if it can't tell what to do, is given --readings twice, can't use
+  // --waste, can't read the folder or the readings, or finds a faulty reading. Then it prints no
+  // report.
   claim cli.read<Options> failed
-    or ((read_choices failed
+    or ((repeats_readings returned true
+        or read_choices failed
         or waste.Scale.new failed
         or today failed
         or load_readings failed
@@ -109,7 +119,12 @@ fn main() -> u8 {
     result == 2 and io.printed() == "".bytes
   }
 
+  // Nor is a second file of readings.
+  claim before ranking.compare(_, _, _) { repeats_readings returned false }
+
   options = cli.read<Options>("roofquotes") catch e { return report_usage(e) }
+  if repeats_readings() { return refuse("--readings can only be given once") }
+
   scale = waste.Scale(read_choices(options.waste)) catch e { return refuse("--waste: {e}") }
   date = (options.date else today()) catch e { return io.report(2, "roofquotes: {e}") }
   given = load_readings(options.readings) catch e { return refuse("{e}") }
