@@ -975,3 +975,40 @@ test "an earlier date leaves the period alone, unless that may run from it" {
   )
   expect start_of(letter("Total: $9,500. {words}")) == "2027-01-04"
 }
+
+test "a total under $1,000 is compared exactly when no text that's read for it names a rate" (
+  cents: AroundTheLimit,
+  place: Place,
+) {
+  (remark, names_a_rate) = each(
+    ("Prices are {each("per ", "PER-", "/", "a ")}{any_measure().0}.", true),
+    (each("Billed psf", "Billed per 100 sq ft", "Billed per\nsquare", "Unit: SQ"), true),
+    ("Billed per square\nYard cleanup is included.", true),
+    (each("We measured 2 squares, or 200 sq ft.", "Felt is billed per square yard."), false),
+  )
+  total = cost.format_cents(cents + 1)
+  var texts: List<Text> = ["Valid for 30 days.", "Total: {total}.", "Terms"]
+  texts[Int(place)].add("\n\n{remark}")
+  expected = if names_a_rate and cents + 1 < 100_000 {
+    "it doesn't say whether {total} is a total or a rate"
+  } else {
+    "Acme, {total} in total, 30 days"
+  }
+
+  files = [attachment("q.txt", texts[1]), attachment("terms.txt", texts[2])]
+  expect summary(letter_with(texts[0], files)) == ["a.eml > q.txt: {expected}"]
+}
+
+test "a rate's unit stops a small total from any cell of a sheet or a table" {
+  (name, contents) = each(
+    ("q.csv", "Description,Total\nInstalled price per square,$450"),
+    ("q.csv", "Total,Per square\n450{each("", ",")}"),
+    ("q.html", "<table><tr><th>Item<th>$/sq<tr><td>Total<td>$450</table>"),
+  )
+  expect summary(letter_with("Valid for 30 days.", [attachment(name, contents)]))
+    == ["a.eml > {name}: it doesn't say whether $450.00 is a total or a rate"]
+}
+
+test "a rate in earlier mail doesn't stop a small total" {
+  expect price_in("> What do you charge per square?\nTotal: $450") == "$450.00 in total"
+}

@@ -71,6 +71,7 @@ const parts_of_a_bill: List<Str> = [
   "discount total",
 ]
 
+const unit_labels: List<Str> = ["unit :", "units :", "unit ="]
 const currency_signs: List<Str> = ["$", "usd"]
 const range_links: List<Str> = ["-", "~", "/", "to", "through", "thru", "or", "and"]
 
@@ -96,6 +97,21 @@ pub fn may_include_waste(tokens: Tokens) -> Bool {
   for at in 0..tokens.count() {
     if tokens.text(at) is not "waste" | "wastage" or tokens.follows(at, ["plus"]) { continue }
     if tokens.text(at + 1) is not "removal" | "disposal" { return true }
+  }
+
+  false
+}
+
+// Whether the text says "per square" or "per square foot" anywhere, in any spelling.
+pub fn names_a_rate(tokens: Tokens) -> Bool {
+  for at in 0..tokens.count() {
+    if rate_at(tokens, at) is not none { return true }
+
+    // A word such as "Yard" on the next line may have nothing to do with it.
+    if tokens.starts_line(at) and tokens.follows(at, ["per square", "per sq"]) { return true }
+    if tokens.after(at, unit_labels) is some(value) and measure_at(tokens, value) is not none {
+      return true
+    }
   }
 
   false
@@ -301,7 +317,7 @@ fn rate_before(tokens: Tokens, end: Int) -> Unit? {
 fn unit_field(tokens: Tokens) -> Unit? {
   var units = List<Unit>()
   for at in 0..tokens.count() {
-    value = tokens.after(at, ["unit :", "units :", "unit ="]) else continue
+    value = tokens.after(at, unit_labels) else continue
     if (rate_at(tokens, value) else measure_at(tokens, value)) is some((unit, _)) {
       units.push_unique(unit)
     } else if tokens.after(value, total) is not none {

@@ -12,6 +12,7 @@ pub data Findings {
   period_starts: List<time.Date?> = [],  // what a period may run from, or none if it can't be read
   own_dates: List<dates.OwnDate> = [],
   may_include_waste: Bool = false,
+  names_a_rate: Bool = false,
 }
 
 // `other_amounts` are the sums of money that were mentioned beside a clear price.
@@ -85,6 +86,7 @@ pub spec fn is_join(whole: Findings, parts: [Findings]) -> Bool {
     and whole.period_starts == parts.flat_map(part => part.period_starts)
     and whole.own_dates == parts.flat_map(part => part.own_dates)
     and whole.may_include_waste == parts.any(part => part.may_include_waste)
+    and whole.names_a_rate == parts.any(part => part.names_a_rate)
 }
 
 pub fn Findings.add_text(edit self, text: Str) {
@@ -93,6 +95,7 @@ pub fn Findings.add_text(edit self, text: Str) {
   claim @period_starts == old @period_starts + validity.find_starts(Tokens(text))
   claim @own_dates == old @own_dates + dates.find(Tokens(text))
   claim @may_include_waste == (old @may_include_waste or prices.may_include_waste(Tokens(text)))
+  claim @names_a_rate == (old @names_a_rate or prices.names_a_rate(Tokens(text)))
 
   tokens = Tokens(text)
   @mentions.append(prices.find(tokens))
@@ -100,6 +103,7 @@ pub fn Findings.add_text(edit self, text: Str) {
   @period_starts.append(validity.find_starts(tokens))
   @own_dates.append(dates.find(tokens))
   if prices.may_include_waste(tokens) { @may_include_waste = true }
+  if prices.names_a_rate(tokens) { @names_a_rate = true }
 }
 
 pub fn Findings.add(edit self, other: Findings) {
@@ -110,6 +114,7 @@ pub fn Findings.add(edit self, other: Findings) {
   @period_starts.extend(other.period_starts)
   @own_dates.extend(other.own_dates)
   if other.may_include_waste { @may_include_waste = true }
+  if other.names_a_rate { @names_a_rate = true }
 }
 
 pub fn Findings.names_a_price(self) -> Bool {
@@ -143,6 +148,11 @@ pub fn Findings.settle(self, sent_on: time.Date) -> Terms {
   // A total is never clear if the quote names more money than that, short of a million.
   claim if result.price is :clear(price) and price.unit == :total {
     not @mentions.any(found => may_exceed(found, price.amount))
+  }
+
+  // What may be the price of one square is never taken for that of the whole job.
+  claim if result.price is :clear(price) and price.unit == :total {
+    price.amount >= 1000 or not @names_a_rate
   }
 
   // Nothing else makes a price suspect.
