@@ -101,7 +101,7 @@
   "dated", since they may be a pitch.
 - Of several reasons not to compare a quote, the one given is the first of these: its price can't be
   read, its period is in doubt, its cost is too large, another amount stops its rate or its total,
-  its rate may include waste.
+  its total may be a rate, its rate may include waste.
 - "Waste removal", "waste disposal" and "plus waste" may be hyphenated or wrapped across a line, but
   not across a blank one. "Wasted" isn't the word "waste".
 - Beside a price, an odd amount counts as the most that it may mean: $12.9k and $12 900 as $12,900,

@@ -57,7 +57,8 @@ fn labeled_columns(header: [Text], values: [Text]) -> Text {
     text.add(if is_area { "{field} sq ft\n\n" } else { "{field}\n\n" })
   }
 
-  text
+  // A heading may say that the price is a rate, even if the row stops short of it.
+  text + header[values.size..].filter(cell => prices.names_a_rate(Tokens(cell))).join("\n\n")
 }
 
 // The first cell that's filled in labels the rest.

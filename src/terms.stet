@@ -73,7 +73,8 @@ pub Doubt is Shown {
   }
 }
 
-// An amount of this size beside a rate may be the job's real price.
+// An amount of this size beside a rate may be the job's real price, and a smaller total may be a
+// rate.
 const large_amount: Dollars = 1000
 
 // An amount of this size beside a total is usually the roofer's insurance.
@@ -159,6 +160,7 @@ pub fn Findings.settle(self, sent_on: time.Date) -> Terms {
   claim if result.price is :suspect(price, _) {
     if price.unit == :total {
       @mentions.any(found => may_exceed(found, price.amount))
+        or (price.amount < 1000 and @names_a_rate)
     } else {
       @may_include_waste or not @mentions.all(is_small_if_other)
     }
@@ -194,7 +196,7 @@ pub fn Findings.settle(self, sent_on: time.Date) -> Terms {
 }
 
 // What a cover note or a sheet of terms says is never overlooked: not a shorter period or an older
-// date, nor another price, a large amount or waste.
+// date, nor another price, a large amount, a rate's unit or waste.
 pub proof fn no_text_is_overlooked(texts: [Findings], whole: Findings, sent_on: time.Date) {
   require is_join(whole, texts)
 
@@ -220,6 +222,7 @@ spec fn heeds_price(settled: Terms, text: Findings) -> Bool {
   text.mentions.all(found => agrees(found, price))
     and if price.unit == :total {
       not text.mentions.any(found => may_exceed(found, price.amount))
+        and (price.amount >= 1000 or not text.names_a_rate)
     } else {
       text.mentions.all(is_small_if_other) and not text.may_include_waste
     }
@@ -334,6 +337,8 @@ fn price_with(amount: Amount, mentions: [prices.Mention]) -> Price? {
 fn Findings.judge(self, price: Price) -> Quoted {
   match (price.unit, largest_rival(@mentions, price)) {
     (:total, some(rival)) => :suspect(price, :total_and_larger_amount(rival))
+    (:total, none) if price.amount < large_amount and @names_a_rate =>
+      :suspect(price, :no_unit(price.amount))
     (:total, none) => :clear(price)
     (_, some(rival)) => :suspect(price, :rate_and_large_amount(rival))
     (_, none) => if @may_include_waste { :suspect(price, :rate_and_waste) } else { :clear(price) }
