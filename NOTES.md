@@ -78,6 +78,9 @@
 - "Square foot total" has no unit even beside a "Unit" field, but does if "per sq ft" follows the
   amount. The dot in "sq. ft. Total" isn't taken for the end of a sentence. "Per S.F. total" has no
   unit either.
+- The label in which "area" or "bundles" counts runs back from its colon to the start of its cell or
+  its sentence, or to another value. One that ends in a currency, as "Total (USD)" does, gives its
+  number that currency. A price that may be a count stops any other price in its quote too.
 - A price isn't compared if it's a bound ("at least", "and up"), a credit, abbreviated ($1.2M) or in
   another country's dollars. Two numbers that may be unrelated, as in "400 - $450", are a range if
   the first is the smaller and at least half of the second.

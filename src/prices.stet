@@ -1,11 +1,13 @@
 // Finds the amounts of money in a text, and the unit that the text gives each of them.
 import ./cost { Amount, Dollars, Price, Unit }
+import ./sentences
 import ./tokens { Tokens, reach }
 
 pub type Mention =
   | price(Price)
   | without_unit(Amount)  // called the price, but neither a total nor a rate
   | unclear(Text)         // a price that isn't one plain amount, such as a range
+  | maybe_count(Text)     // a price with no currency, which may be an area or a count
   | other(OtherAmount)    // money that isn't the price, such as a deposit
 
 // `value` is none if the number is too garbled or too large to read. An amount that was abbreviated
@@ -136,6 +138,8 @@ fn mention_at(tokens: Tokens, number: Int, stated_unit: Unit?, has_quantity: Boo
     return :other(other_amount(tokens, number))
   }
 
+  if end - start == 1 and may_be_count(tokens, number) { return :maybe_count(tokens.text(number)) }
+
   written = "${tokens.text(number)}"
   if is_inexact(tokens, span) or (meaning == :unit(:total) and has_loose_measure(tokens, end)) {
     return :unclear(written)
@@ -185,6 +189,21 @@ fn may_be_money(tokens: Tokens, number: Int, label: Meaning?) -> Bool {
     and not is_counted
     and read_amount(without_thousands_dot(tokens.text(number))) is some(amount)
     and amount >= 1000
+}
+
+// Whether a field's value may not be money, although its label is a price's. The label starts with
+// its cell or its sentence, or after another value.
+fn may_be_count(tokens: Tokens, number: Int) -> Bool {
+  if tokens.follows(number - 1, ["$", "usd", "( $ )", "( usd )"]) { return false }
+
+  for at in reverse 0..number - 1 {
+    if tokens.text(at) is "area" | "bundles" { return true }
+
+    is_value = tokens.is_number(at) and tokens.follows(at, [":", "=", "$"])
+    if is_value or tokens.starts_cell(at) or sentences.starts_at(tokens, at) { break }
+  }
+
+  false
 }
 
 fn is_small(digits: Str) -> Bool { read_loosely(digits) is some(value) and value < 1000 }

@@ -44,6 +44,7 @@ pub type Doubt =
   | no_price
   | no_unit(Amount)
   | unclear_price(Text)
+  | maybe_count(Text)
   | two_prices(Price, Price)
   | total_and_larger_amount(OtherAmount)
   | rate_and_large_amount(OtherAmount)
@@ -60,6 +61,7 @@ pub Doubt is Shown {
       :no_price => "no total, price per square foot or price per square was found"
       :no_unit(amount) => "it doesn't say whether {cost.format_amount(amount)} is a total or a rate"
       :unclear_price(written) => "the price at {written} isn't one plain amount of dollars"
+      :maybe_count(written) => "{written} may be an area or a count"
       :two_prices(a, b) => "it gives more than one price: {a} and {b}"
       :total_and_larger_amount(other) => "it gives a total and also {other.in_full()}"
       :rate_and_large_amount(other) => "it gives a rate and also {other.in_full()}"
@@ -119,7 +121,9 @@ pub fn Findings.add(edit self, other: Findings) {
 }
 
 pub fn Findings.names_a_price(self) -> Bool {
-  claim result == any found in @mentions { found is :price(_) | :without_unit(_) | :unclear(_) }
+  claim result == any found in @mentions {
+    found is :price(_) | :without_unit(_) | :unclear(_) | :maybe_count(_)
+  }
 
   @mentions.any(found => found is not :other(_))
 }
@@ -139,6 +143,9 @@ pub fn Findings.settle(self, sent_on: time.Date) -> Terms {
   claim if result.price is :clear(price) | :suspect(price, _) {
     @mentions.has(:price(price)) and @mentions.all(found => agrees(found, price))
   }
+
+  // No price is clear in a quote where one may be an area or a count.
+  claim if @mentions.any(found => found is :maybe_count(_)) { result.price is :unclear(_) }
 
   // A rate is never clear beside an amount that may be the job's real price, and waste is never
   // added to one that may have it already.
@@ -268,7 +275,7 @@ spec fn agrees(mention: prices.Mention, price: Price) -> Bool {
   match mention {
     :price(found) => found == price or restates(found, price) or restates(price, found)
     :without_unit(amount) => amount == price.amount
-    :unclear(_) => false
+    :unclear(_) | :maybe_count(_) => false
     :other(_) => true
   }
 }
@@ -282,7 +289,7 @@ spec fn may_exceed(mention: prices.Mention, total: Amount) -> Bool {
   match mention {
     :price(found) => total < found.amount < 1_000_000
     :without_unit(amount) => total < amount < 1_000_000
-    :unclear(_) => true
+    :unclear(_) | :maybe_count(_) => true
     :other(other) => if other.value is some(value) { total < value < 1_000_000 } else { true }
   }
 }
@@ -302,10 +309,13 @@ fn settle_price(mentions: [prices.Mention]) -> Price {
   var price: Price? = none
   for at, mention in mentions {
     invariant every seen in mentions[..at] {
-      if seen is :price(_) | :unclear(_) { price is some(first) and agrees(seen, first) }
+      if seen is :price(_) | :unclear(_) | :maybe_count(_) {
+        price is some(first) and agrees(seen, first)
+      }
     }
 
     if mention is :unclear(written) { fail Doubt.unclear_price(written) }
+    if mention is :maybe_count(written) { fail Doubt.maybe_count(written) }
     :price(found) = mention else continue
     first = price else found
     if not is_same_price(first, found) { fail Doubt.two_prices(first, found) }
