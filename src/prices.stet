@@ -73,6 +73,7 @@ const parts_of_a_bill: List<Str> = [
   "discount total",
 ]
 
+const count_headings: List<Str> = ["squares", "area", "qty", "quantity"]
 const unit_labels: List<Str> = ["unit :", "units :", "unit ="]
 const currency_signs: List<Str> = ["$", "usd"]
 const range_links: List<Str> = ["-", "~", "/", "to", "through", "thru", "or", "and"]
@@ -195,6 +196,7 @@ fn may_be_money(tokens: Tokens, number: Int, label: Meaning?) -> Bool {
 // its cell or its sentence, or after another value.
 fn may_be_count(tokens: Tokens, number: Int) -> Bool {
   if tokens.follows(number - 1, ["$", "usd", "( $ )", "( usd )"]) { return false }
+  if tokens.is_marked_as_count(number) { return true }
 
   for at in reverse 0..number - 1 {
     if tokens.text(at) is "area" | "bundles" { return true }
@@ -226,6 +228,26 @@ pub fn is_area(field: Tokens, next_cell: Tokens) -> Bool {
   is_large_with_cents(field.text(number))
     and label_before(field, number) is none
     and next_cell.after(0, square_foot) is not none
+}
+
+// Whether the cell has just a word such as "Qty", apart from any marks after that.
+pub fn is_count_heading(cell: Tokens) -> Bool {
+  end = cell.after(0, square_foot) else cell.after(0, count_headings) else return false
+  for at in end..cell.count() {
+    if cell.text(at) is not "." | ":" | "|" | "¶" { return false }
+  }
+
+  true
+}
+
+// Whether the cell starts with a word such as "Amount", and has no number of its own.
+pub fn is_price_heading(cell: Tokens) -> Bool {
+  if not (price_words.has(cell.text(0)) or cell.text(0) is "total" | "$" | "usd") { return false }
+  for at in 1..cell.count() {
+    if cell.is_number(at) { return false }
+  }
+
+  true
 }
 
 // A rate outranks the word "total" on either side, as in "Total: $450 per square".

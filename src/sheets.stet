@@ -1,6 +1,7 @@
 // Rewrites a CSV file as labeled lines, which can be read like any other quote.
 import csv
 import ./prices
+import ./tables { Cell, Headings }
 import ./tokens { Tokens }
 
 pub fn to_text(sheet: Str) -> Text {
@@ -9,7 +10,7 @@ pub fn to_text(sheet: Str) -> Text {
   rows = csv.rows(csv.repair(sheet, separator, leniency), separator)
   if rows is [header, values] and not header.any(has_digit) {
     if separator == ',' and has_split_amount(values) { fail UnevenRow {} }
-    return labeled_columns(header, values)
+    return labeled_columns(header, with_marks(rows)[1])
   }
 
   // The cells after a row's label stay side by side, where a split amount is seen as one.
@@ -17,7 +18,7 @@ pub fn to_text(sheet: Str) -> Text {
     fail UnevenRow {}
   }
 
-  rows.map(labeled_row).join("\n\n")
+  with_marks(rows).map(labeled_row).join("\n\n")
 }
 
 pub data UnevenRow {}
@@ -26,6 +27,19 @@ pub UnevenRow is Shown {
   fn text(self) -> Text {
     "a row doesn't fit its columns, so an amount may be split at a comma"
   }
+}
+
+// Marks the numbers under a heading such as "Qty", while the empty cells still keep their columns.
+fn with_marks(rows: [List<Text>]) -> List<List<Text>> {
+  var headings = Headings(), marked = List<List<Text>>()
+  for row in rows {
+    var cells = List<Cell>()
+    for column, text in row { cells.push(Cell { column, text }) }
+    marked.push(cells.map(cell => headings.mark(cell)))
+    headings.read(cells)
+  }
+
+  marked
 }
 
 fn has_digit(cell: Text) -> Bool { cell.bytes.any(byte => byte.is_digit()) }

@@ -2,7 +2,7 @@
 // their case, spacing and line wrapping.
 
 // A word in lower case, a number such as 1,200.50, or one mark. A blank line is the mark ¶.
-data Token { text: Text, gap: Gap, is_capitalized: Bool = false }
+data Token { text: Text, gap: Gap, is_capitalized: Bool = false, is_marked: Bool = false }
 
 // What comes before a token. A tab or a run of spaces is wide, and may set columns apart.
 type Gap = nothing | hyphen | narrow | wide | line
@@ -12,17 +12,39 @@ pub type Tokens { items: List<Token> }
 // How many tokens apart a number and the words that describe it may be.
 pub const reach = 12
 
+// Unicode keeps this for a program's own use. It only sets `is_marked` on the number after it.
+const count_mark = '\u{fdd0}'
+const count_mark_text = "{count_mark}"
+
+// Returns a text with the same tokens, whose numbers are known to be under a count's heading.
+pub fn mark_as_counts(text: Str) -> Text {
+  var marked = ""
+  for char in text.chars {
+    if char is '0'..='9' { marked.push_char(count_mark) }
+    marked.push_char(char)
+  }
+
+  marked
+}
+
 pub fn Tokens.new(text: Str) -> Tokens {
   var items = List<Token>()
   for line in plain(text).lines() {
     first = items.size
-    var at = 0, last_end = 0
+    var at = 0, last_end = 0, is_marked = false
     while line.bytes.decode_char(at) is some((char, size)) {
       end = token_end(line, at) else at + size
-      if not is_separator(line, at, char) {
+      if char == count_mark {
+        is_marked = true
+      } else if not is_separator(line, at, char) {
         spelling = if char is '–' | '—' | '\u{2012}' | '\u{2212}' { "-" } else { line[at..end] }
-        gap = if items.size == first { Gap.line } else { gap_of(line[last_end..at]) }
-        items.push(Token { text: spelling.lower_ascii(), gap, is_capitalized: char is 'A'..='Z' })
+        items.push(Token {
+          text: spelling.lower_ascii(),
+          gap: if items.size == first { Gap.line } else { gap_of(line[last_end..at]) },
+          is_capitalized: char is 'A'..='Z',
+          is_marked: replace(edit is_marked, false),
+        })
+
         last_end = end
       }
 
@@ -35,12 +57,14 @@ pub fn Tokens.new(text: Str) -> Tokens {
   Tokens { items }
 }
 
-// Leaves out the characters that can't be seen, and makes every hyphen the usual one.
+// Leaves out the characters that can't be seen and the marks inside a number, and makes every
+// hyphen the usual one.
 fn plain(text: Str) -> Text {
   var kept = ""
   for char in text.chars {
     match char {
       '\u{ad}' | '\u{200b}'..='\u{200f}' | '\u{2060}' | '\u{feff}' => {}
+      _ if char == count_mark and kept.bytes.last() is some('0'..='9' | ',' | '.') => {}
       '\u{2010}' | '\u{2011}' => kept.push('-')
       else => kept.push_char(char)
     }
@@ -49,7 +73,8 @@ fn plain(text: Str) -> Text {
   kept
 }
 
-fn gap_of(between: Str) -> Gap {
+fn gap_of(skipped: Str) -> Gap {
+  between = skipped.trim_suffix(count_mark_text)
   if between.is_empty() { return :nothing }
   if between == "-" { return :hyphen }
   if between.has('\t') or between.contains("  ") { :wide } else { :narrow }
@@ -114,6 +139,8 @@ pub fn Tokens.starts_cell(self, at: Int) -> Bool {
 pub fn Tokens.is_word(self, at: Int) -> Bool { is_letter_at(@text(at), 0) }
 
 pub fn Tokens.is_capitalized(self, at: Int) -> Bool { @items.get(at)?.is_capitalized == true }
+
+pub fn Tokens.is_marked_as_count(self, at: Int) -> Bool { @items.get(at)?.is_marked == true }
 
 pub fn Tokens.is_number(self, at: Int) -> Bool { is_digit_at(@text(at), 0) }
 

@@ -11,3 +11,21 @@ test "a phrase matches across a wrapped line, but not across a blank one" {
   expect Tokens("per square\n\nfoot").after(1, ["square foot", "square"]) == 2
   expect Tokens("up to $5").follows(2, ["up to"])
 }
+
+table Piece | text: Str {
+  digit     | "4"
+  letter    | "Q"
+  comma     | ","
+  dot       | "."
+  hyphen    | "-"
+  sign      | "$"
+  space     | " "
+  line      | "\n"
+  invisible | "\u{200b}"
+}
+
+test "marking a text's numbers as counts changes nothing else" (pieces: List<Piece>) {
+  text = pieces.map(piece => piece.text).join("")
+  expect Tokens(mark_as_counts(text)).items.map(token => Token { ..token, is_marked: false })
+    == Tokens(text).items
+}

@@ -1,0 +1,42 @@
+// Tells which columns of a table hold areas or counts. Their numbers are marked, since a table is
+// read as text, which has no columns.
+import ./prices
+import ./tokens { Tokens }
+
+pub data Cell { column: Int, text: Str }
+
+// What the rows that have been read say about those below them.
+pub type Headings { count_columns: Set<Int> }
+
+pub fn Headings.new() -> Headings { Headings { count_columns: Set() } }
+
+// Returns the cell's text, with its numbers marked if it's under a heading such as "Qty".
+pub fn Headings.mark(self, cell: Cell) -> Text {
+  if @count_columns.has(cell.column) { tokens.mark_as_counts(cell.text) } else { cell.text }
+}
+
+// Any row with no amount may have headings, since there may be a title or another table above it.
+// But it may also be one such as "Dumpster, included", so only a price's heading ends a count's.
+pub fn Headings.read(edit self, row: [Cell]) {
+  if not may_have_headings(row) { return }
+
+  for cell in row {
+    words = Tokens(cell.text)
+    if prices.is_count_heading(words) { @count_columns.add(cell.column) }
+    if prices.is_price_heading(words) { _ = @count_columns.swap_remove(cell.column) }
+  }
+}
+
+fn may_have_headings(row: [Cell]) -> Bool {
+  if row.any(cell => is_amount(cell.text)) { return false }
+
+  // The row "Unit, sq ft" gives the unit of a price below it.
+  [label, _] = row.filter(cell => not cell.text.is_blank()) else return true
+  words = Tokens(label.text)
+  words.text(0) is not "unit" | "units" or words.is_word(1)
+}
+
+fn is_amount(text: Str) -> Bool {
+  text.bytes.any(byte => byte.is_digit())
+    and (text.has('$') or not text.bytes.any(byte => byte.is_letter()))
+}
