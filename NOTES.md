@@ -83,7 +83,8 @@
   number that currency. A price that may be a count stops any other price in its quote too.
 - A column's heading may be in any row above that has no amount, and may end in a dot or a colon. A
   count's heading holds until one below it starts with a word such as "Amount" or "Price". A row of
-  just "Unit" and a measure has no heading, since it gives the price's unit.
+  just "Unit" and a measure has no heading, since it gives the price's unit. An HTML cell that spans
+  columns is in the first of them.
 - A price isn't compared if it's a bound ("at least", "and up"), a credit, abbreviated ($1.2M) or in
   another country's dollars. Two numbers that may be unrelated, as in "400 - $450", are a range if
   the first is the smaller and at least half of the second.

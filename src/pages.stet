@@ -2,6 +2,8 @@
 import html
 import html/appearance
 import ./styles { Styles }
+import ./tables { Cell, Headings }
+import ./tokens
 
 // What has to be written before the next words.
 table Gap   | text: Str {
@@ -19,12 +21,29 @@ data Element {
   is_preformatted: Bool = false,
   is_set_apart: Bool = false,
   sets_children_apart: Bool = false,
+  grid: Int = 0,  // which of the reader's grids is that of the nearest table around it
+  is_under_count: Bool = false,
 }
 
-type Reader { styles: Styles, open: List<Element> = [], text: Text = "", gap: Gap = :nothing }
+// A table, as far as it has been read. `row` has each cell's column, and where its text starts.
+data Grid { headings: Headings = Headings(), row: List<(Int, Int)> = [], next_column: Int = 0 }
+
+// The first grid is for the cells that aren't in any table.
+type Reader {
+  styles: Styles,
+  open: List<Element> = [],
+  grids: List<Grid> = [Grid {}],
+  text: Text = "",
+  gap: Gap = :nothing,
+}
 
 // Browsers don't nest elements any deeper, so an end tag is looked for no further back.
 const max_depth = 512
+
+// Nor do they let a cell span more columns.
+const max_span = 1000
+
+const gap_marks = ascii_set(" |\n")
 
 const blocks: List<Str> = [
   "p", "div", "table", "ul", "ol", "li", "pre", "blockquote", "hr", "h1", "h2", "h3", "h4", "h5",
@@ -52,12 +71,25 @@ fn Reader.start(edit self, tag: html.Tag) {
   parent = copy (@open.last() else Element { name: "" })
   style = @styles.of(tag)
   is_empty = html.is_void(tag.name) or tag.is_self_closing
-  element = Element {
+  var element = Element {
     name: tag.name,
     is_left_out: parent.is_left_out or (not is_empty and is_left_out(tag.name, style)),
     is_preformatted: parent.is_preformatted or tag.name == "pre",
     is_set_apart: parent.sets_children_apart or is_set_apart(style),
     sets_children_apart: style.separates_children,
+    grid: parent.grid,
+    is_under_count: parent.is_under_count,
+  }
+
+  match tag.name {
+    "table" => {
+      @grids[parent.grid].row.clear()  // A row that holds a table only lays out the page.
+      element.grid = @grids.size
+      @grids.push(Grid {})
+    }
+    "tr" => @grids[parent.grid].end_row(@text)
+    "td" | "th" => element.is_under_count = @grids[parent.grid].start_cell(tag, @text.size)
+    else => {}
   }
 
   if not element.is_left_out {
@@ -74,6 +106,26 @@ fn Reader.start(edit self, tag: html.Tag) {
   }
 
   if not is_empty { @open.push(element) }
+}
+
+// Returns whether the cell is under a heading such as "Qty".
+fn Grid.start_cell(edit self, tag: html.Tag, text_start: Int) -> Bool {
+  column = @next_column
+  @row.push((column, text_start))
+  @next_column += (tag.get("colspan")?.trim().to_int() else 1).clamp(1, max_span)
+  @headings.is_count(column)
+}
+
+fn Grid.end_row(edit self, text: Str) {
+  var cells = List<Cell>()
+  for at, (column, start) in @row {
+    end = @row.get(at + 1)?.1 else text.size
+    cells.push(Cell { column, text: text[start..end].trim_chars(gap_marks) })
+  }
+
+  @headings.read(cells)
+  @row.clear()
+  @next_column = 0
 }
 
 fn Reader.end(edit self, name: Str) {
@@ -120,7 +172,8 @@ fn Reader.add(edit self, words: Str) {
   if @is_leaving_out() { return }
 
   is_preformatted = @open.last()?.is_preformatted else false
-  for char in words.chars {
+  shown = if @open.last()?.is_under_count == true { tokens.mark_as_counts(words) } else { words }
+  for char in shown.chars {
     if is_preformatted or not char.is_space() {
       @text.add(replace(edit @gap, :nothing).text)
       @text.push_char(char)

@@ -234,7 +234,7 @@ pub fn is_area(field: Tokens, next_cell: Tokens) -> Bool {
 pub fn is_count_heading(cell: Tokens) -> Bool {
   end = cell.after(0, square_foot) else cell.after(0, count_headings) else return false
   for at in end..cell.count() {
-    if cell.text(at) is not "." | ":" | "|" | "¶" { return false }
+    if cell.text(at) is not "." | ":" | "¶" { return false }
   }
 
   true

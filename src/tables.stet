@@ -10,9 +10,11 @@ pub type Headings { count_columns: Set<Int> }
 
 pub fn Headings.new() -> Headings { Headings { count_columns: Set() } }
 
+pub fn Headings.is_count(self, column: Int) -> Bool { @count_columns.has(column) }
+
 // Returns the cell's text, with its numbers marked if it's under a heading such as "Qty".
 pub fn Headings.mark(self, cell: Cell) -> Text {
-  if @count_columns.has(cell.column) { tokens.mark_as_counts(cell.text) } else { cell.text }
+  if @is_count(cell.column) { tokens.mark_as_counts(cell.text) } else { cell.text }
 }
 
 // Any row with no amount may have headings, since there may be a title or another table above it.
