@@ -85,6 +85,9 @@
   count's heading holds until one below it starts with a word such as "Amount" or "Price". A row of
   just "Unit" and a measure has no heading, since it gives the price's unit. An HTML cell that spans
   columns is in the first of them.
+- In plain text, tabs or bars set a table's columns apart, and each one counts. Or else two spaces
+  do, and a number is under the heading that's nearest. A line with one cell that isn't indented
+  isn't a row, unless its number starts right under a heading.
 - A price isn't compared if it's a bound ("at least", "and up"), a credit, abbreviated ($1.2M) or in
   another country's dollars. Two numbers that may be unrelated, as in "400 - $450", are a range if
   the first is the smaller and at least half of the second.

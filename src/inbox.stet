@@ -9,6 +9,7 @@ import ./ranking { Item, Quote, Unread }
 import ./replies
 import ./sheets
 import ./terms { Findings }
+import ./text_tables
 
 pub data Inbox { items: List<Item> = [] }  // in the order read
 
@@ -81,7 +82,12 @@ fn body_findings(message: mime.Part) -> Findings {
     if part.headers.file_name() is not none { continue }
 
     text = documents.text(part)
-    plain = if documents.kind(part.headers) == :page { pages.to_text(text) } else { text }
+    plain = if documents.kind(part.headers) == :page {
+      pages.to_text(text)
+    } else {
+      text_tables.with_marks(text)
+    }
+
     findings.add_text(replies.own_text(plain))
   }
 
@@ -108,7 +114,7 @@ fn contents_of(part: mime.Part, depth: Int) -> Contents {
   match documents.kind(part.headers) {
     :message if depth >= limits.max_depth => fail mime.RecoverableError.too_deep
     :message => return :message(part.decoded_body_strict())
-    :text => findings.add_text(documents.text(part))
+    :text => findings.add_text(text_tables.with_marks(documents.text(part)))
     :sheet => findings.add_text(sheets.to_text(documents.text(part)))
     :page => findings.add_text(pages.to_text(documents.text(part)))
     :unknown => fail documents.UnknownKind {}

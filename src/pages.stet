@@ -3,6 +3,7 @@ import html
 import html/appearance
 import ./styles { Styles }
 import ./tables { Cell, Headings }
+import ./text_tables
 import ./tokens
 
 // What has to be written before the next words.
@@ -172,7 +173,14 @@ fn Reader.add(edit self, words: Str) {
   if @is_leaving_out() { return }
 
   is_preformatted = @open.last()?.is_preformatted else false
-  shown = if @open.last()?.is_under_count == true { tokens.mark_as_counts(words) } else { words }
+  shown = if @open.last()?.is_under_count == true {
+    tokens.mark_as_counts(words)
+  } else if is_preformatted {
+    text_tables.with_marks(words)
+  } else {
+    words
+  }
+
   for char in shown.chars {
     if is_preformatted or not char.is_space() {
       @text.add(replace(edit @gap, :nothing).text)

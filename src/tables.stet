@@ -10,6 +10,13 @@ pub type Headings { count_columns: Set<Int> }
 
 pub fn Headings.new() -> Headings { Headings { count_columns: Set() } }
 
+// Returns none unless the row has a count's heading.
+pub fn Headings.of(row: [Cell]) -> Headings? {
+  var headings = Headings()
+  headings.read(row)
+  if headings.count_columns.is_empty() { none } else { headings }
+}
+
 pub fn Headings.is_count(self, column: Int) -> Bool { @count_columns.has(column) }
 
 // Returns the cell's text, with its numbers marked if it's under a heading such as "Qty".
@@ -34,8 +41,8 @@ fn may_have_headings(row: [Cell]) -> Bool {
 
   // The row "Unit, sq ft" gives the unit of a price below it.
   [label, _] = row.filter(cell => not cell.text.is_blank()) else return true
-  words = Tokens(label.text)
-  words.text(0) is not "unit" | "units" or words.is_word(1)
+  words = Tokens(label.text.trim().trim_suffix(":"))
+  not words.follows(words.count(), ["unit", "units"])
 }
 
 fn is_amount(text: Str) -> Bool {
