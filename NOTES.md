@@ -82,9 +82,9 @@
   its sentence, or to another value. One that ends in a currency, as "Total (USD)" does, gives its
   number that currency. A price that may be a count stops any other price in its quote too.
 - A column's heading may be in any row above that has no amount, and may end in a dot or a colon. A
-  count's heading holds until one below it starts with a word such as "Amount" or "Price". A row of
-  just "Unit" and a measure has no heading, since it gives the price's unit. An HTML cell that spans
-  columns is in the first of them.
+  count's heading holds until one below it starts with a word such as "Amount" or "Price". A form's
+  row of two cells, such as `Unit,sq ft` or `Area,2400 sq ft`, has no heading. An HTML cell that
+  spans columns is in the first of them.
 - In plain text, tabs or bars set a table's columns apart, and each one counts. Or else two spaces
   do, and a number is under the heading that's nearest. A line with one cell that isn't indented
   isn't a row, unless its number starts right under a heading.

@@ -1114,6 +1114,12 @@ test "an HTML cell that spans columns keeps those after it, and a heading stays 
   expect verdict_on("q.html", "{headings}{rest}Total: 2400") == "Acme, $2,400.00 in total, 30 days"
 }
 
+test "a form's field isn't a row of headings" {
+  field = each("Area<td>2400 sq ft", "Quantity:<td>24 squares")
+  expect verdict_on("q.html", "<table><tr><td>{field}<tr><td colspan=2>Total: 11400")
+    == "Acme, $11,400.00 in total, 30 days"
+}
+
 test "a bare price in a table of text is compared exactly when its column isn't a count's" (
   counted: Column,
   filled: Column,

@@ -39,10 +39,10 @@ pub fn Headings.read(edit self, row: [Cell]) {
 fn may_have_headings(row: [Cell]) -> Bool {
   if row.any(cell => is_amount(cell.text)) { return false }
 
-  // The row "Unit, sq ft" gives the unit of a price below it.
-  [label, _] = row.filter(cell => not cell.text.is_blank()) else return true
+  // "Area, 2400 sq ft" and "Unit, sq ft" are the fields of a form.
+  [label, value] = row.filter(cell => not cell.text.is_blank()) else return true
   words = Tokens(label.text.trim().trim_suffix(":"))
-  not words.follows(words.count(), ["unit", "units"])
+  not (Tokens(value.text).is_number(0) or words.follows(words.count(), ["unit", "units"]))
 }
 
 fn is_amount(text: Str) -> Bool {
