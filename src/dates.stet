@@ -39,7 +39,8 @@ const clock_words: List<Str> = [
 const after_clock: List<Str> = [
   ",", "(", ")", "sharp", "local", "standard", "daylight", "time", "eastern", "central", "mountain",
   "pacific", "et", "est", "edt", "ct", "cst", "cdt", "mt", "mst", "mdt", "pt", "pst", "pdt", "akst",
-  "akdt", "hst", "utc", "gmt", "in the morning", "in the afternoon", "in the evening",
+  "akdt", "hst", "utc", "gmt", "in the morning", "in the afternoon", "in the evening", "our time",
+  "your time", "hours", "hrs",
 ]
 
 const weekdays: List<Str> = [

@@ -877,6 +877,7 @@ fn any_time_of_day() -> Text {
     "5:00 P.M. ",
     "at 11:59 pm (EST), ",
     "at 17:00 Central Time on ",
+    "at 1700 hours our time on ",
     "at 12 noon on ",
     "at midnight ",
     "at five o'clock on ",
