@@ -24,7 +24,7 @@ ROOFS += [("999.99", "12", {"very-steep": 100, "steep": 100})]
 
 # There are few amounts, so that many quotes tie.
 AMOUNTS = {
-    "total": ["9,600.12", "11040", "10,800.00", "13200.5"],
+    "total": ["9,600.12", "11040", "10,800.00", "13200.5", "999.99", "1,000"],
     "per sq ft": ["4", "4.003", "4.125"],
     "per square": ["400", "400.30", "412.50"],
 }
@@ -35,6 +35,8 @@ BAD_PRICES = [
     ("Our price is $450", "it doesn't say whether $450.00 is a total or a rate"),
     ("Starting at $400 per square", "the price at $400 isn't one plain amount of dollars"),
     ("Total: $10.800", "the price at $10.800 isn't one plain amount of dollars"),
+    ("Roof area price: 2,400 in total", "2,400 may be an area or a count"),
+    ("Bundles total: 3 per square", "3 may be an area or a count"),
     (
         "$400 per square. Total: $11,040",
         "it gives more than one price: $400.00 per square and $11,040.00 in total",
@@ -46,11 +48,14 @@ BAD_PERIODS = [
     ("Valid for 1 day. Good for 2 days", "it gives more than one validity period: 1 and 2 days"),
     ("Valid for 1 day. Quote date: Nov 1", "it has a date of its own that can't be read"),
     ("Valid for 1 day. Expires: 2026-11-01", "it ends on 2026-11-01, before its days run out"),
+    ("Valid for 1 day, expiring 2026-11-01", "it ends on 2026-11-01, before its days run out"),
+    ("Valid for 1 day. Accept by 5pm on 11/1/2026", "it ends on 2026-11-01, before its days run out"),
 ]
 OTHER_AMOUNTS = ["0", "90", "999.99", "1000", "1,000.01", "2,150.5", "11,400"]
 OTHER_AMOUNTS += ["10,800", "10,800.01", "999,999.99", "1,000,000", "11.400"]
 REMARKS = ["Waste included", "Allows for WASTE", "Plus waste", "With waste removal", "Waste disposal"]
 REMARKS += ["Wastage included", "Plus wastage", "With wastage removal", "Wastage disposal"]
+REMARKS += ["Decking is billed per square foot", "Felt is priced per square", "We measured 24 squares"]
 
 
 @dataclass
@@ -76,9 +81,13 @@ def other_dollars(written):
     return dollars(written) * (1000 if re.fullmatch(r"\d{1,3}\.\d{3}", written) else 1)
 
 
-def total_doubt(total, others):
+def total_doubt(total, others, note):
     larger = [other for other in map(other_dollars, others) if total < other < 1_000_000]
-    return f"it gives a total and also ${float(max(larger)):,.2f}" if larger else None
+    if larger:
+        return f"it gives a total and also ${float(max(larger)):,.2f}"
+    if total < 1000 and "per square" in note:
+        return f"it doesn't say whether ${float(total):.2f} is a total or a rate"
+    return None
 
 
 def rate_doubt(others, note):
@@ -108,8 +117,18 @@ def write_quote(box, rng, sender):
     if not sign:
         others = [other for other in others if re.search(r"\.\d\d$", other) and dollars(other) >= 1000]
     note += "".join(f"{remark}. " for remark in rng.sample(REMARKS, rng.choice([0, 0, 0, 1, 2])))
-    suspicion = total_doubt(dollars(amount), others) if unit == "total" else rate_doubt(others, note)
-    last_day = None if period_doubt else sent.date() + timedelta(days=days)
+    suspicion = total_doubt(dollars(amount), others, note) if unit == "total" else rate_doubt(others, note)
+    day_0 = sent.date()
+    if rng.random() < 0.2:
+        dated = day_0 + timedelta(days=rng.randrange(-3, 2))
+        note += f"Quote {rng.choice(['#Q1042', 'No. 2026-114', '#1042,'])} dated {dated}. "
+        day_0 = min(day_0, dated)
+    if not period_doubt and rng.random() < 0.2:
+        visit = sent.date() + timedelta(days=rng.randrange(-3, 2))
+        note += f"{period} from our visit on {visit:%B %d, %Y}. "
+        if visit < day_0:
+            period_doubt = "its validity isn't a number of calendar days from when it was sent"
+    last_day = None if period_doubt else day_0 + timedelta(days=days)
 
     message = EmailMessage()
     message["From"] = f"{sender} <bids@roofers.example>"
@@ -121,6 +140,12 @@ def write_quote(box, rng, sender):
         message.set_content(note + text, subtype=form, cte=rng.choice(["7bit", "base64"]))
     else:
         sheet = f'Price,Unit,Valid days\r\n"{amount}",{unit},{days}\r\n'
+        if form == "csv" and rng.random() < 0.5:
+            heading = rng.choice(["Sq ft", "Squares", "Area", "Qty", "Quantity"])
+            cells = rng.choice([f'"{amount}",', f',"{amount}"'])
+            sheet = f"Item,Color,{heading},Amount\nPrice {unit},,{cells}\nValid days,{days}\n"
+            if cells.endswith(","):
+                price_doubt = f"{amount} may be an area or a count"
         contents = (sheet if form == "csv" else text).encode()
         message.set_content(note + "See attached.")
         message.add_attachment(contents, "application", "octet-stream", filename=f"quote.{form}")
