@@ -147,7 +147,9 @@ pub fn Tokens.is_number(self, at: Int) -> Bool { is_digit_at(@text(at), 0) }
 // If one of the phrases starts at `start`, returns where the first such ends. A phrase has a space
 // between its tokens.
 pub fn Tokens.after(self, start: Int, phrases: [Str]) -> Int? {
+  first = @text(start).get(0)
   for phrase in phrases {
+    if phrase.get(0) != first { continue }  // This rules out most of them quickly.
     if @after_phrase(start, phrase) is some(end) { return end }
   }
 
