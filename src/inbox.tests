@@ -1115,6 +1115,12 @@ test "an HTML cell that spans columns keeps those after it, and a heading stays 
   expect verdict_on("q.html", "{headings}{rest}Total: 2400") == "Acme, $2,400.00 in total, 30 days"
 }
 
+test "a count's heading holds whatever the other headings say" {
+  other = each("Rate ($/ft2)", "2027 rate")
+  expect verdict_on("q.csv", "Item,Sq ft,{other}\nHouse,2400,4.75\nTotal,2400,")
+    == "2400 may be an area or a count"
+}
+
 test "a form's field isn't a row of headings" {
   field = each("Area<td>2400 sq ft", "Quantity:<td>24 squares")
   expect verdict_on("q.html", "<table><tr><td>{field}<tr><td colspan=2>Total: 11400")

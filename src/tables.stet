@@ -46,6 +46,5 @@ fn may_have_headings(row: [Cell]) -> Bool {
 }
 
 fn is_amount(text: Str) -> Bool {
-  text.bytes.any(byte => byte.is_digit())
-    and (text.has('$') or not text.bytes.any(byte => byte.is_letter()))
+  text.bytes.any(byte => byte.is_digit()) and not text.bytes.any(byte => byte.is_letter())
 }
