@@ -1,10 +1,7 @@
 # Notes
 
 ## Open questions
-- Should `--waste` be able to give a steeper roof less waste? Its ticket allows 0 to 100 for any
-  band, but SPEC.md and rule 1 forbid that, so it's refused. `--waste medium=22` alone stops the run,
-  since steep would stay at 20%, and so does `--waste medium=8`, since low would stay at 10%. Naming
-  the other band too gets past it, as in `--waste medium=22 --waste steep=22`.
+None.
 
 ## Rules that must always hold
 1. A steeper roof never gets a smaller waste percentage, whatever `--waste` says.
@@ -26,6 +23,12 @@
 11. The percentage on the report's first line is the one that raised every rate that gets waste.
 12. A total, a flat part, and a rate `including waste` cost the same whatever `--waste` says.
 13. Without `--waste`, the percentages are the usual ones.
+14. A quote is never ranked past a last day that follows from the wordings under "How a period is
+    judged" in README.md, unless I gave its period myself.
+15. A total under $1,000 is never ranked if its quote says "per square" or "per square foot", unless
+    I gave the price myself.
+16. A price with no currency is never ranked if its label or its column's heading says that it may
+    be an area or a count, unless I gave the price myself.
 
 ## Other rules
 - The cost per square after waste is what the job costs, divided by the squares of finished roof. A
@@ -42,10 +45,9 @@
   quote's own date if that's earlier. A quote sent on January 1 and valid for 30 days is still
   ranked on January 31. My own Valid replaces all of that, even if its day 0 is still to come.
 - A quote's own date has a label beside or above it, such as "Date" or "Quote #12 dated", or has a
-  line to itself, as in a letter. Its number is any run of letters, digits and hyphens that has a
-  digit, and a comma may follow it. The date of the plans, or of a quote that it replaces, isn't its
-  own. A date that may not be the quote's doesn't put its period in doubt: "Issued: 3/1/2019" below
-  a license number is taken as the quote's, and a date with an unknown label is ignored.
+  line to itself, as in a letter. A date that may not be the quote's doesn't put its period in
+  doubt: "Issued: 3/1/2019" below a license number is taken as the quote's, and a date with an
+  unknown label is ignored.
 - Only text, CSV and HTML are compared. PDF, Word and Excel files are listed for the estimator.
 - A quote that gives both a rate and a total isn't compared, since either one may be for an extra.
   The reason names both.
@@ -81,10 +83,10 @@
 - The label in which "area" or "bundles" counts runs back from its colon to the start of its cell or
   its sentence, or to another value. One that ends in a currency, as "Total (USD)" does, gives its
   number that currency. A price that may be a count stops any other price in its quote too.
-- A column's heading may be in any row above that has no amount, and may end in a dot or a colon. A
-  count's heading holds until one below it starts with a word such as "Amount" or "Price". A form's
-  row of two cells, such as `Unit,sq ft` or `Area,2400 sq ft`, has no heading. An HTML cell that
-  spans columns is in the first of them.
+- A column's heading may be in any row above in which no cell is just a number, and may end in a dot
+  or a colon. A count's heading holds until one below it starts with a word such as "Amount" or
+  "Price". A form's row of two cells, such as `Unit,sq ft` or `Area,2400 sq ft`, has no heading. An
+  HTML cell that spans columns is in the first of them.
 - In plain text, tabs or bars set a table's columns apart, and each one counts. Or else two spaces
   do, and a number is under the heading that's nearest. A line with one cell that isn't indented
   isn't a row, unless its number starts right under a heading.
@@ -100,9 +102,8 @@
 - A quote isn't compared if its validity is in business days, hours or months, is a range, is a
   spelled number that isn't known, or is only an end date. Nor is one with an end date that comes
   before its days run out, or a date of its own with no year or with dots, such as 11.01.2026.
-- "Expiring", "accept by" and "accepted by" give an end date as "expires" does. A time of day may
-  come before any end date, and is ignored. "Accepted by" a month with no number, as in "Accepted
-  by: Jan Smith", is a signature.
+- An end date's time of day is ignored, so the quote lasts through that day. "Accepted by" a month
+  with no number, as in "Accepted by: Jan Smith", is a signature.
 - The sentence of a period that's followed by "from" ends at a blank line, or at a full stop that
   isn't an abbreviation's or followed by a small letter. A line break only ends it between a word in
   lower case and a capital, and not before a date or after a word such as "our" or "with".
