@@ -5,30 +5,24 @@ None.
 
 ## Rules that must always hold
 1. A steeper roof never gets a smaller waste percentage, whatever `--waste` says.
-2. A quote is never ranked after its last day, whether I gave that day or it was found. Unless I've
-   set it aside, it's then listed as expired, whatever its price says, and every other quote with a
-   clear price and period is ranked.
+2. The percentage on the report's first line is the one that raised every rate that gets waste. A
+   total, a flat part and a rate `including waste` cost the same whatever `--waste` says.
 3. A cost per square is the exact cost, rounded once to whole cents, with a half going up. A
    price of several parts is added up before it's rounded.
 4. The ranking runs from the lowest cost to the highest, and a tie goes to the quote sent earlier.
-5. No quote is ranked on a guess. If its price, its unit or its validity is missing or unclear, I'm
-   told so.
-6. No message that I saved goes missing from the report, unless I've deleted or hidden it.
-7. A rate is never ranked if its quote also names another amount of $1,000 or more, or may
-   already include waste, unless I gave the price myself.
-8. A total is never ranked if its quote also names a larger amount under $1,000,000, unless I gave
-   the price myself.
-9. A reading changes only the entries that it names, and is never silently ignored.
-10. Every entry is in exactly one section, whatever my readings say.
-11. The percentage on the report's first line is the one that raised every rate that gets waste.
-12. A total, a flat part, and a rate `including waste` cost the same whatever `--waste` says.
-13. Without `--waste`, the percentages are the usual ones.
-14. A quote is never ranked past a last day that follows from the wordings under "How a period is
-    judged" in README.md, unless I gave its period myself.
-15. A total under $1,000 is never ranked if its quote says "per square" or "per square foot", unless
-    I gave the price myself.
-16. A price with no currency is never ranked if its label or its column's heading says that it may
-    be an area or a count, unless I gave the price myself.
+5. A quote is never ranked after its last day. That's the day that I gave, or else the one that
+   follows from the wordings that README.md gives for a period. Unless I've set it aside, a quote
+   whose clear period has ended is listed as expired, whatever its price says, and every other quote
+   with a clear price and period is ranked.
+6. No quote is ranked on a guess. If its price, its unit or its validity is missing or unclear, I'm
+   told so. Unless I gave the price myself, none of these is ever ranked:
+   - a rate whose quote names another amount of $1,000 or more, or may already include waste
+   - a total whose quote names a larger amount under $1,000,000
+   - a total under $1,000 whose quote says "per square" or "per square foot"
+   - a price with no currency, whose label or column's heading says it may be an area or a count
+7. No message that I saved goes missing from the report, unless I've deleted or hidden it. Every
+   entry is in exactly one section, whatever my readings say.
+8. A reading changes only the entries that it names, and is never silently ignored.
 
 ## Other rules
 - The cost per square after waste is what the job costs, divided by the squares of finished roof. A
