@@ -1,6 +1,9 @@
 import codec
 import ./cost
-import ./samples { attachment, is_dotted_total, letter, letter_with }
+import ./samples {
+  Hundreds, Thousands, Units, attachment, day, forward, is_dotted_total, letter, letter_with,
+  lump_sum, offer, pdf,
+}
 
 fn inbox_of(message: [u8]) -> Inbox {
   var inbox = Inbox {}
@@ -42,8 +45,6 @@ fn summary(message: Str) -> List<Text> {
 
   lines + inbox.unread().map(unread => "{unread.source}: {unread.reason}")
 }
-
-const offer = "$450 per square, valid for 30 days"
 
 test "a quote is read from the message's text" {
   expect summary(letter(offer)) == ["a.eml: Acme, $450.00 per square, 30 days"]
@@ -138,17 +139,16 @@ test "one priced file has no say in another" {
 }
 
 test "a file that can't be read is listed, but a logo isn't" {
-  pdf = attachment("q.pdf", "%PDF-1.7", "application/pdf")
   logo = "Content-ID: <1>\nContent-Type: image/png; name=logo.png\n\nPNG"
   listed = "a.eml > q.pdf: {documents.UnknownKind {}}"
-  expect summary(letter_with("See attached.", [pdf, logo])) == [listed]
-  expect summary(letter_with(offer, [pdf])) == ["a.eml: Acme, $450.00 per square, 30 days", listed]
+  expect summary(letter_with("See attached.", [pdf("q.pdf"), logo])) == [listed]
+  expect summary(letter_with(offer, [pdf("q.pdf")]))
+    == ["a.eml: Acme, $450.00 per square, 30 days", listed]
   expect inbox_of(letter_with("See the picture.", [logo])).unread().size == 1
 }
 
 test "a cover note's period doesn't make a quote of it" {
-  pdf = attachment("q.pdf", "%PDF-1.7", "application/pdf")
-  expect summary(letter_with("Valid for 2 days.", [pdf]))
+  expect summary(letter_with("Valid for 2 days.", [pdf("q.pdf")]))
     == ["a.eml > q.pdf: {documents.UnknownKind {}}"]
 }
 
@@ -296,8 +296,6 @@ test "a rate is compared exactly when no text that's read for it may include was
   expect summary(letter_with(texts[0], files)) == ["a.eml > q.txt: {expected}"]
 }
 
-const lump_sum = "Total: $10,800. Valid for 30 days."
-
 // The day on which the period of the message's one quote starts, or the reason that there's none.
 fn start_of(message: Str) -> Text {
   inbox = inbox_of(message)
@@ -404,10 +402,6 @@ test "a reply that repeats an old quote without marking its lines doesn't renew 
 
 const forwarded = "it was forwarded, and doesn't give the date that it was first sent"
 
-fn forward(subject: Str, file: Text) -> Text {
-  letter_with("FYI", [file]).replace("Subject: Quote", "Subject: {subject}")
-}
-
 test "forwarding an old quote's file doesn't renew it" {
   expect start_of(forward("Fwd: Quote", attachment("q.txt", lump_sum))) == forwarded
 }
@@ -501,9 +495,6 @@ test "no credit is ranked" {
   expect price_in("Total{each(": ", " ", " = ")}{each("-", "\u{2212}")}$400") == none
   expect price_in("Total: ($400)") == none
 }
-
-type Thousands = Int where 1 <= it <= 999
-type Hundreds = Int where 0 <= it <= 9
 
 test "an amount in thousands is ranked in full or not at all, and stops a rate" (
   thousands: Thousands,
@@ -739,8 +730,6 @@ test "a total per measure is never ranked as the job's" {
     == if measure == "S.F." { none } else { "$450.00 {rate}" }
 }
 
-type Units = Int where 0 <= it <= 999
-
 test "an amount with a dot before its last three digits is only a price if it's a rate" (
   thousands: Thousands,
   units: Units,
@@ -887,7 +876,7 @@ fn any_time_of_day() -> Text {
 }
 
 fn after_sending(days: Int) -> time.Date {
-  time.Date.of(2027, 1, 4)?.plus_days(days) else panic("that's a date")
+  day("2027-01-04").plus_days(days) else panic("that's a date")
 }
 
 type DaysLeft = Int where -3 <= it <= 33

@@ -1,7 +1,10 @@
 // These tests run the real main on a simulated machine.
 import extra/mbox
 import server/scenarios { CommandResult, run_command, write_file }
-import ./samples { attachment, letter, letter_with, mailbox }
+import ./samples {
+  attachment, cheaper_offer, december, letter, letter_with, letter_with_pdf, letter_with_sheet,
+  mailbox, pdf,
+}
 
 const job = "--area 2400 --pitch 6 --date 2027-01-07"
 
@@ -133,7 +136,6 @@ test "an old quote that's mailed again has still expired" with scenarios {
   })
 }
 
-const december = "1 Dec 2026 09:00 -0600"
 const rate_and_total = "Price per square: $400\nTotal: $11,040"
 
 test "a quote that has run out is listed as expired, whatever its price says" with scenarios {
@@ -324,9 +326,8 @@ test "waste that's added, hauled away, in a total or in earlier mail stops nothi
 test "an unreadable file is still listed when the text that it came with has expired"
     with scenarios {
   with_tool(() => {
-    pdf = attachment("q.pdf", "%PDF-1.7", "application/pdf")
-    write_file("mail/a.eml", letter_with("See attached. Valid for 2 days.", [pdf]))
-    write_file("mail/b.eml", letter_with("Our price is $9,000. Valid for 2 days.", [pdf]))
+    write_file("mail/a.eml", letter_with("See attached. Valid for 2 days.", [pdf("q.pdf")]))
+    write_file("mail/b.eml", letter_with("Our price is $9,000. Valid for 2 days.", [pdf("q.pdf")]))
     shown = run_command("mail {job}")
     expect shown.exit_code == 1
     expect shown.stdout.lines()[4..] == [
@@ -595,7 +596,7 @@ test "a name is cut after 100 characters" with scenarios {
     (a, b, q) = ("A".repeat(100), "B".repeat(100), "q".repeat(100))
     file = attachment("{q}{"q".repeat(20)}.txt", "Total: $11,400\nValid for 30 days.", "text/plain")
     write_file("mail/a.eml", letter("Total: $10,800\nValid for 30 days.", a))
-    write_file("mail/b.eml", letter_with("Attached.", [file]).replace("Acme", "{b}B"))
+    write_file("mail/b.eml", letter_with("Attached.", [file], "{b}B"))
     shown = run_command("mail {job}")
     expect shown.exit_code == 0
     expect shown.stdout.lines()[3..] == [
@@ -622,12 +623,10 @@ fn save_older_mailbox() {
   ]))
 }
 
-const plain_offer = "$400 per square. Valid for 30 days."
-
 test "Skip sets aside any entry, and all that match, in the order read" with scenarios {
   with_tool(() => {
     photo = attachment("image.jpg", "JFIF", "image/jpeg")
-    write_file("mail/acme.eml", letter_with(plain_offer, [photo, photo]))
+    write_file("mail/acme.eml", letter_with(cheaper_offer, [photo, photo]))
     write_file("mail/plans.txt", "Two valleys and a chimney.\n")
     save_older_mailbox()
     own = """
@@ -670,7 +669,7 @@ test "Skip sets aside any entry, and all that match, in the order read" with sce
 
 test "what's set aside comes last, and doesn't hide what wasn't compared" with scenarios {
   with_tool(() => {
-    write_file("mail/a.eml", letter(plain_offer))
+    write_file("mail/a.eml", letter(cheaper_offer))
     write_file("mail/b.eml", letter("$400 per square", "Best"))
     shown = compare_with("Source: a.eml\nFrom: Acme\nSkip: withdrawn")
     expect shown.exit_code == 1
@@ -693,7 +692,7 @@ test "a reading names an entry by its cells, as they're printed" with scenarios 
       ("=?utf-8?Q?=E2=80=8E?=", ""),
       ("A".repeat(101), "From: {"A".repeat(100)}..."),
     )
-    write_file("mail/ a\tb.eml ", letter(plain_offer, sender))
+    write_file("mail/ a\tb.eml ", letter(cheaper_offer, sender))
     shown = compare_with("Source: a\u{fffd}b.eml\nSkip: no\n{from}")
     expect shown.exit_code == 0 and shown.stdout.lines()[4] == "Set aside"
   })
@@ -788,27 +787,26 @@ test "Valid replaces the periods and dates that were found, and leaves the price
 
 test "a reading with terms has to name one quote, with a sender and a sent date" with scenarios {
   with_tool(() => {
-    pdf = attachment("bid.pdf", "%PDF-1.4", "application/pdf")
     only_skip = "the entry can only be skipped"
     (message, name, why) = each(
       (
-        letter_with("Two options are attached.", [pdf, pdf]),
+        letter_with("Two options are attached.", [pdf("bid.pdf"), pdf("bid.pdf")]),
         "Source: a.eml > bid.pdf\nFrom: Acme",
         "several entries match, so they can only be skipped",
       ),
       (
-        letter(plain_offer) + mailbox([letter(plain_offer)]),
+        letter(cheaper_offer) + mailbox([letter(cheaper_offer)]),
         "Source: a.eml\nFrom: Acme",
         "{only_skip}: the message is damaged: another message is joined to its end",
       ),
       (
-        letter(plain_offer, date: "soon"),
+        letter(cheaper_offer, date: "soon"),
         "Source: a.eml\nFrom: Acme",
         "{only_skip}: its sent date is missing or can't be read",
       ),
       ("Two valleys.", "Source: a.eml", "{only_skip}: it isn't a mail message with a sender"),
       (
-        "From: <>\nDate: {december}\n\n{plain_offer}",
+        "From: <>\nDate: {december}\n\n{cheaper_offer}",
         "Source: a.eml",
         "{only_skip}: it has no sender",
       ),
@@ -823,7 +821,7 @@ test "a reading with terms has to name one quote, with a sender and a sent date"
 
 test "a renumbered mailbox stops the run, even after a sound reading" with scenarios {
   with_tool(() => {
-    write_file("mail/acme.eml", letter(plain_offer))
+    write_file("mail/acme.eml", letter(cheaper_offer))
     save_older_mailbox()
     own = "Source: acme.eml\nFrom: Acme\nValid: until 2027-01-31\n\n"
       + "Source: older.mbox #1\nFrom: Dale\nSkip: withdrawn by phone\n"
@@ -893,14 +891,10 @@ test "a part with no unit stops the run" with scenarios {
   })
 }
 
-fn letter_with_pdf(note: Str, sender: Str) -> Text {
-  letter_with(note, [attachment("bid.pdf", "%PDF-1.4", "application/pdf")]).replace("Acme", sender)
-}
-
 test "a PDF is ranked by its reading, with its own sender and sent time" with scenarios {
   with_tool(() => {
-    peak = letter_with_pdf("Our bid is attached.", "Peak").replace("Mon, 4 Jan", "3 Jan")
-    write_file("mail/acme.eml", letter(plain_offer))
+    peak = letter_with_pdf("Our bid is attached.", "Peak", "3 Jan 2027 09:00 -0600")
+    write_file("mail/acme.eml", letter(cheaper_offer))
     write_file("mail/peak.eml", peak)
     write_file(
       "mail/readings.txt",
@@ -977,8 +971,8 @@ test "what a reading leaves out stays as it was found, with any doubt" with scen
 
 test "a file that wasn't read keeps its reason until it's ranked or has expired" with scenarios {
   with_tool(() => {
-    forward = letter_with("", [attachment("bid.txt", plain_offer)]).replace("Quote", "Fwd: Quote")
-    (message, name) = each((forward, "bid.txt"), (letter_with_pdf("", "Acme"), "bid.pdf"))
+    forwarded = letter_with("", [attachment("bid.txt", cheaper_offer)], subject: "Fwd: Quote")
+    (message, name) = each((forwarded, "bid.txt"), (letter_with_pdf(""), "bid.pdf"))
     write_file("mail/a.eml", message)
     reading = "Source: a.eml > {name}\nFrom: Acme"
     valid = "Valid: until 2027-01-07"
@@ -996,7 +990,7 @@ test "a reading changes no other entry of its message, and its note comes last" 
       attachment("b.txt", "$410/sq"),
       attachment("c.pdf", ""),
     ]
-    message = letter_with("Permit $90. Valid for 30 days.", files).replace("Mon, 4 Jan", "8 Jan")
+    message = letter_with("Permit $90. Valid for 30 days.", files, date: "8 Jan 2027 09:00 -0600")
     write_file("mail/m.eml", message)
     own = "Source: m.eml > b.txt\nFrom: Acme\nPrice: $300 per square\nValid: 1 days from 2027-03-01"
     expect compare_with(own).stdout.lines()[4..] == [
@@ -1018,7 +1012,7 @@ test "a reading changes no other entry of its message, and its note comes last" 
 
 test "a price of my own may be too large to work out" with scenarios {
   with_tool(() => {
-    write_file("mail/a.eml", letter(plain_offer))
+    write_file("mail/a.eml", letter(cheaper_offer))
     shown = compare_with("Source: a.eml\nFrom: Acme\nPrice: $900,000,000,000,000 per sq ft")
     expect shown.exit_code == 1
     expect shown.stdout.lines()[6..]
@@ -1272,8 +1266,8 @@ test "a date that doesn't cut a quote's days short leaves it ranked" with scenar
 
 test "a period that runs from an earlier visit isn't counted from the sent date" with scenarios {
   with_tool(() => {
-    offer = "Total: $9,500. Valid for 30 days from our visit on December 1, 2026."
-    write_file("mail/d.eml", letter(offer, "Dale"))
+    words = "Total: $9,500. Valid for 30 days from our visit on December 1, 2026."
+    write_file("mail/d.eml", letter(words, "Dale"))
     expected = """
       2,400 sq ft at 6/12 pitch, with 15% waste, on 2027-01-07
 
@@ -1327,9 +1321,9 @@ test "there's only a report if every file of readings that's named was applied" 
     with scenarios {
   with_tool(() => {
     var words: List<Text> = ["mail", "--area 2400", "--pitch 6", "--date 2027-01-07", ""]
-    write_file("mail/z.eml", letter(plain_offer))
+    write_file("mail/z.eml", letter(cheaper_offer))
     for at, naming in namings {
-      write_file("mail/{at}.eml", letter(plain_offer))
+      write_file("mail/{at}.eml", letter(cheaper_offer))
       write_file("r{at}.txt", "Source: {at}.eml\nFrom: Acme\nSkip: withdrawn")
       words[naming.position].insert(0, "{naming.spelling.option}r{at}.txt ")
     }
@@ -1341,10 +1335,6 @@ test "there's only a report if every file of readings that's named was applied" 
       expect shown.exit_code == 2 and shown.stdout == "" and shown.stderr.contains("--readings")
     }
   })
-}
-
-fn letter_with_sheet(rows: Str, sender: Str) -> Text {
-  letter_with("Valid for 30 days.", [attachment("q.csv", rows, "text/csv")]).replace("Acme", sender)
 }
 
 const rates_sheet = "Item,Price per square\nTear-off,60\nShingles,340\nTotal,400"
@@ -1387,8 +1377,8 @@ test "a cover note's \"per square foot\" stops a total up to a cent below $1,000
     note = "Extra decking is billed per square foot. Valid for 30 days."
     write_file("mail/a.eml", letter("Total: $850\nValid for 30 days."))
     for (name, sender, total) in [("b", "Best", "$999.99"), ("c", "Crown", "$1,000")] {
-      message = letter_with(note, [attachment("q.txt", "Total: {total}")])
-      write_file("mail/{name}.eml", message.replace("Acme", sender))
+      message = letter_with(note, [attachment("q.txt", "Total: {total}")], sender)
+      write_file("mail/{name}.eml", message)
     }
 
     expected = """

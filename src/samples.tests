@@ -1,11 +1,31 @@
-// Messages for the other tests.
+// Messages and values for the other tests.
 import codec
+import time
 import ./cost
 
 pub const monday = "Mon, 4 Jan 2027 09:00:00 -0600"
+pub const december = "1 Dec 2026 09:00 -0600"
 
-pub fn letter(body: Str, sender: Str = "Acme", date: Str = monday, fields: Str = "") -> Text {
-  "From: {sender} <bids@roofers.example>\nDate: {date}\nSubject: Quote\n{fields}\n{body}\n"
+// Texts that have a clear price and a clear period.
+pub const offer = "$450 per square, valid for 30 days"
+pub const cheaper_offer = "$400 per square. Valid for 30 days."
+pub const lump_sum = "Total: $10,800. Valid for 30 days."
+
+// The groups of digits in an amount such as $12,345.
+pub type Thousands = Int where 1 <= it <= 999
+pub type Hundreds = Int where 0 <= it <= 9
+pub type Units = Int where 0 <= it <= 999
+
+pub fn day(text: Str) -> time.Date { time.Date.read(text) else panic("that's a date") }
+
+pub fn letter(
+  body: Str,
+  sender: Str = "Acme",
+  date: Str = monday,
+  subject: Str = "Quote",
+  fields: Str = "",
+) -> Text {
+  "From: {sender} <bids@roofers.example>\nDate: {date}\nSubject: {subject}\n{fields}\n{body}\n"
 }
 
 // A part of a message, in base64.
@@ -18,11 +38,31 @@ pub fn attachment(
     + "Content-Transfer-Encoding: base64\n\n{codec.base64(contents)}"
 }
 
-pub fn letter_with(body: Str, parts: [Text]) -> Text {
+pub fn pdf(name: Str) -> Text { attachment(name, "%PDF-1.7", "application/pdf") }
+
+pub fn letter_with(
+  body: Str,
+  parts: [Text],
+  sender: Str = "Acme",
+  date: Str = monday,
+  subject: Str = "Quote",
+) -> Text {
   var contents = "--next\n\n{body}\n"
   for part in parts { contents.add("--next\n{part}\n") }
-  letter("{contents}--next--", fields: "Content-Type: multipart/mixed; boundary=next\n")
+  fields = "Content-Type: multipart/mixed; boundary=next\n"
+  letter("{contents}--next--", sender, date, subject, fields)
 }
+
+pub fn letter_with_pdf(note: Str, sender: Str = "Acme", date: Str = monday) -> Text {
+  letter_with(note, [pdf("bid.pdf")], sender, date)
+}
+
+// A quote whose price is in a sheet, and whose cover note says that it's valid for 30 days.
+pub fn letter_with_sheet(rows: Str, sender: Str) -> Text {
+  letter_with("Valid for 30 days.", [attachment("q.csv", rows, "text/csv")], sender)
+}
+
+pub fn forward(subject: Str, file: Text) -> Text { letter_with("FYI", [file], subject: subject) }
 
 pub fn mailbox(messages: [Text]) -> Text {
   messages.map(message => "From - Mon Jan  4 09:00:00 2027\n{message}\n").join("")

@@ -1,10 +1,8 @@
 import file_details
 import system { FakeDisk }
-import ./samples { attachment, letter, letter_with, mailbox }
+import ./samples { attachment, letter, letter_with, mailbox, offer }
 
 with Fs, Disk, FileInfo, FileControl = FakeDisk.new()
-
-const offer = "$450 per square, valid for 30 days"
 
 fn save(name: Str, contents: Str) { Fs.files["mail/{name}"] = copy contents.bytes }
 

@@ -1,4 +1,5 @@
 import time
+import ./samples { Thousands, Units }
 import ./terms { Findings }
 
 fn terms_of(sheet: Str) -> Text {
@@ -37,9 +38,6 @@ test "an amount that's split at its comma isn't read as its first digits" {
 test "an amount isn't read as its first digits when the rest fits an empty column" {
   expect terms_of("Total,Valid days,Notes\n$10,800,30\n") fails UnevenRow {}
 }
-
-type Thousands = Int where 1 <= it <= 999
-type Units = Int where 0 <= it <= 999
 
 test "wherever an amount with a comma is, it's read in full or not at all" (
   thousands: Thousands,

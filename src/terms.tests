@@ -1,6 +1,4 @@
-import ./samples { is_dotted_total }
-
-fn day(text: Str) -> time.Date { time.Date.read(text) else panic("that's a date") }
+import ./samples { day, is_dotted_total }
 
 const sent_on = day("2027-01-04")
 
@@ -71,10 +69,10 @@ test "any price and period can be read" (price: Price, valid_days: Size) {
 }
 
 test "the period starts at the quote's own date, if that's before it was sent" {
-  offer = "$450/sq, valid 30 days"
-  expect terms_of("Date: 11/1/2026\n{offer}").validity == :clear(day("2026-11-01"), 30)
-  expect terms_of("Date: 11/1/2027\n{offer}").validity == :clear(sent_on, 30)
-  expect terms_of("Date: Nov 1\n{offer}").validity is :unclear(:unclear_date)
+  words = "$450/sq, valid 30 days"
+  expect terms_of("Date: 11/1/2026\n{words}").validity == :clear(day("2026-11-01"), 30)
+  expect terms_of("Date: 11/1/2027\n{words}").validity == :clear(sent_on, 30)
+  expect terms_of("Date: Nov 1\n{words}").validity is :unclear(:unclear_date)
 }
 
 test "of several dates of issue the earliest counts, and an end date never starts the period" {
@@ -84,9 +82,9 @@ test "of several dates of issue the earliest counts, and an end date never start
 }
 
 test "an end date can't come before the days run out" {
-  offer = "$450/sq, valid 30 days"
-  expect terms_of("{offer}\nExpires: 2027-02-03").validity == :clear(sent_on, 30)
-  expect terms_of("{offer}\nExpires: 2027-02-02").validity is :unclear(:ends_sooner(_))
+  words = "$450/sq, valid 30 days"
+  expect terms_of("{words}\nExpires: 2027-02-03").validity == :clear(sent_on, 30)
+  expect terms_of("{words}\nExpires: 2027-02-02").validity is :unclear(:ends_sooner(_))
 }
 
 fn verdict(text: Str) -> Text {
