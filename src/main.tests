@@ -3,12 +3,34 @@ import extra/mbox
 import server/scenarios { CommandResult, run_command, write_file }
 import ./samples {
   attachment, cheaper_offer, december, letter, letter_with, letter_with_pdf, letter_with_sheet,
-  mailbox, pdf,
+  live_quote, mailbox, pdf,
 }
 
-const job = "--area 2400 --pitch 6 --date 2027-01-07"
+pub const job = "--area 2400 --pitch 6 --date 2027-01-07"
 
-fn with_tool(scene: fn()) { scenarios.run(main, autostart: false, scene) }
+const senders: List<Str> = ["Acme", "Best", "Crown", "Dale", "Elm"]
+
+pub fn with_tool(scene: fn()) { scenarios.run(main, autostart: false, scene) }
+
+// Saves up to five quotes that are each valid for 30 days, as mail/a.eml, mail/b.eml and so on.
+pub fn save_quotes(quotes: [Str]) {
+  for at, quote in quotes {
+    name = senders[at].first_bytes(1).lower_ascii()
+    write_file("mail/{name}.eml", live_quote(quote, senders[at]))
+  }
+}
+
+// Runs the tool on the folder `mail`. `readings` is the text of a file for --readings.
+pub fn compare(options: Str = "", pitch: Str = "6", readings: Str? = none) -> CommandResult {
+  command = "mail --area 2400 --pitch {pitch} --date 2027-01-07 {options}"
+  text = readings else return run_command(command)
+  write_file("readings.txt", text)
+  run_command("{command} --readings readings.txt")
+}
+
+pub fn refusal(why: Str) -> CommandResult {
+  CommandResult { exit_code: 2, stderr: "roofquotes: {why}\n" }
+}
 
 test "quotes in each unit are ranked, and an expired one is listed" with scenarios {
   with_tool(() => {
@@ -34,7 +56,7 @@ test "quotes in each unit are ranked, and an expired one is listed" with scenari
       Dale  $300.00 per square  2027-01-04  2027-01-06  old/d.eml
 
       """
-    expect run_command("mail {job}") == CommandResult { stdout: expected }
+    expect compare() == CommandResult { stdout: expected }
   })
 }
 
@@ -168,7 +190,7 @@ test "a quote that has run out is listed as expired, whatever its price says" wi
       Eave   unclear             2027-01-04  2026-12-31  e.eml
 
       """
-    expect run_command("mail {job}") == CommandResult { stdout: expected }
+    expect compare() == CommandResult { stdout: expected }
   })
 }
 
@@ -195,7 +217,7 @@ test "an unclear price is left to be read unless its period has clearly ended" w
       Crown  c.eml   it gives more than one price: $400.00 per square and $11,040.00 in total
 
       """
-    expect run_command("mail {job}") == CommandResult { exit_code: 1, stdout: expected }
+    expect compare() == CommandResult { exit_code: 1, stdout: expected }
   })
 }
 
@@ -220,7 +242,7 @@ test "a rate for an extra isn't ranked as the price of the roof" with scenarios 
       Ridge  ridge.eml  it gives a rate and also $12,900.00
 
       """
-    expect run_command("mail {job}") == CommandResult { exit_code: 1, stdout: expected }
+    expect compare() == CommandResult { exit_code: 1, stdout: expected }
   })
 }
 
@@ -252,7 +274,7 @@ test "another amount stops a rate from $1,000 up, and a deposit stops no total" 
       Dale  d.eml   it gives a rate and also $2,150.50
 
       """
-    expect run_command("mail {job}") == CommandResult { exit_code: 1, stdout: expected }
+    expect compare() == CommandResult { exit_code: 1, stdout: expected }
   })
 }
 
@@ -263,7 +285,7 @@ test "a rate that has another fault keeps that as its reason, and its place" wit
     write_file("mail/b.eml", letter("$400/sq. {also}"))
     write_file("mail/c.eml", letter("$400/sq or $410/sq. {also} Valid 30 days."))
     write_file("mail/d.eml", letter("$400/sq. {also} Valid 30 days.\nExpires: 2027-01-05"))
-    expect run_command("mail {job}").stdout.lines()[6..] == [
+    expect compare().stdout.lines()[6..] == [
       "Acme  b.eml   it doesn't say how many days it stays valid",
       "Acme  c.eml   it gives more than one price: $400.00 per square and $410.00 per square",
       "Acme  d.eml   it ends on 2027-01-05, before its days run out",
@@ -296,7 +318,7 @@ test "a rate that may already include waste isn't charged for it again" with sce
       Crown  c.eml   it gives a rate and also $1,500.00
 
       """
-    expect run_command("mail {job}") == CommandResult { exit_code: 1, stdout: expected }
+    expect compare() == CommandResult { exit_code: 1, stdout: expected }
   })
 }
 
@@ -319,7 +341,7 @@ test "waste that's added, hauled away, in a total or in earlier mail stops nothi
       4     $483.00  Dale   $420.00 per square   2027-01-04  2027-02-03  d.eml
 
       """
-    expect run_command("mail {job}") == CommandResult { stdout: expected }
+    expect compare() == CommandResult { stdout: expected }
   })
 }
 
@@ -328,7 +350,7 @@ test "an unreadable file is still listed when the text that it came with has exp
   with_tool(() => {
     write_file("mail/a.eml", letter_with("See attached. Valid for 2 days.", [pdf("q.pdf")]))
     write_file("mail/b.eml", letter_with("Our price is $9,000. Valid for 2 days.", [pdf("q.pdf")]))
-    shown = run_command("mail {job}")
+    shown = compare()
     expect shown.exit_code == 1
     expect shown.stdout.lines()[4..] == [
       "Expired",
@@ -343,26 +365,15 @@ test "an unreadable file is still listed when the text that it came with has exp
   })
 }
 
-const senders: List<Str> = ["Acme", "Best", "Crown", "Dale", "Elm"]
-
-// Compares up to five quotes that are each valid for 30 days, saved as a.eml, b.eml and so on.
-fn compare_quotes(quotes: [Str]) -> CommandResult {
-  for at, quote in quotes {
-    name = senders[at].first_bytes(1).lower_ascii()
-    write_file("mail/{name}.eml", letter("{quote}\nValid for 30 days.", senders[at]))
-  }
-
-  run_command("mail {job}")
-}
-
 test "a part of the job isn't ranked as its total" with scenarios {
   with_tool(() => {
-    shown = compare_quotes([
+    save_quotes([
       "Roof: $11,400. Gutters total: $1,200",
       "Reroof: $11,400\nDeposit paid: $3,000\nTotal due: $8,400",
       "Total: $10,800\nInsured for $2,000,000.",
       "Total: $9,600\nMetal instead: $19,000\nSlate instead: $31,500.50\nInsured for $2,000,000.",
     ])
+    shown = compare()
     expected = """
       2,400 sq ft at 6/12 pitch, with 15% waste, on 2027-01-07
 
@@ -386,13 +397,14 @@ test "a part of the job isn't ranked as its total" with scenarios {
 
 test "an amount stops a total from a cent above it to a cent below a million" with scenarios {
   with_tool(() => {
-    shown = compare_quotes([
+    save_quotes([
       "Reroof: $10,800\nTotal: $10,800",
       "Reroof: $10,800.01\nTotal: $10,800",
       "Total: $12,000\nBond: $999,999.99",
       "Total: $12,000\nBond: $1,000,000",
       "Total: $12,000\nPermit: $1.234,50",
     ])
+    shown = compare()
     expected = """
       2,400 sq ft at 6/12 pitch, with 15% waste, on 2027-01-07
 
@@ -438,7 +450,7 @@ test "a cover note stops a total too, and a stopped total's period comes first" 
       Crown  c.eml                it doesn't say how many days it stays valid
 
       """
-    expect run_command("mail {job}") == CommandResult { exit_code: 1, stdout: expected }
+    expect compare() == CommandResult { exit_code: 1, stdout: expected }
   })
 }
 
@@ -471,17 +483,18 @@ test "money with no dollar sign isn't overlooked" with scenarios {
       Elm   e.eml              it gives a total and also $11,400.00
 
       """
-    expect run_command("mail {job}") == CommandResult { exit_code: 1, stdout: expected }
+    expect compare() == CommandResult { exit_code: 1, stdout: expected }
   })
 }
 
 test "an extra on one line doesn't make an extra of the next" with scenarios {
   with_tool(() => {
-    shown = compare_quotes([
+    save_quotes([
       "Rotten decking at $3.50 per sq ft is extra\n$425 per square installed",
       "Decking is extra\n$425 per square",
       "$400 per square. A second layer is an extra\n$45 per square.",
     ])
+    shown = compare()
     expected = """
       2,400 sq ft at 6/12 pitch, with 15% waste, on 2027-01-07
 
@@ -504,7 +517,8 @@ test "an extra on one line doesn't make an extra of the next" with scenarios {
 
 test "a rate that includes wastage isn't charged for it again" with scenarios {
   with_tool(() => {
-    shown = compare_quotes(["$425 per square, wastage included.", "$440 per square plus wastage."])
+    save_quotes(["$425 per square, wastage included.", "$440 per square plus wastage."])
+    shown = compare()
     expected = """
       2,400 sq ft at 6/12 pitch, with 15% waste, on 2027-01-07
 
@@ -523,13 +537,14 @@ test "a rate that includes wastage isn't charged for it again" with scenarios {
 
 test "a total for a square or a square foot isn't ranked as the job's" with scenarios {
   with_tool(() => {
-    shown = compare_quotes([
+    save_quotes([
       "Square foot total: $4.50",
       "Square total: $450",
       "2,400 sq ft total: $10,800",
       "We measured in square feet\nTotal: $11,400",
       "Per square total: $450",
     ])
+    shown = compare()
     expected = """
       2,400 sq ft at 6/12 pitch, with 15% waste, on 2027-01-07
 
@@ -551,11 +566,8 @@ test "a total for a square or a square foot isn't ranked as the job's" with scen
 
 test "a dot that may be a thousands comma isn't ranked as a decimal point" with scenarios {
   with_tool(() => {
-    shown = compare_quotes([
-      "Total: $10.800",
-      "Roof: $11.400\nDecking $3.50 per sq ft.",
-      "$4.125 per sq ft",
-    ])
+    save_quotes(["Total: $10.800", "Roof: $11.400\nDecking $3.50 per sq ft.", "$4.125 per sq ft"])
+    shown = compare()
     expected = """
       2,400 sq ft at 6/12 pitch, with 15% waste, on 2027-01-07
 
@@ -575,7 +587,8 @@ test "a dot that may be a thousands comma isn't ranked as a decimal point" with 
 
 test "a note shows all of an abbreviated amount" with scenarios {
   with_tool(() => {
-    shown = compare_quotes(["Total: $12,000\nDeposit $2.5k\nDumpster $600\nInsured for $1M."])
+    save_quotes(["Total: $12,000\nDeposit $2.5k\nDumpster $600\nInsured for $1M."])
+    shown = compare()
     expected = """
       2,400 sq ft at 6/12 pitch, with 15% waste, on 2027-01-07
 
@@ -597,7 +610,7 @@ test "a name is cut after 100 characters" with scenarios {
     file = attachment("{q}{"q".repeat(20)}.txt", "Total: $11,400\nValid for 30 days.", "text/plain")
     write_file("mail/a.eml", letter("Total: $10,800\nValid for 30 days.", a))
     write_file("mail/b.eml", letter_with("Attached.", [file], "{b}B"))
-    shown = run_command("mail {job}")
+    shown = compare()
     expect shown.exit_code == 0
     expect shown.stdout.lines()[3..] == [
       "#  Per square  {"From".pad_end(103)}  Quoted               Sent        Last day    Source",
@@ -605,15 +618,6 @@ test "a name is cut after 100 characters" with scenarios {
       "2     $475.00  {b}...  $11,400.00 in total  2027-01-04  2027-02-03  b.eml > {q}...",
     ]
   })
-}
-
-fn compare_with(own: Str) -> CommandResult {
-  write_file("readings.txt", own)
-  run_command("mail {job} --readings readings.txt")
-}
-
-fn refusal(why: Str) -> CommandResult {
-  CommandResult { exit_code: 2, stderr: "roofquotes: {why}\n" }
 }
 
 fn save_older_mailbox() {
@@ -663,7 +667,8 @@ test "Skip sets aside any entry, and all that match, in the order read" with sce
              plans.txt             my own notes
 
       """
-    expect compare_with("\u{feff}{own.replace("\n", "\r\n")}") == CommandResult { stdout: expected }
+    expect compare(readings: "\u{feff}{own.replace("\n", "\r\n")}")
+      == CommandResult { stdout: expected }
   })
 }
 
@@ -671,7 +676,7 @@ test "what's set aside comes last, and doesn't hide what wasn't compared" with s
   with_tool(() => {
     write_file("mail/a.eml", letter(cheaper_offer))
     write_file("mail/b.eml", letter("$400 per square", "Best"))
-    shown = compare_with("Source: a.eml\nFrom: Acme\nSkip: withdrawn")
+    shown = compare(readings: "Source: a.eml\nFrom: Acme\nSkip: withdrawn")
     expect shown.exit_code == 1
     expect shown.stdout.lines()[4..] == [
       "Not compared: read these yourself",
@@ -693,7 +698,7 @@ test "a reading names an entry by its cells, as they're printed" with scenarios 
       ("A".repeat(101), "From: {"A".repeat(100)}..."),
     )
     write_file("mail/ a\tb.eml ", letter(cheaper_offer, sender))
-    shown = compare_with("Source: a\u{fffd}b.eml\nSkip: no\n{from}")
+    shown = compare(readings: "Source: a\u{fffd}b.eml\nSkip: no\n{from}")
     expect shown.exit_code == 0 and shown.stdout.lines()[4] == "Set aside"
   })
 }
@@ -714,8 +719,9 @@ test "a reading that names no entry, or one that's been named, stops the run" wi
       ("From: Crown\nSource: older.mbox #1", "an earlier reading names the same entry"),
       ("From: Dale", "the reading has no Source"),
     )
-    expect compare_with("Source: older.mbox #1\nFrom: Crown\nSkip: old\n\n{name}\nSkip: withdrawn")
-      == refusal("line 5: {why}")
+    expect compare(
+      readings: "Source: older.mbox #1\nFrom: Crown\nSkip: old\n\n{name}\nSkip: withdrawn"
+    ) == refusal("line 5: {why}")
   })
 }
 
@@ -723,11 +729,11 @@ test "a file of readings that can't be read is an error, and an empty one change
     with scenarios {
   with_tool(() => {
     save_older_mailbox()
-    expect run_command("mail {job} --readings x") == refusal("\"x\": no such file or folder")
-    expect compare_with(each("", "\u{feff}\r\n")) == run_command("mail {job}")
+    expect compare("--readings x") == refusal("\"x\": no such file or folder")
+    expect compare(readings: each("", "\u{feff}\r\n")) == compare()
 
     write_file("latin.txt", concat(["Source: a\nSkip: Pe", [0xf1], "a"]))
-    refused = run_command("mail {job} --readings {each("latin.txt", "mail")}")
+    refused = compare("--readings {each("latin.txt", "mail")}")
     expect refused.exit_code == 2 and refused.stdout == ""
   })
 }
@@ -736,7 +742,7 @@ test "the readings aren't read as mail, but a file with the same name and text i
   with_tool(() => {
     write_file("mail/own.txt", "")
     write_file("mail/old/own.txt", "")
-    shown = run_command("mail {job} --readings {each("mail/own.txt", "./mail/old/../own.txt")}")
+    shown = compare("--readings {each("mail/own.txt", "./mail/old/../own.txt")}")
     expect shown.stdout.lines()[6..] == ["      old/own.txt  it isn't a mail message with a sender"]
     expect run_command("mail/own.txt {job} --readings mail/own.txt").exit_code == 0
   })
@@ -781,7 +787,7 @@ test "Valid replaces the periods and dates that were found, and leaves the price
       Best  $10,800.00 in total  2027-01-04  2027-01-06  best.eml
 
       """
-    expect compare_with(own) == CommandResult { stdout: expected }
+    expect compare(readings: own) == CommandResult { stdout: expected }
   })
 }
 
@@ -813,9 +819,9 @@ test "a reading with terms has to name one quote, with a sender and a sent date"
     )
     write_file("mail/a.eml", message)
     (price, valid) = ("Price: $11,040 flat", "Valid: until 2027-01-31")
-    expect compare_with("{name}\n{each(price, valid, "{price}\n{valid}")}")
+    expect compare(readings: "{name}\n{each(price, valid, "{price}\n{valid}")}")
       == refusal("line 1: {why}")
-    expect compare_with("{name}\nSkip: no").exit_code == 0
+    expect compare(readings: "{name}\nSkip: no").exit_code == 0
   })
 }
 
@@ -825,7 +831,7 @@ test "a renumbered mailbox stops the run, even after a sound reading" with scena
     save_older_mailbox()
     own = "Source: acme.eml\nFrom: Acme\nValid: until 2027-01-31\n\n"
       + "Source: older.mbox #1\nFrom: Dale\nSkip: withdrawn by phone\n"
-    expect compare_with(own)
+    expect compare(readings: own)
       == refusal("line 5: no entry has the Source `older.mbox #1` and the From `Dale`")
   })
 }
@@ -878,7 +884,7 @@ test "Price replaces all that was found about the price" with scenarios {
       4  read by hand
 
       """
-    expect compare_with(own) == CommandResult { stdout: expected }
+    expect compare(readings: own) == CommandResult { stdout: expected }
   })
 }
 
@@ -886,7 +892,7 @@ test "a part with no unit stops the run" with scenarios {
   with_tool(() => {
     write_file("mail/acme.eml", letter("$400 per square.\nDumpster: $600\nValid for 30 days."))
     why = "`$600` isn't a clear dollar amount and then `flat`, `per square` or `per sq ft`"
-    expect compare_with("\nSource: acme.eml\nFrom: Acme\nPrice: $400 per square + $600\n")
+    expect compare(readings: "\nSource: acme.eml\nFrom: Acme\nPrice: $400 per square + $600\n")
       == refusal("line 2: {why}")
   })
 }
@@ -912,8 +918,7 @@ test "a PDF is ranked by its reading, with its own sender and sent time" with sc
       1  read by hand
 
       """
-    expect run_command("mail {job} --readings mail/readings.txt")
-      == CommandResult { stdout: expected }
+    expect compare("--readings mail/readings.txt") == CommandResult { stdout: expected }
   })
 }
 
@@ -965,7 +970,7 @@ test "what a reading leaves out stays as it was found, with any doubt" with scen
       Elm   elm.eml             it gives a rate and also $2,500.00
 
       """
-    expect compare_with(own) == CommandResult { exit_code: 1, stdout: expected }
+    expect compare(readings: own) == CommandResult { exit_code: 1, stdout: expected }
   })
 }
 
@@ -977,8 +982,8 @@ test "a file that wasn't read keeps its reason until it's ranked or has expired"
     reading = "Source: a.eml > {name}\nFrom: Acme"
     valid = "Valid: until 2027-01-07"
     too_little = each(valid, "Price: $9,000 flat", "{valid}\nPrice: $900,000,000,000,000 per sq ft")
-    expect compare_with("{reading}\n{too_little}") == run_command("mail {job}")
-    expect compare_with("{reading}\n{valid}\nPrice: $9,000 flat").stdout.lines()[4]
+    expect compare(readings: "{reading}\n{too_little}") == compare()
+    expect compare(readings: "{reading}\n{valid}\nPrice: $9,000 flat").stdout.lines()[4]
       == "1     $375.00  Acme  $9,000 flat  2027-01-04  2027-01-07  a.eml > {name}"
   })
 }
@@ -993,7 +998,7 @@ test "a reading changes no other entry of its message, and its note comes last" 
     message = letter_with("Permit $90. Valid for 30 days.", files, date: "8 Jan 2027 09:00 -0600")
     write_file("mail/m.eml", message)
     own = "Source: m.eml > b.txt\nFrom: Acme\nPrice: $300 per square\nValid: 1 days from 2027-03-01"
-    expect compare_with(own).stdout.lines()[4..] == [
+    expect compare(readings: own).stdout.lines()[4..] == [
       "1     $345.00  Acme  $300 per square     2027-01-08  2027-03-02  m.eml > b.txt",
       "2     $460.00  Acme  $400.00 per square  2027-01-08  2027-02-07  m.eml > a.txt",
       "",
@@ -1013,15 +1018,11 @@ test "a reading changes no other entry of its message, and its note comes last" 
 test "a price of my own may be too large to work out" with scenarios {
   with_tool(() => {
     write_file("mail/a.eml", letter(cheaper_offer))
-    shown = compare_with("Source: a.eml\nFrom: Acme\nPrice: $900,000,000,000,000 per sq ft")
+    shown = compare(readings: "Source: a.eml\nFrom: Acme\nPrice: $900,000,000,000,000 per sq ft")
     expect shown.exit_code == 1
     expect shown.stdout.lines()[6..]
       == ["Acme  a.eml   its cost per square is too large to work out"]
   })
-}
-
-fn compare_at(pitch: Str, options: Str) -> CommandResult {
-  run_command("mail --area 2400 --pitch {pitch} --date 2027-01-07 {options}")
 }
 
 fn save_rate_and_total() {
@@ -1044,7 +1045,7 @@ test "my own waste percentage can change the winner" with scenarios {
       2     $475.00  Birch  $11,400.00 in total  2027-01-03  2027-02-02  birch.eml
 
       """
-    expect compare_at("6", each("--waste medium=12", "--waste=medium=12"))
+    expect compare(each("--waste medium=12", "--waste=medium=12"))
       == CommandResult { stdout: expected }
   })
 }
@@ -1061,7 +1062,7 @@ test "a band that I don't name keeps its usual percentage" with scenarios {
       2     $483.00  Acme   $420.00 per square   2027-01-04  2027-02-03  acme.eml
 
       """
-    expect compare_at("8", each("--waste low=5 --waste steep=22", ""))
+    expect compare(each("--waste low=5 --waste steep=22", ""), pitch: "8")
       == CommandResult { stdout: expected }
   })
 }
@@ -1083,7 +1084,8 @@ test "with no waste, a rate costs what it says" with scenarios {
       3     $475.00  Birch  $11,400.00 in total  2027-01-03  2027-02-02  birch.eml
 
       """
-    expect compare_at("4", "--waste medium=12 --waste low=0") == CommandResult { stdout: expected }
+    expect compare("--waste medium=12 --waste low=0", pitch: "4")
+      == CommandResult { stdout: expected }
   })
 }
 
@@ -1100,7 +1102,7 @@ test "all four bands may be named, in any order" with scenarios {
       2     $537.60  Acme   $420.00 per square   2027-01-04  2027-02-03  acme.eml
 
       """
-    expect compare_at("8.125", own) == CommandResult { stdout: expected }
+    expect compare(own, pitch: "8.125") == CommandResult { stdout: expected }
   })
 }
 
@@ -1131,7 +1133,7 @@ test "my percentage raises just the parts of a reading that get waste" with scen
       Dale  dale.eml  its rate may already include waste
 
       """
-    expect compare_at("12.5", "--waste very-steep=30 --readings mail/mine.txt")
+    expect compare("--waste very-steep=30 --readings mail/mine.txt", pitch: "12.5")
       == CommandResult { exit_code: 1, stdout: expected }
   })
 }
@@ -1145,14 +1147,14 @@ test "a --waste that can't be used stops the run, and says why" with scenarios {
       ("--waste low=5=6", "`5=6` isn't a whole number from 0 to 100, in digits alone"),
       ("--waste hip=18", "`hip` isn't low, medium, steep or very-steep"),
     )
-    expect compare_at("6", options) == refusal("--waste: {why}")
+    expect compare(options) == refusal("--waste: {why}")
   })
 }
 
 test "a --waste that isn't BAND=PERCENT is refused by name" with scenarios {
   with_tool(() => {
     save_rate_and_total()
-    refused = compare_at("6", "--waste {each("", "12", "medium", "medium 12", "=12", "medium=")}")
+    refused = compare("--waste {each("", "12", "medium", "medium 12", "=12", "medium=")}")
     expect refused.exit_code == 2 and refused.stdout == "" and refused.stderr.contains("--waste")
   })
 }
@@ -1165,7 +1167,7 @@ test "less waste on a steeper roof is refused, whatever this roof's pitch" with 
       ("--waste medium=22", "medium would be 22% and steep 20%"),
       ("--waste very-steep=29 --waste steep=30", "steep would be 30% and very-steep 29%"),
     )
-    expect compare_at(each("2", "6", "10", "14"), options)
+    expect compare(options, pitch: each("2", "6", "10", "14"))
       == refusal("--waste: a steeper roof can't get less waste, but {clash}")
   })
 }
@@ -1191,13 +1193,14 @@ test "the help describes --waste, and each band" with scenarios {
 
 test "a quote's date counts with letters in its number, or a comma after that" with scenarios {
   with_tool(() => {
-    shown = compare_quotes([
+    save_quotes([
       "Quote #Q1042 dated 12/01/2026\nTotal: $9,500",
       "Estimate No. 2026-114 dated 12/07/2026\nTotal: $9,500",
       "Quote #1042, dated 12/08/2026\nTotal: $9,500",
       "This replaces quote #Q1041 dated 11/01/2026.\nTotal: $10,800",
       "Per plans #A-2 dated 11/01/2026.\nTotal: $11,400",
     ])
+    shown = compare()
     expected = """
       2,400 sq ft at 6/12 pitch, with 15% waste, on 2027-01-07
 
@@ -1219,11 +1222,12 @@ test "a quote's date counts with letters in its number, or a comma after that" w
 
 test "a quote isn't ranked after an end that's worded in another way" with scenarios {
   with_tool(() => {
-    shown = compare_quotes([
+    save_quotes([
       "Total: $9,500. Valid for 30 days, expiring January 5, 2027.",
       "Total: $9,500. Valid for 30 days.\nExpires at 5pm on 01/05/2027.",
       "Total: $9,500. Valid for 30 days.\nMust be accepted by January 5, 2027.",
     ])
+    shown = compare()
     expected = """
       2,400 sq ft at 6/12 pitch, with 15% waste, on 2027-01-07
 
@@ -1243,12 +1247,13 @@ test "a quote isn't ranked after an end that's worded in another way" with scena
 test "a date that doesn't cut a quote's days short leaves it ranked" with scenarios {
   with_tool(() => {
     valid = "Valid for 30 days"
-    shown = compare_quotes([
+    save_quotes([
       "Total: $9,500. {valid}, expiring February 3, 2027.",
       "Total: $9,600. {valid}.\nWe're renewing the insurance expiring January 31, 2027.",
       "Total: $10,800. {valid} from today, and we can start January 18, 2027.",
       "Total: $11,400. {valid}.\nAccepted by: ________ Date: ________",
     ])
+    shown = compare()
     expected = """
       2,400 sq ft at 6/12 pitch, with 15% waste, on 2027-01-07
 
@@ -1278,7 +1283,7 @@ test "a period that runs from an earlier visit isn't counted from the sent date"
       Dale  d.eml   its validity isn't a number of calendar days from when it was sent
 
       """
-    expect run_command("mail {job}") == CommandResult { exit_code: 1, stdout: expected }
+    expect compare() == CommandResult { exit_code: 1, stdout: expected }
   })
 }
 
@@ -1302,8 +1307,7 @@ test "a second --readings stops the run" with scenarios {
 test "of any other option that's repeated, the last counts" with scenarios {
   with_tool(() => {
     save_rate_and_total()
-    expect run_command("mail --area 1 --pitch 0 --date 2020-01-01 {job}")
-      == run_command("mail {job}")
+    expect run_command("mail --area 1 --pitch 0 --date 2020-01-01 {job}") == compare()
   })
 }
 
@@ -1368,7 +1372,7 @@ test "a rate that's called a total isn't ranked as the job's price" with scenari
       Crown  c.eml > q.csv  it doesn't say whether $4.50 is a total or a rate
 
       """
-    expect run_command("mail {job}") == CommandResult { exit_code: 1, stdout: expected }
+    expect compare() == CommandResult { exit_code: 1, stdout: expected }
   })
 }
 
@@ -1431,7 +1435,7 @@ test "an area or a count isn't ranked as the price" with scenarios {
       Dale   d.eml          3 may be an area or a count
 
       """
-    expect run_command("mail {job}") == CommandResult { exit_code: 1, stdout: expected }
+    expect compare() == CommandResult { exit_code: 1, stdout: expected }
   })
 }
 
@@ -1484,6 +1488,6 @@ test "my own Price and Valid settle a count, a small total and an early end" wit
       Crown  $9,500.00 in total  2027-01-04  2027-01-05  c.eml
 
       """
-    expect compare_with(own) == CommandResult { stdout: expected }
+    expect compare(readings: own) == CommandResult { stdout: expected }
   })
 }

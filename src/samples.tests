@@ -28,6 +28,11 @@ pub fn letter(
   "From: {sender} <bids@roofers.example>\nDate: {date}\nSubject: {subject}\n{fields}\n{body}\n"
 }
 
+// A quote that's in the message's text, and is valid for 30 days.
+pub fn live_quote(words: Str, sender: Str = "Acme") -> Text {
+  letter("{words}\nValid for 30 days.", sender)
+}
+
 // A part of a message, in base64.
 pub fn attachment(
   name: Str,
