@@ -1,49 +1,9 @@
 import codec
 import ./cost
+import ./outcomes { clear_quotes, inbox_of, period_of, ranked_price, rest_of, start_of, summary }
 import ./samples {
   Hundreds, Thousands, Units, attachment, day, forward, is_dotted_total, letter, letter_with,
-  lump_sum, offer, pdf,
-}
-
-fn inbox_of(message: [u8]) -> Inbox {
-  var inbox = Inbox {}
-  inbox.add_message("a.eml", message)
-  inbox
-}
-
-// The quotes that have a clear period.
-fn Inbox.quotes(self) -> List<Quote> {
-  @items.filter_map(item => {
-    if item is :quote(quote) and quote.validity is :clear(_, _) { copy quote } else { none }
-  })
-}
-
-// All the rest, as the report lists it.
-fn Inbox.unread(self) -> List<Unread> {
-  rest = @items.filter(item => not (item is :quote(quote) and quote.validity is :clear(_, _)))
-  ranking.compare(rest, cost.Roof { area: 2400, rise: 6 }, time.date(Moment.epoch())).unread
-}
-
-fn period_of(quote: Quote) -> (time.Date, Size) {
-  :clear(start, days) = quote.validity else panic("its period is clear")
-  (start, days)
-}
-
-// A line for each quote and each of its notes, and then one for each thing that wasn't read.
-fn summary(message: Str) -> List<Text> {
-  inbox = inbox_of(message)
-  var lines = List<Text>()
-  for quote in inbox.quotes() {
-    lines.push(match quote.price {
-      :clear(price) => "{quote.source}: {quote.sender}, {price}, {period_of(quote).1} days"
-      :suspect(_, doubt) | :unclear(doubt) => "{quote.source}: {doubt}"
-      :by_hand(_) => panic("only a reading gives that")
-    })
-
-    lines.extend(quote.notes)
-  }
-
-  lines + inbox.unread().map(unread => "{unread.source}: {unread.reason}")
+  live_file, live_quote, lump_sum, offer, pdf,
 }
 
 test "a quote is read from the message's text" {
@@ -59,14 +19,14 @@ test "the sender's name and the text are decoded" {
     fields: "Content-Type: text/plain; charset=iso-8859-1\nContent-Transfer-Encoding: quoted-printable\n",
   )
   expect summary(message) == ["a.eml: Peña, $9,000.00 in total, 7 days"]
-  expect inbox_of(letter(offer, sender: "")).quotes()[0].sender == "bids@roofers.example"
+  expect clear_quotes(inbox_of(letter(offer, sender: "")))[0].sender == "bids@roofers.example"
 }
 
 test "the sent date is the sender's, and the time is the same everywhere" {
-  quote = inbox_of(letter(offer, date: "4 Jan 2027 23:30 -0800")).quotes()[0]
+  quote = clear_quotes(inbox_of(letter(offer, date: "4 Jan 2027 23:30 -0800")))[0]
   expect "{quote.sent_on}" == "2027-01-04"
   expect quote.sent_at == time.parse("2027-01-05T07:30:00Z")
-  expect inbox_of(letter(offer, date: "4 Jan 2027 23:30")).quotes()[0].sent_at
+  expect clear_quotes(inbox_of(letter(offer, date: "4 Jan 2027 23:30")))[0].sent_at
     == time.parse("2027-01-04T23:30:00Z")
 }
 
@@ -85,8 +45,8 @@ test "a message that gives no quote is kept, with the reason" {
 test "a message that was cut short isn't ranked" {
   fields = "Content-Type: multipart/mixed; boundary=b\n"
   inbox = inbox_of(letter("--b\n\nValid 30 days. $4.50 per square", fields: fields))
-  expect inbox.quotes() == []
-  expect inbox.unread()[0].reason.starts_with("the message is damaged")
+  expect clear_quotes(inbox) == []
+  expect rest_of(inbox)[0].reason.starts_with("the message is damaged")
 }
 
 test "a quote is read from an attached file" {
@@ -126,8 +86,8 @@ test "a date or a period in any text that came with a file counts for it" {
   )
   (note, sheet) = if is_in_note { (remark, "Terms") } else { ("See attached.", remark) }
   inbox = inbox_of(letter_with(note, [attachment("q.txt", offer), attachment("terms.txt", sheet)]))
-  starts = inbox.quotes().map(quote => "from {period_of(quote).0}")
-  expect starts + inbox.unread().map(unread => copy unread.reason) == [expected]
+  starts = clear_quotes(inbox).map(quote => "from {period_of(quote).0}")
+  expect starts + rest_of(inbox).map(unread => copy unread.reason) == [expected]
 }
 
 test "one priced file has no say in another" {
@@ -144,7 +104,7 @@ test "a file that can't be read is listed, but a logo isn't" {
   expect summary(letter_with("See attached.", [pdf("q.pdf"), logo])) == [listed]
   expect summary(letter_with(offer, [pdf("q.pdf")]))
     == ["a.eml: Acme, $450.00 per square, 30 days", listed]
-  expect inbox_of(letter_with("See the picture.", [logo])).unread().size == 1
+  expect rest_of(inbox_of(letter_with("See the picture.", [logo]))).size == 1
 }
 
 test "a cover note's period doesn't make a quote of it" {
@@ -154,8 +114,8 @@ test "a cover note's period doesn't make a quote of it" {
 
 test "a damaged file isn't ranked" {
   inbox = inbox_of(letter_with("", ["{attachment("q.txt", offer)}!?x"]))
-  expect inbox.quotes() == []
-  expect inbox.unread()[0].reason == "{mime.DecodeError.damaged}"
+  expect clear_quotes(inbox) == []
+  expect rest_of(inbox)[0].reason == "{mime.DecodeError.damaged}"
 }
 
 test "damaged text isn't ranked, and nor is a file that may depend on it" {
@@ -168,8 +128,8 @@ test "an attached message keeps its own sender and date" {
   original = letter(offer, "Best", "1 Nov 2026 08:00 -0600")
   part = each(attachment("fwd.eml", original), "Content-Type: message/rfc822\n\n{original}")
   inbox = inbox_of(letter_with("FYI", [part]))
-  expect inbox.quotes().map(quote => "{quote.sender} {quote.sent_on}") == ["Best 2026-11-01"]
-  expect inbox.unread() == []
+  expect clear_quotes(inbox).map(quote => "{quote.sender} {quote.sent_on}") == ["Best 2026-11-01"]
+  expect rest_of(inbox) == []
 }
 
 test "messages can't be nested without end" {
@@ -178,7 +138,7 @@ test "messages can't be nested without end" {
     message = letter(message, fields: "Content-Type: text/plain; name=m.eml\n")
   }
 
-  expect inbox_of(message).unread().map(unread => copy unread.reason)
+  expect rest_of(inbox_of(message)).map(unread => copy unread.reason)
     == ["{mime.RecoverableError.too_deep}"]
 }
 
@@ -294,16 +254,6 @@ test "a rate is compared exactly when no text that's read for it may include was
 
   files = [attachment("q.txt", texts[1]), attachment("terms.txt", texts[2])]
   expect summary(letter_with(texts[0], files)) == ["a.eml > q.txt: {expected}"]
-}
-
-// The day on which the period of the message's one quote starts, or the reason that there's none.
-fn start_of(message: Str) -> Text {
-  inbox = inbox_of(message)
-  match (inbox.quotes(), inbox.unread()) {
-    ([quote], []) => "{period_of(quote).0}"
-    ([], [unread]) => unread.reason
-    else => panic("the message has one quote")
-  }
 }
 
 test "an old quote's date counts in an ordinary letterhead" {
@@ -454,16 +404,10 @@ test "a file that answers a forward is the sender's own" {
   expect start_of(forward("Re: Fwd: Elm St", attachment("q.txt", lump_sum))) == "2027-01-04"
 }
 
-// The price that the message's one quote would be ranked at, if any.
-fn ranked_price(message: Str) -> Text? {
-  :clear(price) = try inbox_of(message).quotes().first()?.price else return none
-  "{price}"
-}
-
-fn price_in(words: Str) -> Text? { ranked_price(letter("{words}\nValid for 30 days.")) }
-
 test "a part of an amount or of a range isn't ranked as the price" {
-  expect price_in(each("Total: $10,000\nto $12,000", "Total: $1.2M", "Total: -$400")) == none
+  expect ranked_price(
+    live_quote(each("Total: $10,000\nto $12,000", "Total: $1.2M", "Total: -$400"))
+  ) == none
 }
 
 test "no range is ranked, however it's written or wrapped" {
@@ -474,7 +418,7 @@ test "no range is ranked, however it's written or wrapped" {
     "$400{link}$450 per square",
     "400{link}450 dollars per square",
   )
-  expect price_in(wrapped(range)) == none
+  expect ranked_price(live_quote(wrapped(range))) == none
 }
 
 test "no price is ranked if it's only a bound, or in another currency" {
@@ -487,13 +431,16 @@ test "no price is ranked if it's only a bound, or in another currency" {
     ("CA", ""),
     ("", " (CAD)"),
   )
-  expect price_in(wrapped("{before}{each("$400 per square", "$9,000 total")}{after}")) == none
-  expect price_in("Total: {before}$9,000{after}") == none
+  expect ranked_price(
+    live_quote(wrapped("{before}{each("$400 per square", "$9,000 total")}{after}"))
+  ) == none
+  expect ranked_price(live_quote("Total: {before}$9,000{after}")) == none
 }
 
 test "no credit is ranked" {
-  expect price_in("Total{each(": ", " ", " = ")}{each("-", "\u{2212}")}$400") == none
-  expect price_in("Total: ($400)") == none
+  expect ranked_price(live_quote("Total{each(": ", " ", " = ")}{each("-", "\u{2212}")}$400"))
+    == none
+  expect ranked_price(live_quote("Total: ($400)")) == none
 }
 
 test "an amount in thousands is ranked in full or not at all, and stops a rate" (
@@ -506,7 +453,10 @@ test "an amount in thousands is ranked in full or not at all, and stops a rate" 
     "$0.{thousands.zero_pad(3)}{hundreds}{each("M", " mil", " million")}",
   )
   dollars = cost.format_cents((thousands * 1000 + hundreds * 100) * 100)
-  if price_in("Total: {written}") is some(price) { expect price == "{dollars} in total" }
+  if ranked_price(live_quote("Total: {written}")) is some(price) {
+    expect price == "{dollars} in total"
+  }
+
   expect summary(letter("Reroof {written}. {offer}"))
     == ["a.eml: it gives a rate and also {dollars}"]
 }
@@ -521,14 +471,14 @@ test "what only looks like a range or a bound is still ranked" {
     "Shingles-$450 per square",
     "Fresno, CA $450 per square",
   )
-  expect price_in(words) == "$450.00 per square"
+  expect ranked_price(live_quote(words)) == "$450.00 per square"
   rest = each(", 100% guaranteed\nTo 12 Elm St", " and $500 is due at signing")
-  expect price_in("Total: $9,000{rest}") == "$9,000.00 in total"
+  expect ranked_price(live_quote("Total: $9,000{rest}")) == "$9,000.00 in total"
 }
 
 test "a rate isn't ranked in the wrong unit" {
-  expect price_in("$4.50 per sq.-ft.") == "$4.50 per sq ft"
-  expect price_in(each("$40 per sq yds", "Total: $4.50 sq ft")) == none
+  expect ranked_price(live_quote("$4.50 per sq.-ft.")) == "$4.50 per sq ft"
+  expect ranked_price(live_quote(each("$40 per sq yds", "Total: $4.50 sq ft"))) == none
 }
 
 test "a line's amount isn't ranked as the price of one of its units" {
@@ -544,20 +494,20 @@ test "a rate for any spelling of a measure is ranked in that measure, or not at 
   measure =
     "{each("sq", "square")}{each(" ", ". ", "-", ".-", "/", " (", "\u{2011}", " – ")}{length}"
   words = "{each("", "Total: ")}$4.50{each(" per ", "/", " ", " for each ")}{measure}"
-  if price_in(words) is some(price) { expect price == "$4.50 {unit}" }
+  if ranked_price(live_quote(words)) is some(price) { expect price == "$4.50 {unit}" }
 }
 
 test "a total isn't ranked as one if it's for each square" {
   words = "Total: $450 {each("sq", "for each square", "for a square", "the square", "p/sq")}"
-  expect price_in(words) == none
+  expect ranked_price(live_quote(words)) == none
 }
 
 test "what only looks like another measure changes nothing" {
   rest = each(" - yard cleanup included", "\n- Foot traffic is limited", " (15 ft ladder)")
-  expect price_in("$450 per square{rest}") == "$450.00 per square"
-  expect price_in("Total: $9,000{each(" for 24 sq", "\nSquare Deal Roofing")}")
+  expect ranked_price(live_quote("$450 per square{rest}")) == "$450.00 per square"
+  expect ranked_price(live_quote("Total: $9,000{each(" for 24 sq", "\nSquare Deal Roofing")}"))
     == "$9,000.00 in total"
-  expect price_in("Qty: 24\nUnit: SQ\nUnit price: $450") == "$450.00 per square"
+  expect ranked_price(live_quote("Qty: 24\nUnit: SQ\nUnit price: $450")) == "$450.00 per square"
 }
 
 test "a period that can't be read isn't passed over for a longer one" {
@@ -629,7 +579,7 @@ test "a picture is listed unless it's embedded in the message" {
   picture = "{if has_id { "Content-ID: <p@1>\n" } else { "" }}Content-Type: image/png\n"
     + "Content-Disposition: {disposition}; filename=p.png\n\nPNG"
   is_embedded = is_shown or (has_id and disposition == "inline")
-  expect inbox_of(letter_with(offer, [page, picture])).unread().size
+  expect rest_of(inbox_of(letter_with(offer, [page, picture]))).size
     == if is_embedded { 0 } else { 1 }
 }
 
@@ -673,7 +623,7 @@ test "a sheet's price is still read beside a column that says square feet" {
     ("Qty,Unit,Price\n2400.00,sq ft,4.25", "$4.25 per sq ft"),
     ("Total,Unit\n10800.00,sq ft", "$10,800.00 in total"),
   )
-  expect ranked_price(letter_with("Valid for 30 days.", [attachment("q.csv", row)])) == price
+  expect ranked_price(live_file("q.csv", row)) == price
 }
 
 test "a remark that's complete on its line has no say in the price on the next" {
@@ -688,9 +638,11 @@ test "a remark that's complete on its line has no say in the price on the next" 
 
 test "an extra stays one wherever its sentence wraps" {
   lead = each("is an extra", "is an additional", "adds", "is plus")
-  expect price_in("$400 per square. {wrapped("A second layer {lead} $45 per square.")}")
+  expect ranked_price(
+    live_quote("$400 per square. {wrapped("A second layer {lead} $45 per square.")}")
+  ) == "$400.00 per square"
+  expect ranked_price(live_quote("$400 per square. Steep roofs: extra $45 per square."))
     == "$400.00 per square"
-  expect price_in("$400 per square. Steep roofs: extra $45 per square.") == "$400.00 per square"
 }
 
 // A measure, and the unit of a rate for it.
@@ -719,14 +671,14 @@ test "a total keeps its unit if the measure is counted or apart, or the amount i
     ("We measured in square feet. Total: $450", "in total"),
     ("{measure} total: $450 {rate}", rate),
   )
-  expect price_in(words) == "$450.00 {unit}"
+  expect ranked_price(live_quote(words)) == "$450.00 {unit}"
 }
 
 test "a total per measure is never ranked as the job's" {
   (measure, rate) = any_measure()
 
   // A label such as "per S.F." isn't known as a rate's.
-  expect price_in("{each("Per ", "Price/")}{measure} total: $450")
+  expect ranked_price(live_quote("{each("Per ", "Price/")}{measure} total: $450"))
     == if measure == "S.F." { none } else { "$450.00 {rate}" }
 }
 
@@ -745,14 +697,14 @@ test "an amount with a dot before its last three digits is only a price if it's 
     ("Roof ${number}k. Decking $3/sf", "it gives a rate and also {dollars}"),
   )
   expect summary(letter("{words}\nValid for 30 days.")) == ["a.eml: {expected}"]
-  expect price_in("${number} per sq ft")
+  expect ranked_price(live_quote("${number} per sq ft"))
     == "${if units % 10 == 0 { number[..number.size - 1] } else { number[..] }} per sq ft"
 }
 
 test "a total with any other dot is still ranked" {
   total = each("$10.80", "$10.8001", "$1,000.125")
-  expect price_in("Total: {total}") == "{total} in total"
-  expect price_in("Total: $1000.125") == "$1,000.125 in total"
+  expect ranked_price(live_quote("Total: {total}")) == "{total} in total"
+  expect ranked_price(live_quote("Total: $1000.125")) == "$1,000.125 in total"
 }
 
 test "a note gives an amount's full value, or else all that was written" (
@@ -816,7 +768,7 @@ test "an amount in thousands stops a smaller total, whichever word comes next" (
 
 test "insurance in millions doesn't stop a total, however it's abbreviated" {
   amount = each("$2M", "$2 M", "$1.250 mil", "$2,000k", "$1,500 million")
-  expect price_in("Total: $9,000. Insured for {amount}.") == "$9,000.00 in total"
+  expect ranked_price(live_quote("Total: $9,000. Insured for {amount}.")) == "$9,000.00 in total"
 }
 
 test "a file that isn't read has its message's sender and date, and none of its terms" {
@@ -995,21 +947,13 @@ test "a rate's unit stops a small total from any cell of a sheet or a table" {
     ("q.csv", "Total,Per square\n450{each("", ",")}"),
     ("q.html", "<table><tr><th>Item<th>$/sq<tr><td>Total<td>$450</table>"),
   )
-  expect summary(letter_with("Valid for 30 days.", [attachment(name, contents)]))
+  expect summary(live_file(name, contents))
     == ["a.eml > {name}: it doesn't say whether $450.00 is a total or a rate"]
 }
 
 test "a rate in earlier mail doesn't stop a small total" {
-  expect price_in("> What do you charge per square?\nTotal: $450") == "$450.00 in total"
-}
-
-// What's said of the one quote in a file, which is valid for 30 days.
-fn verdict_on(name: Str, contents: Str) -> Text {
-  [line] = summary(letter_with("Valid for 30 days.", [attachment(name, contents)])) else {
-    panic("the file is one quote, with no notes")
-  }
-
-  line.trim_prefix("a.eml > {name}: ")
+  expect ranked_price(live_quote("> What do you charge per square?\nTotal: $450"))
+    == "$450.00 in total"
 }
 
 // A total is in doubt if something says that it's a count, unless it has a currency.
@@ -1035,12 +979,12 @@ test "a bare price is compared exactly when its own label has no \"area\" or \"b
     ("q.txt", "{label}{each(": ", " = ", ":\n")}{written}"),
     ("q.csv", "\"{label}\",\"{written}\"\nColor,gray\nRep,Bob"),
   )
-  expect verdict_on(name, contents) == expected
+  expect summary(live_file(name, contents)) == ["a.eml > {name}: {expected}"]
 }
 
 test "a count under its label isn't ranked as a rate, or as a repeat of one" {
   words = each("Bundles per square: 3", "Area price: 3\nUnit: SQ", "$3/sf\nArea cost: 3")
-  expect verdict_on("q.txt", words) == "3 may be an area or a count"
+  expect summary(live_file("q.txt", words)) == ["a.eml > q.txt: 3 may be an area or a count"]
 }
 
 type Column = Int where 1 <= it <= 3
@@ -1072,7 +1016,8 @@ test "a bare price in a sheet is compared exactly when its column isn't a count'
 ) {
   (rows, expected) = any_table(counted, filled, "")
   lines = rows.map(row => row.map(cell => "\"{cell.trim_suffix(":")}\"").join(","))
-  expect verdict_on("q.csv", lines.join(each("\n", "\n,,,\n"))) == expected
+  expect summary(live_file("q.csv", lines.join(each("\n", "\n,,,\n"))))
+    == ["a.eml > q.csv: {expected}"]
 }
 
 test "a column's heading in a sheet isn't a value, or that of an earlier table" {
@@ -1083,7 +1028,7 @@ test "a column's heading in a sheet isn't a value, or that of an earlier table" 
     "Area,Price\nHouse,9500\nTotal,11400",
     "Item,Qty,Price\n,Total,11400\nColor,gray",
   )
-  expect verdict_on("q.csv", rows) == "Acme, $11,400.00 in total, 30 days"
+  expect summary(live_file("q.csv", rows)) == ["a.eml > q.csv: Acme, $11,400.00 in total, 30 days"]
 }
 
 test "a bare price in an HTML table is compared exactly when its column isn't a count's" (
@@ -1093,27 +1038,29 @@ test "a bare price in an HTML table is compared exactly when its column isn't a 
   (rows, expected) = any_table(counted, filled, "Total: ")
   (start, end) = each(("<td>", ""), ("<td><p><b>", "</b></p></td>\n"))
   page = "<table>{rows.map(row => "<tr>{row.map(cell => start + cell + end).join("")}").join("")}"
-  expect verdict_on("q.html", "{each("", "<table><tr><td>Logo<td>")}{page}</table>") == expected
+  expect summary(live_file("q.html", "{each("", "<table><tr><td>Logo<td>")}{page}</table>"))
+    == ["a.eml > q.html: {expected}"]
 }
 
 test "an HTML cell that spans columns keeps those after it, and a heading stays in its table" {
   headings = "<table><tr><th>Item<th>Rate<th>Sq<br>ft"
-  expect verdict_on("q.html", "{headings}<tr><td colspan=2><td>Total: 2400")
-    == "2400 may be an area or a count"
+  expect summary(live_file("q.html", "{headings}<tr><td colspan=2><td>Total: 2400"))
+    == ["a.eml > q.html: 2400 may be an area or a count"]
   rest = each("<tr><td><td colspan=2>", "</table>", "</table><table><tr><td><td><td>")
-  expect verdict_on("q.html", "{headings}{rest}Total: 2400") == "Acme, $2,400.00 in total, 30 days"
+  expect summary(live_file("q.html", "{headings}{rest}Total: 2400"))
+    == ["a.eml > q.html: Acme, $2,400.00 in total, 30 days"]
 }
 
 test "a count's heading holds whatever the other headings say" {
   other = each("Rate ($/ft2)", "2027 rate")
-  expect verdict_on("q.csv", "Item,Sq ft,{other}\nHouse,2400,4.75\nTotal,2400,")
-    == "2400 may be an area or a count"
+  expect summary(live_file("q.csv", "Item,Sq ft,{other}\nHouse,2400,4.75\nTotal,2400,"))
+    == ["a.eml > q.csv: 2400 may be an area or a count"]
 }
 
 test "a form's field isn't a row of headings" {
   field = each("Area<td>2400 sq ft", "Quantity:<td>24 squares")
-  expect verdict_on("q.html", "<table><tr><td>{field}<tr><td colspan=2>Total: 11400")
-    == "Acme, $11,400.00 in total, 30 days"
+  expect summary(live_file("q.html", "<table><tr><td>{field}<tr><td colspan=2>Total: 11400"))
+    == ["a.eml > q.html: Acme, $11,400.00 in total, 30 days"]
 }
 
 test "a bare price in a table of text is compared exactly when its column isn't a count's" (
@@ -1129,7 +1076,7 @@ test "a bare price in a table of text is compared exactly when its column isn't 
       else => row.map(cell => cell.pad_start(16)).join("")
     })
     .join("\n")
-  expect verdict_on("q.txt", text) == expected
+  expect summary(live_file("q.txt", text)) == ["a.eml > q.txt: {expected}"]
 }
 
 test "a table of text counts in a message's own text, and a line below it isn't one of its rows" {
@@ -1138,5 +1085,5 @@ test "a table of text counts in a message's own text, and a line below it isn't 
     each(letter(table_text), letter("<pre>{table_text}</pre>", fields: "Content-Type: text/html\n"))
   expect summary(message) == ["a.eml: 2400 may be an area or a count"]
   above = each("Item      Qty  Price\nShingles  24   6000", "Area   Price\nHouse  9500", "Area")
-  expect price_in("{above}\nTotal: 11400") == "$11,400.00 in total"
+  expect ranked_price(live_quote("{above}\nTotal: 11400")) == "$11,400.00 in total"
 }

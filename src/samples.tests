@@ -62,7 +62,12 @@ pub fn letter_with_pdf(note: Str, sender: Str = "Acme", date: Str = monday) -> T
   letter_with(note, [pdf("bid.pdf")], sender, date)
 }
 
-// A quote whose price is in a sheet, and whose cover note says that it's valid for 30 days.
+// A quote that's in a file, whose cover note says that it's valid for 30 days.
+pub fn live_file(name: Str, contents: Str) -> Text {
+  letter_with("Valid for 30 days.", [attachment(name, contents)])
+}
+
+// The same, from any sender, for a sheet that's sent as one.
 pub fn letter_with_sheet(rows: Str, sender: Str) -> Text {
   letter_with("Valid for 30 days.", [attachment("q.csv", rows, "text/csv")], sender)
 }

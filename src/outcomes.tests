@@ -1,0 +1,62 @@
+// What comes of one message, for the tests that don't need to run the whole tool.
+import time
+import ./cost
+import ./inbox { Inbox }
+import ./ranking { Quote, Unread }
+
+pub fn inbox_of(message: [u8]) -> Inbox {
+  var inbox = Inbox {}
+  inbox.add_message("a.eml", message)
+  inbox
+}
+
+// The quotes that have a clear period.
+pub fn clear_quotes(inbox: Inbox) -> List<Quote> {
+  inbox.items.filter_map(item => {
+    if item is :quote(quote) and quote.validity is :clear(_, _) { copy quote } else { none }
+  })
+}
+
+// All the rest, as the report lists it.
+pub fn rest_of(inbox: Inbox) -> List<Unread> {
+  rest = inbox.items.filter(item => not (item is :quote(quote) and quote.validity is :clear(_, _)))
+  ranking.compare(rest, cost.Roof { area: 2400, rise: 6 }, time.date(Moment.epoch())).unread
+}
+
+pub fn period_of(quote: Quote) -> (time.Date, Size) {
+  :clear(start, days) = quote.validity else panic("its period is clear")
+  (start, days)
+}
+
+// A line for each quote and each of its notes, and then one for each thing that wasn't read.
+pub fn summary(message: Str) -> List<Text> {
+  inbox = inbox_of(message)
+  var lines = List<Text>()
+  for quote in clear_quotes(inbox) {
+    lines.push(match quote.price {
+      :clear(price) => "{quote.source}: {quote.sender}, {price}, {period_of(quote).1} days"
+      :suspect(_, doubt) | :unclear(doubt) => "{quote.source}: {doubt}"
+      :by_hand(_) => panic("only a reading gives that")
+    })
+
+    lines.extend(quote.notes)
+  }
+
+  lines + rest_of(inbox).map(unread => "{unread.source}: {unread.reason}")
+}
+
+// The price that the message's one quote would be ranked at, if any.
+pub fn ranked_price(message: Str) -> Text? {
+  :clear(price) = try clear_quotes(inbox_of(message)).first()?.price else return none
+  "{price}"
+}
+
+// The day on which the period of the message's one quote starts, or the reason that there's none.
+pub fn start_of(message: Str) -> Text {
+  inbox = inbox_of(message)
+  match (clear_quotes(inbox), rest_of(inbox)) {
+    ([quote], []) => "{period_of(quote).0}"
+    ([], [unread]) => unread.reason
+    else => panic("the message has one quote")
+  }
+}
