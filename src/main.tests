@@ -564,27 +564,6 @@ test "a total for a square or a square foot isn't ranked as the job's" with scen
   })
 }
 
-test "a dot that may be a thousands comma isn't ranked as a decimal point" with scenarios {
-  with_tool(() => {
-    save_quotes(["Total: $10.800", "Roof: $11.400\nDecking $3.50 per sq ft.", "$4.125 per sq ft"])
-    shown = compare()
-    expected = """
-      2,400 sq ft at 6/12 pitch, with 15% waste, on 2027-01-07
-
-      Ranking, by cost per square after waste
-      #  Per square  From   Quoted            Sent        Last day    Source
-      1     $474.38  Crown  $4.125 per sq ft  2027-01-04  2027-02-03  c.eml
-
-      Not compared: read these yourself
-      From  Source  Why
-      Acme  a.eml   the price at $10.800 isn't one plain amount of dollars
-      Best  b.eml   it gives a rate and also $11,400.00
-
-      """
-    expect shown == CommandResult { exit_code: 1, stdout: expected }
-  })
-}
-
 test "a note shows all of an abbreviated amount" with scenarios {
   with_tool(() => {
     save_quotes(["Total: $12,000\nDeposit $2.5k\nDumpster $600\nInsured for $1M."])

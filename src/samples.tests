@@ -83,3 +83,10 @@ pub fn is_dotted_total(price: cost.Price) -> Bool {
   units = price.amount.units
   price.unit == :total and price.amount < 1000 and units % 10 == 0 and units % 100 != 0
 }
+
+// The sentence as it's written, or wrapped at one of its spaces.
+pub fn wrapped(sentence: Str) -> Text {
+  words = sentence.split(' ').list()
+  at = each(0..words.size)
+  "{words[..at].join(" ")}\n{words[at..].join(" ")}"
+}
