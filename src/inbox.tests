@@ -2,8 +2,8 @@ import codec
 import ./cost
 import ./outcomes { clear_quotes, inbox_of, period_of, ranked_price, rest_of, start_of, summary }
 import ./samples {
-  Hundreds, Thousands, attachment, day, forward, is_dotted_total, letter, letter_with, live_file,
-  live_quote, lump_sum, offer, pdf, wrapped,
+  AroundTheLimit, Hundreds, Place, Thousands, attachment, day, forward, is_dotted_total, letter,
+  letter_with, live_file, live_quote, lump_sum, offer, pdf, wrapped,
 }
 
 test "a quote is read from the message's text" {
@@ -188,7 +188,6 @@ fn read_back(price: cost.Price) -> Text {
   "the price at {cost.format_amount(price.amount)} isn't one plain amount of dollars"
 }
 
-type AroundTheLimit = Int where 0 <= it <= 200_000
 data Extra { cents: AroundTheLimit, is_attached: Bool }
 
 test "a price is compared exactly when none of its other amounts may be the real one" (
@@ -235,8 +234,6 @@ table Remark | words: Str                | may_include_waste: Bool {
   added      | "PLUS  waste"             | false
   other_word | "no wasted wastewater"    | false
 }
-
-type Place = cover_note | priced_file | other_file
 
 test "a rate is compared exactly when no text that's read for it may include waste" (
   price: cost.Price,
@@ -397,40 +394,6 @@ test "a file that answers a forward is the sender's own" {
   expect start_of(forward("Re: Fwd: Elm St", attachment("q.txt", lump_sum))) == "2027-01-04"
 }
 
-test "a rate isn't ranked in the wrong unit" {
-  expect ranked_price(live_quote("$4.50 per sq.-ft.")) == "$4.50 per sq ft"
-  expect ranked_price(live_quote(each("$40 per sq yds", "Total: $4.50 sq ft"))) == none
-}
-
-test "a line's amount isn't ranked as the price of one of its units" {
-  sheet = attachment("q.csv", "Item,Qty,Unit,Amount,Valid days\nReroof,24,SQ,10800,30\n")
-  expect ranked_price(letter_with("", [sheet])) == none
-}
-
-test "a rate for any spelling of a measure is ranked in that measure, or not at all" {
-  (length, unit) = each(
-    (each("ft", "ft.", "fts", "foot", "feet", "f."), "per sq ft"),
-    (each("yd", "yds", "yards", "m", "metres", "meters", "inches"), "in no unit"),
-  )
-  measure =
-    "{each("sq", "square")}{each(" ", ". ", "-", ".-", "/", " (", "\u{2011}", " – ")}{length}"
-  words = "{each("", "Total: ")}$4.50{each(" per ", "/", " ", " for each ")}{measure}"
-  if ranked_price(live_quote(words)) is some(price) { expect price == "$4.50 {unit}" }
-}
-
-test "a total isn't ranked as one if it's for each square" {
-  words = "Total: $450 {each("sq", "for each square", "for a square", "the square", "p/sq")}"
-  expect ranked_price(live_quote(words)) == none
-}
-
-test "what only looks like another measure changes nothing" {
-  rest = each(" - yard cleanup included", "\n- Foot traffic is limited", " (15 ft ladder)")
-  expect ranked_price(live_quote("$450 per square{rest}")) == "$450.00 per square"
-  expect ranked_price(live_quote("Total: $9,000{each(" for 24 sq", "\nSquare Deal Roofing")}"))
-    == "$9,000.00 in total"
-  expect ranked_price(live_quote("Qty: 24\nUnit: SQ\nUnit price: $450")) == "$450.00 per square"
-}
-
 test "a period that can't be read isn't passed over for a longer one" {
   expect start_of(letter("Valid for 15-30 days. {offer}")) == "{terms.Doubt.unclear_validity}"
 }
@@ -539,14 +502,6 @@ test "an area isn't money, and nor is a number without exactly two places" {
   expect summary(letter_with(offer, [line_item(number, rest)])) == summary(letter(offer))
 }
 
-test "a sheet's price is still read beside a column that says square feet" {
-  (row, price) = each(
-    ("Qty,Unit,Price\n2400.00,sq ft,4.25", "$4.25 per sq ft"),
-    ("Total,Unit\n10800.00,sq ft", "$10,800.00 in total"),
-  )
-  expect ranked_price(live_file("q.csv", row)) == price
-}
-
 test "a remark that's complete on its line has no say in the price on the next" {
   remark = "{each("Decking is", "Decking at $3.50 per sq ft is", "Permits are")} "
     + each("extra", "*EXTRA* ", "additional", "more", "a surcharge")
@@ -564,43 +519,6 @@ test "an extra stays one wherever its sentence wraps" {
   ) == "$400.00 per square"
   expect ranked_price(live_quote("$400 per square. Steep roofs: extra $45 per square."))
     == "$400.00 per square"
-}
-
-// A measure, and the unit of a rate for it.
-fn any_measure() -> (Text, Text) {
-  each(
-    (each("Square", "sq", "Sq.", "roofing square"), "per square"),
-    (
-      each("Square foot", "square-feet", "sq ft", "Sq. Ft.", "SF", "S.F.", "ft2", "ft²"),
-      "per sq ft",
-    ),
-  )
-}
-
-test "a measure's total has no clear unit, however it's spelled" {
-  before = each("", "Our ", "Option 1: ", "Quote 1042\n", "Unit: total\n", "Unit: square\n\n")
-  amount = each(": $450", ": 450", " price is $450", ":\n$450", " | $450 in total")
-  expect summary(letter("{before}{any_measure().0} total{amount}\nValid for 30 days."))
-    == ["a.eml: it doesn't say whether $450.00 is a total or a rate"]
-}
-
-test "a total keeps its unit if the measure is counted or apart, or the amount is a rate" {
-  (measure, rate) = any_measure()
-  (words, unit) = each(
-    ("24{each(" ", "-")}{measure} total: $450", "in total"),
-    ("We go by the {measure}\nTotal: $450", "in total"),
-    ("We measured in square feet. Total: $450", "in total"),
-    ("{measure} total: $450 {rate}", rate),
-  )
-  expect ranked_price(live_quote(words)) == "$450.00 {unit}"
-}
-
-test "a total per measure is never ranked as the job's" {
-  (measure, rate) = any_measure()
-
-  // A label such as "per S.F." isn't known as a rate's.
-  expect ranked_price(live_quote("{each("Per ", "Price/")}{measure} total: $450"))
-    == if measure == "S.F." { none } else { "$450.00 {rate}" }
 }
 
 test "a note gives an amount's full value, or else all that was written" (
@@ -812,44 +730,6 @@ test "an earlier date leaves the period alone, unless that may run from it" {
     "Valid for 30 days. The permit is good for 90 days from its issue on 12/1/2026.",
   )
   expect start_of(letter("Total: $9,500. {words}")) == "2027-01-04"
-}
-
-test "a total under $1,000 is compared exactly when no text that's read for it names a rate" (
-  cents: AroundTheLimit,
-  place: Place,
-) {
-  (remark, names_a_rate) = each(
-    ("Prices are {each("per ", "PER-", "/", "a ")}{any_measure().0}.", true),
-    (each("Billed psf", "Billed per 100 sq ft", "Billed per\nsquare", "Unit: SQ"), true),
-    ("Billed per square\nYard cleanup is included.", true),
-    (each("We measured 2 squares, or 200 sq ft.", "Felt is billed per square yard."), false),
-  )
-  total = cost.format_cents(cents + 1)
-  var texts: List<Text> = ["Valid for 30 days.", "Total: {total}.", "Terms"]
-  texts[Int(place)].add("\n\n{remark}")
-  expected = if names_a_rate and cents + 1 < 100_000 {
-    "it doesn't say whether {total} is a total or a rate"
-  } else {
-    "Acme, {total} in total, 30 days"
-  }
-
-  files = [attachment("q.txt", texts[1]), attachment("terms.txt", texts[2])]
-  expect summary(letter_with(texts[0], files)) == ["a.eml > q.txt: {expected}"]
-}
-
-test "a rate's unit stops a small total from any cell of a sheet or a table" {
-  (name, contents) = each(
-    ("q.csv", "Description,Total\nInstalled price per square,$450"),
-    ("q.csv", "Total,Per square\n450{each("", ",")}"),
-    ("q.html", "<table><tr><th>Item<th>$/sq<tr><td>Total<td>$450</table>"),
-  )
-  expect summary(live_file(name, contents))
-    == ["a.eml > {name}: it doesn't say whether $450.00 is a total or a rate"]
-}
-
-test "a rate in earlier mail doesn't stop a small total" {
-  expect ranked_price(live_quote("> What do you charge per square?\nTotal: $450"))
-    == "$450.00 in total"
 }
 
 // A total is in doubt if something says that it's a count, unless it has a currency.

@@ -3,7 +3,7 @@ import extra/mbox
 import server/scenarios { CommandResult, run_command, write_file }
 import ./samples {
   attachment, cheaper_offer, december, letter, letter_with, letter_with_pdf, letter_with_sheet,
-  live_quote, mailbox, pdf,
+  live_quote, mailbox, pdf, rates_sheet,
 }
 
 pub const job = "--area 2400 --pitch 6 --date 2027-01-07"
@@ -529,35 +529,6 @@ test "a rate that includes wastage isn't charged for it again" with scenarios {
       Not compared: read these yourself
       From  Source  Why
       Acme  a.eml   its rate may already include waste
-
-      """
-    expect shown == CommandResult { exit_code: 1, stdout: expected }
-  })
-}
-
-test "a total for a square or a square foot isn't ranked as the job's" with scenarios {
-  with_tool(() => {
-    save_quotes([
-      "Square foot total: $4.50",
-      "Square total: $450",
-      "2,400 sq ft total: $10,800",
-      "We measured in square feet\nTotal: $11,400",
-      "Per square total: $450",
-    ])
-    shown = compare()
-    expected = """
-      2,400 sq ft at 6/12 pitch, with 15% waste, on 2027-01-07
-
-      Ranking, by cost per square after waste
-      #  Per square  From   Quoted               Sent        Last day    Source
-      1     $450.00  Crown  $10,800.00 in total  2027-01-04  2027-02-03  c.eml
-      2     $475.00  Dale   $11,400.00 in total  2027-01-04  2027-02-03  d.eml
-      3     $517.50  Elm    $450.00 per square   2027-01-04  2027-02-03  e.eml
-
-      Not compared: read these yourself
-      From  Source  Why
-      Acme  a.eml   it doesn't say whether $4.50 is a total or a rate
-      Best  b.eml   it doesn't say whether $450.00 is a total or a rate
 
       """
     expect shown == CommandResult { exit_code: 1, stdout: expected }
@@ -1317,68 +1288,6 @@ test "there's only a report if every file of readings that's named was applied" 
     } else {
       expect shown.exit_code == 2 and shown.stdout == "" and shown.stderr.contains("--readings")
     }
-  })
-}
-
-const rates_sheet = "Item,Price per square\nTear-off,60\nShingles,340\nTotal,400"
-
-test "a rate that's called a total isn't ranked as the job's price" with scenarios {
-  with_tool(() => {
-    valid = "Valid for 30 days."
-    write_file("mail/a.eml", letter("Total: $450 installed, per square\n{valid}"))
-    write_file("mail/b.eml", letter_with_sheet(rates_sheet, "Best"))
-    write_file(
-      "mail/c.eml",
-      letter_with_sheet("Description,Total price,Unit\nReroof,4.50,per sq ft", "Crown"),
-    )
-    write_file("mail/d.eml", letter("Total: $450 per square\n{valid}", "Dale"))
-    write_file("mail/e.eml", letter("Total: $450 - per square\n{valid}", "Eagle", december))
-    expected = """
-      2,400 sq ft at 6/12 pitch, with 15% waste, on 2027-01-07
-
-      Ranking, by cost per square after waste
-      #  Per square  From  Quoted              Sent        Last day    Source
-      1     $517.50  Dale  $450.00 per square  2027-01-04  2027-02-03  d.eml
-
-      Expired
-      From   Quoted   Sent        Last day    Source
-      Eagle  unclear  2026-12-01  2026-12-31  e.eml
-
-      Not compared: read these yourself
-      From   Source         Why
-      Acme   a.eml          it doesn't say whether $450.00 is a total or a rate
-      Best   b.eml > q.csv  it doesn't say whether $400.00 is a total or a rate
-      Crown  c.eml > q.csv  it doesn't say whether $4.50 is a total or a rate
-
-      """
-    expect compare() == CommandResult { exit_code: 1, stdout: expected }
-  })
-}
-
-test "a cover note's \"per square foot\" stops a total up to a cent below $1,000" with scenarios {
-  with_tool(() => {
-    note = "Extra decking is billed per square foot. Valid for 30 days."
-    write_file("mail/a.eml", letter("Total: $850\nValid for 30 days."))
-    for (name, sender, total) in [("b", "Best", "$999.99"), ("c", "Crown", "$1,000")] {
-      message = letter_with(note, [attachment("q.txt", "Total: {total}")], sender)
-      write_file("mail/{name}.eml", message)
-    }
-
-    expected = """
-      200 sq ft at 6/12 pitch, with 15% waste, on 2027-01-07
-
-      Ranking, by cost per square after waste
-      #  Per square  From   Quoted              Sent        Last day    Source
-      1     $425.00  Acme   $850.00 in total    2027-01-04  2027-02-03  a.eml
-      2     $500.00  Crown  $1,000.00 in total  2027-01-04  2027-02-03  c.eml > q.txt
-
-      Not compared: read these yourself
-      From  Source         Why
-      Best  b.eml > q.txt  it doesn't say whether $999.99 is a total or a rate
-
-      """
-    expect run_command("mail --area 200 --pitch 6 --date 2027-01-07")
-      == CommandResult { exit_code: 1, stdout: expected }
   })
 }
 

@@ -90,3 +90,11 @@ pub fn wrapped(sentence: Str) -> Text {
   at = each(0..words.size)
   "{words[..at].join(" ")}\n{words[at..].join(" ")}"
 }
+
+// A number of cents on either side of $1,000.
+pub type AroundTheLimit = Int where 0 <= it <= 200_000
+
+// Which of a message's texts says something.
+pub type Place = cover_note | priced_file | other_file
+
+pub const rates_sheet = "Item,Price per square\nTear-off,60\nShingles,340\nTotal,400"
