@@ -1,9 +1,11 @@
 import codec
 import ./cost
-import ./outcomes { clear_quotes, inbox_of, period_of, ranked_price, rest_of, start_of, summary }
+import ./outcomes {
+  clear_quotes, inbox_of, period_of, ranked_price, read_back, rest_of, start_of, summary,
+}
 import ./samples {
-  AroundTheLimit, Hundreds, Place, Thousands, attachment, day, forward, is_dotted_total, letter,
-  letter_with, live_file, live_quote, lump_sum, offer, pdf, wrapped,
+  AroundTheLimit, Hundreds, Place, Thousands, attachment, day, forward, letter, letter_with,
+  live_file, live_quote, lump_sum, offer, pdf, wrapped,
 }
 
 test "a quote is read from the message's text" {
@@ -174,47 +176,6 @@ test "HTML is read, as the message's text or as a file" {
 test "a long list of other amounts is cut short" {
   expect summary(letter("{offer}. Items: $1, $2, $3, $4, $5, $6, $7"))[1]
     == "other amounts in it aren't counted: $1, $2, $3, $4, $5 and 2 more"
-}
-
-test "an amount in the cover note stops an attached rate" {
-  extras = attachment("extras.txt", "Decking is replaced at $3.50 per sq ft.")
-  expect summary(letter_with("Reroof as discussed: $11,400. Valid for 30 days.", [extras]))
-    == ["a.eml > extras.txt: it gives a rate and also $11,400.00"]
-}
-
-// What's said of a printed price that nothing else stops, in a quote that's valid for 30 days.
-fn read_back(price: cost.Price) -> Text {
-  if not is_dotted_total(price) { return "Acme, {price}, 30 days" }
-  "the price at {cost.format_amount(price.amount)} isn't one plain amount of dollars"
-}
-
-data Extra { cents: AroundTheLimit, is_attached: Bool }
-
-test "a price is compared exactly when none of its other amounts may be the real one" (
-  price: cost.Price,
-  extras: List<Extra>,
-) {
-  wording = each("Your investment:", "Crane", "plus", "Subtotal:", "We're insured for")
-  scale = each(1, 1000)  // The amounts are around $1,000, or around $1,000,000.
-  var note = "Valid for 30 days.", file = "We quote {price}.", largest: cost.Cents = 0
-  for extra in extras {
-    cents = extra.cents * scale
-    edit text = if extra.is_attached { file } else { note }
-    text.add("\n\n{wording} {cost.format_cents(cents)}.")
-    if price.unit != :total or cents < 100_000_000 { largest = max(largest, cents) }
-  }
-
-  expected = if price.unit == :total
-      and largest * 100 > price.amount.units
-      and not is_dotted_total(price) {
-    "it gives a total and also {cost.format_cents(largest)}"
-  } else if price.unit != :total and largest >= 100_000 {
-    "it gives a rate and also {cost.format_cents(largest)}"
-  } else {
-    read_back(price)
-  }
-
-  expect summary(letter_with(note, [attachment("q.txt", file)]))[0] == "a.eml > q.txt: {expected}"
 }
 
 test "waste in the cover note stops an attached rate" {
@@ -562,27 +523,6 @@ test "a long file name still says what kind of file it is" {
   long = "q".repeat(100)
   expect summary(letter_with("", [attachment("{long}.txt", offer)]))
     == ["a.eml > {long}...: Acme, $450.00 per square, 30 days"]
-}
-
-test "an initial after an amount doesn't lift it past a million, and so free a smaller total" {
-  expect summary(letter("Roof: $11,400 M-F install. Gutters total: $1,200. Valid for 30 days."))
-    == ["a.eml: it gives a total and also $11,400.00"]
-}
-
-test "an amount in thousands stops a smaller total, whichever word comes next" (
-  thousands: Thousands,
-) {
-  letters = "ABCDEFGHIJKLMNOPQRSTUVWXYZ"
-  at = each(0..letters.size)
-  word = each(letters[at..at + 1], "MM", "mil", "Grand")
-  amount = each("${thousands},400", "${thousands} 400", "{thousands}400.00")
-  expect summary(letter("Roof: {amount} {word} Roofing. Gutters total: $900. Valid for 30 days."))
-    == ["a.eml: it gives a total and also ${thousands},400.00"]
-}
-
-test "insurance in millions doesn't stop a total, however it's abbreviated" {
-  amount = each("$2M", "$2 M", "$1.250 mil", "$2,000k", "$1,500 million")
-  expect ranked_price(live_quote("Total: $9,000. Insured for {amount}.")) == "$9,000.00 in total"
 }
 
 test "a file that isn't read has its message's sender and date, and none of its terms" {

@@ -3,6 +3,7 @@ import time
 import ./cost
 import ./inbox { Inbox }
 import ./ranking { Quote, Unread }
+import ./samples { is_dotted_total }
 
 pub fn inbox_of(message: [u8]) -> Inbox {
   var inbox = Inbox {}
@@ -59,4 +60,10 @@ pub fn start_of(message: Str) -> Text {
     ([], [unread]) => unread.reason
     else => panic("the message has one quote")
   }
+}
+
+// What's said of a printed price that nothing else stops, in a quote that's valid for 30 days.
+pub fn read_back(price: cost.Price) -> Text {
+  if not is_dotted_total(price) { return "Acme, {price}, 30 days" }
+  "the price at {cost.format_amount(price.amount)} isn't one plain amount of dollars"
 }
