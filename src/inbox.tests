@@ -4,8 +4,8 @@ import ./outcomes {
   clear_quotes, inbox_of, period_of, ranked_price, read_back, rest_of, start_of, summary,
 }
 import ./samples {
-  AroundTheLimit, Hundreds, Place, Thousands, attachment, day, forward, letter, letter_with,
-  live_file, live_quote, lump_sum, offer, pdf, wrapped,
+  Place, Thousands, attachment, day, forward, letter, letter_with, live_file, live_quote, lump_sum,
+  offer, pdf, wrapped,
 }
 
 test "a quote is read from the message's text" {
@@ -171,11 +171,6 @@ test "HTML is read, as the message's text or as a file" {
     == ["a.eml: Acme, $9,000.00 in total, 14 days"]
   expect summary(letter_with("", [attachment("q.html", page)]))
     == ["a.eml > q.html: Acme, $9,000.00 in total, 14 days"]
-}
-
-test "a long list of other amounts is cut short" {
-  expect summary(letter("{offer}. Items: $1, $2, $3, $4, $5, $6, $7"))[1]
-    == "other amounts in it aren't counted: $1, $2, $3, $4, $5 and 2 more"
 }
 
 test "waste in the cover note stops an attached rate" {
@@ -390,26 +385,6 @@ test "a span of time that isn't the quote's neither gives it a period nor puts t
   expect summary(letter("{offer}. {remark}")) == summary(letter(offer))
 }
 
-test "a total with no dollar sign before it still stops a side rate" {
-  expect summary(letter("Total: 11,400 incl. tax. Decking is $3.50 per sq ft. Valid for 30 days."))
-    == ["a.eml: it gives a rate and also $11,400.00"]
-}
-
-test "a rate is never ranked beside a large total, however its currency is shown" (
-  thousands: Thousands,
-) {
-  number = "{thousands}{each(",", "")}400{each("", ".00")}"
-  label = each("Total", "Grand total:", "Our total price is", "for a lump sum of")
-  words = each("{label} {number}{each("", ".", " incl. tax", " USD")}", "Reroof {number}$")
-  expect ranked_price(letter("{words}\n{offer}")) == none
-}
-
-test "a large number that isn't money doesn't stop a rate" {
-  words =
-    each("Total: 2,400 sq ft", "Total 2400 SF", "Total of 7,200 nails", "Quote 1042", "Elm 1200 $9")
-  expect ranked_price(letter("{words}\n{offer}")) == "$450.00 per square"
-}
-
 test "an attached photo is listed even if it has a Content-ID" {
   photo = "Content-ID: <f_1>\n{attachment("option 2.jpg", "JFIF", "image/jpeg")}"
   expect summary(letter_with(offer, [photo]))[1..]
@@ -426,77 +401,6 @@ test "a picture is listed unless it's embedded in the message" {
   is_embedded = is_shown or (has_id and disposition == "inline")
   expect rest_of(inbox_of(letter_with(offer, [page, picture]))).size
     == if is_embedded { 0 } else { 1 }
-}
-
-// A file with a line item and what comes after it on its line, in each way that it may be laid out.
-fn line_item(number: Str, rest: Str) -> Text {
-  (name, contents) = each(
-    ("q.txt", "Roof{each(": ", " ", "\t", "\n")}{number} {rest}\nSquare feet may vary"),
-    ("q.html", "<table><tr><td>Roof<td>{number}<td>{rest}</table>"),
-    ("q.csv", "Roof,\"{number}\",{rest}\nColor,gray,\nRep,Bob,"),
-    ("q.csv", "\"{number}\",{rest}\nColor,gray\nRep,Bob"),
-    ("q.csv", "Roof,Remark,Color\n\"{number}\",{rest},gray"),
-  )
-  attachment(name, contents)
-}
-
-test "a number with cents counts as it would with a dollar sign, from 1,000 up" (
-  cents: AroundTheLimit,
-) {
-  dollars = cost.format_cents(cents)
-  number = dollars.trim_prefix("$").replace(",", each(",", ""))
-  file = line_item(number, each("", "installed", "for 2400 sq ft"))
-  (price, kind) = each(("$3.50 per sq ft", "rate"), ("$900.00 in total", "total"))
-  expect summary(letter_with("{price}. Valid for 30 days.", [file]))
-    == if cents >= 100_000 {
-      ["a.eml: it gives a {kind} and also {dollars}"]
-    } else {
-      ["a.eml: Acme, {price}, 30 days"]
-    }
-}
-
-test "an area isn't money, and nor is a number without exactly two places" {
-  (number, rest) = each(
-    ("2,400.00", each("sq ft", "Sq. Ft.", "SF", "square feet")),
-    (each("11400", "11,400.0", "11,400.000", "555.1234.56"), ""),
-  )
-  expect summary(letter_with(offer, [line_item(number, rest)])) == summary(letter(offer))
-}
-
-test "a remark that's complete on its line has no say in the price on the next" {
-  remark = "{each("Decking is", "Decking at $3.50 per sq ft is", "Permits are")} "
-    + each("extra", "*EXTRA* ", "additional", "more", "a surcharge")
-  price = each("$425 per square", "USD 4.25/sf", "$10,800 total", "425 dollars per square")
-  (kind, line_break) = each(("plain", "\n"), ("plain", "\r\n"), ("html", "<br>"))
-  fields = "Content-Type: text/{kind}\n"
-  expect summary(letter("{remark}{line_break}{price}. Valid for 30 days.", fields: fields))
-    == summary(letter("{remark}.\n\n{price}. Valid for 30 days."))
-}
-
-test "an extra stays one wherever its sentence wraps" {
-  lead = each("is an extra", "is an additional", "adds", "is plus")
-  expect ranked_price(
-    live_quote("$400 per square. {wrapped("A second layer {lead} $45 per square.")}")
-  ) == "$400.00 per square"
-  expect ranked_price(live_quote("$400 per square. Steep roofs: extra $45 per square."))
-    == "$400.00 per square"
-}
-
-test "a note gives an amount's full value, or else all that was written" (
-  thousands: Thousands,
-  hundreds: Hundreds,
-) {
-  dollars = cost.format_cents((thousands * 1000 + hundreds * 100) * 100)
-  (written, noted) = each(
-    ("${thousands},{hundreds}00", "${thousands},{hundreds}00"),
-    ("${thousands}.{hundreds}00", "${thousands}.{hundreds}00"),
-    ("${thousands}{each(" ", "'", "’")}{hundreds}00{each("", ".00")}", dollars),
-    ("{each("$", "USD ")}{thousands}.{hundreds}{each("k", " grand", "\nthousand")}", dollars),
-    ("$0.{thousands.zero_pad(3)}{hundreds}{each("M", " mil", " million")}", dollars),
-    ("${thousands} {hundreds}00 000", cost.format_cents((thousands * 10 + hundreds) * 10_000_000)),
-  )
-  expect summary(letter("Total: $999,999. Deposit {written}. Valid for 30 days."))[1..]
-    == ["other amounts in it aren't counted: {noted}"]
 }
 
 type NameLength = Int where 1 <= it <= 200

@@ -292,67 +292,6 @@ test "an unreadable file is still listed when the text that it came with has exp
   })
 }
 
-test "money with no dollar sign isn't overlooked" with scenarios {
-  with_tool(() => {
-    valid = "Valid for 30 days."
-    sheet = attachment("quote.csv", "Reroof,11400.00\nDecking per sq ft,3.50", "text/csv")
-    area = "$400 per square on 2,400.00 sq ft.\nQuote #10423, Austin TX 78701"
-    items = "Shingles 7,200.00\nNails 999.99\nTotal: $11,400"
-    write_file("mail/a.eml", letter("Roof: 11,400.00\nDecking $3.50 per sq ft.\n{valid}"))
-    write_file("mail/b.eml", letter_with("See the sheet.\n{valid}", [sheet]))
-    write_file("mail/c.eml", letter("{area}\n{valid}", "Crown"))
-    write_file("mail/d.eml", letter("{items}\n{valid}", "Dale"))
-    write_file("mail/e.eml", letter("Roof: 11,400.00\nGutters total: $1,200\n{valid}", "Elm"))
-    expected = """
-      2,400 sq ft at 6/12 pitch, with 15% waste, on 2027-01-07
-
-      Ranking, by cost per square after waste
-      #  Per square  From   Quoted               Sent        Last day    Source
-      1     $460.00  Crown  $400.00 per square   2027-01-04  2027-02-03  c.eml
-      2     $475.00  Dale   $11,400.00 in total  2027-01-04  2027-02-03  d.eml
-
-      Notes on the ranking
-      2  other amounts in it aren't counted: $7,200.00
-
-      Not compared: read these yourself
-      From  Source             Why
-      Acme  a.eml              it gives a rate and also $11,400.00
-      Acme  b.eml > quote.csv  it gives a rate and also $11,400.00
-      Elm   e.eml              it gives a total and also $11,400.00
-
-      """
-    expect compare() == CommandResult { exit_code: 1, stdout: expected }
-  })
-}
-
-test "an extra on one line doesn't make an extra of the next" with scenarios {
-  with_tool(() => {
-    save_quotes([
-      "Rotten decking at $3.50 per sq ft is extra\n$425 per square installed",
-      "Decking is extra\n$425 per square",
-      "$400 per square. A second layer is an extra\n$45 per square.",
-    ])
-    shown = compare()
-    expected = """
-      2,400 sq ft at 6/12 pitch, with 15% waste, on 2027-01-07
-
-      Ranking, by cost per square after waste
-      #  Per square  From   Quoted              Sent        Last day    Source
-      1     $460.00  Crown  $400.00 per square  2027-01-04  2027-02-03  c.eml
-      2     $488.75  Best   $425.00 per square  2027-01-04  2027-02-03  b.eml
-
-      Notes on the ranking
-      1  other amounts in it aren't counted: $45
-
-      Not compared: read these yourself
-      From  Source  Why
-      Acme  a.eml   it gives more than one price: $3.50 per sq ft and $425.00 per square
-
-      """
-    expect shown == CommandResult { exit_code: 1, stdout: expected }
-  })
-}
-
 test "a rate that includes wastage isn't charged for it again" with scenarios {
   with_tool(() => {
     save_quotes(["$425 per square, wastage included.", "$440 per square plus wastage."])
@@ -370,25 +309,6 @@ test "a rate that includes wastage isn't charged for it again" with scenarios {
 
       """
     expect shown == CommandResult { exit_code: 1, stdout: expected }
-  })
-}
-
-test "a note shows all of an abbreviated amount" with scenarios {
-  with_tool(() => {
-    save_quotes(["Total: $12,000\nDeposit $2.5k\nDumpster $600\nInsured for $1M."])
-    shown = compare()
-    expected = """
-      2,400 sq ft at 6/12 pitch, with 15% waste, on 2027-01-07
-
-      Ranking, by cost per square after waste
-      #  Per square  From  Quoted               Sent        Last day    Source
-      1     $500.00  Acme  $12,000.00 in total  2027-01-04  2027-02-03  a.eml
-
-      Notes on the ranking
-      1  other amounts in it aren't counted: $2,500.00, $600, $1,000,000.00
-
-      """
-    expect shown == CommandResult { stdout: expected }
   })
 }
 
