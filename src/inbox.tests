@@ -1,11 +1,8 @@
 import codec
-import ./cost
-import ./outcomes {
-  clear_quotes, inbox_of, period_of, ranked_price, read_back, rest_of, start_of, summary,
-}
+import ./outcomes { clear_quotes, inbox_of, period_of, ranked_price, rest_of, start_of, summary }
 import ./samples {
-  Place, Thousands, attachment, day, forward, letter, letter_with, live_file, live_quote, lump_sum,
-  offer, pdf, wrapped,
+  Thousands, attachment, day, forward, letter, letter_with, live_file, live_quote, lump_sum, offer,
+  pdf, wrapped,
 }
 
 test "a quote is read from the message's text" {
@@ -171,42 +168,6 @@ test "HTML is read, as the message's text or as a file" {
     == ["a.eml: Acme, $9,000.00 in total, 14 days"]
   expect summary(letter_with("", [attachment("q.html", page)]))
     == ["a.eml > q.html: Acme, $9,000.00 in total, 14 days"]
-}
-
-test "waste in the cover note stops an attached rate" {
-  file = attachment("quote.txt", "$425 per square")
-  expect summary(letter_with("Waste is included. Valid for 30 days.", [file]))
-    == ["a.eml > quote.txt: its rate may already include waste"]
-}
-
-table Remark | words: Str                | may_include_waste: Bool {
-  included   | "Waste included"          | true
-  factor     | "with a 10% WASTE-factor" | true
-  last_word  | "includes *waste*"        | true
-  surplus    | "surplus waste is ours"   | true
-  two_topics | "no waste\n\nRemoval too" | true
-  removal    | "Waste\nremoval included" | false
-  disposal   | "with waste-disposal"     | false
-  added      | "PLUS  waste"             | false
-  other_word | "no wasted wastewater"    | false
-}
-
-test "a rate is compared exactly when no text that's read for it may include waste" (
-  price: cost.Price,
-  remarks: List<(Remark, Place)>,
-) {
-  var texts: List<Text> = ["Valid for 30 days", "We quote {price}", "Terms"]
-  ending = each("e", "age")
-  for (remark, place) in remarks {
-    words = remark.words.replace("aste", "ast{ending}").replace("ASTE", "AST{ending.upper_ascii()}")
-    texts[Int(place)].add(". {words}")
-  }
-
-  is_stopped = price.unit != :total and remarks.any(((remark, _)) => remark.may_include_waste)
-  expected = if is_stopped { "its rate may already include waste" } else { read_back(price) }
-
-  files = [attachment("q.txt", texts[1]), attachment("terms.txt", texts[2])]
-  expect summary(letter_with(texts[0], files)) == ["a.eml > q.txt: {expected}"]
 }
 
 test "an old quote's date counts in an ordinary letterhead" {

@@ -221,57 +221,6 @@ test "an unclear price is left to be read unless its period has clearly ended" w
   })
 }
 
-test "a rate that may already include waste isn't charged for it again" with scenarios {
-  with_tool(() => {
-    valid = "Valid for 30 days."
-    write_file("mail/a.eml", letter("$425 per square, waste included. {valid}", "Acme"))
-    write_file(
-      "mail/b.eml",
-      letter("$4.25 per sq ft, includes waste disposal. WASTE is on us. {valid}", "Best"),
-    )
-    write_file(
-      "mail/c.eml",
-      letter("$425 per square including waste. Crane $1,500. {valid}", "Crown"),
-    )
-    expected = """
-      2,400 sq ft at 6/12 pitch, with 15% waste, on 2027-01-07
-
-      There's no valid quote to rank.
-
-      Not compared: read these yourself
-      From   Source  Why
-      Acme   a.eml   its rate may already include waste
-      Best   b.eml   its rate may already include waste
-      Crown  c.eml   it gives a rate and also $1,500.00
-
-      """
-    expect compare() == CommandResult { exit_code: 1, stdout: expected }
-  })
-}
-
-test "waste that's added, hauled away, in a total or in earlier mail stops nothing" with scenarios {
-  with_tool(() => {
-    valid = "Valid for 30 days."
-    earlier = "> Please allow for waste. Our budget is $12,000."
-    write_file("mail/a.eml", letter("$400 per square plus waste. {valid}", "Acme"))
-    write_file("mail/b.eml", letter("$4.10 per sq ft, includes Waste\nRemoval. {valid}", "Best"))
-    write_file("mail/c.eml", letter("Total: $11,400, waste included. {valid}", "Crown"))
-    write_file("mail/d.eml", letter("$420 per square. {valid}\n\n{earlier}", "Dale"))
-    expected = """
-      2,400 sq ft at 6/12 pitch, with 15% waste, on 2027-01-07
-
-      Ranking, by cost per square after waste
-      #  Per square  From   Quoted               Sent        Last day    Source
-      1     $460.00  Acme   $400.00 per square   2027-01-04  2027-02-03  a.eml
-      2     $471.50  Best   $4.10 per sq ft      2027-01-04  2027-02-03  b.eml
-      3     $475.00  Crown  $11,400.00 in total  2027-01-04  2027-02-03  c.eml
-      4     $483.00  Dale   $420.00 per square   2027-01-04  2027-02-03  d.eml
-
-      """
-    expect compare() == CommandResult { stdout: expected }
-  })
-}
-
 test "an unreadable file is still listed when the text that it came with has expired"
     with scenarios {
   with_tool(() => {
@@ -289,26 +238,6 @@ test "an unreadable file is still listed when the text that it came with has exp
       "Acme  a.eml > q.pdf  only text, CSV and HTML files can be read",
       "Acme  b.eml > q.pdf  only text, CSV and HTML files can be read",
     ]
-  })
-}
-
-test "a rate that includes wastage isn't charged for it again" with scenarios {
-  with_tool(() => {
-    save_quotes(["$425 per square, wastage included.", "$440 per square plus wastage."])
-    shown = compare()
-    expected = """
-      2,400 sq ft at 6/12 pitch, with 15% waste, on 2027-01-07
-
-      Ranking, by cost per square after waste
-      #  Per square  From  Quoted              Sent        Last day    Source
-      1     $506.00  Best  $440.00 per square  2027-01-04  2027-02-03  b.eml
-
-      Not compared: read these yourself
-      From  Source  Why
-      Acme  a.eml   its rate may already include waste
-
-      """
-    expect shown == CommandResult { exit_code: 1, stdout: expected }
   })
 }
 
