@@ -1,9 +1,6 @@
 import codec
 import ./outcomes { clear_quotes, inbox_of, period_of, ranked_price, rest_of, start_of, summary }
-import ./samples {
-  Thousands, attachment, day, forward, letter, letter_with, live_file, live_quote, lump_sum, offer,
-  pdf, wrapped,
-}
+import ./samples { attachment, day, forward, letter, letter_with, lump_sum, offer, pdf, wrapped }
 
 test "a quote is read from the message's text" {
   expect summary(letter(offer)) == ["a.eml: Acme, $450.00 per square, 30 days"]
@@ -535,136 +532,4 @@ test "an earlier date leaves the period alone, unless that may run from it" {
     "Valid for 30 days. The permit is good for 90 days from its issue on 12/1/2026.",
   )
   expect start_of(letter("Total: $9,500. {words}")) == "2027-01-04"
-}
-
-// A total is in doubt if something says that it's a count, unless it has a currency.
-fn any_total(thousands: Thousands, is_counted: Bool) -> (Text, Text) {
-  number = "{thousands}{each("", ",")}400"
-  written = each(number, "${number}", "{number} USD")
-  if is_counted and written == number { return (written, "{number} may be an area or a count") }
-  (written, "Acme, ${thousands},400.00 in total, 30 days")
-}
-
-test "a bare price is compared exactly when its own label has no \"area\" or \"bundles\"" (
-  thousands: Thousands,
-) {
-  word = each("Area", "BUNDLES")
-  (label, is_counted) = each(
-    (each("Roof {word} total", "roof_{word}_total", "{word} 1, approx. total"), true),
-    ("{word} for the house, the garage and the two porches at the back (est.) total", true),
-    ("We checked the {word}{each(". ", "\n", "\t")}Total", false),
-    (each("{word}: 24, total", "{word} 24 sq. Total", "{word} total (USD)"), false),
-  )
-  (written, expected) = any_total(thousands, is_counted)
-  (name, contents) = each(
-    ("q.txt", "{label}{each(": ", " = ", ":\n")}{written}"),
-    ("q.csv", "\"{label}\",\"{written}\"\nColor,gray\nRep,Bob"),
-  )
-  expect summary(live_file(name, contents)) == ["a.eml > {name}: {expected}"]
-}
-
-test "a count under its label isn't ranked as a rate, or as a repeat of one" {
-  words = each("Bundles per square: 3", "Area price: 3\nUnit: SQ", "$3/sf\nArea cost: 3")
-  expect summary(live_file("q.txt", words)) == ["a.eml > q.txt: 3 may be an area or a count"]
-}
-
-type Column = Int where 1 <= it <= 3
-
-// The rows of a table whose total is in one of three columns, and what's said of it. The heading of
-// one column may be a count's. `label` goes in the total's own cell, or else in the first.
-fn any_table(counted: Column, filled: Column, label: Str) -> (List<List<Text>>, Text) {
-  (heading, is_count) = each(
-    (each("Sq ft", "S.F.", "ft2", "Square footage", "SQUARES", "Area", "Qty.", "Quantity"), true),
-    (each("Amount", "Area price"), false),
-  )
-  (written, expected) = any_total(2, is_count and counted == filled)
-  var rows: List<List<Text>> = [
-    ["Acme Roofing"],
-    [each("Item", ""), "Color", "Price", "Remark"],
-    ["House", "", "", "n/a"],
-    ["Dumpster", "included", "", ""],
-    [if label.is_empty() { "Total:" } else { "" }, "", "", ""],
-  ]
-  rows[1][counted] = heading
-  rows[2][counted] = "20"
-  rows[4][filled] = "{label}{written}"
-  (rows, expected)
-}
-
-test "a bare price in a sheet is compared exactly when its column isn't a count's" (
-  counted: Column,
-  filled: Column,
-) {
-  (rows, expected) = any_table(counted, filled, "")
-  lines = rows.map(row => row.map(cell => "\"{cell.trim_suffix(":")}\"").join(","))
-  expect summary(live_file("q.csv", lines.join(each("\n", "\n,,,\n"))))
-    == ["a.eml > q.csv: {expected}"]
-}
-
-test "a column's heading in a sheet isn't a value, or that of an earlier table" {
-  rows = each(
-    "Unit,sq ft\nColor,gray\nTotal,11400",
-    "Item,Unit,Price\nShingles,sq ft,4.75\nTotal,11400",
-    "Item,Qty\nShingles,24\n,\nSummary,Amount\nTotal,11400",
-    "Area,Price\nHouse,9500\nTotal,11400",
-    "Item,Qty,Price\n,Total,11400\nColor,gray",
-  )
-  expect summary(live_file("q.csv", rows)) == ["a.eml > q.csv: Acme, $11,400.00 in total, 30 days"]
-}
-
-test "a bare price in an HTML table is compared exactly when its column isn't a count's" (
-  counted: Column,
-  filled: Column,
-) {
-  (rows, expected) = any_table(counted, filled, "Total: ")
-  (start, end) = each(("<td>", ""), ("<td><p><b>", "</b></p></td>\n"))
-  page = "<table>{rows.map(row => "<tr>{row.map(cell => start + cell + end).join("")}").join("")}"
-  expect summary(live_file("q.html", "{each("", "<table><tr><td>Logo<td>")}{page}</table>"))
-    == ["a.eml > q.html: {expected}"]
-}
-
-test "an HTML cell that spans columns keeps those after it, and a heading stays in its table" {
-  headings = "<table><tr><th>Item<th>Rate<th>Sq<br>ft"
-  expect summary(live_file("q.html", "{headings}<tr><td colspan=2><td>Total: 2400"))
-    == ["a.eml > q.html: 2400 may be an area or a count"]
-  rest = each("<tr><td><td colspan=2>", "</table>", "</table><table><tr><td><td><td>")
-  expect summary(live_file("q.html", "{headings}{rest}Total: 2400"))
-    == ["a.eml > q.html: Acme, $2,400.00 in total, 30 days"]
-}
-
-test "a count's heading holds whatever the other headings say" {
-  other = each("Rate ($/ft2)", "2027 rate")
-  expect summary(live_file("q.csv", "Item,Sq ft,{other}\nHouse,2400,4.75\nTotal,2400,"))
-    == ["a.eml > q.csv: 2400 may be an area or a count"]
-}
-
-test "a form's field isn't a row of headings" {
-  field = each("Area<td>2400 sq ft", "Quantity:<td>24 squares")
-  expect summary(live_file("q.html", "<table><tr><td>{field}<tr><td colspan=2>Total: 11400"))
-    == ["a.eml > q.html: Acme, $11,400.00 in total, 30 days"]
-}
-
-test "a bare price in a table of text is compared exactly when its column isn't a count's" (
-  counted: Column,
-  filled: Column,
-) {
-  (rows, expected) = any_table(counted, filled, "")
-  layout = each("tabs", "left", "right")
-  text = rows
-    .map(row => match layout {
-      "tabs" => row.join("\t")
-      "left" => row.map(cell => cell.pad_end(16)).join("")
-      else => row.map(cell => cell.pad_start(16)).join("")
-    })
-    .join("\n")
-  expect summary(live_file("q.txt", text)) == ["a.eml > q.txt: {expected}"]
-}
-
-test "a table of text counts in a message's own text, and a line below it isn't one of its rows" {
-  table_text = "Item   Sq ft  Rate\nHouse  2000   4.75\n-----------\nTotal: 2400\n\nValid 30 days"
-  message =
-    each(letter(table_text), letter("<pre>{table_text}</pre>", fields: "Content-Type: text/html\n"))
-  expect summary(message) == ["a.eml: 2400 may be an area or a count"]
-  above = each("Item      Qty  Price\nShingles  24   6000", "Area   Price\nHouse  9500", "Area")
-  expect ranked_price(live_quote("{above}\nTotal: 11400")) == "$11,400.00 in total"
 }

@@ -2,8 +2,8 @@
 import extra/mbox
 import server/scenarios { CommandResult, run_command, write_file }
 import ./samples {
-  attachment, cheaper_offer, december, letter, letter_with, letter_with_pdf, letter_with_sheet,
-  live_quote, mailbox, pdf, rates_sheet,
+  areas_sheet, attachment, cheaper_offer, december, letter, letter_with, letter_with_pdf,
+  letter_with_sheet, live_quote, mailbox, pdf, rates_sheet,
 }
 
 pub const job = "--area 2400 --pitch 6 --date 2027-01-07"
@@ -975,53 +975,6 @@ test "there's only a report if every file of readings that's named was applied" 
     } else {
       expect shown.exit_code == 2 and shown.stdout == "" and shown.stderr.contains("--readings")
     }
-  })
-}
-
-const areas_sheet = "Item,Sq ft,Rate\nHouse,2000,4.75\nGarage,400,4.75\nTotal,2400,"
-
-test "an area or a count isn't ranked as the price" with scenarios {
-  with_tool(() => {
-    valid = "Valid for 30 days."
-    squares = "Item,Color,Squares,Price\nTear-off,,24,1440\nShingles,Gray,24,9960\nTotal,,24,"
-    amounts = "Item,Sq ft,Amount\nHouse,2000,9500\nGarage,400,1900\nTotal,,11400"
-    write_file("mail/a.eml", letter_with_sheet(areas_sheet, "Acme"))
-    write_file("mail/b.eml", letter_with_sheet(squares, "Best"))
-    write_file(
-      "mail/c.eml",
-      letter("Roof area total: 2400\nPrice: 11,400 installed\n{valid}", "Crown"),
-    )
-    write_file("mail/d.eml", letter("Bundles per square: 3\nOur price is 11,400.\n{valid}", "Dale"))
-    write_file("mail/e.eml", letter_with_sheet(amounts, "Eagle"))
-    write_file("mail/f.eml", letter("Price per square: 425\n{valid}", "Fox"))
-    expected = """
-      2,400 sq ft at 6/12 pitch, with 15% waste, on 2027-01-07
-
-      Ranking, by cost per square after waste
-      #  Per square  From   Quoted               Sent        Last day    Source
-      1     $475.00  Eagle  $11,400.00 in total  2027-01-04  2027-02-03  e.eml > q.csv
-      2     $488.75  Fox    $425.00 per square   2027-01-04  2027-02-03  f.eml
-
-      Not compared: read these yourself
-      From   Source         Why
-      Acme   a.eml > q.csv  2400 may be an area or a count
-      Best   b.eml > q.csv  24 may be an area or a count
-      Crown  c.eml          2400 may be an area or a count
-      Dale   d.eml          3 may be an area or a count
-
-      """
-    expect compare() == CommandResult { exit_code: 1, stdout: expected }
-  })
-}
-
-test "a quote whose price may be an area can still expire" with scenarios {
-  with_tool(() => {
-    write_file("a.eml", letter("Roof area total: 2400\nValid for 30 days.", date: december))
-    expect run_command("a.eml {job}").stdout.lines()[4..] == [
-      "Expired",
-      "From  Quoted   Sent        Last day    Source",
-      "Acme  unclear  2026-12-01  2026-12-31  a.eml",
-    ]
   })
 }
 

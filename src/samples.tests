@@ -98,3 +98,5 @@ pub type AroundTheLimit = Int where 0 <= it <= 200_000
 pub type Place = cover_note | priced_file | other_file
 
 pub const rates_sheet = "Item,Price per square\nTear-off,60\nShingles,340\nTotal,400"
+
+pub const areas_sheet = "Item,Sq ft,Rate\nHouse,2000,4.75\nGarage,400,4.75\nTotal,2400,"
