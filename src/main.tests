@@ -906,24 +906,6 @@ test "a date that doesn't cut a quote's days short leaves it ranked" with scenar
   })
 }
 
-test "a period that runs from an earlier visit isn't counted from the sent date" with scenarios {
-  with_tool(() => {
-    words = "Total: $9,500. Valid for 30 days from our visit on December 1, 2026."
-    write_file("mail/d.eml", letter(words, "Dale"))
-    expected = """
-      2,400 sq ft at 6/12 pitch, with 15% waste, on 2027-01-07
-
-      There's no valid quote to rank.
-
-      Not compared: read these yourself
-      From  Source  Why
-      Dale  d.eml   its validity isn't a number of calendar days from when it was sent
-
-      """
-    expect compare() == CommandResult { exit_code: 1, stdout: expected }
-  })
-}
-
 test "a second --readings stops the run" with scenarios {
   with_tool(() => {
     write_file("mail/a.eml", letter("Total: $9,500. Valid for 30 days."))

@@ -100,3 +100,7 @@ pub type Place = cover_note | priced_file | other_file
 pub const rates_sheet = "Item,Price per square\nTear-off,60\nShingles,340\nTotal,400"
 
 pub const areas_sheet = "Item,Sq ft,Rate\nHouse,2000,4.75\nGarage,400,4.75\nTotal,2400,"
+
+pub fn after_sending(days: Int) -> time.Date {
+  day("2027-01-04").plus_days(days) else panic("that's a date")
+}
