@@ -1,8 +1,6 @@
 import codec
 import ./outcomes { clear_quotes, inbox_of, period_of, rest_of, start_of, summary }
-import ./samples {
-  after_sending, attachment, forward, letter, letter_with, lump_sum, offer, pdf, wrapped,
-}
+import ./samples { attachment, forward, letter, letter_with, lump_sum, offer, pdf, wrapped }
 
 test "a quote is read from the message's text" {
   expect summary(letter(offer)) == ["a.eml: Acme, $450.00 per square, 30 days"]
@@ -169,79 +167,6 @@ test "HTML is read, as the message's text or as a file" {
     == ["a.eml > q.html: Acme, $9,000.00 in total, 14 days"]
 }
 
-test "an old quote's date counts in an ordinary letterhead" {
-  letterhead = each("Quote #1042    Date: 11/1/2026", "November 1, 2026\n\nDear Ann,")
-  expect start_of(letter("{letterhead}\n{lump_sum}")) == "2026-11-01"
-}
-
-test "an end date counts in ordinary words" {
-  expect start_of(letter("{lump_sum} Good thru 1/5/2027."))
-    == "it ends on 2027-01-05, before its days run out"
-}
-
-test "another paper's date doesn't start the period" {
-  remark = each("Built per the plans\ndated 3/1/2024.", "This replaces our quote dated 11/1/2026.")
-  expect start_of(letter("{remark}\n{lump_sum}")) == "2027-01-04"
-}
-
-// A quote that gives a date under a label, in each of the ways that a form may be laid out.
-fn form_with(label: Str, date: Str) -> Text {
-  (name, contents) = each(
-    ("q.txt", "{label}{each(" ", ": ", " - ", "=", ".....", ":\n")}{date}\n{lump_sum}"),
-    ("q.txt", "{each("No. 1042 ", "Acme Roofing\t", "Acme   ", "- ")}{label}: {date}\n{lump_sum}"),
-    ("q.txt", "Job    {label}    Rep\nElm St    {date}    Bob\n{lump_sum}"),
-    ("q.html", "<table><tr><td>Acme<td>{label}<td>{date}</table>{lump_sum}"),
-    ("q.html", "<table><tr><th>Job<th>{label}<tr><td>Elm St<td>{date}</table>{lump_sum}"),
-    ("q.csv", "Job,Elm St,{label},\"{date}\"\nTotal,10800\nValid days,30"),
-    ("q.csv", "Job,{label}\nElm St,\"{date}\"\nTotal,10800\nValid days,30"),
-  )
-  letter_with("", [attachment(name, contents)])
-}
-
-table Dating | label: Str        | start: Str {
-  date       | "Date"            | "2026-11-01"
-  quotation  | "Quotation date"  | "2026-11-01"
-  of_quote   | "Date of quote"   | "2026-11-01"
-  prepared   | "Date prepared"   | "2026-11-01"
-  expiration | "Expiration"      | "it ends on 2026-11-01, before its days run out"
-  valid_till | "Valid till"      | "it ends on 2026-11-01, before its days run out"
-  inspection | "Inspection date" | "2027-01-04"
-  loss       | "Date of loss"    | "2027-01-04"
-  plans      | "Plans dated"     | "2027-01-04"
-}
-
-test "what a date means depends on its label, and not on the layout" {
-  dating = each(Dating.all)
-  date = each("11/1/2026", "Sun. November 1, 2026")
-  expect start_of(form_with(dating.label, date)) == dating.start
-}
-
-test "what a date in a sentence means doesn't depend on where the line wraps" {
-  (sentence, start) = each(
-    ("This quote was issued on November 1, 2026.", "2026-11-01"),
-    ("Here is estimate #1042 dated 11/1/2026 again.", "2026-11-01"),
-    ("Prices will expire on 1/5/2027.", "it ends on 2027-01-05, before its days run out"),
-    ("This offer ends Tuesday, January 5, 2027.", "it ends on 2027-01-05, before its days run out"),
-    ("We worked from the drawings dated March 1, 2024.", "2027-01-04"),
-    ("Thanks for your request for quote dated 11/1/2026.", "2027-01-04"),
-    ("This supersedes our earlier bid dated 11/1/2026.", "2027-01-04"),
-    ("We saw the roof on November 1, 2026", "2027-01-04"),
-  )
-  expect start_of(letter("{wrapped(sentence)}\n{lump_sum}")) == start
-}
-
-test "what only looks like a date of the quote's leaves its period alone" {
-  remark = each(
-    "Accepted: ______   Date: ______\nMay we start soon?",
-    "Signature    Date\n1-800-555-1234",
-    "Shingles are good to 12/12 pitch",
-    "Insurance expiration: 12/31",
-    "Per your request\nDecember 1, 2026",
-    "License #123 issued 3/1/2019",
-  )
-  expect start_of(letter("{remark}\n{lump_sum}")) == "2027-01-04"
-}
-
 const no_price = "{terms.Doubt.no_price}"
 
 test "a reply that repeats an old quote without marking its lines doesn't renew it" {
@@ -356,92 +281,4 @@ test "a file that isn't read has its message's sender and date, and none of its 
   expect quote.sender == "Acme" and "{quote.sent_on}" == "2027-01-04"
   expect quote.sent_at == time.parse("2027-01-04T15:00:00Z")
   expect quote.price is :unclear(_) and quote.validity is :unclear(_)
-}
-
-table NumberPart | text: Str {
-  digits         | "114"
-  letter         | "Q"
-  hyphen         | "-"
-  quote_word     | "BID-"
-  number_sign    | "No"
-  month          | "Dec"
-}
-
-type NumberParts = List<NumberPart> where it.size <= 4
-
-test "what a date means doesn't depend on how a paper is numbered" (
-  before: NumberParts,
-  after: NumberParts,
-) {
-  number = "{before.map(part => part.text).join("")}7{after.map(part => part.text).join("")}"
-  numbered = "{each("#", "No. ", "")}{number}{each("", ",")}"
-  (words, start) = each(
-    ("Quote {numbered} dated", "2026-11-01"),
-    ("Our estimate {numbered} was issued on", "2026-11-01"),
-    ("Proposal {numbered} Date:", "2026-11-01"),
-    ("This replaces our earlier quote {numbered} dated", "2027-01-04"),
-    ("Per plans {numbered} dated", "2027-01-04"),
-    ("Quote {numbered} per plans dated", "2027-01-04"),
-  )
-  expect start_of(letter("{words} 11/1/2026\n{lump_sum}")) == start
-}
-
-fn any_time_of_day() -> Text {
-  each(
-    "",
-    "at 5pm on ",
-    "at 5 on ",
-    "5:00 P.M. ",
-    "at 11:59 pm (EST), ",
-    "at 17:00 Central Time on ",
-    "at 1700 hours our time on ",
-    "at 12 noon on ",
-    "at midnight ",
-    "at five o'clock on ",
-    "Tuesday at 5 p.m., ",
-    "at the close of business on ",
-  )
-}
-
-type DaysLeft = Int where -3 <= it <= 33
-
-test "an end date counts whatever its label, with or without a time of day" (days_left: DaysLeft) {
-  end = after_sending(days_left)
-  label = each("Expires", "Offer expiring", "Please accept by", "Accepted by:", "Good until")
-  expect start_of(letter("{lump_sum} {label} {any_time_of_day()}{end}."))
-    == if days_left < 30 { "{terms.Doubt.ends_sooner(end)}" } else { "2027-01-04" }
-}
-
-test "an end date counts in any layout, and wherever its line wraps" {
-  (label, date) = each(("Accept by", "Jan 5, 2027"), ("Expiring", "5:00 pm on 1/5/2027"))
-  message = if each(true, false) {
-    form_with(label, date)
-  } else {
-    letter("{lump_sum} {wrapped("{label} {date}")}")
-  }
-
-  expect start_of(message) == "it ends on 2027-01-05, before its days run out"
-}
-
-test "an end date with no year puts the period in doubt, whatever its label" {
-  label = each("Expires", "Expiring", "Accept by", "Must be accepted by", "Must be accepted by\n")
-  expect start_of(letter("{lump_sum} {label} {any_time_of_day()}{each("Jan. 5", "1/5")}."))
-    == "{terms.Doubt.unclear_date}"
-}
-
-test "a period isn't counted in full if it may end at a time on another day" {
-  expect start_of(letter("Total: $9,500. Valid 30 days or until {any_time_of_day()}1/5/2027."))
-    == "{terms.Doubt.unclear_validity}"
-}
-
-test "a signature, or a time with no date, isn't an end date" {
-  remark = each(
-    "Accepted by{each(":", "")} {each("Jan Smith", "April", "______\nMay we start soon?")}",
-    "Accepted by: ______\n1-800-555-1234",
-    "We accept by phone. January 5, 2027 is open.",
-    "It expires at 5pm. January 5, 2027 is open.",
-    "It expires at 5pm and we can start January 5, 2027.",
-    "Our license expires at noon on January 5, 2027.",
-  )
-  expect start_of(letter("{remark}\n{lump_sum}")) == "2027-01-04"
 }

@@ -147,17 +147,6 @@ test "a mailbox that can't be split is listed" with scenarios {
   })
 }
 
-test "an old quote that's mailed again has still expired" with scenarios {
-  with_tool(() => {
-    write_file("a.eml", letter("Date: November 1, 2026\nTotal: $9,000\nValid for 30 days"))
-    expect run_command("a.eml {job}").stdout.lines()[4..] == [
-      "Expired",
-      "From  Quoted              Sent        Last day    Source",
-      "Acme  $9,000.00 in total  2027-01-04  2026-12-01  a.eml",
-    ]
-  })
-}
-
 const rate_and_total = "Price per square: $400\nTotal: $11,040"
 
 test "a quote that has run out is listed as expired, whatever its price says" with scenarios {
@@ -825,84 +814,6 @@ test "the help describes --waste, and each band" with scenarios {
     help = run_command("--help").stdout
     expect help.contains("--waste BAND=PERCENT")
     for band in waste.Band.all { expect help.contains("{band.label} ({band.usual}% ") }
-  })
-}
-
-test "a quote's date counts with letters in its number, or a comma after that" with scenarios {
-  with_tool(() => {
-    save_quotes([
-      "Quote #Q1042 dated 12/01/2026\nTotal: $9,500",
-      "Estimate No. 2026-114 dated 12/07/2026\nTotal: $9,500",
-      "Quote #1042, dated 12/08/2026\nTotal: $9,500",
-      "This replaces quote #Q1041 dated 11/01/2026.\nTotal: $10,800",
-      "Per plans #A-2 dated 11/01/2026.\nTotal: $11,400",
-    ])
-    shown = compare()
-    expected = """
-      2,400 sq ft at 6/12 pitch, with 15% waste, on 2027-01-07
-
-      Ranking, by cost per square after waste
-      #  Per square  From   Quoted               Sent        Last day    Source
-      1     $395.83  Crown  $9,500.00 in total   2027-01-04  2027-01-07  c.eml
-      2     $450.00  Dale   $10,800.00 in total  2027-01-04  2027-02-03  d.eml
-      3     $475.00  Elm    $11,400.00 in total  2027-01-04  2027-02-03  e.eml
-
-      Expired
-      From  Quoted              Sent        Last day    Source
-      Acme  $9,500.00 in total  2027-01-04  2026-12-31  a.eml
-      Best  $9,500.00 in total  2027-01-04  2027-01-06  b.eml
-
-      """
-    expect shown == CommandResult { stdout: expected }
-  })
-}
-
-test "a quote isn't ranked after an end that's worded in another way" with scenarios {
-  with_tool(() => {
-    save_quotes([
-      "Total: $9,500. Valid for 30 days, expiring January 5, 2027.",
-      "Total: $9,500. Valid for 30 days.\nExpires at 5pm on 01/05/2027.",
-      "Total: $9,500. Valid for 30 days.\nMust be accepted by January 5, 2027.",
-    ])
-    shown = compare()
-    expected = """
-      2,400 sq ft at 6/12 pitch, with 15% waste, on 2027-01-07
-
-      There's no valid quote to rank.
-
-      Not compared: read these yourself
-      From   Source  Why
-      Acme   a.eml   it ends on 2027-01-05, before its days run out
-      Best   b.eml   it ends on 2027-01-05, before its days run out
-      Crown  c.eml   it ends on 2027-01-05, before its days run out
-
-      """
-    expect shown == CommandResult { exit_code: 1, stdout: expected }
-  })
-}
-
-test "a date that doesn't cut a quote's days short leaves it ranked" with scenarios {
-  with_tool(() => {
-    valid = "Valid for 30 days"
-    save_quotes([
-      "Total: $9,500. {valid}, expiring February 3, 2027.",
-      "Total: $9,600. {valid}.\nWe're renewing the insurance expiring January 31, 2027.",
-      "Total: $10,800. {valid} from today, and we can start January 18, 2027.",
-      "Total: $11,400. {valid}.\nAccepted by: ________ Date: ________",
-    ])
-    shown = compare()
-    expected = """
-      2,400 sq ft at 6/12 pitch, with 15% waste, on 2027-01-07
-
-      Ranking, by cost per square after waste
-      #  Per square  From   Quoted               Sent        Last day    Source
-      1     $395.83  Acme   $9,500.00 in total   2027-01-04  2027-02-03  a.eml
-      2     $400.00  Best   $9,600.00 in total   2027-01-04  2027-02-03  b.eml
-      3     $450.00  Crown  $10,800.00 in total  2027-01-04  2027-02-03  c.eml
-      4     $475.00  Dale   $11,400.00 in total  2027-01-04  2027-02-03  d.eml
-
-      """
-    expect shown == CommandResult { stdout: expected }
   })
 }
 

@@ -104,3 +104,17 @@ pub const areas_sheet = "Item,Sq ft,Rate\nHouse,2000,4.75\nGarage,400,4.75\nTota
 pub fn after_sending(days: Int) -> time.Date {
   day("2027-01-04").plus_days(days) else panic("that's a date")
 }
+
+// A quote that gives a date under a label, in each of the ways that a form may be laid out.
+pub fn form_with(label: Str, date: Str) -> Text {
+  (name, contents) = each(
+    ("q.txt", "{label}{each(" ", ": ", " - ", "=", ".....", ":\n")}{date}\n{lump_sum}"),
+    ("q.txt", "{each("No. 1042 ", "Acme Roofing\t", "Acme   ", "- ")}{label}: {date}\n{lump_sum}"),
+    ("q.txt", "Job    {label}    Rep\nElm St    {date}    Bob\n{lump_sum}"),
+    ("q.html", "<table><tr><td>Acme<td>{label}<td>{date}</table>{lump_sum}"),
+    ("q.html", "<table><tr><th>Job<th>{label}<tr><td>Elm St<td>{date}</table>{lump_sum}"),
+    ("q.csv", "Job,Elm St,{label},\"{date}\"\nTotal,10800\nValid days,30"),
+    ("q.csv", "Job,{label}\nElm St,\"{date}\"\nTotal,10800\nValid days,30"),
+  )
+  letter_with("", [attachment(name, contents)])
+}
