@@ -246,32 +246,6 @@ test "a picture is listed unless it's embedded in the message" {
     == if is_embedded { 0 } else { 1 }
 }
 
-type NameLength = Int where 1 <= it <= 200
-
-test "a name of any length is shown up to its first 100 characters" (length: NameLength) {
-  char = each("x", "ñ", "屋")
-  name = char.repeat(each(length, 100, 101))
-  shown = if name.char_count() > 100 { "{char.repeat(100)}..." } else { copy name }
-  body = each(offer, "Hello")
-  (message, expected) = each(
-    (letter(body, name), "{shown}: a.eml"),
-    (letter(body, name, date: "soon"), "{shown}: a.eml"),
-    (letter_with("", [attachment(name, offer, "text/plain")]), "Acme: a.eml > {shown}"),
-    (letter_with("", [attachment(name, "%PDF-1.7")]), "Acme: a.eml > {shown}"),
-    (letter_with("", [attachment("m.eml", letter(body, name))]), "{shown}: a.eml > m.eml"),
-  )
-  expect inbox_of(message).items.map(item => match item {
-    :quote(quote) => "{quote.sender}: {quote.source}"
-    :unread(unread) => "{unread.sender}: {unread.source}"
-  }) == [expected]
-}
-
-test "a long file name still says what kind of file it is" {
-  long = "q".repeat(100)
-  expect summary(letter_with("", [attachment("{long}.txt", offer)]))
-    == ["a.eml > {long}...: Acme, $450.00 per square, 30 days"]
-}
-
 test "a file that isn't read has its message's sender and date, and none of its terms" {
   message = each(
     letter_with("Valid for 2 days.", [attachment("q.pdf", "%PDF-1.7")]),

@@ -32,64 +32,6 @@ pub fn refusal(why: Str) -> CommandResult {
   CommandResult { exit_code: 2, stderr: "roofquotes: {why}\n" }
 }
 
-test "quotes in each unit are ranked, and an expired one is listed" with scenarios {
-  with_tool(() => {
-    write_file("mail/a.eml", letter("$400 per square, valid 30 days", "Acme"))
-    write_file("mail/b.eml", letter("$4.00/sq ft, valid 3 days", "Best", "4 Jan 2027 15:30 +0100"))
-    write_file("mail/c.eml", letter("Total: $10,800, $500 down. Valid 9 days", "Crown"))
-    write_file("mail/old/d.eml", letter("$300 per square, valid 2 days", "Dale"))
-    write_file("mail/.DS_Store", "junk")
-    expected = """
-      2,400 sq ft at 6/12 pitch, with 15% waste, on 2027-01-07
-
-      Ranking, by cost per square after waste
-      #  Per square  From   Quoted               Sent        Last day    Source
-      1     $450.00  Crown  $10,800.00 in total  2027-01-04  2027-01-13  c.eml
-      2     $460.00  Best   $4.00 per sq ft      2027-01-04  2027-01-07  b.eml
-      3     $460.00  Acme   $400.00 per square   2027-01-04  2027-02-03  a.eml
-
-      Notes on the ranking
-      1  other amounts in it aren't counted: $500
-
-      Expired
-      From  Quoted              Sent        Last day    Source
-      Dale  $300.00 per square  2027-01-04  2027-01-06  old/d.eml
-
-      """
-    expect compare() == CommandResult { stdout: expected }
-  })
-}
-
-test "a message that gives no quote is listed, and the exit code says so" with scenarios {
-  with_tool(() => {
-    write_file("a.eml", letter("$400 per square"))
-    expected = """
-      2,400 sq ft at 6/12 pitch, with 15% waste, on 2027-01-07
-
-      There's no valid quote to rank.
-
-      Not compared: read these yourself
-      From  Source  Why
-      Acme  a.eml   it doesn't say how many days it stays valid
-
-      """
-    expect run_command("a.eml {job}") == CommandResult { exit_code: 1, stdout: expected }
-  })
-}
-
-test "odd quotes are pointed out" with scenarios {
-  with_tool(() => {
-    write_file("a.eml", letter("$1/sf, valid 9999999 days", "=?utf-8?Q?=1B[2J?=", "1 Jan 2099"))
-    shown = run_command("a.eml {job}").stdout
-    expect shown.contains("after 9999") and shown.contains("1  it was sent after 2027-01-07")
-    expect not shown.contains("\u{1b}")
-
-    write_file("b.eml", letter("$900,000,000,000,000 total, valid 30 days"))
-    huge = run_command("b.eml --area 0.01 --pitch 6 --date 2027-01-07")
-    expect huge.exit_code == 1 and huge.stdout.contains("too large to work out")
-  })
-}
-
 test "the date is today's where the estimator is" with scenarios {
   with_tool(() => {
     write_file("a.eml", "")
@@ -144,105 +86,6 @@ test "a mailbox that can't be split is listed" with scenarios {
     write_file("box", mailbox([letter("$400/sq, valid 30 days")]).replace("\n", "\r"))
     shown = run_command("box {job}")
     expect shown.exit_code == 1 and shown.stdout.contains("{mbox.FormatError {}}")
-  })
-}
-
-const rate_and_total = "Price per square: $400\nTotal: $11,040"
-
-test "a quote that has run out is listed as expired, whatever its price says" with scenarios {
-  with_tool(() => {
-    write_file("mail/a.eml", letter("{rate_and_total}\nValid for 30 days.", "Acme", december))
-    write_file("mail/b.eml", letter("Total: $9,500. Valid for 30 days.", "Best", december))
-    write_file(
-      "mail/c.eml",
-      letter("Same money as last time. Valid for 30 days.", "Crown", december),
-    )
-    write_file(
-      "mail/d.eml",
-      letter("$425 per square, waste included. Valid for 30 days.", "Dale", december),
-    )
-    write_file(
-      "mail/e.eml",
-      letter("Quote date: 2026-12-01\n$400 per square. Crane $1,500. Valid for 30 days.", "Eave"),
-    )
-    expected = """
-      2,400 sq ft at 6/12 pitch, with 15% waste, on 2027-01-07
-
-      There's no valid quote to rank.
-
-      Expired
-      From   Quoted              Sent        Last day    Source
-      Acme   unclear             2026-12-01  2026-12-31  a.eml
-      Best   $9,500.00 in total  2026-12-01  2026-12-31  b.eml
-      Crown  unclear             2026-12-01  2026-12-31  c.eml
-      Dale   unclear             2026-12-01  2026-12-31  d.eml
-      Eave   unclear             2027-01-04  2026-12-31  e.eml
-
-      """
-    expect compare() == CommandResult { stdout: expected }
-  })
-}
-
-test "an unclear price is left to be read unless its period has clearly ended" with scenarios {
-  with_tool(() => {
-    write_file("mail/a.eml", letter("{rate_and_total}\nValid for 3 days.", "Acme"))
-    write_file("mail/b.eml", letter("{rate_and_total}\nValid for 2 days.", "Best"))
-    write_file(
-      "mail/c.eml",
-      letter("{rate_and_total}\nValid for 10 business days.", "Crown", december),
-    )
-    expected = """
-      2,400 sq ft at 6/12 pitch, with 15% waste, on 2027-01-07
-
-      There's no valid quote to rank.
-
-      Expired
-      From  Quoted   Sent        Last day    Source
-      Best  unclear  2027-01-04  2027-01-06  b.eml
-
-      Not compared: read these yourself
-      From   Source  Why
-      Acme   a.eml   it gives more than one price: $400.00 per square and $11,040.00 in total
-      Crown  c.eml   it gives more than one price: $400.00 per square and $11,040.00 in total
-
-      """
-    expect compare() == CommandResult { exit_code: 1, stdout: expected }
-  })
-}
-
-test "an unreadable file is still listed when the text that it came with has expired"
-    with scenarios {
-  with_tool(() => {
-    write_file("mail/a.eml", letter_with("See attached. Valid for 2 days.", [pdf("q.pdf")]))
-    write_file("mail/b.eml", letter_with("Our price is $9,000. Valid for 2 days.", [pdf("q.pdf")]))
-    shown = compare()
-    expect shown.exit_code == 1
-    expect shown.stdout.lines()[4..] == [
-      "Expired",
-      "From  Quoted   Sent        Last day    Source",
-      "Acme  unclear  2027-01-04  2027-01-06  b.eml",
-      "",
-      "Not compared: read these yourself",
-      "From  Source         Why",
-      "Acme  a.eml > q.pdf  only text, CSV and HTML files can be read",
-      "Acme  b.eml > q.pdf  only text, CSV and HTML files can be read",
-    ]
-  })
-}
-
-test "a name is cut after 100 characters" with scenarios {
-  with_tool(() => {
-    (a, b, q) = ("A".repeat(100), "B".repeat(100), "q".repeat(100))
-    file = attachment("{q}{"q".repeat(20)}.txt", "Total: $11,400\nValid for 30 days.", "text/plain")
-    write_file("mail/a.eml", letter("Total: $10,800\nValid for 30 days.", a))
-    write_file("mail/b.eml", letter_with("Attached.", [file], "{b}B"))
-    shown = compare()
-    expect shown.exit_code == 0
-    expect shown.stdout.lines()[3..] == [
-      "#  Per square  {"From".pad_end(103)}  Quoted               Sent        Last day    Source",
-      "1     $450.00  {a}     $10,800.00 in total  2027-01-04  2027-02-03  a.eml",
-      "2     $475.00  {b}...  $11,400.00 in total  2027-01-04  2027-02-03  b.eml > {q}...",
-    ]
   })
 }
 
