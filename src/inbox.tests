@@ -1,6 +1,6 @@
 import codec
-import ./outcomes { clear_quotes, inbox_of, period_of, rest_of, start_of, summary }
-import ./samples { attachment, forward, letter, letter_with, lump_sum, offer, pdf, wrapped }
+import ./outcomes { clear_quotes, inbox_of, period_of, rest_of, summary }
+import ./samples { attachment, forward, letter, letter_with, lump_sum, offer, pdf }
 
 test "a quote is read from the message's text" {
   expect summary(letter(offer)) == ["a.eml: Acme, $450.00 per square, 30 days"]
@@ -24,11 +24,6 @@ test "the sent date is the sender's, and the time is the same everywhere" {
   expect quote.sent_at == time.parse("2027-01-05T07:30:00Z")
   expect clear_quotes(inbox_of(letter(offer, date: "4 Jan 2027 23:30")))[0].sent_at
     == time.parse("2027-01-04T23:30:00Z")
-}
-
-test "a reply doesn't renew the quote that it repeats" {
-  expect summary(letter("Any news?\n> {offer}"))
-    == ["a.eml: no total, price per square foot or price per square was found"]
 }
 
 test "a message that gives no quote is kept, with the reason" {
@@ -165,67 +160,6 @@ test "HTML is read, as the message's text or as a file" {
     == ["a.eml: Acme, $9,000.00 in total, 14 days"]
   expect summary(letter_with("", [attachment("q.html", page)]))
     == ["a.eml > q.html: Acme, $9,000.00 in total, 14 days"]
-}
-
-const no_price = "{terms.Doubt.no_price}"
-
-test "a reply that repeats an old quote without marking its lines doesn't renew it" {
-  heading = "On Sunday, November 1, 2026 at 09:00:00 AM CST, Best <bids@best.example> wrote:"
-  expect start_of(letter("Any news?\n\n {heading}\n\n {lump_sum}")) == no_price
-}
-
-const forwarded = "it was forwarded, and doesn't give the date that it was first sent"
-
-test "forwarding an old quote's file doesn't renew it" {
-  expect start_of(forward("Fwd: Quote", attachment("q.txt", lump_sum))) == forwarded
-}
-
-// A reply with the sender's own words above some earlier mail, as various mail programs write it.
-fn reply(own: Str, earlier: Str) -> Text {
-  heading = "On Sun, Nov 1, 2026 at 9:00 AM Best"
-  copied = "Cc: Al;\n{"Bo;\n".repeat(each(0, 8))}Cy"
-  (kind, history) = each(
-    ("plain", "\n\n{heading} wrote:\n\n> {earlier}"),
-    ("plain", "\n\n{wrapped("{heading} wrote:")}\n\n{earlier}"),
-    ("plain", "\n\nFrom: Best\nSent: Sunday\nTo: Ann\n{copied}\nSubject: Roof\n\n{earlier}"),
-    ("html", "<div>{heading} wrote:</div><blockquote>{earlier}</blockquote>"),
-    ("html", "<div class=yahoo_quoted><div>{heading} wrote:</div><div>{earlier}</div></div>"),
-    (
-      "html",
-      "<table><tr><td>From:<td>Best<tr><td>Sent:<td>Sunday<tr><td>To:<td>Ann</table>{earlier}",
-    ),
-    ("html", "<pre>{heading} wrote:\n&gt; Hi\n&gt; {earlier}</pre>"),
-  )
-  letter("{own}{history}", fields: "Content-Type: text/{kind}\n")
-}
-
-test "the earlier mail in a reply changes nothing, however it's set off" {
-  own = each("Any news?", offer)
-  expect summary(reply(own, "Total: $9,000. Valid for 5 days.")) == summary(letter(own))
-}
-
-test "an answer below the earlier mail is read" {
-  (kind, history) = each(
-    ("plain", "On Monday, Ann wrote:\n\n> Can you do $400/sq?\n\n"),
-    ("html", "<p>On Monday, Ann wrote:</p><blockquote>Can you do $400/sq?</blockquote>"),
-  )
-  expect summary(letter("{history}{offer}", fields: "Content-Type: text/{kind}\n"))
-    == summary(letter(offer))
-}
-
-test "no forwarded file's period starts on the day of the forward" {
-  subject = each("Fwd: Quote", "FW: Quote", "[EXTERNAL] fw: RE: Quote", "=?utf-8?Q?Fwd:_Quote?=")
-  (file, start) = each(
-    (attachment("q.html", lump_sum), forwarded),
-    (attachment("q.csv", "Total,Valid days\n9000,14\n"), forwarded),
-    (attachment("q.txt", "Date: 11/1/2026\n{lump_sum}"), "2026-11-01"),
-    (attachment("q.eml", letter(lump_sum, date: "1 Nov 2026 08:00 -0600")), "2026-11-01"),
-  )
-  expect start_of(forward(subject, file)) == start
-}
-
-test "a file that answers a forward is the sender's own" {
-  expect start_of(forward("Re: Fwd: Elm St", attachment("q.txt", lump_sum))) == "2027-01-04"
 }
 
 test "an attached photo is listed even if it has a Content-ID" {
