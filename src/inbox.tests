@@ -2,6 +2,8 @@ import codec
 import ./outcomes { clear_quotes, inbox_of, period_of, rest_of, summary }
 import ./samples { attachment, forward, letter, letter_with, lump_sum, offer, pdf }
 
+// The message itself
+
 test "a quote is read from the message's text" {
   expect summary(letter(offer)) == ["a.eml: Acme, $450.00 per square, 30 days"]
   expect summary(letter("{offer}. Dumpster: $600"))
@@ -33,12 +35,7 @@ test "a message that gives no quote is kept, with the reason" {
   expect summary(letter("$450/sq")) == ["a.eml: it doesn't say how many days it stays valid"]
 }
 
-test "a message that was cut short isn't ranked" {
-  fields = "Content-Type: multipart/mixed; boundary=b\n"
-  inbox = inbox_of(letter("--b\n\nValid 30 days. $4.50 per square", fields: fields))
-  expect clear_quotes(inbox) == []
-  expect rest_of(inbox)[0].reason.starts_with("the message is damaged")
-}
+// Files that can be read
 
 test "a quote is read from an attached file" {
   file = each(
@@ -48,6 +45,30 @@ test "a quote is read from an attached file" {
   expect summary(letter_with(each("See attached.", offer), [file]))
     == ["a.eml > q.TXT: Acme, $450.00 per square, 30 days"]
 }
+
+test "a CSV file is read, even if it's sent as a workbook" {
+  sheet = attachment("q.csv", "Total,Valid days\n9000,14\n", "application/vnd.ms-excel")
+  expect summary(letter_with("", [sheet])) == ["a.eml > q.csv: Acme, $9,000.00 in total, 14 days"]
+}
+
+test "a CSV file with no extension is read, unless its row is uneven" {
+  even = attachment("q", "Valid days,Total\n14,9000\n", "text/csv")
+  uneven = attachment("r", "Valid days,Total\n14,9,000\n", "text/csv")
+  expect summary(letter_with("", [even, uneven])) == [
+    "a.eml > q: Acme, $9,000.00 in total, 14 days",
+    "a.eml > r: a row doesn't fit its columns, so an amount may be split at a comma",
+  ]
+}
+
+test "HTML is read, as the message's text or as a file" {
+  page = "<table><tr><td>Total<td><b>$9,000</b><tr><td>Valid for<td>14&nbsp;days</table>"
+  expect summary(letter(page, fields: "Content-Type: text/html\n"))
+    == ["a.eml: Acme, $9,000.00 in total, 14 days"]
+  expect summary(letter_with("", [attachment("q.html", page)]))
+    == ["a.eml > q.html: Acme, $9,000.00 in total, 14 days"]
+}
+
+// A cover note and several files
 
 test "each priced file is a quote, and shares the terms that came with it" {
   options = [attachment("a.txt", "$450/sq"), attachment("b.txt", "$9/sf")]
@@ -89,6 +110,13 @@ test "one priced file has no say in another" {
   ]
 }
 
+test "a cover note's period doesn't make a quote of it" {
+  expect summary(letter_with("Valid for 2 days.", [pdf("q.pdf")]))
+    == ["a.eml > q.pdf: {documents.UnknownKind {}}"]
+}
+
+// Files that can't be read, and pictures
+
 test "a file that can't be read is listed, but a logo isn't" {
   logo = "Content-ID: <1>\nContent-Type: image/png; name=logo.png\n\nPNG"
   listed = "a.eml > q.pdf: {documents.UnknownKind {}}"
@@ -98,68 +126,15 @@ test "a file that can't be read is listed, but a logo isn't" {
   expect rest_of(inbox_of(letter_with("See the picture.", [logo]))).size == 1
 }
 
-test "a cover note's period doesn't make a quote of it" {
-  expect summary(letter_with("Valid for 2 days.", [pdf("q.pdf")]))
-    == ["a.eml > q.pdf: {documents.UnknownKind {}}"]
-}
-
-test "a damaged file isn't ranked" {
-  inbox = inbox_of(letter_with("", ["{attachment("q.txt", offer)}!?x"]))
-  expect clear_quotes(inbox) == []
-  expect rest_of(inbox)[0].reason == "{mime.DecodeError.damaged}"
-}
-
-test "damaged text isn't ranked, and nor is a file that may depend on it" {
-  damaged = "Content-Transfer-Encoding: base64\n\n{codec.base64(offer)}!?x"
-  expect summary(letter_with("", [damaged, attachment("q.txt", offer)]))
-    == ["a.eml: the message is damaged: {mime.DecodeError.damaged}"]
-}
-
-test "an attached message keeps its own sender and date" {
-  original = letter(offer, "Best", "1 Nov 2026 08:00 -0600")
-  part = each(attachment("fwd.eml", original), "Content-Type: message/rfc822\n\n{original}")
-  inbox = inbox_of(letter_with("FYI", [part]))
-  expect clear_quotes(inbox).map(quote => "{quote.sender} {quote.sent_on}") == ["Best 2026-11-01"]
-  expect rest_of(inbox) == []
-}
-
-test "messages can't be nested without end" {
-  var message = letter(offer)
-  for _ in 0..150 {
-    message = letter(message, fields: "Content-Type: text/plain; name=m.eml\n")
-  }
-
-  expect rest_of(inbox_of(message)).map(unread => copy unread.reason)
-    == ["{mime.RecoverableError.too_deep}"]
-}
-
-test "however a message is damaged, it's accounted for" (position: u16, new_byte: u8?) {
-  var bytes = letter_with("Valid 30 days", [attachment("q.txt", "$450/sq")]).into_bytes()
-  index = Int(position) % bytes.size
-  if new_byte is some(byte) { bytes[index] = byte } else { bytes.truncate(index) }
-  expect inbox_of(bytes).items.size >= 1
-}
-
-test "a CSV file is read, even if it's sent as a workbook" {
-  sheet = attachment("q.csv", "Total,Valid days\n9000,14\n", "application/vnd.ms-excel")
-  expect summary(letter_with("", [sheet])) == ["a.eml > q.csv: Acme, $9,000.00 in total, 14 days"]
-}
-
-test "a CSV file with no extension is read, unless its row is uneven" {
-  even = attachment("q", "Valid days,Total\n14,9000\n", "text/csv")
-  uneven = attachment("r", "Valid days,Total\n14,9,000\n", "text/csv")
-  expect summary(letter_with("", [even, uneven])) == [
-    "a.eml > q: Acme, $9,000.00 in total, 14 days",
-    "a.eml > r: a row doesn't fit its columns, so an amount may be split at a comma",
-  ]
-}
-
-test "HTML is read, as the message's text or as a file" {
-  page = "<table><tr><td>Total<td><b>$9,000</b><tr><td>Valid for<td>14&nbsp;days</table>"
-  expect summary(letter(page, fields: "Content-Type: text/html\n"))
-    == ["a.eml: Acme, $9,000.00 in total, 14 days"]
-  expect summary(letter_with("", [attachment("q.html", page)]))
-    == ["a.eml > q.html: Acme, $9,000.00 in total, 14 days"]
+test "a file that isn't read has its message's sender and date, and none of its terms" {
+  message = each(
+    letter_with("Valid for 2 days.", [attachment("q.pdf", "%PDF-1.7")]),
+    forward("Fwd: Quote", attachment("q.txt", lump_sum)),
+  )
+  [:quote(quote)] = inbox_of(message).items else panic("the file is the one entry")
+  expect quote.sender == "Acme" and "{quote.sent_on}" == "2027-01-04"
+  expect quote.sent_at == time.parse("2027-01-04T15:00:00Z")
+  expect quote.price is :unclear(_) and quote.validity is :unclear(_)
 }
 
 test "an attached photo is listed even if it has a Content-ID" {
@@ -180,13 +155,50 @@ test "a picture is listed unless it's embedded in the message" {
     == if is_embedded { 0 } else { 1 }
 }
 
-test "a file that isn't read has its message's sender and date, and none of its terms" {
-  message = each(
-    letter_with("Valid for 2 days.", [attachment("q.pdf", "%PDF-1.7")]),
-    forward("Fwd: Quote", attachment("q.txt", lump_sum)),
-  )
-  [:quote(quote)] = inbox_of(message).items else panic("the file is the one entry")
-  expect quote.sender == "Acme" and "{quote.sent_on}" == "2027-01-04"
-  expect quote.sent_at == time.parse("2027-01-04T15:00:00Z")
-  expect quote.price is :unclear(_) and quote.validity is :unclear(_)
+// Attached messages
+
+test "an attached message keeps its own sender and date" {
+  original = letter(offer, "Best", "1 Nov 2026 08:00 -0600")
+  part = each(attachment("fwd.eml", original), "Content-Type: message/rfc822\n\n{original}")
+  inbox = inbox_of(letter_with("FYI", [part]))
+  expect clear_quotes(inbox).map(quote => "{quote.sender} {quote.sent_on}") == ["Best 2026-11-01"]
+  expect rest_of(inbox) == []
+}
+
+test "messages can't be nested without end" {
+  var message = letter(offer)
+  for _ in 0..150 {
+    message = letter(message, fields: "Content-Type: text/plain; name=m.eml\n")
+  }
+
+  expect rest_of(inbox_of(message)).map(unread => copy unread.reason)
+    == ["{mime.RecoverableError.too_deep}"]
+}
+
+// Damage
+
+test "a message that was cut short isn't ranked" {
+  fields = "Content-Type: multipart/mixed; boundary=b\n"
+  inbox = inbox_of(letter("--b\n\nValid 30 days. $4.50 per square", fields: fields))
+  expect clear_quotes(inbox) == []
+  expect rest_of(inbox)[0].reason.starts_with("the message is damaged")
+}
+
+test "a damaged file isn't ranked" {
+  inbox = inbox_of(letter_with("", ["{attachment("q.txt", offer)}!?x"]))
+  expect clear_quotes(inbox) == []
+  expect rest_of(inbox)[0].reason == "{mime.DecodeError.damaged}"
+}
+
+test "damaged text isn't ranked, and nor is a file that may depend on it" {
+  damaged = "Content-Transfer-Encoding: base64\n\n{codec.base64(offer)}!?x"
+  expect summary(letter_with("", [damaged, attachment("q.txt", offer)]))
+    == ["a.eml: the message is damaged: {mime.DecodeError.damaged}"]
+}
+
+test "however a message is damaged, it's accounted for" (position: u16, new_byte: u8?) {
+  var bytes = letter_with("Valid 30 days", [attachment("q.txt", "$450/sq")]).into_bytes()
+  index = Int(position) % bytes.size
+  if new_byte is some(byte) { bytes[index] = byte } else { bytes.truncate(index) }
+  expect inbox_of(bytes).items.size >= 1
 }

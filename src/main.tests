@@ -1,4 +1,4 @@
-// These tests run the real main on a simulated machine.
+// These tests run the real main on a simulated machine, as do many in rules/, by these helpers.
 import extra/mbox
 import server/scenarios { CommandResult, run_command, write_file }
 import ./samples { letter, live_quote, mailbox }
@@ -37,15 +37,7 @@ pub fn refusal(why: Str) -> CommandResult {
   CommandResult { exit_code: 2, stderr: "roofquotes: {why}\n" }
 }
 
-test "the date is today's where the estimator is" with scenarios {
-  with_tool(() => {
-    write_file("a.eml", "")
-    for (rule, offset) in [("AAA-14", 14h), ("BBB+11", -11h)] {
-      shown = run_command("TZ={rule} a.eml --area 1 --pitch 0").stdout
-      expect shown.lines()[0].ends_with("on {time.date(Clock.now() + offset)}")
-    }
-  })
-}
+// The command line
 
 test "a wrong command line is refused" with scenarios {
   with_tool(() => {
@@ -61,6 +53,25 @@ test "a wrong command line is refused" with scenarios {
     expect refused.exit_code == 2 and refused.stdout == ""
   })
 }
+
+test "of any other option that's repeated, the last counts" with scenarios {
+  with_tool(() => {
+    save_rate_and_total()
+    expect run_command("mail --area 1 --pitch 0 --date 2020-01-01 {job}") == compare()
+  })
+}
+
+test "the date is today's where the estimator is" with scenarios {
+  with_tool(() => {
+    write_file("a.eml", "")
+    for (rule, offset) in [("AAA-14", 14h), ("BBB+11", -11h)] {
+      shown = run_command("TZ={rule} a.eml --area 1 --pitch 0").stdout
+      expect shown.lines()[0].ends_with("on {time.date(Clock.now() + offset)}")
+    }
+  })
+}
+
+// The mail that it names
 
 test "a missing folder is an error" with scenarios {
   with_tool(() => {
@@ -91,12 +102,5 @@ test "a mailbox that can't be split is listed" with scenarios {
     write_file("box", mailbox([letter("$400/sq, valid 30 days")]).replace("\n", "\r"))
     shown = run_command("box {job}")
     expect shown.exit_code == 1 and shown.stdout.contains("{mbox.FormatError {}}")
-  })
-}
-
-test "of any other option that's repeated, the last counts" with scenarios {
-  with_tool(() => {
-    save_rate_and_total()
-    expect run_command("mail --area 1 --pitch 0 --date 2020-01-01 {job}") == compare()
   })
 }
