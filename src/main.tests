@@ -1,7 +1,7 @@
 // These tests run the real main on a simulated machine, as do many in rules/, by these helpers.
 import extra/mbox
 import server/scenarios { CommandResult, run_command, write_file }
-import ./samples { letter, live_quote, mailbox }
+import ./samples { cheaper_offer, letter, live_quote, mailbox }
 
 pub const job = "--area 2400 --pitch 6 --date 2027-01-07"
 
@@ -94,6 +94,36 @@ test "a mailbox is read by itself or in a folder, without its deleted messages" 
       "1     $448.50  Best  $390.00 per square  2027-01-04  2027-02-03  {name} #3",
       "2     $460.00  Acme  $400.00 per square  2027-01-04  2027-02-03  {name} #1",
     ]
+  })
+}
+
+test "a folder is read with its mailboxes and subfolders, but not what's hidden" with scenarios {
+  with_tool(() => {
+    write_file("mail/a.eml", letter(cheaper_offer))
+    write_file("mail/box", mailbox([
+      letter("$300 per square. Valid for 30 days.", "Dale", fields: "X-Status: D\n"),
+      letter("Total: $7,000. Valid for 30 days.", "Crown", "8 Jan 2027 09:00 -0600"),
+    ]))
+    write_file(
+      "mail/old/b.eml",
+      letter("$4.00 per sq ft. Valid for 30 days.", "Best", "4 Jan 2027 15:30 +0100"),
+    )
+    write_file("mail/.trash/e.eml", live_quote("$200 per square.", "Elm"))
+    expected = """
+      1,733.25 sq ft at 4.5/12 pitch, with 15% waste, on 2027-01-07
+
+      Ranking, by cost per square after waste
+      #  Per square  From   Quoted              Sent        Last day    Source
+      1     $403.87  Crown  $7,000.00 in total  2027-01-08  2027-02-07  box #2
+      2     $460.00  Best   $4.00 per sq ft     2027-01-04  2027-02-03  old/b.eml
+      3     $460.00  Acme   $400.00 per square  2027-01-04  2027-02-03  a.eml
+
+      Notes on the ranking
+      1  it was sent after 2027-01-07
+
+      """
+    expect run_command("mail --area 1733.25 --pitch 4.5/12 --date 2027-01-07")
+      == CommandResult { stdout: expected }
   })
 }
 

@@ -1,6 +1,6 @@
 // A price with no currency isn't ranked if it may be an area or a count.
 import server/scenarios { CommandResult, run_command, write_file }
-import ../main { compare, job, with_tool }
+import ../main { compare, job, save_quotes, with_tool }
 import ../outcomes { ranked_price, summary }
 import ../samples {
   Thousands, areas_sheet, december, letter, letter_with_sheet, live_file, live_quote,
@@ -81,6 +81,61 @@ test "a quote whose price may be an area can still expire" with scenarios {
       "From  Quoted   Sent        Last day    Source",
       "Acme  unclear  2026-12-01  2026-12-31  a.eml",
     ]
+  })
+}
+
+test "a page's total is judged by its column, and by what can be seen" with scenarios {
+  with_tool(() => {
+    fields = "Content-Type: text/html\n"
+    counted =
+      "<tr><th>Item<th>Rate<th>Qty<tr><td>Shingles<td><td>24<tr><td colspan=2><td>Total: 2400"
+    priced =
+      "<tr><th>Item<th>Qty<th>Amount<tr><td>Shingles<td>24<td>n/a<tr><td><td><td>Total: 11400"
+    struck = "<p>Total: <s>$12,000</s> $10,800<p style='display:none'>Total: $9,000"
+    valid = "<p>Valid for 30 days."
+    write_file("mail/a.eml", letter("<table>{counted}</table>{valid}", "Acme", fields: fields))
+    write_file("mail/b.eml", letter("<table>{priced}</table>{valid}", "Best", fields: fields))
+    write_file("mail/c.eml", letter("{struck}{valid}", "Crown", fields: fields))
+    expected = """
+      2,400 sq ft at 6/12 pitch, with 15% waste, on 2027-01-07
+
+      Ranking, by cost per square after waste
+      #  Per square  From   Quoted               Sent        Last day    Source
+      1     $450.00  Crown  $10,800.00 in total  2027-01-04  2027-02-03  c.eml
+      2     $475.00  Best   $11,400.00 in total  2027-01-04  2027-02-03  b.eml
+
+      Not compared: read these yourself
+      From  Source  Why
+      Acme  a.eml   2400 may be an area or a count
+
+      """
+    expect compare() == CommandResult { exit_code: 1, stdout: expected }
+  })
+}
+
+test "a total in a text or a sheet is ranked unless it's under a count's heading" with scenarios {
+  with_tool(() => {
+    save_quotes([
+      "Item\tSq ft\tRate\nHouse\t2400\t4.75\nTotal:\t2400\t\n",
+      "Item      Qty   Amount\nShingles  24    6000\nLabor     1     4800\nTotal:          10800\n",
+      "Roof area total (USD): 11400",
+    ])
+    write_file("mail/d.eml", letter_with_sheet("Unit,sq ft\nColor,gray\nTotal,12000", "Dale"))
+    expected = """
+      2,400 sq ft at 6/12 pitch, with 15% waste, on 2027-01-07
+
+      Ranking, by cost per square after waste
+      #  Per square  From   Quoted               Sent        Last day    Source
+      1     $450.00  Best   $10,800.00 in total  2027-01-04  2027-02-03  b.eml
+      2     $475.00  Crown  $11,400.00 in total  2027-01-04  2027-02-03  c.eml
+      3     $500.00  Dale   $12,000.00 in total  2027-01-04  2027-02-03  d.eml > q.csv
+
+      Not compared: read these yourself
+      From  Source  Why
+      Acme  a.eml   2400 may be an area or a count
+
+      """
+    expect compare() == CommandResult { exit_code: 1, stdout: expected }
   })
 }
 

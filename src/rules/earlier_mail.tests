@@ -1,6 +1,8 @@
 // Neither a reply nor a forward renews an old quote.
+import server/scenarios { CommandResult, write_file }
+import ../main { compare, with_tool }
 import ../outcomes { start_of, summary }
-import ../samples { attachment, forward, letter, lump_sum, offer, wrapped }
+import ../samples { attachment, december, forward, letter, letter_with, lump_sum, offer, wrapped }
 import ../terms
 
 const no_price = "{terms.Doubt.no_price}"
@@ -70,4 +72,39 @@ test "no forwarded file's period starts on the day of the forward" {
 
 test "a file that answers a forward is the sender's own" {
   expect start_of(forward("Re: Fwd: Elm St", attachment("q.txt", lump_sum))) == "2027-01-04"
+}
+
+test "a forward's quote goes by its own date, and a reply's by what's new" with scenarios {
+  with_tool(() => {
+    undated = attachment("q.txt", "Total: $9,000. Valid for 30 days.")
+    original = attachment(
+      "best.eml",
+      letter("Total: $9,600. Valid for 30 days.", "Best", december),
+      "message/rfc822",
+    )
+    history = "On Sun, Nov 1, 2026, Crown wrote:\n> Total: $9,000. Valid for 90 days."
+    dated = attachment("q.txt", "Date: 12/20/2026\n{lump_sum}")
+    write_file("mail/a.eml", letter_with("FYI", [undated], "Office", subject: "Fwd: Quote"))
+    write_file("mail/b.eml", letter_with("FYI", [original], "Office"))
+    write_file("mail/c.eml", letter("$410 per square. Valid for 30 days.\n\n{history}", "Crown"))
+    write_file("mail/d.eml", letter_with("FYI", [dated], "Office", subject: "Fwd: Quote"))
+    expected = """
+      2,400 sq ft at 6/12 pitch, with 15% waste, on 2027-01-07
+
+      Ranking, by cost per square after waste
+      #  Per square  From    Quoted               Sent        Last day    Source
+      1     $450.00  Office  $10,800.00 in total  2027-01-04  2027-01-19  d.eml > q.txt
+      2     $471.50  Crown   $410.00 per square   2027-01-04  2027-02-03  c.eml
+
+      Expired
+      From  Quoted              Sent        Last day    Source
+      Best  $9,600.00 in total  2026-12-01  2026-12-31  b.eml > best.eml
+
+      Not compared: read these yourself
+      From    Source         Why
+      Office  a.eml > q.txt  it was forwarded, and doesn't give the date that it was first sent
+
+      """
+    expect compare() == CommandResult { exit_code: 1, stdout: expected }
+  })
 }

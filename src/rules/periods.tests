@@ -9,6 +9,44 @@ const unclear_validity = "{terms.Doubt.unclear_validity}"
 
 type NearbyDays = Int where -3 <= it <= 3
 
+// In the report
+
+test "a quote is ranked just if its period and its dates are clear" with scenarios {
+  with_tool(() => {
+    texts = [
+      ("Acme", "December 24, 2026\n\nDear Ann,\nTotal: $9,600. This price is good for two weeks."),
+      (
+        "Best",
+        "Total: $10,800. Valid for thirty (30) days.\nOur warranty is good for 365 days.\n"
+          + "Accepted by: Jan Smith",
+      ),
+      ("Crown", "Total: $9,000. Valid for 30 days. Shingle prices are held for 10 days."),
+      ("Dale", "Quote date: Nov 1\nTotal: $9,000. Valid for 30 days."),
+      ("Elm", "Total: $9,000. Valid for 30 days from our visit on December 1."),
+    ]
+    for (sender, text) in texts {
+      write_file("mail/{sender.first_bytes(1).lower_ascii()}.eml", letter(text, sender))
+    }
+
+    expected = """
+      2,400 sq ft at 6/12 pitch, with 15% waste, on 2027-01-07
+
+      Ranking, by cost per square after waste
+      #  Per square  From  Quoted               Sent        Last day    Source
+      1     $400.00  Acme  $9,600.00 in total   2027-01-04  2027-01-07  a.eml
+      2     $450.00  Best  $10,800.00 in total  2027-01-04  2027-02-03  b.eml
+
+      Not compared: read these yourself
+      From   Source  Why
+      Crown  c.eml   it gives more than one validity period: 30 and 10 days
+      Dale   d.eml   it has a date of its own that can't be read
+      Elm    e.eml   its validity isn't a number of calendar days from when it was sent
+
+      """
+    expect compare() == CommandResult { exit_code: 1, stdout: expected }
+  })
+}
+
 // Its length
 
 test "a period that can't be read isn't passed over for a longer one" {

@@ -1,11 +1,48 @@
 // A price has to be one plain amount of US dollars.
-import server/scenarios { CommandResult }
+import server/scenarios { CommandResult, write_file }
 import ../cost
 import ../main { compare, save_quotes, with_tool }
 import ../outcomes { ranked_price, summary }
-import ../samples { Hundreds, Thousands, Units, letter, live_quote, offer, wrapped }
+import ../samples {
+  Hundreds, Thousands, Units, letter, letter_with_sheet, live_quote, offer, wrapped,
+}
 
 // Ranges, bounds, credits and other currencies
+
+test "a price that isn't plain is listed, but one that's repeated or has extras is ranked"
+    with scenarios {
+  with_tool(() => {
+    extras = "Permit $250\nDumpster $600\nVents $90\nBoots $40\nFlashing $300\nNails $75\nFelt $120"
+    save_quotes([
+      "Total: $10,000 to $12,000.",
+      "Starting at $400 per square.",
+      "Total: $9,000 CAD.",
+      "$4.50 per sq ft ($450 per square). Our price is $450.",
+      "$400 per square.\n{extras}",
+    ])
+    write_file("mail/f.eml", letter_with_sheet("Item,Total\nReroof,$10,800", "Fox"))
+    expected = """
+      2,400 sq ft at 6/12 pitch, with 15% waste, on 2027-01-07
+
+      Ranking, by cost per square after waste
+      #  Per square  From  Quoted              Sent        Last day    Source
+      1     $460.00  Elm   $400.00 per square  2027-01-04  2027-02-03  e.eml
+      2     $517.50  Dale  $450.00 per square  2027-01-04  2027-02-03  d.eml
+
+      Notes on the ranking
+      1  other amounts in it aren't counted: $250, $600, $90, $40, $300 and 2 more
+
+      Not compared: read these yourself
+      From   Source         Why
+      Acme   a.eml          the price at $10,000 isn't one plain amount of dollars
+      Best   b.eml          the price at $400 isn't one plain amount of dollars
+      Crown  c.eml          the price at $9,000 isn't one plain amount of dollars
+      Fox    f.eml > q.csv  a row doesn't fit its columns, so an amount may be split at a comma
+
+      """
+    expect compare() == CommandResult { exit_code: 1, stdout: expected }
+  })
+}
 
 test "a part of an amount or of a range isn't ranked as the price" {
   expect ranked_price(

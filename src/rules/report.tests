@@ -2,7 +2,9 @@
 import server/scenarios { CommandResult, run_command, write_file }
 import ../main { compare, job, with_tool }
 import ../outcomes { inbox_of, summary }
-import ../samples { attachment, letter, letter_with, offer }
+import ../samples {
+  attachment, cheaper_offer, letter, letter_with, letter_with_pdf, live_quote, offer,
+}
 
 type NameLength = Int where 1 <= it <= 200
 
@@ -63,6 +65,35 @@ test "odd quotes are pointed out" with scenarios {
     write_file("b.eml", letter("$900,000,000,000,000 total, valid 30 days"))
     huge = run_command("b.eml --area 0.01 --pitch 6 --date 2027-01-07")
     expect huge.exit_code == 1 and huge.stdout.contains("too large to work out")
+  })
+}
+
+test "of what isn't compared, the costs that are too large come last" with scenarios {
+  with_tool(() => {
+    huge = "$900,000,000,000,000 per sq ft"
+    write_file("mail/a.eml", live_quote(huge))
+    write_file("mail/b.eml", letter_with_pdf("Our bid is attached.", "Best"))
+    write_file("mail/c.eml", letter(cheaper_offer, "Crown", "soon"))
+    write_file("mail/d.eml", letter_with_pdf("Our bid is attached.", "Dale"))
+    write_file("mail/e.eml", letter("$400 per square.", "Elm"))
+    write_file("mail/notes.txt", "Two valleys and a chimney.\n")
+    readings = "Source: b.eml > bid.pdf\nFrom: Best\nPrice: {huge}\nValid: until 2027-01-31\n"
+    expected = """
+      2,400 sq ft at 6/12 pitch, with 15% waste, on 2027-01-07
+
+      There's no valid quote to rank.
+
+      Not compared: read these yourself
+      From   Source           Why
+      Crown  c.eml            its sent date is missing or can't be read
+      Dale   d.eml > bid.pdf  only text, CSV and HTML files can be read
+      Elm    e.eml            it doesn't say how many days it stays valid
+             notes.txt        it isn't a mail message with a sender
+      Acme   a.eml            its cost per square is too large to work out
+      Best   b.eml > bid.pdf  only text, CSV and HTML files can be read
+
+      """
+    expect compare(readings: readings) == CommandResult { exit_code: 1, stdout: expected }
   })
 }
 
