@@ -1,5 +1,6 @@
 // Finds the amounts of money in a text, and the unit that the text gives each of them.
-import ./cost { Amount, Dollars, Price, Unit }
+import ./amounts { OtherAmount, Span, currency_signs, large_amount }
+import ./cost { Amount, Price, Unit }
 import ./sentences
 import ./tokens { Tokens, reach }
 
@@ -9,15 +10,6 @@ pub type Mention =
   | unclear(Text)         // a price that isn't one plain amount, such as a range
   | maybe_count(Text)     // a price with no currency, which may be an area or a count
   | other(OtherAmount)    // money that isn't the price, such as a deposit
-
-// `value` is none if the number is too garbled or too large to read. An amount that was abbreviated
-// or split is `written` at its full value.
-pub data OtherAmount { written: Text, value: Dollars? }
-
-pub fn OtherAmount.in_full(self) -> Text { @value.map(cost.format_amount) else @written }
-
-// A number, with any currency sign or name around it, takes up the tokens `start..end`.
-data Span { start: Int, number: Int, end: Int }
 
 // What the words beside an amount say that it's for.
 type Meaning =
@@ -75,7 +67,6 @@ const parts_of_a_bill: List<Str> = [
 
 const count_headings: List<Str> = ["squares", "area", "qty", "quantity"]
 const unit_labels: List<Str> = ["unit :", "units :", "unit ="]
-const currency_signs: List<Str> = ["$", "usd"]
 const range_links: List<Str> = ["-", "~", "/", "to", "through", "thru", "or", "and"]
 
 const bounds: List<Str> = [
@@ -136,7 +127,7 @@ fn mention_at(tokens: Tokens, number: Int, stated_unit: Unit?, has_quantity: Boo
 
   meaning = combine(label, suffix)
   if is_bare or meaning == :something_else or is_adjustment(tokens, span) {
-    return :other(other_amount(tokens, number))
+    return :other(amounts.read_other(tokens, number))
   }
 
   if end - start == 1 and may_be_count(tokens, number) { return :maybe_count(tokens.text(number)) }
@@ -146,14 +137,14 @@ fn mention_at(tokens: Tokens, number: Int, stated_unit: Unit?, has_quantity: Boo
     return :unclear(written)
   }
 
-  amount = read_amount(tokens.text(number)) else return :unclear(written)
+  amount = amounts.read(tokens.text(number)) else return :unclear(written)
 
   // Beside a quantity and its unit, the "amount" is for all of them.
   is_for_all = meaning == :price and has_quantity and tokens.follows(start, ["amount :"])
   if is_for_all or meaning == :total_or_rate { return :without_unit(amount) }
 
   unit = if meaning is :unit(named) { named } else { stated_unit else return :without_unit(amount) }
-  if unit == :total and has_thousands_dot(tokens.text(number)) { return :unclear(written) }
+  if unit == :total and amounts.has_thousands_dot(tokens.text(number)) { return :unclear(written) }
   :price(Price { amount, unit })
 }
 
@@ -180,7 +171,9 @@ fn may_be_money(tokens: Tokens, number: Int, label: Meaning?) -> Bool {
     return true
   }
 
-  if is_large_with_cents(tokens.text(number)) and not has_square_feet(tokens, next) { return true }
+  if amounts.is_large_with_cents(tokens.text(number)) and not has_square_feet(tokens, next) {
+    return true
+  }
 
   // Most words after a total would make it a count or an area.
   is_counted = tokens.is_word(next)
@@ -188,8 +181,8 @@ fn may_be_money(tokens: Tokens, number: Int, label: Meaning?) -> Bool {
     and tokens.text(next) is not "incl" | "including" | "plus" | "with" | "installed" | "for"
   label is some(:unit(:total) | :total_or_rate)
     and not is_counted
-    and read_amount(without_thousands_dot(tokens.text(number))) is some(amount)
-    and amount >= 1000
+    and amounts.read(amounts.without_thousands_dot(tokens.text(number))) is some(amount)
+    and amount >= large_amount
 }
 
 // Whether a field's value may not be money, although its label is a price's. The label starts with
@@ -208,12 +201,6 @@ fn may_be_count(tokens: Tokens, number: Int) -> Bool {
   false
 }
 
-fn is_small(digits: Str) -> Bool { read_loosely(digits) is some(value) and value < 1000 }
-
-fn is_large_with_cents(digits: Str) -> Bool {
-  digits.cut('.').1?.size == 2 and not is_small(digits)
-}
-
 // Whether square feet come next on the line, which may be in a table's next cell.
 fn has_square_feet(tokens: Tokens, end: Int) -> Bool {
   at = tokens.after(end, ["|", ":"]) else end
@@ -225,7 +212,7 @@ fn has_square_feet(tokens: Tokens, end: Int) -> Bool {
 // Whether a field such as "Qty: 2400.00", which would pass for money, is an area by the next cell.
 pub fn is_area(field: Tokens, next_cell: Tokens) -> Bool {
   number = field.count() - 1
-  is_large_with_cents(field.text(number))
+  amounts.is_large_with_cents(field.text(number))
     and label_before(field, number) is none
     and next_cell.after(0, square_foot) is not none
 }
@@ -436,20 +423,20 @@ fn is_range(tokens: Tokens, low: Int, link: Int, high: Int) -> Bool {
   }
 
   // Otherwise they may have nothing to do with each other, as in "Option 1 - $450".
-  least = read_amount(tokens.text(low)) else return false
-  most = read_amount(tokens.text(high)) else return false
+  least = amounts.read(tokens.text(low)) else return false
+  most = amounts.read(tokens.text(high)) else return false
   most.units / 2 <= least.units < most.units
 }
 
 // Whether the number is only the start of the amount, or one of several in a row.
 fn runs_on(tokens: Tokens, span: Span) -> Bool {
-  if multiplier_at(tokens, span.end) != 1 { return true }
+  if amounts.multiplier_at(tokens, span.end) != 1 { return true }
   if tokens.starts_line(span.end) { return false }
 
   next = tokens.after(span.end, ["-", "to", "or", "|"]) else span.end
   is_split = tokens.text(span.number).size <= 3
     and tokens.text(span.end) is "," | "'" | "’"
-    and is_group_of_three(tokens, span.end + 1)
+    and amounts.is_group_of_three(tokens, span.end + 1)
   is_split or tokens.is_number(next) or tokens.text(next) == "$"
 }
 
@@ -468,76 +455,4 @@ fn is_foreign(tokens: Tokens, span: Span) -> Bool {
   tokens.follows(span.start, ["cad", "c", "aud"])
     or (tokens.follows(span.start, ["ca", "a", "au", "nz", "mx"]) and tokens.is_joined(span.start))
     or [span.end, end].any(at => tokens.after(at, ["cad", "aud", "( cad", "( aud"]) is not none)
-}
-
-// Reads an amount such as 1,200.50. Commas have to separate thousands, so 4,50 isn't taken for 450.
-fn read_amount(digits: Str) -> Amount? {
-  (whole, fraction) = digits.cut('.')
-  groups = whole.split(',').list()
-  if groups.size > 1 and (groups[0].size > 3 or groups[1..].any(group => group.size != 3)) {
-    return none
-  }
-
-  Amount.of(try Dollars.read("{groups.join("")}.{fraction else "0"}"))
-}
-
-// Whether the dot may stand for a comma, as in 10.800.
-fn has_thousands_dot(digits: Str) -> Bool {
-  [whole, rest] = digits.split('.').list() else return false
-  whole.size <= 3 and rest.size == 3 and not digits.has(',')
-}
-
-fn without_thousands_dot(digits: Str) -> Text {
-  if has_thousands_dot(digits) { digits.replace(".", "") } else { digits }
-}
-
-// Reads all of an amount such as $12.9k, $12 900 or $12.900, which would pass for a small one.
-fn other_amount(tokens: Tokens, number: Int) -> OtherAmount {
-  var digits = copy tokens.text(number), end = number + 1
-  if digits.size <= 3 {
-    while not tokens.text(end - 1).contains(".") {
-      group = tokens.after(end, ["'", "’"]) else end
-      if not is_group_of_three(tokens, group) { break }
-      digits.add(tokens.text(group))
-      end = group + 1
-    }
-  }
-
-  // In "$11,400 M. Jones", a million times as much would pass for insurance.
-  is_name = not tokens.is_joined(end)
-    and tokens.text(end) is not "thousand" | "million"
-    and not is_small(digits)
-  multiplier = if is_name { 1 } else { multiplier_at(tokens, end) }
-  if multiplier == 1 { digits = without_thousands_dot(digits) }
-  value = read_loosely(digits)?.mul_div(multiplier, 1, :down)
-  if value is some(dollars) and (multiplier != 1 or end > number + 1) {
-    return OtherAmount { written: cost.format_amount(dollars), value }
-  }
-
-  OtherAmount { written: "${tokens.text(number)}", value }
-}
-
-fn is_group_of_three(tokens: Tokens, at: Int) -> Bool {
-  tokens.is_number(at) and not tokens.starts_line(at) and tokens.text(at).cut('.').0.size == 3
-}
-
-fn multiplier_at(tokens: Tokens, at: Int) -> Int {
-  match tokens.text(at) {
-    "thousand" => 1000
-    "million" => 1_000_000
-    _ if tokens.starts_line(at) => 1
-    "k" if tokens.text(at + 1) != "style" => 1000  // K-style is a kind of gutter.
-    "grand" if tokens.text(at + 1) != "total" => 1000
-    "m" | "mm" | "mil" => 1_000_000
-    else => 1
-  }
-}
-
-// Only the size of an amount that isn't the price matters, so it may be 0, have its commas anywhere
-// or have too many places.
-fn read_loosely(digits: Str) -> Dollars? {
-  (whole, rest) = digits.cut('.')
-  fraction = rest else "0"
-  if not fraction.bytes.all(byte => byte.is_digit()) { return none }
-  Dollars.read("{whole.replace(",", "")}.{fraction.first_bytes(4)}")
 }

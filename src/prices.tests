@@ -1,3 +1,4 @@
+import ./cost { Dollars }
 import ./samples { is_dotted_total }
 
 fn mentions(text: Str) -> List<Mention> { find(Tokens(text)) }

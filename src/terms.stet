@@ -1,8 +1,9 @@
 // Decides a quote's price and validity from all that its texts say, and refuses to guess.
 import time
+import ./amounts { OtherAmount, large_amount }
 import ./cost { Amount, Dollars, Price }
 import ./dates
-import ./prices { OtherAmount }
+import ./prices
 import ./tokens { Tokens }
 import ./validity
 
@@ -74,10 +75,6 @@ pub Doubt is Shown {
     }
   }
 }
-
-// An amount of this size beside a rate may be the job's real price, and a smaller total may be a
-// rate.
-const large_amount: Dollars = 1000
 
 // An amount of this size beside a total is usually the roofer's insurance.
 const insured_amount: Dollars = 1_000_000
