@@ -1,6 +1,7 @@
 // Finds the amounts of money in a text, and the unit that the text gives each of them.
 import ./amounts { OtherAmount, Span, currency_signs, large_amount }
 import ./cost { Amount, Price, Unit }
+import ./measures
 import ./sentences
 import ./tokens { Tokens, reach }
 
@@ -17,19 +18,6 @@ type Meaning =
   | price
   | total_or_rate  // as in "Square foot total", which a field such as "Unit" doesn't settle
   | something_else
-
-const square_foot: List<Str> = [
-  "square foot", "square feet", "square ft", "square footage", "sq ft", "sq . ft", "sq / ft",
-  "sq foot", "sq . foot", "sq feet", "sq . feet", "sq f", "sqft", "sf", "s . f", "ft 2", "ft ²",
-  "sq . - ft",
-]
-
-const square: List<Str> = ["roofing square", "roofing sq", "square", "sq"]
-
-const lengths: List<Str> = [
-  "f", "ft", "fts", "foot", "feet", "yard", "yards", "yd", "yds", "m", "meter", "meters", "metre",
-  "metres", "inch", "inches",
-]
 
 const total: List<Str> = ["total", "lump sum", "flat price"]
 
@@ -99,11 +87,12 @@ pub fn may_include_waste(tokens: Tokens) -> Bool {
 // Whether the text says "per square" or "per square foot" anywhere, in any spelling.
 pub fn names_a_rate(tokens: Tokens) -> Bool {
   for at in 0..tokens.count() {
-    if rate_at(tokens, at) is not none { return true }
+    if measures.rate_at(tokens, at) is not none { return true }
 
     // A word such as "Yard" on the next line may have nothing to do with it.
     if tokens.starts_line(at) and tokens.follows(at, ["per square", "per sq"]) { return true }
-    if tokens.after(at, unit_labels) is some(value) and measure_at(tokens, value) is not none {
+    if tokens.after(at, unit_labels) is some(value)
+        and measures.starting_at(tokens, value) is not none {
       return true
     }
   }
@@ -133,7 +122,8 @@ fn mention_at(tokens: Tokens, number: Int, stated_unit: Unit?, has_quantity: Boo
   if end - start == 1 and may_be_count(tokens, number) { return :maybe_count(tokens.text(number)) }
 
   written = "${tokens.text(number)}"
-  if is_inexact(tokens, span) or (meaning == :unit(:total) and has_loose_measure(tokens, end)) {
+  if is_inexact(tokens, span)
+      or (meaning == :unit(:total) and measures.has_loose_measure(tokens, end)) {
     return :unclear(written)
   }
 
@@ -171,7 +161,8 @@ fn may_be_money(tokens: Tokens, number: Int, label: Meaning?) -> Bool {
     return true
   }
 
-  if amounts.is_large_with_cents(tokens.text(number)) and not has_square_feet(tokens, next) {
+  if amounts.is_large_with_cents(tokens.text(number))
+      and not measures.has_square_feet(tokens, next) {
     return true
   }
 
@@ -201,25 +192,17 @@ fn may_be_count(tokens: Tokens, number: Int) -> Bool {
   false
 }
 
-// Whether square feet come next on the line, which may be in a table's next cell.
-fn has_square_feet(tokens: Tokens, end: Int) -> Bool {
-  at = tokens.after(end, ["|", ":"]) else end
-  not tokens.starts_line(end)
-    and not tokens.starts_line(at)
-    and tokens.after(at, square_foot) is not none
-}
-
 // Whether a field such as "Qty: 2400.00", which would pass for money, is an area by the next cell.
 pub fn is_area(field: Tokens, next_cell: Tokens) -> Bool {
   number = field.count() - 1
   amounts.is_large_with_cents(field.text(number))
     and label_before(field, number) is none
-    and next_cell.after(0, square_foot) is not none
+    and next_cell.after(0, measures.square_foot) is not none
 }
 
 // Whether the cell has just a word such as "Qty", apart from any marks after that.
 pub fn is_count_heading(cell: Tokens) -> Bool {
-  end = cell.after(0, square_foot) else cell.after(0, count_headings) else return false
+  end = cell.after(0, measures.square_foot) else cell.after(0, count_headings) else return false
   for at in end..cell.count() {
     if cell.text(at) is not "." | ":" | "¶" { return false }
   }
@@ -246,47 +229,11 @@ table combine(label: Meaning?, suffix: Meaning?) -> Meaning {
   none                 | none                => :something_else
 }
 
-// Reads a rate such as "per sq. ft." or "/square", and returns where it ends.
-fn rate_at(tokens: Tokens, start: Int) -> (Unit, Int)? {
-  if tokens.text(start) == "psf" { return (:per_square_foot, start + 1) }
-  measure_at(tokens, try tokens.after(start, ["per", "/", "a"]))
-}
-
-fn measure_at(tokens: Tokens, start: Int) -> (Unit, Int)? {
-  if tokens.text(start) == "100" {
-    return (:per_square, try tokens.after(start + 1, square_foot))
-  }
-
-  if tokens.after(start, square_foot) is some(end) { return (:per_square_foot, end) }
-
-  end = try tokens.after(start, square)
-  if names_a_length(tokens, end) { none } else { (:per_square, end) }
-}
-
-// Whether the word "square" that ends at `end` is only the first half of a measure.
-fn names_a_length(tokens: Tokens, end: Int) -> Bool {
-  if tokens.text(end) is "'" | "’" and tokens.is_joined(end) { return true }
-
-  next = tokens.after(end, [". -", ".", "-", "/", "("]) else end
-  if next > end and tokens.starts_line(end) { return false }
-
-  // A yard is also what a roofer cleans up.
-  is_remark = next > end and not tokens.is_joined(end) and tokens.text(next) == "yard"
-  lengths.has(tokens.text(next)) and not is_remark
-}
-
-// Whether a measure follows an amount with no "per", as in "$4.50 sq ft".
-fn has_loose_measure(tokens: Tokens, end: Int) -> Bool {
-  at = tokens.after(end, ["for each", "for every", "for a", "the", "p /"]) else end
-  not tokens.starts_line(end)
-    and (tokens.after(at, square_foot) else tokens.after(at, square)) is not none
-}
-
 fn suffix_at(tokens: Tokens, end: Int) -> Meaning? {
   at = tokens.after(end, ["installed", "total", "(", ",", "|"]) else end
 
   // Words at the start of the next line may be the label of the amount on that line.
-  if rate_at(tokens, at) is some((unit, rate_end)) {
+  if measures.rate_at(tokens, at) is some((unit, rate_end)) {
     is_label = tokens.starts_line(at) and tokens.after(rate_end, [":", ". :"]) is not none
     if not is_label { return :unit(unit) }
   } else if tokens.after(at, ["per", "/", "each", "a sq", "a square", "a month"]) is not none {
@@ -304,11 +251,14 @@ fn label_before(tokens: Tokens, start: Int) -> Meaning? {
   for end in reverse start - reach..start + 1 {
     word = tokens.text(end - 1)
     if tokens.starts_line(end) and not links.has(word) and not links.has(tokens.text(end)) { break }
-    if rate_before(tokens, end) is some(unit) { return :unit(unit) }
+    if measures.rate_before(tokens, end) is some(unit) { return :unit(unit) }
 
     if tokens.follows(end, parts_of_a_bill) { return :something_else }
     if tokens.follows(end, total) or tokens.follows(end, ["job for"]) { meaning = :unit(:total) }
-    if word == "total" and follows_uncounted_measure(tokens, end - 1) { meaning = :total_or_rate }
+    if word == "total" and measures.follows_uncounted_measure(tokens, end - 1) {
+      meaning = :total_or_rate
+    }
+
     if price_words.has(word) or tokens.follows(end, ["it for", "roof for"]) {
       meaning = meaning else :price
     } else if not (links.has(word) or fillers.has(word) or tokens.follows(end, ["ft .", "sq ."])) {
@@ -319,34 +269,13 @@ fn label_before(tokens: Tokens, start: Int) -> Meaning? {
   meaning
 }
 
-// Whether a square or a square foot comes just before `at` on its line, with no number before that.
-fn follows_uncounted_measure(tokens: Tokens, at: Int) -> Bool {
-  if tokens.starts_line(at) { return false }
-
-  end = if tokens.follows(at, ["ft .", "sq .", "sqft .", "s . f ."]) { at - 1 } else { at }
-  for start in end - 4..end {
-    if (tokens.after(start, square_foot) else tokens.after(start, square)) == end {
-      return tokens.starts_line(start) or not tokens.is_number(start - 1)
-    }
-  }
-
-  false
-}
-
-fn rate_before(tokens: Tokens, end: Int) -> Unit? {
-  for start in end - 5..end {
-    if rate_at(tokens, start) is some((unit, rate_end)) and rate_end == end { return unit }
-  }
-
-  none
-}
-
 // Reads a field such as "Unit: per square". Returns none if there's none, or if two disagree.
 fn unit_field(tokens: Tokens) -> Unit? {
   var units = List<Unit>()
   for at in 0..tokens.count() {
     value = tokens.after(at, unit_labels) else continue
-    if (rate_at(tokens, value) else measure_at(tokens, value)) is some((unit, _)) {
+    if (measures.rate_at(tokens, value) else measures.starting_at(tokens, value))
+        is some((unit, _)) {
       units.push_unique(unit)
     } else if tokens.after(value, total) is not none {
       units.push_unique(:total)
@@ -368,7 +297,7 @@ fn has_quantity_field(tokens: Tokens) -> Bool {
 
 // Whether the amount changes the price, as in "plus $20 per square" and "$3 per sq ft extra".
 fn is_adjustment(tokens: Tokens, span: Span) -> Bool {
-  end = if rate_at(tokens, span.end) is some((_, rate_end)) { rate_end } else { span.end }
+  end = if measures.rate_at(tokens, span.end) is some((_, rate_end)) { rate_end } else { span.end }
   (tokens.follows(span.start, ["plus", "+", "add", "adds", "extra", "additional", "save"])
       and not is_below_remark(tokens, span.start))
     or (tokens.text(end) is "extra" | "more" | "less" | "off" | "discount" | "surcharge"
@@ -393,7 +322,7 @@ fn is_inexact(tokens: Tokens, span: Span) -> Bool {
 
 // Where the amount ends, along with any unit after it.
 fn unit_end(tokens: Tokens, span: Span) -> Int {
-  rate_at(tokens, span.end)?.1 else tokens.after(span.end, total_after) else span.end
+  measures.rate_at(tokens, span.end)?.1 else tokens.after(span.end, total_after) else span.end
 }
 
 fn is_bound(tokens: Tokens, span: Span) -> Bool {
