@@ -1,9 +1,10 @@
 // Finds the amounts of money in a text, and the unit that the text gives each of them.
 import ./amounts { OtherAmount, Span, currency_signs, large_amount }
 import ./cost { Amount, Price, Unit }
+import ./labels { Meaning }
 import ./measures
 import ./sentences
-import ./tokens { Tokens, reach }
+import ./tokens { Tokens }
 
 pub type Mention =
   | price(Price)
@@ -11,47 +12,6 @@ pub type Mention =
   | unclear(Text)         // a price that isn't one plain amount, such as a range
   | maybe_count(Text)     // a price with no currency, which may be an area or a count
   | other(OtherAmount)    // money that isn't the price, such as a deposit
-
-// What the words beside an amount say that it's for.
-type Meaning =
-  | unit(Unit)
-  | price
-  | total_or_rate  // as in "Square foot total", which a field such as "Unit" doesn't settle
-  | something_else
-
-const total: List<Str> = ["total", "lump sum", "flat price"]
-
-const total_after: List<Str> = [
-  "total",
-  "in total",
-  "( total",
-  "lump sum",
-  "flat",
-  "all in",
-  "for the job",
-  "for the whole job",
-  "for the entire job",
-  "for the whole roof",
-  "for the entire roof",
-]
-
-const price_words: List<Str> = [
-  "price", "cost", "amount", "bid", "quote", "estimate", "rate", "now",
-]
-
-// What may come between a label and its amount. A line may break beside a link.
-const links: List<Str> = [":", "=", "is", "of", "at", "be", "will", "would", "comes", "to"]
-
-const fillers: List<Str> = [
-  "-", "|", "(", ")", "$", "usd", "for", "the", "job", "project", "contract", "installed", "due",
-  "total", "roof", "roofing", "replacement", "this", "whole", "entire",
-]
-
-// A total of one of these isn't the job's.
-const parts_of_a_bill: List<Str> = [
-  "sub total", "subtotal", "deposit total", "tax total", "fee total", "fees total",
-  "discount total",
-]
 
 const count_headings: List<Str> = ["squares", "area", "qty", "quantity"]
 const unit_labels: List<Str> = ["unit :", "units :", "unit ="]
@@ -104,8 +64,8 @@ fn mention_at(tokens: Tokens, number: Int, stated_unit: Unit?, has_quantity: Boo
   start = if tokens.follows(number, currency_signs) { number - 1 } else { number }
   end = tokens.after(number + 1, ["usd", "dollars"]) else number + 1
   span = Span { start, number, end }
-  label = label_before(tokens, start)
-  suffix = suffix_at(tokens, end)
+  label = labels.before(tokens, start)
+  suffix = labels.after(tokens, end)
 
   // A number with no currency is money only as a field's value, as in "Total price: 10800".
   is_field = label is not none
@@ -114,8 +74,8 @@ fn mention_at(tokens: Tokens, number: Int, stated_unit: Unit?, has_quantity: Boo
   is_bare = end - start == 1 and not is_field
   if is_bare and not may_be_money(tokens, number, label) { return none }
 
-  meaning = combine(label, suffix)
-  if is_bare or meaning == :something_else or is_adjustment(tokens, span) {
+  meaning = labels.combine(label, suffix)
+  if is_bare or meaning == :something_else or labels.is_adjustment(tokens, span) {
     return :other(amounts.read_other(tokens, number))
   }
 
@@ -196,7 +156,7 @@ fn may_be_count(tokens: Tokens, number: Int) -> Bool {
 pub fn is_area(field: Tokens, next_cell: Tokens) -> Bool {
   number = field.count() - 1
   amounts.is_large_with_cents(field.text(number))
-    and label_before(field, number) is none
+    and labels.before(field, number) is none
     and next_cell.after(0, measures.square_foot) is not none
 }
 
@@ -212,61 +172,15 @@ pub fn is_count_heading(cell: Tokens) -> Bool {
 
 // Whether the cell starts with a word such as "Amount", and has no number of its own.
 pub fn is_price_heading(cell: Tokens) -> Bool {
-  if not (price_words.has(cell.text(0)) or cell.text(0) is "total" | "$" | "usd") { return false }
+  if not (labels.price_words.has(cell.text(0)) or cell.text(0) is "total" | "$" | "usd") {
+    return false
+  }
+
   for at in 1..cell.count() {
     if cell.is_number(at) { return false }
   }
 
   true
-}
-
-// A rate outranks the word "total" on either side, as in "Total: $450 per square".
-table combine(label: Meaning?, suffix: Meaning?) -> Meaning {
-  some(:unit(unit))    | some(:unit(:total)) => :unit(unit)
-  some(:total_or_rate) | some(:unit(:total)) => :total_or_rate
-  _                    | some(meaning)       => meaning
-  some(meaning)        | none                => meaning
-  none                 | none                => :something_else
-}
-
-fn suffix_at(tokens: Tokens, end: Int) -> Meaning? {
-  at = tokens.after(end, ["installed", "total", "(", ",", "|"]) else end
-
-  // Words at the start of the next line may be the label of the amount on that line.
-  if measures.rate_at(tokens, at) is some((unit, rate_end)) {
-    is_label = tokens.starts_line(at) and tokens.after(rate_end, [":", ". :"]) is not none
-    if not is_label { return :unit(unit) }
-  } else if tokens.after(at, ["per", "/", "each", "a sq", "a square", "a month"]) is not none {
-    return :something_else
-  }
-
-  total_end = try tokens.after(end, total_after)
-  if tokens.starts_line(end) and tokens.text(total_end) is not "." | "," { return none }
-  :unit(:total)
-}
-
-// Looks back from an amount, for as long as the words could be part of its label.
-fn label_before(tokens: Tokens, start: Int) -> Meaning? {
-  var meaning: Meaning? = none
-  for end in reverse start - reach..start + 1 {
-    word = tokens.text(end - 1)
-    if tokens.starts_line(end) and not links.has(word) and not links.has(tokens.text(end)) { break }
-    if measures.rate_before(tokens, end) is some(unit) { return :unit(unit) }
-
-    if tokens.follows(end, parts_of_a_bill) { return :something_else }
-    if tokens.follows(end, total) or tokens.follows(end, ["job for"]) { meaning = :unit(:total) }
-    if word == "total" and measures.follows_uncounted_measure(tokens, end - 1) {
-      meaning = :total_or_rate
-    }
-
-    if price_words.has(word) or tokens.follows(end, ["it for", "roof for"]) {
-      meaning = meaning else :price
-    } else if not (links.has(word) or fillers.has(word) or tokens.follows(end, ["ft .", "sq ."])) {
-      break
-    }
-  }
-
-  meaning
 }
 
 // Reads a field such as "Unit: per square". Returns none if there's none, or if two disagree.
@@ -277,7 +191,7 @@ fn unit_field(tokens: Tokens) -> Unit? {
     if (measures.rate_at(tokens, value) else measures.starting_at(tokens, value))
         is some((unit, _)) {
       units.push_unique(unit)
-    } else if tokens.after(value, total) is not none {
+    } else if tokens.after(value, labels.total_words) is not none {
       units.push_unique(:total)
     } else {
       return none
@@ -295,22 +209,6 @@ fn has_quantity_field(tokens: Tokens) -> Bool {
   false
 }
 
-// Whether the amount changes the price, as in "plus $20 per square" and "$3 per sq ft extra".
-fn is_adjustment(tokens: Tokens, span: Span) -> Bool {
-  end = if measures.rate_at(tokens, span.end) is some((_, rate_end)) { rate_end } else { span.end }
-  (tokens.follows(span.start, ["plus", "+", "add", "adds", "extra", "additional", "save"])
-      and not is_below_remark(tokens, span.start))
-    or (tokens.text(end) is "extra" | "more" | "less" | "off" | "discount" | "surcharge"
-      and not tokens.starts_line(end))
-}
-
-// Whether the line above ends as "Decking is extra" does, and so doesn't go on to the amount.
-fn is_below_remark(tokens: Tokens, start: Int) -> Bool {
-  tokens.starts_line(start)
-    and tokens.follows(start, ["extra", "is additional", "are additional"])
-    and not tokens.follows(start, ["an extra"])
-}
-
 // Whether what's around the amount makes it anything but that many US dollars.
 fn is_inexact(tokens: Tokens, span: Span) -> Bool {
   is_bound(tokens, span)
@@ -322,7 +220,9 @@ fn is_inexact(tokens: Tokens, span: Span) -> Bool {
 
 // Where the amount ends, along with any unit after it.
 fn unit_end(tokens: Tokens, span: Span) -> Int {
-  measures.rate_at(tokens, span.end)?.1 else tokens.after(span.end, total_after) else span.end
+  measures.rate_at(tokens, span.end)?.1
+    else tokens.after(span.end, labels.total_after)
+    else span.end
 }
 
 fn is_bound(tokens: Tokens, span: Span) -> Bool {
