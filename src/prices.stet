@@ -4,6 +4,7 @@ import ./cost { Amount, Price, Unit }
 import ./labels { Meaning }
 import ./measures
 import ./qualifiers
+import ./remarks
 import ./sentences
 import ./tokens { Tokens }
 
@@ -15,11 +16,10 @@ pub type Mention =
   | other(OtherAmount)    // money that isn't the price, such as a deposit
 
 const count_headings: List<Str> = ["squares", "area", "qty", "quantity"]
-const unit_labels: List<Str> = ["unit :", "units :", "unit ="]
 
 pub fn find(tokens: Tokens) -> List<Mention> {
-  stated_unit = unit_field(tokens)
-  has_quantity = has_quantity_field(tokens)
+  stated_unit = remarks.unit_field(tokens)
+  has_quantity = remarks.has_quantity_field(tokens)
   var mentions = List<Mention>()
   for at in 0..tokens.count() {
     if tokens.is_number(at) and mention_at(tokens, at, stated_unit, has_quantity) is some(mention) {
@@ -28,32 +28,6 @@ pub fn find(tokens: Tokens) -> List<Mention> {
   }
 
   mentions
-}
-
-// Whether the text speaks of waste, other than as something that's hauled away or billed on top.
-pub fn may_include_waste(tokens: Tokens) -> Bool {
-  for at in 0..tokens.count() {
-    if tokens.text(at) is not "waste" | "wastage" or tokens.follows(at, ["plus"]) { continue }
-    if tokens.text(at + 1) is not "removal" | "disposal" { return true }
-  }
-
-  false
-}
-
-// Whether the text says "per square" or "per square foot" anywhere, in any spelling.
-pub fn names_a_rate(tokens: Tokens) -> Bool {
-  for at in 0..tokens.count() {
-    if measures.rate_at(tokens, at) is not none { return true }
-
-    // A word such as "Yard" on the next line may have nothing to do with it.
-    if tokens.starts_line(at) and tokens.follows(at, ["per square", "per sq"]) { return true }
-    if tokens.after(at, unit_labels) is some(value)
-        and measures.starting_at(tokens, value) is not none {
-      return true
-    }
-  }
-
-  false
 }
 
 fn mention_at(tokens: Tokens, number: Int, stated_unit: Unit?, has_quantity: Bool) -> Mention? {
@@ -177,30 +151,4 @@ pub fn is_price_heading(cell: Tokens) -> Bool {
   }
 
   true
-}
-
-// Reads a field such as "Unit: per square". Returns none if there's none, or if two disagree.
-fn unit_field(tokens: Tokens) -> Unit? {
-  var units = List<Unit>()
-  for at in 0..tokens.count() {
-    value = tokens.after(at, unit_labels) else continue
-    if (measures.rate_at(tokens, value) else measures.starting_at(tokens, value))
-        is some((unit, _)) {
-      units.push_unique(unit)
-    } else if tokens.after(value, labels.total_words) is not none {
-      units.push_unique(:total)
-    } else {
-      return none
-    }
-  }
-
-  if units is [unit] { unit } else { none }
-}
-
-fn has_quantity_field(tokens: Tokens) -> Bool {
-  for at in 0..tokens.count() {
-    if tokens.after(at, ["qty :", "quantity :"]) is not none { return true }
-  }
-
-  false
 }

@@ -1,6 +1,7 @@
 // Rewrites a CSV file as labeled lines, which can be read like any other quote.
 import csv
 import ./prices
+import ./remarks
 import ./tables { Cell, Headings }
 import ./tokens { Tokens }
 
@@ -72,7 +73,7 @@ fn labeled_columns(header: [Text], values: [Text]) -> Text {
   }
 
   // A heading may say that the price is a rate, even if the row stops short of it.
-  text + header[values.size..].filter(cell => prices.names_a_rate(Tokens(cell))).join("\n\n")
+  text + header[values.size..].filter(cell => remarks.names_a_rate(Tokens(cell))).join("\n\n")
 }
 
 // The first cell that's filled in labels the rest.

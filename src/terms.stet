@@ -4,6 +4,7 @@ import ./amounts { OtherAmount, large_amount }
 import ./cost { Amount, Dollars, Price }
 import ./dates
 import ./prices
+import ./remarks
 import ./tokens { Tokens }
 import ./validity
 
@@ -94,16 +95,16 @@ pub fn Findings.add_text(edit self, text: Str) {
   claim @periods == old @periods + validity.find(Tokens(text))
   claim @period_starts == old @period_starts + validity.find_starts(Tokens(text))
   claim @own_dates == old @own_dates + dates.find(Tokens(text))
-  claim @may_include_waste == (old @may_include_waste or prices.may_include_waste(Tokens(text)))
-  claim @names_a_rate == (old @names_a_rate or prices.names_a_rate(Tokens(text)))
+  claim @may_include_waste == (old @may_include_waste or remarks.may_include_waste(Tokens(text)))
+  claim @names_a_rate == (old @names_a_rate or remarks.names_a_rate(Tokens(text)))
 
   tokens = Tokens(text)
   @mentions.append(prices.find(tokens))
   @periods.append(validity.find(tokens))
   @period_starts.append(validity.find_starts(tokens))
   @own_dates.append(dates.find(tokens))
-  if prices.may_include_waste(tokens) { @may_include_waste = true }
-  if prices.names_a_rate(tokens) { @names_a_rate = true }
+  if remarks.may_include_waste(tokens) { @may_include_waste = true }
+  if remarks.names_a_rate(tokens) { @names_a_rate = true }
 }
 
 pub fn Findings.add(edit self, other: Findings) {
