@@ -15,8 +15,6 @@ pub type Mention =
   | maybe_count(Text)     // a price with no currency, which may be an area or a count
   | other(OtherAmount)    // money that isn't the price, such as a deposit
 
-const count_headings: List<Str> = ["squares", "area", "qty", "quantity"]
-
 pub fn find(tokens: Tokens) -> List<Mention> {
   stated_unit = remarks.unit_field(tokens)
   has_quantity = remarks.has_quantity_field(tokens)
@@ -120,35 +118,4 @@ fn may_be_count(tokens: Tokens, number: Int) -> Bool {
   }
 
   false
-}
-
-// Whether a field such as "Qty: 2400.00", which would pass for money, is an area by the next cell.
-pub fn is_area(field: Tokens, next_cell: Tokens) -> Bool {
-  number = field.count() - 1
-  amounts.is_large_with_cents(field.text(number))
-    and labels.before(field, number) is none
-    and next_cell.after(0, measures.square_foot) is not none
-}
-
-// Whether the cell has just a word such as "Qty", apart from any marks after that.
-pub fn is_count_heading(cell: Tokens) -> Bool {
-  end = cell.after(0, measures.square_foot) else cell.after(0, count_headings) else return false
-  for at in end..cell.count() {
-    if cell.text(at) is not "." | ":" | "¶" { return false }
-  }
-
-  true
-}
-
-// Whether the cell starts with a word such as "Amount", and has no number of its own.
-pub fn is_price_heading(cell: Tokens) -> Bool {
-  if not (labels.price_words.has(cell.text(0)) or cell.text(0) is "total" | "$" | "usd") {
-    return false
-  }
-
-  for at in 1..cell.count() {
-    if cell.is_number(at) { return false }
-  }
-
-  true
 }

@@ -1,6 +1,8 @@
 // Rewrites a CSV file as labeled lines, which can be read like any other quote.
 import csv
-import ./prices
+import ./amounts
+import ./labels
+import ./measures
 import ./remarks
 import ./tables { Cell, Headings }
 import ./tokens { Tokens }
@@ -68,12 +70,20 @@ fn labeled_columns(header: [Text], values: [Text]) -> Text {
   for at, value in values {
     // Each column gets a line of its own, but an area has to keep its measure.
     field = "{header[at]}: {value}"
-    is_area = values.get(at + 1) is some(next) and prices.is_area(Tokens(field), Tokens(next))
+    is_area = values.get(at + 1) is some(next) and is_area(Tokens(field), Tokens(next))
     text.add(if is_area { "{field} sq ft\n\n" } else { "{field}\n\n" })
   }
 
   // A heading may say that the price is a rate, even if the row stops short of it.
   text + header[values.size..].filter(cell => remarks.names_a_rate(Tokens(cell))).join("\n\n")
+}
+
+// Whether a field such as "Qty: 2400.00", which would pass for money, is an area by the next cell.
+fn is_area(field: Tokens, next_cell: Tokens) -> Bool {
+  number = field.count() - 1
+  amounts.is_large_with_cents(field.text(number))
+    and labels.before(field, number) is none
+    and next_cell.after(0, measures.square_foot) is not none
 }
 
 // The first cell that's filled in labels the rest.

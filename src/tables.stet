@@ -1,12 +1,15 @@
 // Tells which columns of a table hold areas or counts. Their numbers are marked, since a table is
 // read as text, which has no columns.
-import ./prices
+import ./labels
+import ./measures
 import ./tokens { Tokens }
 
 pub data Cell { column: Int, text: Str }
 
 // What the rows that have been read say about those below them.
 pub type Headings { count_columns: Set<Int> }
+
+const count_headings: List<Str> = ["squares", "area", "qty", "quantity"]
 
 pub fn Headings.new() -> Headings { Headings { count_columns: Set() } }
 
@@ -31,9 +34,32 @@ pub fn Headings.read(edit self, row: [Cell]) {
 
   for cell in row {
     words = Tokens(cell.text)
-    if prices.is_count_heading(words) { @count_columns.add(cell.column) }
-    if prices.is_price_heading(words) { _ = @count_columns.swap_remove(cell.column) }
+    if is_count_heading(words) { @count_columns.add(cell.column) }
+    if is_price_heading(words) { _ = @count_columns.swap_remove(cell.column) }
   }
+}
+
+// Whether the cell has just a word such as "Qty", apart from any marks after that.
+fn is_count_heading(cell: Tokens) -> Bool {
+  end = cell.after(0, measures.square_foot) else cell.after(0, count_headings) else return false
+  for at in end..cell.count() {
+    if cell.text(at) is not "." | ":" | "¶" { return false }
+  }
+
+  true
+}
+
+// Whether the cell starts with a word such as "Amount", and has no number of its own.
+fn is_price_heading(cell: Tokens) -> Bool {
+  if not (labels.price_words.has(cell.text(0)) or cell.text(0) is "total" | "$" | "usd") {
+    return false
+  }
+
+  for at in 1..cell.count() {
+    if cell.is_number(at) { return false }
+  }
+
+  true
 }
 
 fn may_have_headings(row: [Cell]) -> Bool {
