@@ -5,6 +5,13 @@ import ./tokens { Tokens }
 // A number, with any currency sign or name around it, takes up the tokens `start..end`.
 pub data Span { start: Int, number: Int, end: Int }
 
+pub fn Span.around(tokens: Tokens, number: Int) -> Span {
+  start = if tokens.follows(number, currency_signs) { number - 1 } else { number }
+  Span { start, number, end: tokens.after(number + 1, ["usd", "dollars"]) else number + 1 }
+}
+
+pub fn Span.has_currency(self) -> Bool { @start < @number or @end > @number + 1 }
+
 // `value` is none if the number is too garbled or too large to read. An amount that was abbreviated
 // or split is `written` at its full value.
 pub data OtherAmount { written: Text, value: Dollars? }

@@ -15,12 +15,17 @@ pub type Mention =
   | maybe_count(Text)     // a price with no currency, which may be an area or a count
   | other(OtherAmount)    // money that isn't the price, such as a deposit
 
+// What a form's other fields say about a price that has no unit of its own.
+data Form { unit: Unit?, has_quantity: Bool }
+
+// A label that ends with one of these gives its number a currency.
+const currency_labels: List<Str> = ["$", "usd", "( $ )", "( usd )"]
+
 pub fn find(tokens: Tokens) -> List<Mention> {
-  stated_unit = remarks.unit_field(tokens)
-  has_quantity = remarks.has_quantity_field(tokens)
+  form = Form { unit: remarks.unit_field(tokens), has_quantity: remarks.has_quantity_field(tokens) }
   var mentions = List<Mention>()
   for at in 0..tokens.count() {
-    if tokens.is_number(at) and mention_at(tokens, at, stated_unit, has_quantity) is some(mention) {
+    if tokens.is_number(at) and mention_at(tokens, Span.around(tokens, at), form) is some(mention) {
       mentions.push(mention)
     }
   }
@@ -28,55 +33,64 @@ pub fn find(tokens: Tokens) -> List<Mention> {
   mentions
 }
 
-fn mention_at(tokens: Tokens, number: Int, stated_unit: Unit?, has_quantity: Bool) -> Mention? {
-  start = if tokens.follows(number, currency_signs) { number - 1 } else { number }
-  end = tokens.after(number + 1, ["usd", "dollars"]) else number + 1
-  span = Span { start, number, end }
-  label = labels.before(tokens, start)
-  suffix = labels.after(tokens, end)
-
-  // A number with no currency is money only as a field's value, as in "Total price: 10800".
-  is_field = label is not none
-    and tokens.follows(start, [":", "="])
-    and (tokens.starts_line(end) or suffix is some(:unit(_)))
-  is_bare = end - start == 1 and not is_field
-  if is_bare and not may_be_money(tokens, number, label) { return none }
-
-  meaning = labels.combine(label, suffix)
-  if is_bare or meaning == :something_else or labels.is_adjustment(tokens, span) {
-    return :other(amounts.read_other(tokens, number))
-  }
-
-  if end - start == 1 and may_be_count(tokens, number) { return :maybe_count(tokens.text(number)) }
-
-  written = "${tokens.text(number)}"
-  if qualifiers.is_inexact(tokens, span)
-      or (meaning == :unit(:total) and measures.has_loose_measure(tokens, end)) {
-    return :unclear(written)
-  }
-
-  amount = amounts.read(tokens.text(number)) else return :unclear(written)
-
-  // Beside a quantity and its unit, the "amount" is for all of them.
-  is_for_all = meaning == :price and has_quantity and tokens.follows(start, ["amount :"])
-  if is_for_all or meaning == :total_or_rate { return :without_unit(amount) }
-
-  unit = if meaning is :unit(named) { named } else { stated_unit else return :without_unit(amount) }
-  if unit == :total and amounts.has_thousands_dot(tokens.text(number)) { return :unclear(written) }
-  :price(Price { amount, unit })
-}
-
 // Reads a text that's just an amount, if a quote that gave it this unit would have a clear price.
 pub fn read_alone(written: Str, unit: Unit) -> Price? {
   tokens = Tokens(written)
   number = tokens.after(0, ["us $", "usd $"]) else tokens.after(0, currency_signs) else 0
-  end = tokens.after(number + 1, ["usd", "dollars"]) else number + 1
+  end = Span.around(tokens, number).end
   if not tokens.is_number(number) or end != tokens.count() or written != written.trim() {
     return none
   }
 
   [:price(price)] = find(Tokens("{written} {unit.phrase}")) else return none
   price
+}
+
+// Returns none if the number isn't money.
+fn mention_at(tokens: Tokens, span: Span, form: Form) -> Mention? {
+  label = labels.before(tokens, span.start)
+  suffix = labels.after(tokens, span.end)
+  may_be_price = span.has_currency() or is_field_value(tokens, span, label, suffix)
+  if not may_be_price and not may_be_money(tokens, span.number, label) { return none }
+
+  meaning = labels.combine(label, suffix)
+  if not may_be_price or meaning == :something_else or labels.is_adjustment(tokens, span) {
+    :other(amounts.read_other(tokens, span.number))
+  } else if may_be_count(tokens, span) {
+    :maybe_count(tokens.text(span.number))
+  } else {
+    read_price(tokens, span, meaning, form) else :unclear("${tokens.text(span.number)}")
+  }
+}
+
+// A number with no currency can only be the price as a field's value, as in "Total price: 10800".
+fn is_field_value(tokens: Tokens, span: Span, label: Meaning?, suffix: Meaning?) -> Bool {
+  label is not none
+    and tokens.follows(span.start, [":", "="])
+    and (tokens.starts_line(span.end) or suffix is some(:unit(_)))
+}
+
+// Returns none if the price isn't one plain amount.
+fn read_price(tokens: Tokens, span: Span, meaning: Meaning, form: Form) -> Mention? {
+  if qualifiers.is_inexact(tokens, span) { return none }
+  if meaning == :unit(:total) and measures.has_loose_measure(tokens, span.end) { return none }
+
+  digits = tokens.text(span.number)
+  amount = try amounts.read(digits)
+  unit = unit_of(tokens, span, meaning, form) else return :without_unit(amount)
+  if unit == :total and amounts.has_thousands_dot(digits) { return none }
+  :price(Price { amount, unit })
+}
+
+fn unit_of(tokens: Tokens, span: Span, meaning: Meaning, form: Form) -> Unit? {
+  match meaning {
+    :unit(unit) => unit
+
+    // Beside a quantity and its unit, the "amount" is for all of them.
+    :price if form.has_quantity and tokens.follows(span.start, ["amount :"]) => none
+    :price => form.unit
+    :total_or_rate | :something_else => none
+  }
 }
 
 // A number such as "Total 11,400", "11,400$" or "11,400.00" isn't sure to be the price, but mustn't
@@ -106,8 +120,9 @@ fn may_be_money(tokens: Tokens, number: Int, label: Meaning?) -> Bool {
 
 // Whether a field's value may not be money, although its label is a price's. The label starts with
 // its cell or its sentence, or after another value.
-fn may_be_count(tokens: Tokens, number: Int) -> Bool {
-  if tokens.follows(number - 1, ["$", "usd", "( $ )", "( usd )"]) { return false }
+fn may_be_count(tokens: Tokens, span: Span) -> Bool {
+  number = span.number
+  if span.has_currency() or tokens.follows(number - 1, currency_labels) { return false }
   if tokens.is_marked_as_count(number) { return true }
 
   for at in reverse 0..number - 1 {
