@@ -85,7 +85,7 @@ fn body_findings(message: mime.Part) -> Findings {
     plain = if documents.kind(part.headers) == :page {
       pages.to_text(text)
     } else {
-      text_tables.with_marks(text)
+      text_tables.to_text(text)
     }
 
     findings.add_text(replies.own_text(plain))
@@ -114,7 +114,7 @@ fn contents_of(part: mime.Part, depth: Int) -> Contents {
   match documents.kind(part.headers) {
     :message if depth >= limits.max_depth => fail mime.RecoverableError.too_deep
     :message => return :message(part.decoded_body_strict())
-    :text => findings.add_text(text_tables.with_marks(documents.text(part)))
+    :text => findings.add_text(text_tables.to_text(documents.text(part)))
     :sheet => findings.add_text(sheets.to_text(documents.text(part)))
     :page => findings.add_text(pages.to_text(documents.text(part)))
     :unknown => fail documents.UnknownKind {}

@@ -2,9 +2,8 @@
 import html
 import html/appearance
 import ./styles { Styles }
-import ./tables { Cell, Headings }
+import ./tables { Cell, Heading, Headings }
 import ./text_tables
-import ./tokens
 
 // What has to be written before the next words.
 table Gap   | text: Str {
@@ -22,8 +21,8 @@ data Element {
   is_preformatted: Bool = false,
   is_set_apart: Bool = false,
   sets_children_apart: Bool = false,
-  grid: Int = 0,  // which of the reader's grids is that of the nearest table around it
-  is_under_count: Bool = false,
+  grid: Int = 0,              // which of the reader's grids is that of the nearest table around it
+  heading: Heading = :other,  // that of the nearest cell around it
 }
 
 // A table, as far as it has been read. `row` has each cell's column, and where its text starts.
@@ -79,7 +78,7 @@ fn Reader.start(edit self, tag: html.Tag) {
     is_set_apart: parent.sets_children_apart or is_set_apart(style),
     sets_children_apart: style.separates_children,
     grid: parent.grid,
-    is_under_count: parent.is_under_count,
+    heading: parent.heading,
   }
 
   match tag.name {
@@ -89,7 +88,7 @@ fn Reader.start(edit self, tag: html.Tag) {
       @grids.push(Grid {})
     }
     "tr" => @grids[parent.grid].end_row(@text)
-    "td" | "th" => element.is_under_count = @grids[parent.grid].start_cell(tag, @text.size)
+    "td" | "th" => element.heading = @grids[parent.grid].start_cell(tag, @text.size)
     else => {}
   }
 
@@ -109,12 +108,12 @@ fn Reader.start(edit self, tag: html.Tag) {
   if not is_empty { @open.push(element) }
 }
 
-// Returns whether the cell is under a heading such as "Qty".
-fn Grid.start_cell(edit self, tag: html.Tag, text_start: Int) -> Bool {
+// Returns the heading above the cell.
+fn Grid.start_cell(edit self, tag: html.Tag, text_start: Int) -> Heading {
   column = @next_column
   @row.push((column, text_start))
   @next_column += (tag.get("colspan")?.trim().to_int() else 1).clamp(1, max_span)
-  @headings.is_count(column)
+  @headings.above(column)
 }
 
 fn Grid.end_row(edit self, text: Str) {
@@ -173,12 +172,13 @@ fn Reader.add(edit self, words: Str) {
   if @is_leaving_out() { return }
 
   is_preformatted = @open.last()?.is_preformatted else false
-  shown = if @open.last()?.is_under_count == true {
-    tokens.mark_as_counts(words)
-  } else if is_preformatted {
-    text_tables.with_marks(words)
+  heading = @open.last()?.heading else :other
+
+  // Preformatted text may be a table itself, which only matters if it isn't all counts already.
+  shown = if is_preformatted and heading == :other {
+    text_tables.to_text(words)
   } else {
-    words
+    heading.stamp(words)
   }
 
   for char in shown.chars {

@@ -123,7 +123,7 @@ fn may_be_money(tokens: Tokens, number: Int, label: Meaning?) -> Bool {
 fn may_be_count(tokens: Tokens, span: Span) -> Bool {
   number = span.number
   if span.has_currency() or tokens.follows(number - 1, currency_labels) { return false }
-  if tokens.is_marked_as_count(number) { return true }
+  if tokens.is_stamped(number) { return true }
 
   for at in reverse 0..number - 1 {
     if tokens.text(at) is "area" | "bundles" { return true }

@@ -13,7 +13,7 @@ pub fn to_text(sheet: Str) -> Text {
   rows = csv.rows(csv.repair(sheet, separator, leniency), separator)
   if rows is [header, values] and not header.any(has_digit) {
     if separator == ',' and has_split_amount(values) { fail UnevenRow {} }
-    return labeled_columns(header, with_marks(rows)[1])
+    return labeled_columns(header, stamped_rows(rows)[1])
   }
 
   // The cells after a row's label stay side by side, where a split amount is seen as one.
@@ -21,7 +21,7 @@ pub fn to_text(sheet: Str) -> Text {
     fail UnevenRow {}
   }
 
-  with_marks(rows).map(labeled_row).join("\n\n")
+  stamped_rows(rows).map(labeled_row).join("\n\n")
 }
 
 pub data UnevenRow {}
@@ -32,17 +32,17 @@ pub UnevenRow is Shown {
   }
 }
 
-// Marks the numbers under a heading such as "Qty", while the empty cells still keep their columns.
-fn with_marks(rows: [List<Text>]) -> List<List<Text>> {
-  var headings = Headings(), marked = List<List<Text>>()
+// Stamps the numbers under a heading such as "Qty", while the empty cells still keep their columns.
+fn stamped_rows(rows: [List<Text>]) -> List<List<Text>> {
+  var headings = Headings(), stamped = List<List<Text>>()
   for row in rows {
     var cells = List<Cell>()
     for column, text in row { cells.push(Cell { column, text }) }
-    marked.push(cells.map(cell => headings.mark(cell)))
+    stamped.push(cells.map(cell => headings.above(cell.column).stamp(cell.text)))
     headings.read(cells)
   }
 
-  marked
+  stamped
 }
 
 fn has_digit(cell: Text) -> Bool { cell.bytes.any(byte => byte.is_digit()) }

@@ -1,10 +1,19 @@
-// Tells which columns of a table hold areas or counts. Their numbers are marked, since a table is
-// read as text, which has no columns.
+// Tells which columns of a table hold areas or counts. Their numbers are stamped, for the reason
+// that stamps.stet gives.
 import ./labels
 import ./measures
+import ./stamps
 import ./tokens { Tokens }
 
 pub data Cell { column: Int, text: Str }
+
+// What's above a cell: a heading such as "Qty", or any other, or none.
+pub type Heading = count | other
+
+// Returns a cell's text, or a piece of it, with its numbers stamped if they're counts.
+pub fn Heading.stamp(self, text: Str) -> Text {
+  if self == :count { stamps.add_to(text) } else { text }
+}
 
 // What the rows that have been read say about those below them.
 pub type Headings { count_columns: Set<Int> }
@@ -20,11 +29,8 @@ pub fn Headings.of(row: [Cell]) -> Headings? {
   if headings.count_columns.is_empty() { none } else { headings }
 }
 
-pub fn Headings.is_count(self, column: Int) -> Bool { @count_columns.has(column) }
-
-// Returns the cell's text, with its numbers marked if it's under a heading such as "Qty".
-pub fn Headings.mark(self, cell: Cell) -> Text {
-  if @is_count(cell.column) { tokens.mark_as_counts(cell.text) } else { cell.text }
+pub fn Headings.above(self, column: Int) -> Heading {
+  if @count_columns.has(column) { :count } else { :other }
 }
 
 // Any row with no amount may have headings, since there may be a title or another table above it.

@@ -11,8 +11,8 @@ type Reader { headings: Headings = Headings(), places: List<Span> = [] }
 const delimiters = ascii_set("\t|")
 const blanks = ascii_set(" \r")
 
-// Returns the text with the numbers marked that are under a heading such as "Qty".
-pub fn with_marks(text: Str) -> Text {
+// Returns the text with the numbers stamped that are under a heading such as "Qty".
+pub fn to_text(text: Str) -> Text {
   var reader = Reader {}, lines = List<Text>()
   for line in text.split('\n') { lines.push(reader.read(line)) }
   lines.join("\n")
@@ -41,14 +41,15 @@ fn Reader.read(edit self, line: Str) -> Text {
     }
   }
 
-  var marked = "", done = 0
+  var stamped = "", done = 0
   for at, span in spans {
-    marked.add("{line[done..span.start]}{@headings.mark(cells[at])}")
+    cell = cells[at]
+    stamped.add("{line[done..span.start]}{@headings.above(cell.column).stamp(cell.text)}")
     done = span.end
   }
 
   @headings.read(cells)
-  marked + line[done..]
+  stamped + line[done..]
 }
 
 fn delimited_spans(line: Str) -> List<Span> {

@@ -1,8 +1,9 @@
 // Splits a quote's text into words, numbers and marks, so that phrases can be matched whatever
 // their case, spacing and line wrapping.
+import ./stamps
 
 // A word in lower case, a number such as 1,200.50, or one mark. A blank line is the mark ¶.
-data Token { text: Text, gap: Gap, is_capitalized: Bool = false, is_marked: Bool = false }
+data Token { text: Text, gap: Gap, is_capitalized: Bool = false, is_stamped: Bool = false }
 
 // What comes before a token. A tab or a run of spaces is wide, and may set columns apart.
 type Gap = nothing | hyphen | narrow | wide | line
@@ -12,37 +13,22 @@ pub type Tokens { items: List<Token> }
 // How many tokens apart a number and the words that describe it may be.
 pub const reach = 12
 
-// Unicode keeps this for a program's own use. It only sets `is_marked` on the number after it.
-const count_mark = '\u{fdd0}'
-const count_mark_text = "{count_mark}"
-
-// Returns a text with the same tokens, whose numbers are known to be under a count's heading.
-pub fn mark_as_counts(text: Str) -> Text {
-  var marked = ""
-  for char in text.chars {
-    if char is '0'..='9' { marked.push_char(count_mark) }
-    marked.push_char(char)
-  }
-
-  marked
-}
-
 pub fn Tokens.new(text: Str) -> Tokens {
   var items = List<Token>()
   for line in plain(text).lines() {
     first = items.size
-    var at = 0, last_end = 0, is_marked = false
+    var at = 0, last_end = 0, is_stamped = false
     while line.bytes.decode_char(at) is some((char, size)) {
       end = token_end(line, at) else at + size
-      if char == count_mark {
-        is_marked = true
+      if stamps.is_stamp(char) {
+        is_stamped = true
       } else if not is_separator(line, at, char) {
         spelling = if char is '–' | '—' | '\u{2012}' | '\u{2212}' { "-" } else { line[at..end] }
         items.push(Token {
           text: spelling.lower_ascii(),
           gap: if items.size == first { Gap.line } else { gap_of(line[last_end..at]) },
           is_capitalized: char is 'A'..='Z',
-          is_marked: replace(edit is_marked, false),
+          is_stamped: replace(edit is_stamped, false),
         })
 
         last_end = end
@@ -57,14 +43,14 @@ pub fn Tokens.new(text: Str) -> Tokens {
   Tokens { items }
 }
 
-// Leaves out the characters that can't be seen and the marks inside a number, and makes every
+// Leaves out the characters that can't be seen and the stamps inside a number, and makes every
 // hyphen the usual one.
 fn plain(text: Str) -> Text {
   var kept = ""
   for char in text.chars {
     match char {
       '\u{ad}' | '\u{200b}'..='\u{200f}' | '\u{2060}' | '\u{feff}' => {}
-      _ if char == count_mark and kept.bytes.last() is some('0'..='9' | ',' | '.') => {}
+      _ if stamps.splits_number(kept, char) => {}
       '\u{2010}' | '\u{2011}' => kept.push('-')
       else => kept.push_char(char)
     }
@@ -74,7 +60,7 @@ fn plain(text: Str) -> Text {
 }
 
 fn gap_of(skipped: Str) -> Gap {
-  between = skipped.trim_suffix(count_mark_text)
+  between = stamps.trim(skipped)
   if between.is_empty() { return :nothing }
   if between == "-" { return :hyphen }
   if between.has('\t') or between.contains("  ") { :wide } else { :narrow }
@@ -140,7 +126,8 @@ pub fn Tokens.is_word(self, at: Int) -> Bool { is_letter_at(@text(at), 0) }
 
 pub fn Tokens.is_capitalized(self, at: Int) -> Bool { @items.get(at)?.is_capitalized == true }
 
-pub fn Tokens.is_marked_as_count(self, at: Int) -> Bool { @items.get(at)?.is_marked == true }
+// Whether the token is a number under a heading such as "Qty". stamps.stet says how that's known.
+pub fn Tokens.is_stamped(self, at: Int) -> Bool { @items.get(at)?.is_stamped == true }
 
 pub fn Tokens.is_number(self, at: Int) -> Bool { is_digit_at(@text(at), 0) }
 

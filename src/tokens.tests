@@ -24,8 +24,8 @@ table Piece | text: Str {
   invisible | "\u{200b}"
 }
 
-test "marking a text's numbers as counts changes nothing else" (pieces: List<Piece>) {
+test "stamping a text's numbers as counts changes nothing else" (pieces: List<Piece>) {
   text = pieces.map(piece => piece.text).join("")
-  expect Tokens(mark_as_counts(text)).items.map(token => Token { ..token, is_marked: false })
+  expect Tokens(stamps.add_to(text)).items.map(token => Token { ..token, is_stamped: false })
     == Tokens(text).items
 }
