@@ -1,5 +1,8 @@
 // Tells what kind of thing a part of a message is, and gets its text.
 import extra/mime
+import ./pages
+import ./sheets
+import ./text_tables
 
 pub type Kind = text | sheet | page | message | unknown
 
@@ -44,8 +47,18 @@ table kind_of(extension: Str, content_type: Str) -> Kind {
   _               | _                                    => :unknown
 }
 
+// Returns a part of any kind that can be read as the plain text that quotes are looked for in.
+pub fn text(part: mime.Part, part_kind: Kind) -> Text {
+  match part_kind {
+    :text => text_tables.to_text(decoded(part))
+    :sheet => sheets.to_text(decoded(part))
+    :page => pages.to_text(decoded(part))
+    :message | :unknown => fail UnknownKind {}
+  }
+}
+
 // A wrong accent is harmless, but a damaged transfer encoding could drop a digit, so that fails.
-pub fn text(part: mime.Part) -> Text {
+fn decoded(part: mime.Part) -> Text {
   _ = part.decoded_body_strict()
   part.text_lossy()
 }

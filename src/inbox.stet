@@ -4,12 +4,9 @@ import zone
 import extra/mime
 import ./documents
 import ./joins
-import ./pages
 import ./ranking { Item, Quote, Unread }
 import ./replies
-import ./sheets
 import ./terms { Findings }
-import ./text_tables
 
 pub data Inbox { items: List<Item> = [] }  // in the order read
 
@@ -81,14 +78,7 @@ fn body_findings(message: mime.Part) -> Findings {
     // A part with a name is among the attachments too.
     if part.headers.file_name() is not none { continue }
 
-    text = documents.text(part)
-    plain = if documents.kind(part.headers) == :page {
-      pages.to_text(text)
-    } else {
-      text_tables.to_text(text)
-    }
-
-    findings.add_text(replies.own_text(plain))
+    findings.add_text(replies.own_text(documents.text(part, documents.kind(part.headers))))
   }
 
   findings
@@ -110,16 +100,14 @@ fn open_attachment(source: Str, part: mime.Part, depth: Int, is_forwarded: Bool)
 }
 
 fn contents_of(part: mime.Part, depth: Int) -> Contents {
-  var findings = Findings {}
-  match documents.kind(part.headers) {
-    :message if depth >= limits.max_depth => fail mime.RecoverableError.too_deep
-    :message => return :message(part.decoded_body_strict())
-    :text => findings.add_text(text_tables.to_text(documents.text(part)))
-    :sheet => findings.add_text(sheets.to_text(documents.text(part)))
-    :page => findings.add_text(pages.to_text(documents.text(part)))
-    :unknown => fail documents.UnknownKind {}
+  kind = documents.kind(part.headers)
+  if kind == :message {
+    if depth >= limits.max_depth { fail mime.RecoverableError.too_deep }
+    return :message(part.decoded_body_strict())
   }
 
+  var findings = Findings {}
+  findings.add_text(documents.text(part, kind))
   :read(findings)
 }
 
