@@ -114,7 +114,7 @@ fn bar_to_terms(named: [Item]) -> Problem? {
   match named {
     [:quote(quote)] if quote.sender.is_empty() => :not_a_quote("it has no sender")
     [:quote(_)] => none
-    [:unread(unread)] => :not_a_quote(unread.reason)
+    [:non_quote(row)] => :not_a_quote(row.reason)
     else => :several_entries
   }
 }

@@ -4,7 +4,7 @@ import zone
 import extra/mime
 import ./documents
 import ./joins
-import ./ranking { Item, Quote, Unread }
+import ./ranking { Item, NotCompared, Quote }
 import ./replies
 import ./terms { Findings }
 
@@ -24,7 +24,7 @@ const max_name_chars = 100
 pub spec fn is_from(item: Item, source: Str) -> Bool {
   match item {
     :quote(quote) => source.bytes.is_prefix_of(quote.source.bytes)
-    :unread(unread) => source.bytes.is_prefix_of(unread.source.bytes)
+    :non_quote(row) => source.bytes.is_prefix_of(row.source.bytes)
   }
 }
 
@@ -40,29 +40,34 @@ pub fn Inbox.add_message(edit self, source: Str, bytes: [u8], depth: Int = 0) {
 
   (message, problems) = mime.parse(bytes, limits)
   sender = sender_of(message.headers) else {
-    @add_unread(Unread { source, reason: "it isn't a mail message with a sender" })
+    @add_non_quote(NotCompared { source, reason: "it isn't a mail message with a sender" })
     return
   }
 
   // A message that was cut short may end in "$4.50 per square", without its "foot".
   if problems.first() is some(problem) {
-    @add_unread(Unread { source, sender, reason: "the message is damaged: {problem}" })
+    @add_non_quote(NotCompared { source, sender, reason: "the message is damaged: {problem}" })
     return
   }
 
   if joins.runs_into_another(message, bytes) {
     reason = "the message is damaged: another message is joined to its end"
-    @add_unread(Unread { source, sender, reason })
+    @add_non_quote(NotCompared { source, sender, reason })
     return
   }
 
   envelope = envelope_of(sender, message.headers) else {
-    @add_unread(Unread { source, sender, reason: "its sent date is missing or can't be read" })
+    @add_non_quote(NotCompared {
+      source,
+      sender,
+      reason: "its sent date is missing or can't be read",
+    })
+
     return
   }
 
   body = body_findings(message) catch e {
-    @add_unread(Unread { source, sender, reason: "the message is damaged: {e}" })
+    @add_non_quote(NotCompared { source, sender, reason: "the message is damaged: {e}" })
     return
   }
 
@@ -144,7 +149,7 @@ fn Inbox.add_contents(
     match attachment.contents {
       :read(_) => {}
       :message(bytes) => @add_message(attachment.name, bytes, depth + 1)
-      :unreadable(reason) => @add_unreadable(attachment.name, envelope, reason)
+      :unreadable(reason) => @add_unreadable_file(attachment.name, envelope, reason)
     }
   }
 
@@ -152,7 +157,7 @@ fn Inbox.add_contents(
 }
 
 // The estimator may read the file, so it's kept as a quote that has no terms yet.
-fn Inbox.add_unreadable(edit self, source: Str, envelope: Envelope, reason: Str) {
+fn Inbox.add_unreadable_file(edit self, source: Str, envelope: Envelope, reason: Str) {
   claim has_gained(old @items, @items, source)
 
   @items.push(:quote(Quote {
@@ -242,10 +247,10 @@ spec fn is_item_from(item: Item, source: Str, envelope: Envelope, texts: [Findin
   }
 }
 
-pub fn Inbox.add_unread(edit self, take unread: Unread) {
-  claim has_gained(old @items, @items, unread.source)
+pub fn Inbox.add_non_quote(edit self, take row: NotCompared) {
+  claim has_gained(old @items, @items, row.source)
 
-  @items.push(:unread(unread))
+  @items.push(:non_quote(row))
 }
 
 // Whether the item is a quote with just the terms that the findings settle to.

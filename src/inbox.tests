@@ -99,7 +99,7 @@ test "a date or a period in any text that came with a file counts for it" {
   (note, sheet) = if is_in_note { (remark, "Terms") } else { ("See attached.", remark) }
   inbox = inbox_of(letter_with(note, [attachment("q.txt", offer), attachment("terms.txt", sheet)]))
   starts = clear_quotes(inbox).map(quote => "from {period_of(quote).0}")
-  expect starts + rest_of(inbox).map(unread => copy unread.reason) == [expected]
+  expect starts + rest_of(inbox).map(row => copy row.reason) == [expected]
 }
 
 test "one priced file has no say in another" {
@@ -171,7 +171,7 @@ test "messages can't be nested without end" {
     message = letter(message, fields: "Content-Type: text/plain; name=m.eml\n")
   }
 
-  expect rest_of(inbox_of(message)).map(unread => copy unread.reason)
+  expect rest_of(inbox_of(message)).map(row => copy row.reason)
     == ["{mime.RecoverableError.too_deep}"]
 }
 

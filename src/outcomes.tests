@@ -2,7 +2,7 @@
 import time
 import ./cost
 import ./inbox { Inbox }
-import ./ranking { Quote, Unread }
+import ./ranking { NotCompared, Quote }
 import ./samples { is_dotted_total }
 
 pub fn inbox_of(message: [u8]) -> Inbox {
@@ -19,9 +19,9 @@ pub fn clear_quotes(inbox: Inbox) -> List<Quote> {
 }
 
 // All the rest, as the report lists it.
-pub fn rest_of(inbox: Inbox) -> List<Unread> {
+pub fn rest_of(inbox: Inbox) -> List<NotCompared> {
   rest = inbox.items.filter(item => not (item is :quote(quote) and quote.validity is :clear(_, _)))
-  ranking.compare(rest, cost.Roof { area: 2400, rise: 6 }, time.date(Moment.epoch())).unread
+  ranking.compare(rest, cost.Roof { area: 2400, rise: 6 }, time.date(Moment.epoch())).not_compared
 }
 
 pub fn period_of(quote: Quote) -> (time.Date, Size) {
@@ -43,7 +43,7 @@ pub fn summary(message: Str) -> List<Text> {
     lines.extend(quote.notes)
   }
 
-  lines + rest_of(inbox).map(unread => "{unread.source}: {unread.reason}")
+  lines + rest_of(inbox).map(row => "{row.source}: {row.reason}")
 }
 
 // The price that the message's one quote would be ranked at, if any.
@@ -57,7 +57,7 @@ pub fn start_of(message: Str) -> Text {
   inbox = inbox_of(message)
   match (clear_quotes(inbox), rest_of(inbox)) {
     ([quote], []) => "{period_of(quote).0}"
-    ([], [unread]) => unread.reason
+    ([], [row]) => row.reason
     else => panic("the message has one quote")
   }
 }

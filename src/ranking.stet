@@ -15,23 +15,23 @@ pub data Quote {
 }
 
 // A row under "Not compared". `sender` is empty if it isn't known.
-pub data Unread { source: Text, sender: Text = "", reason: Text }
+pub data NotCompared { source: Text, sender: Text = "", reason: Text }
 
-// An item is only unread if it's damaged, or has no sender or sent date. One list holds both, since
-// a quote with doubtful terms ends up among the unread, in its place.
-pub type Item = quote(Quote) | unread(Unread)
+// What was found in the mail. A non-quote is damaged, or has no sender or sent date, so all that's
+// kept of it is its row. Whether a quote gets such a row too is for `compare` to decide.
+pub type Item = quote(Quote) | non_quote(NotCompared)
 
 pub fn Item.source(self) -> Str {
   match self {
     :quote(quote) => quote.source
-    :unread(unread) => unread.source
+    :non_quote(row) => row.source
   }
 }
 
 pub fn Item.sender(self) -> Str {
   match self {
     :quote(quote) => quote.sender
-    :unread(unread) => unread.sender
+    :non_quote(row) => row.sender
   }
 }
 
@@ -40,7 +40,7 @@ pub data Ranked { quote: Quote, cents: cost.Cents }
 pub data Comparison {
   ranking: List<Ranked>,
   expired: List<Quote>,
-  unread: List<Unread>,
+  not_compared: List<NotCompared>,
   too_costly: List<Quote>,  // still valid, but at a cost that's too large to work out
 }
 
@@ -111,10 +111,10 @@ spec fn is_left_over(item: Item, roof: cost.Roof, date: time.Date) -> Bool {
 }
 
 // Whether `listed` names each of the items, in order, and nothing else.
-spec fn lists_each(listed: [Unread], items: [Item]) -> Bool {
+spec fn lists_each(listed: [NotCompared], items: [Item]) -> Bool {
   listed.size == items.size and every at, item in items {
     match item {
-      :unread(unread) => listed[at] == unread
+      :non_quote(row) => listed[at] == row
       :quote(quote) => listed[at].source == quote.source and listed[at].sender == quote.sender
     }
   }
@@ -136,20 +136,23 @@ pub fn compare(items: [Item], roof: cost.Roof, date: time.Date) -> Comparison {
     }
   }
 
-  claim result.ranking.size + result.expired.size + result.unread.size + result.too_costly.size
+  claim result.ranking.size
+      + result.expired.size
+      + result.not_compared.size
+      + result.too_costly.size
     == items.size
 
   // Each item is in the one list where it belongs, once.
   spec rankable = items.filter_map(item => ranked_entry(item, roof, date))
   claim is_permutation(result.ranking, rankable)
   claim result.too_costly == items.filter_map(item => too_costly_quote(item, roof, date))
-  claim lists_each(result.unread, items.filter(item => is_left_over(item, roof, date)))
+  claim lists_each(result.not_compared, items.filter(item => is_left_over(item, roof, date)))
 
   // Quotes of the same cost that were sent at the same instant stay in the order read.
   claim keeps_ties(result.ranking, rankable, must_come_before)
 
   var ranking = List<Ranked>(), expired = List<Quote>()
-  var unread = List<Unread>(), too_costly = List<Quote>()
+  var not_compared = List<NotCompared>(), too_costly = List<Quote>()
   for at, item in items {
     invariant every done in items[..at] {
       if done is :quote(seen) and lasts_until(seen, date) and cost_of(seen, roof) is not none {
@@ -157,13 +160,13 @@ pub fn compare(items: [Item], roof: cost.Roof, date: time.Date) -> Comparison {
       }
     }
 
-    invariant lists_each(unread, items[..at].filter(done => is_left_over(done, roof, date)))
+    invariant lists_each(not_compared, items[..at].filter(done => is_left_over(done, roof, date)))
 
     match item {
-      :unread(listed) => unread.push(listed)
+      :non_quote(listed) => not_compared.push(listed)
       :quote(quote) if quote.is_expired(date) => expired.push(quote)
       :quote(quote) if quote.validity is :unclear(doubt) =>
-        unread.push(quote.as_unread(if quote.price is :unclear(first) { first } else { doubt }))
+        not_compared.push(quote.as_row(if quote.price is :unclear(first) { first } else { doubt }))
       :quote(quote) => match quote.price {
         :clear(price) => match cost.per_square(price, roof) {
           some(cents) => ranking.push(Ranked { quote, cents })
@@ -174,14 +177,14 @@ pub fn compare(items: [Item], roof: cost.Roof, date: time.Date) -> Comparison {
           none => too_costly.push(quote)
         }
         :suspect(price, _) if cost.per_square(price, roof) is none => too_costly.push(quote)
-        :suspect(_, doubt) | :unclear(doubt) => unread.push(quote.as_unread(doubt))
+        :suspect(_, doubt) | :unclear(doubt) => not_compared.push(quote.as_row(doubt))
       }
     }
   }
 
   prove ranking == rankable
   sort(edit ranking)
-  Comparison { ranking, expired, unread, too_costly }
+  Comparison { ranking, expired, not_compared, too_costly }
 }
 
 fn sort(edit ranking: List<Ranked>) {
@@ -190,8 +193,8 @@ fn sort(edit ranking: List<Ranked>) {
   ranking.sort_by(entry => (entry.cents, entry.quote.sent_at))
 }
 
-fn Quote.as_unread(self, doubt: terms.Doubt) -> Unread {
-  Unread { source: @source, sender: @sender, reason: @file_problem else "{doubt}" }
+fn Quote.as_row(self, doubt: terms.Doubt) -> NotCompared {
+  NotCompared { source: @source, sender: @sender, reason: @file_problem else "{doubt}" }
 }
 
 // The day that the report prints as a quote's last is the last on which it's ranked.

@@ -47,7 +47,7 @@ test "a quote is ranked on its last day, and has expired on the next" {
   expect quote.last_valid_day() == day("2027-01-31")
   expect ranked_senders([quote], "2027-01-31") == "a"
   expect compare([:quote(quote)], roof, day("2027-02-01"))
-    == Comparison { ranking: [], expired: [quote], unread: [], too_costly: [] }
+    == Comparison { ranking: [], expired: [quote], not_compared: [], too_costly: [] }
 }
 
 test "a period counts a leap day, and may be empty or outlast the calendar" {
@@ -60,7 +60,7 @@ test "a period counts a leap day, and may be empty or outlast the calendar" {
 test "a quote whose cost can't be held is set aside" {
   quote = quote_of("a", 900_000_000_000_000)
   expect compare([:quote(quote)], cost.Roof { area: 0.01, rise: 6 }, day("2027-01-07"))
-    == Comparison { ranking: [], expired: [], unread: [], too_costly: [quote] }
+    == Comparison { ranking: [], expired: [], not_compared: [], too_costly: [quote] }
 }
 
 test "a quote whose period is in doubt is listed, and an unclear price is the first reason" {
@@ -71,6 +71,6 @@ test "a quote whose period is in doubt is listed, and an unclear price is the fi
     (terms.Quoted.unclear(:no_price), terms.Doubt.no_price),
   )
   quote = Quote { ..quote_of("a", 1), price: quoted, validity: :unclear(:no_validity) }
-  expect compare([:quote(quote)], roof, day(each("2027-01-07", "9999-12-31"))).unread
-    == [Unread { source: "", sender: "a", reason: "{doubt}" }]
+  expect compare([:quote(quote)], roof, day(each("2027-01-07", "9999-12-31"))).not_compared
+    == [NotCompared { source: "", sender: "a", reason: "{doubt}" }]
 }

@@ -16,7 +16,7 @@ pub data Report {
 
 // Whether every message was ranked, listed as expired or set aside.
 pub fn Report.is_complete(self) -> Bool {
-  @comparison.unread.is_empty() and @comparison.too_costly.is_empty()
+  @comparison.not_compared.is_empty() and @comparison.too_costly.is_empty()
 }
 
 pub fn Report.render(self) -> Text {
@@ -25,14 +25,14 @@ pub fn Report.render(self) -> Text {
   // Each of these sections has a row for each entry of its list, in order.
   claim result.contains(@ranking_section())
   claim result.contains(@expired_section())
-  claim result.contains(@unread_section())
+  claim result.contains(@not_compared_section())
   claim result.contains(@set_aside_section())
 
   @first_line()
     + @ranking_section()
     + @notes_section()
     + @expired_section()
-    + @unread_section()
+    + @not_compared_section()
     + @set_aside_section()
 }
 
@@ -92,23 +92,26 @@ fn Report.expired_section(self) -> Text {
   section("Expired", header + @comparison.expired.map(quote_cells))
 }
 
-fn Report.unread_section(self) -> Text {
-  spec unread = @comparison.unread
+fn Report.not_compared_section(self) -> Text {
+  spec not_compared = @comparison.not_compared
   spec too_costly = @comparison.too_costly
-  claim (unread.is_empty() and too_costly.is_empty())
+  claim (not_compared.is_empty() and too_costly.is_empty())
     or any unicode.format_table(rows, _) returned printed {
       result.ends_with(printed)
-        and rows.size == 1 + unread.size + too_costly.size
-        and every at, listed in unread {
+        and rows.size == 1 + not_compared.size + too_costly.size
+        and every at, listed in not_compared {
           rows[1 + at] == [listed.sender, listed.source, listed.reason]
         }
-        and every at, quote in too_costly { shows(rows[1 + unread.size + at], quote) }
+        and every at, quote in too_costly { shows(rows[1 + not_compared.size + at], quote) }
     }
 
   if @is_complete() { return "" }
 
   var rows: List<List<Text>> = [["From", "Source", "Why"]]
-  for listed in @comparison.unread { rows.push([listed.sender, listed.source, listed.reason]) }
+  for listed in @comparison.not_compared {
+    rows.push([listed.sender, listed.source, listed.reason])
+  }
+
   for quote in @comparison.too_costly {
     why = quote.file_problem else "its cost per square is too large to work out"
     rows.push([quote.sender, quote.source, why])

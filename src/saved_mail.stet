@@ -3,7 +3,7 @@ import io
 import system
 import extra/mbox
 import ./inbox { Inbox, has_gained }
-import ./ranking { Unread }
+import ./ranking { NotCompared }
 
 const separator = "From "
 const byte_order_mark = "\u{feff}"
@@ -28,7 +28,7 @@ pub fn load(path: Path, name: Str, readings: Path? = none) -> Inbox {
   }
 
   entries = io.walk(path, enter: below => not is_hidden(below), on_failure: (below, e) => {
-    mail.add_unread(Unread { source: below, reason: "{e.reason}" })
+    mail.add_non_quote(NotCompared { source: below, reason: "{e.reason}" })
   })
 
   add_entries(edit mail, entries, readings)
@@ -50,7 +50,7 @@ fn add_entries(edit mail: Inbox, entries: [io.WalkEntry], readings: Path?) {
   for entry in entries {
     if entry.stat.kind == :folder or is_hidden(entry.name) { continue }
     add_entry(edit mail, entry, readings) catch e {
-      mail.add_unread(Unread { source: entry.name, reason: "{e.reason}" })
+      mail.add_non_quote(NotCompared { source: entry.name, reason: "{e.reason}" })
     }
   }
 }
@@ -93,7 +93,7 @@ fn add_file(edit mail: Inbox, path: Path, name: Str) {
 
   add_mailbox(edit mail, edit file, name) catch e {
     if e is io.Error(failure) { fail failure }
-    mail.add_unread(Unread { source: name, reason: "{e}" })
+    mail.add_non_quote(NotCompared { source: name, reason: "{e}" })
   }
 }
 

@@ -11,7 +11,7 @@ fn listing() -> List<Text> {
   load("mail", "mail").items.map(item => match item {
     :quote(quote) if quote.validity is :unclear(doubt) => "{quote.source}: {doubt}"
     :quote(quote) => "{quote.source}: {quote.sender}"
-    :unread(unread) => "{unread.source}: {unread.reason}"
+    :non_quote(row) => "{row.source}: {row.reason}"
   })
 }
 
@@ -81,7 +81,7 @@ test "whichever read of the disk fails, what wasn't read is listed" {
         item is :quote(quote) and quote.validity is :clear(_, _) and quote.source.starts_with(name)
       })
 
-      is_listed = mail.items.any(item => item is :unread(unread) and unread.source == name)
+      is_listed = mail.items.any(item => item is :non_quote(row) and row.source == name)
       expect is_listed == (quotes < messages)
     }
   })

@@ -129,7 +129,7 @@ test "a name of any length is shown up to its first 100 characters" (length: Nam
   )
   expect inbox_of(message).items.map(item => match item {
     :quote(quote) => "{quote.sender}: {quote.source}"
-    :unread(unread) => "{unread.sender}: {unread.source}"
+    :non_quote(row) => "{row.sender}: {row.source}"
   }) == [expected]
 }
 
