@@ -40,8 +40,9 @@ pub data Ranked { quote: Quote, cents: cost.Cents }
 pub data Comparison {
   ranking: List<Ranked>,
   expired: List<Quote>,
+
+  // These are in the order read, except that the quotes whose cost is too large come last.
   not_compared: List<NotCompared>,
-  too_costly: List<Quote>,  // still valid, but at a cost that's too large to work out
 }
 
 // Returns none if that's in doubt, or is after the year 9999.
@@ -93,21 +94,21 @@ spec fn ranked_entry(item: Item, roof: cost.Roof, date: time.Date) -> Ranked? {
   Ranked { quote, cents: try cost_of(quote, roof) }
 }
 
-spec fn too_costly_quote(item: Item, roof: cost.Roof, date: time.Date) -> Quote? {
-  :quote(quote) = item else return none
-  if not lasts_until(quote, date) { return none }
-  match quote.price {
-    :clear(price) | :suspect(price, _) if cost.per_square(price, roof) is none => quote
-    :by_hand(own) if cost.sum_per_square(own.parts, roof) is none => quote
-    else => none
+// Whether it's a quote that's still valid, but at a cost that's too large to work out.
+spec fn is_too_costly(item: Item, roof: cost.Roof, date: time.Date) -> Bool {
+  :quote(quote) = item else return false
+  lasts_until(quote, date) and match quote.price {
+    :clear(price) | :suspect(price, _) => cost.per_square(price, roof) is none
+    :by_hand(own) => cost.sum_per_square(own.parts, roof) is none
+    :unclear(_) => false
   }
 }
 
-// Whatever belongs in none of the other lists is left for the estimator to read.
+// Whatever belongs nowhere else is a non-quote, or a quote that's in doubt.
 spec fn is_left_over(item: Item, roof: cost.Roof, date: time.Date) -> Bool {
   ranked_entry(item, roof, date) is none
     and expired_quote(item, date) is none
-    and too_costly_quote(item, roof, date) is none
+    and not is_too_costly(item, roof, date)
 }
 
 // Whether `listed` names each of the items, in order, and nothing else.
@@ -136,23 +137,22 @@ pub fn compare(items: [Item], roof: cost.Roof, date: time.Date) -> Comparison {
     }
   }
 
-  claim result.ranking.size
-      + result.expired.size
-      + result.not_compared.size
-      + result.too_costly.size
-    == items.size
+  claim result.ranking.size + result.expired.size + result.not_compared.size == items.size
 
   // Each item is in the one list where it belongs, once.
   spec rankable = items.filter_map(item => ranked_entry(item, roof, date))
   claim is_permutation(result.ranking, rankable)
-  claim result.too_costly == items.filter_map(item => too_costly_quote(item, roof, date))
-  claim lists_each(result.not_compared, items.filter(item => is_left_over(item, roof, date)))
+  claim lists_each(
+    result.not_compared,
+    items.filter(item => is_left_over(item, roof, date))
+      + items.filter(item => is_too_costly(item, roof, date)),
+  )
 
   // Quotes of the same cost that were sent at the same instant stay in the order read.
   claim keeps_ties(result.ranking, rankable, must_come_before)
 
   var ranking = List<Ranked>(), expired = List<Quote>()
-  var not_compared = List<NotCompared>(), too_costly = List<Quote>()
+  var not_compared = List<NotCompared>(), too_costly = List<NotCompared>()
   for at, item in items {
     invariant every done in items[..at] {
       if done is :quote(seen) and lasts_until(seen, date) and cost_of(seen, roof) is not none {
@@ -161,30 +161,34 @@ pub fn compare(items: [Item], roof: cost.Roof, date: time.Date) -> Comparison {
     }
 
     invariant lists_each(not_compared, items[..at].filter(done => is_left_over(done, roof, date)))
+    invariant lists_each(too_costly, items[..at].filter(done => is_too_costly(done, roof, date)))
 
     match item {
       :non_quote(listed) => not_compared.push(listed)
       :quote(quote) if quote.is_expired(date) => expired.push(quote)
-      :quote(quote) if quote.validity is :unclear(doubt) =>
-        not_compared.push(quote.as_row(if quote.price is :unclear(first) { first } else { doubt }))
+      :quote(quote) if quote.validity is :unclear(doubt) => not_compared.push(
+        quote.doubtful_row(if quote.price is :unclear(first) { first } else { doubt })
+      )
       :quote(quote) => match quote.price {
         :clear(price) => match cost.per_square(price, roof) {
           some(cents) => ranking.push(Ranked { quote, cents })
-          none => too_costly.push(quote)
+          none => too_costly.push(quote.too_costly_row())
         }
         :by_hand(own) => match cost.sum_per_square(own.parts, roof) {
           some(cents) => ranking.push(Ranked { quote, cents })
-          none => too_costly.push(quote)
+          none => too_costly.push(quote.too_costly_row())
         }
-        :suspect(price, _) if cost.per_square(price, roof) is none => too_costly.push(quote)
-        :suspect(_, doubt) | :unclear(doubt) => not_compared.push(quote.as_row(doubt))
+        :suspect(price, _) if cost.per_square(price, roof) is none =>
+          too_costly.push(quote.too_costly_row())
+        :suspect(_, doubt) | :unclear(doubt) => not_compared.push(quote.doubtful_row(doubt))
       }
     }
   }
 
   prove ranking == rankable
   sort(edit ranking)
-  Comparison { ranking, expired, not_compared, too_costly }
+  not_compared.append(too_costly)
+  Comparison { ranking, expired, not_compared }
 }
 
 fn sort(edit ranking: List<Ranked>) {
@@ -193,8 +197,13 @@ fn sort(edit ranking: List<Ranked>) {
   ranking.sort_by(entry => (entry.cents, entry.quote.sent_at))
 }
 
-fn Quote.as_row(self, doubt: terms.Doubt) -> NotCompared {
+fn Quote.doubtful_row(self, doubt: terms.Doubt) -> NotCompared {
   NotCompared { source: @source, sender: @sender, reason: @file_problem else "{doubt}" }
+}
+
+fn Quote.too_costly_row(self) -> NotCompared {
+  reason = @file_problem else "its cost per square is too large to work out"
+  NotCompared { source: @source, sender: @sender, reason }
 }
 
 // The day that the report prints as a quote's last is the last on which it's ranked.

@@ -47,7 +47,7 @@ test "a quote is ranked on its last day, and has expired on the next" {
   expect quote.last_valid_day() == day("2027-01-31")
   expect ranked_senders([quote], "2027-01-31") == "a"
   expect compare([:quote(quote)], roof, day("2027-02-01"))
-    == Comparison { ranking: [], expired: [quote], not_compared: [], too_costly: [] }
+    == Comparison { ranking: [], expired: [quote], not_compared: [] }
 }
 
 test "a period counts a leap day, and may be empty or outlast the calendar" {
@@ -57,10 +57,16 @@ test "a period counts a leap day, and may be empty or outlast the calendar" {
   expect ranked_senders([quote_of("a", 1, valid_days: 1 << 50)], "9999-12-31") == "a"
 }
 
-test "a quote whose cost can't be held is set aside" {
+test "a quote whose cost can't be held isn't compared" {
+  row = NotCompared {
+    source: "",
+    sender: "a",
+    reason: "its cost per square is too large to work out",
+  }
+
   quote = quote_of("a", 900_000_000_000_000)
   expect compare([:quote(quote)], cost.Roof { area: 0.01, rise: 6 }, day("2027-01-07"))
-    == Comparison { ranking: [], expired: [], not_compared: [], too_costly: [quote] }
+    == Comparison { ranking: [], expired: [], not_compared: [row] }
 }
 
 test "a quote whose period is in doubt is listed, and an unclear price is the first reason" {

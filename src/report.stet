@@ -15,9 +15,7 @@ pub data Report {
 }
 
 // Whether every message was ranked, listed as expired or set aside.
-pub fn Report.is_complete(self) -> Bool {
-  @comparison.not_compared.is_empty() and @comparison.too_costly.is_empty()
-}
+pub fn Report.is_complete(self) -> Bool { @comparison.not_compared.is_empty() }
 
 pub fn Report.render(self) -> Text {
   claim result.starts_with(@first_line())
@@ -93,30 +91,17 @@ fn Report.expired_section(self) -> Text {
 }
 
 fn Report.not_compared_section(self) -> Text {
-  spec not_compared = @comparison.not_compared
-  spec too_costly = @comparison.too_costly
-  claim (not_compared.is_empty() and too_costly.is_empty())
-    or any unicode.format_table(rows, _) returned printed {
-      result.ends_with(printed)
-        and rows.size == 1 + not_compared.size + too_costly.size
-        and every at, listed in not_compared {
-          rows[1 + at] == [listed.sender, listed.source, listed.reason]
-        }
-        and every at, quote in too_costly { shows(rows[1 + not_compared.size + at], quote) }
-    }
+  spec entries = @comparison.not_compared
+  claim entries.is_empty() or any unicode.format_table(rows, _) returned printed {
+    result.ends_with(printed)
+      and rows.size == 1 + entries.size
+      and every at, entry in entries { rows[1 + at] == [entry.sender, entry.source, entry.reason] }
+  }
 
   if @is_complete() { return "" }
 
   var rows: List<List<Text>> = [["From", "Source", "Why"]]
-  for listed in @comparison.not_compared {
-    rows.push([listed.sender, listed.source, listed.reason])
-  }
-
-  for quote in @comparison.too_costly {
-    why = quote.file_problem else "its cost per square is too large to work out"
-    rows.push([quote.sender, quote.source, why])
-  }
-
+  for entry in @comparison.not_compared { rows.push([entry.sender, entry.source, entry.reason]) }
   section("Not compared: read these yourself", rows)
 }
 
