@@ -156,7 +156,8 @@ fn Inbox.add_contents(
   @items.append(quotes_in(source, envelope, body, attachments))
 }
 
-// The estimator may read the file, so it's kept as a quote that has no terms yet.
+// Unlike a non-quote, the file has a sender and a date, and a reading may give it terms. So it's
+// kept as a quote whose terms are both in doubt.
 fn Inbox.add_unreadable_file(edit self, source: Str, envelope: Envelope, reason: Str) {
   claim has_gained(old @items, @items, source)
 
@@ -165,8 +166,8 @@ fn Inbox.add_unreadable_file(edit self, source: Str, envelope: Envelope, reason:
     source,
     sent_at: envelope.sent_at,
     sent_on: envelope.sent_on,
-    validity: :unclear(:no_validity),
-    price: :unclear(:no_price),
+    validity: :unclear(:unreadable_file(reason)),
+    price: :unclear(:unreadable_file(reason)),
     file_problem: reason,
   }))
 }

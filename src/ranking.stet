@@ -10,8 +10,11 @@ pub data Quote {
   sent_on: time.Date,  // on the sender's calendar
   validity: terms.Validity,
   price: terms.Quoted,
-  notes: List<Text> = [],      // what the estimator should check before relying on the price
-  file_problem: Text? = none,  // why its file wasn't read, which is then the reason for any doubt
+  notes: List<Text> = [],  // what the estimator should check before relying on the price
+
+  // Why its file wasn't read. A reading can clear the doubts that say so, but if the cost is then
+  // too large, the quote's row still gives this reason.
+  file_problem: Text? = none,
 }
 
 // A row under "Not compared". `sender` is empty if it isn't known.
@@ -198,7 +201,7 @@ fn sort(edit ranking: List<Ranked>) {
 }
 
 fn Quote.doubtful_row(self, doubt: terms.Doubt) -> NotCompared {
-  NotCompared { source: @source, sender: @sender, reason: @file_problem else "{doubt}" }
+  NotCompared { source: @source, sender: @sender, reason: "{doubt}" }
 }
 
 fn Quote.too_costly_row(self) -> NotCompared {

@@ -43,6 +43,7 @@ pub Quoted is Shown {
 }
 
 pub type Doubt =
+  | unreadable_file(reason: Text)
   | no_price
   | no_unit(Amount)
   | unclear_price(Text)
@@ -60,6 +61,7 @@ pub type Doubt =
 pub Doubt is Shown {
   fn text(self) -> Text {
     match self {
+      :unreadable_file(reason) => reason
       :no_price => "no total, price per square foot or price per square was found"
       :no_unit(amount) => "it doesn't say whether {cost.format_amount(amount)} is a total or a rate"
       :unclear_price(written) => "the price at {written} isn't one plain amount of dollars"
