@@ -1,7 +1,7 @@
 // Applies the estimator's readings to the entries that they name.
 import unicode
 import ./ranking { Item, Quote }
-import ./readings { Action, Fault, Name, OwnTerms, Problem, Reading }
+import ./readings { Action, Fault, GivenTerms, Name, Problem, Reading }
 
 pub data SetAside { sender: Text, source: Text, why: Text }
 
@@ -15,7 +15,7 @@ spec fn action_for(item: Item, given: [Reading]) -> Action? {
 spec fn kept_item(item: Item, action: Action?) -> Item? {
   match (item, action) {
     (_, some(:skip(_))) => none
-    (:quote(quote), some(:settle(own))) => :quote(with_terms(quote, own))
+    (:quote(quote), some(:settle(terms))) => :quote(with_terms(quote, terms))
     else => item
   }
 }
@@ -72,9 +72,9 @@ pub fn apply(take items: List<Item>, given: [Reading]) -> Corrected {
       none => kept.push(item)
       some(:skip(why)) =>
         set_aside.push(SetAside { sender: item.sender(), source: item.source(), why })
-      some(:settle(own)) => {
+      some(:settle(terms)) => {
         :quote(quote) = item else panic("terms are only accepted for a quote")
-        kept.push(:quote(with_terms(quote, own)))
+        kept.push(:quote(with_terms(quote, terms)))
       }
     }
   }
@@ -119,11 +119,11 @@ fn bar_to_terms(named: [Item]) -> Problem? {
   }
 }
 
-fn with_terms(take quote: Quote, own: OwnTerms) -> Quote {
+fn with_terms(take quote: Quote, terms: GivenTerms) -> Quote {
   // Each term is the estimator's if it was given, and otherwise stays as it was found.
-  claim result.price == if own.price is some(price) { :by_hand(price) } else { old quote.price }
+  claim result.price == if terms.price is some(price) { :by_hand(price) } else { old quote.price }
   claim result.validity
-    == if own.period is some(period) {
+    == if terms.period is some(period) {
       :clear(period.start, period.days)
     } else {
       old quote.validity
@@ -132,12 +132,12 @@ fn with_terms(take quote: Quote, own: OwnTerms) -> Quote {
   claim result
     == Quote { ..old quote, price: result.price, validity: result.validity, notes: result.notes }
 
-  if own.price is some(price) {
+  if terms.price is some(price) {
     quote.price = :by_hand(price)
     quote.notes.clear()  // They're all about the price that was found.
   }
 
-  if own.period is some(period) { quote.validity = :clear(period.start, period.days) }
+  if terms.period is some(period) { quote.validity = :clear(period.start, period.days) }
   quote.notes.push("read by hand")
   quote
 }

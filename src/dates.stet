@@ -3,7 +3,7 @@
 import time
 import ./tokens { Tokens, reach }
 
-pub type OwnDate = issued(time.Date) | ends(time.Date) | unclear
+pub type QuoteDate = issued(time.Date) | ends(time.Date) | unclear
 
 type Label = issue | expiry
 
@@ -52,27 +52,27 @@ const months: List<Str> = [
   "november", "december",
 ]
 
-pub fn find(tokens: Tokens) -> List<OwnDate> {
-  var found = List<OwnDate>()
+pub fn find(tokens: Tokens) -> List<QuoteDate> {
+  var found = List<QuoteDate>()
 
   // Where each cell starts in this line, and in the last one that wasn't blank.
   var cells = List<Int>(), cells_above = List<Int>()
   for at in 0..tokens.count() {
-    if labeled_date(tokens, at) is some(own) { found.push(own) }
+    if labeled_date(tokens, at) is some(stated) { found.push(stated) }
     if not tokens.starts_cell(at) or tokens.text(at) == "¶" { continue }
 
     if tokens.starts_line(at) or (tokens.starts_line(at - 1) and tokens.text(at - 1) == "|") {
       cells_above = replace(edit cells, [])
     }
 
-    if date_in_cell(tokens, at, cells_above.get(cells.size)) is some(own) { found.push(own) }
+    if date_in_cell(tokens, at, cells_above.get(cells.size)) is some(stated) { found.push(stated) }
     cells.push(at)
   }
 
   found
 }
 
-fn Label.on(self, date: time.Date) -> OwnDate {
+fn Label.on(self, date: time.Date) -> QuoteDate {
   if self == :issue { :issued(date) } else { :ends(date) }
 }
 
@@ -82,7 +82,7 @@ fn Label.date_start(self, tokens: Tokens, at: Int) -> Int {
 }
 
 // Reads a label that starts at `at`, and the date after it.
-fn labeled_date(tokens: Tokens, at: Int) -> OwnDate? {
+fn labeled_date(tokens: Tokens, at: Int) -> QuoteDate? {
   (label, end) = try label_at(tokens, at)
   start = label.date_start(tokens, skip_links(tokens, end))
   if not starts_at(tokens, start) { return none }
@@ -102,7 +102,7 @@ fn is_for_signing(tokens: Tokens, label: Int, value: Int) -> Bool {
 }
 
 // Reads a date that's labeled by the cell above it, or that has a line to itself, as in a letter.
-fn date_in_cell(tokens: Tokens, at: Int, above: Int?) -> OwnDate? {
+fn date_in_cell(tokens: Tokens, at: Int, above: Int?) -> QuoteDate? {
   if above is some(heading)
       and label_at(tokens, heading) is some((label, label_end))
       and read(tokens, label.date_start(tokens, at)) is some((date, _)) {
@@ -153,10 +153,10 @@ fn label_at(tokens: Tokens, at: Int) -> (Label, Int)? {
   }
 
   end = try tokens.after(at, issue_verbs)
-  is_own = tokens.starts_cell(at)
+  is_of_quote = tokens.starts_cell(at)
     and not tokens.follows(at, other_papers)
     and not tokens.follows(at, quote_words)
-  if is_own { (:issue, end) } else { none }
+  if is_of_quote { (:issue, end) } else { none }
 }
 
 // Returns the end of a label such as "quote date", "bid #12 dated" or "estimate was issued".

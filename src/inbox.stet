@@ -83,7 +83,9 @@ fn body_findings(message: mime.Part) -> Findings {
     // A part with a name is among the attachments too.
     if part.headers.file_name() is not none { continue }
 
-    findings.add_text(replies.own_text(documents.text(part, documents.kind(part.headers))))
+    findings.add_text(
+      replies.without_earlier_mail(documents.text(part, documents.kind(part.headers)))
+    )
   }
 
   findings
@@ -197,8 +199,8 @@ fn quotes_in(
   spec priced = attachments.filter_map(priced_file)
   spec shared = [body] + attachments.filter_map(unpriced_file)
   claim if priced.size > 0 {
-    result.size == priced.size and every at, (name, own) in priced {
-      is_item_from(result[at], name, envelope, [own] + shared)
+    result.size == priced.size and every at, (name, in_file) in priced {
+      is_item_from(result[at], name, envelope, [in_file] + shared)
     }
   }
 
@@ -221,8 +223,8 @@ fn quotes_in(
   var items = List<Item>()
   for at, attachment in attachments {
     invariant items.size == attachments[..at].filter_map(priced_file).size
-    invariant every i, (name, own) in attachments[..at].filter_map(priced_file) {
-      is_item_from(items[i], name, envelope, [own] + shared)
+    invariant every i, (name, in_file) in attachments[..at].filter_map(priced_file) {
+      is_item_from(items[i], name, envelope, [in_file] + shared)
     }
 
     if attachment.contents is :read(found) and found.names_a_price() {

@@ -86,7 +86,7 @@ spec fn expired_quote(item: Item, date: time.Date) -> Quote? {
 spec fn cost_of(quote: Quote, roof: cost.Roof) -> cost.Cents? {
   match quote.price {
     :clear(price) => cost.per_square(price, roof)
-    :by_hand(own) => cost.sum_per_square(own.parts, roof)
+    :by_hand(given) => cost.sum_per_square(given.parts, roof)
     :suspect(_, _) | :unclear(_) => none
   }
 }
@@ -102,7 +102,7 @@ spec fn is_too_costly(item: Item, roof: cost.Roof, date: time.Date) -> Bool {
   :quote(quote) = item else return false
   lasts_until(quote, date) and match quote.price {
     :clear(price) | :suspect(price, _) => cost.per_square(price, roof) is none
-    :by_hand(own) => cost.sum_per_square(own.parts, roof) is none
+    :by_hand(given) => cost.sum_per_square(given.parts, roof) is none
     :unclear(_) => false
   }
 }
@@ -177,7 +177,7 @@ pub fn compare(items: [Item], roof: cost.Roof, date: time.Date) -> Comparison {
           some(cents) => ranking.push(Ranked { quote, cents })
           none => too_costly.push(quote.too_costly_row())
         }
-        :by_hand(own) => match cost.sum_per_square(own.parts, roof) {
+        :by_hand(given) => match cost.sum_per_square(given.parts, roof) {
           some(cents) => ranking.push(Ranked { quote, cents })
           none => too_costly.push(quote.too_costly_row())
         }

@@ -3,7 +3,7 @@ import time
 import unicode
 import ./cost { Part, Unit }
 import ./prices
-import ./terms { OwnPrice }
+import ./terms { GivenPrice }
 
 // An entry's Source and From cells.
 pub data Name { source: Text, sender: Text }
@@ -11,10 +11,10 @@ pub data Name { source: Text, sender: Text }
 // `line` is where the reading starts, counting from 1.
 pub data Reading { line: Int, name: Name, action: Action }
 
-pub type Action = skip(why: Text) | settle(OwnTerms)
+pub type Action = skip(why: Text) | settle(GivenTerms)
 
 // What the estimator leaves out stays as it was found.
-pub data OwnTerms { price: OwnPrice?, period: OwnPeriod? }
+pub data GivenTerms { price: GivenPrice?, period: OwnPeriod? }
 
 // `start` is day 0.
 pub data OwnPeriod { start: time.Date, days: Size }
@@ -118,16 +118,16 @@ fn action_of(fields: Map<Field, Text>) -> Action {
 
   if not has_terms { fail Problem.no_action }
 
-  :settle(OwnTerms {
+  :settle(GivenTerms {
     price: fields.get(:price).map(written => price_of(written)),
     period: fields.get(:valid)
       .map(written => period_of(written) else fail Problem.bad_period(written)),
   })
 }
 
-fn price_of(written: Str) -> OwnPrice {
+fn price_of(written: Str) -> GivenPrice {
   parts = written.split_text(" + ").map(part => part_of(part) else fail Problem.bad_part(part))
-  OwnPrice { written, parts }
+  GivenPrice { written, parts }
 }
 
 table Ending       | words: Str                    | unit: Unit       | includes_waste: Bool {

@@ -47,16 +47,16 @@ test "no line is ignored" (lines: List<(Field?, Text)>) {
   text = lines.map(((field, rest)) => "{field.map(it => "{it.label}: ") else ""}{rest}").join("\n")
   readings = parse(text) catch _ { return }
   fields = readings.sum(reading => {
-    has_both = reading.action is :settle(OwnTerms { price: some(_), period: some(_) })
+    has_both = reading.action is :settle(GivenTerms { price: some(_), period: some(_) })
     2 + Int(has_both) + Int(not reading.name.sender.is_empty())
   })
 
   expect fields == text.lines().count(line => not unicode.trim(line).is_empty())
 }
 
-fn terms_of(fields: Str) -> OwnTerms {
-  :settle(own) = parse("Source: a\n{fields}")[0].action else panic("it has no Skip")
-  own
+fn terms_of(fields: Str) -> GivenTerms {
+  :settle(given) = parse("Source: a\n{fields}")[0].action else panic("it has no Skip")
+  given
 }
 
 test "a period is a number of days from any date, or a last day" (start: time.Date, days: Size) {
@@ -99,7 +99,7 @@ test "a price is its parts, and is kept as it's typed" (parts: List<Part>) {
     expect fault_in("Source: a\nPrice: {written}") == "line 1: {Problem.bad_part(typed[at])}"
   } else {
     expect terms_of("Price: {written}")
-      == OwnTerms { price: OwnPrice { written, parts }, period: none }
+      == GivenTerms { price: GivenPrice { written, parts }, period: none }
   }
 }
 

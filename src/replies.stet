@@ -3,7 +3,7 @@
 
 const decoration = ascii_set("-* ")
 
-pub fn own_text(body: Str) -> Text {
+pub fn without_earlier_mail(body: Str) -> Text {
   lines = body.lines().map(line => line.trim())
   var kept = ""
   for at, line in lines {

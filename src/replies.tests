@@ -1,5 +1,6 @@
 test "quoted lines are dropped, and answers between them are kept" {
-  expect own_text("> Can you do $400?\nNo, $450.\n>> older\nBob") == "\nNo, $450.\n\nBob\n"
+  expect without_earlier_mail("> Can you do $400?\nNo, $450.\n>> older\nBob")
+    == "\nNo, $450.\n\nBob\n"
 }
 
 test "an earlier message ends the sender's own text" {
@@ -10,10 +11,10 @@ test "an earlier message ends the sender's own text" {
     "From: Ann\nSent: Monday\nTo: Bob\nSubject: Roof",
     "*From:* Ann\n*Date:* Monday\n*Subject:* Roof",
   )
-  expect own_text("See below.\n{history}\nTotal: $9,000") == "See below.\n"
+  expect without_earlier_mail("See below.\n{history}\nTotal: $9,000") == "See below.\n"
 }
 
 test "a letterhead isn't an earlier message" {
   letter = "From: Acme Roofing\nDate: Jan 4\nTotal: $9,000\n"
-  expect own_text(letter) == letter
+  expect without_earlier_mail(letter) == letter
 }

@@ -12,7 +12,7 @@ pub data Findings {
   mentions: List<prices.Mention> = [],
   periods: List<validity.Period> = [],
   period_starts: List<time.Date?> = [],  // what a period may run from, or none if it can't be read
-  own_dates: List<dates.OwnDate> = [],
+  quote_dates: List<dates.QuoteDate> = [],
   may_include_waste: Bool = false,
   names_a_rate: Bool = false,
 }
@@ -28,16 +28,17 @@ pub type Quoted =
   | clear(Price)
   | suspect(Price, Doubt)  // a price that was read, but may not be what the job costs
   | unclear(Doubt)
-  | by_hand(OwnPrice)
+  | by_hand(GivenPrice)
 
-pub data OwnPrice { written: Text, parts: List<cost.Part> }
+// A price that the estimator gave in a reading.
+pub data GivenPrice { written: Text, parts: List<cost.Part> }
 
 pub Quoted is Shown {
   fn text(self) -> Text {
     match self {
       :clear(price) => "{price}"
       :suspect(_, _) | :unclear(_) => "unclear"
-      :by_hand(own) => own.written
+      :by_hand(given) => given.written
     }
   }
 }
@@ -87,7 +88,7 @@ pub spec fn is_join(whole: Findings, parts: [Findings]) -> Bool {
   whole.mentions == parts.flat_map(part => part.mentions)
     and whole.periods == parts.flat_map(part => part.periods)
     and whole.period_starts == parts.flat_map(part => part.period_starts)
-    and whole.own_dates == parts.flat_map(part => part.own_dates)
+    and whole.quote_dates == parts.flat_map(part => part.quote_dates)
     and whole.may_include_waste == parts.any(part => part.may_include_waste)
     and whole.names_a_rate == parts.any(part => part.names_a_rate)
 }
@@ -96,7 +97,7 @@ pub fn Findings.add_text(edit self, text: Str) {
   claim @mentions == old @mentions + prices.find(Tokens(text))
   claim @periods == old @periods + validity.find(Tokens(text))
   claim @period_starts == old @period_starts + validity.find_starts(Tokens(text))
-  claim @own_dates == old @own_dates + dates.find(Tokens(text))
+  claim @quote_dates == old @quote_dates + dates.find(Tokens(text))
   claim @may_include_waste == (old @may_include_waste or remarks.may_include_waste(Tokens(text)))
   claim @names_a_rate == (old @names_a_rate or remarks.names_a_rate(Tokens(text)))
 
@@ -104,7 +105,7 @@ pub fn Findings.add_text(edit self, text: Str) {
   @mentions.append(prices.find(tokens))
   @periods.append(validity.find(tokens))
   @period_starts.append(validity.find_starts(tokens))
-  @own_dates.append(dates.find(tokens))
+  @quote_dates.append(dates.find(tokens))
   if remarks.may_include_waste(tokens) { @may_include_waste = true }
   if remarks.names_a_rate(tokens) { @names_a_rate = true }
 }
@@ -115,7 +116,7 @@ pub fn Findings.add(edit self, other: Findings) {
   @mentions.extend(other.mentions)
   @periods.extend(other.periods)
   @period_starts.extend(other.period_starts)
-  @own_dates.extend(other.own_dates)
+  @quote_dates.extend(other.quote_dates)
   if other.may_include_waste { @may_include_waste = true }
   if other.names_a_rate { @names_a_rate = true }
 }
@@ -128,7 +129,7 @@ pub fn Findings.names_a_price(self) -> Bool {
   @mentions.any(found => found is not :other(_))
 }
 
-pub fn Findings.is_dated(self) -> Bool { @own_dates.any(own => own is :issued(_)) }
+pub fn Findings.is_dated(self) -> Bool { @quote_dates.any(stated => stated is :issued(_)) }
 
 // The price and the period are settled apart, so a doubt about one doesn't lose the other.
 pub fn Findings.settle(self, sent_on: time.Date) -> Terms {
@@ -179,8 +180,8 @@ pub fn Findings.settle(self, sent_on: time.Date) -> Terms {
 
   // Mailing an old quote again doesn't renew it, and nor does dating it ahead.
   claim if result.validity is :clear(start, _) {
-    start <= sent_on and every own in @own_dates {
-      if own is :issued(date) { start <= date }
+    start <= sent_on and every stated in @quote_dates {
+      if stated is :issued(date) { start <= date }
     }
   }
 
@@ -189,7 +190,7 @@ pub fn Findings.settle(self, sent_on: time.Date) -> Terms {
 
   // Its period starts no earlier than it has to, so a live quote is never shown as expired.
   claim if result.validity is :clear(start, _) {
-    start == sent_on or @own_dates.has(:issued(start))
+    start == sent_on or @quote_dates.has(:issued(start))
   }
 
   price = @judge(settle_price(@mentions)) catch doubt { Quoted.unclear(doubt) }
@@ -215,8 +216,8 @@ pub proof fn no_text_is_overlooked(texts: [Findings], whole: Findings, sent_on: 
 spec fn heeds_period(settled: Terms, text: Findings) -> Bool {
   :clear(start, days) = settled.validity else return true
   if not is_no_later(start, text.period_starts) { return false }
-  text.periods.all(found => found == :days(days)) and every own in text.own_dates {
-    match own {
+  text.periods.all(found => found == :days(days)) and every stated in text.quote_dates {
+    match stated {
       :issued(date) => start <= date
       :ends(end) => start.day_number() + days <= end.day_number()
       :unclear => false
@@ -241,7 +242,8 @@ spec fn is_no_later(start: time.Date, period_starts: [time.Date?]) -> Bool {
 
 // Whether the quote was sent or issued by that date.
 spec fn is_made_by(findings: Findings, sent_on: time.Date, date: time.Date) -> Bool {
-  sent_on <= date or any own in findings.own_dates { own is :issued(issued) and issued <= date }
+  sent_on <= date
+    or any stated in findings.quote_dates { stated is :issued(issued) and issued <= date }
 }
 
 // There's one number of days, every date can be read, the days can't run from before the quote was
@@ -253,12 +255,12 @@ spec fn has_clear_period(findings: Findings, sent_on: time.Date) -> Bool {
   }
 
   if may_start_sooner { return false }
-  findings.periods.all(found => found == :days(days)) and every own in findings.own_dates {
-    match own {
+  findings.periods.all(found => found == :days(days)) and every stated in findings.quote_dates {
+    match stated {
       :issued(_) => true
       :unclear => false
       :ends(end) => sent_on.day_number() + days <= end.day_number()
-        or any start in findings.own_dates {
+        or any start in findings.quote_dates {
           start is :issued(date) and date.day_number() + days <= end.day_number()
         }
     }
@@ -389,13 +391,13 @@ fn Findings.settle_period(self, sent_on: time.Date) -> Validity {
   claim succeeds == has_clear_period(self, sent_on)
 
   valid_days = settle_days(@periods)
-  valid_from = earliest_date(@own_dates, sent_on)
+  valid_from = earliest_date(@quote_dates, sent_on)
   for start in @period_starts {
     if not (start is some(date) and valid_from <= date) { fail Doubt.unclear_validity }
   }
 
-  for own in @own_dates {
-    if own is :ends(end) and time.days_between(valid_from, end) < valid_days {
+  for stated in @quote_dates {
+    if stated is :ends(end) and time.days_between(valid_from, end) < valid_days {
       fail Doubt.ends_sooner(end)
     }
   }
@@ -418,19 +420,19 @@ fn settle_days(periods: [validity.Period]) -> Size {
   days
 }
 
-fn earliest_date(own_dates: [dates.OwnDate], sent_on: time.Date) -> time.Date {
-  claim fails == own_dates.has(:unclear)
-  claim if succeeds { result == sent_on or own_dates.has(:issued(result)) }
+fn earliest_date(quote_dates: [dates.QuoteDate], sent_on: time.Date) -> time.Date {
+  claim fails == quote_dates.has(:unclear)
+  claim if succeeds { result == sent_on or quote_dates.has(:issued(result)) }
   claim if succeeds {
-    result <= sent_on and every own in own_dates {
-      if own is :issued(date) { result <= date }
+    result <= sent_on and every stated in quote_dates {
+      if stated is :issued(date) { result <= date }
     }
   }
 
   var earliest = sent_on
-  for own in own_dates {
-    if own is :unclear { fail Doubt.unclear_date }
-    if own is :issued(date) and date < earliest { earliest = date }
+  for stated in quote_dates {
+    if stated is :unclear { fail Doubt.unclear_date }
+    if stated is :issued(date) and date < earliest { earliest = date }
   }
 
   earliest

@@ -9,7 +9,7 @@ const no_price = "{terms.Doubt.no_price}"
 const forwarded = "it was forwarded, and doesn't give the date that it was first sent"
 
 // A reply with the sender's own words above some earlier mail, as various mail programs write it.
-fn reply(own: Str, earlier: Str) -> Text {
+fn reply(words: Str, earlier: Str) -> Text {
   heading = "On Sun, Nov 1, 2026 at 9:00 AM Best"
   copied = "Cc: Al;\n{"Bo;\n".repeat(each(0, 8))}Cy"
   (kind, history) = each(
@@ -24,7 +24,7 @@ fn reply(own: Str, earlier: Str) -> Text {
     ),
     ("html", "<pre>{heading} wrote:\n&gt; Hi\n&gt; {earlier}</pre>"),
   )
-  letter("{own}{history}", fields: "Content-Type: text/{kind}\n")
+  letter("{words}{history}", fields: "Content-Type: text/{kind}\n")
 }
 
 // Replies
@@ -40,8 +40,8 @@ test "a reply that repeats an old quote without marking its lines doesn't renew 
 }
 
 test "the earlier mail in a reply changes nothing, however it's set off" {
-  own = each("Any news?", offer)
-  expect summary(reply(own, "Total: $9,000. Valid for 5 days.")) == summary(letter(own))
+  words = each("Any news?", offer)
+  expect summary(reply(words, "Total: $9,000. Valid for 5 days.")) == summary(letter(words))
 }
 
 test "an answer below the earlier mail is read" {
