@@ -123,11 +123,7 @@ fn with_terms(take quote: Quote, terms: GivenTerms) -> Quote {
   // Each term is the estimator's if it was given, and otherwise stays as it was found.
   claim result.price == if terms.price is some(price) { :by_hand(price) } else { old quote.price }
   claim result.validity
-    == if terms.period is some(period) {
-      :clear(period.start, period.days)
-    } else {
-      old quote.validity
-    }
+    == if terms.period is some(period) { :clear(period) } else { old quote.validity }
 
   claim result
     == Quote { ..old quote, price: result.price, validity: result.validity, notes: result.notes }
@@ -137,7 +133,7 @@ fn with_terms(take quote: Quote, terms: GivenTerms) -> Quote {
     quote.notes.clear()  // They're all about the price that was found.
   }
 
-  if terms.period is some(period) { quote.validity = :clear(period.start, period.days) }
+  if terms.period is some(period) { quote.validity = :clear(period) }
   quote.notes.push("read by hand")
   quote
 }

@@ -98,7 +98,7 @@ test "a date or a period in any text that came with a file counts for it" {
   )
   (note, sheet) = if is_in_note { (remark, "Terms") } else { ("See attached.", remark) }
   inbox = inbox_of(letter_with(note, [attachment("q.txt", offer), attachment("terms.txt", sheet)]))
-  starts = clear_quotes(inbox).map(quote => "from {period_of(quote).0}")
+  starts = clear_quotes(inbox).map(quote => "from {period_of(quote).start}")
   expect starts + rest_of(inbox).map(row => copy row.reason) == [expected]
 }
 

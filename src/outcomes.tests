@@ -4,6 +4,7 @@ import ./cost
 import ./inbox { Inbox }
 import ./ranking { NotCompared, Quote }
 import ./samples { is_dotted_total }
+import ./terms { DatedPeriod }
 
 pub fn inbox_of(message: [u8]) -> Inbox {
   var inbox = Inbox {}
@@ -14,19 +15,19 @@ pub fn inbox_of(message: [u8]) -> Inbox {
 // The quotes that have a clear period.
 pub fn clear_quotes(inbox: Inbox) -> List<Quote> {
   inbox.items.filter_map(item => {
-    if item is :quote(quote) and quote.validity is :clear(_, _) { copy quote } else { none }
+    if item is :quote(quote) and quote.validity is :clear(_) { copy quote } else { none }
   })
 }
 
 // All the rest, as the report lists it.
 pub fn rest_of(inbox: Inbox) -> List<NotCompared> {
-  rest = inbox.items.filter(item => not (item is :quote(quote) and quote.validity is :clear(_, _)))
+  rest = inbox.items.filter(item => not (item is :quote(quote) and quote.validity is :clear(_)))
   ranking.compare(rest, cost.Roof { area: 2400, rise: 6 }, time.date(Moment.epoch())).not_compared
 }
 
-pub fn period_of(quote: Quote) -> (time.Date, Size) {
-  :clear(start, days) = quote.validity else panic("its period is clear")
-  (start, days)
+pub fn period_of(quote: Quote) -> DatedPeriod {
+  :clear(period) = quote.validity else panic("its period is clear")
+  period
 }
 
 // A line for each quote and each of its notes, and then one for each thing that wasn't read.
@@ -35,7 +36,7 @@ pub fn summary(message: Str) -> List<Text> {
   var lines = List<Text>()
   for quote in clear_quotes(inbox) {
     lines.push(match quote.price {
-      :clear(price) => "{quote.source}: {quote.sender}, {price}, {period_of(quote).1} days"
+      :clear(price) => "{quote.source}: {quote.sender}, {price}, {period_of(quote).days} days"
       :suspect(_, doubt) | :unclear(doubt) => "{quote.source}: {doubt}"
       :by_hand(_) => panic("only a reading gives that")
     })
@@ -56,7 +57,7 @@ pub fn ranked_price(message: Str) -> Text? {
 pub fn start_of(message: Str) -> Text {
   inbox = inbox_of(message)
   match (clear_quotes(inbox), rest_of(inbox)) {
-    ([quote], []) => "{period_of(quote).0}"
+    ([quote], []) => "{period_of(quote).start}"
     ([], [row]) => row.reason
     else => panic("the message has one quote")
   }

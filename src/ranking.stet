@@ -50,21 +50,21 @@ pub data Comparison {
 
 // Returns none if that's in doubt, or is after the year 9999.
 pub fn Quote.last_valid_day(self) -> time.Date? {
-  :clear(start, days) = @validity else return none
-  start.plus_days(days)
+  :clear(period) = @validity else return none
+  period.start.plus_days(period.days)
 }
 
 fn Quote.is_expired(self, date: time.Date) -> Bool {
-  @validity is :clear(start, days) and time.days_between(start, date) > days
+  @validity is :clear(period) and time.days_between(period.start, date) > period.days
 }
 
 // A quote whose period is in doubt neither ends before the date nor lasts until it.
 spec fn ends_before(quote: Quote, date: time.Date) -> Bool {
-  quote.validity is :clear(start, days) and start.day_number() + days < date.day_number()
+  quote.validity is :clear(period) and period.start.day_number() + period.days < date.day_number()
 }
 
 spec fn lasts_until(quote: Quote, date: time.Date) -> Bool {
-  quote.validity is :clear(start, days) and date.day_number() <= start.day_number() + days
+  quote.validity is :clear(period) and date.day_number() <= period.start.day_number() + period.days
 }
 
 spec fn may_come_before(a: Ranked, b: Ranked) -> Bool {

@@ -13,7 +13,7 @@ fn quote_of(
     source: "",
     sent_at: day(sent).start_of_day(),
     sent_on: day(sent),
-    validity: :clear(day(sent), valid_days),
+    validity: :clear(terms.DatedPeriod { start: day(sent), days: valid_days }),
     price: :clear(cost.Price { amount: total, unit: :total }),
   }
 }

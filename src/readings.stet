@@ -3,7 +3,7 @@ import time
 import unicode
 import ./cost { Part, Unit }
 import ./prices
-import ./terms { GivenPrice }
+import ./terms { DatedPeriod, GivenPrice }
 
 // An entry's Source and From cells.
 pub data Name { source: Text, sender: Text }
@@ -14,10 +14,7 @@ pub data Reading { line: Int, name: Name, action: Action }
 pub type Action = skip(why: Text) | settle(GivenTerms)
 
 // What the estimator leaves out stays as it was found.
-pub data GivenTerms { price: GivenPrice?, period: OwnPeriod? }
-
-// `start` is day 0.
-pub data OwnPeriod { start: time.Date, days: Size }
+pub data GivenTerms { price: GivenPrice?, period: DatedPeriod? }
 
 pub data Fault { line: Int, problem: Problem }
 
@@ -144,10 +141,10 @@ fn part_of(written: Str) -> Part? {
   Part { price, includes_waste: ending.includes_waste }
 }
 
-fn period_of(written: Str) -> OwnPeriod? {
+fn period_of(written: Str) -> DatedPeriod? {
   match written.split(' ').list() {
-    ["until", date] => OwnPeriod { start: try time.Date.read(date), days: 0 }
-    [count, "days", "from", date] => OwnPeriod {
+    ["until", date] => DatedPeriod { start: try time.Date.read(date), days: 0 }
+    [count, "days", "from", date] => DatedPeriod {
       start: try time.Date.read(date),
       days: try Size.of(try count.parse_digits(10)),
     }

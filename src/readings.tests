@@ -60,8 +60,8 @@ fn terms_of(fields: Str) -> GivenTerms {
 }
 
 test "a period is a number of days from any date, or a last day" (start: time.Date, days: Size) {
-  expect terms_of("Valid: {days} days from {start}").period == OwnPeriod { start, days }
-  expect terms_of("Valid: until {start}").period == OwnPeriod { start, days: 0 }
+  expect terms_of("Valid: {days} days from {start}").period == DatedPeriod { start, days }
+  expect terms_of("Valid: until {start}").period == DatedPeriod { start, days: 0 }
 }
 
 test "any other period is faulty" {

@@ -78,7 +78,7 @@ test "whichever read of the disk fails, what wasn't read is listed" {
     mail = load("mail", "mail") catch _ { return }
     for (name, messages) in [("box", 8), ("z.eml", 1)] {
       quotes = mail.items.count(item => {
-        item is :quote(quote) and quote.validity is :clear(_, _) and quote.source.starts_with(name)
+        item is :quote(quote) and quote.validity is :clear(_) and quote.source.starts_with(name)
       })
 
       is_listed = mail.items.any(item => item is :non_quote(row) and row.source == name)

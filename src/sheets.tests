@@ -8,7 +8,7 @@ fn terms_of(sheet: Str) -> Text {
   settled = findings.settle(time.date(Moment.epoch()))
   if settled.price is :unclear(doubt) { fail doubt }
   match settled.validity {
-    :clear(_, days) => "{settled.price}, {days} days"
+    :clear(period) => "{settled.price}, {period.days} days"
     :unclear(doubt) => fail doubt
   }
 }

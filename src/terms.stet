@@ -20,8 +20,10 @@ pub data Findings {
 // `other_amounts` are the sums of money that were mentioned beside a clear price.
 pub data Terms { price: Quoted, validity: Validity, other_amounts: List<Text> }
 
-// `start` is day 0 of the period.
-pub type Validity = clear(start: time.Date, days: Size) | unclear(Doubt)
+// `start` is day 0.
+pub data DatedPeriod { start: time.Date, days: Size }
+
+pub type Validity = clear(DatedPeriod) | unclear(Doubt)
 
 // Only a clear price or the estimator's own can be ranked, but a quote can expire without one.
 pub type Quoted =
@@ -134,7 +136,7 @@ pub fn Findings.is_dated(self) -> Bool { @quote_dates.any(stated => stated is :i
 // The price and the period are settled apart, so a doubt about one doesn't lose the other.
 pub fn Findings.settle(self, sent_on: time.Date) -> Terms {
   // Whatever is wrong with its price, a quote with a clear period can expire.
-  claim (result.validity is :clear(_, _)) == has_clear_period(self, sent_on)
+  claim (result.validity is :clear(_)) == has_clear_period(self, sent_on)
 
   // A price is only unclear if there's none that all the rest agrees with.
   claim (result.price is :unclear(_)) == not has_one_price(@mentions)
@@ -174,22 +176,24 @@ pub fn Findings.settle(self, sent_on: time.Date) -> Terms {
     }
   }
 
-  claim if result.validity is :clear(_, days) {
+  claim if result.validity is :clear(DatedPeriod { days, .. }) {
     not @periods.is_empty() and @periods.all(found => found == :days(days))
   }
 
   // Mailing an old quote again doesn't renew it, and nor does dating it ahead.
-  claim if result.validity is :clear(start, _) {
+  claim if result.validity is :clear(DatedPeriod { start, .. }) {
     start <= sent_on and every stated in @quote_dates {
       if stated is :issued(date) { start <= date }
     }
   }
 
   // The days are never counted from later than a date that the quote may count them from.
-  claim if result.validity is :clear(start, _) { is_no_later(start, @period_starts) }
+  claim if result.validity is :clear(DatedPeriod { start, .. }) {
+    is_no_later(start, @period_starts)
+  }
 
   // Its period starts no earlier than it has to, so a live quote is never shown as expired.
-  claim if result.validity is :clear(start, _) {
+  claim if result.validity is :clear(DatedPeriod { start, .. }) {
     start == sent_on or @quote_dates.has(:issued(start))
   }
 
@@ -214,7 +218,7 @@ pub proof fn no_text_is_overlooked(texts: [Findings], whole: Findings, sent_on: 
 }
 
 spec fn heeds_period(settled: Terms, text: Findings) -> Bool {
-  :clear(start, days) = settled.validity else return true
+  :clear(DatedPeriod { start, days }) = settled.validity else return true
   if not is_no_later(start, text.period_starts) { return false }
   text.periods.all(found => found == :days(days)) and every stated in text.quote_dates {
     match stated {
@@ -402,7 +406,7 @@ fn Findings.settle_period(self, sent_on: time.Date) -> Validity {
     }
   }
 
-  :clear(valid_from, valid_days)
+  :clear(DatedPeriod { start: valid_from, days: valid_days })
 }
 
 fn settle_days(periods: [validity.Period]) -> Size {

@@ -2,6 +2,8 @@ import ./samples { day, is_dotted_total }
 
 const sent_on = day("2027-01-04")
 
+fn period(start: time.Date, days: Size) -> Validity { :clear(DatedPeriod { start, days }) }
+
 fn terms_of(text: Str) -> Terms {
   var findings = Findings {}
   findings.add_text(text)
@@ -11,7 +13,7 @@ fn terms_of(text: Str) -> Terms {
 test "one price and one period make the terms" {
   expect terms_of("Total: $9,000, with $500 down. Again, $500 down. Valid for 30 days.") == Terms {
     price: :clear(Price { amount: 9000, unit: :total }),
-    validity: :clear(sent_on, 30),
+    validity: period(sent_on, 30),
     other_amounts: ["$500"],
   }
 }
@@ -65,25 +67,25 @@ test "any price and period can be read" (price: Price, valid_days: Size) {
   }
 
   expect terms_of("We quote {price}, valid for {valid_days} days.")
-    == Terms { price: quoted, validity: :clear(sent_on, valid_days), other_amounts: [] }
+    == Terms { price: quoted, validity: period(sent_on, valid_days), other_amounts: [] }
 }
 
 test "the period starts at the quote's own date, if that's before it was sent" {
   words = "$450/sq, valid 30 days"
-  expect terms_of("Date: 11/1/2026\n{words}").validity == :clear(day("2026-11-01"), 30)
-  expect terms_of("Date: 11/1/2027\n{words}").validity == :clear(sent_on, 30)
+  expect terms_of("Date: 11/1/2026\n{words}").validity == period(day("2026-11-01"), 30)
+  expect terms_of("Date: 11/1/2027\n{words}").validity == period(sent_on, 30)
   expect terms_of("Date: Nov 1\n{words}").validity is :unclear(:unclear_date)
 }
 
 test "of several dates of issue the earliest counts, and an end date never starts the period" {
   dates = each("Date: 12/20/2026\nIssued: 12/10/2026", "Date: 12/10/2026\nIssued: 12/20/2026")
-  expect terms_of("{dates}\n$450/sq, valid 30 days").validity == :clear(day("2026-12-10"), 30)
+  expect terms_of("{dates}\n$450/sq, valid 30 days").validity == period(day("2026-12-10"), 30)
   expect terms_of("Expires: 1/3/2027\n$450/sq, valid 0 days").validity is :unclear(:ends_sooner(_))
 }
 
 test "an end date can't come before the days run out" {
   words = "$450/sq, valid 30 days"
-  expect terms_of("{words}\nExpires: 2027-02-03").validity == :clear(sent_on, 30)
+  expect terms_of("{words}\nExpires: 2027-02-03").validity == period(sent_on, 30)
   expect terms_of("{words}\nExpires: 2027-02-02").validity is :unclear(:ends_sooner(_))
 }
 
