@@ -40,8 +40,9 @@ fn load_readings(file: cli.File?) -> List<readings.Reading> {
   if file is some(named) { readings.parse(io.read_text(named.path())) } else { [] }
 }
 
-// std/cli keeps only the last. Its `reject_repeats` would refuse every other option's repeats too,
-// and a list's help would say that it can be repeated.
+// Whether --readings is given more than once, which has to be refused: std/cli keeps only the last,
+// so the other file's readings would be silently ignored. Its `reject_repeats` would refuse every
+// other option's repeats too, and a list's help would say that it can be repeated.
 fn repeats_readings() -> Bool {
   args = Env.args()
   options_end = args.find_where(arg => arg == "--") else args.size
@@ -52,6 +53,7 @@ fn read_choices(pairs: [(Text, Text)]) -> List<waste.Choice> {
   pairs.map(((label, digits)) => waste.Choice.parse(label, digits))
 }
 
+// Once std/cli has accepted the command line, this is the one way to stop with no report.
 fn refuse(why: Str) -> u8 { io.report(2, "roofquotes: {system.unquoted_line(why)}") }
 
 // A space in the value of --waste, or a value that's left out, throws off the count of operands.
@@ -126,14 +128,14 @@ fn main() -> u8 {
   if repeats_readings() { return refuse("--readings can only be given once") }
 
   scale = waste.Scale(read_choices(options.waste)) catch e { return refuse("--waste: {e}") }
-  date = (options.date else today()) catch e { return io.report(2, "roofquotes: {e}") }
+  date = (options.date else today()) catch e { return refuse(quoted_line("{e}")) }
   given = load_readings(options.readings) catch e { return refuse("{e}") }
   mail = saved_mail.load(
     options.mail.path(),
     options.mail.text(),
     options.readings?.path(),
   ) catch e {
-    return io.report(2, "roofquotes: {e}")
+    return refuse("{e}")
   }
 
   corrected = corrections.apply(mail.items, given) catch e { return refuse("{e}") }

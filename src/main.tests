@@ -71,6 +71,15 @@ test "the date is today's where the estimator is" with scenarios {
   })
 }
 
+test "an unknown time zone stops the run, unless the date is given" with scenarios {
+  with_tool(() => {
+    save_rate_and_total()
+    expect run_command("TZ=No/Zone mail --area 2400 --pitch 6")
+      == refusal("\"{zone.UnknownZone { setting: "No/Zone" }}\"")
+    expect run_command("TZ=No/Zone mail {job}") == compare()
+  })
+}
+
 // The mail that it names
 
 test "a missing folder is an error" with scenarios {
