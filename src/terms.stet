@@ -133,78 +133,64 @@ pub fn Findings.names_a_price(self) -> Bool {
 
 pub fn Findings.is_dated(self) -> Bool { @quote_dates.any(stated => stated is :issued(_)) }
 
-// The price and the period are settled apart, so a doubt about one doesn't lose the other.
+// The price and the period are settled apart, so a doubt about one doesn't lose the other. Whatever
+// is wrong with its price, a quote with a clear period can expire.
 pub fn Findings.settle(self, sent_on: time.Date) -> Terms {
-  // Whatever is wrong with its price, a quote with a clear period can expire.
-  claim (result.validity is :clear(_)) == has_clear_period(self, sent_on)
+  claim result.price == @settle_price() and result.validity == @settle_validity(sent_on)
 
-  // A price is only unclear if there's none that all the rest agrees with.
-  claim (result.price is :unclear(_)) == not has_one_price(@mentions)
-  claim result.price is not :by_hand(_)
-
-  // Nothing that was found contradicts the terms, and nothing in them is made up.
-  claim if result.price is :clear(price) | :suspect(price, _) {
-    @mentions.has(:price(price)) and @mentions.all(found => agrees(found, price))
-  }
-
-  // No price is clear in a quote where one may be an area or a count.
-  claim if @mentions.any(found => found is :maybe_count(_)) { result.price is :unclear(_) }
-
-  // A rate is never clear beside an amount that may be the job's real price, and waste is never
-  // added to one that may have it already.
-  claim if result.price is :clear(price) and price.unit != :total {
-    @mentions.all(is_small_if_other) and not @may_include_waste
-  }
-
-  // A total is never clear if the quote names more money than that, short of a million.
-  claim if result.price is :clear(price) and price.unit == :total {
-    not @mentions.any(found => may_exceed(found, price.amount))
-  }
-
-  // What may be the price of one square is never taken for that of the whole job.
-  claim if result.price is :clear(price) and price.unit == :total {
-    price.amount >= 1000 or not @names_a_rate
-  }
-
-  // Nothing else makes a price suspect.
-  claim if result.price is :suspect(price, _) {
-    if price.unit == :total {
-      @mentions.any(found => may_exceed(found, price.amount))
-        or (price.amount < 1000 and @names_a_rate)
-    } else {
-      @may_include_waste or not @mentions.all(is_small_if_other)
-    }
-  }
-
-  claim if result.validity is :clear(DatedPeriod { days, .. }) {
-    not @periods.is_empty() and @periods.all(found => found == :days(days))
-  }
-
-  // Mailing an old quote again doesn't renew it, and nor does dating it ahead.
-  claim if result.validity is :clear(DatedPeriod { start, .. }) {
-    start <= sent_on and every stated in @quote_dates {
-      if stated is :issued(date) { start <= date }
-    }
-  }
-
-  // The days are never counted from later than a date that the quote may count them from.
-  claim if result.validity is :clear(DatedPeriod { start, .. }) {
-    is_no_later(start, @period_starts)
-  }
-
-  // Its period starts no earlier than it has to, so a live quote is never shown as expired.
-  claim if result.validity is :clear(DatedPeriod { start, .. }) {
-    start == sent_on or @quote_dates.has(:issued(start))
-  }
-
-  price = @judge(settle_price(@mentions)) catch doubt { Quoted.unclear(doubt) }
-  period = @settle_period(sent_on) catch doubt { Validity.unclear(doubt) }
+  price = @settle_price()
   var other_amounts = List<Text>()
   if price is :clear(_) {
     other_amounts = Set.of(@mentions.filter_map(written_amount)).keys()
   }
 
-  Terms { price, validity: period, other_amounts }
+  Terms { price, validity: @settle_validity(sent_on), other_amounts }
+}
+
+fn Findings.settle_price(self) -> Quoted {
+  // A price is unclear just if there's none that all the rest agrees with. One that isn't plain, or
+  // may be an area or a count, agrees with none.
+  claim (result is :unclear(_)) == not has_one_price(@mentions)
+
+  // Otherwise it's a price that was found, and nothing that was found contradicts it.
+  claim result is not :by_hand(_)
+  claim if result is :clear(price) | :suspect(price, _) {
+    @mentions.has(:price(price)) and @mentions.all(found => agrees(found, price))
+  }
+
+  // That price is held back just if the rule for a total, or the rule for a rate, says so.
+  claim if result is :clear(price) | :suspect(price, _) {
+    (result is :suspect(_, _)) == holds_back(self, price)
+  }
+
+  @judge(agreed_price(@mentions)) catch doubt { Quoted.unclear(doubt) }
+}
+
+fn Findings.settle_validity(self, sent_on: time.Date) -> Validity {
+  // A period is only in doubt for the reasons that `has_clear_period` gives.
+  claim (result is :clear(_)) == has_clear_period(self, sent_on)
+
+  // Its length is that of every period that was found.
+  claim if result is :clear(period) {
+    not @periods.is_empty() and @periods.all(found => found == :days(period.days))
+  }
+
+  // Mailing an old quote again doesn't renew it, and nor does dating it ahead.
+  claim if result is :clear(period) {
+    period.start <= sent_on and every stated in @quote_dates {
+      if stated is :issued(date) { period.start <= date }
+    }
+  }
+
+  // The days are never counted from later than a date that the quote may count them from.
+  claim if result is :clear(period) { is_no_later(period.start, @period_starts) }
+
+  // It starts no earlier than it has to, so a live quote is never shown as expired.
+  claim if result is :clear(period) {
+    period.start == sent_on or @quote_dates.has(:issued(period.start))
+  }
+
+  Validity.clear(@agreed_period(sent_on)) catch doubt { Validity.unclear(doubt) }
 }
 
 // What a cover note or a sheet of terms says is never overlooked: not a shorter period or an older
@@ -231,13 +217,27 @@ spec fn heeds_period(settled: Terms, text: Findings) -> Bool {
 
 spec fn heeds_price(settled: Terms, text: Findings) -> Bool {
   :clear(price) = settled.price else return true
-  text.mentions.all(found => agrees(found, price))
-    and if price.unit == :total {
-      not text.mentions.any(found => may_exceed(found, price.amount))
-        and (price.amount >= 1000 or not text.names_a_rate)
-    } else {
-      text.mentions.all(is_small_if_other) and not text.may_include_waste
-    }
+  text.mentions.all(found => agrees(found, price)) and not holds_back(text, price)
+}
+
+spec fn holds_back(findings: Findings, price: Price) -> Bool {
+  if price.unit == :total {
+    holds_back_total(findings, price.amount)
+  } else {
+    holds_back_rate(findings)
+  }
+}
+
+// The quote names more money than the total, short of a million. Or else the total may be the price
+// of one square, which is never taken for that of the whole job.
+spec fn holds_back_total(findings: Findings, total: Amount) -> Bool {
+  findings.mentions.any(found => may_exceed(found, total))
+    or (total < 1000 and findings.names_a_rate)
+}
+
+// Another amount may be the job's real price, or the rate may have waste in it already.
+spec fn holds_back_rate(findings: Findings) -> Bool {
+  not findings.mentions.all(is_small_if_other) or findings.may_include_waste
 }
 
 spec fn is_no_later(start: time.Date, period_starts: [time.Date?]) -> Bool {
@@ -306,7 +306,7 @@ spec fn restates(by_foot: Price, by_square: Price) -> Bool {
     and by_square.amount.units == 100 * by_foot.amount.units
 }
 
-fn settle_price(mentions: [prices.Mention]) -> Price {
+fn agreed_price(mentions: [prices.Mention]) -> Price {
   claim succeeds == has_one_price(mentions)
   claim if succeeds {
     mentions.has(:price(result)) and mentions.all(found => agrees(found, result))
@@ -391,10 +391,10 @@ fn is_same_price(a: Price, b: Price) -> Bool {
   }
 }
 
-fn Findings.settle_period(self, sent_on: time.Date) -> Validity {
+fn Findings.agreed_period(self, sent_on: time.Date) -> DatedPeriod {
   claim succeeds == has_clear_period(self, sent_on)
 
-  valid_days = settle_days(@periods)
+  valid_days = agreed_days(@periods)
   valid_from = earliest_date(@quote_dates, sent_on)
   for start in @period_starts {
     if not (start is some(date) and valid_from <= date) { fail Doubt.unclear_validity }
@@ -406,10 +406,10 @@ fn Findings.settle_period(self, sent_on: time.Date) -> Validity {
     }
   }
 
-  :clear(DatedPeriod { start: valid_from, days: valid_days })
+  DatedPeriod { start: valid_from, days: valid_days }
 }
 
-fn settle_days(periods: [validity.Period]) -> Size {
+fn agreed_days(periods: [validity.Period]) -> Size {
   claim succeeds
     == (periods.first() is some(:days(days)) and periods.all(found => found == :days(days)))
   claim if succeeds { periods.first() == :days(result) }
