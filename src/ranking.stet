@@ -125,44 +125,33 @@ spec fn lists_each(listed: [NotCompared], items: [Item]) -> Bool {
 }
 
 pub fn compare(items: [Item], roof: cost.Roof, date: time.Date) -> Comparison {
-  claim every entry in result.ranking { lasts_until(entry.quote, date) }
-  claim result.expired == items.filter_map(item => expired_quote(item, date))
-  claim every entry in result.ranking {
-    items.has(:quote(entry.quote)) and cost_of(entry.quote, roof) == entry.cents
-  }
-
-  claim is_in_order(result.ranking)
-
-  // No offer that can still be taken is lost, and none is counted twice.
-  claim every item in items {
-    if item is :quote(quote) and lasts_until(quote, date) and cost_of(quote, roof) is not none {
-      any entry in result.ranking { entry.quote == quote }
-    }
-  }
-
-  claim result.ranking.size + result.expired.size + result.not_compared.size == items.size
-
-  // Each item is in the one list where it belongs, once.
+  // The ranking has each quote that lasts until the date and has a cost, once and at that cost, and
+  // nothing else. So no expired quote is ranked, and no offer that can still be taken is lost.
   spec rankable = items.filter_map(item => ranked_entry(item, roof, date))
   claim is_permutation(result.ranking, rankable)
+
+  // The lowest cost comes first, and a tie goes to the quote that was sent earlier.
+  claim is_in_order(result.ranking)
+
+  // Quotes of the same cost that were sent at the same instant stay in the order read.
+  claim keeps_ties(result.ranking, rankable, must_come_before)
+
+  // Each quote whose period ended before the date is listed as expired, and no other is.
+  claim result.expired == items.filter_map(item => expired_quote(item, date))
+
+  // All the rest is listed as not compared, and the costs that are too large come last.
   claim lists_each(
     result.not_compared,
     items.filter(item => is_left_over(item, roof, date))
       + items.filter(item => is_too_costly(item, roof, date)),
   )
 
-  // Quotes of the same cost that were sent at the same instant stay in the order read.
-  claim keeps_ties(result.ranking, rankable, must_come_before)
+  // No item is in two lists.
+  claim result.ranking.size + result.expired.size + result.not_compared.size == items.size
 
   var ranking = List<Ranked>(), expired = List<Quote>()
   var not_compared = List<NotCompared>(), too_costly = List<NotCompared>()
   for at, item in items {
-    invariant every done in items[..at] {
-      if done is :quote(seen) and lasts_until(seen, date) and cost_of(seen, roof) is not none {
-        any entry in ranking { entry.quote == seen }
-      }
-    }
-
     invariant lists_each(not_compared, items[..at].filter(done => is_left_over(done, roof, date)))
     invariant lists_each(too_costly, items[..at].filter(done => is_too_costly(done, roof, date)))
 
