@@ -146,7 +146,7 @@ pub fn compare(items: [Item], roof: cost.Roof, date: time.Date) -> Comparison {
       + items.filter(item => is_too_costly(item, roof, date)),
   )
 
-  // No item is in two lists.
+  // Between them, the three lists have one entry for each item.
   claim result.ranking.size + result.expired.size + result.not_compared.size == items.size
 
   var ranking = List<Ranked>(), expired = List<Quote>()
