@@ -57,12 +57,8 @@ pub fn Inbox.add_message(edit self, source: Str, bytes: [u8], depth: Int = 0) {
   }
 
   envelope = envelope_of(sender, message.headers) else {
-    @add_non_quote(NotCompared {
-      source,
-      sender,
-      reason: "its sent date is missing or can't be read",
-    })
-
+    reason = "its sent date is missing or can't be read"
+    @add_non_quote(NotCompared { source, sender, reason })
     return
   }
 
@@ -83,9 +79,8 @@ fn body_findings(message: mime.Part) -> Findings {
     // A part with a name is among the attachments too.
     if part.headers.file_name() is not none { continue }
 
-    findings.add_text(
-      replies.without_earlier_mail(documents.text(part, documents.kind(part.headers)))
-    )
+    text = documents.text(part, documents.kind(part.headers))
+    findings.add_text(replies.without_earlier_mail(text))
   }
 
   findings
